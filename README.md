@@ -1,0 +1,2 @@
+# baskets
+A compressor for shopping baskets. So far it prints them in their standard order.

@@ -1,0 +1,23 @@
+// These tests run the real main on a simulated machine.
+import server/scenarios { CommandResult, run_command }
+
+fn with_tool(scene: fn()) {
+  scenarios.run(main, autostart: false, files: [("in", "sauce, pasta*2\n\nmilk\n")], scene)
+}
+
+fn refusal(exit_code: Int, message: Str) -> CommandResult {
+  CommandResult { exit_code, stderr: "baskets: {message}\n" }
+}
+
+test "baskets are printed in the standard order" with scenarios {
+  with_tool(() => {
+    expect run_command("in") == CommandResult { stdout: "pasta*2, sauce\n\nmilk\n" }
+  })
+}
+
+test "bad input exits with 1, and a missing file with 2" with scenarios {
+  with_tool(() => {
+    expect run_command("-", input: "a\n,") == refusal(1, "line 2: an item has no name")
+    expect run_command("x") == refusal(2, "\"x\": no such file or folder")
+  })
+}

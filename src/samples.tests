@@ -1,0 +1,35 @@
+// Small baskets for tests, and a plain model of their standard order.
+
+// With few products, generated baskets often share some.
+pub table Good | text: Str {
+  pasta        | "pasta"
+  sauce        | "tomato sauce"
+  basil        | "basil"
+  milk         | "milk"
+  tea          | "Tea"
+  cream        | "crème fraîche"
+}
+
+pub type Amount = Int where 1 <= it <= 40
+pub type Receipt = List<(Good, Amount)>
+
+// Writes each scan as it comes, with repeats and in no order.
+pub fn as_scanned(receipts: [Receipt]) -> Text {
+  lines = receipts.map(receipt => receipt.map(((good, amount)) => "{good.text} * {amount}"))
+  lines.map(line => line.join(",") + "\n").join("")
+}
+
+pub fn in_standard_order(receipts: [Receipt]) -> Text {
+  var text = ""
+  for receipt in receipts {
+    var fields = List<Text>()
+    for name in ["Tea", "basil", "crème fraîche", "milk", "pasta", "tomato sauce"] {
+      total = receipt.sum(((good, amount)) => if good.text == name { Int(amount) } else { 0 })
+      if total == 1 { fields.push(name) } else if total > 1 { fields.push("{name}*{total}") }
+    }
+
+    text.add(fields.join(", ") + "\n")
+  }
+
+  text
+}
