@@ -4,11 +4,20 @@ import io
 import system
 import ./basket_text
 import ./baskets { Baskets }
+import ./made_up
 
-// Prints shopping baskets in their standard order.
-data Options { file: cli.FileOrDash }
+// Compresses shopping baskets, by learning which products are bought together.
+type Command =
+  | generate(count: Size, Generate)  // print some made-up baskets
+  | tidy(baskets: cli.FileOrDash)    // print baskets in the standard order
 
-Options is cli.Cli { file as "BASKETS" }
+data Generate {
+  products: made_up.ProductCount = 5000,  // how many products the shop sells
+  seed: Int = 1,                          // another seed gives another shop
+}
+
+Command is cli.Cli
+Generate is cli.Cli
 
 // How many bytes of text are read before they're parsed.
 const read_size = 16 << 20
@@ -29,9 +38,13 @@ fn read_baskets(file: cli.FileOrDash) -> Baskets {
   parser.finish()
 }
 
-fn run(options: Options) {
-  all = read_baskets(options.file)
-  io.with_stdout(add => basket_text.write(all, add))
+fn print_baskets(all: Baskets) { io.with_stdout(add => basket_text.write(all, add)) }
+
+fn run(command: Command) {
+  match command {
+    :generate(count, shop) => print_baskets(made_up.generate(count, shop.products, shop.seed))
+    :tidy(file) => print_baskets(read_baskets(file))
+  }
 }
 
 fn report_error(exit_code: u8, message: Str) -> u8 {
@@ -39,8 +52,8 @@ fn report_error(exit_code: u8, message: Str) -> u8 {
 }
 
 fn main() -> u8 {
-  options = cli.read<Options>("baskets") catch e { return cli.report(e) }
-  run(options) catch e {
+  command = cli.read<Command>("baskets") catch e { return cli.report(e) }
+  run(command) catch e {
     return match e {
       basket_text.BadLine(bad) => report_error(1, bad.text())
       io.Error(error) => report_error(2, "{error}")

@@ -2,4 +2,4 @@
 # Runs the built program, $PROGRAM, in an empty folder.
 set -e
 
-test "$(echo 'sauce, pasta' | "$PROGRAM" -)" = 'pasta, sauce'
+test "$(echo 'sauce, pasta' | "$PROGRAM" tidy -)" = 'pasta, sauce'
