@@ -1,0 +1,67 @@
+// Huffman's algorithm as a textbook has it. Returns the size of the data.
+fn plain_data_bits(usages: [Int]) -> Int {
+  var weights = usages.filter(usage => usage > 0), total = 0
+  if weights.size == 1 { return weights[0] }
+  while weights.size > 1 {
+    weights.sort()
+    joined = weights.remove(0) + weights.remove(0)
+    total += joined
+    weights.push(joined)
+  }
+
+  total
+}
+
+fn expect_round_trip(usages: [Int]) {
+  code = Code.for_usages(usages)
+  used = List.filled_by(usages.size, symbol => symbol).filter(symbol => usages[symbol] > 0)
+  var out = Writer.new()
+  code.write_lengths(edit out)
+  for symbol in used { code.write(edit out, symbol) }
+  bytes = out.finish()
+
+  var input = bits.reader(bytes)
+  read_back = read_lengths(edit input, usages.size)
+  for symbol in used { expect read_back.read(edit input) == symbol }
+  expect input.remaining() < 8
+}
+
+test "a code, worked by hand" {
+  code = Code.for_usages([1, 9, 0, 2, 4])
+  expect code.lengths == [3, 1, 0, 3, 2]
+  expect code.words == [0b110, 0b0, 0, 0b111, 0b10]
+}
+
+test "the lengths are as good as a textbook's" (numbers: List<u16>) {
+  usages = numbers.map(number => Int(number))
+  var total = 0
+  for symbol, length in best_lengths(usages) {
+    expect (length == 0) == (usages[symbol] == 0)
+    total += usages[symbol] * length
+  }
+
+  expect total == plain_data_bits(usages)
+}
+
+test "every symbol that's used reads back" (numbers: List<u16>) {
+  expect_round_trip(numbers.map(number => Int(number)))
+}
+
+test "codes of every length read back" {
+  var usages: List<Int> = [1, 1]
+  while usages.size <= max_width { usages.push(usages.last_items(2).sum()) }
+  expect best_lengths(usages)[0] == max_width
+  expect_round_trip(usages)
+}
+
+test "lengths that no prefix code has are refused" {
+  expect Code.of([1, 1, 57]) is none
+  expect Code.of([2, 2, 2, 2, 2]) is none
+}
+
+test "bits that aren't a code, or are only part of one, are refused" {
+  code = Code.of([1, 9]) else panic("there's room for both")
+  bytes: List<u8> = each([], [0b1100_0000], [0b1000_0000])
+  var input = bits.reader(bytes)
+  expect code.read(edit input) fails Malformed {}
+}
