@@ -1,0 +1,98 @@
+// The code table: the products that training saw, the bundles, and a prefix code for them all.
+//
+//   names     the products, in order
+//   bundles   for each, a count (its size less one) and its products at a fixed width. A 0 ends them
+//   lengths   of the code for each product and then each bundle
+import cursor/bits { Reader, Writer }
+import ./basket_text
+import ./baskets { Baskets, Product }
+import ./bundles { Bundles }
+import ./fields { Malformed }
+import ./prefix_code { Code }
+
+pub type CodeTable {
+  pub readonly names: List<Text>,
+  pub readonly bundles: Bundles,
+  pub readonly code: Code,
+}
+
+// Makes the table that has these bundles, oldest first, with codes that suit these baskets.
+pub fn CodeTable.fit(training: Baskets, chosen: [List<Product>]) -> CodeTable {
+  var bundles = Bundles.new(training.names.size)
+  for members in chosen { bundles.add(members) }
+  code = Code.for_usages(bundles.usages(bundles.cover_all(training)))
+  CodeTable { names: training.names, bundles, code }
+}
+
+// Returns how many bits a bundle of this size adds to a table.
+pub fn bundle_bits(size: Size, product_count: Size) -> Int {
+  fields.count_bits(size - 1) + size * fields.width_for(product_count) + prefix_code.length_bits
+}
+
+pub fn CodeTable.write(self, edit out: Writer) {
+  write_names(edit out, @names)
+  for symbol in @names.size..@bundles.symbol_count() {
+    fields.write_count(edit out, @bundles.size_of(symbol) - 1)
+    for product in @bundles.members(symbol) {
+      fields.write_fixed(edit out, product, fields.width_for(@names.size))
+    }
+  }
+
+  fields.write_count(edit out, 0)
+  @code.write_lengths(edit out)
+}
+
+pub fn read(edit input: Reader) -> CodeTable fails Malformed {
+  names = read_names(edit input)
+  var bundles = Bundles.new(names.size)
+  loop {
+    size = fields.read_count(edit input) + 1
+    if size == 1 { break }
+
+    var members = List<Product>()
+    for _ in 0..size {
+      product = fields.read_fixed(edit input, fields.width_for(names.size))
+      if product >= names.size or members.last() is some(last) and product <= last {
+        fail Malformed {}
+      }
+
+      members.push(Product(product))
+    }
+
+    bundles.add(members)
+  }
+
+  code = prefix_code.read_lengths(edit input, bundles.symbol_count())
+  CodeTable { names, bundles, code }
+}
+
+// Writes how many sorted names there are. Then for each, it writes how many bytes it shares with
+// the one before, how many more it has, and those bytes.
+pub fn write_names(edit out: Writer, names: [Text]) {
+  fields.write_count(edit out, names.size)
+  for i, name in names {
+    shared = if i == 0 { 0 } else { name.bytes.common_prefix(names[i - 1]).size }
+    fields.write_count(edit out, shared)
+    fields.write_count(edit out, name.size - shared)
+    for byte in name.bytes[shared..] { out.put(byte, 8) }
+  }
+}
+
+pub fn read_names(edit input: Reader) -> List<Text> fails Malformed {
+  var names = List<Text>(), bytes = List<u8>()
+  for _ in 0..fields.read_list_size(edit input) {
+    shared = fields.read_count(edit input)
+    if shared > bytes.size { fail Malformed {} }
+    bytes.truncate(shared)
+    for _ in 0..fields.read_count(edit input) { bytes.push(u8(fields.read_fixed(edit input, 8))) }
+
+    name = bytes.utf8() else fail Malformed {}
+    if not basket_text.is_name(name) or names.last() is some(last) and name <= last {
+      fail Malformed {}
+    }
+
+    names.push(name)
+  }
+
+  names
+}
