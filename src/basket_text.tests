@@ -1,10 +1,4 @@
-import ./samples { Receipt, as_scanned, in_standard_order }
-
-fn text_of(all: Baskets) -> Text {
-  var bytes = List<u8>()
-  write(all, part => bytes.extend(part))
-  bytes.utf8_lossy()
-}
+import ./samples { Receipt, as_scanned, in_standard_order, text_of }
 
 fn tidy(text: [u8]) -> Text { text_of(parse(text)) }
 

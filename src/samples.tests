@@ -1,4 +1,6 @@
 // Small baskets for tests, and a plain model of their standard order.
+import ./basket_text
+import ./baskets { Baskets }
 
 // With few products, generated baskets often share some.
 pub table Good | text: Str {
@@ -32,4 +34,10 @@ pub fn in_standard_order(receipts: [Receipt]) -> Text {
   }
 
   text
+}
+
+pub fn text_of(all: Baskets) -> Text {
+  var bytes = List<u8>()
+  basket_text.write(all, part => bytes.extend(part))
+  bytes.utf8_lossy()
 }
