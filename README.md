@@ -1,2 +1,2 @@
 # baskets
-A compressor for shopping baskets. So far it prints them in their standard order.
+A compressor for shopping baskets. So far it packs them without bundles.

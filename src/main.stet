@@ -4,20 +4,31 @@ import io
 import system
 import ./basket_text
 import ./baskets { Baskets }
+import ./code_table { CodeTable }
 import ./made_up
+import ./packed
 
 // Compresses shopping baskets, by learning which products are bought together.
 type Command =
-  | generate(count: Size, Generate)  // print some made-up baskets
-  | tidy(baskets: cli.FileOrDash)    // print baskets in the standard order
+  | generate(count: Size, Generate)      // print some made-up baskets
+  | pack(baskets: cli.FileOrDash, Pack)  // compress baskets
+  | unpack(packed: cli.FileOrDash)       // print the baskets in a packed file
 
 data Generate {
   products: made_up.ProductCount = 5000,  // how many products the shop sells
   seed: Int = 1,                          // another seed gives another shop
 }
 
+data Pack {
+  out: cli.File,  // where to save the packed baskets
+}
+
 Command is cli.Cli
 Generate is cli.Cli
+Pack is cli.Cli { out as "-o --out FILE" }
+
+// Something is wrong with what's in a file, or with the files that were named.
+type Failure = bad_input(Text) | bad_usage(Text)
 
 // How many bytes of text are read before they're parsed.
 const read_size = 16 << 20
@@ -40,10 +51,32 @@ fn read_baskets(file: cli.FileOrDash) -> Baskets {
 
 fn print_baskets(all: Baskets) { io.with_stdout(add => basket_text.write(all, add)) }
 
+fn refuse_to_overwrite(input: Path?, out: cli.File) {
+  if input is some(path) and io.is_same_file(path, out.path()) {
+    fail Failure.bad_usage("--out would overwrite an input")
+  }
+}
+
+fn pack(file: cli.FileOrDash, options: Pack) {
+  refuse_to_overwrite(file.path(), options.out)
+  all = read_baskets(file)
+  io.save(options.out.path(), packed.pack(all, CodeTable.fit(all, [])))
+}
+
+fn unpack(file: cli.FileOrDash) {
+  bytes = io.reader_or_stdin(file.path()).read_all()
+  all = packed.unpack(bytes) catch refusal {
+    fail Failure.bad_input("can't unpack {file.text()}: {refusal.message}")
+  }
+
+  print_baskets(all)
+}
+
 fn run(command: Command) {
   match command {
     :generate(count, shop) => print_baskets(made_up.generate(count, shop.products, shop.seed))
-    :tidy(file) => print_baskets(read_baskets(file))
+    :pack(file, options) => pack(file, options)
+    :unpack(file) => unpack(file)
   }
 }
 
@@ -56,6 +89,8 @@ fn main() -> u8 {
   run(command) catch e {
     return match e {
       basket_text.BadLine(bad) => report_error(1, bad.text())
+      Failure(:bad_input(message)) => report_error(1, message)
+      Failure(:bad_usage(message)) => report_error(2, message)
       io.Error(error) => report_error(2, "{error}")
     }
   }

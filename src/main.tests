@@ -1,5 +1,5 @@
 // These tests run the real main on a simulated machine.
-import server/scenarios { CommandResult, run_command }
+import server/scenarios { CommandResult, check_all_or_nothing, read_file_bytes, run_command }
 
 fn with_tool(scene: fn()) {
   scenarios.run(main, autostart: false, files: [("in", "sauce, pasta*2\n\nmilk\n")], scene)
@@ -9,16 +9,34 @@ fn refusal(exit_code: Int, message: Str) -> CommandResult {
   CommandResult { exit_code, stderr: "baskets: {message}\n" }
 }
 
-test "baskets are printed in the standard order" with scenarios {
+test "baskets come back in the standard order" with scenarios {
   with_tool(() => {
-    expect run_command("tidy in") == CommandResult { stdout: "pasta*2, sauce\n\nmilk\n" }
+    expect run_command("pack in -o packed").exit_code == 0
+    expect run_command("unpack packed") == CommandResult { stdout: "pasta*2, sauce\n\nmilk\n" }
   })
 }
 
-test "bad input exits with 1, and a missing file with 2" with scenarios {
+test "bad input exits with 1, and saves nothing" with scenarios {
   with_tool(() => {
-    expect run_command("tidy -", input: "a\n,") == refusal(1, "line 2: an item has no name")
-    expect run_command("tidy x") == refusal(2, "\"x\": no such file or folder")
+    expect run_command("pack - -o packed", input: "a\n,")
+      == refusal(1, "line 2: an item has no name")
+    expect read_file_bytes("packed") is none
+    expect run_command("unpack in")
+      == refusal(1, "can't unpack in: it isn't a file of packed baskets")
+  })
+}
+
+test "a missing file, or an output that's an input, exits with 2" with scenarios {
+  with_tool(() => {
+    expect run_command("unpack x") == refusal(2, "\"x\": no such file or folder")
+    expect run_command("pack in -o ./in") == refusal(2, "--out would overwrite an input")
+  })
+}
+
+test "whatever fails, the packed file is the old one or the new one" with scenarios {
+  with_tool(() => {
+    expect run_command("pack - -o packed", input: "tea").exit_code == 0
+    check_all_or_nothing("pack in -o packed", reads: ["unpack packed"])
   })
 }
 

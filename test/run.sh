@@ -2,4 +2,5 @@
 # Runs the built program, $PROGRAM, in an empty folder.
 set -e
 
-test "$(echo 'sauce, pasta' | "$PROGRAM" tidy -)" = 'pasta, sauce'
+echo 'sauce, pasta' | "$PROGRAM" pack - -o packed
+test "$("$PROGRAM" unpack - < packed)" = 'pasta, sauce'
