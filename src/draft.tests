@@ -1,0 +1,76 @@
+import random
+import cursor/bits { Writer }
+import ./basket_text
+import ./code_table { CodeTable }
+
+// Makes a table with these bundles, covers every basket from the start, and counts the bits that
+// are really written for the table and the codes. Bundles that turn out to be unused are left out.
+fn written_bits(training: Baskets, chosen: [List<Product>]) -> Int {
+  first_try = CodeTable.fit(training, chosen)
+  var used = List<List<Product>>()
+  for i, members in chosen {
+    if first_try.code.has(training.names.size + i) { used.push(members) }
+  }
+
+  table = CodeTable.fit(training, used)
+  var out = Writer.new()
+  table.write(edit out)
+  for slot in table.bundles.cover_all(training) {
+    if table.bundles.is_first(slot) { table.code.write(edit out, slot.symbol) }
+  }
+
+  padding = (-out.pending).floor_mod(8)
+  8 * out.finish().size - padding
+}
+
+fn Draft.lists(self, without: Symbol? = none) -> List<List<Product>> {
+  @chosen().filter(symbol => symbol != without).map(symbol => @bundles.members(symbol).list())
+}
+
+// Makes baskets from a few patterns of six products, so that bundles compete for them.
+fn crowded_baskets(edit rng: random.Rng) -> Baskets {
+  patterns = List.filled_by(6, _ => ["a", "b", "c", "d", "e", "f"].filter(_ => rng.chance(0.6)))
+  lines = List.filled_by(60, _ => patterns[rng.below(6)].filter(_ => rng.chance(0.9)).join(","))
+  basket_text.parse(lines.join("\n") + "\n")
+}
+
+test "each merge and prune is decided as a full recount of the written bits would" (seed: Int) {
+  var rng = random.new(seed)
+  training = crowded_baskets(edit rng)
+  var draft = Draft.new(training)
+  fixed_bits = written_bits(training, []) - draft.ledger.bits
+  for _ in 0..12 {
+    before = fixed_bits + draft.ledger.bits
+    symbols = Set.of(draft.basket(rng.below(60)).map(slot => slot.symbol)).keys()
+    if rng.chance(0.3) and rng.choice(draft.chosen()) is some(bundle) {
+      after = written_bits(training, draft.lists(without: bundle))
+      expect draft.worth(bundle) == after - before
+      expect draft.try_prune(bundle) == (after <= before)
+    } else if rng.sample(symbols, 2) is [first, second] {
+      members = draft.bundles.members(first).list() + draft.bundles.members(second)
+      after = written_bits(training, draft.lists() + [members.sorted()])
+      expect (draft.try_merge(first, second) is not none) == (after < before)
+    }
+
+    expect draft.slots == draft.bundles.cover_all(training)
+    expect fixed_bits + draft.ledger.bits == written_bits(training, draft.lists())
+  }
+}
+
+test "a bundle has to pay for its place in the table" {
+  // It saves one bit in each basket, and takes 11 in the table.
+  for (count, is_accepted) in [(11, false), (12, true)] {
+    training = basket_text.parse("a, b\n".repeat(count))
+    var draft = Draft.new(training)
+    expect (draft.try_merge(0, 1) is not none) == is_accepted
+  }
+}
+
+test "a bundle that a larger one leaves nearly unused is pruned" {
+  training = basket_text.parse("a, b, c\n".repeat(2 * batch_size + 1) + "a, b\na\nb\n")
+  var draft = Draft.new(training)
+  expect draft.try_merge(0, 1) == 3 and draft.try_merge(3, 2) == 4
+  expect not draft.try_prune(4) and draft.try_prune(3)
+  expect draft.lists() == [[0, 1, 2]]
+  expect draft.slots == draft.bundles.cover_all(training)
+}
