@@ -1,2 +1,2 @@
 # baskets
-A compressor for shopping baskets. So far it packs them without bundles.
+A compressor for shopping baskets.

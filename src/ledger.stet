@@ -26,6 +26,8 @@ pub fn Ledger.new(take usages: List<Int>) -> Ledger {
 
 pub inline fn Ledger.usage(self, symbol: Int) -> Int { @usages.get(symbol) else 0 }
 
+pub fn Ledger.total_usage(self) -> Int { @usages.sum() }
+
 // Returns how much smaller the changes would make the table and the data together.
 pub fn Ledger.saving(self, changes: Changes, bundles: Bundles) -> Int {
   @bits - @table_bits_after(changes, bundles) - huffman_bits(@runs_after(changes))

@@ -5,6 +5,7 @@ import system
 import ./basket_text
 import ./baskets { Baskets }
 import ./code_table { CodeTable }
+import ./learn
 import ./made_up
 import ./packed
 
@@ -60,7 +61,9 @@ fn refuse_to_overwrite(input: Path?, out: cli.File) {
 fn pack(file: cli.FileOrDash, options: Pack) {
   refuse_to_overwrite(file.path(), options.out)
   all = read_baskets(file)
-  io.save(options.out.path(), packed.pack(all, CodeTable.fit(all, [])))
+  learned = learn.learn(all)
+  table = CodeTable.fit(all, learned.bundles.map(bundle => bundle.members))
+  io.save(options.out.path(), packed.pack(all, table))
 }
 
 fn unpack(file: cli.FileOrDash) {

@@ -1,0 +1,50 @@
+import ./basket_text
+import ./code_table { CodeTable }
+import ./made_up
+import ./packed
+import ./samples { Receipt, as_scanned }
+
+fn packed_size(all: Baskets, chosen: [Bundle]) -> Int {
+  packed.pack(all, CodeTable.fit(all, chosen.map(bundle => bundle.members))).size
+}
+
+// A file is padded to a whole byte, so its size follows the bits to within seven.
+fn expect_real_savings(all: Baskets, learned: Learned) {
+  size = packed_size(all, learned.bundles)
+  expect size <= packed_size(all, [])
+  expect (8 * (packed_size(all, []) - size) - learned.saved_bits).abs() < 8
+  expect learned.bundles.all(bundle => bundle.worth > 0 and bundle.usage > 0)
+}
+
+fn names_of(all: Baskets, bundle: Bundle) -> List<Text> {
+  bundle.members.map(product => all.names[product])
+}
+
+test "learning never makes the file larger, and saves what it says" (
+  receipts: List<Receipt>,
+  copies: u8,
+) {
+  all = basket_text.parse(as_scanned(receipts.first_items(8)).repeat(copies % 16))
+  expect_real_savings(all, learn(all))
+}
+
+test "the commonest meals of a made-up shop are found" {
+  set_time_limit(120s)
+  all = made_up.generate(1000, 100, 1)
+  learned = learn(all)
+  expect_real_savings(all, learned)
+  for meal in made_up.meals[..6] {
+    names = meal.split_text(", ").map(name => "{name}").sorted()
+    expect learned.bundles.any(bundle => names_of(all, bundle) == names)
+  }
+}
+
+test "baskets that are all the same become one bundle, and its halves are dropped" {
+  all = basket_text.parse("a, b, c, d, e, f, g, h, i, j\n".repeat(50))
+  expect learn(all).bundles.map(bundle => (bundle.members.size, bundle.usage)) == [(10, 50)]
+}
+
+test "baskets with nothing to share get no bundles" {
+  all = basket_text.parse(each("", "\n\n", "a\na\na\n", "a, b\nc, d\n"))
+  expect learn(all) == Learned { bundles: [], saved_bits: 0 }
+}
