@@ -8,11 +8,12 @@ import ./code_table { CodeTable }
 import ./learn
 import ./made_up
 import ./packed
+import ./report
 
 // Compresses shopping baskets, by learning which products are bought together.
 type Command =
   | generate(count: Size, Generate)      // print some made-up baskets
-  | pack(baskets: cli.FileOrDash, Pack)  // compress baskets
+  | pack(baskets: cli.FileOrDash, Pack)  // compress baskets, and list the best bundles
   | unpack(packed: cli.FileOrDash)       // print the baskets in a packed file
 
 data Generate {
@@ -21,7 +22,8 @@ data Generate {
 }
 
 data Pack {
-  out: cli.File,  // where to save the packed baskets
+  out: cli.File,   // where to save the packed baskets
+  top: Size = 10,  // how many bundles to list
 }
 
 Command is cli.Cli
@@ -63,7 +65,9 @@ fn pack(file: cli.FileOrDash, options: Pack) {
   all = read_baskets(file)
   learned = learn.learn(all)
   table = CodeTable.fit(all, learned.bundles.map(bundle => bundle.members))
-  io.save(options.out.path(), packed.pack(all, table))
+  bytes = packed.pack(all, table)
+  io.save(options.out.path(), bytes)
+  io.write_stdout(report.packing(all, bytes.size) + report.savings(all.names, learned, options.top))
 }
 
 fn unpack(file: cli.FileOrDash) {

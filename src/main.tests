@@ -16,6 +16,25 @@ test "baskets come back in the standard order" with scenarios {
   })
 }
 
+test "pack says what it did" with scenarios {
+  with_tool(() => {
+    plain = run_command("pack in -o packed")
+    size = read_file_bytes("packed")?.size else panic("it was saved")
+    expect plain.stdout.lines() == [
+      "Packed 3 baskets with 3 items into {size} bytes.",
+      "No bundle was found that would make the file smaller.",
+    ]
+
+    // The bundle saves a bit in each of 100 baskets, and takes 11 in the table.
+    expect run_command("pack - -o packed", input: "ham, egg\n".repeat(100)).stdout.lines()[1..] == [
+      "1 bundle saved 89 bits.",
+      "",
+      "bits saved  baskets  bundle",
+      "        89      100  egg, ham",
+    ]
+  })
+}
+
 test "bad input exits with 1, and saves nothing" with scenarios {
   with_tool(() => {
     expect run_command("pack - -o packed", input: "a\n,")

@@ -1,0 +1,29 @@
+// What the commands tell their user.
+import unicode
+import ./baskets { Baskets }
+import ./learn { Learned }
+
+pub fn packing(all: Baskets, file_size: Size) -> Text {
+  count = all.count().with_noun("basket", "baskets")
+  items = all.items.size.with_noun("item", "items")
+  "Packed {count} with {items} into {file_size.with_commas()} bytes.\n"
+}
+
+// Lists the `top` bundles that saved the most. Of two that tie, the older comes first.
+pub fn savings(names: [Text], learned: Learned, top: Size) -> Text {
+  if learned.bundles.is_empty() {
+    return "No bundle was found that would make the file smaller.\n"
+  }
+
+  count = learned.bundles.size.with_noun("bundle", "bundles")
+  total = "{count} saved {learned.saved_bits.with_commas()} bits.\n"
+  if top == 0 { return total }
+
+  var rows: List<List<Text>> = [["bits saved", "baskets", "bundle"]]
+  for bundle in learned.bundles.sorted_by(bundle => -bundle.worth).first_items(top) {
+    products = bundle.members.map(product => names[product]).join(", ")
+    rows.push([bundle.worth.with_commas(), bundle.usage.with_commas(), products])
+  }
+
+  "{total}\n{unicode.format_table(rows, [:right, :right, :left])}"
+}

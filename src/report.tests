@@ -1,0 +1,27 @@
+import ./learn { Bundle }
+
+const names: List<Text> = ["egg", "ham", "tea"]
+
+const learned = Learned {
+  bundles: [
+    Bundle { members: [0, 1], usage: 30, worth: 40 },
+    Bundle { members: [0, 1, 2], usage: 1200, worth: 5000 },
+    Bundle { members: [1, 2], usage: 25, worth: 40 },
+  ],
+  saved_bits: 6000,
+}
+
+test "the bundles that saved the most come first" {
+  expect savings(names, learned, 2).lines() == [
+    "3 bundles saved 6,000 bits.",
+    "",
+    "bits saved  baskets  bundle",
+    "     5,000    1,200  egg, ham, tea",
+    "        40       30  egg, ham",
+  ]
+}
+
+test "the list can be left out, and stops when the bundles do" {
+  expect savings(names, learned, 0) == "3 bundles saved 6,000 bits.\n"
+  expect savings(names, learned, 99).lines().size == 6
+}
