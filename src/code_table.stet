@@ -3,6 +3,7 @@
 //   names     the products, in order
 //   bundles   for each, a count (its size less one) and its products at a fixed width. A 0 ends them
 //   lengths   of the code for each product and then each bundle
+import crc
 import cursor/bits { Reader, Writer }
 import ./basket_text
 import ./baskets { Baskets, Product }
@@ -22,6 +23,29 @@ pub fn CodeTable.fit(training: Baskets, chosen: [List<Product>]) -> CodeTable {
   for members in chosen { bundles.add(members) }
   code = Code.for_usages(bundles.usages(bundles.cover_all(training)))
   CodeTable { names: training.names, bundles, code }
+}
+
+// Returns the table with more products, which have no codes. The symbols keep their order, so each
+// of the others keeps its code.
+pub fn CodeTable.with_products(self, more: [Text]) -> CodeTable {
+  names = Set.of(@names + more).keys().sorted()
+  positions = baskets.positions_in(names, @names)
+  var bundles = Bundles.new(names.size), lengths = List.filled(names.size, prefix_code.Length(0))
+  for product, position in positions { lengths[position] = @code.lengths[product] }
+  for symbol in @names.size..@bundles.symbol_count() {
+    bundles.add(@bundles.members(symbol).map(product => positions[product]))
+    lengths.push(@code.lengths[symbol])
+  }
+
+  code = Code.of(lengths) else panic("the codes are as long as they were")
+  CodeTable { names, bundles, code }
+}
+
+// Returns a hash by which a packed file names the table that it needs.
+pub fn CodeTable.fingerprint(self) -> Int {
+  var out = Writer.new()
+  @write(edit out)
+  Int(crc.crc64(0, out.finish()) >> (64 - fields.max_width))
 }
 
 // Returns how many bits a bundle of this size adds to a table.

@@ -1,7 +1,10 @@
 // The packed file. Between a 5-byte header and a CRC-32 of all before it is one stream of bits:
 //
-//   table       see code_table.stet
-//   sizes       a number list, with how many products each basket has
+//   table       a 0 and the table (code_table.stet). Or a 1, the fingerprint of a table that's kept
+//               elsewhere, and the names of the products that it doesn't have
+//   strays      two number lists, about the products that the table has no code for. The first has
+//               how many baskets on from the last stray each is, and the second its product
+//   sizes       a number list, with how many other products each basket has
 //   codes       each basket's bundles and single products, in order of their first products
 //   quantities  two number lists, about the items whose quantity isn't 1. The first has how many
 //               items come between each and the one before, and the second its quantity less 2
@@ -9,7 +12,7 @@
 // Only the table and the codes depend on which bundles were chosen.
 import crc
 import cursor/bits { Reader, Writer }
-import ./baskets { Baskets, Item, Quantity }
+import ./baskets { Baskets, Item, Product, Quantity }
 import ./code_table { CodeTable }
 import ./fields { Malformed }
 import ./number_list
@@ -23,33 +26,78 @@ pub table Refusal | message: Str {
   not_packed      | "it isn't a file of packed baskets"
   other_version   | "it was packed by another version of this program"
   damaged         | "it's damaged"
+  no_table        | "it doesn't hold the table that it was packed with"
+  wrong_table     | "it was packed with another table"
 }
 
+// Returns a file that holds the table as well as the baskets.
 pub fn pack(all: Baskets, table: CodeTable) -> List<u8> {
-  // Nothing is handed over until it's been unpacked again and compared.
-  claim unpacks_to(result, all)
+  require all.names == table.names
+  claim unpacks_to(result, none, all)
 
-  var out = Writer.append_to(concat([magic, [version]]))
+  var out = start_file(has_table: true)
   table.write(edit out)
-  write_products(edit out, all, table)
-  write_quantities(edit out, all.items)
+  write_baskets(edit out, all, table)
+  finish_file(out, none, all)
+}
 
+// Returns a file that needs `trained` to be unpacked. The baskets may have any products.
+pub fn pack_with(all: Baskets, trained: CodeTable) -> List<u8> {
+  claim unpacks_to(result, trained, all)
+
+  unseen = unseen_names(all, trained)
+  table = trained.with_products(unseen)
+  var renumbered = copy all
+  renumbered.renumber(table.names)
+
+  var out = start_file(has_table: false)
+  fields.write_fixed(edit out, trained.fingerprint(), fields.max_width)
+  code_table.write_names(edit out, unseen)
+  write_baskets(edit out, renumbered, table)
+  finish_file(out, trained, all)
+}
+
+pub fn unseen_names(all: Baskets, trained: CodeTable) -> List<Text> {
+  known = Set.of(trained.names)
+  all.names.filter(name => not known.has(name))
+}
+
+// `trained` is only used if the file has no table of its own.
+pub fn unpack(file: [u8], trained: CodeTable? = none) -> Baskets fails Refusal {
+  var input = bits.reader(checked_body(file))
+  {
+    table = read_table(edit input, trained)
+    read_baskets(edit input, table)
+  } catch Malformed(_) {
+    fail :damaged
+  }
+}
+
+// Returns the table that a file holds.
+pub fn table_in(file: [u8]) -> CodeTable fails Refusal {
+  var input = bits.reader(checked_body(file))
+  read_table(edit input, none) catch Malformed(_) { fail :damaged }
+}
+
+fn start_file(has_table: Bool) -> Writer {
+  var out = Writer.append_to(concat([magic, [version]]))
+  out.put(Int(not has_table), 1)
+  out
+}
+
+// No file is handed over until it's been unpacked again and compared.
+fn finish_file(take out: Writer, trained: CodeTable?, all: Baskets) -> List<u8> {
   file = with_checksum(out.finish())
-  if not unpacks_to(file, all) {
+  if not unpacks_to(file, trained, all) {
     panic("the packed baskets differ from the ones that were given")
   }
 
   file
 }
 
-fn unpacks_to(file: [u8], all: Baskets) -> Bool {
-  unpacked = unpack(file) catch _ { return false }
-  unpacked == all
-}
-
-pub fn unpack(file: [u8]) -> Baskets fails Refusal {
-  var input = bits.reader(checked_body(file))
-  read_baskets(edit input) catch _ { fail :damaged }
+fn unpacks_to(file: [u8], trained: CodeTable?, all: Baskets) -> Bool {
+  unpacked = unpack(file, trained) catch _ { return false }
+  unpacked.has_same_contents(all)
 }
 
 fn with_checksum(take bytes: List<u8>) -> List<u8> {
@@ -67,8 +115,23 @@ fn checked_body(file: [u8]) -> [u8] fails Refusal {
   file[header_size..end]
 }
 
-fn read_baskets(edit input: Reader) -> Baskets fails Malformed {
-  table = code_table.read(edit input)
+fn read_table(edit input: Reader, trained: CodeTable?) -> CodeTable fails Malformed | Refusal {
+  if fields.read_fixed(edit input, 1) == 0 { return code_table.read(edit input) }
+
+  table = trained else fail Refusal.no_table
+  if fields.read_fixed(edit input, fields.max_width) != table.fingerprint() {
+    fail Refusal.wrong_table
+  }
+
+  table.with_products(code_table.read_names(edit input))
+}
+
+fn write_baskets(edit out: Writer, all: Baskets, table: CodeTable) {
+  write_products(edit out, all, table)
+  write_quantities(edit out, all.items)
+}
+
+fn read_baskets(edit input: Reader, table: CodeTable) -> Baskets fails Malformed {
   var all = read_products(edit input, table)
   read_quantities(edit input, edit all.items)
   if input.align() != 0 or input.remaining() > 0 { fail Malformed {} }
@@ -76,17 +139,44 @@ fn read_baskets(edit input: Reader) -> Baskets fails Malformed {
 }
 
 fn write_products(edit out: Writer, all: Baskets, table: CodeTable) {
-  number_list.write(edit out, List.filled_by(all.count(), basket => all.at(basket).size))
-  for slot in table.bundles.cover_all(all) {
-    if table.bundles.is_first(slot) { table.code.write(edit out, slot.symbol) }
+  slots = table.bundles.cover_all(all)
+  var gaps = List<Size>(), strays = List<Size>(), sizes = List<Size>(), latest = 0
+  for basket in 0..all.count() {
+    var size = 0
+    for slot in slots[all.starts[basket]..all.starts[basket + 1]] {
+      if table.code.has(slot.symbol) {
+        size += 1
+      } else {
+        gaps.push(basket - latest)
+        strays.push(slot.product)
+        latest = basket
+      }
+    }
+
+    sizes.push(size)
+  }
+
+  number_list.write(edit out, gaps)
+  number_list.write(edit out, strays)
+  number_list.write(edit out, sizes)
+  for slot in slots {
+    if table.bundles.is_first(slot) and table.code.has(slot.symbol) {
+      table.code.write(edit out, slot.symbol)
+    }
   }
 }
 
 fn read_products(edit input: Reader, table: CodeTable) -> Baskets fails Malformed {
-  var all = Baskets { names: table.names }
-  for size in number_list.read(edit input) {
-    end = all.items.size + size
+  gaps = number_list.read(edit input)
+  strays = number_list.read(edit input)
+  if gaps.size != strays.size or strays.any(product => product >= table.names.size) {
+    fail Malformed {}
+  }
+
+  var all = Baskets { names: table.names }, next_stray = 0, latest = 0
+  for basket, size in number_list.read(edit input) {
     if size > table.names.size { fail Malformed {} }
+    end = all.items.size + size
     while all.items.size < end {
       for product in table.bundles.members(table.code.read(edit input)) {
         all.items.push(Item { product })
@@ -94,9 +184,16 @@ fn read_products(edit input: Reader, table: CodeTable) -> Baskets fails Malforme
     }
 
     if all.items.size > end { fail Malformed {} }
-    all.starts.push(end)
+    while gaps.get(next_stray) is some(gap) and gap == basket - latest {
+      all.items.push(Item { product: Product(strays[next_stray]) })
+      next_stray += 1
+      latest = basket
+    }
+
+    all.starts.push(all.items.size)
   }
 
+  if next_stray < strays.size { fail Malformed {} }
   baskets.edit_each(all.starts, edit all.items, (_, edit basket) => {
     baskets.sort_items(edit basket)
     for i in 1..basket.size {

@@ -49,18 +49,69 @@ fn refusal_of(file: [u8]) -> Refusal? {
   none
 }
 
+test "a table from other baskets stores any basket" (
+  training: List<Receipt>,
+  later: List<Receipt>,
+) {
+  trained = table_in(pack_text(as_scanned(training)))
+  file = pack_with(basket_text.parse(as_scanned(later)), trained)
+  expect text_of(unpack(file, trained)) == in_standard_order(later)
+}
+
+// Egg is only ever seen in bundles, so it has no code. The new names fall before, among and after
+// the known ones.
+const later_sample = "apple*3, egg, ham, zest\n\negg\nham, ice, jam, tea*2\nzest\n"
+
+test "products that training never saw, or never saw alone, come back" {
+  trained = table_in(pack_text(each(sample, "")))
+  expect text_of(unpack(pack_with(basket_text.parse(later_sample), trained), trained))
+    == later_sample
+}
+
+test "a file that's packed with a trained table needs that very table" {
+  file = pack_with(basket_text.parse(later_sample), table_in(pack_text(sample)))
+  expect unpack(file) fails :no_table
+  expect table_in(file) fails :no_table
+  expect unpack(file, table_in(pack_text(sample + "jam\n"))) fails :wrong_table
+}
+
+test "the check of a packed file notices any difference" {
+  file = pack_text("a, b*2\nc\n")
+  expect unpacks_to(file, none, basket_text.parse("a, b*2\nc\n"))
+  other = each("a, b\nc\n", "a, b*2\nd\n", "a\nb*2, c\n", "a, b*2\nc\n\n", "a, b*2\n")
+  expect not unpacks_to(file, none, basket_text.parse(other))
+}
+
+const sample_table = table_for(basket_text.parse(sample))
+
+fn sample_file(has_table: Bool) -> List<u8> {
+  if has_table {
+    pack_text(sample)
+  } else {
+    pack_with(basket_text.parse(later_sample), sample_table)
+  }
+}
+
+fn names_another_table(file: [u8]) -> Bool {
+  start = bits.peek_at(file, 8 * header_size + 1)
+  file[header_size] >= 128 and Int(start >> 7) != sample_table.fingerprint()
+}
+
 // The checksum stops accidents, so this puts it right again to reach the checks behind it.
 fn expect_refused_or_standard(take forged: List<u8>) {
-  all = unpack(with_checksum(forged)) catch refusal {
-    expect refusal == :damaged
+  all = unpack(with_checksum(forged), sample_table) catch refusal {
+    expect refusal == if names_another_table(forged) { :wrong_table } else { :damaged }
     return
   }
 
   expect text_of(basket_text.parse(text_of(all))) == text_of(all)
 }
 
-test "a forged file is refused, or gives baskets in the standard order" (changes: List<(u8, u8)>) {
-  var forged = pack_text(sample)
+test "a forged file is refused, or gives baskets in the standard order" (
+  has_table: Bool,
+  changes: List<(u8, u8)>,
+) {
+  var forged = sample_file(has_table)
   forged.truncate(forged.size - checksum_size)
   for (at, byte) in changes {
     forged[header_size + Int(at) % (forged.size - header_size)] = byte
@@ -70,7 +121,7 @@ test "a forged file is refused, or gives baskets in the standard order" (changes
 }
 
 test "so does each file that's forged by one bit" {
-  file = pack_text(sample)
+  file = sample_file(has_table: each(true, false))
   for bit in 8 * header_size..8 * (file.size - checksum_size) {
     var forged = copy file[..file.size - checksum_size]
     forged[bit / 8] ^= u8(1) << (bit % 8)
