@@ -5,16 +5,17 @@ import system
 import ./basket_text
 import ./baskets { Baskets }
 import ./code_table { CodeTable }
-import ./learn
+import ./learn { Learned }
 import ./made_up
 import ./packed
 import ./report
 
 // Compresses shopping baskets, by learning which products are bought together.
 type Command =
-  | generate(count: Size, Generate)      // print some made-up baskets
-  | pack(baskets: cli.FileOrDash, Pack)  // compress baskets, and list the best bundles
-  | unpack(packed: cli.FileOrDash)       // print the baskets in a packed file
+  | generate(count: Size, Generate)         // print some made-up baskets
+  | pack(baskets: cli.FileOrDash, Pack)     // compress baskets, and list the best bundles
+  | unpack(packed: cli.FileOrDash, Unpack)  // print the baskets in a packed file
+  | train(baskets: cli.FileOrDash, Train)   // save just the table, to pack other baskets with
 
 data Generate {
   products: made_up.ProductCount = 5000,  // how many products the shop sells
@@ -22,13 +23,25 @@ data Generate {
 }
 
 data Pack {
-  out: cli.File,   // where to save the packed baskets
+  out: cli.File,     // where to save the packed baskets
+  table: cli.File?,  // use the table in this file, and don't learn or list any bundles
+  top: Size = 10,    // how many bundles to list
+}
+
+data Unpack {
+  table: cli.File?,  // the table that the baskets were packed with, if any
+}
+
+data Train {
+  out: cli.File,   // where to save the table
   top: Size = 10,  // how many bundles to list
 }
 
 Command is cli.Cli
 Generate is cli.Cli
 Pack is cli.Cli { out as "-o --out FILE" }
+Unpack is cli.Cli
+Train is cli.Cli { out as "-o --out FILE" }
 
 // Something is wrong with what's in a file, or with the files that were named.
 type Failure = bad_input(Text) | bad_usage(Text)
@@ -60,20 +73,52 @@ fn refuse_to_overwrite(input: Path?, out: cli.File) {
   }
 }
 
-fn pack(file: cli.FileOrDash, options: Pack) {
-  refuse_to_overwrite(file.path(), options.out)
-  all = read_baskets(file)
-  learned = learn.learn(all)
-  table = CodeTable.fit(all, learned.bundles.map(bundle => bundle.members))
-  bytes = packed.pack(all, table)
-  io.save(options.out.path(), bytes)
-  io.write_stdout(report.packing(all, bytes.size) + report.savings(all.names, learned, options.top))
+fn read_table(file: cli.File) -> CodeTable {
+  bytes = io.reader(file.path()).read_all()
+  packed.table_in(bytes) catch refusal {
+    fail Failure.bad_input("can't use {file.text()} as a table: {refusal.message}")
+  }
 }
 
-fn unpack(file: cli.FileOrDash) {
+fn learn_table(training: Baskets) -> (CodeTable, Learned) {
+  learned = learn.learn(training)
+  (CodeTable.fit(training, learned.bundles.map(bundle => bundle.members)), learned)
+}
+
+fn pack(file: cli.FileOrDash, options: Pack) {
+  refuse_to_overwrite(file.path(), options.out)
+  refuse_to_overwrite(options.table?.path(), options.out)
+  trained = options.table.map(named => read_table(named))
+  all = read_baskets(file)
+  (bytes, details) = if trained is some(table) {
+    (packed.pack_with(all, table), report.unseen(packed.unseen_names(all, table).size))
+  } else {
+    (table, learned) = learn_table(all)
+    (packed.pack(all, table), report.savings(all.names, learned, options.top))
+  }
+
+  io.save(options.out.path(), bytes)
+  io.write_stdout(report.packing(all, bytes.size) + details)
+}
+
+// A table's file is a packed file with no baskets.
+fn train(file: cli.FileOrDash, options: Train) {
+  refuse_to_overwrite(file.path(), options.out)
+  all = read_baskets(file)
+  (table, learned) = learn_table(all)
+  bytes = packed.pack(Baskets { names: all.names }, table)
+  io.save(options.out.path(), bytes)
+  io.write_stdout(
+    report.training(all, bytes.size) + report.savings(all.names, learned, options.top)
+  )
+}
+
+fn unpack(file: cli.FileOrDash, options: Unpack) {
+  trained = options.table.map(named => read_table(named))
   bytes = io.reader_or_stdin(file.path()).read_all()
-  all = packed.unpack(bytes) catch refusal {
-    fail Failure.bad_input("can't unpack {file.text()}: {refusal.message}")
+  all = packed.unpack(bytes, trained) catch refusal {
+    hint = if refusal is :no_table { ", so name that with --table" } else { "" }
+    fail Failure.bad_input("can't unpack {file.text()}: {refusal.message}{hint}")
   }
 
   print_baskets(all)
@@ -83,7 +128,8 @@ fn run(command: Command) {
   match command {
     :generate(count, shop) => print_baskets(made_up.generate(count, shop.products, shop.seed))
     :pack(file, options) => pack(file, options)
-    :unpack(file) => unpack(file)
+    :unpack(file, options) => unpack(file, options)
+    :train(file, options) => train(file, options)
   }
 }
 

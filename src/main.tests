@@ -35,6 +35,37 @@ test "pack says what it did" with scenarios {
   })
 }
 
+test "a trained table stores a product that it never saw" with scenarios {
+  with_tool(() => {
+    // That's 9 bytes of header and checksum, 88 bits of table, and 10 bits for five empty lists.
+    expect run_command("train - -o table --top 0", input: "ham, egg\n".repeat(100)).stdout.lines()
+      == ["Learned a table of 22 bytes from 100 baskets with 200 items.", "1 bundle saved 89 bits."]
+
+    packing = run_command("pack - -o packed --table table", input: "ham, fig*2, egg\nham")
+    expect packing.stdout.lines()[1..] == ["Stored 1 product that training never saw."]
+    expect run_command("unpack packed --table table")
+      == CommandResult { stdout: "egg, fig*2, ham\nham\n" }
+  })
+}
+
+test "a missing or wrong table is refused" with scenarios {
+  with_tool(() => {
+    expect run_command("train in -o table").exit_code == 0
+    expect run_command("pack - -o other", input: "tea").exit_code == 0
+    expect run_command("pack in -o packed --table table").exit_code == 0
+
+    no_table = "it doesn't hold the table that it was packed with"
+    expect run_command("unpack packed")
+      == refusal(1, "can't unpack packed: {no_table}, so name that with --table")
+    expect run_command("unpack packed --table other")
+      == refusal(1, "can't unpack packed: it was packed with another table")
+    expect run_command("pack in -o x --table packed")
+      == refusal(1, "can't use packed as a table: {no_table}")
+    expect run_command("pack in -o table --table table")
+      == refusal(2, "--out would overwrite an input")
+  })
+}
+
 test "bad input exits with 1, and saves nothing" with scenarios {
   with_tool(() => {
     expect run_command("pack - -o packed", input: "a\n,")

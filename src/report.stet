@@ -4,9 +4,22 @@ import ./baskets { Baskets }
 import ./learn { Learned }
 
 pub fn packing(all: Baskets, file_size: Size) -> Text {
+  "Packed {contents(all)} into {file_size.with_commas()} bytes.\n"
+}
+
+pub fn training(all: Baskets, file_size: Size) -> Text {
+  "Learned a table of {file_size.with_commas()} bytes from {contents(all)}.\n"
+}
+
+fn contents(all: Baskets) -> Text {
   count = all.count().with_noun("basket", "baskets")
   items = all.items.size.with_noun("item", "items")
-  "Packed {count} with {items} into {file_size.with_commas()} bytes.\n"
+  "{count} with {items}"
+}
+
+pub fn unseen(count: Size) -> Text {
+  products = count.with_noun("product", "products")
+  if count == 0 { "" } else { "Stored {products} that training never saw.\n" }
 }
 
 // Lists the `top` bundles that saved the most. Of two that tie, the older comes first.
