@@ -1,4 +1,5 @@
 // Bundles of products, and the one way that they cover a basket.
+import sorted/numbers
 import ./baskets { Baskets, Product }
 
 // What a code stands for. The first symbols are the products by themselves, with their own numbers,
@@ -10,7 +11,10 @@ pub data Slot { product: Product, symbol: Symbol }
 
 // A signature has a bit set for each product in a set, so most bundles that a basket doesn't hold
 // are ruled out by one comparison.
-data Filed { signature: u64, symbol: Symbol }
+data Filed { signature: u64, symbol: Symbol, size: u32 }
+
+// A bundle's size with its bits flipped, above its symbol. Ranks sort in the order of the cover.
+pub type Rank = u64
 
 pub type Bundles {
   pub readonly product_count: Size,
@@ -54,7 +58,7 @@ pub fn Bundles.add(edit self, members: [Product]) -> ignorable Symbol {
     if @filed[product].size < @filed[emptiest].size { emptiest = product }
   }
 
-  @filed[emptiest].push(Filed { signature, symbol })
+  @filed[emptiest].push(Filed { signature, symbol, size: u32(members.size) })
   symbol
 }
 
@@ -68,12 +72,7 @@ pub fn Bundles.withdraw(edit self, symbol: Symbol) {
 // Sets the symbols of a basket that's sorted by product. Larger bundles go first, and then older
 // ones, and each is used if the basket has all of its products still free. What's left stands
 // alone. `matches` is scratch space, and `without` is a bundle to leave out.
-pub fn Bundles.cover(
-  self,
-  edit basket: [Slot],
-  edit matches: List<Symbol>,
-  without: Symbol? = none,
-) {
+pub fn Bundles.cover(self, edit basket: [Slot], edit matches: List<Rank>, without: Symbol? = none) {
   var signature = u64(0)
   for edit slot in basket {
     slot.symbol = slot.product
@@ -84,13 +83,14 @@ pub fn Bundles.cover(
   for slot in basket {
     for filed in @filed[slot.product] {
       if filed.signature & ~signature == 0 and filed.symbol != without {
-        matches.push(filed.symbol)
+        matches.push((Rank(~filed.size) << 32) | filed.symbol)
       }
     }
   }
 
-  matches.sort_by(symbol => (-@size_of(symbol), symbol))
-  for symbol in matches {
+  numbers.sort_u64s(edit matches)
+  for rank in matches {
+    symbol = Symbol.wrap(rank)
     if @members(symbol).all(product => is_free(basket, product)) {
       for product in @members(symbol) { basket[position_of(basket, product)].symbol = symbol }
     }
@@ -101,7 +101,7 @@ pub fn Bundles.cover(
 pub fn Bundles.cover_all(self, all: Baskets) -> List<Slot> {
   var slots = all.items.map(item => Slot { product: item.product, symbol: item.product })
   baskets.edit_each(all.starts, edit slots, (_, edit basket) => {
-    var matches = List<Symbol>()
+    var matches = List<Rank>()
     @cover(edit basket, edit matches)
   })
 

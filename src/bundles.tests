@@ -7,7 +7,7 @@ fn as_products(numbers: [Few]) -> List<Product> {
 }
 
 fn symbols_for(bundles: Bundles, products: [Product], without: Symbol? = none) -> List<Symbol> {
-  var basket = products.map(product => Slot { product, symbol: 0 }), matches = List<Symbol>()
+  var basket = products.map(product => Slot { product, symbol: 0 }), matches = List<Rank>()
   bundles.cover(edit basket, edit matches, without)
   basket.map(slot => slot.symbol)
 }

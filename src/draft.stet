@@ -2,7 +2,7 @@
 // by recounting only the baskets that hold it, and kept only if the ledger accepts the result.
 import parallel
 import ./baskets { Baskets, Product }
-import ./bundles { Bundles, Slot, Symbol, position_of }
+import ./bundles { Bundles, Rank, Slot, Symbol, position_of }
 import ./holders { Basket, Holders }
 import ./ledger { Changes, Ledger }
 
@@ -161,7 +161,7 @@ fn Draft.trial_without(self, bundle: Symbol) -> Trial {
   })
 }
 
-data Scratch { slots: List<Slot> = [], matches: List<Symbol> = [] }
+data Scratch { slots: List<Slot> = [], matches: List<Rank> = [] }
 
 // Covers a basket from the start, and adds the differences to `trial`.
 fn Draft.cover_again(

@@ -11,64 +11,72 @@ pub data Bundle { members: List<Product>, usage: Int, worth: Int }
 // The bundles are oldest first. `saved_bits` compares the packed file with one that has no bundles.
 pub data Learned { bundles: List<Bundle>, saved_bits: Int }
 
+// Nearly every bundle that stops paying its way is used less often than this. Those are quick to
+// weigh, so they're pruned first, and all the bundles are usually weighed just once.
+const rare_usage = 64
+
 pub fn learn(training: Baskets) -> Learned {
   claim result.saved_bits >= 0
 
   var draft = Draft.new(training), rejections = Rejections()
   plain_bits = draft.ledger.bits
+
+  // The symbols that may have a partner worth trying.
+  var active = List.filled_by(training.names.size, product => Symbol(product))
   loop {
-    before = draft.ledger.bits
-    merge_all(edit draft, edit rejections)
+    while not active.is_empty() { active = merge_round(edit draft, active, edit rejections) }
 
     chosen = draft.chosen()
-    worths = parallel.map(chosen, bundle => draft.worth(bundle))
-    if draft.ledger.bits == before and worths.all(worth => worth > 0) {
-      bundles = List.filled_by(chosen.size, i => Bundle {
-        members: draft.bundles.members(chosen[i]).list(),
-        usage: draft.ledger.usage(chosen[i]),
-        worth: worths[i],
-      })
+    rare = chosen.filter(bundle => draft.ledger.usage(bundle) < rare_usage)
+    active = prune(edit draft, rare, weigh(draft, rare))
+    if not active.is_empty() { continue }
 
+    bundles = weigh(draft, chosen)
+    active = prune(edit draft, chosen, bundles)
+    if active.is_empty() {
       return Learned { bundles, saved_bits: plain_bits - draft.ledger.bits }
-    }
-
-    for i, bundle in chosen {
-      if worths[i] <= 0 and draft.ledger.usage(bundle) > 0 { _ = draft.try_prune(bundle) }
     }
   }
 }
 
-// The first round looks for partners for every symbol, and each later one just for the symbols that
-// the round before made or merged.
-fn merge_all(edit draft: Draft, edit rejections: Rejections) {
-  var active = List.filled_by(draft.bundles.symbol_count(), symbol => Symbol(symbol))
-  while not active.is_empty() { active = merge_round(edit draft, active, edit rejections) }
-}
-
-// Returns the symbols that were made or merged.
+// Tries each proposal once, and returns the symbols to look at again.
 fn merge_round(edit draft: Draft, active: [Symbol], edit rejections: Rejections) -> List<Symbol> {
-  var changed = Set<Symbol>()
+  var next = Set<Symbol>()
   for proposal in proposals.propose(draft, active, rejections) {
     (first, second) = proposal.pair
+    next.extend([first, second])
 
-    // An earlier merge in this round has taken many of their baskets, so they need counting again.
+    // An earlier merge in this round has taken most of their baskets, so they need counting again.
     if 2 * min(draft.ledger.usage(first), draft.ledger.usage(second)) < proposal.together {
-      changed.extend([first, second])
       continue
     }
 
-    if draft.try_merge(first, second) is some(merged) {
-      changed.extend([first, second, merged])
-      for half in [first, second] {
-        is_bundle = half >= draft.bundles.product_count
-        if is_bundle and 0 < draft.ledger.usage(half) < proposal.together {
-          _ = draft.try_prune(half)
-        }
-      }
-    } else {
+    merged = draft.try_merge(first, second) else {
       rejections[proposal.pair] = proposal.together
+      continue
     }
+
+    next.add(merged)
   }
 
-  changed.keys()
+  next.keys()
+}
+
+fn weigh(draft: Draft, symbols: [Symbol]) -> List<Bundle> {
+  parallel.map(symbols, symbol => Bundle {
+    members: draft.bundles.members(symbol).list(),
+    usage: draft.ledger.usage(symbol),
+    worth: draft.worth(symbol),
+  })
+}
+
+// Removes the bundles that were weighed as worthless, and still are when their turn comes. Returns
+// their products, which are free to find other partners.
+fn prune(edit draft: Draft, symbols: [Symbol], weighed: [Bundle]) -> List<Symbol> {
+  var freed = Set<Symbol>()
+  for i, bundle in weighed {
+    if bundle.worth <= 0 and draft.try_prune(symbols[i]) { freed.extend(bundle.members) }
+  }
+
+  freed.keys()
 }

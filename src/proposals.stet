@@ -3,6 +3,7 @@ import parallel
 import ./bundles { Symbol, position_of }
 import ./code_table
 import ./draft { Draft }
+import ./fields
 
 // The lower symbol comes first.
 pub type Pair = (Symbol, Symbol)
@@ -88,17 +89,22 @@ fn best_partners(
   total_usage: Int,
   rejections: Rejections,
 ) -> List<Proposal> {
+  large_gain = large_gain_share * F64(draft.ledger.bits)
+  other_usage = F64(total_usage - draft.ledger.usage(symbol))
   var best = List<Proposal>()
   for other in tally.seen {
     together = Int(tally.counts[other].together)
     if other == symbol or together < 2 { continue }
 
+    // A merge saves about one code in each basket at most, so most pairs need no estimate.
+    by_chance = F64(tally.total) * F64(draft.ledger.usage(other)) / other_usage
+    is_habit = is_beyond_chance(F64(together), by_chance)
+    if not is_habit and F64(together * fields.max_width) < large_gain { continue }
+
     pair = (min(symbol, other), max(symbol, other))
-    share = F64(draft.ledger.usage(other)) / F64(total_usage - draft.ledger.usage(symbol))
     gain = estimated_gain(draft, pair, together, total_usage)
-    is_promising = gain > large_gain_share * F64(draft.ledger.bits)
-      or gain > 0.0 and is_beyond_chance(F64(together), share * F64(tally.total))
-    if is_promising and together > (rejections.get(pair) else 0) {
+    least_gain = if is_habit { 0.0 } else { large_gain }
+    if gain > least_gain and together > (rejections.get(pair) else 0) {
       best.push(Proposal { pair, together, gain })
     }
   }
