@@ -11,14 +11,14 @@ pub data Bundle { members: List<Product>, usage: Int, worth: Int }
 // The bundles are oldest first. `saved_bits` compares the packed file with one that has no bundles.
 pub data Learned { bundles: List<Bundle>, saved_bits: Int }
 
-// Nearly every bundle that stops paying its way is used less often than this. Those are quick to
-// weigh, so they're pruned first, and all the bundles are usually weighed just once.
-const rare_usage = 64
+// A bundle that's worth this many bits seldom stops paying its way, so it isn't weighed again until
+// everything else has settled.
+const safe_worth = 256
 
 pub fn learn(training: Baskets) -> Learned {
   claim result.saved_bits >= 0
 
-  var draft = Draft.new(training), rejections = Rejections()
+  var draft = Draft.new(training), rejections = Rejections(), safe = Set<Symbol>()
   plain_bits = draft.ledger.bits
 
   // The symbols that may have a partner worth trying.
@@ -26,15 +26,18 @@ pub fn learn(training: Baskets) -> Learned {
   loop {
     while not active.is_empty() { active = merge_round(edit draft, active, edit rejections) }
 
-    chosen = draft.chosen()
-    rare = chosen.filter(bundle => draft.ledger.usage(bundle) < rare_usage)
-    active = prune(edit draft, rare, weigh(draft, rare))
-    if not active.is_empty() { continue }
-
-    bundles = weigh(draft, chosen)
-    active = prune(edit draft, chosen, bundles)
-    if active.is_empty() {
+    is_full_sweep = safe.is_empty()
+    symbols = draft.chosen().filter(symbol => not safe.has(symbol))
+    bundles = weigh(draft, symbols)
+    active = prune(edit draft, symbols, bundles)
+    if not active.is_empty() {
+      for i, bundle in bundles {
+        if bundle.worth >= safe_worth { safe.add(symbols[i]) }
+      }
+    } else if is_full_sweep {
       return Learned { bundles, saved_bits: plain_bits - draft.ledger.bits }
+    } else {
+      safe.clear()
     }
   }
 }
