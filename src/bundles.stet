@@ -20,6 +20,7 @@ pub type Bundles {
   pub readonly product_count: Size,
   starts: List<Int>,  // Where each symbol's products start in `products`, and then their end.
   products: List<Product>,
+  signatures: List<u64>,     // For each symbol.
   filed: List<List<Filed>>,  // Each bundle that's in use is filed under one of its products.
 }
 
@@ -28,6 +29,7 @@ pub fn Bundles.new(product_count: Size) -> Bundles {
     product_count,
     starts: List.filled_by(product_count + 1, product => product),
     products: List.filled_by(product_count, product => Product(product)),
+    signatures: List.filled_by(product_count, product => signature_bit(Product(product))),
     filed: List.filled(product_count, List<Filed>()),
   }
 }
@@ -58,6 +60,7 @@ pub fn Bundles.add(edit self, members: [Product]) -> ignorable Symbol {
     if @filed[product].size < @filed[emptiest].size { emptiest = product }
   }
 
+  @signatures.push(signature)
   @filed[emptiest].push(Filed { signature, symbol, size: u32(members.size) })
   symbol
 }
@@ -73,11 +76,8 @@ pub fn Bundles.withdraw(edit self, symbol: Symbol) {
 // ones, and each is used if the basket has all of its products still free. What's left stands
 // alone. `matches` is scratch space, and `without` is a bundle to leave out.
 pub fn Bundles.cover(self, edit basket: [Slot], edit matches: List<Rank>, without: Symbol? = none) {
-  var signature = u64(0)
-  for edit slot in basket {
-    slot.symbol = slot.product
-    signature |= signature_bit(slot.product)
-  }
+  for edit slot in basket { slot.symbol = slot.product }
+  var signature = free_signature(basket)
 
   matches.clear()
   for slot in basket {
@@ -91,8 +91,12 @@ pub fn Bundles.cover(self, edit basket: [Slot], edit matches: List<Rank>, withou
   numbers.sort_u64s(edit matches)
   for rank in matches {
     symbol = Symbol.wrap(rank)
+    if @signatures[symbol] & ~signature != 0 { continue }
     if @members(symbol).all(product => is_free(basket, product)) {
       for product in @members(symbol) { basket[position_of(basket, product)].symbol = symbol }
+
+      // A large basket sets nearly every bit, so there it isn't worth another pass.
+      if basket.size <= 64 { signature = free_signature(basket) }
     }
   }
 }
@@ -123,6 +127,15 @@ pub inline fn position_of(basket: [Slot], product: Product) -> Int {
 
 inline fn is_free(basket: [Slot], product: Product) -> Bool {
   basket.get(position_of(basket, product)) == Slot { product, symbol: product }
+}
+
+inline fn free_signature(basket: [Slot]) -> u64 {
+  var signature = u64(0)
+  for slot in basket {
+    signature |= if slot.symbol == slot.product { signature_bit(slot.product) } else { 0 }
+  }
+
+  signature
 }
 
 inline fn signature_bit(product: Product) -> u64 { u64(1) << ((product *% 0x9e37_79b1) >> 26) }
