@@ -24,6 +24,7 @@ pub fn Ledger.new(take usages: List<Int>) -> Ledger {
   Ledger { usages, table_bits: 0, bits: huffman_bits(runs), runs }
 }
 
+// A bundle that's on trial is past the end of the list.
 pub inline fn Ledger.usage(self, symbol: Int) -> Int { @usages.get(symbol) else 0 }
 
 pub fn Ledger.total_usage(self) -> Int { @usages.sum() }
@@ -38,14 +39,14 @@ pub fn Ledger.accept(edit self, changes: Changes, bundles: Bundles, least: Size)
   claim result == ((old self).saving(changes, bundles) >= least)
   claim if result { @bits <= old @bits - least } else { identical(self, old self) }
 
-  runs = @runs_after(changes)
-  table_bits = @table_bits_after(changes, bundles)
-  bits = table_bits + huffman_bits(runs)
-  if @bits - bits < least { return false }
+  saving = @saving(changes, bundles)
+  if saving < least { return false }
 
+  @bits -= saving
+  @runs = @runs_after(changes)
+  @table_bits = @table_bits_after(changes, bundles)
   @usages.grow_to(bundles.symbol_count(), 0)
   for symbol, change in changes { @usages[symbol] += change }
-  (@runs, @table_bits, @bits) = (runs, table_bits, bits)
   true
 }
 
