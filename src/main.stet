@@ -73,6 +73,13 @@ fn refuse_to_overwrite(input: Path?, out: cli.File) {
   }
 }
 
+// The report goes to standard error if it would otherwise end up inside the saved file.
+fn save_and_report(out: cli.File, bytes: [u8], summary: Str) {
+  is_stdout = io.is_same_file(out.path(), "/dev/stdout")
+  io.save(out.path(), bytes)
+  if is_stdout { io.print_error(summary.trim_end()) } else { io.write_stdout(summary) }
+}
+
 fn read_table(file: cli.File) -> CodeTable {
   bytes = io.reader(file.path()).read_all()
   packed.table_in(bytes) catch refusal {
@@ -97,8 +104,7 @@ fn pack(file: cli.FileOrDash, options: Pack) {
     (packed.pack(all, table), report.savings(all.names, learned, options.top))
   }
 
-  io.save(options.out.path(), bytes)
-  io.write_stdout(report.packing(all, bytes.size) + details)
+  save_and_report(options.out, bytes, report.packing(all, bytes.size) + details)
 }
 
 // A table's file is a packed file with no baskets.
@@ -107,10 +113,8 @@ fn train(file: cli.FileOrDash, options: Train) {
   all = read_baskets(file)
   (table, learned) = learn_table(all)
   bytes = packed.pack(Baskets { names: all.names }, table)
-  io.save(options.out.path(), bytes)
-  io.write_stdout(
-    report.training(all, bytes.size) + report.savings(all.names, learned, options.top)
-  )
+  details = report.savings(all.names, learned, options.top)
+  save_and_report(options.out, bytes, report.training(all, bytes.size) + details)
 }
 
 fn unpack(file: cli.FileOrDash, options: Unpack) {

@@ -4,3 +4,8 @@ set -e
 
 echo 'sauce, pasta' | "$PROGRAM" pack - -o packed
 test "$("$PROGRAM" unpack - < packed)" = 'pasta, sauce'
+
+# The report stays out of packed baskets that go down a pipe.
+echo 'tea*2' | "$PROGRAM" pack - -o /dev/stdout 2> report | "$PROGRAM" unpack - > unpacked
+test "$(cat unpacked)" = 'tea*2'
+grep -q '^Packed 1 basket' report
