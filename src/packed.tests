@@ -1,3 +1,4 @@
+import codec
 import ./basket_text
 import ./samples { Receipt, as_scanned, in_standard_order, text_of }
 
@@ -127,4 +128,16 @@ test "so does each file that's forged by one bit" {
     forged[bit / 8] ^= u8(1) << (bit % 8)
     expect_refused_or_standard(forged)
   }
+}
+
+// If this fails, the format has changed, and files that people already have need the old reader.
+test "files from version 1 still unpack" {
+  own = codec.from_hex(
+    "42534b540112465676791a185b6474656143000041f08100041fffdfff87b00100007a0400009c772cfd"
+  ) else panic("it's hex")
+  expect text_of(unpack(own)) == "egg, ham*2\n".repeat(14) + "tea\n"
+
+  later = codec.from_hex("42534b5401884ae2b2b6b2f8148ccd2ce9024c004880000a9800930010e604f790")
+    else panic("it's hex")
+  expect text_of(unpack(later, table_in(own))) == "egg, fig*3, ham\n"
 }
