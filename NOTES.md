@@ -1,6 +1,8 @@
 # Notes
 
 ## Open questions
+- Should it merge products that only meet by chance? Such a pair can save a few bits too. Trying them all made a million baskets 2% smaller and took 14 times as long. So a pair is tried only if it meets at least twice as often as chance would have it, and too often for luck, or if it promises a thousandth of the file. Learning stops when no such pair is left to try, and not when no possible bundle would help.
+- Must every count come from bitsets? Intersecting them finds the baskets that hold a product, a bundle or a proposal. But a symbol's partners are counted in one pass over its baskets, since an intersection for every pair grows with the square of the catalogue.
 - Should a packed file carry its code table? The spec doesn't say. It does here, unless it was packed with a table that was trained earlier, and then it needs that table to be unpacked.
 - Is a quantity part of a bundle? It isn't here, so two packs of pasta with one sauce use the same bundle as one of each.
 
@@ -10,4 +12,16 @@
 3. A bundle is accepted only when the table and the data together get smaller, so learning never makes my file larger.
 4. I can store a basket with a product that training never saw.
 5. A damaged file, or the wrong table, is refused. I never get other baskets from it.
-6. Packing millions of baskets takes seconds, since trying a bundle recounts only the baskets that hold it.
+6. Packing millions of ordinary baskets takes under a minute, since trying a bundle recounts only the baskets that hold it.
+
+## Other rules
+- A name is UTF-8, with no comma, `*`, control character or byte-order mark. Spaces around it are dropped, and names that differ in case or in any byte are different products.
+- A quantity is a whole number from 1 to 4,294,967,295. A product that's listed twice in a basket has its quantities added.
+- A blank line is an empty basket, and is kept. CR LF, and a byte-order mark at the start, are accepted and aren't kept.
+- The first bad line stops the run, and nothing is saved.
+- Baskets and products are numbered in 32 bits. Memory is the nearer limit, since all the baskets are held at once.
+- Sizes are compared in bits, and the file is then padded to a whole byte. A bundle that saves exactly nothing is pruned.
+- The same baskets always give the same file, on any number of cores.
+- `--table` takes any file that holds a table, whether from `train` or from `pack`. `unpack` only uses it for a file that has no table of its own.
+- `--out` replaces a file, but not one that's named as an input. If it's standard output, the report goes to standard error.
+- `generate` needs a shop of at least 100 products.

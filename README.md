@@ -1,2 +1,67 @@
 # baskets
-A compressor for shopping baskets.
+A compressor for shopping baskets. It learns which products are bought together, and stores each
+basket as a few shared bundles plus the remaining items.
+
+Build it with `stet release -o out/baskets`, and put out/ on your PATH.
+
+    $ baskets generate 1000000 > january.txt
+    $ baskets pack january.txt -o january.bsk --top 3
+    Packed 1,000,000 baskets with 10,080,070 items into 10,563,824 bytes.
+    4,055 bundles saved 31,091,030 bits.
+
+    bits saved  baskets  bundle
+       333,340   49,942  parmesan, pasta, tomato sauce
+       253,719   45,331  cereal, milk
+       229,111   32,933  bread, butter, jam
+    $ baskets unpack january.bsk | cmp - january.txt
+
+Each line of text is a basket, with commas between its products and `*` before a quantity. Baskets
+come back in the order that they went in, each with its products sorted by the bytes of their names.
+A bundle's "bits saved" is how much larger the file would be without that one bundle. Others would
+partly stand in for it, so the column doesn't add up to the total.
+
+A packed file holds its own code table. You can also train a table once and keep it apart, to pack
+later baskets with, even if they have new products.
+
+    $ baskets train january.txt -o shop.table --top 0
+    Learned a table of 40,060 bytes from 1,000,000 baskets with 10,080,070 items.
+    4,055 bundles saved 31,091,030 bits.
+    $ echo 'pasta*2, dragon fruit, tomato sauce' | baskets pack - -o today.bsk --table shop.table
+    Packed 1 basket with 3 items into 72 bytes.
+    Stored 1 product that training never saw.
+    $ baskets unpack today.bsk --table shop.table
+    dragon fruit, pasta*2, tomato sauce
+
+It exits with 1 for a bad line, a damaged file or the wrong table, and with 2 for a wrong command
+line or a file that can't be read or written.
+
+## How it works
+1. Intersecting the products' bitsets finds the baskets that use a product or a bundle, and its most
+   promising partners there are proposed for a merge (src/holders.stet, src/proposals.stet).
+2. A basket is covered by the largest bundles first, with no overlaps (src/bundles.stet).
+3. A proposal is tried by recounting just the baskets that hold it (src/draft.stet). It's priced in
+   exact bits, for its place in the table and for the Huffman codes of the data (src/ledger.stet).
+4. Merging and pruning take turns until neither shrinks the file (src/learn.stet).
+
+The file format is at the top of src/packed.stet.
+
+| On four cores | Text | Packed | `pack` | `unpack` | Memory |
+|-|-:|-:|-:|-:|-:|
+| 1 million baskets, 5,000 products | 129 MB | 10.6 MB | 4 to 5 s | 0.4 s | 0.3 GB |
+| 5 million baskets, 50,000 products | 702 MB | 62.5 MB | 30 to 40 s | 2.4 s | 1.3 GB |
+
+The first takes 14.5 MB with no bundles, 16.7 MB with xz and 23.6 MB with gzip. Learning is much
+slower if every basket is a random large share of a tiny shop, since thousands of bundles then
+compete for each one. Half a million such baskets, of 30 products, take two to three minutes.
+
+## What's proved, checked and tested
+- **Proved:** by the learner's own count of bits, a bundle is accepted only if the table and data
+  together get smaller, a prune never makes them larger, and learning never ends above where it
+  began. That this count is the file's real size is only tested, against a full recount of the
+  written bits after every step. So is that any bundles are found.
+- **Checked on every run:** before a file is saved, it's unpacked again and compared with the
+  baskets that were read, name by name and quantity by quantity. It's proved that packing can't
+  return without passing that check.
+- **Only tested:** reading and printing the text, the standard order, that bundles don't overlap,
+  that new products can be stored, that damaged files and wrong tables are refused, that a save is
+  all or nothing, and the speed on two million baskets.
