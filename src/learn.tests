@@ -1,7 +1,9 @@
+import random
 import ./basket_text
 import ./code_table { CodeTable }
 import ./made_up
 import ./packed
+import ./plain
 import ./samples { Receipt, as_scanned }
 
 fn packed_size(all: Baskets, chosen: [Bundle]) -> Int {
@@ -47,4 +49,48 @@ test "baskets that are all the same become one bundle, and its halves are droppe
 test "baskets with nothing to share get no bundles" {
   all = basket_text.parse(each("", "\n\n", "a\na\na\n", "a, b\nc, d\n"))
   expect learn(all) == Learned { bundles: [], saved_bits: 0 }
+}
+
+// Each basket has most of one or two patterns, which overlap, so that bundles compete.
+fn patterned(count: Size, product_count: Size, pattern_size: Size, seed: Int) -> Baskets {
+  var rng = random.new(seed), text = ""
+  names = List.filled_by(product_count, product => "p{product}")
+  patterns = List.filled_by(5, _ => rng.sample(names, rng.between(2, pattern_size)))
+  for _ in 0..count {
+    var bought = rng.sample(names, rng.below(3))
+    for _ in 0..=rng.below(2) {
+      bought.append(patterns[rng.below(5)].filter(_ => rng.chance(0.85)))
+    }
+
+    text.add(bought.join(",") + "\n")
+  }
+
+  basket_text.parse(text)
+}
+
+test "the plain learner finds the same bundles" (seed: Int) {
+  all = patterned(80, 12, 5, seed)
+  expect learn(all) == plain.learned(all)
+}
+
+test "and so it does in a made-up shop" {
+  set_time_limit(120s)
+  all = made_up.generate(1500, 100, each(1, 2))
+  expect learn(all) == plain.learned(all)
+}
+
+test "and in baskets that are longer than a symbol can see" {
+  set_time_limit(120s)
+  var rng = random.new(each(1, 2)), text = ""
+  for basket in 0..120 {
+    var names = List.filled_by(rng.between(100, 200) * (basket % 2), _ => "m{rng.below(3000)}")
+    for name in ["a", "b", "c", "m5", "x", "y", "z"] {
+      if rng.chance(0.8) { names.push(name) }
+    }
+
+    text.add(names.join(",") + "\n")
+  }
+
+  all = basket_text.parse(text)
+  expect learn(all) == plain.learned(all)
 }

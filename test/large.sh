@@ -3,10 +3,14 @@
 # needed, and is there to catch a recount of every basket for every bundle.
 set -e
 
+# The checksums are of what the first, plain version of the program wrote. Tuning mustn't change it.
+has_checksum() { test "$(cksum < "$1")" = "$2"; }
+
 "$PROGRAM" generate 2000000 > baskets
 timeout 120 "$PROGRAM" pack baskets -o packed --top 1 > report
 "$PROGRAM" unpack packed | cmp - baskets
 grep -q 'parmesan, pasta, tomato sauce$' report
+has_checksum packed '4197293203 21070299'
 
 # Without bundles, these take over 14 bytes each.
 test "$(wc -c < packed)" -lt 22000000
@@ -15,6 +19,14 @@ test "$(wc -c < packed)" -lt 22000000
 "$PROGRAM" generate 200000 --products 20000 --seed 2 > later
 "$PROGRAM" pack later -o later.packed --table packed | grep -q 'that training never saw'
 "$PROGRAM" unpack later.packed --table packed | cmp - later
+has_checksum later.packed '128826021 3319968'
+
+# A shop whose products can't be numbered in 16 bits, with the worth of every bundle.
+"$PROGRAM" generate 400000 --products 1000000 --seed 3 > wide
+timeout 120 "$PROGRAM" pack wide -o wide.packed --top 1000000 > wide.report
+"$PROGRAM" unpack wide.packed | cmp - wide
+has_checksum wide.packed '7364318 8242697'
+has_checksum wide.report '2327023717 2617525'
 
 # One basket in reverse order, whose line is longer than the program reads at a time.
 seq -f 'a product with the number %07.0f' 600000 -1 1 | paste -s -d , > long

@@ -1,0 +1,185 @@
+// The learner as plainly as it can be written, for the fast one to be compared with. It keeps no
+// index or cache, and builds a whole Huffman code to price each change.
+import ./baskets { Baskets, Product }
+import ./code_table
+import ./learn { Bundle, Learned }
+import ./prefix_code
+
+// `members` has each symbol's products, and `order` the bundles in use, as the cover tries them.
+// `covers` has a symbol for each product of each basket.
+data Model {
+  product_count: Size,
+  bought: List<List<Product>>,
+  members: List<List<Product>>,
+  order: List<Int> = [],
+  covers: List<List<Int>>,
+  usages: List<Int>,
+  bits: Int = 0,
+}
+
+data Proposal { first: Int, second: Int, together: Int, gain: F64 }
+
+pub fn learned(training: Baskets) -> Learned {
+  var model = Model.of(training), rejections = Map<(Int, Int), Int>(), safe = Set<Int>()
+  plain_bits = model.bits
+  var active = List.filled_by(model.product_count, product => product)
+  loop {
+    while not active.is_empty() { active = model.merge_round(active, edit rejections) }
+
+    is_full_sweep = safe.is_empty()
+    symbols = model.order.sorted().filter(symbol => not safe.has(symbol))
+    bundles = symbols.map(symbol => Bundle {
+      members: model.members[symbol],
+      usage: model.usages[symbol],
+      worth: model.without(symbol).bits - model.bits,
+    })
+
+    for i, bundle in bundles {
+      if bundle.worth > 0 { continue }
+      pruned = model.without(symbols[i])
+      if pruned.bits > model.bits { continue }
+      model = pruned
+      for product in bundle.members { active.push_unique(product) }
+    }
+
+    if not active.is_empty() {
+      for i, bundle in bundles {
+        if bundle.worth >= 256 { safe.add(symbols[i]) }
+      }
+    } else if is_full_sweep {
+      return Learned { bundles, saved_bits: plain_bits - model.bits }
+    } else {
+      safe.clear()
+    }
+  }
+}
+
+fn Model.of(training: Baskets) -> Model {
+  bought = List.filled_by(training.count(), basket => training.at(basket).map(item => item.product))
+  var model = Model {
+    product_count: training.names.size,
+    members: List.filled_by(training.names.size, product => [Product(product)].list()),
+    covers: bought.map(_ => List<Int>()),
+    usages: List.filled(training.names.size, 0),
+    bought,
+  }
+
+  model.recount([])
+  model
+}
+
+fn Model.with_bundle(self, members: [Product]) -> Model {
+  var next = copy self
+  place = @order.count(symbol => @members[symbol].size >= members.size)
+  next.order.insert(place, @members.size)
+  next.members.push(members.list())
+  next.usages.push(0)
+  next.recount(members)
+  next
+}
+
+fn Model.without(self, bundle: Int) -> Model {
+  var next = copy self
+  next.order.retain(symbol => symbol != bundle)
+  next.recount(@members[bundle])
+  next
+}
+
+// Covers the baskets that hold these products from the start, and drops the bundles left unused.
+fn Model.recount(edit self, held: [Product]) {
+  for basket in 0..@bought.size {
+    if not held.all(product => @bought[basket].has(product)) { continue }
+    for symbol in Set.of(@covers[basket]) { @usages[symbol] -= 1 }
+    @covers[basket] = @cover(@bought[basket])
+    for symbol in Set.of(@covers[basket]) { @usages[symbol] += 1 }
+  }
+
+  @order = @order.filter(symbol => @usages[symbol] > 0)
+  @bits = @order.sum(symbol => @table_bits(@members[symbol].size))
+  for symbol, length in prefix_code.best_lengths(@usages) { @bits += @usages[symbol] * length }
+}
+
+fn Model.cover(self, products: [Product]) -> List<Int> {
+  var free = Set.of(products), symbols = products.map(product => Int(product))
+  for symbol in @order {
+    if not @members[symbol].all(product => free.has(product)) { continue }
+    for product in @members[symbol] {
+      free.swap_remove(product)
+      symbols[products.partition_point(other => other < product)] = symbol
+    }
+  }
+
+  symbols
+}
+
+fn Model.table_bits(self, size: Size) -> Int { code_table.bundle_bits(size, @product_count) }
+
+fn Model.merge_round(edit self, active: [Int], edit rejections: Map<(Int, Int), Int>) -> List<Int> {
+  var proposals = active.flat_map(symbol => @best_partners(symbol, rejections)), next = List<Int>()
+  proposals.sort_by(proposal => (-proposal.gain, proposal.first, proposal.second))
+  proposals.dedup_by(proposal => (proposal.first, proposal.second))
+  for proposal in proposals {
+    Proposal { first, second, together, .. } = proposal
+    next.push_unique(first)
+    next.push_unique(second)
+    if 2 * min(@usages[first], @usages[second]) < together { continue }
+
+    merged = @with_bundle((@members[first] + @members[second]).sorted())
+    if merged.bits < @bits {
+      next.push(@members.size)
+      self = merged
+    } else {
+      rejections[(first, second)] = together
+    }
+  }
+
+  next
+}
+
+fn Model.best_partners(self, symbol: Int, rejections: Map<(Int, Int), Int>) -> List<Proposal> {
+  var tally = Map<Int, Int>()
+  for cover in @covers {
+    at = cover.find(symbol) else continue
+    for other in Set.of(cover[max(at - 128, 0)..min(at + 128, cover.size)]) {
+      if other != symbol { tally.increment(other) }
+    }
+  }
+
+  (met, total_usage) = (tally.values().sum(), @usages.sum())
+  var best = List<Proposal>()
+  for other, together in tally {
+    by_chance = F64(met) * F64(@usages[other]) / F64(total_usage - @usages[symbol])
+    surprise =
+      F64(together) * (F64(together) / by_chance).log2() - (F64(together) - by_chance) / F64(2).ln()
+    is_habit = F64(together) > 2.0 * by_chance and surprise > 30.0
+    (first, second) = (min(symbol, other), max(symbol, other))
+    gain = @estimated_gain(first, second, together, total_usage)
+    large_gain = 0.001 * F64(@bits)
+    is_promising = if is_habit {
+      gain > 0.0
+    } else {
+      gain > large_gain and F64(57 * together) >= large_gain
+    }
+
+    if is_promising and together >= 2 and together > (rejections.get((first, second)) else 0) {
+      best.push(Proposal { first, second, together, gain })
+    }
+  }
+
+  best.sorted_by(proposal => -proposal.gain).first_items(4).list()
+}
+
+fn Model.estimated_gain(self, first: Int, second: Int, together: Int, total: Int) -> F64 {
+  var gain = weighted_log(total) - weighted_log(total - together) + weighted_log(together)
+  for symbol in [first, second] {
+    (usage, size) = (@usages[symbol], @members[symbol].size)
+    gain -= weighted_log(usage) - weighted_log(usage - together)
+    if usage == together and size > 1 { gain += F64(@table_bits(size)) }
+  }
+
+  gain - F64(@table_bits(@members[first].size + @members[second].size))
+}
+
+fn weighted_log(count: Int) -> F64 {
+  if count == 0 { 0.0 } else { F64(count) * F64(count).log2() }
+}
