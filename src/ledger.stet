@@ -3,25 +3,35 @@
 // alone.
 import ./bundles { Bundles, Symbol }
 import ./code_table
+import ./huffman { Run }
+import ./windows { Windows }
 
 // How much each symbol's usage would rise or fall.
 pub type Changes = Map<Symbol, Int>
 
-// Some symbols, or nodes of a Huffman tree, that have the same weight.
-data Run { weight: Int, count: Int }
-
 // A bundle that isn't used isn't in the table, so it costs nothing.
 pub type Ledger {
   usages: List<Int>,
-  runs: List<Run>,  // The usages that aren't 0, in order. There are far fewer runs than symbols.
-  table_bits: Int,
+  // The usages that aren't 0 are those in `runs`, with the edits in `pending`. Most changes are
+  // priced by `windows` alone, so the runs are seldom brought up to date.
+  runs: List<Run>,
+  pending: List<Run> = [],
+  windows: Windows,
+  table_bits: Int = 0,
   pub readonly bits: Int,
 }
 
+// How many edits may be pending.
+const most_pending = 4096
+
+// What the ledger would come to after some changes.
+data Price { edits: List<Run>, table_bits: Int, saving: Int, is_in_windows: Bool }
+
 // Starts with the usage of each product, and no bundles.
 pub fn Ledger.new(take usages: List<Int>) -> Ledger {
-  runs = with_edits([], usages.map(usage => Run { weight: usage, count: 1 }))
-  Ledger { usages, table_bits: 0, bits: huffman_bits(runs), runs }
+  runs = with_unsorted_edits([], usages.map(usage => Run { weight: usage, count: 1 }))
+  nodes = huffman.nodes_up_to(runs)
+  Ledger { usages, windows: Windows.new(runs, nodes), bits: huffman.tree_bits(nodes), runs }
 }
 
 // A bundle that's on trial is past the end of the list.
@@ -31,20 +41,20 @@ pub fn Ledger.total_usage(self) -> Int { @usages.sum() }
 
 // Returns how much smaller the changes would make the table and the data together.
 pub fn Ledger.saving(self, changes: Changes, bundles: Bundles) -> Int {
-  @bits - @table_bits_after(changes, bundles) - huffman_bits(@runs_after(changes))
+  @price(changes, bundles).saving
 }
 
 // Makes the changes only if they save at least `least` bits. Nothing else changes a Ledger.
 pub fn Ledger.accept(edit self, changes: Changes, bundles: Bundles, least: Size) -> Bool {
-  claim result == ((old self).saving(changes, bundles) >= least)
-  claim if result { @bits <= old @bits - least } else { identical(self, old self) }
+  tested claim result == ((old self).saving(changes, bundles) >= least)
+  tested claim if result { @bits <= old @bits - least } else { identical(self, old self) }
 
-  saving = @saving(changes, bundles)
-  if saving < least { return false }
+  price = @price(changes, bundles)
+  if price.saving < least { return false }
 
-  @bits -= saving
-  @runs = @runs_after(changes)
-  @table_bits = @table_bits_after(changes, bundles)
+  @bits -= price.saving
+  @table_bits = price.table_bits
+  @edit_runs(price.edits, price.is_in_windows)
   @usages.grow_to(bundles.symbol_count(), 0)
   for symbol, change in changes { @usages[symbol] += change }
   true
@@ -61,68 +71,38 @@ fn Ledger.table_bits_after(self, changes: Changes, bundles: Bundles) -> Int {
   bits
 }
 
-fn Ledger.runs_after(self, changes: Changes) -> List<Run> {
+fn Ledger.price(self, changes: Changes, bundles: Bundles) -> Price {
   var edits = List<Run>()
+  edits.reserve(2 * changes.size)
   for symbol, change in changes {
+    if change == 0 { continue }
     edits.push(Run { weight: @usage(symbol), count: -1 })
     edits.push(Run { weight: @usage(symbol) + change, count: 1 })
   }
 
-  with_edits(@runs, edits)
+  huffman.sort_edits(edit edits)
+  table_bits = @table_bits_after(changes, bundles)
+  in_windows = @windows.bits_after(edits)
+  data_bits = in_windows
+    else huffman.tree_bits(huffman.nodes_up_to(with_unsorted_edits(@runs, @pending + edits)))
+  saving = @bits - table_bits - data_bits
+  Price { edits, table_bits, saving, is_in_windows: in_windows is not none }
 }
 
-// Adds each edit's count to the run of its weight.
-fn with_edits(runs: [Run], take edits: List<Run>) -> List<Run> {
-  edits.retain(run => run.weight > 0)
-  edits.sort_by(run => run.weight)
-
-  var merged = List<Run>(), done = 0
-  for run in edits {
-    end = done + runs[done..].partition_point(earlier => earlier.weight <= run.weight)
-    merged.extend(runs[done..end])
-    done = end
-    push_run(edit merged, run)
+fn Ledger.edit_runs(edit self, edits: [Run], is_in_windows: Bool) {
+  @pending.extend(edits)
+  if @pending.size > most_pending or not is_in_windows {
+    @runs = with_unsorted_edits(@runs, @pending.take())
   }
 
-  merged.extend(runs[done..])
-  merged.retain(run => run.count > 0)
-  merged
-}
-
-inline fn push_run(edit runs: List<Run>, run: Run) {
-  if edit runs.last() is some(last) and last.weight == run.weight {
-    last.count += run.count
+  if is_in_windows {
+    @windows.apply(edits)
   } else {
-    runs.push(run)
+    @windows = Windows.new(@runs, huffman.nodes_up_to(@runs))
   }
 }
 
-// Returns the size of the data under a Huffman code, which is the total weight of the tree's inner
-// nodes. It pairs up a whole run at a time, and an odd one out waits for the next run.
-fn huffman_bits(leaves: [Run]) -> Int {
-  if leaves is [Run { weight, count: 1 }] { return weight }
-
-  var inner = List<Run>(), next_leaf = 0, next_inner = 0, waiting: Int? = none, total = 0
-  while next_leaf < leaves.size or next_inner < inner.size {
-    is_leaf = next_inner == inner.size
-      or next_leaf < leaves.size and leaves[next_leaf].weight <= inner[next_inner].weight
-    run = if is_leaf { leaves[next_leaf] } else { inner[next_inner] }
-    if is_leaf { next_leaf += 1 } else { next_inner += 1 }
-
-    var left = run.count
-    if waiting.take() is some(odd) {
-      push_run(edit inner, Run { weight: odd + run.weight, count: 1 })
-      total += odd + run.weight
-      left -= 1
-    }
-
-    if left >= 2 {
-      push_run(edit inner, Run { weight: 2 * run.weight, count: left / 2 })
-      total += 2 * run.weight * (left / 2)
-    }
-
-    if left % 2 == 1 { waiting = run.weight }
-  }
-
-  total
+fn with_unsorted_edits(runs: [Run], take edits: List<Run>) -> List<Run> {
+  huffman.sort_edits(edit edits)
+  huffman.with_edits(runs, edits)
 }
