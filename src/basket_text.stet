@@ -1,6 +1,7 @@
-// Reads and writes baskets as text. Each line is a basket, such as `pasta*2, tomato sauce`.
+// Reads baskets as text. Each line is a basket, such as `pasta*2, tomato sauce`.
 import parallel
-import ./baskets { Baskets, Item, Product, Quantity }
+import ./baskets { Baskets, Item }
+import ./batch { Product, Quantity }
 
 pub table Problem | message: Str {
   no_name         | "an item has no name"
@@ -139,34 +140,4 @@ fn parse_name(bytes: [u8]) -> Text fails Problem {
   name = bytes.utf8() else fail :bad_name
   if not is_name(name) { fail :bad_name }
   name
-}
-
-// Passes the baskets' lines to `add`, many at a time.
-pub fn write<E>(all: Baskets, add: fn([u8]) fails E) {
-  batch_size = 4096
-  round_size = 16 * batch_size
-  for first in 0..all.count() by round_size {
-    end = min(first + round_size, all.count())
-    batches = parallel.filled_by((end - first).ceil_div(batch_size), batch => {
-      from = first + batch * batch_size
-      lines(all, from, min(from + batch_size, end))
-    })
-
-    for text in batches { add(text) }
-  }
-}
-
-fn lines(all: Baskets, from: Int, to: Int) -> Text {
-  var text = ""
-  for basket in from..to {
-    for i, item in all.at(basket) {
-      if i > 0 { text.add(", ") }
-      text.add(all.names[item.product])
-      if item.quantity > 1 { text.add("*{item.quantity}") }
-    }
-
-    text.push('\n')
-  }
-
-  text
 }

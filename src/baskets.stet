@@ -1,9 +1,6 @@
 // A list of shopping baskets, kept in flat lists so that millions of them stay compact.
 import parallel
-
-// A position in a list of product names.
-pub type Product = u32
-pub type Quantity = u32 where it >= 1
+import ./batch { Batch, Product, Quantity }
 
 pub data Item { product: Product, quantity: Quantity = 1 }
 
@@ -23,6 +20,21 @@ pub fn Baskets.count(self) -> Int { @starts.size - 1 }
 
 pub inline fn Baskets.at(self, basket: Int) -> [Item] {
   @items[@starts[basket]..@starts[basket + 1]]
+}
+
+pub fn Baskets.batch_count(self) -> Size { @count().ceil_div(batch_size) }
+
+// Returns how many baskets come before a batch.
+pub fn Baskets.first_of(self, batch: Int) -> Int { min(batch * batch_size, @count()) }
+
+pub fn Baskets.batch(self, number: Int) -> Batch {
+  var batch = Batch {}
+  for basket in @first_of(number)..@first_of(number + 1) {
+    for item in @at(basket) { batch.add_item(item.product, item.quantity) }
+    batch.end_basket()
+  }
+
+  batch
 }
 
 // Whether the baskets have the same names and quantities in the same places, however the products

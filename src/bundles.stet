@@ -1,6 +1,7 @@
 // Bundles of products, and the one way that they cover a basket.
 import sorted/numbers
-import ./baskets { Baskets, Product }
+import ./baskets { Baskets }
+import ./batch { Product }
 
 // What a code stands for. The first symbols are the products by themselves, with their own numbers,
 // and the bundles follow in the order that they were added.

@@ -6,7 +6,8 @@
 import crc
 import cursor/bits { Reader, Writer }
 import ./basket_text
-import ./baskets { Baskets, Product }
+import ./baskets { Baskets }
+import ./batch { Product }
 import ./bundles { Bundles }
 import ./fields { Malformed }
 import ./prefix_code { Code }

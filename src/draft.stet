@@ -1,7 +1,8 @@
 // A code table while it's being learned, with the cover of every training basket. A bundle is tried
 // by recounting only the baskets that hold it, and kept only if the ledger accepts the result.
 import parallel
-import ./baskets { Baskets, Product }
+import ./baskets { Baskets }
+import ./batch { Product }
 import ./bundles { Bundles, Rank, Slot, Symbol, position_of }
 import ./holders { Basket, Holders }
 import ./ledger { Changes, Ledger }

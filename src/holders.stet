@@ -1,5 +1,6 @@
 // Finds the baskets that hold a set of products, by intersecting a bitset for each product.
-import ./baskets { Baskets, Product }
+import ./baskets { Baskets }
+import ./batch { Product }
 
 // A position in Baskets.
 pub type Basket = u32

@@ -1,6 +1,7 @@
 // Learns bundles, by merging and pruning for as long as the file shrinks.
 import parallel
-import ./baskets { Baskets, Product }
+import ./baskets { Baskets }
+import ./batch { Product }
 import ./bundles { Symbol }
 import ./draft { Draft }
 import ./proposals { Rejections }

@@ -1,7 +1,8 @@
 // Makes up a shop and its customers' baskets. A basket has some loose products, and parts of some
 // habits, which are sets of products that go together.
 import random
-import ./baskets { Baskets, Item, Product, Quantity }
+import ./baskets { Baskets, Item }
+import ./batch { Product, Quantity }
 
 // The commonest habits, in order. The shop gets more of them at random.
 pub const meals: List<Text> = [

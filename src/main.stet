@@ -4,10 +4,12 @@ import io
 import system
 import ./basket_text
 import ./baskets { Baskets }
+import ./batch { Batch }
 import ./code_table { CodeTable }
 import ./learn { Learned }
 import ./made_up
 import ./packed
+import ./printer { Lines, Printer }
 import ./report
 
 // Compresses shopping baskets, by learning which products are bought together.
@@ -65,7 +67,30 @@ fn read_baskets(file: cli.FileOrDash) -> Baskets {
   parser.finish()
 }
 
-fn print_baskets(all: Baskets) { io.with_stdout(add => basket_text.write(all, add)) }
+// How many batches are turned into text while the ones before them are written.
+const print_round = 12
+
+inline fn print_batches(names: [Text], count: Size, batch_at: pure fn(Int) -> Batch) {
+  printer = Printer.new(names)
+  var rounds = List.filled(2, List.filled(print_round, Lines.new()))
+  _ = rounds.pipeline(
+    count.ceil_div(print_round),
+    (number, edit round) => {
+      first = number * print_round
+      round.truncate(count - first)
+      round.parallel_each((i, edit lines) => printer.print(batch_at(first + i), edit lines))
+      true
+    },
+    (_, edit round) => {
+      for lines in round { Stdout.write(lines.bytes()) }
+      if Stdout.flush() is :failed(reason) { fail io.Error { path: "standard output", reason } }
+    },
+  )
+}
+
+fn print_baskets(all: Baskets) {
+  print_batches(all.names, all.batch_count(), i => all.batch(i))
+}
 
 fn refuse_to_overwrite(input: Path?, out: cli.File) {
   if input is some(path) and io.is_same_file(path, out.path()) {

@@ -12,7 +12,8 @@
 // Only the table and the codes depend on which bundles were chosen.
 import crc
 import cursor/bits { Reader, Writer }
-import ./baskets { Baskets, Item, Product, Quantity }
+import ./baskets { Baskets, Item }
+import ./batch { Product, Quantity }
 import ./code_table { CodeTable }
 import ./fields { Malformed }
 import ./number_list

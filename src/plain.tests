@@ -1,6 +1,7 @@
 // The learner as plainly as it can be written, for the fast one to be compared with. It keeps no
 // index or cache, and builds a whole Huffman code to price each change.
-import ./baskets { Baskets, Product }
+import ./baskets { Baskets }
+import ./batch { Product }
 import ./code_table
 import ./learn { Bundle, Learned }
 import ./prefix_code

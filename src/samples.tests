@@ -1,6 +1,6 @@
 // Small baskets for tests, and a plain model of their standard order.
-import ./basket_text
 import ./baskets { Baskets }
+import ./printer { Lines, Printer }
 
 // With few products, generated baskets often share some.
 pub table Good | text: Str {
@@ -37,7 +37,11 @@ pub fn in_standard_order(receipts: [Receipt]) -> Text {
 }
 
 pub fn text_of(all: Baskets) -> Text {
-  var bytes = List<u8>()
-  basket_text.write(all, part => bytes.extend(part))
-  bytes.utf8_lossy()
+  var text = "", lines = Lines.new()
+  for number in 0..all.batch_count() {
+    Printer.new(all.names).print(all.batch(number), edit lines)
+    text.add(lines.bytes().utf8_lossy())
+  }
+
+  text
 }

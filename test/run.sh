@@ -9,3 +9,9 @@ test "$("$PROGRAM" unpack - < packed)" = 'pasta, sauce'
 echo 'tea*2' | "$PROGRAM" pack - -o /dev/stdout 2> report | "$PROGRAM" unpack - > unpacked
 test "$(cat unpacked)" = 'tea*2'
 grep -q '^Packed 1 basket' report
+
+# Baskets that can't be printed are reported.
+status=0
+"$PROGRAM" unpack packed > /dev/full 2> report || status=$?
+test "$status" = 2
+test "$(cat report)" = 'baskets: "standard output": the disk is full'
