@@ -37,15 +37,6 @@ pub fn Baskets.batch(self, number: Int) -> Batch {
   batch
 }
 
-// Whether the baskets have the same names and quantities in the same places, however the products
-// are numbered.
-pub fn Baskets.has_same_contents(self, other: Baskets) -> Bool {
-  @starts == other.starts and @items.size == other.items.size and every i, item in @items {
-    item.quantity == other.items[i].quantity
-      and @names[item.product] == other.names[other.items[i].product]
-  }
-}
-
 // Gives each product its position in `names`, which has to be sorted and hold all the present
 // names. That puts baskets whose products were numbered in any order into the standard one.
 pub fn Baskets.renumber(edit self, take names: List<Text>) {

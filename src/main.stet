@@ -145,12 +145,12 @@ fn train(file: cli.FileOrDash, options: Train) {
 fn unpack(file: cli.FileOrDash, options: Unpack) {
   trained = options.table.map(named => read_table(named))
   bytes = io.reader_or_stdin(file.path()).read_all()
-  all = packed.unpack(bytes, trained) catch refusal {
+  unpacked = packed.unpack(bytes, trained) catch refusal {
     hint = if refusal is :no_table { ", so name that with --table" } else { "" }
     fail Failure.bad_input("can't unpack {file.text()}: {refusal.message}{hint}")
   }
 
-  print_baskets(all)
+  print_batches(unpacked.names(), unpacked.batch_count(), i => unpacked.batch(i))
 }
 
 fn run(command: Command) {

@@ -3,8 +3,9 @@
 // Each number is in a class. A small one has a class to itself, and the others have one for each
 // bit width. The list is written as its size, the number of classes, their code's lengths, and then
 // each number's class, followed for a large number by its bits below the highest.
-import cursor/bits { Reader, Writer }
+import cursor/bits { Writer }
 import ./fields { Malformed }
+import ./marks { Mark, Spacing }
 import ./prefix_code { Code }
 
 const small_width = 5
@@ -40,16 +41,52 @@ pub fn write(edit out: Writer, numbers: [Size]) {
   }
 }
 
-pub fn read(edit input: Reader) -> List<Size> fails Malformed {
+// A list in a file, with marks from which it can be read.
+pub type NumberList { code: Code, marks: List<Mark> }
+
+// Checks the list that starts at a bit's position.
+pub fn NumberList.new(bytes: [u8], start: Int, spacing: Spacing) -> NumberList fails Malformed {
+  var input = bits.reader(bytes)
+  input.skip(start) catch _ { fail Malformed {} }
   size = fields.read_list_size(edit input)
   classes = fields.read_count(edit input)
   if classes > class_count { fail Malformed {} }
 
   code = prefix_code.read_lengths(edit input, classes)
-  List.filled_by(size, _ => {
-    class = code.read(edit input)
-    if class < small_count { return class }
-    width = low_width(class)
-    Size.of((1 << width) + fields.read_fixed(edit input, width)) else fail Malformed {}
-  })
+  found = marks.survey(
+    input.position,
+    8 * bytes.size,
+    spacing,
+    mark => mark.count >= size,
+    (edit position) => read_number(code, bytes, edit position),
+  )
+  NumberList { code, marks: found }
+}
+
+inline fn read_number(code: Code, bytes: [u8], edit position: Int) -> Size fails Malformed {
+  class = code.read(bytes, edit position)
+  if class < small_count { return class }
+  width = low_width(class)
+  low = Int(bits.peek_at(bytes, position) >> (64 - width))
+  position += width
+  Size.of((1 << width) + low) else fail Malformed {}
+}
+
+// Returns the mark after the last number.
+pub inline fn NumberList.end(self) -> Mark { @marks[@marks.size - 1] }
+
+pub inline fn NumberList.read(self, bytes: [u8], edit mark: Mark) -> ignorable Size
+    fails Malformed {
+  mark.advance((edit position) => read_number(@code, bytes, edit position))
+}
+
+pub inline fn NumberList.last_mark_where(self, is_before: fn(Mark) -> Bool) -> Mark {
+  marks.last_where(@marks, is_before)
+}
+
+// Returns the mark that has `count` numbers before it.
+pub fn NumberList.mark_at(self, bytes: [u8], count: Int) -> Mark fails Malformed {
+  var mark = @last_mark_where(earlier => earlier.count <= count)
+  while mark.count < count { @read(bytes, edit mark) }
+  mark
 }

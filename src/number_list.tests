@@ -5,8 +5,11 @@ fn encode(numbers: [Size]) -> List<u8> {
 }
 
 fn decode(bytes: [u8]) -> List<Size> {
-  var input = bits.reader(bytes)
-  read(edit input)
+  list = NumberList.new(bytes, 0, Spacing { step: 16, run_up: 32 })
+  List.filled_by(list.end().count, i => {
+    var mark = list.mark_at(bytes, i)
+    list.read(bytes, edit mark)
+  })
 }
 
 test "a list reads back" (numbers: List<Size>) { expect decode(encode(numbers)) == numbers }

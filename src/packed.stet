@@ -11,12 +11,15 @@
 //
 // Only the table and the codes depend on which bundles were chosen.
 import crc
+import parallel
 import cursor/bits { Reader, Writer }
 import ./baskets { Baskets, Item }
-import ./batch { Product, Quantity }
+import ./batch { Batch }
 import ./code_table { CodeTable }
 import ./fields { Malformed }
+import ./marks { Spacing }
 import ./number_list
+import ./reading { Contents }
 
 const magic = "BSKT"
 const version = u8(1)
@@ -63,12 +66,41 @@ pub fn unseen_names(all: Baskets, trained: CodeTable) -> List<Text> {
   all.names.filter(name => not known.has(name))
 }
 
+// A packed file, all of whose baskets have been checked.
+pub type Unpacked { contents: Contents }
+
+// How many baskets a thread unpacks at a time.
+const batch_size = 2048
+
 // `trained` is only used if the file has no table of its own.
-pub fn unpack(file: [u8], trained: CodeTable? = none) -> Baskets fails Refusal {
-  var input = bits.reader(checked_body(file))
+pub fn unpack(file: [u8], trained: CodeTable? = none) -> Unpacked fails Refusal {
+  unpacked = Unpacked { contents: open(file, trained) }
+  parallel.each_index(unpacked.batch_count(), number => {
+    _ = unpacked.checked_batch(number) catch _ { fail Refusal.damaged }
+  })
+
+  unpacked
+}
+
+pub fn Unpacked.names(self) -> [Text] { @contents.table.names }
+
+pub fn Unpacked.batch_count(self) -> Size { @contents.count().ceil_div(batch_size) }
+
+// Reading a batch a second time takes less than keeping them all would.
+pub fn Unpacked.batch(self, number: Int) -> Batch {
+  @checked_batch(number) catch _ { panic("every batch was checked") }
+}
+
+fn Unpacked.checked_batch(self, number: Int) -> Batch fails Malformed {
+  @contents.batch(number * batch_size, min((number + 1) * batch_size, @contents.count()))
+}
+
+fn open(file: [u8], trained: CodeTable?, spacing: Spacing = Spacing {}) -> Contents fails Refusal {
+  body = checked_body(file)
+  var input = bits.reader(body)
   {
     table = read_table(edit input, trained)
-    read_baskets(edit input, table)
+    Contents.new(body, input.position, table, spacing)
   } catch Malformed(_) {
     fail :damaged
   }
@@ -96,9 +128,23 @@ fn finish_file(take out: Writer, trained: CodeTable?, all: Baskets) -> List<u8> 
   file
 }
 
+// Whether the file has the same names and quantities in the same places, however the products are
+// numbered.
 fn unpacks_to(file: [u8], trained: CodeTable?, all: Baskets) -> Bool {
-  unpacked = unpack(file, trained) catch _ { return false }
-  unpacked.has_same_contents(all)
+  contents = open(file, trained) catch _ { return false }
+  if contents.count() != all.count() { return false }
+
+  numbers = Map.of_pairs(List.filled_by(all.names.size, i => (all.names[i][..], i)))
+  ours = contents.table.names.map(name => numbers.get(name) else -1)
+  parallel
+    .filled_by(all.batch_count(), number => {
+      given = all.batch(number)
+      read = contents.batch(all.first_of(number), all.first_of(number + 1)) catch _ { return false }
+      read.starts == given.starts
+        and read.multiples == given.multiples
+        and every i, product in read.products { ours[product] == given.products[i] }
+    })
+    .all(is_same => is_same)
 }
 
 fn with_checksum(take bytes: List<u8>) -> List<u8> {
@@ -132,13 +178,6 @@ fn write_baskets(edit out: Writer, all: Baskets, table: CodeTable) {
   write_quantities(edit out, all.items)
 }
 
-fn read_baskets(edit input: Reader, table: CodeTable) -> Baskets fails Malformed {
-  var all = read_products(edit input, table)
-  read_quantities(edit input, edit all.items)
-  if input.align() != 0 or input.remaining() > 0 { fail Malformed {} }
-  all
-}
-
 fn write_products(edit out: Writer, all: Baskets, table: CodeTable) {
   slots = table.bundles.cover_all(all)
   var gaps = List<Size>(), strays = List<Size>(), sizes = List<Size>(), latest = 0
@@ -167,44 +206,6 @@ fn write_products(edit out: Writer, all: Baskets, table: CodeTable) {
   }
 }
 
-fn read_products(edit input: Reader, table: CodeTable) -> Baskets fails Malformed {
-  gaps = number_list.read(edit input)
-  strays = number_list.read(edit input)
-  if gaps.size != strays.size or strays.any(product => product >= table.names.size) {
-    fail Malformed {}
-  }
-
-  var all = Baskets { names: table.names }, next_stray = 0, latest = 0
-  for basket, size in number_list.read(edit input) {
-    if size > table.names.size { fail Malformed {} }
-    end = all.items.size + size
-    while all.items.size < end {
-      for product in table.bundles.members(table.code.read(edit input)) {
-        all.items.push(Item { product })
-      }
-    }
-
-    if all.items.size > end { fail Malformed {} }
-    while gaps.get(next_stray) is some(gap) and gap == basket - latest {
-      all.items.push(Item { product: Product(strays[next_stray]) })
-      next_stray += 1
-      latest = basket
-    }
-
-    all.starts.push(all.items.size)
-  }
-
-  if next_stray < strays.size { fail Malformed {} }
-  baskets.edit_each(all.starts, edit all.items, (_, edit basket) => {
-    baskets.sort_items(edit basket)
-    for i in 1..basket.size {
-      if basket[i - 1].product == basket[i].product { fail Malformed {} }
-    }
-  })
-
-  all
-}
-
 fn write_quantities(edit out: Writer, items: [Item]) {
   var gaps = List<Size>(), excesses = List<Size>(), next = 0
   for at, item in items {
@@ -217,17 +218,4 @@ fn write_quantities(edit out: Writer, items: [Item]) {
 
   number_list.write(edit out, gaps)
   number_list.write(edit out, excesses)
-}
-
-fn read_quantities(edit input: Reader, edit items: [Item]) fails Malformed {
-  gaps = number_list.read(edit input)
-  excesses = number_list.read(edit input)
-  if gaps.size != excesses.size { fail Malformed {} }
-
-  var next = 0
-  for i, gap in gaps {
-    edit item = items.get(next + gap) else fail Malformed {}
-    item.quantity = Quantity.of(excesses[i] + 2) else fail Malformed {}
-    next += gap + 1
-  }
 }

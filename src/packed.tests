@@ -1,6 +1,10 @@
 import codec
 import ./basket_text
-import ./samples { Receipt, as_scanned, in_standard_order, text_of }
+import ./samples { Receipt, as_scanned, in_standard_order, lines_of }
+
+fn text_of(unpacked: Unpacked) -> Text {
+  lines_of(unpacked.names(), List.filled_by(unpacked.batch_count(), i => unpacked.batch(i)))
+}
 
 // Fits a table whose bundles are the products of the first few baskets.
 fn table_for(all: Baskets) -> CodeTable {
@@ -59,6 +63,20 @@ test "a table from other baskets stores any basket" (
   expect text_of(unpack(file, trained)) == in_standard_order(later)
 }
 
+test "any range of baskets can be read by itself" (
+  training: List<Receipt>,
+  later: List<Receipt>,
+  cuts: [u8; 2],
+) {
+  trained = table_in(pack_text(as_scanned(training)))
+  file = pack_with(basket_text.parse(as_scanned(later)), trained)
+  contents = open(file, trained, Spacing { step: 4, run_up: 8 })
+  first = Int(cuts[0]) % (later.size + 1)
+  end = first + Int(cuts[1]) % (later.size - first + 1)
+  expect lines_of(contents.table.names, [contents.batch(first, end)])
+    == in_standard_order(later[first..end])
+}
+
 // Egg is only ever seen in bundles, so it has no code. The new names fall before, among and after
 // the known ones.
 const later_sample = "apple*3, egg, ham, zest\n\negg\nham, ice, jam, tea*2\nzest\n"
@@ -105,7 +123,7 @@ fn expect_refused_or_standard(take forged: List<u8>) {
     return
   }
 
-  expect text_of(basket_text.parse(text_of(all))) == text_of(all)
+  expect samples.text_of(basket_text.parse(text_of(all))) == text_of(all)
 }
 
 test "a forged file is refused, or gives baskets in the standard order" (

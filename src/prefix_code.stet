@@ -62,7 +62,7 @@ pub type Code {
   symbols: List<u32>,            // The symbols that have codes, in the order of their codes.
   firsts: [Int; max_width + 2],  // For each length, where it starts in `symbols`.
   floors: [Int; max_width + 2],  // For each length, its first padded code.
-  shortest: List<u8>,
+  shortest: List<Length>,
 }
 
 pub fn Code.for_usages(usages: [Int]) -> Code {
@@ -93,7 +93,7 @@ pub fn Code.of(take lengths: List<Length>) -> Code? {
 
   shortest = List.filled_by(1 << lookup_bits, start => {
     padded = start << (max_width - lookup_bits)
-    u8(floors[1..].partition_point(floor => floor <= padded))
+    Length(floors[1..=max_width].partition_point(floor => floor <= padded))
   })
 
   Code { lengths, words, symbols, firsts, floors, shortest }
@@ -107,13 +107,17 @@ pub inline fn Code.write(self, edit out: Writer, symbol: Int) {
   fields.write_fixed(edit out, @words[symbol], @lengths[symbol])
 }
 
-pub inline fn Code.read(self, edit input: Reader) -> u32 fails Malformed {
-  padded = Int(input.peek() >> (64 - max_width))
-  if padded >= @floors[max_width + 1] { fail Malformed {} }
-
+// Reads the code at a bit's position, and moves past it. `bytes` counts as followed by zeros, so
+// the caller has to check that the position hasn't passed their end.
+pub inline fn Code.read(self, bytes: [u8], edit position: Int) -> u32 fails Malformed {
+  padded = Int(bits.peek_at(bytes, position) >> (64 - max_width))
   var length = Int(@shortest[padded >> (max_width - lookup_bits)])
-  while padded >= @floors[length + 1] { length += 1 }
-  input.skip(length) catch _ { fail Malformed {} }
+  while padded >= @floors[length + 1] {
+    if length == max_width { fail Malformed {} }
+    length += 1
+  }
+
+  position += length
   @symbols[@firsts[length] + ((padded - @floors[length]) >> (max_width - length))]
 }
 

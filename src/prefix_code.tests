@@ -22,8 +22,9 @@ fn expect_round_trip(usages: [Int]) {
 
   var input = bits.reader(bytes)
   read_back = read_lengths(edit input, usages.size)
-  for symbol in used { expect read_back.read(edit input) == symbol }
-  expect input.remaining() < 8
+  var position = input.position
+  for symbol in used { expect read_back.read(bytes, edit position) == symbol }
+  expect position.ceil_div(8) == bytes.size
 }
 
 test "a code, worked by hand" {
@@ -59,9 +60,12 @@ test "lengths that no prefix code has are refused" {
   expect Code.of([2, 2, 2, 2, 2]) is none
 }
 
-test "bits that aren't a code, or are only part of one, are refused" {
+test "bits that aren't a code are refused, and part of one is read past the end" {
   code = Code.of([1, 9]) else panic("there's room for both")
-  bytes: List<u8> = each([], [0b1100_0000], [0b1000_0000])
-  var input = bits.reader(bytes)
-  expect code.read(edit input) fails Malformed {}
+  var position = 0
+  expect code.read([0b1100_0000], edit position) fails Malformed {}
+
+  bytes: List<u8> = each([], [0b1000_0000])
+  _ = code.read(bytes, edit position)
+  expect position > 8 * bytes.size
 }

@@ -1,5 +1,6 @@
 // Small baskets for tests, and a plain model of their standard order.
 import ./baskets { Baskets }
+import ./batch { Batch }
 import ./printer { Lines, Printer }
 
 // With few products, generated baskets often share some.
@@ -37,9 +38,13 @@ pub fn in_standard_order(receipts: [Receipt]) -> Text {
 }
 
 pub fn text_of(all: Baskets) -> Text {
+  lines_of(all.names, List.filled_by(all.batch_count(), number => all.batch(number)))
+}
+
+pub fn lines_of(names: [Text], batches: [Batch]) -> Text {
   var text = "", lines = Lines.new()
-  for number in 0..all.batch_count() {
-    Printer.new(all.names).print(all.batch(number), edit lines)
+  for batch in batches {
+    Printer.new(names).print(batch, edit lines)
     text.add(lines.bytes().utf8_lossy())
   }
 

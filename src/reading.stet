@@ -1,0 +1,162 @@
+// Reads the baskets of a packed file, any range at a time. packed.stet describes the format.
+import cursor/bits
+import ./batch { Batch, Multiple, Product, Quantity }
+import ./code_table { CodeTable }
+import ./fields { Malformed }
+import ./marks { Mark, Spacing }
+import ./number_list { NumberList }
+
+// A file whose sections have been found, and fit together. Each basket is checked as it's read.
+pub type Contents {
+  pub readonly table: CodeTable,
+  body: [u8],
+  stray_gaps: NumberList,
+  strays: NumberList,
+  sizes: NumberList,
+  codes: List<Mark>,  // A code's value is how many products it stands for.
+  quantity_gaps: NumberList,
+  excesses: NumberList,
+}
+
+// `start` is the position of the first bit after the table.
+pub fn Contents.new(body: [u8], start: Int, take table: CodeTable, spacing: Spacing) -> Contents
+    fails Malformed {
+  stray_gaps = NumberList.new(body, start, spacing)
+  strays = NumberList.new(body, stray_gaps.end().position, spacing)
+  sizes = NumberList.new(body, strays.end().position, spacing)
+  coded_items = sizes.end().total
+  codes = survey_codes(body, sizes.end().position, table, coded_items, spacing)
+  quantity_gaps = NumberList.new(body, codes[codes.size - 1].position, spacing)
+  excesses = NumberList.new(body, quantity_gaps.end().position, spacing)
+
+  stray_count = strays.end().count
+  var rest = bits.reader(body)
+  rest.skip(excesses.end().position) catch _ { fail Malformed {} }
+  if rest.align() != 0
+      or rest.remaining() > 0
+      or stray_gaps.end().count != stray_count
+      or stray_count > 0 and stray_gaps.end().total >= sizes.end().count
+      or codes[codes.size - 1].total != coded_items
+      or quantity_gaps.end().count != excesses.end().count
+      or items_passed(quantity_gaps.end()) > coded_items + stray_count {
+    fail Malformed {}
+  }
+
+  Contents { table, body, stray_gaps, strays, sizes, codes, quantity_gaps, excesses }
+}
+
+fn survey_codes(
+  body: [u8],
+  start: Int,
+  table: CodeTable,
+  items: i128,
+  spacing: Spacing,
+) -> List<Mark> fails Malformed {
+  marks.survey(
+    start,
+    8 * body.size,
+    spacing,
+    mark => mark.total >= items,
+    (edit position) => { table.bundles.size_of(table.code.read(body, edit position)) },
+  )
+}
+
+// How many items there are up to the last multiple before a mark in the quantities' gaps.
+fn items_passed(mark: Mark) -> i128 { mark.total + mark.count }
+
+pub fn Contents.count(self) -> Size { @sizes.end().count }
+
+// Returns the baskets from `first` up to `end`, in the standard order.
+pub fn Contents.batch(self, first: Int, end: Int) -> Batch fails Malformed {
+  require 0 <= first <= end <= @count()
+
+  var size_mark = @sizes.mark_at(@body, first), batch = Batch {}
+  coded_before = size_mark.total
+  batch.starts.reserve(end - first)
+  var item_count = 0
+  for _ in first..end {
+    size = @sizes.read(@body, edit size_mark)
+    if size > @table.names.size { fail Malformed {} }
+    item_count += size
+    batch.starts.push(item_count)
+  }
+
+  batch.products = @coded_products(coded_before, batch.starts)
+  strays_before = @add_strays(first, edit batch)
+
+  // Sorting adds up a product that's repeated, and no writer would have repeated one.
+  listed = batch.products.size
+  batch.sort()
+  if batch.products.size < listed { fail Malformed {} }
+
+  batch.multiples = @multiples(Int(coded_before) + strays_before, listed)
+  batch
+}
+
+// Reads the codes that follow `skipped` products. None of them may span two baskets.
+fn Contents.coded_products(self, skipped: i128, starts: [Int]) -> List<Product> fails Malformed {
+  var mark = marks.last_where(@codes, earlier => earlier.total <= skipped)
+  while mark.total < skipped {
+    mark.advance((edit position) => @table.bundles.size_of(@table.code.read(@body, edit position)))
+  }
+
+  if mark.total > skipped { fail Malformed {} }
+  var products = List<Product>(), position = mark.position
+  for end in starts {
+    while products.size < end {
+      symbol = @table.code.read(@body, edit position)
+      if symbol < @table.bundles.product_count {
+        products.push(symbol)
+      } else {
+        products.extend(@table.bundles.members(symbol))
+      }
+    }
+
+    if products.size > end { fail Malformed {} }
+  }
+
+  products
+}
+
+// Adds the strays to a batch that starts at basket `first`, and returns how many come before it.
+fn Contents.add_strays(self, first: Int, edit batch: Batch) -> Int fails Malformed {
+  var mark = @stray_gaps.last_mark_where(earlier => earlier.total < first), owners = List<Int>()
+  var before = mark.count
+  while mark.count < @stray_gaps.end().count {
+    @stray_gaps.read(@body, edit mark)
+    if mark.total >= first + batch.count() { break }
+    if mark.total < first { before += 1 } else { owners.push(Int(mark.total) - first) }
+  }
+
+  if owners.is_empty() { return before }
+  var whole = Batch {}, stray_mark = @strays.mark_at(@body, before)
+  for basket in 0..batch.count() {
+    whole.products.extend(batch.at(basket))
+    while owners.get(stray_mark.count - before) == basket {
+      product = @strays.read(@body, edit stray_mark)
+      if product >= @table.names.size { fail Malformed {} }
+      whole.products.push(Product(product))
+    }
+
+    whole.end_basket()
+  }
+
+  batch = whole
+  before
+}
+
+// Returns the multiples among `count` items, which follow `skipped` others.
+fn Contents.multiples(self, skipped: Int, count: Int) -> List<Multiple> fails Malformed {
+  var mark = @quantity_gaps.last_mark_where(earlier => items_passed(earlier) <= skipped)
+  var excess_mark = @excesses.mark_at(@body, mark.count), multiples = List<Multiple>()
+  while mark.count < @quantity_gaps.end().count {
+    @quantity_gaps.read(@body, edit mark)
+    excess = @excesses.read(@body, edit excess_mark)
+    at = Int(items_passed(mark)) - 1 - skipped
+    if at >= count { break }
+    quantity = Quantity.of(excess + 2) else fail Malformed {}
+    if at >= 0 { multiples.push(Multiple { at, quantity }) }
+  }
+
+  multiples
+}
