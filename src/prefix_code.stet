@@ -58,11 +58,12 @@ const lookup_bits = 12
 // `max_width` bits, those of each length fill one range of numbers.
 pub type Code {
   pub readonly lengths: List<Length>,
-  words: List<Int>,              // Each symbol's code.
-  symbols: List<u32>,            // The symbols that have codes, in the order of their codes.
-  firsts: [Int; max_width + 2],  // For each length, where it starts in `symbols`.
+  words: List<Int>,                 // Each symbol's code.
+  pub readonly symbols: List<u32>,  // The symbols that have codes, in the order of their codes.
+  // For each length, how far a code is above its place in `symbols`.
+  offsets: [Int; max_width + 1],
   floors: [Int; max_width + 2],  // For each length, its first padded code.
-  shortest: List<Length>,
+  shortest: [Length; 1 << lookup_bits],
 }
 
 pub fn Code.for_usages(usages: [Int]) -> Code {
@@ -91,12 +92,15 @@ pub fn Code.of(take lengths: List<Length>) -> Code? {
     handed_out[length] += 1
   }
 
-  shortest = List.filled_by(1 << lookup_bits, start => {
-    padded = start << (max_width - lookup_bits)
-    Length(floors[1..=max_width].partition_point(floor => floor <= padded))
-  })
+  var offsets = [0; max_width + 1], shortest = [Length(max_width); 1 << lookup_bits]
+  for length in reverse 1..=max_width {
+    offsets[length] = (floors[length] >> (max_width - length)) - firsts[length]
+    (from, to) = (floors[length], floors[length + 1])
+    step = 1 << (max_width - lookup_bits)
+    shortest[from.ceil_div(step)..to.ceil_div(step)].fill(Length(length))
+  }
 
-  Code { lengths, words, symbols, firsts, floors, shortest }
+  Code { lengths, words, symbols, offsets, floors, shortest }
 }
 
 pub inline fn Code.has(self, symbol: Int) -> Bool { @lengths[symbol] > 0 }
@@ -110,15 +114,20 @@ pub inline fn Code.write(self, edit out: Writer, symbol: Int) {
 // Reads the code at a bit's position, and moves past it. `bytes` counts as followed by zeros, so
 // the caller has to check that the position hasn't passed their end.
 pub inline fn Code.read(self, bytes: [u8], edit position: Int) -> u32 fails Malformed {
+  @symbols[@read_place(bytes, edit position)]
+}
+
+// Like `read`, but returns the symbol's place in `symbols`, where the commonest are close together.
+pub inline fn Code.read_place(self, bytes: [u8], edit position: Int) -> Int fails Malformed {
   padded = Int(bits.peek_at(bytes, position) >> (64 - max_width))
-  var length = Int(@shortest[padded >> (max_width - lookup_bits)])
+  var length = @shortest[padded >> (max_width - lookup_bits)]
   while padded >= @floors[length + 1] {
     if length == max_width { fail Malformed {} }
     length += 1
   }
 
   position += length
-  @symbols[@firsts[length] + ((padded - @floors[length]) >> (max_width - length))]
+  (padded >> (max_width - length)) - @offsets[length]
 }
 
 // The lengths are all that a reader needs to rebuild the code.

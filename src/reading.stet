@@ -5,6 +5,7 @@ import ./code_table { CodeTable }
 import ./fields { Malformed }
 import ./marks { Mark, Spacing }
 import ./number_list { NumberList }
+import ./prefix_code { Code }
 
 // A file whose sections have been found, and fit together. Each basket is checked as it's read.
 pub type Contents {
@@ -13,6 +14,7 @@ pub type Contents {
   stray_gaps: NumberList,
   strays: NumberList,
   sizes: NumberList,
+  code_sizes: List<u8>,
   codes: List<Mark>,  // A code's value is how many products it stands for.
   quantity_gaps: NumberList,
   excesses: NumberList,
@@ -25,7 +27,8 @@ pub fn Contents.new(body: [u8], start: Int, take table: CodeTable, spacing: Spac
   strays = NumberList.new(body, stray_gaps.end().position, spacing)
   sizes = NumberList.new(body, strays.end().position, spacing)
   coded_items = sizes.end().total
-  codes = survey_codes(body, sizes.end().position, table, coded_items, spacing)
+  code_sizes = small_sizes(table)
+  codes = survey_codes(body, sizes.end().position, table, code_sizes, coded_items, spacing)
   quantity_gaps = NumberList.new(body, codes[codes.size - 1].position, spacing)
   excesses = NumberList.new(body, quantity_gaps.end().position, spacing)
 
@@ -42,13 +45,24 @@ pub fn Contents.new(body: [u8], start: Int, take table: CodeTable, spacing: Spac
     fail Malformed {}
   }
 
-  Contents { table, body, stray_gaps, strays, sizes, codes, quantity_gaps, excesses }
+  Contents { table, body, stray_gaps, strays, sizes, code_sizes, codes, quantity_gaps, excesses }
+}
+
+// Returns how many products each code stands for, in the order of the codes. These are read at
+// random, so they're kept small, and it's 0 for a bundle that's too large for that.
+fn small_sizes(table: CodeTable) -> List<u8> {
+  table.code.symbols.map(symbol => u8.of(table.bundles.size_of(symbol)) else 0)
+}
+
+inline fn size_at(place: Int, sizes: [u8], table: CodeTable) -> Int {
+  if sizes[place] > 0 { sizes[place] } else { table.bundles.size_of(table.code.symbols[place]) }
 }
 
 fn survey_codes(
   body: [u8],
   start: Int,
   table: CodeTable,
+  sizes: [u8],
   items: i128,
   spacing: Spacing,
 ) -> List<Mark> fails Malformed {
@@ -57,7 +71,9 @@ fn survey_codes(
     8 * body.size,
     spacing,
     mark => mark.total >= items,
-    (edit position) => { table.bundles.size_of(table.code.read(body, edit position)) },
+    (edit position) => {
+      size_at(table.code.read_place(body, edit position), sizes, table)
+    },
   )
 }
 
@@ -93,26 +109,74 @@ pub fn Contents.batch(self, first: Int, end: Int) -> Batch fails Malformed {
   batch
 }
 
-// Reads the codes that follow `skipped` products. None of them may span two baskets.
-fn Contents.coded_products(self, skipped: i128, starts: [Int]) -> List<Product> fails Malformed {
-  var mark = marks.last_where(@codes, earlier => earlier.total <= skipped)
-  while mark.total < skipped {
-    mark.advance((edit position) => @table.bundles.size_of(@table.code.read(@body, edit position)))
+// Returns the mark that has `items` coded products before it.
+fn Contents.code_mark_at(self, items: i128) -> Mark fails Malformed {
+  var mark = marks.last_where(@codes, earlier => earlier.total <= items)
+  while mark.total < items {
+    mark.advance((edit position) => {
+      size_at(@table.code.read_place(@body, edit position), @code_sizes, @table)
+    })
   }
 
-  if mark.total > skipped { fail Malformed {} }
-  var products = List<Product>(), position = mark.position
-  for end in starts {
-    while products.size < end {
-      symbol = @table.code.read(@body, edit position)
-      if symbol < @table.bundles.product_count {
-        products.push(symbol)
-      } else {
-        products.extend(@table.bundles.members(symbol))
-      }
+  if mark.total > items { fail Malformed {} }
+  mark
+}
+
+// Reads the codes that follow `skipped` products. None of them may span two baskets.
+fn Contents.coded_products(self, skipped: i128, starts: [Int]) -> List<Product> fails Malformed {
+  count = starts[starts.size - 1]
+  (first, end) = (@code_mark_at(skipped), @code_mark_at(skipped + count))
+  middle = marks.last_where(@codes, mark => 2 * mark.count <= first.count + end.count)
+  places = read_places(
+    @table.code,
+    @body,
+    first,
+    if middle.count < first.count { first } else { middle },
+    end,
+  )
+
+  expand(places, @table, @code_sizes, starts)
+}
+
+// Each code has to wait for the length of the one before, so the two halves are read side by side.
+fn read_places(code: Code, body: [u8], first: Mark, middle: Mark, end: Mark) -> List<u32>
+    fails Malformed {
+  var places = List.filled(end.count - first.count, u32(0))
+  var front_position = first.position, back_position = middle.position
+  places.edit_split(middle.count - first.count, (edit front, edit back) => {
+    both = min(front.size, back.size)
+    for i in 0..both {
+      front[i] = u32(code.read_place(body, edit front_position))
+      back[i] = u32(code.read_place(body, edit back_position))
     }
 
-    if products.size > end { fail Malformed {} }
+    for edit place in front[both..] { place = u32(code.read_place(body, edit front_position)) }
+    for edit place in back[both..] { place = u32(code.read_place(body, edit back_position)) }
+  })
+
+  places
+}
+
+// Puts each symbol where its products go, and then goes back to spell out the bundles. That takes
+// no branch on whether a symbol is one.
+fn expand(places: [u32], table: CodeTable, sizes: [u8], starts: [Int]) -> List<Product>
+    fails Malformed {
+  count = starts[starts.size - 1]
+  var products = List.filled(count, Product(0)), is_start = List.filled(count, false)
+  var bundles = List.filled(count / 2 + 1, 0), bundle_count: Size = 0, at: Size = 0
+  symbols = table.code.symbols[..]
+  for place in places {
+    size = size_at(place, sizes, table)
+    products[at] = symbols[place]
+    is_start[at] = true
+    bundles[bundle_count] = at
+    bundle_count += Int(size > 1)
+    at += size
+  }
+
+  if not starts.all(start => start == count or is_start[start]) { fail Malformed {} }
+  for start in bundles[..bundle_count] {
+    for i, product in table.bundles.members(products[start]) { products[start + i] = product }
   }
 
   products
