@@ -1,6 +1,6 @@
 // A list of shopping baskets, kept in flat lists so that millions of them stay compact.
 import parallel
-import ./batch { Batch, Product, Quantity }
+import ./batch { Batch, Multiple, Product, Quantity }
 
 pub data Item { product: Product, quantity: Quantity = 1 }
 
@@ -36,6 +36,10 @@ pub fn Baskets.batch(self, number: Int) -> Batch {
 
   batch
 }
+
+pub fn Baskets.items_before(self, batch: Int) -> Int { @starts[@first_of(batch)] }
+
+pub fn Baskets.multiples(self, batch: Int) -> List<Multiple> { @batch(batch).multiples }
 
 // Gives each product its position in `names`, which has to be sorted and hold all the present
 // names. That puts baskets whose products were numbered in any order into the standard one.

@@ -8,7 +8,8 @@ import cursor/bits { Reader, Writer }
 import ./basket_text
 import ./baskets { Baskets }
 import ./batch { Product }
-import ./bundles { Bundles }
+import ./bundles { Bundles, Symbol }
+import ./cover { Index }
 import ./fields { Malformed }
 import ./prefix_code { Code }
 
@@ -40,6 +41,23 @@ pub fn CodeTable.with_products(self, more: [Text]) -> CodeTable {
 
   code = Code.of(lengths) else panic("the codes are as long as they were")
   CodeTable { names, bundles, code }
+}
+
+// Returns an index of the bundles, to cover baskets with. The codes' lengths show how popular each
+// product is.
+pub fn CodeTable.index(self) -> Index {
+  var popularity = List.filled(@names.size, 0)
+  for symbol in @code.symbols {
+    share = 1 << (fields.max_width - @code.lengths[symbol])
+    for product in @bundles.members(symbol) { popularity[product] += share }
+  }
+
+  var index = Index.new(popularity)
+  for symbol in @names.size..@bundles.symbol_count() {
+    index.add(Symbol(symbol), @bundles.members(symbol))
+  }
+
+  index
 }
 
 // Returns a hash by which a packed file names the table that it needs.

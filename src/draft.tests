@@ -1,6 +1,7 @@
 import random
 import cursor/bits { Writer }
 import ./basket_text
+import ./bit_string { BitString }
 import ./code_table { CodeTable }
 
 // Makes a table with these bundles, covers every basket from the start, and counts the bits that
@@ -15,9 +16,10 @@ fn written_bits(training: Baskets, chosen: [List<Product>]) -> Int {
   table = CodeTable.fit(training, used)
   var out = Writer.new()
   table.write(edit out)
-  for slot in table.bundles.cover_all(training) {
-    if table.bundles.is_first(slot) { table.code.write(edit out, slot.symbol) }
-  }
+  var codes = BitString.new()
+  firsts = table.bundles.cover_all(training).filter(slot => table.bundles.is_first(slot))
+  expect table.code.write_all(firsts.map(slot => slot.symbol), edit codes).is_empty()
+  codes.add_to(edit out)
 
   padding = (-out.pending).floor_mod(8)
   8 * out.finish().size - padding

@@ -3,7 +3,9 @@
 // Each number is in a class. A small one has a class to itself, and the others have one for each
 // bit width. The list is written as its size, the number of classes, their code's lengths, and then
 // each number's class, followed for a large number by its bits below the highest.
+import parallel
 import cursor/bits { Writer }
+import ./bit_string { BitString }
 import ./fields { Malformed }
 import ./marks { Mark, Spacing }
 import ./prefix_code { Code }
@@ -22,23 +24,43 @@ fn class_of(number: Size) -> Int {
 
 fn low_width(class: Int) -> fields.Width { class - small_count + small_width }
 
-pub fn write(edit out: Writer, numbers: [Size]) {
-  var usages = List<Int>()
-  for number in numbers {
-    class = class_of(number)
-    usages.grow_to(class + 1, 0)
-    usages[class] += 1
+// Writes the numbers of some parts as one list. Each part is asked for twice, on any thread.
+pub inline fn write(edit out: Writer, part_count: Size, part: pure fn(Int) -> List<Size>) {
+  code = write_head(edit out, parallel.filled_by(part_count, i => class_usages(part(i))))
+  for string in take parallel.filled_by(part_count, i => encode_part(part(i), code)) {
+    string.add_to(edit out)
   }
+}
+
+fn class_usages(numbers: [Size]) -> [Int; class_count] {
+  var usages = [0; class_count]
+  for number in numbers { usages[class_of(number)] += 1 }
+  usages
+}
+
+fn write_head(edit out: Writer, parts: [[Int; class_count]]) -> Code {
+  var usages = List.filled_by(class_count, class => parts.sum(part => part[class]))
+  while usages.last() == 0 { usages.pop() }
 
   code = Code.for_usages(usages)
-  fields.write_count(edit out, numbers.size)
+  fields.write_count(edit out, usages.sum())
   fields.write_count(edit out, usages.size)
   code.write_lengths(edit out)
+  code
+}
+
+fn encode_part(numbers: [Size], code: Code) -> BitString {
+  var string = BitString.new()
+  string.reserve(2 * fields.max_width * numbers.size)
   for number in numbers {
     class = class_of(number)
-    code.write(edit out, class)
-    if class >= small_count { fields.write_fixed(edit out, number, low_width(class)) }
+    code.write(edit string, class)
+    if class >= small_count {
+      string.put(u64(number - (1 << low_width(class))), low_width(class))
+    }
   }
+
+  string.trimmed()
 }
 
 // A list in a file, with marks from which it can be read.

@@ -1,6 +1,6 @@
 fn encode(numbers: [Size]) -> List<u8> {
   var out = Writer.new()
-  write(edit out, numbers)
+  write(edit out, numbers.size.ceil_div(5), i => numbers.chunk_up_to(i, 5).list())
   out.finish()
 }
 

@@ -13,13 +13,13 @@
 import crc
 import parallel
 import cursor/bits { Reader, Writer }
-import ./baskets { Baskets, Item }
+import ./baskets { Baskets }
 import ./batch { Batch }
 import ./code_table { CodeTable }
 import ./fields { Malformed }
 import ./marks { Spacing }
-import ./number_list
 import ./reading { Contents }
+import ./writing
 
 const magic = "BSKT"
 const version = u8(1)
@@ -41,7 +41,7 @@ pub fn pack(all: Baskets, table: CodeTable) -> List<u8> {
 
   var out = start_file(has_table: true)
   table.write(edit out)
-  write_baskets(edit out, all, table)
+  writing.write_baskets(edit out, all, table)
   finish_file(out, none, all)
 }
 
@@ -51,13 +51,11 @@ pub fn pack_with(all: Baskets, trained: CodeTable) -> List<u8> {
 
   unseen = unseen_names(all, trained)
   table = trained.with_products(unseen)
-  var renumbered = copy all
-  renumbered.renumber(table.names)
 
   var out = start_file(has_table: false)
   fields.write_fixed(edit out, trained.fingerprint(), fields.max_width)
   code_table.write_names(edit out, unseen)
-  write_baskets(edit out, renumbered, table)
+  writing.write_baskets(edit out, all, table)
   finish_file(out, trained, all)
 }
 
@@ -171,51 +169,4 @@ fn read_table(edit input: Reader, trained: CodeTable?) -> CodeTable fails Malfor
   }
 
   table.with_products(code_table.read_names(edit input))
-}
-
-fn write_baskets(edit out: Writer, all: Baskets, table: CodeTable) {
-  write_products(edit out, all, table)
-  write_quantities(edit out, all.items)
-}
-
-fn write_products(edit out: Writer, all: Baskets, table: CodeTable) {
-  slots = table.bundles.cover_all(all)
-  var gaps = List<Size>(), strays = List<Size>(), sizes = List<Size>(), latest = 0
-  for basket in 0..all.count() {
-    var size = 0
-    for slot in slots[all.starts[basket]..all.starts[basket + 1]] {
-      if table.code.has(slot.symbol) {
-        size += 1
-      } else {
-        gaps.push(basket - latest)
-        strays.push(slot.product)
-        latest = basket
-      }
-    }
-
-    sizes.push(size)
-  }
-
-  number_list.write(edit out, gaps)
-  number_list.write(edit out, strays)
-  number_list.write(edit out, sizes)
-  for slot in slots {
-    if table.bundles.is_first(slot) and table.code.has(slot.symbol) {
-      table.code.write(edit out, slot.symbol)
-    }
-  }
-}
-
-fn write_quantities(edit out: Writer, items: [Item]) {
-  var gaps = List<Size>(), excesses = List<Size>(), next = 0
-  for at, item in items {
-    if item.quantity > 1 {
-      gaps.push(at - next)
-      excesses.push(item.quantity - 2)
-      next = at + 1
-    }
-  }
-
-  number_list.write(edit out, gaps)
-  number_list.write(edit out, excesses)
 }

@@ -1,6 +1,7 @@
 // Canonical Huffman codes. A symbol is a position in a list, and the more that it's used, the
 // shorter its code is.
 import cursor/bits { Reader, Writer }
+import ./bit_string { BitString }
 import ./fields { Malformed, max_width }
 
 // The length of a symbol's code, or 0 if it has none. A code can only be longer than 57 bits if the
@@ -58,7 +59,7 @@ const lookup_bits = 12
 // `max_width` bits, those of each length fill one range of numbers.
 pub type Code {
   pub readonly lengths: List<Length>,
-  words: List<Int>,                 // Each symbol's code.
+  words: List<Int>,                 // Each symbol's code, above its length.
   pub readonly symbols: List<u32>,  // The symbols that have codes, in the order of their codes.
   // For each length, how far a code is above its place in `symbols`.
   offsets: [Int; max_width + 1],
@@ -87,7 +88,8 @@ pub fn Code.of(take lengths: List<Length>) -> Code? {
   var handed_out = [0; max_width + 1]
   for symbol, length in lengths {
     if length == 0 { continue }
-    words[symbol] = (floors[length] >> (max_width - length)) + handed_out[length]
+    word = (floors[length] >> (max_width - length)) + handed_out[length]
+    words[symbol] = (word << length_bits) | length
     symbols[firsts[length] + handed_out[length]] = u32(symbol)
     handed_out[length] += 1
   }
@@ -105,10 +107,22 @@ pub fn Code.of(take lengths: List<Length>) -> Code? {
 
 pub inline fn Code.has(self, symbol: Int) -> Bool { @lengths[symbol] > 0 }
 
-pub inline fn Code.write(self, edit out: Writer, symbol: Int) {
-  require @has(symbol)
+// There has to be room for the code.
+pub inline fn Code.write(self, edit out: BitString, symbol: Int) {
+  word = @words[symbol]
+  out.put(u64(word >> length_bits), word & ((1 << length_bits) - 1))
+}
 
-  fields.write_fixed(edit out, @words[symbol], @lengths[symbol])
+// Writes each of the symbols that has a code, and returns the positions of the others.
+pub fn Code.write_all(self, symbols: [u32], edit out: BitString) -> List<Int> {
+  var codeless = List<Int>(), string = replace(edit out, BitString.new())
+  string.reserve(max_width * symbols.size)
+  for at, symbol in symbols {
+    if @words[symbol] == 0 { codeless.push(at) } else { @write(edit string, symbol) }
+  }
+
+  out = string.trimmed()
+  codeless
 }
 
 // Reads the code at a bit's position, and moves past it. `bytes` counts as followed by zeros, so

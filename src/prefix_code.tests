@@ -17,7 +17,9 @@ fn expect_round_trip(usages: [Int]) {
   used = List.filled_by(usages.size, symbol => symbol).filter(symbol => usages[symbol] > 0)
   var out = Writer.new()
   code.write_lengths(edit out)
-  for symbol in used { code.write(edit out, symbol) }
+  var codes = BitString.new()
+  expect code.write_all(used.map(symbol => u32(symbol)), edit codes).is_empty()
+  codes.add_to(edit out)
   bytes = out.finish()
 
   var input = bits.reader(bytes)
@@ -30,7 +32,7 @@ fn expect_round_trip(usages: [Int]) {
 test "a code, worked by hand" {
   code = Code.for_usages([1, 9, 0, 2, 4])
   expect code.lengths == [3, 1, 0, 3, 2]
-  expect code.words == [0b110, 0b0, 0, 0b111, 0b10]
+  expect code.words.map(word => word >> length_bits) == [0b110, 0b0, 0, 0b111, 0b10]
 }
 
 test "the lengths are as good as a textbook's" (numbers: List<u16>) {

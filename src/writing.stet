@@ -1,0 +1,87 @@
+// Writes the baskets of a packed file, a batch on each thread. packed.stet describes the format.
+import parallel
+import cursor/bits { Writer }
+import ./baskets { Baskets }
+import ./batch { Batch, Product }
+import ./bit_string { BitString }
+import ./bundles { Symbol }
+import ./code_table { CodeTable }
+import ./cover { Coverer, Index }
+import ./number_list
+
+// A product that has no code, and the number of its basket.
+data Stray { basket: Int, product: Product }
+
+// A batch's codes, and how many of each basket's products they stand for.
+data Coded { codes: BitString, sizes: List<u32>, strays: List<Stray> }
+
+// The table has to have all of the baskets' names.
+pub fn write_baskets(edit out: Writer, all: Baskets, table: CodeTable) {
+  positions = baskets.positions_in(table.names, all.names)
+  index = table.index()
+  parts = parallel.filled_by(all.batch_count(), number => {
+    var batch = all.batch(number)
+    if table.names.size > all.names.size {
+      for edit product in batch.products { product = positions[product] }
+    }
+
+    code_batch(batch, all.first_of(number), table, index)
+  })
+
+  write_gaps(edit out, parts.size, 0, i => parts[i].strays.map(stray => stray.basket))
+  number_list.write(edit out, parts.size, i => parts[i].strays.map(stray => Size(stray.product)))
+  number_list.write(edit out, parts.size, i => parts[i].sizes.map(size => Size(size)))
+  for part in take parts { part.codes.add_to(edit out) }
+
+  write_gaps(edit out, all.batch_count(), 1, i => {
+    all.multiples(i).map(multiple => all.items_before(i) + multiple.at)
+  })
+
+  number_list.write(edit out, all.batch_count(), i => {
+    all.multiples(i).map(multiple => Size(multiple.quantity - 2))
+  })
+}
+
+// Writes how far each of some rising numbers is past the one before, less `least`.
+inline fn write_gaps(
+  edit out: Writer,
+  part_count: Size,
+  least: Int,
+  part: pure fn(Int) -> List<Int>,
+) {
+  var floors: List<Int> = [0]
+  for last in parallel.filled_by(part_count, i => part(i).last().map(number => number + least)) {
+    floors.push(last else floors[floors.size - 1])
+  }
+
+  number_list.write(edit out, part_count, i => {
+    var floor = floors[i]
+    part(i).map(number => Size(number - replace(edit floor, number + least)))
+  })
+}
+
+simd fn code_batch(batch: Batch, first_basket: Int, table: CodeTable, index: Index) -> Coded {
+  var coverer = Coverer.new(table.names.size), symbols = List.filled(batch.products.size, Symbol(0))
+  var ends = List<Int>(), end = 0
+  for basket in 0..batch.count() {
+    products = batch.at(basket)
+    end += coverer.cover_in_order(
+      index,
+      table.bundles,
+      products,
+      edit symbols[end..end + products.size],
+    )
+    ends.push(end)
+  }
+
+  symbols.truncate(end)
+  sizes = List.filled_by(batch.count(), basket => u32(batch.at(basket).size))
+  var coded = Coded { codes: BitString.new(), sizes, strays: [] }
+  for at in table.code.write_all(symbols, edit coded.codes) {
+    basket = ends.partition_point(earlier => earlier <= at)
+    coded.sizes[basket] -= 1
+    coded.strays.push(Stray { basket: first_basket + basket, product: symbols[at] })
+  }
+
+  coded
+}
