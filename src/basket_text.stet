@@ -1,7 +1,7 @@
 // Reads baskets as text. Each line is a basket, such as `pasta*2, tomato sauce`.
 import parallel
-import ./baskets { Baskets, Item }
-import ./batch { Product, Quantity }
+import ./baskets { Baskets, Stored }
+import ./batch { Batch, Product, Quantity }
 
 pub table Problem | message: Str {
   no_name         | "an item has no name"
@@ -19,39 +19,42 @@ BadLine is Shown {
 const byte_order_mark = "\u{feff}"
 
 // How many bytes a thread parses at a time.
-const default_piece_size = 1 << 20
+pub const default_piece_size = 256 << 10
 
 // Collects baskets from text that arrives in parts. Until `finish`, products are numbered in the
 // order that they first appear.
 pub type Parser {
-  products: Map<Text, Product> = Map(),
-  starts: List<Int> = [0],
-  items: List<Item> = [],
+  products: Map<List<u8>, Product> = Map(),
+  batches: List<Stored> = [],
+  numberings: List<Numbering> = [],
+  line_count: Int = 0,
 }
+
+// In a batch, the products from `known` up stand for those in `others`.
+data Numbering { known: Size, others: List<Product> }
 
 pub fn Parser.new() -> Parser { Parser {} }
 
 // Adds whole lines. Only the last line of the last part may lack its newline.
 pub fn Parser.add(edit self, text: [u8], piece_size: Size = default_piece_size) fails BadLine {
-  lines = if @starts.size == 1 { text.strip_prefix(byte_order_mark) else text } else { text }
-  for piece in parallel.map(split_at_lines(lines, piece_size), part => parse_piece(part)) {
-    if piece.problem is some(problem) {
-      fail BadLine { line: @starts.size + piece.ends.size, problem }
-    }
+  lines = if @line_count == 0 { text.strip_prefix(byte_order_mark) else text } else { text }
+  for piece in take parallel.map(split_at_lines(lines, piece_size), part => @parse_piece(part)) {
+    @line_count += piece.baskets.count
+    if piece.problem is some(problem) { fail BadLine { line: @line_count + 1, problem } }
 
-    products = piece.names.map(name => @products.get_or_insert(name, Product(@products.size)))
-    for end in piece.ends { @starts.push(@items.size + end) }
-    for item in piece.items {
-      @items.push(Item { ..item, product: products[item.product] })
-    }
+    others = piece.new_names.map(name => @products.get_or_insert(name, Product(@products.size)))
+    @numberings.push(Numbering { known: piece.known, others })
+    @batches.push(take piece.baskets)
   }
 }
 
 pub fn Parser.finish(take self) -> Baskets {
-  Parser { products, starts, items } = take self
-  var parsed = Baskets { names: products.keys(), starts, items }
-  parsed.renumber(parsed.names.sorted())
-  parsed
+  Parser { products, batches, numberings, .. } = take self
+  names = products.map((name, _) => "{name.utf8() else panic("each name was checked")}")
+  Baskets.of(names, batches, (number, product) => {
+    known = numberings[number].known
+    if product < known { product } else { numberings[number].others[product - known] }
+  })
 }
 
 pub fn parse(text: [u8]) -> Baskets fails BadLine {
@@ -81,38 +84,54 @@ fn split_at_lines(text: [u8], size: Size) -> List<[u8]> {
   pieces
 }
 
-// The baskets in some lines, with products that are numbered for those lines alone.
-type Piece {
-  names: List<Text> = [],
-  latest: Map<List<u8>, Int> = Map(),  // For each name, where it was last seen in `items`.
-  items: List<Item> = [],
-  ends: List<Int> = [],
-  problem: Problem? = none,  // What's wrong with the line after those in `ends`.
+// The baskets in some lines, as they were scanned. The parser had `known` products, and the new
+// names are numbered from there.
+data Piece {
+  baskets: Stored,
+  known: Size,
+  new_names: List<List<u8>>,
+  problem: Problem?,  // What's wrong with the line after those in `baskets`.
 }
 
-fn parse_piece(text: [u8]) -> Piece {
-  var piece = Piece {}
+// A piece while it's being read.
+data Reading { batch: Batch = Batch {}, new_names: Map<List<u8>, ()> = Map() }
+
+fn Parser.parse_piece(self, text: [u8]) -> Piece {
+  var reading = Reading {}, problem: Problem? = none
   for line in (text.strip_suffix("\n") else text).split('\n') {
-    piece.add_line(line) catch problem {
-      piece.problem = problem
+    @read_line(line, edit reading) catch found {
+      problem = found
       break
     }
   }
 
-  piece
+  baskets = Stored.of(reading.batch)
+  Piece { baskets, known: @products.size, new_names: reading.new_names.keys(), problem }
 }
 
-fn Piece.add_line(edit self, line: [u8]) fails Problem {
-  start = @items.size
+fn Parser.read_line(self, line: [u8], edit reading: Reading) fails Problem {
+  var totals = Map<Product, Int>()
   if not line.trim().is_empty() {
     for field in line.split(',') {
       (name, digits) = field.cut('*')
       quantity: Quantity = if digits is some(text) { parse_quantity(text.trim()) } else { 1 }
-      @add_item(name.trim(), quantity, start)
+      product = @product_named(name.trim(), edit reading)
+      edit total = totals.get_or_insert(product, 0)
+      total += quantity
+      if Quantity.of(total) is none { fail :too_many_of_one }
+      reading.batch.add_item(product, quantity)
     }
   }
 
-  @ends.push(@items.size)
+  reading.batch.end_basket()
+}
+
+fn Parser.product_named(self, name: [u8], edit reading: Reading) -> Product fails Problem {
+  if @products.get(name) is some(product) { return product }
+  count = reading.new_names.size
+  position = reading.new_names.position_or_insert(name, ())
+  if position == count { check_name(name) }
+  Product(@products.size + position)
 }
 
 fn parse_quantity(digits: [u8]) -> Quantity fails Problem {
@@ -120,24 +139,8 @@ fn parse_quantity(digits: [u8]) -> Quantity fails Problem {
   Quantity.of(number) else fail :bad_quantity
 }
 
-// A product that's already in the basket has its quantity raised, as when a till scans it twice.
-fn Piece.add_item(edit self, name: [u8], quantity: Quantity, basket_start: Int) fails Problem {
-  product = @latest.position_or_insert(name, -1)
-  if product == @names.size { @names.push(parse_name(name)) }
-
-  latest = @latest.value_at(product)
-  if latest >= basket_start {
-    edit item = @items[latest]
-    item.quantity = Quantity.of(Int(item.quantity) + quantity) else fail :too_many_of_one
-  } else {
-    @latest.value_at(product) = @items.size
-    @items.push(Item { product: Product(product), quantity })
-  }
-}
-
-fn parse_name(bytes: [u8]) -> Text fails Problem {
+fn check_name(bytes: [u8]) fails Problem {
   if bytes.is_empty() { fail :no_name }
   name = bytes.utf8() else fail :bad_name
   if not is_name(name) { fail :bad_name }
-  name
 }

@@ -1,80 +1,139 @@
-// A list of shopping baskets, kept in flat lists so that millions of them stay compact.
+// A list of shopping baskets, kept in compact batches so that millions of them take little memory.
 import parallel
-import ./batch { Batch, Multiple, Product, Quantity }
+import ./batch { Batch, Multiple, Product }
+import ./column { Column }
 
-pub data Item { product: Product, quantity: Quantity = 1 }
+// A position in Baskets.
+pub type Basket = u32
 
-// In the standard order, `names` is sorted and each basket's items are sorted by product, with no
-// repeats in either. Every function that returns Baskets leaves them in that order.
-pub data Baskets {
-  names: List<Text> = [],
-  // Where each basket starts in `items`, and then where the last one ends.
-  starts: List<Int> = [0],
-  items: List<Item> = [],
+// A batch at rest. `gaps` has how many items come between each multiple and the one before.
+pub type Stored {
+  pub readonly count: Size,
+  item_count: Size,
+  sizes: Column,
+  products: Column,
+  gaps: Column,
+  quantities: Column,
 }
 
-// How many baskets a thread takes at a time.
-const batch_size = 4096
-
-pub fn Baskets.count(self) -> Int { @starts.size - 1 }
-
-pub inline fn Baskets.at(self, basket: Int) -> [Item] {
-  @items[@starts[basket]..@starts[basket + 1]]
+pub fn Stored.of(batch: Batch) -> Stored {
+  var next = 0
+  gaps = batch.multiples.map(multiple => u32(multiple.at - replace(edit next, multiple.at + 1)))
+  Stored {
+    count: batch.count(),
+    item_count: batch.products.size,
+    sizes: Column.of(
+      List.filled_by(batch.count(), i => u32(batch.starts[i + 1] - batch.starts[i]))
+    ),
+    products: Column.of(batch.products),
+    gaps: Column.of(gaps),
+    quantities: Column.of(batch.multiples.map(multiple => u32(multiple.quantity))),
+  }
 }
 
-pub fn Baskets.batch_count(self) -> Size { @count().ceil_div(batch_size) }
-
-// Returns how many baskets come before a batch.
-pub fn Baskets.first_of(self, batch: Int) -> Int { min(batch * batch_size, @count()) }
-
-pub fn Baskets.batch(self, number: Int) -> Batch {
-  var batch = Batch {}
-  for basket in @first_of(number)..@first_of(number + 1) {
-    for item in @at(basket) { batch.add_item(item.product, item.quantity) }
-    batch.end_basket()
+fn Stored.without_quantities(self) -> Batch {
+  var starts = List.filled(@count + 1, 0), end = 0
+  for i, size in @sizes.numbers() {
+    end += size
+    starts[i + 1] = end
   }
 
-  batch
+  Batch { starts, products: @products.numbers() }
 }
 
-pub fn Baskets.items_before(self, batch: Int) -> Int { @starts[@first_of(batch)] }
-
-pub fn Baskets.multiples(self, batch: Int) -> List<Multiple> { @batch(batch).multiples }
-
-// Gives each product its position in `names`, which has to be sorted and hold all the present
-// names. That puts baskets whose products were numbered in any order into the standard one.
-pub fn Baskets.renumber(edit self, take names: List<Text>) {
-  positions = positions_in(names, @names)
-  @names = names
-  edit_each(@starts, edit @items, (_, edit basket) => {
-    for edit item in basket { item.product = positions[item.product] }
-    sort_items(edit basket)
+fn Stored.multiples(self) -> List<Multiple> {
+  (gaps, quantities) = (@gaps.numbers(), @quantities.numbers())
+  var at = -1
+  List.filled_by(gaps.size, i => {
+    at += Int(gaps[i]) + 1
+    Multiple { at, quantity: quantities[i] }
   })
+}
+
+fn Stored.batch(self) -> Batch { Batch { ..@without_quantities(), multiples: @multiples() } }
+
+// The baskets are in the standard order: `names` is sorted and each basket is sorted by product,
+// with no repeats in either.
+pub type Baskets {
+  pub readonly names: List<Text>,
+  batches: List<Stored>,
+  // How many baskets and items come before each batch, and then how many there are in all.
+  firsts: List<Int>,
+  item_firsts: List<Int>,
+}
+
+// Puts baskets into the standard order. `names` may be in any order, and `position` says where in
+// it one of a batch's products is.
+pub inline fn Baskets.of(
+  take names: List<Text>,
+  take batches: List<Stored>,
+  position: pure fn(Int, Product) -> Product,
+) -> Baskets {
+  sorted = names.sorted()
+  positions = positions_in(sorted, names)
+  batches.parallel_each((number, edit stored) => {
+    var batch = stored.batch()
+    for edit product in batch.products { product = positions[position(number, product)] }
+    batch.sort()
+    stored = Stored.of(batch)
+  })
+
+  var firsts: List<Int> = [0], item_firsts: List<Int> = [0]
+  for i, stored in batches {
+    firsts.push(firsts[i] + stored.count)
+    item_firsts.push(item_firsts[i] + stored.item_count)
+  }
+
+  Baskets { names: sorted, batches, firsts, item_firsts }
+}
+
+// Returns no baskets, with the same names.
+pub fn Baskets.emptied(self) -> Baskets {
+  Baskets { names: @names, batches: [], firsts: [0], item_firsts: [0] }
+}
+
+pub fn Baskets.count(self) -> Size { @firsts[@batches.size] }
+
+pub fn Baskets.item_count(self) -> Size { @item_firsts[@batches.size] }
+
+pub fn Baskets.batch_count(self) -> Size { @batches.size }
+
+// Returns how many baskets come before a batch.
+pub fn Baskets.first_of(self, batch: Int) -> Int { @firsts[batch] }
+
+pub fn Baskets.items_before(self, batch: Int) -> Int { @item_firsts[batch] }
+
+pub fn Baskets.batch(self, number: Int) -> Batch { @batches[number].batch() }
+
+// These are quicker, if only a part of a batch is needed.
+pub fn Baskets.without_quantities(self, batch: Int) -> Batch {
+  @batches[batch].without_quantities()
+}
+
+pub fn Baskets.sizes(self, batch: Int) -> List<u32> { @batches[batch].sizes.numbers() }
+
+pub fn Baskets.multiples(self, batch: Int) -> List<Multiple> { @batches[batch].multiples() }
+
+// Calls `visit` for each batch that has some of the baskets from `first` up to `end`. It passes how
+// many come before the batch, the batch without its quantities, and the range of those that it has.
+pub inline fn Baskets.each_batch_in(self, first: Int, end: Int, visit: fn(Int, Batch, Int, Int)) {
+  for number in @firsts.partition_point(start => start <= first) - 1..@batches.size {
+    before = @firsts[number]
+    if before >= end { break }
+    batch = @without_quantities(number)
+    visit(before, batch, max(first - before, 0), min(end - before, batch.count()))
+  }
 }
 
 // Returns where each of `wanted` is in the sorted list `names`.
 pub fn positions_in(names: [Text], wanted: [Text]) -> List<Product> {
-  wanted.map(name => {
+  if names.size == wanted.size and names == wanted {
+    return List.filled_by(names.size, i => Product(i))
+  }
+
+  parallel.map(wanted, name => {
     position = names.partition_point(other => other < name)
     if names[position] != name { panic("the list holds every name that's looked up") }
     Product(position)
-  })
-}
-
-pub fn sort_items(edit basket: [Item]) { basket.sort_with((a, b) => a.product < b.product) }
-
-// Calls `change` on all cores with each basket's number and its part of `items`.
-pub inline fn edit_each<T: Any + Owned, E>(
-  starts: [Int],
-  edit items: [T],
-  change: pure fn(Int, edit [T]) fails E,
-) {
-  count = starts.size - 1
-  bounds = List.filled_by(count.ceil_div(batch_size) + 1, i => starts[min(i * batch_size, count)])
-  parallel.parts(edit items, bounds, (batch, edit part) => {
-    offset = bounds[batch]
-    for basket in batch * batch_size..min((batch + 1) * batch_size, count) {
-      change(basket, edit part[starts[basket] - offset..starts[basket + 1] - offset])
-    }
   })
 }

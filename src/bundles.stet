@@ -1,4 +1,5 @@
 // Bundles of products, and the one way that they cover a basket.
+import parallel
 import sorted/numbers
 import ./baskets { Baskets }
 import ./batch { Product }
@@ -104,13 +105,18 @@ pub fn Bundles.cover(self, edit basket: [Slot], edit matches: List<Rank>, withou
 
 // Returns a slot for each of the baskets' items.
 pub fn Bundles.cover_all(self, all: Baskets) -> List<Slot> {
-  var slots = all.items.map(item => Slot { product: item.product, symbol: item.product })
-  baskets.edit_each(all.starts, edit slots, (_, edit basket) => {
-    var matches = List<Rank>()
-    @cover(edit basket, edit matches)
-  })
+  parallel
+    .filled_by(all.batch_count(), number => {
+      batch = all.without_quantities(number)
+      var slots = batch.products.map(product => Slot { product, symbol: product })
+      var matches = List<Rank>()
+      for i in 0..batch.count() {
+        @cover(edit slots[batch.starts[i]..batch.starts[i + 1]], edit matches)
+      }
 
-  slots
+      slots
+    })
+    .flatten()
 }
 
 // Returns how many times each symbol is used.

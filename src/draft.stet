@@ -1,10 +1,10 @@
 // A code table while it's being learned, with the cover of every training basket. A bundle is tried
 // by recounting only the baskets that hold it, and kept only if the ledger accepts the result.
 import parallel
-import ./baskets { Baskets }
+import ./baskets { Basket, Baskets }
 import ./batch { Product }
 import ./bundles { Bundles, Rank, Slot, Symbol, position_of }
-import ./holders { Basket, Holders }
+import ./holders { Holders }
 import ./ledger { Changes, Ledger }
 
 // `slots` is always what `bundles` would cover the baskets with, and `ledger` counts those slots.
@@ -13,7 +13,7 @@ pub type Draft {
   pub readonly bundles: Bundles,
   pub readonly ledger: Ledger,
   pub readonly holders: Holders,
-  starts: [Int],
+  starts: List<Int>,
   slots: List<Slot>,
 }
 
@@ -27,10 +27,15 @@ const batch_size = 512
 pub fn Draft.new(training: Baskets) -> Draft {
   bundles = Bundles.new(training.names.size)
   slots = bundles.cover_all(training)
+  var starts: List<Int> = [0]
+  for number in 0..training.batch_count() {
+    for size in training.sizes(number) { starts.push(starts[starts.size - 1] + size) }
+  }
+
   Draft {
     ledger: Ledger.new(bundles.usages(slots)),
     holders: Holders.of(training),
-    starts: training.starts,
+    starts,
     bundles,
     slots,
   }

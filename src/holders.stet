@@ -1,39 +1,112 @@
 // Finds the baskets that hold a set of products, by intersecting a bitset for each product.
-import ./baskets { Baskets }
+import parallel
+import ./baskets { Basket, Baskets }
 import ./batch { Product }
 
-// A position in Baskets.
-pub type Basket = u32
+// A rare product's bitset would be nearly all zeros, so just the distances between its ones are
+// kept. The first is from basket -1, and a step of 0 goes on by `longest_step` without a one.
+type Bitset = dense(List<u64>) | sparse(Steps)
+data Steps { steps: List<u16>, reached: Int = -1 }
 
-// A rare product's bitset would be nearly all zeros, so just the positions of its ones are kept.
-// That limits the memory to 32 bytes for each item, however many products there are.
-type Bitset = dense(List<u64>) | sparse(List<Basket>)
+const longest_step = 0xffff
 
 // A product is rare if it's in fewer than one basket in this many.
-const default_rarity = 256
+const default_rarity = 64
 
-pub type Holders { counts: List<Int>, sets: List<Bitset> }
+// `counts` has how many baskets hold each product.
+pub type Holders { pub readonly counts: List<Int>, sets: List<Bitset>, basket_count: Size }
+
+// For some baskets from `first`, the ones that hold each product, counting from there.
+data Shard { first: Int, starts: List<Int>, holders: List<u16> }
+
+const shard_size = 1 << 16
+const shards_per_round = 8
 
 pub fn Holders.of(all: Baskets, rarity: Size = default_rarity) -> Holders {
-  var counts = List.filled(all.names.size, 0)
-  for item in all.items { counts[item.product] += 1 }
+  counts = count_products(all)
+  shard_count = all.count().ceil_div(shard_size)
+  var sets = counts.map(count => {
+    if count * rarity >= all.count() {
+      return Bitset.dense(List.filled(all.count().ceil_div(64), u64(0)))
+    }
 
-  var sets: List<Bitset> = counts.map(count => if count * rarity < all.count() {
-    Bitset.sparse([])
-  } else {
-    Bitset.dense(List.filled(all.count().ceil_div(64), u64(0)))
+    var steps = List<u16>()
+    steps.reserve_exact(count + min(count, shard_count))
+    Bitset.sparse(Steps { steps })
   })
 
-  for basket in 0..all.count() {
-    for item in all.at(basket) {
-      match edit sets[item.product] {
-        :dense(words) => words[basket / 64] |= u64(1) << (basket % 64)
-        :sparse(ones) => ones.push(Basket(basket))
+  for first in 0..shard_count by shards_per_round {
+    shards = parallel.filled_by(min(shards_per_round, shard_count - first), i => {
+      Shard.of(all, (first + i) * shard_size)
+    })
+
+    sets.parallel_chunks(64, (from, edit some_sets) => {
+      for i in 0..some_sets.size {
+        for shard in shards { some_sets[i].add(shard.first, shard.at(from + i)) }
       }
-    }
+    })
   }
 
-  Holders { counts, sets }
+  Holders { counts, sets, basket_count: all.count() }
+}
+
+fn count_products(all: Baskets) -> List<Int> {
+  parallel.fold(
+    all.batch_count(),
+    shards_per_round,
+    List.filled(all.names.size, 0),
+    (edit counts, number) => {
+      for product in all.without_quantities(number).products { counts[product] += 1 }
+    },
+    (edit counts, take later) => {
+      for product, count in later { counts[product] += count }
+    },
+  )
+}
+
+fn Shard.of(all: Baskets, first: Int) -> Shard {
+  end = min(first + shard_size, all.count())
+  var starts = List.filled(all.names.size + 2, 0)
+  all.each_batch_in(first, end, (_, batch, from, to) => {
+    for product in batch.products[batch.starts[from]..batch.starts[to]] { starts[product + 2] += 1 }
+  })
+
+  // Each product's start is one place late, until its baskets have been added.
+  for i in 1..starts.size { starts[i] += starts[i - 1] }
+  var holders = List.filled(starts[starts.size - 1], u16(0))
+  all.each_batch_in(first, end, (batch_first, batch, from, to) => {
+    for basket in from..to {
+      holder = u16(batch_first + basket - first)
+      for product in batch.at(basket) {
+        edit next = starts[product + 1]
+        holders[next] = holder
+        next += 1
+      }
+    }
+  })
+
+  Shard { first, starts, holders }
+}
+
+inline fn Shard.at(self, product: Int) -> [u16] { @holders[@starts[product]..@starts[product + 1]] }
+
+inline fn Bitset.add(edit self, first: Int, holders: [u16]) {
+  match edit self {
+    :dense(words) => for holder in holders { set_bit(edit words, first + holder) }
+    :sparse(sparse) => {
+      var reached = sparse.reached - first
+      for holder in holders {
+        while holder - reached > longest_step {
+          sparse.steps.push(0)
+          reached += longest_step
+        }
+
+        sparse.steps.push(u16(holder - replace(edit reached, holder)))
+      }
+
+      sparse.reached = first + reached
+    }
+  }
 }
 
 // Returns the baskets that hold all of these products, in order.
@@ -52,18 +125,21 @@ pub fn Holders.of_all(self, products: [Product]) -> List<Basket> {
       ones_in(words)
     }
     :sparse(first) => {
-      var ones = copy first
+      var ones = ones_after(first.steps)
       for product in rarest_first[1..] {
         match @sets[product] {
           :dense(words) => keep_set_bits(edit ones, words)
-          :sparse(others) => keep_common(edit ones, others)
+          :sparse(others) => keep_common(edit ones, ones_after(others.steps))
         }
       }
 
+      ones.shrink_to_fit()
       ones
     }
   }
 }
+
+inline fn set_bit(edit words: [u64], at: Int) { words[at >> 6] |= u64(1) << (at & 63) }
 
 simd fn intersect_words(edit words: [u64], others: [u64]) {
   require words.size == others.size
@@ -84,8 +160,20 @@ fn ones_in(words: [u64]) -> List<Basket> {
   ones
 }
 
-// This and keep_common store every candidate and count the ones to keep, to avoid a branch that
+// This and the two below store every candidate and count the ones to keep, to avoid a branch that
 // couldn't be predicted.
+fn ones_after(steps: [u16]) -> List<Basket> {
+  var ones = List.filled(steps.size, Basket(0)), kept: Size = 0, basket = -1
+  for step in steps {
+    basket += if step == 0 { longest_step } else { step }
+    ones[kept] = Basket(basket)
+    kept += Int(step > 0)
+  }
+
+  ones.truncate(kept)
+  ones
+}
+
 fn keep_set_bits(edit ones: List<Basket>, words: [u64]) {
   var kept = 0
   for i in 0..ones.size {

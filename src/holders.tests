@@ -1,13 +1,14 @@
+import ./basket_text
 import ./made_up
+import ./samples
 
 const shop = made_up.generate(200, 100, 1)
+const bought = samples.products_of(shop)
 
 fn plain_holders(products: [Product]) -> List<Basket> {
   var found = List<Basket>()
   for basket in 0..shop.count() {
-    if products.all(product => shop.at(basket).any(item => item.product == product)) {
-      found.push(Basket(basket))
-    }
+    if products.all(product => bought[basket].has(product)) { found.push(Basket(basket)) }
   }
 
   found
@@ -17,7 +18,7 @@ fn plain_holders(products: [Product]) -> List<Basket> {
 test "an intersection matches a search of every basket" {
   holders = Holders.of(shop, rarity: each(0, 8, 200))
   for basket in 0..20 {
-    products = shop.at(basket).map(item => item.product)
+    products = bought[basket]
     for size in 1..=min(products.size, 4) {
       expect holders.of_all(products[..size]) == plain_holders(products[..size])
     }
@@ -27,4 +28,16 @@ test "an intersection matches a search of every basket" {
 test "so does one of any products" (numbers: [u8; 2], rarity: u8) {
   products = numbers.map(number => Product(number % 100))
   expect Holders.of(shop, rarity).of_all(products) == plain_holders(products)
+}
+
+test "so does one of baskets that are far apart, and in several shards" {
+  set_time_limit(120s)
+  gap = each(65_534, 65_535, 65_536)
+  far = basket_text.parse(
+    "a, b\n{"\n".repeat(gap - 1)}a, b, c\nb\n{"\n".repeat(2 * gap - 2)}a, c\n"
+  )
+  holders = Holders.of(far)
+  expect holders.of_all([0]) == [0, Basket(gap), Basket(3 * gap)]
+  expect holders.of_all([0, 1]) == [0, Basket(gap)]
+  expect holders.of_all([0, 2]) == [Basket(gap), Basket(3 * gap)]
 }

@@ -1,8 +1,8 @@
 // Makes up a shop and its customers' baskets. A basket has some loose products, and parts of some
 // habits, which are sets of products that go together.
 import random
-import ./baskets { Baskets, Item }
-import ./batch { Product, Quantity }
+import ./baskets { Baskets, Stored }
+import ./batch { Batch, Product, Quantity }
 
 // The commonest habits, in order. The shop gets more of them at random.
 pub const meals: List<Text> = [
@@ -30,6 +30,7 @@ const min_products = 100
 // The upper limit is that of a product's number.
 pub type ProductCount = Int where min_products <= it <= 4_294_967_295
 
+const batch_size = 2048
 const products_per_habit = 10
 const chance_of_each_part = 0.9
 const chance_of_one_more = 0.12
@@ -40,8 +41,8 @@ pub fn generate(count: Size, product_count: ProductCount, seed: Int) -> Baskets 
   names = product_names(product_count)
   habits = make_habits(names, edit rng)
 
-  var made = Baskets { names }, scanned = List<Product>()
-  for _ in 0..count {
+  var batches = List<Stored>(), batch = Batch {}, scanned = List<Product>()
+  for number in 0..count {
     scanned.clear()
     for _ in 0..rng.below(4) {
       for product in habits[pick_rank(habits.size, edit rng)] {
@@ -53,15 +54,14 @@ pub fn generate(count: Size, product_count: ProductCount, seed: Int) -> Baskets 
       scanned.push_unique(Product(pick_rank(product_count, edit rng)))
     }
 
-    for product in scanned {
-      made.items.push(Item { product, quantity: pick_quantity(edit rng) })
+    for product in scanned { batch.add_item(product, pick_quantity(edit rng)) }
+    batch.end_basket()
+    if batch.count() == batch_size or number == count - 1 {
+      batches.push(Stored.of(replace(edit batch, Batch {})))
     }
-
-    made.starts.push(made.items.size)
   }
 
-  made.renumber(made.names.sorted())
-  made
+  Baskets.of(names, batches, (_, product) => product)
 }
 
 // Returns the names in order of how often each is bought by itself.
@@ -118,7 +118,7 @@ test "the baskets are in the standard order" (seed: Int) {
   expect made.count() == 10 and made.names.size == 130
   expect every i in 1..130 { made.names[i - 1] < made.names[i] }
   for basket in 0..10 {
-    items = made.at(basket)
-    expect every i in 1..items.size { items[i - 1].product < items[i].product }
+    products = made.batch(0).at(basket).list()
+    expect every i in 1..products.size { products[i - 1] < products[i] }
   }
 }

@@ -137,7 +137,7 @@ fn train(file: cli.FileOrDash, options: Train) {
   refuse_to_overwrite(file.path(), options.out)
   all = read_baskets(file)
   (table, learned) = learn_table(all)
-  bytes = packed.pack(Baskets { names: all.names }, table)
+  bytes = packed.pack(all.emptied(), table)
   details = report.savings(all.names, learned, options.top)
   save_and_report(options.out, bytes, report.training(all, bytes.size) + details)
 }

@@ -8,7 +8,7 @@ fn text_of(unpacked: Unpacked) -> Text {
 
 // Fits a table whose bundles are the products of the first few baskets.
 fn table_for(all: Baskets) -> CodeTable {
-  chosen = List.filled_by(min(all.count(), 3), basket => all.at(basket).map(item => item.product))
+  chosen = samples.products_of(all).first_items(3).list()
   CodeTable.fit(all, chosen.filter(members => members.size >= 2))
 }
 

@@ -5,6 +5,7 @@ import ./batch { Product }
 import ./code_table
 import ./learn { Bundle, Learned }
 import ./prefix_code
+import ./samples
 
 // `members` has each symbol's products, and `order` the bundles in use, as the cover tries them.
 // `covers` has a symbol for each product of each basket.
@@ -56,7 +57,7 @@ pub fn learned(training: Baskets) -> Learned {
 }
 
 fn Model.of(training: Baskets) -> Model {
-  bought = List.filled_by(training.count(), basket => training.at(basket).map(item => item.product))
+  bought = samples.products_of(training)
   var model = Model {
     product_count: training.names.size,
     members: List.filled_by(training.names.size, product => [Product(product)].list()),

@@ -13,7 +13,7 @@ pub fn training(all: Baskets, file_size: Size) -> Text {
 
 fn contents(all: Baskets) -> Text {
   count = all.count().with_noun("basket", "baskets")
-  items = all.items.size.with_noun("item", "items")
+  items = all.item_count().with_noun("item", "items")
   "{count} with {items}"
 }
 

@@ -1,6 +1,6 @@
 // Small baskets for tests, and a plain model of their standard order.
 import ./baskets { Baskets }
-import ./batch { Batch }
+import ./batch { Batch, Product }
 import ./printer { Lines, Printer }
 
 // With few products, generated baskets often share some.
@@ -49,4 +49,11 @@ pub fn lines_of(names: [Text], batches: [Batch]) -> Text {
   }
 
   text
+}
+
+// Returns each basket's products.
+pub fn products_of(all: Baskets) -> List<List<Product>> {
+  List
+    .filled_by(all.batch_count(), number => all.batch(number))
+    .flat_map(batch => List.filled_by(batch.count(), basket => batch.at(basket).list()))
 }

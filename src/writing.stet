@@ -20,7 +20,7 @@ pub fn write_baskets(edit out: Writer, all: Baskets, table: CodeTable) {
   positions = baskets.positions_in(table.names, all.names)
   index = table.index()
   parts = parallel.filled_by(all.batch_count(), number => {
-    var batch = all.batch(number)
+    var batch = all.without_quantities(number)
     if table.names.size > all.names.size {
       for edit product in batch.products { product = positions[product] }
     }
