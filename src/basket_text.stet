@@ -1,7 +1,9 @@
 // Reads baskets as text. Each line is a basket, such as `pasta*2, tomato sauce`.
+import masks
 import parallel
 import ./baskets { Baskets, Stored }
 import ./batch { Batch, Product, Quantity }
+import ./dictionary { Dictionary, Key }
 
 pub table Problem | message: Str {
   no_name         | "an item has no name"
@@ -24,7 +26,7 @@ pub const default_piece_size = 256 << 10
 // Collects baskets from text that arrives in parts. Until `finish`, products are numbered in the
 // order that they first appear.
 pub type Parser {
-  products: Map<List<u8>, Product> = Map(),
+  products: Dictionary = Dictionary.new(),
   batches: List<Stored> = [],
   numberings: List<Numbering> = [],
   line_count: Int = 0,
@@ -42,7 +44,7 @@ pub fn Parser.add(edit self, text: [u8], piece_size: Size = default_piece_size) 
     @line_count += piece.baskets.count
     if piece.problem is some(problem) { fail BadLine { line: @line_count + 1, problem } }
 
-    others = piece.new_names.map(name => @products.get_or_insert(name, Product(@products.size)))
+    others = piece.new_names.map(name => @products.add(name))
     @numberings.push(Numbering { known: piece.known, others })
     @batches.push(take piece.baskets)
   }
@@ -50,7 +52,7 @@ pub fn Parser.add(edit self, text: [u8], piece_size: Size = default_piece_size) 
 
 pub fn Parser.finish(take self) -> Baskets {
   Parser { products, batches, numberings, .. } = take self
-  names = products.map((name, _) => "{name.utf8() else panic("each name was checked")}")
+  names = products.names().map(name => "{name.utf8() else panic("each name was checked")}")
   Baskets.of(names, batches, (number, product) => {
     known = numberings[number].known
     if product < known { product } else { numberings[number].others[product - known] }
@@ -97,25 +99,28 @@ data Piece {
 data Reading { batch: Batch = Batch {}, new_names: Map<List<u8>, ()> = Map() }
 
 fn Parser.parse_piece(self, text: [u8]) -> Piece {
-  var reading = Reading {}, problem: Problem? = none
+  @parse_quickly(text) catch _ { none } else @parse_plainly(text)
+}
+
+fn Parser.piece_of(self, reading: Reading, problem: Problem?) -> Piece {
+  baskets = Stored.of(reading.batch)
+  Piece { baskets, known: @products.size(), new_names: reading.new_names.keys(), problem }
+}
+
+fn Parser.parse_plainly(self, text: [u8]) -> Piece {
+  var reading = Reading {}
   for line in (text.strip_suffix("\n") else text).split('\n') {
-    @read_line(line, edit reading) catch found {
-      problem = found
-      break
-    }
+    @read_line(line, edit reading) catch problem { return @piece_of(reading, problem) }
   }
 
-  baskets = Stored.of(reading.batch)
-  Piece { baskets, known: @products.size, new_names: reading.new_names.keys(), problem }
+  @piece_of(reading, none)
 }
 
 fn Parser.read_line(self, line: [u8], edit reading: Reading) fails Problem {
   var totals = Map<Product, Int>()
   if not line.trim().is_empty() {
     for field in line.split(',') {
-      (name, digits) = field.cut('*')
-      quantity: Quantity = if digits is some(text) { parse_quantity(text.trim()) } else { 1 }
-      product = @product_named(name.trim(), edit reading)
+      (product, quantity) = @read_field(field, edit reading)
       edit total = totals.get_or_insert(product, 0)
       total += quantity
       if Quantity.of(total) is none { fail :too_many_of_one }
@@ -126,12 +131,95 @@ fn Parser.read_line(self, line: [u8], edit reading: Reading) fails Problem {
   reading.batch.end_basket()
 }
 
+fn Parser.read_field(self, field: [u8], edit reading: Reading) -> (Product, Quantity)
+    fails Problem {
+  (name, digits) = field.cut('*')
+  quantity: Quantity = if digits is some(text) { parse_quantity(text.trim()) } else { 1 }
+  (@product_named(name.trim(), edit reading), quantity)
+}
+
+// Takes no branch for an ordinary item, which is a short name that's known, perhaps with a space
+// before it and a quantity of one digit. It leaves a piece to `parse_plainly` if there's anything
+// wrong with it, or if a line's quantities are large enough that they might add up to too many.
+simd fn Parser.parse_quickly(self, text: [u8]) -> Piece? fails Problem {
+  if text.size > u32.max_value() / 9 { return none }
+  ends = field_ends(text)
+  var products = List.filled(ends.size, Product(0)), quantities = List.filled(ends.size, u32(0))
+  var starts = List.filled(ends.size + 1, 0), reading = Reading {}
+  var next: Size = 0, items: Size = 0, lines: Size = 0, large = 0, large_line = 0
+  for end in ends {
+    start = replace(edit next, Int(end) + 1)
+    is_last = end == text.size or text[end] == '\n'
+    if @ordinary_item(text, start, end) is some((product, quantity)) {
+      (products[items], quantities[items]) = (product, quantity)
+      items += 1
+    } else if not (is_last and starts[lines] == items and text[start..end].trim().is_empty()) {
+      (product, quantity) = @read_field(text[start..end], edit reading)
+      if replace(edit large_line, lines) != lines { large = 0 }
+      large += quantity
+      if large + 9 * ends.size > u32.max_value() { return none }
+      (products[items], quantities[items]) = (product, quantity)
+      items += 1
+    }
+
+    starts[lines + 1] = items
+    lines += Int(is_last)
+  }
+
+  starts.truncate(lines + 1)
+  products.truncate(items)
+  reading.batch = Batch { starts, products, multiples: batch.multiples_in(quantities[..items]) }
+  @piece_of(reading, none)
+}
+
+inline fn Parser.ordinary_item(self, text: [u8], start: Size, end: Size) -> (Product, u32)? {
+  if end - start < 2 or start > text.size - 17 { return none }
+  first = start + Int(text[start] == ' ')
+  has_quantity = text[end - 2] == '*'
+  quantity = if has_quantity { text[end - 1] -% '0' } else { 1 }
+  size = end - 2 * Int(has_quantity) - first
+  if not (1 <= quantity <= 9 and 0 < size <= dictionary.longest_short) { return none }
+  (try @products.find_quickly(Key.of(text[first..first + 16], size)), quantity)
+}
+
+// Returns where each comma and each line's end is.
+inline fn field_ends(text: [u8]) -> List<u32> {
+  var ends = List<u32>(), count: Size = 0, at: Size = 0
+  while at + 64 <= text.size {
+    var found = masks.bitmask_x64(k => (text[at + k] == ',') | (text[at + k] == '\n'))
+    if ends.size < count + 64 { ends.grow_to(count + 4096, 0) }
+    var next = count
+    count += found.count_ones()
+
+    // Eight are written at a time, whether or not there are as many, to save a branch for each.
+    loop {
+      for edit end in ends[next..next + 8] {
+        end = u32(at + masks.first_set_bit(found))
+        found = masks.clear_first_set_bit(found)
+      }
+
+      if found == 0 { break }
+      next += 8
+    }
+
+    at += 64
+  }
+
+  ends.truncate(count)
+  for i in at..text.size {
+    if text[i] is ',' | '\n' { ends.push(u32(i)) }
+  }
+
+  if not text.ends_with("\n") { ends.push(u32(text.size)) }
+  ends
+}
+
 fn Parser.product_named(self, name: [u8], edit reading: Reading) -> Product fails Problem {
-  if @products.get(name) is some(product) { return product }
+  if @products.find(name) is some(product) { return product }
   count = reading.new_names.size
   position = reading.new_names.position_or_insert(name, ())
   if position == count { check_name(name) }
-  Product(@products.size + position)
+  Product(@products.size() + position)
 }
 
 fn parse_quantity(digits: [u8]) -> Quantity fails Problem {

@@ -43,3 +43,54 @@ test "more baskets than one round of threads takes" {
   text = "b, a\n\nc*2\n".repeat(23_000)
   expect tidy(text) == "a, b\n\nc*2\n".repeat(23_000)
 }
+
+const scraps: List<List<u8>> = [
+  "a",
+  "b",
+  "5012345678900",
+  "fifteen letters",
+  "a name of sixteen",
+  "crème",
+  ",",
+  ", ",
+  ", ",
+  "\n",
+  "\n",
+  "\r\n",
+  " ",
+  "*2",
+  "*9",
+  "*0",
+  "*12",
+  "* 3",
+  "*4294967290",
+  "\u{0}",
+].map(scrap => copy scrap.bytes)
+
+// The parser knows some of the names already, which is when it can be quick.
+fn expect_same_as_plain(text: [u8]) {
+  var parser = Parser.new()
+  parser.add("a, 5012345678900, fifteen letters, a name of sixteen, ab, aa\n")
+  if text.is_empty() { return }
+  (found, expected) = (parser.parse_piece(text), parser.parse_plainly(text))
+  expect found.baskets == expected.baskets
+  expect found.new_names == expected.new_names and found.problem == expected.problem
+}
+
+test "any text is parsed as the plain parser would" (numbers: List<u8>) {
+  padding = each("", ",a".repeat(9))
+  expect_same_as_plain(
+    numbers.flat_map(number => scraps[Int(number) % scraps.size]) + padding.bytes
+  )
+}
+
+test "and so are lines that are mostly right" (items: List<(u8, u8, u8)>) {
+  var text = List<u8>()
+  for (name, quantity, separator) in items {
+    text.extend(scraps[Int(name) % 6])
+    if quantity % 3 == 0 { text.extend(scraps[13 + Int(quantity / 3) % 6]) }
+    text.extend(scraps[6 + Int(separator) % 6])
+  }
+
+  expect_same_as_plain(text.repeat(3) + "b".bytes)
+}

@@ -75,7 +75,7 @@ fn Batch.close_gaps(edit self, edit quantities: List<u32>) {
   quantities.truncate(kept)
 }
 
-simd fn multiples_in(quantities: [u32]) -> List<Multiple> {
+pub simd fn multiples_in(quantities: [u32]) -> List<Multiple> {
   var multiples = List<Multiple>(), at: Size = 0
   while at + 64 <= quantities.size {
     var found = masks.bitmask_x64(k => quantities[at + k] > 1)

@@ -1,0 +1,116 @@
+// Numbers the products' names in the order that they're added, and finds short ones quickly.
+import ./batch { Product }
+
+// The longest name that fits in a Key.
+pub const longest_short = 15
+
+// A short name's bytes, padded with zeros, and then its size. A long name's key is all zeros.
+pub data Key { low: u64 = 0, high: u64 = 0 }
+
+// For each size of name, the bits of a Key that it fills.
+const filled_bits = List.filled_by(longest_short + 1, size => {
+  ones = List.filled(size, u8(0xff)) + List.filled(16 - size, u8(0))
+  Key { low: ones.load_le64(0), high: ones.load_le64(8) }
+})
+
+// `bytes` starts with the name, and may go on past it.
+pub inline fn Key.of(bytes: [u8], size: Int) -> Key {
+  require bytes.size == 16, 0 < size <= longest_short
+
+  Key {
+    low: bytes.load_le64(0) & filled_bits[size].low,
+    high: (bytes.load_le64(8) & filled_bits[size].high) | (u64(size) << 56),
+  }
+}
+
+inline fn Key.hash(self) -> Int {
+  mixed = @low ^ (@high *% 0x9e37_79b9_7f4a_7c15)
+  Int(((mixed ^ (mixed >> 32)) *% 0xd6e8_feb8_6659_fd93) >> 30)
+}
+
+// `products` has every name. `slots` is only a shortcut to the short ones, and leaves out any whose
+// slots are all taken. Each holds a position in `keys`, which is a product plus 1, or else 0.
+pub type Dictionary {
+  products: Map<List<u8>, Product> = Map(),
+  keys: List<Key> = [Key {}],
+  slots: List<u32> = List.filled(64, u32(0)),
+}
+
+const slots_per_name = 4
+const most_probes = 4
+
+pub fn Dictionary.new() -> Dictionary { Dictionary {} }
+
+pub fn Dictionary.size(self) -> Size { @products.size }
+
+pub fn Dictionary.names(self) -> List<List<u8>> { @products.keys() }
+
+pub inline fn Dictionary.find(self, name: [u8]) -> Product? { @products.get(name) }
+
+// May return none for a name that `find` would find.
+pub inline fn Dictionary.find_quickly(self, key: Key) -> Product? {
+  home = key.hash()
+  for probe in 0..most_probes {
+    position = @slots[(home + probe) & (@slots.size - 1)]
+    if @keys[position] == key { return position - 1 }
+  }
+
+  none
+}
+
+// Returns the name's number, which is the next one if it's new.
+pub fn Dictionary.add(edit self, name: [u8]) -> Product {
+  if @find(name) is some(known) { return known }
+
+  product = Product(@products.size)
+  @products[name] = product
+  var key = Key {}
+  if 0 < name.size <= longest_short {
+    var padded = [u8(0); 16]
+    padded[..name.size].copy_from(name)
+    key = Key.of(padded, name.size)
+  }
+
+  @keys.push(key)
+  if slots_per_name * @size() <= @slots.size {
+    @place(@size())
+  } else {
+    @slots = List.filled(2 * @slots.size, u32(0))
+    for position in 1..@keys.size { @place(position) }
+  }
+
+  product
+}
+
+fn Dictionary.place(edit self, position: Int) {
+  if @keys[position] == Key {} { return }
+  home = @keys[position].hash()
+  for probe in 0..most_probes {
+    edit slot = @slots[(home + probe) & (@slots.size - 1)]
+    if slot == 0 {
+      slot = u32.of(position) else return
+      return
+    }
+  }
+}
+
+test "a name keeps its number, and the shortcut never gives another" (names: List<List<u8>>) {
+  var dictionary = Dictionary.new(), model = List<List<u8>>()
+  for name in names + names {
+    model.push_unique(name)
+    expect Int(dictionary.add(name)) == model.find(name)
+  }
+
+  for name in names.flat_map(name => [name, name + [u8(0)]].list()) {
+    if not 0 < name.size <= longest_short { continue }
+    found = dictionary.find_quickly(Key.of((name + List.filled(16, u8(7)))[..16], name.size))
+    expect found is none or found == dictionary.find(name)
+  }
+}
+
+test "nearly every barcode is found by the shortcut" {
+  var dictionary = Dictionary.new()
+  barcodes = List.filled_by(1000, i => "{5_000_000_000_000 + i}")
+  for barcode in barcodes { _ = dictionary.add(barcode) }
+  expect barcodes.count(code => dictionary.find_quickly(Key.of(code + "   ", 13)) is none) < 20
+}
