@@ -6,7 +6,7 @@
 import crc
 import cursor/bits { Reader, Writer }
 import ./basket_text
-import ./baskets { Baskets }
+import ./baskets
 import ./batch { Product }
 import ./bundles { Bundles, Symbol }
 import ./cover { Index }
@@ -19,12 +19,14 @@ pub type CodeTable {
   pub readonly code: Code,
 }
 
-// Makes the table that has these bundles, oldest first, with codes that suit these baskets.
-pub fn CodeTable.fit(training: Baskets, chosen: [List<Product>]) -> CodeTable {
-  var bundles = Bundles.new(training.names.size)
+// Makes the table that has these bundles, oldest first. `usages` has one for each product by
+// itself, and then for each bundle.
+pub fn CodeTable.new(take names: List<Text>, chosen: [List<Product>], usages: [Int]) -> CodeTable {
+  require usages.size == names.size + chosen.size
+
+  var bundles = Bundles.new(names.size)
   for members in chosen { bundles.add(members) }
-  code = Code.for_usages(bundles.usages(bundles.cover_all(training)))
-  CodeTable { names: training.names, bundles, code }
+  CodeTable { names, bundles, code: Code.for_usages(usages) }
 }
 
 // Returns the table with more products, which have no codes. The symbols keep their order, so each

@@ -1,3 +1,5 @@
+import ./plain
+
 fn encode(table: CodeTable) -> List<u8> {
   var out = Writer.new()
   table.write(edit out)
@@ -12,7 +14,7 @@ fn decode(bytes: [u8]) -> (CodeTable, Int) {
 }
 
 fn sample(chosen: [List<Product>]) -> CodeTable {
-  CodeTable.fit(basket_text.parse("crème, crêpe, egg\ncrème, crêpe\neggs\nham, egg"), chosen)
+  plain.fitted_table(basket_text.parse("crème, crêpe, egg\ncrème, crêpe\neggs\nham, egg"), chosen)
 }
 
 test "a table reads back, and a product that's always in a bundle has no code" {

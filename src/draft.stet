@@ -2,48 +2,45 @@
 // by recounting only the baskets that hold it, and kept only if the ledger accepts the result.
 import parallel
 import ./baskets { Basket, Baskets }
-import ./batch { Product }
-import ./bundles { Bundles, Rank, Slot, Symbol, position_of }
+import ./bundles { Bundles, Symbol }
+import ./cover { Index }
+import ./covers { Covers, Slot }
 import ./holders { Holders }
 import ./ledger { Changes, Ledger }
+import ./recount { Merge, Outcome, Recounter, Scratch }
+import ./users { Users }
 
-// `slots` is always what `bundles` would cover the baskets with, and `ledger` counts those slots.
-// Every bundle that hasn't been withdrawn is used.
+// `covers` is always what the bundles in `index` would cover the baskets with, and `ledger` and
+// `users` count those. Every bundle in `index` is used.
 pub type Draft {
   pub readonly bundles: Bundles,
   pub readonly ledger: Ledger,
   pub readonly holders: Holders,
-  starts: List<Int>,
-  slots: List<Slot>,
+  pub readonly covers: Covers,
+  index: Index,
+  users: List<Users> = [],  // For each bundle.
+  scratch: Scratch,
 }
 
-// What would change if a bundle were added or removed. Each edit is a slot's position and new
-// symbol.
-data Trial { changes: Changes = Map(), edits: List<(Int, Symbol)> = [] }
+// A merge that's partly been recounted. `rest` has the other baskets that hold its products.
+pub data Trial { merge: Merge, outcomes: List<Outcome> = [], rest: List<Basket> }
 
 // How many baskets a thread recounts at a time.
-const batch_size = 512
+const batch_size = 128
 
 pub fn Draft.new(training: Baskets) -> Draft {
-  bundles = Bundles.new(training.names.size)
-  slots = bundles.cover_all(training)
-  var starts: List<Int> = [0]
-  for number in 0..training.batch_count() {
-    for size in training.sizes(number) { starts.push(starts[starts.size - 1] + size) }
-  }
-
+  holders = Holders.of(training)
   Draft {
-    ledger: Ledger.new(bundles.usages(slots)),
-    holders: Holders.of(training),
-    starts,
-    bundles,
-    slots,
+    bundles: Bundles.new(training.names.size),
+    ledger: Ledger.new(holders.counts),
+    covers: Covers.new(training),
+    index: Index.new(holders.counts),
+    scratch: Scratch.new(training.names.size),
+    holders,
   }
 }
 
-pub inline fn Draft.basket(self, basket: Int) -> [Slot] {
-  @slots[@starts[basket]..@starts[basket + 1]]
-}
+pub fn Draft.recounter(self) -> Recounter { Recounter.new(@covers, @bundles, @index) }
 
 // Returns the bundles that are in use, oldest first.
 pub fn Draft.chosen(self) -> List<Symbol> {
@@ -55,144 +52,157 @@ pub fn Draft.chosen(self) -> List<Symbol> {
   symbols
 }
 
-// Adds the bundle of two symbols' products, which can't overlap, if that makes the file smaller.
-pub fn Draft.try_merge(edit self, first: Symbol, second: Symbol) -> Symbol? {
-  claim if result is none {
+// Returns the baskets that use a bundle, in order.
+pub fn Draft.users_of(self, bundle: Symbol) -> List<Basket> {
+  @users[bundle - @bundles.product_count].list()
+}
+
+// Returns a basket's products in order, each with the symbol that covers it.
+pub fn Draft.slots(self, basket: Basket) -> List<Slot> {
+  record = @covers.record(basket)
+  if record.is_long() { return @covers.slots(basket).list() }
+
+  var slots = record.narrow().map(product => Slot { product, symbol: product })
+  for i in 0..record.wide_count {
+    symbol = record.wide(i)
+    for product in @bundles.members(symbol) { slots.push(Slot { product, symbol }) }
+  }
+
+  slots.sorted_by(slot => slot.product)
+}
+
+// Makes `users_of` quicker, after many changes.
+pub fn Draft.settle(edit self) {
+  @users.parallel_chunks(1024, (_, edit some_users) => {
+    for edit users in some_users { users.settle() }
+  })
+}
+
+// Starts to try the bundle of two symbols' products, which can't overlap.
+pub fn Draft.trial(self, first: Symbol, second: Symbol) -> Trial {
+  members = (@bundles.members(first).list() + @bundles.members(second)).sorted()
+  signature = @bundles.signature(first) | @bundles.signature(second)
+  Trial {
+    rest: @holders.of_all(members),
+    merge: Merge { halves: [first, second], members, signature },
+  }
+}
+
+// Finishes a trial, and adds its bundle if that makes the file smaller.
+pub fn Draft.try_merge(edit self, take trial: Trial) -> Symbol? {
+  tested claim if result is none {
     identical(@ledger, old @ledger)
   } else {
     @ledger.bits < old @ledger.bits
   }
 
-  members = (@bundles.members(first).list() + @bundles.members(second)).sorted()
-  merged = @bundles.add(members)
-  trial = @run_trial(members, batch => @merge_in(batch, first, second, merged))
-  if not @ledger.accept(trial.changes, @bundles, 1) {
-    @bundles.withdraw(merged)
+  Trial { merge, outcomes: early, rest } = take trial
+  outcomes = early + @recount(rest, (recounter, batch, edit scratch) => {
+    recounter.merge(merge, batch, edit scratch)
+  })
+
+  merged = @bundles.add(merge.members)
+  changes = @changes(outcomes, merged, 1)
+  if not @ledger.accept(changes, @bundles, 1) {
+    @bundles.remove_last()
     return none
   }
 
-  @apply(trial)
+  @index.add(merged, merge.members)
+  @users.push(Users.new())
+  @apply(outcomes, merged, merge.halves, changes)
   merged
 }
 
 // Removes a bundle, unless that would make the file larger.
 pub fn Draft.try_prune(edit self, bundle: Symbol) -> Bool {
-  claim if result { @ledger.bits <= old @ledger.bits } else { identical(@ledger, old @ledger) }
+  tested claim if result {
+    @ledger.bits <= old @ledger.bits
+  } else {
+    identical(@ledger, old @ledger)
+  }
 
-  trial = @trial_without(bundle)
-  if not @ledger.accept(trial.changes, @bundles, 0) { return false }
-  @apply(trial)
+  outcomes = @recount(@users_of(bundle), (recounter, batch, edit scratch) => {
+    recounter.prune(bundle, batch, edit scratch)
+  })
+
+  changes = @changes(outcomes, bundle, -1)
+  if not @ledger.accept(changes, @bundles, 0) { return false }
+  @apply(outcomes, bundle, none, changes)
   true
 }
 
-// Returns how many bits larger the file would be without this bundle.
-pub fn Draft.worth(self, bundle: Symbol) -> Int {
-  -@ledger.saving(@trial_without(bundle).changes, @bundles)
+// Returns how the usages would change without this bundle.
+pub fn Draft.changes_without(self, bundle: Symbol, edit scratch: Scratch) -> Changes {
+  @changes([@recounter().prune(bundle, @users_of(bundle), edit scratch)], bundle, -1)
 }
 
-// Calls `visit` with each of these baskets. They're far apart, so each is fetched ahead of its
-// turn.
-pub inline fn Draft.visit_each(self, batch: [Basket], visit: fn(Basket)) {
-  for i, basket in batch {
-    if batch.get(i + 16) is some(later) { @starts.prefetch(later) }
-    if batch.get(i + 8) is some(later) {
-      @slots.prefetch(@starts[later])
-      @slots.prefetch(@starts[later] + 8)
-    }
-
-    visit(basket)
-  }
-}
-
-// Recounts the baskets that hold all of `members`, on all cores.
-fn Draft.run_trial(self, members: [Product], recount: pure fn([Basket]) -> Trial) -> Trial {
-  found = @holders.of_all(members)
-  parts = parallel.filled_by(found.size.ceil_div(batch_size), i => {
-    recount(found.chunk_up_to(i, batch_size))
-  })
-
-  var whole = Trial {}
-  for part in parts {
-    for symbol, change in part.changes { whole.changes.get_or_insert(symbol, 0) += change }
-    whole.edits.extend(part.edits)
-  }
-
-  whole
-}
-
-fn Draft.merge_in(self, batch: [Basket], first: Symbol, second: Symbol, merged: Symbol) -> Trial {
-  members = @bundles.members(merged)
-  var trial = Trial {}, scratch = Scratch {}, swaps = 0
-  @visit_each(batch, basket => {
-    slots = @basket(basket)
-    var is_blocked = false, uses_both = true
-    for product in members {
-      symbol = slots[position_of(slots, product)].symbol
-      is_blocked |= @bundles.size_of(symbol) >= members.size
-      uses_both &= symbol == first or symbol == second
-    }
-
-    // The new bundle comes after all that are as large, so one of those keeps it out. And if it
-    // takes the place of just its two halves, nothing is freed for other bundles to use.
-    if is_blocked { return }
-    if uses_both {
-      swaps += 1
-      for product in members {
-        trial.edits.push((@starts[basket] + position_of(slots, product), merged))
-      }
-    } else {
-      @cover_again(basket, none, edit trial, edit scratch)
-    }
-  })
-
-  for (symbol, change) in [(first, -swaps), (second, -swaps), (merged, swaps)] {
-    trial.changes.get_or_insert(symbol, 0) += change
-  }
-
-  trial
-}
-
-fn Draft.trial_without(self, bundle: Symbol) -> Trial {
-  members = @bundles.members(bundle)
-  @run_trial(members, batch => {
-    var trial = Trial {}, scratch = Scratch {}
-    @visit_each(batch, basket => {
-      slots = @basket(basket)
-      if slots[position_of(slots, members[0])].symbol == bundle {
-        @cover_again(basket, bundle, edit trial, edit scratch)
-      }
-    })
-
-    trial
+// Recounts some baskets, on all cores if there are enough.
+inline fn Draft.recount(
+  edit self,
+  baskets: [Basket],
+  count: pure fn(Recounter, [Basket], edit Scratch) -> Outcome,
+) -> List<Outcome> {
+  if baskets.is_empty() { return [] }
+  recounter = Recounter.new(@covers, @bundles, @index)
+  size = max(batch_size, @bundles.product_count / 512)
+  if baskets.size <= size { return [count(recounter, baskets, edit @scratch)] }
+  product_count = @bundles.product_count
+  parallel.filled_by(baskets.size.ceil_div(size), i => {
+    var scratch = Scratch.new(product_count)
+    count(recounter, baskets.chunk_up_to(i, size), edit scratch)
   })
 }
 
-data Scratch { slots: List<Slot> = [], matches: List<Rank> = [] }
+// Adds up the outcomes for a bundle that's gained, or if `sign` is -1, lost. A product is used by
+// itself as much less as the bundles that have it are used more.
+fn Draft.changes(self, outcomes: [Outcome], bundle: Symbol, sign: Int) -> Changes {
+  var changes = Changes()
+  for outcome in outcomes {
+    changes.get_or_insert(bundle, 0) += sign * outcome.count()
+    for symbol, change in outcome.changes { changes.get_or_insert(symbol, 0) += change }
+  }
 
-// Covers a basket from the start, and adds the differences to `trial`.
-fn Draft.cover_again(
-  self,
-  basket: Basket,
-  without: Symbol?,
-  edit trial: Trial,
-  edit scratch: Scratch,
+  for i in 0..changes.size {
+    change = changes.value_at(i)
+    if change == 0 { continue }
+    for product in @bundles.members(changes.key_at(i)) {
+      changes.get_or_insert(product, 0) -= change
+    }
+  }
+
+  changes
+}
+
+// Follows the ledger, which has accepted the changes. `halves` is none for a prune. Withdrawing an
+// unused bundle changes no cover.
+fn Draft.apply(
+  edit self,
+  outcomes: [Outcome],
+  bundle: Symbol,
+  halves: [Symbol; 2]?,
+  changes: Changes,
 ) {
-  scratch.slots.clear()
-  scratch.slots.extend(@basket(basket))
-  @bundles.cover(edit scratch.slots, edit scratch.matches, without)
-  for i, before in @basket(basket) {
-    after = scratch.slots[i]
-    if after.symbol == before.symbol { continue }
-    trial.edits.push((@starts[basket] + i, after.symbol))
-    if @bundles.is_first(before) { trial.changes.get_or_insert(before.symbol, 0) -= 1 }
-    if @bundles.is_first(after) { trial.changes.get_or_insert(after.symbol, 0) += 1 }
-  }
-}
+  first_bundle = @bundles.product_count
+  for outcome in outcomes {
+    @covers.replace(outcome.baskets, outcome.records, halves.map(_ => bundle))
+    for (basket, used) in outcome.long_edits {
+      symbol = if used == recount.newcomer { bundle } else { used }
+      @covers.set_slots(basket, @bundles.members(symbol), symbol)
+    }
 
-// Follows the ledger, which has accepted the trial. Withdrawing an unused bundle changes no cover.
-fn Draft.apply(edit self, trial: Trial) {
-  for (at, symbol) in trial.edits { @slots[at].symbol = symbol }
-  for symbol, _ in trial.changes {
-    if symbol >= @bundles.product_count and @ledger.usage(symbol) == 0 { @bundles.withdraw(symbol) }
+    @users[bundle - first_bundle].toggle_all(outcome.baskets)
+    @users[bundle - first_bundle].toggle_all(outcome.long_baskets)
+    for move in outcome.moves { @users[move.bundle - first_bundle].toggle(move.basket) }
+    for i, half in halves else continue {
+      if half >= first_bundle { @users[half - first_bundle].toggle_all(outcome.losers[i]) }
+    }
+  }
+
+  for symbol, change in changes {
+    if symbol >= first_bundle and change < 0 and @ledger.usage(symbol) == 0 {
+      @index.withdraw(symbol, @bundles.members(symbol))
+      @users[symbol - first_bundle] = Users.new()
+    }
   }
 }

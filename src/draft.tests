@@ -1,24 +1,25 @@
 import random
 import cursor/bits { Writer }
 import ./basket_text
+import ./plain
+import ./batch { Product }
 import ./bit_string { BitString }
-import ./code_table { CodeTable }
 
 // Makes a table with these bundles, covers every basket from the start, and counts the bits that
 // are really written for the table and the codes. Bundles that turn out to be unused are left out.
 fn written_bits(training: Baskets, chosen: [List<Product>]) -> Int {
-  first_try = CodeTable.fit(training, chosen)
+  first_try = plain.fitted_table(training, chosen)
   var used = List<List<Product>>()
   for i, members in chosen {
     if first_try.code.has(training.names.size + i) { used.push(members) }
   }
 
-  table = CodeTable.fit(training, used)
+  table = plain.fitted_table(training, used)
   var out = Writer.new()
   table.write(edit out)
   var codes = BitString.new()
-  firsts = table.bundles.cover_all(training).filter(slot => table.bundles.is_first(slot))
-  expect table.code.write_all(firsts.map(slot => slot.symbol), edit codes).is_empty()
+  symbols = plain.covers(training, used).flat_map(cover => Set.of(cover).map(symbol => u32(symbol)))
+  expect table.code.write_all(symbols, edit codes).is_empty()
   codes.add_to(edit out)
 
   padding = (-out.pending).floor_mod(8)
@@ -27,6 +28,26 @@ fn written_bits(training: Baskets, chosen: [List<Product>]) -> Int {
 
 fn Draft.lists(self, without: Symbol? = none) -> List<List<Product>> {
   @chosen().filter(symbol => symbol != without).map(symbol => @bundles.members(symbol).list())
+}
+
+fn Draft.merge(edit self, first: Symbol, second: Symbol) -> Symbol? {
+  @try_merge(@trial(first, second))
+}
+
+fn Draft.worth(self, bundle: Symbol) -> Int {
+  var scratch = Scratch.new(@bundles.product_count)
+  -@ledger.saving(@changes_without(bundle, edit scratch), @bundles)
+}
+
+// The draft's symbols have gaps where bundles have been dropped, and the plain cover's don't.
+fn Draft.expect_plain_covers(self, training: Baskets) {
+  symbols = List.filled_by(training.names.size, product => Symbol(product)) + @chosen()
+  expected = plain.covers(training, @lists()).map(cover => cover.map(symbol => symbols[symbol]))
+  baskets = List.filled_by(training.count(), basket => Basket(basket))
+  expect baskets.map(basket => @slots(basket).map(slot => slot.symbol)) == expected
+  for bundle in @chosen() {
+    expect @users_of(bundle) == baskets.filter(basket => expected[basket].has(bundle))
+  }
 }
 
 // Makes baskets from a few patterns of six products, so that bundles compete for them.
@@ -43,7 +64,7 @@ test "each merge and prune is decided as a full recount of the written bits woul
   fixed_bits = written_bits(training, []) - draft.ledger.bits
   for _ in 0..12 {
     before = fixed_bits + draft.ledger.bits
-    symbols = Set.of(draft.basket(rng.below(60)).map(slot => slot.symbol)).keys()
+    symbols = Set.of(draft.slots(Basket(rng.below(60))).map(slot => slot.symbol)).keys()
     if rng.chance(0.3) and rng.choice(draft.chosen()) is some(bundle) {
       after = written_bits(training, draft.lists(without: bundle))
       expect draft.worth(bundle) == after - before
@@ -51,10 +72,10 @@ test "each merge and prune is decided as a full recount of the written bits woul
     } else if rng.sample(symbols, 2) is [first, second] {
       members = draft.bundles.members(first).list() + draft.bundles.members(second)
       after = written_bits(training, draft.lists() + [members.sorted()])
-      expect (draft.try_merge(first, second) is not none) == (after < before)
+      expect (draft.merge(first, second) is not none) == (after < before)
     }
 
-    expect draft.slots == draft.bundles.cover_all(training)
+    draft.expect_plain_covers(training)
     expect fixed_bits + draft.ledger.bits == written_bits(training, draft.lists())
   }
 }
@@ -64,15 +85,15 @@ test "a bundle has to pay for its place in the table" {
   for (count, is_accepted) in [(11, false), (12, true)] {
     training = basket_text.parse("a, b\n".repeat(count))
     var draft = Draft.new(training)
-    expect (draft.try_merge(0, 1) is not none) == is_accepted
+    expect (draft.merge(0, 1) is not none) == is_accepted
   }
 }
 
 test "a bundle that a larger one leaves nearly unused is pruned" {
   training = basket_text.parse("a, b, c\n".repeat(2 * batch_size + 1) + "a, b\na\nb\n")
   var draft = Draft.new(training)
-  expect draft.try_merge(0, 1) == 3 and draft.try_merge(3, 2) == 4
+  expect draft.merge(0, 1) == 3 and draft.merge(3, 2) == 4
   expect not draft.try_prune(4) and draft.try_prune(3)
   expect draft.lists() == [[0, 1, 2]]
-  expect draft.slots == draft.bundles.cover_all(training)
+  draft.expect_plain_covers(training)
 }

@@ -3,21 +3,29 @@ import parallel
 import ./baskets { Baskets }
 import ./batch { Product }
 import ./bundles { Symbol }
+import ./code_table { CodeTable }
 import ./draft { Draft }
 import ./proposals { Rejections }
+import ./recount { Scratch }
 
 // `worth` is how many bits larger the packed file would be without this bundle.
 pub data Bundle { members: List<Product>, usage: Int, worth: Int }
 
-// The bundles are oldest first. `saved_bits` compares the packed file with one that has no bundles.
-pub data Learned { bundles: List<Bundle>, saved_bits: Int }
+// The bundles are oldest first, and `alone` has how often each product is in none of them.
+// `saved_bits` compares the packed file with one that has no bundles.
+pub data Learned { bundles: List<Bundle>, alone: List<Int>, saved_bits: Int }
+
+pub fn Learned.table(self, names: [Text]) -> CodeTable {
+  usages = @alone + @bundles.map(bundle => bundle.usage)
+  CodeTable.new(names.list(), @bundles.map(bundle => bundle.members), usages)
+}
 
 // A bundle that's worth this many bits seldom stops paying its way, so it isn't weighed again until
 // everything else has settled.
 const safe_worth = 256
 
 pub fn learn(training: Baskets) -> Learned {
-  claim result.saved_bits >= 0
+  tested claim result.saved_bits >= 0
 
   var draft = Draft.new(training), rejections = Rejections(), safe = Set<Symbol>()
   plain_bits = draft.ledger.bits
@@ -36,7 +44,8 @@ pub fn learn(training: Baskets) -> Learned {
         if bundle.worth >= safe_worth { safe.add(symbols[i]) }
       }
     } else if is_full_sweep {
-      return Learned { bundles, saved_bits: plain_bits - draft.ledger.bits }
+      alone = List.filled_by(training.names.size, product => draft.ledger.usage(product))
+      return Learned { bundles, alone, saved_bits: plain_bits - draft.ledger.bits }
     } else {
       safe.clear()
     }
@@ -55,7 +64,7 @@ fn merge_round(edit draft: Draft, active: [Symbol], edit rejections: Rejections)
       continue
     }
 
-    merged = draft.try_merge(first, second) else {
+    merged = draft.try_merge(draft.trial(first, second)) else {
       rejections[proposal.pair] = proposal.together
       continue
     }
@@ -63,15 +72,21 @@ fn merge_round(edit draft: Draft, active: [Symbol], edit rejections: Rejections)
     next.add(merged)
   }
 
+  draft.settle()
   next.keys()
 }
 
 fn weigh(draft: Draft, symbols: [Symbol]) -> List<Bundle> {
-  parallel.map(symbols, symbol => Bundle {
-    members: draft.bundles.members(symbol).list(),
-    usage: draft.ledger.usage(symbol),
-    worth: draft.worth(symbol),
-  })
+  parallel
+    .map(symbols.chunks(16).list(), some_symbols => {
+      var scratch = Scratch.new(draft.bundles.product_count)
+      some_symbols.map(symbol => Bundle {
+        members: draft.bundles.members(symbol).list(),
+        usage: draft.ledger.usage(symbol),
+        worth: -draft.ledger.saving(draft.changes_without(symbol, edit scratch), draft.bundles),
+      })
+    })
+    .flatten()
 }
 
 // Removes the bundles that were weighed as worthless, and still are when their turn comes. Returns

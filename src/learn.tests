@@ -1,13 +1,12 @@
 import random
 import ./basket_text
-import ./code_table { CodeTable }
 import ./made_up
 import ./packed
 import ./plain
 import ./samples { Receipt, as_scanned }
 
 fn packed_size(all: Baskets, chosen: [Bundle]) -> Int {
-  packed.pack(all, CodeTable.fit(all, chosen.map(bundle => bundle.members))).size
+  packed.pack(all, plain.fitted_table(all, chosen.map(bundle => bundle.members))).size
 }
 
 // A file is padded to a whole byte, so its size follows the bits to within seven.
@@ -48,7 +47,8 @@ test "baskets that are all the same become one bundle, and its halves are droppe
 
 test "baskets with nothing to share get no bundles" {
   all = basket_text.parse(each("", "\n\n", "a\na\na\n", "a, b\nc, d\n"))
-  expect learn(all) == Learned { bundles: [], saved_bits: 0 }
+  learned = learn(all)
+  expect learned.bundles.is_empty() and learned.saved_bits == 0
 }
 
 // Each basket has most of one or two patterns, which overlap, so that bundles compete.

@@ -114,7 +114,7 @@ fn read_table(file: cli.File) -> CodeTable {
 
 fn learn_table(training: Baskets) -> (CodeTable, Learned) {
   learned = learn.learn(training)
-  (CodeTable.fit(training, learned.bundles.map(bundle => bundle.members)), learned)
+  (learned.table(training.names), learned)
 }
 
 fn pack(file: cli.FileOrDash, options: Pack) {

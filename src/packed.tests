@@ -1,5 +1,6 @@
 import codec
 import ./basket_text
+import ./plain
 import ./samples { Receipt, as_scanned, in_standard_order, lines_of }
 
 fn text_of(unpacked: Unpacked) -> Text {
@@ -9,7 +10,7 @@ fn text_of(unpacked: Unpacked) -> Text {
 // Fits a table whose bundles are the products of the first few baskets.
 fn table_for(all: Baskets) -> CodeTable {
   chosen = samples.products_of(all).first_items(3).list()
-  CodeTable.fit(all, chosen.filter(members => members.size >= 2))
+  plain.fitted_table(all, chosen.filter(members => members.size >= 2))
 }
 
 fn pack_text(text: Str) -> List<u8> {

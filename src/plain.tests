@@ -2,7 +2,7 @@
 // index or cache, and builds a whole Huffman code to price each change.
 import ./baskets { Baskets }
 import ./batch { Product }
-import ./code_table
+import ./code_table { CodeTable }
 import ./learn { Bundle, Learned }
 import ./prefix_code
 import ./samples
@@ -49,11 +49,32 @@ pub fn learned(training: Baskets) -> Learned {
         if bundle.worth >= 256 { safe.add(symbols[i]) }
       }
     } else if is_full_sweep {
-      return Learned { bundles, saved_bits: plain_bits - model.bits }
+      alone = model.usages[..model.product_count].list()
+      return Learned { bundles, alone, saved_bits: plain_bits - model.bits }
     } else {
       safe.clear()
     }
   }
+}
+
+// Returns the symbol of each product of each basket, with these bundles, oldest first.
+pub fn covers(training: Baskets, chosen: [List<Product>]) -> List<List<Int>> {
+  var model = Model.of(training)
+  model.members.extend(chosen)
+  model.order = List
+    .filled_by(chosen.size, i => model.product_count + i)
+    .sorted_by(symbol => -model.members[symbol].size)
+  model.bought.map(products => model.cover(products))
+}
+
+// Makes the table that has these bundles, with codes that suit these baskets.
+pub fn fitted_table(training: Baskets, chosen: [List<Product>]) -> CodeTable {
+  var usages = List.filled(training.names.size + chosen.size, 0)
+  for cover in covers(training, chosen) {
+    for symbol in Set.of(cover) { usages[symbol] += 1 }
+  }
+
+  CodeTable.new(training.names, chosen, usages)
 }
 
 fn Model.of(training: Baskets) -> Model {

@@ -1,7 +1,8 @@
 // Finds pairs of symbols that look worth merging. These are only estimates, and a Draft decides.
 import parallel
-import ./bundles { Symbol, position_of }
+import ./bundles { Symbol }
 import ./code_table
+import ./covers { position_of }
 import ./draft { Draft }
 import ./fields
 
@@ -65,10 +66,11 @@ fn Tally.count_partners(edit self, draft: Draft, symbol: Symbol) {
 
   members = draft.bundles.members(symbol)
   var visit = u32(0)
-  draft.visit_each(draft.holders.of_all(members), basket => {
-    slots = draft.basket(basket)
+  baskets = if members.size == 1 { draft.holders.of_all(members) } else { draft.users_of(symbol) }
+  for basket in baskets {
+    slots = draft.slots(basket)
     at = position_of(slots, members[0])
-    if slots[at].symbol != symbol { return }
+    if slots[at].symbol != symbol { continue }
 
     visit += 1
     for slot in slots[max(at - reach, 0)..min(at + reach, slots.size)] {
@@ -77,7 +79,7 @@ fn Tally.count_partners(edit self, draft: Draft, symbol: Symbol) {
       count.together += u32(count.latest != visit)
       count.latest = visit
     }
-  })
+  }
 
   @total = @seen.sum(other => Int(@counts[other].together)) - visit
 }

@@ -20,7 +20,7 @@ test "a pair that was turned down waits until more baskets use it" {
 test "a bundle is counted once in each basket" {
   training = basket_text.parse("a, b, c\n".repeat(40) + "a, b\n".repeat(9))
   var draft = Draft.new(training)
-  expect draft.try_merge(0, 1) == 3
+  expect draft.try_merge(draft.trial(0, 1)) == 3
   expect propose(draft, [2], Rejections()).map(found => (found.pair, found.together))
     == [((2, 3), 40)]
 }

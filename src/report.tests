@@ -8,6 +8,7 @@ const learned = Learned {
     Bundle { members: [0, 1, 2], usage: 1200, worth: 5000 },
     Bundle { members: [1, 2], usage: 25, worth: 40 },
   ],
+  alone: [0, 0, 0],
   saved_bits: 6000,
 }
 
