@@ -126,6 +126,14 @@ pub inline fn Record.narrow_onward(self) -> [u16] { @words[narrow_start(@wide_co
 
 pub inline fn Record.narrow(self) -> [u16] { @narrow_onward()[..@narrow_count] }
 
+pub inline fn Record.has(self, symbol: Symbol, narrow_count: Size) -> Bool {
+  if symbol < narrow_count {
+    find_word(@narrow_onward(), @narrow_count, u16(symbol)) < @narrow_count
+  } else {
+    any i in 0..@wide_count { @wide(i) == symbol }
+  }
+}
+
 // Returns where a word is among the first `count`, or else a number that's at least `count`.
 pub inline fn find_word(words: [u16], count: Int, word: u16) -> Int {
   var at: Size = 0
@@ -152,6 +160,8 @@ inline fn Covers.start(self, basket: Basket) -> Int {
 }
 
 pub inline fn Covers.record(self, basket: Basket) -> Record { Record.of(@words[@start(basket)..]) }
+
+pub fn Covers.long_baskets(self) -> List<Basket> { @long.keys() }
 
 pub fn Covers.slots(self, basket: Basket) -> [Slot] { @long[basket] }
 

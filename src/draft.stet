@@ -57,6 +57,11 @@ pub fn Draft.users_of(self, bundle: Symbol) -> List<Basket> {
   @users[bundle - @bundles.product_count].list()
 }
 
+// Returns a bundle's users, or the baskets that hold a product, which include its users.
+pub fn Draft.likely_users(self, symbol: Symbol) -> List<Basket> {
+  if symbol < @bundles.product_count { @holders.of_all([symbol]) } else { @users_of(symbol) }
+}
+
 // Returns a basket's products in order, each with the symbol that covers it.
 pub fn Draft.slots(self, basket: Basket) -> List<Slot> {
   record = @covers.record(basket)

@@ -2,9 +2,10 @@
 import parallel
 import ./bundles { Symbol }
 import ./code_table
-import ./covers { position_of }
+import ./covers { Slot }
 import ./draft { Draft }
 import ./fields
+import ./tally { Partner, Sieve, Tally, each_in_reach, most_baskets, sift_totals }
 
 // The lower symbol comes first.
 pub type Pair = (Symbol, Symbol)
@@ -25,95 +26,162 @@ const least_lift = 2.0
 const least_surprise = 30.0
 const large_gain_share = 0.001
 
-// A symbol looks this many products to each side of itself, which covers any ordinary basket, and
-// keeps a huge one from taking the square of its size.
-const reach = 128
+// About how many baskets a thread visits at a time.
+const share_size = 1 << 15
 
-// How many shares the symbols are dealt into, for the threads.
-const share_count = 64
+// What every symbol's search needs to know. `usages` is padded for a Sieve.
+data Round {
+  draft: read Draft,
+  rejections: read Rejections,
+  total_usage: Int,
+  large_gain: F64,
+  usages: List<F32>,
+}
 
 // Returns the best partners of each of these symbols, with the most promising first.
 pub fn propose(draft: Draft, symbols: [Symbol], rejections: Rejections) -> List<Proposal> {
-  total_usage = draft.ledger.total_usage()
-  shares = parallel.filled_by(min(share_count, symbols.size), share => {
-    var tally = Tally.new(draft.bundles.symbol_count()), found = List<Proposal>()
-    for i in share..symbols.size by share_count {
-      if draft.ledger.usage(symbols[i]) < 2 { continue }
-      tally.count_partners(draft, symbols[i])
-      found.append(best_partners(draft, symbols[i], tally, total_usage, rejections))
-    }
+  symbol_count = draft.bundles.symbol_count()
+  round = Round {
+    draft,
+    rejections,
+    total_usage: draft.ledger.total_usage(),
+    large_gain: large_gain_share * F64(draft.ledger.bits),
+    usages: List.filled_by(symbol_count.round_up(32), symbol => F32(draft.ledger.usage(symbol))),
+  }
 
-    found
-  })
+  var proposals = parallel
+    .map(shares(draft, symbols), share => {
+      var tally = Tally.new(symbol_count)
+      share.flat_map(symbol => round.best_partners(symbol, edit tally))
+    })
+    .flatten()
 
-  var proposals = shares.flatten()
   proposals.sort_by(proposal => (-proposal.gain, proposal.pair))
   proposals.dedup_by(proposal => proposal.pair)
   proposals
 }
 
-// For one symbol, how many of its baskets use each of the others. `total` adds those up.
-type Tally { counts: List<Count>, seen: List<Symbol> = [], total: Int = 0 }
-
-// `latest` is the last visit that was counted, so that a bundle's several slots count only once.
-data Count { together: u32 = 0, latest: u32 = 0 }
-
-fn Tally.new(symbol_count: Size) -> Tally { Tally { counts: List.filled(symbol_count, Count {}) } }
-
-fn Tally.count_partners(edit self, draft: Draft, symbol: Symbol) {
-  for other in @seen { @counts[other] = Count {} }
-  @seen.clear()
-
-  members = draft.bundles.members(symbol)
-  var visit = u32(0)
-  baskets = if members.size == 1 { draft.holders.of_all(members) } else { draft.users_of(symbol) }
-  for basket in baskets {
-    slots = draft.slots(basket)
-    at = position_of(slots, members[0])
-    if slots[at].symbol != symbol { continue }
-
-    visit += 1
-    for slot in slots[max(at - reach, 0)..min(at + reach, slots.size)] {
-      edit count = @counts[slot.symbol]
-      if count.together == 0 { @seen.push(slot.symbol) }
-      count.together += u32(count.latest != visit)
-      count.latest = visit
+// Deals out the symbols that could have a partner, so that each share is worth its own Tally.
+fn shares(draft: Draft, symbols: [Symbol]) -> List<List<Symbol>> {
+  var dealt = List<List<Symbol>>(), room = 0
+  for symbol in symbols {
+    usage = draft.ledger.usage(symbol)
+    if usage < 2 { continue }
+    if room <= 0 or usage >= share_size {
+      dealt.push([])
+      room = max(share_size, draft.bundles.symbol_count() / 4)
     }
+
+    dealt[dealt.size - 1].push(symbol)
+    room -= usage
   }
 
-  @total = @seen.sum(other => Int(@counts[other].together)) - visit
+  dealt
 }
 
-fn best_partners(
-  draft: Draft,
-  symbol: Symbol,
-  tally: Tally,
-  total_usage: Int,
-  rejections: Rejections,
-) -> List<Proposal> {
-  large_gain = large_gain_share * F64(draft.ledger.bits)
-  other_usage = F64(total_usage - draft.ledger.usage(symbol))
+fn Round.best_partners(self, symbol: Symbol, edit tally: Tally) -> List<Proposal> {
+  (partners, met) = @count_partners(symbol, edit tally)
+  other_usage = F64(@total_usage - @draft.ledger.usage(symbol))
   var best = List<Proposal>()
-  for other in tally.seen {
-    together = Int(tally.counts[other].together)
-    if other == symbol or together < 2 { continue }
+  for partner in partners {
+    Partner { symbol: other, together } = partner
+    if other == symbol { continue }
 
     // A merge saves about one code in each basket at most, so most pairs need no estimate.
-    by_chance = F64(tally.total) * F64(draft.ledger.usage(other)) / other_usage
+    by_chance = F64(met) * F64(@draft.ledger.usage(other)) / other_usage
     is_habit = is_beyond_chance(F64(together), by_chance)
-    if not is_habit and F64(together * fields.max_width) < large_gain { continue }
+    if not is_habit and F64(together * fields.max_width) < @large_gain { continue }
 
     pair = (min(symbol, other), max(symbol, other))
-    gain = estimated_gain(draft, pair, together, total_usage)
-    least_gain = if is_habit { 0.0 } else { large_gain }
-    if gain > least_gain and together > (rejections.get(pair) else 0) {
+    gain = estimated_gain(@draft, pair, together, @total_usage)
+    least_gain = if is_habit { 0.0 } else { @large_gain }
+    if gain > least_gain and together > (@rejections.get(pair) else 0) {
       best.push(Proposal { pair, together, gain })
     }
   }
 
   best.sort_by(proposal => -proposal.gain)
-  best.truncate(partners_per_round)
+  if best.size > partners_per_round { @keep_first_few(symbol, edit best) }
   best
+}
+
+// Returns the partners that could be worth proposing, and the sum of all the partners' counts.
+fn Round.count_partners(self, symbol: Symbol, edit tally: Tally) -> (List<Partner>, Int) {
+  (baskets, usage) = (@draft.likely_users(symbol), @draft.ledger.usage(symbol))
+  if baskets.size <= most_baskets {
+    tally.add(symbol, baskets, @draft.covers, @draft.bundles, with_long: true)
+    met = tally.total - usage
+    return (tally.sift(@sieve(met, usage)), met)
+  }
+
+  var totals = List.filled(@usages.size, u32(0)), met = -usage
+  for some_baskets in baskets.chunks(most_baskets) {
+    tally.add(symbol, some_baskets, @draft.covers, @draft.bundles, with_long: true)
+    met += tally.total
+    tally.move_to(edit totals)
+  }
+
+  (sift_totals(totals, @sieve(met, usage)), met)
+}
+
+// The sieve's figures are rough, so they're loosened by this much.
+const slack = 0.99
+
+// Returns a sieve that passes every partner that `best_partners` could keep. A surprise is at most
+// the square of the excess, over twice what's expected. It's also at most `together` times the log
+// of the lift, which is greatest for a partner that's never used without this symbol.
+fn Round.sieve(self, met: Int, usage: Int) -> Sieve {
+  rate = slack * F64(met) / F64(max(@total_usage - usage, 1))
+  plenty = slack * @large_gain / F64(fields.max_width)
+  least = min(plenty, least_surprise / max(-rate.log2(), 1.0))
+  Sieve {
+    least: max(least.ceil().to_int() else panic("it's at most least_surprise"), 2),
+    plenty: F32(plenty),
+    rate: F32(rate),
+    spread: F32(2.0 * F64(2).ln() * least_surprise),
+    usages: @usages,
+  }
+}
+
+// Cuts a sorted list of proposals short. Of partners that tie for the last place, it keeps those
+// that the symbol meets first.
+fn Round.keep_first_few(self, symbol: Symbol, edit best: List<Proposal>) {
+  gain = best[partners_per_round].gain
+  var tied = Map<Symbol, Proposal>()
+  for proposal in best {
+    (low, high) = proposal.pair
+    if proposal.gain == gain {
+      tied[if low == symbol { high } else { low }] = proposal
+    }
+  }
+
+  best.retain(proposal => proposal.gain > gain)
+  if best.size == partners_per_round { return }
+  covers = @draft.covers
+  for basket in @draft.likely_users(symbol) {
+    record = covers.record(basket)
+    if record.is_long() {
+      @keep_tied(symbol, covers.slots(basket), edit tied, edit best)
+    } else if tied.any((other, _) => record.has(other, covers.narrow_count)) {
+      @keep_tied(symbol, @draft.slots(basket), edit tied, edit best)
+    }
+
+    if best.size >= partners_per_round { break }
+  }
+
+  best.truncate(partners_per_round)
+}
+
+fn Round.keep_tied(
+  self,
+  symbol: Symbol,
+  slots: [Slot],
+  edit tied: Map<Symbol, Proposal>,
+  edit best: List<Proposal>,
+) {
+  each_in_reach(symbol, slots, @draft.bundles, other => {
+    if tied.swap_remove(other) is some(proposal) { best.push(proposal) }
+  })
 }
 
 // The surprise is how many bits it would waste to expect `by_chance` meetings, and see `together`.
