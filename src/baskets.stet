@@ -3,9 +3,6 @@ import parallel
 import ./batch { Batch, Multiple, Product }
 import ./column { Column }
 
-// A position in Baskets.
-pub type Basket = u32
-
 // A batch at rest. `gaps` has how many items come between each multiple and the one before.
 pub type Stored {
   pub readonly count: Size,
@@ -31,14 +28,18 @@ pub fn Stored.of(batch: Batch) -> Stored {
   }
 }
 
-fn Stored.without_quantities(self) -> Batch {
+fn Stored.starts(self) -> List<Int> {
   var starts = List.filled(@count + 1, 0), end = 0
   for i, size in @sizes.numbers() {
     end += size
     starts[i + 1] = end
   }
 
-  Batch { starts, products: @products.numbers() }
+  starts
+}
+
+fn Stored.without_quantities(self) -> Batch {
+  Batch { starts: @starts(), products: @products.numbers() }
 }
 
 fn Stored.multiples(self) -> List<Multiple> {
@@ -114,14 +115,33 @@ pub fn Baskets.sizes(self, batch: Int) -> List<u32> { @batches[batch].sizes.numb
 
 pub fn Baskets.multiples(self, batch: Int) -> List<Multiple> { @batches[batch].multiples() }
 
-// Calls `visit` for each batch that has some of the baskets from `first` up to `end`. It passes how
-// many come before the batch, the batch without its quantities, and the range of those that it has.
-pub inline fn Baskets.each_batch_in(self, first: Int, end: Int, visit: fn(Int, Batch, Int, Int)) {
-  for number in @firsts.partition_point(start => start <= first) - 1..@batches.size {
-    before = @firsts[number]
-    if before >= end { break }
-    batch = @without_quantities(number)
-    visit(before, batch, max(first - before, 0), min(end - before, batch.count()))
+// Returns how many baskets hold each product.
+pub fn Baskets.product_counts(self) -> List<Int> {
+  parallel.fold(
+    @batches.size,
+    8,
+    List.filled(@names.size, 0),
+    (edit counts, number) => {
+      for product in @batches[number].products.numbers() { counts[product] += 1 }
+    },
+    (edit counts, take later) => {
+      for product, count in later { counts[product] += count }
+    },
+  )
+}
+
+// Calls `visit` with the position of each of these baskets, which are in order, and its products.
+pub inline fn Baskets.each_of(self, wanted: [u32], visit: fn(Int, [Product])) {
+  var next = 0, products = List<Product>()
+  while next < wanted.size {
+    number = @firsts.partition_point(first => first <= wanted[next]) - 1
+    starts = @batches[number].starts()
+    while wanted.get(next) is some(basket) and basket < @firsts[number + 1] {
+      at = basket - @firsts[number]
+      @batches[number].products.copy_to(starts[at], starts[at + 1], edit products)
+      visit(next, products)
+      next += 1
+    }
   }
 }
 

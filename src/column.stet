@@ -24,8 +24,22 @@ pub simd fn Column.numbers(self) -> List<u32> {
   }
 }
 
+// Replaces `out` with the numbers from `start` up to `end`.
+pub inline fn Column.copy_to(self, start: Int, end: Int, edit out: List<u32>) {
+  out.clear()
+  match self {
+    :bytes(numbers) => for number in numbers[start..end] { out.push(number) }
+    :halves(numbers) => for number in numbers[start..end] { out.push(number) }
+    :words(numbers) => out.extend(numbers[start..end])
+  }
+}
+
 test "the numbers come back" (numbers: List<u32>) {
   shift = each(0, 15, 16, 23, 24)
   narrowed = numbers.map(number => number >> shift)
   expect Column.of(narrowed).numbers() == narrowed
+
+  var half: List<u32> = [7]
+  Column.of(narrowed).copy_to(narrowed.size / 2, narrowed.size, edit half)
+  expect half == narrowed[narrowed.size / 2..]
 }

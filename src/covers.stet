@@ -7,80 +7,124 @@
 // size.
 import masks
 import parallel
-import ./baskets { Basket, Baskets }
+import ./baskets { Baskets }
 import ./batch { Product }
 import ./bundles { Symbol }
+
+// A basket's number here, which isn't its place in the input. Some numbers aren't used.
+pub type Basket = u32
 
 // A longer basket has no record, and is kept in order as slots.
 pub const longest_record = 128
 
-// A product in a long basket, and the symbol that covers it.
-pub data Slot { product: Product, symbol: Symbol }
+// A product in a basket, and the symbol that covers it. `back` is how many slots earlier that
+// symbol's previous product is, or 0 for its first.
+pub data Slot { product: Product, symbol: Symbol, back: u32 = 0 }
 
 // How many words are copied or searched at once. Any list of records is padded by this many.
 pub const row_size = 32
 
 // The most words that writing one record can touch.
-pub const record_room = 1 + 2 * longest_record + 2 * row_size
+pub const record_room = 2 * longest_record + 2 * row_size
 
-// The first word of a long basket.
+// The first word of a long basket's record. Its place among the long ones follows, as a wide
+// symbol.
 const long_header = u16(0xffff)
 
-// A record's place is kept as a small offset from its group's.
-const group_size = 128
+// How many words apart the records of each class are. The last is for long baskets.
+const strides = [8, 16, 32, 64, 96, 128, 160, 192, 224, 256, 288, 8]
+const long_class = strides.size - 1
+
+// The baskets of a group are in one class. Only a class's last group has unused numbers.
+const group_size = 1024
+
+// `first` is where the group's baskets start in `places`.
+data Group { start: Int, stride: u16, count: u16, first: u32 }
 
 pub type Covers {
   words: List<u16>,
-  group_starts: List<Int>,
-  offsets: List<u16>,
+  groups: List<Group>,
+  places: List<u32>,                // Where each basket was in the input.
   pub readonly narrow_count: Size,  // The symbols below this are narrow.
-  long: Map<Basket, List<Slot>>,
+  long: List<List<Slot>>,
+  first_long: Int,
 }
-
-// How many groups a thread fills at a time.
-const groups_per_part = 256
 
 // Starts with each product by itself.
 pub fn Covers.new(training: Baskets) -> Covers {
   narrow_count = min(training.names.size, 1 << 16)
-  words_per_item = if narrow_count < training.names.size { 2 } else { 1 }
-  var group_starts = List<Int>(), offsets = List<u16>(), end = 0
-  offsets.reserve_exact(training.count())
-  for number in 0..training.batch_count() {
-    for size in training.sizes(number) {
-      if offsets.size % group_size == 0 { group_starts.push(end) }
-      offsets.push(u16(end - group_starts[offsets.size / group_size]))
-      end += 1 + if size <= longest_record { words_per_item * Int(size) } else { 0 }
+  classes = sort_into_classes(training, if narrow_count < training.names.size { 2 } else { 1 })
+  var groups = List<Group>(), places = List<u32>(), end = 0, first_long = 0
+  places.reserve_exact(training.count())
+  for class, members in take classes {
+    first_long = groups.size * group_size
+    for some_members in members.chunks(group_size) {
+      groups.push(Group {
+        start: end,
+        stride: u16(strides[class]),
+        count: u16(some_members.size),
+        first: u32(places.size),
+      })
+
+      places.extend(some_members)
+      end += (strides[class] * some_members.size).round_up(row_size)
     }
   }
 
-  var words = List.filled(end + row_size, u16(0))
-  bounds = List.filled_by(group_starts.size.ceil_div(groups_per_part) + 1, part => {
-    group_starts.get(part * groups_per_part) else end
-  })
-
-  long = parallel.map_parts(edit words, bounds, (part, edit records) => {
-    var found = List<(Basket, List<Slot>)>()
-    first = part * groups_per_part * group_size
-    last = min(first + groups_per_part * group_size, training.count())
-    training.each_batch_in(first, last, (before, batch, from, to) => {
-      for i in from..to {
-        start = group_starts[(before + i) / group_size] + offsets[before + i] - bounds[part]
-        if batch.at(i).size <= longest_record {
-          write_products(batch.at(i), edit records[start..])
-        } else {
-          records[start] = long_header
-          found.push(
-            (Basket(before + i), batch.at(i).map(product => Slot { product, symbol: product }))
-          )
-        }
-      }
+  var words = List.filled(end + 2 * row_size, u16(0))
+  bounds = groups.map(group => group.start) + [end]
+  long = parallel.map_parts(edit words, bounds, (number, edit records) => {
+    group = groups[number]
+    var found = List<List<Slot>>()
+    training.each_of(places[group.first..][..group.count], (i, products) => {
+      edit record = records[i * group.stride..]
+      if products.size <= longest_record { return write_products(products, edit record) }
+      record[0] = long_header
+      write_wide(u32(number * group_size + i - first_long), 0, edit record)
+      found.push(products.map(product => Slot { product, symbol: product }))
     })
 
     found
   })
 
-  Covers { words, group_starts, offsets, narrow_count, long: Map.of_pairs(long.flatten()) }
+  Covers { words, groups, places, narrow_count, long: long.flatten(), first_long }
+}
+
+// Returns the places of the baskets in each class.
+fn sort_into_classes(training: Baskets, words_per_item: Int) -> List<List<u32>> {
+  class_by_size = List.filled_by(longest_record + 2, size => {
+    if size > longest_record { return long_class }
+    strides.find_where(stride => stride > words_per_item * size)
+      else panic("the strides go that far")
+  })
+
+  var classes = List.filled(strides.size, List<u32>())
+  for number in 0..training.batch_count() {
+    for i, size in training.sizes(number) {
+      classes[class_by_size[min(size, longest_record + 1)]].push(u32(training.first_of(number) + i))
+    }
+  }
+
+  classes
+}
+
+// Every basket's number is below this.
+pub fn Covers.limit(self) -> Size { @groups.size * group_size }
+
+pub fn Covers.place_of(self, basket: Basket) -> Int {
+  @places[@groups[basket / group_size].first + basket % group_size]
+}
+
+// Visits a basket's products, in no order, if there are no bundles yet. An unused number has none.
+pub inline fn Covers.each_product(self, basket: Basket, visit: fn(Product)) {
+  if basket % group_size >= @groups[basket / group_size].count { return }
+  record = @record(basket)
+  if record.is_long() {
+    for slot in @slots(record) { visit(slot.product) }
+  } else {
+    for word in record.narrow() { visit(word) }
+    for i in 0..record.wide_count { visit(record.wide(i)) }
+  }
 }
 
 // The products are sorted, so any wide ones are last.
@@ -155,34 +199,66 @@ pub inline fn copy_rows(from: [u16], count: Int, edit to: [u16]) {
   }
 }
 
-inline fn Covers.start(self, basket: Basket) -> Int {
-  @group_starts[basket / group_size] + @offsets[basket]
+// Returns where a basket's record starts, and its stride.
+inline fn Covers.locate(self, basket: Basket) -> (Int, Int) {
+  group = @groups[basket / group_size]
+  (group.start + Int(basket % group_size) * group.stride, group.stride)
 }
 
-pub inline fn Covers.record(self, basket: Basket) -> Record { Record.of(@words[@start(basket)..]) }
+pub inline fn Covers.record(self, basket: Basket) -> Record {
+  Record.of(@words[@locate(basket).0..])
+}
 
-pub fn Covers.long_baskets(self) -> List<Basket> { @long.keys() }
+pub fn Covers.long_baskets(self) -> List<Basket> {
+  List.filled_by(@long.size, i => Basket(@first_long + i))
+}
 
-pub fn Covers.slots(self, basket: Basket) -> [Slot] { @long[basket] }
+// The record has to be a long basket's.
+pub inline fn Covers.slots(self, record: Record) -> [Slot] { @long[record.wide(0)] }
 
 // How many baskets ahead a record is fetched.
-const lead = 16
+const lead = 24
 
-// Calls `visit` with each of these baskets. They're far apart, so each is fetched ahead of its
-// turn.
+// Each record is copied a little before its turn, so that reading whole rows of it touches no other
+// line of memory.
+const stage_count = 4
+
+// Calls `visit` with each of these baskets.
 pub inline fn Covers.visit_each(self, baskets: [Basket], visit: fn(Basket, Record)) {
+  var stages = [u16(0); stage_count * record_room]
   for basket in baskets.first_items(lead) { @fetch(basket) }
-  for i, basket in baskets {
-    if i + 2 * lead < baskets.size { @offsets.prefetch(baskets[i + 2 * lead]) }
+  for i in 0..baskets.size + stage_count - 1 {
     if i + lead < baskets.size { @fetch(baskets[i + lead]) }
-    visit(basket, @record(basket))
+    if i < baskets.size {
+      (start, stride) = @locate(baskets[i])
+      copy_stride(
+        @words[start..start + stride],
+        edit stages[i % stage_count * record_room..][..stride],
+      )
+    }
+
+    if i >= stage_count - 1 {
+      turn = i - (stage_count - 1)
+      visit(baskets[turn], Record.of(stages[turn % stage_count * record_room..][..record_room]))
+    }
   }
 }
 
 inline fn Covers.fetch(self, basket: Basket) {
-  start = @start(basket)
+  (start, stride) = @locate(basket)
   @words.prefetch(start)
-  @words.prefetch(start + row_size)
+  for more in row_size..stride by row_size { @words.prefetch(start + more) }
+}
+
+inline fn copy_stride(from: [u16], edit to: [u16]) {
+  require from.size == to.size
+
+  if from.size >= row_size {
+    copy_rows(from, from.size, edit to)
+  } else {
+    to[..8].copy_from(from[..8])
+    to[to.size - 8..].copy_from(from[from.size - 8..])
+  }
 }
 
 // Replaces the records of these baskets with those in `records`, which follow one another. If
@@ -191,32 +267,25 @@ pub simd fn Covers.replace(edit self, baskets: [Basket], records: [u16], newcome
   var at: Size = 0
   for basket in baskets.first_items(lead) { @fetch(basket) }
   for i, basket in baskets {
-    if i + 2 * lead < baskets.size { @offsets.prefetch(baskets[i + 2 * lead]) }
     if i + lead < baskets.size { @fetch(baskets[i + lead]) }
-    (start, size) = (@start(basket), Record.of(records[at..]).size())
-    if size <= row_size {
-      // The row goes on into other baskets, whose words are put back as they were.
-      from = records[at..at + row_size]
-      edit to = @words[start..start + row_size]
-      var row = [u16(0); row_size]
-      for k in 0..row_size {
-        row[k] = if u16(k) < u16(size) { from[k] } else { to[k] }
-      }
-
-      to.copy_from(row)
-    } else {
-      @words[start..start + size].copy_from(records[at..at + size])
-    }
-
+    (start, stride) = @locate(basket)
+    copy_stride(records[at..at + stride], edit @words[start..start + stride])
     if newcomer is some(symbol) { write_wide(symbol, 0, edit @words[start..]) }
-    at += size
+    at += Record.of(records[at..]).size()
   }
 }
 
 // Covers these products of a long basket with a symbol.
 pub fn Covers.set_slots(edit self, basket: Basket, products: [Product], symbol: Symbol) {
-  edit slots = @long[basket]
-  for product in products { slots[position_of(slots, product)].symbol = symbol }
+  set_slots(edit @long[basket - @first_long], products, symbol)
+}
+
+pub fn set_slots(edit slots: [Slot], products: [Product], symbol: Symbol) {
+  var previous = position_of(slots, products[0])
+  for product in products {
+    at = position_of(slots, product)
+    slots[at] = Slot { product, symbol, back: u32(at - replace(edit previous, at)) }
+  }
 }
 
 // Returns where the product is in a long basket, or else where it would go.

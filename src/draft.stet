@@ -1,10 +1,10 @@
 // A code table while it's being learned, with the cover of every training basket. A bundle is tried
 // by recounting only the baskets that hold it, and kept only if the ledger accepts the result.
 import parallel
-import ./baskets { Basket, Baskets }
+import ./baskets { Baskets }
 import ./bundles { Bundles, Symbol }
 import ./cover { Index }
-import ./covers { Covers, Slot }
+import ./covers { Basket, Covers, Slot, set_slots }
 import ./holders { Holders }
 import ./ledger { Changes, Ledger }
 import ./recount { Merge, Outcome, Recounter, Scratch }
@@ -29,14 +29,15 @@ pub data Trial { merge: Merge, outcomes: List<Outcome> = [], rest: List<Basket> 
 const batch_size = 128
 
 pub fn Draft.new(training: Baskets) -> Draft {
-  holders = Holders.of(training)
+  covers = Covers.new(training)
+  holders = Holders.of(covers, training.product_counts())
   Draft {
     bundles: Bundles.new(training.names.size),
     ledger: Ledger.new(holders.counts),
-    covers: Covers.new(training),
     index: Index.new(holders.counts),
     scratch: Scratch.new(training.names.size),
     holders,
+    covers,
   }
 }
 
@@ -65,15 +66,14 @@ pub fn Draft.likely_users(self, symbol: Symbol) -> List<Basket> {
 // Returns a basket's products in order, each with the symbol that covers it.
 pub fn Draft.slots(self, basket: Basket) -> List<Slot> {
   record = @covers.record(basket)
-  if record.is_long() { return @covers.slots(basket).list() }
+  if record.is_long() { return @covers.slots(record).list() }
 
-  var slots = record.narrow().map(product => Slot { product, symbol: product })
-  for i in 0..record.wide_count {
-    symbol = record.wide(i)
-    for product in @bundles.members(symbol) { slots.push(Slot { product, symbol }) }
-  }
-
-  slots.sorted_by(slot => slot.product)
+  wide = List.filled_by(record.wide_count, i => record.wide(i))
+  products = record.narrow().map(word => u32(word))
+    + wide.flat_map(symbol => @bundles.members(symbol).list())
+  var slots = products.sorted().map(product => Slot { product, symbol: product })
+  for symbol in wide { set_slots(edit slots, @bundles.members(symbol), symbol) }
+  slots
 }
 
 // Makes `users_of` quicker, after many changes.

@@ -39,14 +39,23 @@ fn Draft.worth(self, bundle: Symbol) -> Int {
   -@ledger.saving(@changes_without(bundle, edit scratch), @bundles)
 }
 
+// Returns the baskets that aren't empty.
+fn Draft.baskets(self) -> List<Basket> {
+  products = List.filled_by(@bundles.product_count, product => Product(product))
+  Set.of(products.flat_map(product => @holders.of_all([product]))).keys().sorted()
+}
+
 // The draft's symbols have gaps where bundles have been dropped, and the plain cover's don't.
 fn Draft.expect_plain_covers(self, training: Baskets) {
   symbols = List.filled_by(training.names.size, product => Symbol(product)) + @chosen()
   expected = plain.covers(training, @lists()).map(cover => cover.map(symbol => symbols[symbol]))
-  baskets = List.filled_by(training.count(), basket => Basket(basket))
-  expect baskets.map(basket => @slots(basket).map(slot => slot.symbol)) == expected
+  baskets = @baskets()
+  covered = baskets.sorted_by(basket => @covers.place_of(basket)).map(basket => @slots(basket))
+  expect covered.map(slots => slots.map(slot => slot.symbol))
+    == expected.filter(cover => not cover.is_empty())
   for bundle in @chosen() {
-    expect @users_of(bundle) == baskets.filter(basket => expected[basket].has(bundle))
+    expect @users_of(bundle)
+      == baskets.filter(basket => expected[@covers.place_of(basket)].has(bundle))
   }
 }
 

@@ -1,7 +1,7 @@
 // Finds the baskets that hold a set of products, by intersecting a bitset for each product.
 import parallel
-import ./baskets { Basket, Baskets }
 import ./batch { Product }
+import ./covers { Basket, Covers }
 
 // A rare product's bitset would be nearly all zeros, so just the distances between its ones are
 // kept. The first is from basket -1, and a step of 0 goes on by `longest_step` without a one.
@@ -22,12 +22,12 @@ data Shard { first: Int, starts: List<Int>, holders: List<u16> }
 const shard_size = 1 << 16
 const shards_per_round = 8
 
-pub fn Holders.of(all: Baskets, rarity: Size = default_rarity) -> Holders {
-  counts = count_products(all)
-  shard_count = all.count().ceil_div(shard_size)
+// The covers can't have any bundles yet.
+pub fn Holders.of(all: Covers, take counts: List<Int>, rarity: Size = default_rarity) -> Holders {
+  shard_count = all.limit().ceil_div(shard_size)
   var sets = counts.map(count => {
-    if count * rarity >= all.count() {
-      return Bitset.dense(List.filled(all.count().ceil_div(64), u64(0)))
+    if count * rarity >= all.limit() {
+      return Bitset.dense(List.filled(all.limit().ceil_div(64), u64(0)))
     }
 
     var steps = List<u16>()
@@ -37,7 +37,7 @@ pub fn Holders.of(all: Baskets, rarity: Size = default_rarity) -> Holders {
 
   for first in 0..shard_count by shards_per_round {
     shards = parallel.filled_by(min(shards_per_round, shard_count - first), i => {
-      Shard.of(all, (first + i) * shard_size)
+      Shard.of(all, counts.size, (first + i) * shard_size)
     })
 
     sets.parallel_chunks(64, (from, edit some_sets) => {
@@ -47,43 +47,27 @@ pub fn Holders.of(all: Baskets, rarity: Size = default_rarity) -> Holders {
     })
   }
 
-  Holders { counts, sets, basket_count: all.count() }
+  Holders { counts, sets, basket_count: all.limit() }
 }
 
-fn count_products(all: Baskets) -> List<Int> {
-  parallel.fold(
-    all.batch_count(),
-    shards_per_round,
-    List.filled(all.names.size, 0),
-    (edit counts, number) => {
-      for product in all.without_quantities(number).products { counts[product] += 1 }
-    },
-    (edit counts, take later) => {
-      for product, count in later { counts[product] += count }
-    },
-  )
-}
-
-fn Shard.of(all: Baskets, first: Int) -> Shard {
-  end = min(first + shard_size, all.count())
-  var starts = List.filled(all.names.size + 2, 0)
-  all.each_batch_in(first, end, (_, batch, from, to) => {
-    for product in batch.products[batch.starts[from]..batch.starts[to]] { starts[product + 2] += 1 }
-  })
+fn Shard.of(all: Covers, product_count: Size, first: Int) -> Shard {
+  end = min(first + shard_size, all.limit())
+  var starts = List.filled(product_count + 2, 0)
+  for basket in first..end {
+    all.each_product(Basket(basket), product => { starts[product + 2] += 1 })
+  }
 
   // Each product's start is one place late, until its baskets have been added.
   for i in 1..starts.size { starts[i] += starts[i - 1] }
   var holders = List.filled(starts[starts.size - 1], u16(0))
-  all.each_batch_in(first, end, (batch_first, batch, from, to) => {
-    for basket in from..to {
-      holder = u16(batch_first + basket - first)
-      for product in batch.at(basket) {
-        edit next = starts[product + 1]
-        holders[next] = holder
-        next += 1
-      }
-    }
-  })
+  for basket in first..end {
+    holder = u16(basket - first)
+    all.each_product(Basket(basket), product => {
+      edit next = starts[product + 1]
+      holders[next] = holder
+      next += 1
+    })
+  }
 
   Shard { first, starts, holders }
 }

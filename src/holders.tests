@@ -1,9 +1,24 @@
 import ./basket_text
+import ./baskets { Baskets }
 import ./made_up
 import ./samples
 
 const shop = made_up.generate(200, 100, 1)
 const bought = samples.products_of(shop)
+
+data Shop { covers: Covers, holders: Holders }
+
+fn Shop.of(all: Baskets, rarity: Size = default_rarity) -> Shop {
+  covers = Covers.new(all)
+  Shop { holders: Holders.of(covers, all.product_counts(), rarity), covers }
+}
+
+// Returns the places of the baskets that hold the products.
+fn Shop.of_all(self, products: [Product]) -> List<Basket> {
+  found = @holders.of_all(products)
+  expect found.is_sorted()
+  found.map(basket => Basket(@covers.place_of(basket))).sorted()
+}
 
 fn plain_holders(products: [Product]) -> List<Basket> {
   var found = List<Basket>()
@@ -16,7 +31,7 @@ fn plain_holders(products: [Product]) -> List<Basket> {
 
 // These rarities make every bitset sparse, some of them, and none.
 test "an intersection matches a search of every basket" {
-  holders = Holders.of(shop, rarity: each(0, 8, 200))
+  holders = Shop.of(shop, rarity: each(0, 100, 4000))
   for basket in 0..20 {
     products = bought[basket]
     for size in 1..=min(products.size, 4) {
@@ -27,7 +42,7 @@ test "an intersection matches a search of every basket" {
 
 test "so does one of any products" (numbers: [u8; 2], rarity: u8) {
   products = numbers.map(number => Product(number % 100))
-  expect Holders.of(shop, rarity).of_all(products) == plain_holders(products)
+  expect Shop.of(shop, 16 * Int(rarity)).of_all(products) == plain_holders(products)
 }
 
 test "so does one of baskets that are far apart, and in several shards" {
@@ -36,7 +51,7 @@ test "so does one of baskets that are far apart, and in several shards" {
   far = basket_text.parse(
     "a, b\n{"\n".repeat(gap - 1)}a, b, c\nb\n{"\n".repeat(2 * gap - 2)}a, c\n"
   )
-  holders = Holders.of(far)
+  holders = Shop.of(far)
   expect holders.of_all([0]) == [0, Basket(gap), Basket(3 * gap)]
   expect holders.of_all([0, 1]) == [0, Basket(gap)]
   expect holders.of_all([0, 2]) == [Basket(gap), Basket(3 * gap)]

@@ -2,10 +2,10 @@
 import parallel
 import ./bundles { Symbol }
 import ./code_table
-import ./covers { Slot }
+import ./covers { Basket }
 import ./draft { Draft }
 import ./fields
-import ./tally { Partner, Sieve, Tally, each_in_reach, most_baskets, sift_totals }
+import ./tally { Partner, Sieve, Tally, in_reach, most_baskets, sift_totals }
 
 // The lower symbol comes first.
 pub type Pair = (Symbol, Symbol)
@@ -158,30 +158,20 @@ fn Round.keep_first_few(self, symbol: Symbol, edit best: List<Proposal>) {
   best.retain(proposal => proposal.gain > gain)
   if best.size == partners_per_round { return }
   covers = @draft.covers
-  for basket in @draft.likely_users(symbol) {
-    record = covers.record(basket)
-    if record.is_long() {
-      @keep_tied(symbol, covers.slots(basket), edit tied, edit best)
-    } else if tied.any((other, _) => record.has(other, covers.narrow_count)) {
-      @keep_tied(symbol, @draft.slots(basket), edit tied, edit best)
+  var meetings = List<Basket>()
+  covers.visit_each(@draft.likely_users(symbol), (basket, record) => {
+    if record.is_long() or tied.any((other, _) => record.has(other, covers.narrow_count)) {
+      meetings.push(basket)
     }
-
-    if best.size >= partners_per_round { break }
-  }
-
-  best.truncate(partners_per_round)
-}
-
-fn Round.keep_tied(
-  self,
-  symbol: Symbol,
-  slots: [Slot],
-  edit tied: Map<Symbol, Proposal>,
-  edit best: List<Proposal>,
-) {
-  each_in_reach(symbol, slots, @draft.bundles, other => {
-    if tied.swap_remove(other) is some(proposal) { best.push(proposal) }
   })
+
+  for basket in meetings.sorted_by(basket => covers.place_of(basket)) {
+    slots = @draft.slots(basket)
+    for slot in in_reach(symbol, slots, @draft.bundles) {
+      best.push(tied.swap_remove(slot.symbol) else continue)
+      if best.size == partners_per_round { return }
+    }
+  }
 }
 
 // The surprise is how many bits it would waste to expect `by_chance` meetings, and see `together`.

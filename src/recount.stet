@@ -3,11 +3,10 @@
 // The bundles that come before that one in the cover stay where they are. And if a new bundle takes
 // the place of only whole symbols, nothing is freed for others to use, so those stay too.
 import cpu/simd512
-import ./baskets { Basket }
 import ./batch { Product }
 import ./bundles { Bundles, Symbol }
 import ./cover { Coverer, Index, Rank, rank_of }
-import ./covers { Covers, Record, position_of }
+import ./covers { Basket, Covers, Record, position_of }
 import ./ledger { Changes }
 
 // Stands for the bundle on trial, which has no symbol until it's accepted.
@@ -283,7 +282,7 @@ fn Recounter.merge_long(
   edit scratch: Scratch,
   edit outcome: Outcome,
 ) {
-  slots = @covers.slots(basket)
+  slots = @covers.slots(@covers.record(basket))
   displaced = Set.of(merge.members.map(product => slots[position_of(slots, product)].symbol))
   if displaced.any(symbol => @bundles.size_of(symbol) >= merge.members.size) { return }
 
@@ -314,7 +313,7 @@ fn Recounter.cover_long(
   edit scratch: Scratch,
   edit outcome: Outcome,
 ) {
-  slots = @covers.slots(basket)
+  slots = @covers.slots(@covers.record(basket))
   var is_changed = List.filled(slots.size, false), given_up = Set<Symbol>()
   for product in changed { is_changed[position_of(slots, product)] = true }
   for i, slot in slots {

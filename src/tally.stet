@@ -1,9 +1,8 @@
 // Counts a symbol's partners, which are the other symbols in the baskets that use it.
 import masks
 import cpu/simd512
-import ./baskets { Basket }
 import ./bundles { Bundles, Symbol }
-import ./covers { Covers, Slot, copy_rows, position_of }
+import ./covers { Basket, Covers, Slot, copy_rows, position_of }
 
 // A symbol looks this many products to each side of itself, which covers any basket that has a
 // record, and keeps a huge one from taking the square of its size.
@@ -50,9 +49,9 @@ pub simd fn Tally.add(
   simd512.enable()
   is_bundle = symbol >= bundles.product_count
   @make_room()
-  all.visit_each(baskets, (basket, record) => {
+  all.visit_each(baskets, (_, record) => {
     if record.is_long() {
-      if with_long { @add_long(symbol, all.slots(basket), bundles) }
+      if with_long { @add_long(symbol, all.slots(record), bundles) }
       return
     }
 
@@ -94,33 +93,27 @@ inline fn wide_at(pairs: [u16], number: Int) -> Symbol {
 }
 
 fn Tally.add_long(edit self, symbol: Symbol, slots: [Slot], bundles: Bundles) {
-  each_in_reach(symbol, slots, bundles, other => {
-    @wide.words[@wide.end] = u16.wrap(other)
-    @wide.words[@wide.end + 1] = u16(other >> 16)
-    @wide.end += 2
-  })
+  var end = @wide.end
+  edit words = @wide.words[..]
+  for i, slot in in_reach(symbol, slots, bundles) {
+    words[end] = u16.wrap(slot.symbol)
+    words[end + 1] = u16(slot.symbol >> 16)
+    end += 2 * Int(is_first_seen(i, slot))
+  }
 
+  @wide.end = end
   @count_run()
 }
 
-// Calls `visit` once for each symbol that this one can see in a basket, in order, if it's used
-// there.
-pub inline fn each_in_reach(symbol: Symbol, slots: [Slot], bundles: Bundles, visit: fn(Symbol)) {
+// Returns the slots that a symbol can see in a basket, or none of them if it isn't used there.
+pub inline fn in_reach(symbol: Symbol, slots: [Slot], bundles: Bundles) -> [Slot] {
   at = position_of(slots, bundles.members(symbol)[0])
-  if slots.get(at)?.symbol != symbol { return }
-
-  nearby = slots[max(at - reach, 0)..min(at + reach, slots.size)]
-  for slot in nearby {
-    if slot.symbol != slot.product {
-      members = bundles.members(slot.symbol)
-      if members[members.partition_point(product => product < nearby[0].product)] != slot.product {
-        continue
-      }
-    }
-
-    visit(slot.symbol)
-  }
+  if slots[at].symbol != symbol { return slots[..0] }
+  slots[max(at - reach, 0)..min(at + reach, slots.size)]
 }
+
+// Whether the slot at `i` in some run of slots is the first there to have its symbol.
+pub inline fn is_first_seen(i: Int, slot: Slot) -> Bool { (slot.back == 0) | (slot.back > i) }
 
 // Which partners are worth a closer look. A partner needs `least` baskets, and then either
 // `plenty`, or well over `rate` times its usage.
