@@ -27,11 +27,22 @@ pub type Index {
   spans: List<Span>,
   entries: List<Entry> = [],
   partners: List<Product> = [],  // Each entry's second product, which rules most of them out.
+  // A product's row has a bit for each product under which a bundle that has it was ever filed. The
+  // rows overlap, and products share bits, so a bit that's set only means that there may be one.
+  links: List<u64>,
 }
+
+const link_words = 64
+const link_spacing = 2
+
+inline fn link_word(product: Product) -> Int { product / 64 % link_words }
+
+inline fn link_bit(product: Product) -> u64 { u64(1) << (product % 64) }
 
 // `popularity` has about how often each product is bought. It only affects the speed.
 pub fn Index.new(take popularity: List<Int>) -> Index {
-  Index { spans: List.filled(popularity.size, Span {}), popularity }
+  links = List.filled(link_spacing * popularity.size + link_words, u64(0))
+  Index { spans: List.filled(popularity.size, Span {}), popularity, links }
 }
 
 pub fn Index.add(edit self, symbol: Symbol, members: [Product]) {
@@ -39,7 +50,12 @@ pub fn Index.add(edit self, symbol: Symbol, members: [Product]) {
   var entry = Entry { rank: rank_of(symbol, members.size) }
   for i in 0..near_count { entry.near[i] = rarest_first[min(i, members.size - 1)] }
 
-  edit span = @spans[rarest_first[0]]
+  rarest = rarest_first[0]
+  for product in rarest_first[1..] {
+    @links[link_spacing * Int(product) + link_word(rarest)] |= link_bit(rarest)
+  }
+
+  edit span = @spans[rarest]
   if span.count == 0 or span.count.is_power_of_two() {
     (start, room) = (@entries.size, max(2 * Int(span.count), 1))
     @entries.grow_by(room, Entry {})
@@ -70,37 +86,180 @@ pub fn Index.withdraw(edit self, symbol: Symbol, members: [Product]) {
   panic("only a bundle that's in use is withdrawn")
 }
 
-// A thread's working space. `is_free` is 1 for each product that can still be covered. `found` has
-// positions in the index.
+// What's known of a product while a basket is covered. It's 0 if it isn't there to be had.
+const free = u8(1)
+const freed = u8(2)   // It's free, and wasn't before.
+const held = u8(4)    // A bundle has it, but could lose it to one that comes earlier.
+const wanted = u8(8)  // It's held, and another bundle could take it.
+
+// A thread's working space. `found` has positions in the index.
 pub type Coverer {
-  is_free: List<u8>,
+  states: List<u8>,
   found: List<u32> = [],
+  searched: List<Product> = [],
   pub readonly chosen: List<Symbol> = [],
 }
 
 pub fn Coverer.new(product_count: Size) -> Coverer {
-  Coverer { is_free: List.filled(product_count, u8(0)) }
+  Coverer { states: List.filled(product_count, u8(0)) }
 }
 
-// Covers some products with the bundles that come after `after`, which are then in `chosen`. Moves
-// the products that are left to the front, in their order, and returns how many there are.
-pub inline fn Coverer.cover(
+// The part of a basket's cover that comes after some bundle, when a few products have been freed.
+pub data Remainder {
+  freed: List<Product> = [],
+  singles: List<Product> = [],
+  holding: List<Symbol> = [],   // The bundles, which keep their products for now.
+  released: List<Symbol> = [],  // Those that have been taken out of `holding`.
+}
+
+// After this many tries, all of a remainder's bundles are released.
+const most_tries = 3
+
+// Covers a remainder with the bundles that come after `after`. Its bundles are then those in
+// `holding` and in `chosen`, and what's left is in `singles`.
+//
+// Nothing can change except by a bundle that has a freed product, so only those are searched for.
+// If one could take a product from a later bundle, all of that one's are freed, and it searches
+// again.
+pub inline fn Coverer.repair(
   edit self,
   index: Index,
   bundles: Bundles,
-  edit products: [Product],
   after: Rank,
-) -> Size {
-  @choose_for(products, index, bundles, after)
-  edit is_free = @is_free[..]
-  var left: Size = 0
-  for i in 0..products.size {
-    product = products[i]
-    products[left] = product
-    left += replace(edit is_free[product], 0)
+  edit rest: Remainder,
+) {
+  edit states = @states[..]
+  for product in rest.singles { states[product] = free }
+  for bundle in rest.holding {
+    bundles.visit_members(bundle, product => { states[product] = held })
   }
 
-  left
+  var likely: Size = 0, tries = 0
+  loop {
+    for product in rest.freed { states[product] = free | freed }
+    linked = list_linked(index, bundles, rest, edit @searched)
+    count = gather(index, @searched[..linked], edit @found)
+    likely = keep_likely(index.partners, states, edit @found[..count])
+    if rest.holding.is_empty() { break }
+
+    tries += 1
+    rival = first_rival(index.entries, bundles, after, @found[..likely], edit states) else break
+    if not release(bundles, rival, tries >= most_tries, states, edit rest) { break }
+  }
+
+  @chosen.clear()
+  choose(index.entries, bundles, after, edit @found[..likely], edit states, edit @chosen)
+  for bundle in rest.holding {
+    bundles.visit_members(bundle, product => { states[product] = 0 })
+  }
+
+  rest.singles.extend(rest.freed)
+  var left: Size = 0
+  edit singles = rest.singles[..]
+  for i in 0..singles.size {
+    product = singles[i]
+    singles[left] = product
+    left += replace(edit states[product], 0) & free
+  }
+
+  rest.singles.truncate(left)
+}
+
+// Lists the products under which a bundle with a freed one may be filed, and returns their number.
+inline fn list_linked(
+  index: Index,
+  bundles: Bundles,
+  rest: Remainder,
+  edit linked: List<Product>,
+) -> Size {
+  var links = [u64(0); link_words]
+  for product in rest.freed {
+    row = index.links[link_spacing * Int(product)..][..link_words]
+    for k in 0..link_words { links[k] |= row[k] }
+  }
+
+  linked.grow_to(rest.singles.size + rest.freed.size, 0)
+  edit out = linked[..]
+  out[..rest.freed.size].copy_from(rest.freed)
+  var count = rest.freed.size
+  for product in rest.singles {
+    out[count] = product
+    count += Int(links[link_word(product)] & link_bit(product) != 0)
+  }
+
+  for bundle in rest.holding {
+    var found = u64(0)
+    bundles.visit_members(bundle, product => {
+      found |= links[link_word(product)] & link_bit(product)
+    })
+
+    if found == 0 { continue }
+    members = bundles.members(bundle)
+    linked.grow_to(count + members.size, 0)
+    for product in members {
+      linked[count] = product
+      count += Int(links[link_word(product)] & link_bit(product) != 0)
+    }
+  }
+
+  count
+}
+
+// Finds the bundles that would fit if they could have held products as well as a freed one, and
+// marks those products as wanted. Returns the first one's rank.
+inline fn first_rival(
+  entries: [Entry],
+  bundles: Bundles,
+  after: Rank,
+  found: [u32],
+  edit states: [u8],
+) -> Rank? {
+  var first: Rank? = none
+  for at in found {
+    entry = entries[at]
+    var any_state = u8(0), least_state = u8.max_value()
+    visit_entry(entry, bundles, product => {
+      any_state |= states[product]
+      least_state = min(least_state, states[product])
+    })
+
+    if (any_state & (held | freed) == held | freed) & (least_state > 0) & (entry.rank > after) {
+      first = min(first else entry.rank, entry.rank)
+      for product in bundles.members(entry.symbol()) {
+        if states[product] == held { states[product] = held | wanted }
+      }
+    }
+  }
+
+  first
+}
+
+// Frees the products of each bundle that a rival could displace. Returns whether there were any.
+fn release(
+  bundles: Bundles,
+  rival: Rank,
+  is_all: Bool,
+  states: [u8],
+  edit rest: Remainder,
+) -> Bool {
+  var kept = 0
+  for i in 0..rest.holding.size {
+    bundle = rest.holding[i]
+    members = bundles.members(bundle)
+    if is_all
+        or rival < rank_of(bundle, members.size)
+          and members.any(product => states[product] & wanted != 0) {
+      rest.released.push(bundle)
+      rest.freed.extend(members)
+    } else {
+      rest.holding[kept] = bundle
+      kept += 1
+    }
+  }
+
+  is_changed = kept < rest.holding.size
+  rest.holding.truncate(kept)
+  is_changed
 }
 
 // Covers a sorted basket, and puts its symbols at the front of `symbols`, in order of their first
@@ -114,52 +273,36 @@ pub inline fn Coverer.cover_in_order(
 ) -> Size {
   require symbols.size == products.size
 
-  @choose_for(products, index, bundles, 0)
-  edit is_free = @is_free[..]
+  edit states = @states[..]
+  for product in products { states[product] = free }
+  found = gather(index, products, edit @found)
+  likely = keep_likely(index.partners, states, edit @found[..found])
+  @chosen.clear()
+  choose(index.entries, bundles, 0, edit @found[..likely], edit states, edit @chosen)
+
   symbols.copy_from(products)
   for bundle in @chosen {
     first = bundles.members(bundle)[0]
     symbols[products.partition_point(product => product < first)] = bundle
-    is_free[first] = 1
+    states[first] = free
   }
 
   var count: Size = 0
   for i, product in products {
     symbols[count] = symbols[i]
-    count += replace(edit is_free[product], 0)
+    count += replace(edit states[product], 0)
   }
 
   count
 }
 
-// Leaves the products that weren't covered marked as free.
-inline fn Coverer.choose_for(
-  edit self,
-  products: [Product],
-  index: Index,
-  bundles: Bundles,
-  after: Rank,
-) {
-  edit is_free = @is_free[..]
-  count = gather(index, products, edit is_free, edit @found)
-  likely = keep_likely(index.partners, is_free, edit @found[..count])
-  @chosen.clear()
-  choose(index.entries, bundles, after, edit @found[..likely], edit is_free, edit @chosen)
-}
-
 const row_size = 8
 
-// Frees the products, and lists all that's filed under them. Most have few entries, so it writes a
+// Lists all that's filed under these products. Most have few entries, so it writes a
 // whole row for each, which needs no branch.
-inline fn gather(
-  index: Index,
-  products: [Product],
-  edit is_free: [u8],
-  edit found: List<u32>,
-) -> Size {
+inline fn gather(index: Index, products: [Product], edit found: List<u32>) -> Size {
   var count: Size = 0
   for product in products {
-    is_free[product] = 1
     span = index.spans[product]
     if found.size < count + span.count + row_size {
       found.grow_to(2 * (count + span.count + row_size), 0)
@@ -179,12 +322,12 @@ inline fn gather(
   count
 }
 
-inline fn keep_likely(partners: [Product], is_free: [u8], edit found: [u32]) -> Size {
+inline fn keep_likely(partners: [Product], states: [u8], edit found: [u32]) -> Size {
   var kept: Size = 0
   for i in 0..found.size {
     at = found[i]
     found[kept] = at
-    kept += is_free[partners[at]]
+    kept += Int(states[partners[at]] != 0)
   }
 
   kept
@@ -199,7 +342,7 @@ inline fn choose(
   bundles: Bundles,
   after: Rank,
   edit found: [u32],
-  edit is_free: [u8],
+  edit states: [u8],
   edit chosen: List<Symbol>,
 ) {
   var count = found.size
@@ -208,7 +351,7 @@ inline fn choose(
     for i in 0..count {
       at = found[i]
       entry = entries[at]
-      fits = (entry.rank > after) & is_held(entry, bundles, is_free)
+      fits = (entry.rank > after) & is_free(entry, bundles, states)
       rank = if fits { entry.rank } else { Rank.max_value() }
       best_place = if rank < best { kept } else { best_place }
       best = min(best, rank)
@@ -217,13 +360,13 @@ inline fn choose(
     }
 
     if kept == 0 { return }
-    use(entries[found[best_place]], bundles, edit is_free, edit chosen)
+    use(entries[found[best_place]], bundles, edit states, edit chosen)
     count = kept - 1
     found[best_place] = found[count]
   }
 
   if count > 0 {
-    choose_in_order(entries, bundles, edit found[..count], edit is_free, edit chosen)
+    choose_in_order(entries, bundles, edit found[..count], edit states, edit chosen)
   }
 }
 
@@ -231,32 +374,30 @@ fn choose_in_order(
   entries: [Entry],
   bundles: Bundles,
   edit found: [u32],
-  edit is_free: [u8],
+  edit states: [u8],
   edit chosen: List<Symbol>,
 ) {
   found.sort_by(at => entries[at].rank)
   for at in found {
-    if is_held(entries[at], bundles, is_free) {
-      use(entries[at], bundles, edit is_free, edit chosen)
-    }
+    if is_free(entries[at], bundles, states) { use(entries[at], bundles, edit states, edit chosen) }
   }
 }
 
-inline fn is_held(entry: Entry, bundles: Bundles, is_free: [u8]) -> Bool {
-  var all_free = u8(1)
-  for k in 0..near_count { all_free &= is_free[entry.near[k]] }
-  if entry.is_large() and all_free != 0 {
-    return bundles.members(entry.symbol()).all(product => is_free[product] != 0)
-  }
-
+inline fn is_free(entry: Entry, bundles: Bundles, states: [u8]) -> Bool {
+  var all_free = free
+  visit_entry(entry, bundles, product => { all_free &= states[product] })
   all_free != 0
 }
 
-inline fn use(entry: Entry, bundles: Bundles, edit is_free: [u8], edit chosen: List<Symbol>) {
-  for k in 0..near_count { is_free[entry.near[k]] = 0 }
-  if entry.is_large() {
-    for product in bundles.members(entry.symbol()) { is_free[product] = 0 }
-  }
-
+inline fn use(entry: Entry, bundles: Bundles, edit states: [u8], edit chosen: List<Symbol>) {
+  visit_entry(entry, bundles, product => { states[product] = 0 })
   chosen.push(entry.symbol())
+}
+
+// Calls `visit` with each of an entry's products, and with some of them again.
+inline fn visit_entry(entry: Entry, bundles: Bundles, visit: fn(Product)) {
+  for k in 0..near_count { visit(entry.near[k]) }
+  if entry.is_large() {
+    for product in bundles.members(entry.symbol()) { visit(product) }
+  }
 }

@@ -18,7 +18,7 @@ fn Shop.of(product_count: Size, lists: [List<Product>]) -> Shop {
 fn Shop.symbols_for(self, products: [Product]) -> List<Symbol> {
   var coverer = Coverer.new(@bundles.product_count), symbols = products.list()
   symbols.truncate(coverer.cover_in_order(@index, @bundles, products, edit symbols))
-  expect not coverer.is_free.has(1)
+  expect coverer.states.all(state => state == 0)
   symbols
 }
 
@@ -38,9 +38,9 @@ test "larger bundles go first, and then older ones" {
   expect shop.symbols_for([0, 1, 2, 5]) == [0, 6, 5]
   expect shop.symbols_for([0, 1, 2, 3, 4]) == [7, 8]
 
-  var coverer = Coverer.new(6), products: List<Product> = [4, 0, 1, 2, 3]
-  left = coverer.cover(shop.index, shop.bundles, edit products, after: rank_of(8, 3))
-  expect products[..left] == [4, 0, 3] and coverer.chosen == [6]
+  var coverer = Coverer.new(6), rest = Remainder { freed: [2, 3, 4], holding: [7] }
+  coverer.repair(shop.index, shop.bundles, rank_of(8, 3), edit rest)
+  expect coverer.chosen == [6] and rest.released == [7] and rest.singles.sorted() == [0, 3, 4]
 
   shop.index.withdraw(6, [1, 2])
   expect shop.symbols_for([0, 1, 2, 5]) == [7, 2, 5]
@@ -75,4 +75,43 @@ test "a bundle isn't used just because its rarest products are there" {
   missing = each(0..members.size)
   products = members.filter(product => product != missing)
   expect Shop.of(members.size, [members]).symbols_for(products) == products
+}
+
+// Drops each bundle in turn from a cover, and compares the repair with a cover from the start.
+fn expect_repairs(product_count: Size, lists: [List<Product>], products: [Product]) {
+  var coverer = Coverer.new(product_count)
+  shop = Shop.of(product_count, lists)
+  before = shop.symbols_for(products)
+  for dropped in before.filter(symbol => symbol >= product_count) {
+    after = rank_of(dropped, shop.bundles.size_of(dropped))
+    used = before.filter(symbol => symbol >= product_count)
+    var rest = Remainder {
+      freed: shop.bundles.members(dropped).list(),
+      singles: before.filter(symbol => symbol < product_count),
+      holding: used.filter(bundle => rank_of(bundle, shop.bundles.size_of(bundle)) > after),
+    }
+
+    earlier = used.filter(bundle => rank_of(bundle, shop.bundles.size_of(bundle)) < after)
+    coverer.repair(shop.index, shop.bundles, after, edit rest)
+    expect coverer.states.all(state => state == 0)
+
+    // No basket has this product, so the bundle can't be used, and the others keep their symbols.
+    var without = lists.list()
+    without[dropped - product_count] = [0, Product.max_value()]
+    expect (earlier + rest.holding + coverer.chosen + rest.singles).sorted()
+      == plain_symbols(product_count, without, products).sorted()
+  }
+}
+
+test "a repair gives the cover that starting again would" (seed: Int) {
+  var rng = random.new(seed)
+  shelf = List.filled_by(16, product => Product(product))
+  sizes = [2, 2, 2, 3, 3, 8]
+  lists = List.filled_by(rng.below(24), _ => rng.sample(shelf, sizes[rng.below(6)]).sorted())
+  expect_repairs(16, lists, shelf.filter(_ => rng.chance(0.9)))
+}
+
+test "and so it does when one change runs along a whole chain of bundles" {
+  lists = List.filled_by(15, i => [Product(i), Product(i + 1)].list())
+  expect_repairs(16, lists, List.filled_by(16, product => Product(product)))
 }

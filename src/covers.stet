@@ -223,8 +223,13 @@ const lead = 24
 // line of memory.
 const stage_count = 4
 
-// Calls `visit` with each of these baskets.
-pub inline fn Covers.visit_each(self, baskets: [Basket], visit: fn(Basket, Record)) {
+// Calls `visit` with each of these baskets, and `prepare` with its record a little earlier.
+pub inline fn Covers.visit_each(
+  self,
+  baskets: [Basket],
+  prepare: fn(Record),
+  visit: fn(Basket, Record),
+) {
   var stages = [u16(0); stage_count * record_room]
   for basket in baskets.first_items(lead) { @fetch(basket) }
   for i in 0..baskets.size + stage_count - 1 {
@@ -235,6 +240,7 @@ pub inline fn Covers.visit_each(self, baskets: [Basket], visit: fn(Basket, Recor
         @words[start..start + stride],
         edit stages[i % stage_count * record_room..][..stride],
       )
+      prepare(Record.of(@words[start..]))
     }
 
     if i >= stage_count - 1 {

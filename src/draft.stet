@@ -86,11 +86,7 @@ pub fn Draft.settle(edit self) {
 // Starts to try the bundle of two symbols' products, which can't overlap.
 pub fn Draft.trial(self, first: Symbol, second: Symbol) -> Trial {
   members = (@bundles.members(first).list() + @bundles.members(second)).sorted()
-  signature = @bundles.signature(first) | @bundles.signature(second)
-  Trial {
-    rest: @holders.of_all(members),
-    merge: Merge { halves: [first, second], members, signature },
-  }
+  Trial { rest: @holders.of_all(members), merge: Merge { halves: [first, second], members } }
 }
 
 // Finishes a trial, and adds its bundle if that makes the file smaller.

@@ -4,8 +4,8 @@
 // the place of only whole symbols, nothing is freed for others to use, so those stay too.
 import cpu/simd512
 import ./batch { Product }
-import ./bundles { Bundles, Symbol }
-import ./cover { Coverer, Index, Rank, rank_of }
+import ./bundles { Bundles, Symbol, holds }
+import ./cover { Coverer, Index, Rank, Remainder, rank_of }
 import ./covers { Basket, Covers, Record, position_of }
 import ./ledger { Changes }
 
@@ -39,13 +39,13 @@ fn Outcome.add_up(edit self, product_count: Size) {
 }
 
 // A bundle that's made of two symbols' products.
-pub data Merge { halves: [Symbol; 2], members: List<Product>, signature: u64 }
+pub data Merge { halves: [Symbol; 2], members: List<Product> }
 
-// What a thread needs to recount with. `pool` has the products that are to be covered again, and
-// `given_up` the bundles that have let go of them.
+// The parts of a draft that a recount reads.
 pub type Recounter { covers: read Covers, bundles: read Bundles, index: read Index }
 
-pub type Scratch { coverer: Coverer, pool: List<Product> = [], given_up: List<Symbol> = [] }
+// A thread's working space.
+pub type Scratch { coverer: Coverer, rest: Remainder = Remainder {} }
 
 pub fn Scratch.new(product_count: Size) -> Scratch {
   Scratch { coverer: Coverer.new(product_count) }
@@ -65,28 +65,32 @@ pub simd fn Recounter.merge(
   simd512.enable()
   var outcome = Outcome {}, end: Size = 0
   outcome.baskets.reserve(baskets.size)
-  @covers.visit_each(baskets, (basket, record) => {
-    if record.is_long() {
-      return @merge_long(merge, basket, edit scratch, edit outcome)
-    }
+  @covers.visit_each(
+    baskets,
+    next => @fetch_bundles(next),
+    (basket, record) => {
+      if record.is_long() {
+        return @merge_long(merge, basket, edit scratch, edit outcome)
+      }
 
-    if outcome.records.size < end + covers.record_room {
-      outcome.records.grow_to(end + covers.record_room + 8 * baskets.size, 0)
-    }
+      if outcome.records.size < end + covers.record_room {
+        outcome.records.grow_to(end + covers.record_room + 8 * baskets.size, 0)
+      }
 
-    if @merge_record(
-      merge,
-      basket,
-      record,
-      edit outcome.records[end..],
-      edit scratch,
-      edit outcome.losers,
-      edit outcome.moves,
-    ) {
-      outcome.baskets.push(basket)
-      end += Record.of(outcome.records[end..]).size()
-    }
-  })
+      if @merge_record(
+        merge,
+        basket,
+        record,
+        edit outcome.records[end..],
+        edit scratch,
+        edit outcome.losers,
+        edit outcome.moves,
+      ) {
+        outcome.baskets.push(basket)
+        end += Record.of(outcome.records[end..]).size()
+      }
+    },
+  )
 
   outcome.add_up(@bundles.product_count)
   for i, half in merge.halves {
@@ -96,6 +100,13 @@ pub simd fn Recounter.merge(
   }
 
   outcome
+}
+
+// Few records have more bundles than this fetches.
+inline fn Recounter.fetch_bundles(self, record: Record) {
+  for i in 0..6 {
+    @bundles.prefetch(if i < record.wide_count { record.wide(i) } else { 0 })
+  }
 }
 
 // Writes the new record, unless a bundle that's at least as large keeps the merge out.
@@ -109,21 +120,18 @@ inline fn Recounter.merge_record(
   edit losers: [List<Basket>; 2],
   edit moves: List<Move>,
 ) -> Bool {
-  var wide: Size = 1, halves = 0, is_freeing = false
-  scratch.given_up.clear()
+  var wide: Size = 1, halves = 0
+  edit rest = scratch.rest
+  rest.released.clear()
+  rest.freed.clear()
   for i in 0..record.wide_count {
     symbol = record.wide(i)
     half = Int(symbol == merge.halves[0]) + 2 * Int(symbol == merge.halves[1])
     halves += half
-    if (half == 0) & (@bundles.signature(symbol) & merge.signature != 0) {
-      theirs = @bundles.members(symbol)
-      shared = count_shared(theirs, merge.members)
-      if shared > 0 {
-        if theirs.size >= merge.members.size { return false }
-        is_freeing |= shared < theirs.size
-        scratch.given_up.push(symbol)
-        continue
-      }
+    if (half == 0) & @bundles.overlaps(symbol, merge.members) {
+      if @bundles.size_of(symbol) >= merge.members.size { return false }
+      @displace(symbol, merge, edit rest)
+      continue
     }
 
     covers.write_wide(symbol, wide, edit out)
@@ -148,15 +156,10 @@ inline fn Recounter.merge_record(
     if (halves >> half) & 1 != 0 { losers[half].push(basket) }
   }
 
-  if is_freeing {
-    scratch.pool.clear()
-    for symbol in scratch.given_up {
-      for product in @bundles.members(symbol) {
-        if not merge.members.has(product) { scratch.pool.push(product) }
-      }
-    }
-
-    @cover_record(
+  if rest.freed.is_empty() {
+    for bundle in rest.released { moves.push(Move { basket, bundle, is_gain: false }) }
+  } else {
+    @repair_record(
       basket,
       rank_of(newcomer, merge.members.size),
       1,
@@ -164,21 +167,21 @@ inline fn Recounter.merge_record(
       edit scratch,
       edit moves,
     )
-  } else {
-    for bundle in scratch.given_up { moves.push(Move { basket, bundle, is_gain: false }) }
   }
 
   true
 }
 
-// Both lists are short.
-inline fn count_shared(ours: [Product], theirs: [Product]) -> Int {
-  ours.count(product => theirs.has(product))
+inline fn Recounter.displace(self, symbol: Symbol, merge: Merge, edit rest: Remainder) {
+  rest.released.push(symbol)
+  for product in @bundles.members(symbol) {
+    if not holds(merge.members, product) { rest.freed.push(product) }
+  }
 }
 
-// Adds the products in the pool to a record, and covers again all that come after `rank`. The first
+// Adds the freed products to a record, and covers again all that comes after `rank`. The first
 // `kept` wide symbols are left alone.
-inline fn Recounter.cover_record(
+inline fn Recounter.repair_record(
   self,
   basket: Basket,
   rank: Rank,
@@ -187,47 +190,65 @@ inline fn Recounter.cover_record(
   edit scratch: Scratch,
   edit moves: List<Move>,
 ) {
+  edit rest = scratch.rest
   var wide = kept
-  for word in Record.of(out).narrow() { scratch.pool.push(word) }
+  rest.holding.clear()
+  rest.singles.clear()
+  for word in Record.of(out).narrow() { rest.singles.push(word) }
   for i in kept..Record.of(out).wide_count {
     symbol = Record.of(out).wide(i)
-    if rank_of(symbol, @bundles.size_of(symbol)) < rank {
+    if symbol < @bundles.product_count {
+      rest.singles.push(symbol)
+    } else if rank_of(symbol, @bundles.size_of(symbol)) > rank {
+      rest.holding.push(symbol)
+    } else {
       covers.write_wide(symbol, wide, edit out)
       wide += 1
-    } else {
-      scratch.given_up.push(symbol)
-      scratch.pool.extend(@bundles.members(symbol))
     }
   }
 
-  left = scratch.coverer.cover(@index, @bundles, edit scratch.pool, rank)
-  for bundle in scratch.coverer.chosen {
-    covers.write_wide(bundle, wide, edit out)
+  scratch.coverer.repair(@index, @bundles, rank, edit rest)
+  rest.holding.extend(scratch.coverer.chosen)
+  note_moves(basket, scratch.coverer.chosen, edit rest.released, edit moves)
+  if @covers.narrow_count < @bundles.product_count {
+    rest.holding.append(rest.singles.filter(product => product >= @covers.narrow_count))
+    rest.singles.retain(product => product < @covers.narrow_count)
+  }
+
+  for symbol in rest.holding {
+    covers.write_wide(symbol, wide, edit out)
     wide += 1
-    if scratch.given_up.find(bundle) is some(at) {
-      scratch.given_up.swap_remove(at)
+  }
+
+  out[0] = covers.header(rest.singles.size, wide)
+  edit singles = out[covers.narrow_start(wide)..][..rest.singles.size]
+  for i, product in rest.singles { singles[i] = u16(product) }
+}
+
+// A bundle that was released and then chosen again hasn't moved. Few are released, unless a basket
+// is long.
+inline fn note_moves(
+  basket: Basket,
+  chosen: [Symbol],
+  edit released: List<Symbol>,
+  edit moves: List<Move>,
+) {
+  if released.size > covers.longest_record {
+    (gained, lost) = (Set.of(chosen), Set.of(released))
+    for bundle in gained.difference(lost) { moves.push(Move { basket, bundle, is_gain: true }) }
+    for bundle in lost.difference(gained) { moves.push(Move { basket, bundle, is_gain: false }) }
+    return
+  }
+
+  for bundle in chosen {
+    if released.find(bundle) is some(at) {
+      released.swap_remove(at)
     } else {
       moves.push(Move { basket, bundle, is_gain: true })
     }
   }
 
-  for bundle in scratch.given_up { moves.push(Move { basket, bundle, is_gain: false }) }
-  if @covers.narrow_count < @bundles.product_count {
-    for product in scratch.pool[..left] {
-      covers.write_wide(product, wide, edit out)
-      wide += Int(product >= @covers.narrow_count)
-    }
-  }
-
-  var narrow: Size = 0
-  edit singles = out[covers.narrow_start(wide)..]
-  for product in scratch.pool[..left] {
-    word = u16.of(product) else continue
-    singles[narrow] = word
-    narrow += 1
-  }
-
-  out[0] = covers.header(narrow, wide)
+  for bundle in released { moves.push(Move { basket, bundle, is_gain: false }) }
 }
 
 // The baskets have to be using the bundle.
@@ -241,35 +262,39 @@ pub simd fn Recounter.prune(
   members = @bundles.members(bundle)
   rank = rank_of(bundle, members.size)
   var outcome = Outcome {}, end: Size = 0
-  @covers.visit_each(baskets, (basket, record) => {
-    scratch.given_up.clear()
-    scratch.pool.clear()
-    scratch.pool.extend(members)
-    if record.is_long() {
-      return @cover_long(basket, rank, members, edit scratch, edit outcome)
-    }
+  @covers.visit_each(
+    baskets,
+    next => @fetch_bundles(next),
+    (basket, record) => {
+      scratch.rest.released.clear()
+      scratch.rest.freed.clear()
+      scratch.rest.freed.extend(members)
+      if record.is_long() {
+        return @repair_long(basket, rank, [bundle], edit scratch, edit outcome)
+      }
 
-    if outcome.records.size < end + covers.record_room {
-      outcome.records.grow_to(end + covers.record_room + 8 * baskets.size, 0)
-    }
+      if outcome.records.size < end + covers.record_room {
+        outcome.records.grow_to(end + covers.record_room + 8 * baskets.size, 0)
+      }
 
-    edit out = outcome.records[end..]
-    var wide: Size = 0
-    for i in 0..record.wide_count {
-      covers.write_wide(record.wide(i), wide, edit out)
-      wide += Int(record.wide(i) != bundle)
-    }
+      edit out = outcome.records[end..]
+      var wide: Size = 0
+      for i in 0..record.wide_count {
+        covers.write_wide(record.wide(i), wide, edit out)
+        wide += Int(record.wide(i) != bundle)
+      }
 
-    covers.copy_rows(
-      record.narrow_onward(),
-      record.narrow_count,
-      edit out[covers.narrow_start(wide)..],
-    )
-    out[0] = covers.header(record.narrow_count, wide)
-    @cover_record(basket, rank, 0, edit out, edit scratch, edit outcome.moves)
-    end += Record.of(out).size()
-    outcome.baskets.push(basket)
-  })
+      covers.copy_rows(
+        record.narrow_onward(),
+        record.narrow_count,
+        edit out[covers.narrow_start(wide)..],
+      )
+      out[0] = covers.header(record.narrow_count, wide)
+      @repair_record(basket, rank, 0, edit out, edit scratch, edit outcome.moves)
+      end += Record.of(out).size()
+      outcome.baskets.push(basket)
+    },
+  )
 
   outcome.add_up(@bundles.product_count)
   outcome
@@ -283,58 +308,58 @@ fn Recounter.merge_long(
   edit outcome: Outcome,
 ) {
   slots = @covers.slots(@covers.record(basket))
-  displaced = Set.of(merge.members.map(product => slots[position_of(slots, product)].symbol))
+  var displaced = merge.members.map(product => slots[position_of(slots, product)].symbol).sorted()
+  displaced.dedup()
   if displaced.any(symbol => @bundles.size_of(symbol) >= merge.members.size) { return }
 
-  scratch.pool.clear()
-  for symbol in displaced {
-    outcome.moves.push(Move { basket, bundle: symbol, is_gain: false })
-    for product in @bundles.members(symbol) {
-      if not holds(merge.members, product) { scratch.pool.push(product) }
-    }
-  }
-
+  scratch.rest.released.clear()
+  scratch.rest.freed.clear()
+  for symbol in displaced { @displace(symbol, merge, edit scratch.rest) }
   outcome.long_edits.push((basket, newcomer))
-  if scratch.pool.is_empty() { return outcome.long_baskets.push(basket) }
-  rank = rank_of(newcomer, merge.members.size)
-  @cover_long(basket, rank, merge.members.list() + scratch.pool, edit scratch, edit outcome)
+  if scratch.rest.freed.is_empty() {
+    note_moves(basket, [], edit scratch.rest.released, edit outcome.moves)
+    outcome.long_baskets.push(basket)
+  } else {
+    @repair_long(
+      basket,
+      rank_of(newcomer, merge.members.size),
+      displaced,
+      edit scratch,
+      edit outcome,
+    )
+  }
 }
 
-fn holds(sorted: [Product], product: Product) -> Bool {
-  sorted.get(sorted.partition_point(other => other < product)) == product
-}
-
-// Covers again the pool, and all that comes after `rank` apart from the slots of `changed`.
-fn Recounter.cover_long(
+// Covers again all that comes after `rank`. The symbols in `gone`, which is sorted, have already
+// given up their products.
+simd fn Recounter.repair_long(
   self,
   basket: Basket,
   rank: Rank,
-  changed: [Product],
+  gone: [Symbol],
   edit scratch: Scratch,
   edit outcome: Outcome,
 ) {
+  edit rest = scratch.rest
+  rest.holding.clear()
+  rest.singles.clear()
   slots = @covers.slots(@covers.record(basket))
-  var is_changed = List.filled(slots.size, false), given_up = Set<Symbol>()
-  for product in changed { is_changed[position_of(slots, product)] = true }
-  for i, slot in slots {
-    if is_changed[i] or rank_of(slot.symbol, @bundles.size_of(slot.symbol)) < rank { continue }
-    scratch.pool.push(slot.product)
-    if slot.symbol != slot.product { given_up.add(slot.symbol) }
-  }
+  for slot in slots {
+    if slot.back > 0 or gone[0] <= slot.symbol <= gone[gone.size - 1] and holds(gone, slot.symbol) {
+      continue
+    }
 
-  left = scratch.coverer.cover(@index, @bundles, edit scratch.pool, rank)
-  for bundle in scratch.coverer.chosen {
-    if given_up.swap_remove(bundle) { continue }
-    outcome.moves.push(Move { basket, bundle, is_gain: true })
-    outcome.long_edits.push((basket, bundle))
-  }
-
-  for bundle in given_up { outcome.moves.push(Move { basket, bundle, is_gain: false }) }
-  for product in scratch.pool[..left] {
-    if slots[position_of(slots, product)].symbol != product {
-      outcome.long_edits.push((basket, product))
+    if slot.symbol == slot.product {
+      rest.singles.push(slot.product)
+    } else if rank_of(slot.symbol, @bundles.size_of(slot.symbol)) > rank {
+      rest.holding.push(slot.symbol)
     }
   }
 
+  // A chosen bundle's edit comes later, and so overrides those of its products.
+  scratch.coverer.repair(@index, @bundles, rank, edit rest)
+  for product in rest.freed { outcome.long_edits.push((basket, product)) }
+  for bundle in scratch.coverer.chosen { outcome.long_edits.push((basket, bundle)) }
+  note_moves(basket, scratch.coverer.chosen, edit rest.released, edit outcome.moves)
   outcome.long_baskets.push(basket)
 }
