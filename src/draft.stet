@@ -1,13 +1,14 @@
 // A code table while it's being learned, with the cover of every training basket. A bundle is tried
 // by recounting only the baskets that hold it, and kept only if the ledger accepts the result.
 import parallel
+import ./basket_set { BasketSet }
 import ./baskets { Baskets }
 import ./bundles { Bundles, Symbol }
 import ./cover { Index }
 import ./covers { Basket, Covers, Slot, set_slots }
 import ./holders { Holders }
-import ./ledger { Changes, Ledger }
-import ./recount { Merge, Outcome, Recounter, Scratch }
+import ./ledger { Change, Ledger }
+import ./recount { Merge, Move, Outcome, Recounter, Scratch }
 import ./users { Users }
 
 // `covers` is always what the bundles in `index` would cover the baskets with, and `ledger` and
@@ -19,6 +20,7 @@ pub type Draft {
   pub readonly covers: Covers,
   index: Index,
   users: List<Users> = [],  // For each bundle.
+  touched: BasketSet,       // The baskets whose covers have changed, or that hold a new bundle.
   scratch: Scratch,
 }
 
@@ -36,6 +38,7 @@ pub fn Draft.new(training: Baskets) -> Draft {
     ledger: Ledger.new(holders.counts),
     index: Index.new(holders.counts),
     scratch: Scratch.new(training.names.size),
+    touched: BasketSet.new(covers.limit()),
     holders,
     covers,
   }
@@ -56,6 +59,15 @@ pub fn Draft.chosen(self) -> List<Symbol> {
 // Returns the baskets that use a bundle, in order.
 pub fn Draft.users_of(self, bundle: Symbol) -> List<Basket> {
   @users[bundle - @bundles.product_count].list()
+}
+
+pub fn Draft.may_have_user_in(self, bundle: Symbol, baskets: BasketSet) -> Bool {
+  @users[bundle - @bundles.product_count].may_have(basket => baskets.has(basket))
+}
+
+// Returns the baskets that have been touched since the last call.
+pub fn Draft.take_touched(edit self) -> BasketSet {
+  replace(edit @touched, BasketSet.new(@covers.limit()))
 }
 
 // Returns a bundle's users, or the baskets that hold a product, which include its users.
@@ -111,6 +123,7 @@ pub fn Draft.try_merge(edit self, take trial: Trial) -> Symbol? {
 
   @index.add(merged, merge.members)
   @users.push(Users.new())
+  for basket in rest { @touched.add(basket) }
   @apply(outcomes, merged, merge.halves, changes)
   merged
 }
@@ -123,20 +136,43 @@ pub fn Draft.try_prune(edit self, bundle: Symbol) -> Bool {
     identical(@ledger, old @ledger)
   }
 
-  outcomes = @recount(@users_of(bundle), (recounter, batch, edit scratch) => {
-    recounter.prune(bundle, batch, edit scratch)
+  (users, product_count) = (@users_of(bundle), @bundles.product_count)
+  outcomes = @recount(users, (recounter, batch, edit scratch) => {
+    var outcome = recounter.prune(bundle, batch, edit scratch)
+    outcome.add_up(product_count)
+    outcome
   })
 
   changes = @changes(outcomes, bundle, -1)
   if not @ledger.accept(changes, @bundles, 0) { return false }
+  for basket in users { @touched.add(basket) }
   @apply(outcomes, bundle, none, changes)
   true
 }
 
-// Returns how the usages would change without this bundle.
-pub fn Draft.changes_without(self, bundle: Symbol, edit scratch: Scratch) -> Changes {
-  @changes([@recounter().prune(bundle, @users_of(bundle), edit scratch)], bundle, -1)
+// Returns the other bundles that some of a bundle's users would start or stop using without it.
+// `scratch` is made when it's first needed.
+pub fn Draft.moves_without(
+  self,
+  bundle: Symbol,
+  users: [Basket],
+  edit scratch: Scratch?,
+) -> List<List<Move>> {
+  size = 16 * batch_size_for(@bundles.product_count)
+  if users.size > size {
+    return parallel.map(users.chunks(size).list(), batch => {
+      var own = Scratch.new(@bundles.product_count)
+      @recounter().prune(bundle, batch, edit own).moves
+    })
+  }
+
+  if scratch is none { scratch = Scratch.new(@bundles.product_count) }
+  edit made = scratch else panic("it was just made")
+  [@recounter().prune(bundle, users, edit made).moves]
 }
+
+// A thread has to clear a byte for each product before it starts.
+fn batch_size_for(product_count: Size) -> Size { max(batch_size, product_count / 512) }
 
 // Recounts some baskets, on all cores if there are enough.
 inline fn Draft.recount(
@@ -146,7 +182,7 @@ inline fn Draft.recount(
 ) -> List<Outcome> {
   if baskets.is_empty() { return [] }
   recounter = Recounter.new(@covers, @bundles, @index)
-  size = max(batch_size, @bundles.product_count / 512)
+  size = batch_size_for(@bundles.product_count)
   if baskets.size <= size { return [count(recounter, baskets, edit @scratch)] }
   product_count = @bundles.product_count
   parallel.filled_by(baskets.size.ceil_div(size), i => {
@@ -155,15 +191,20 @@ inline fn Draft.recount(
   })
 }
 
-// Adds up the outcomes for a bundle that's gained, or if `sign` is -1, lost. A product is used by
-// itself as much less as the bundles that have it are used more.
-fn Draft.changes(self, outcomes: [Outcome], bundle: Symbol, sign: Int) -> Changes {
-  var changes = Changes()
+// Adds up the outcomes for a bundle that's gained, or if `sign` is -1, lost.
+fn Draft.changes(self, outcomes: [Outcome], bundle: Symbol, sign: Int) -> List<Change> {
+  var changes = Map<Symbol, Int>()
   for outcome in outcomes {
     changes.get_or_insert(bundle, 0) += sign * outcome.count()
     for symbol, change in outcome.changes { changes.get_or_insert(symbol, 0) += change }
   }
 
+  @with_products(changes)
+}
+
+// Completes the changes of some bundles. A product is used by itself as much less as the bundles
+// that have it are used more.
+pub fn Draft.with_products(self, take changes: Map<Symbol, Int>) -> List<Change> {
   for i in 0..changes.size {
     change = changes.value_at(i)
     if change == 0 { continue }
@@ -172,7 +213,7 @@ fn Draft.changes(self, outcomes: [Outcome], bundle: Symbol, sign: Int) -> Change
     }
   }
 
-  changes
+  changes.map((symbol, by) => Change { symbol, by })
 }
 
 // Follows the ledger, which has accepted the changes. `halves` is none for a prune. Withdrawing an
@@ -182,7 +223,7 @@ fn Draft.apply(
   outcomes: [Outcome],
   bundle: Symbol,
   halves: [Symbol; 2]?,
-  changes: Changes,
+  changes: [Change],
 ) {
   first_bundle = @bundles.product_count
   for outcome in outcomes {
@@ -200,8 +241,8 @@ fn Draft.apply(
     }
   }
 
-  for symbol, change in changes {
-    if symbol >= first_bundle and change < 0 and @ledger.usage(symbol) == 0 {
+  for Change { symbol, by } in changes {
+    if symbol >= first_bundle and by < 0 and @ledger.usage(symbol) == 0 {
       @index.withdraw(symbol, @bundles.members(symbol))
       @users[symbol - first_bundle] = Users.new()
     }

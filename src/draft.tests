@@ -2,6 +2,7 @@ import random
 import cursor/bits { Writer }
 import ./basket_text
 import ./plain
+import ./scales { Scales }
 import ./batch { Product }
 import ./bit_string { BitString }
 
@@ -34,11 +35,6 @@ fn Draft.merge(edit self, first: Symbol, second: Symbol) -> Symbol? {
   @try_merge(@trial(first, second))
 }
 
-fn Draft.worth(self, bundle: Symbol) -> Int {
-  var scratch = Scratch.new(@bundles.product_count)
-  -@ledger.saving(@changes_without(bundle, edit scratch), @bundles)
-}
-
 // Returns the baskets that aren't empty.
 fn Draft.baskets(self) -> List<Basket> {
   products = List.filled_by(@bundles.product_count, product => Product(product))
@@ -69,14 +65,16 @@ fn crowded_baskets(edit rng: random.Rng) -> Baskets {
 test "each merge and prune is decided as a full recount of the written bits would" (seed: Int) {
   var rng = random.new(seed)
   training = crowded_baskets(edit rng)
-  var draft = Draft.new(training)
+  var draft = Draft.new(training), scales = Scales.new(draft)
   fixed_bits = written_bits(training, []) - draft.ledger.bits
   for _ in 0..12 {
     before = fixed_bits + draft.ledger.bits
     symbols = Set.of(draft.slots(Basket(rng.below(60))).map(slot => slot.symbol)).keys()
     if rng.chance(0.3) and rng.choice(draft.chosen()) is some(bundle) {
       after = written_bits(training, draft.lists(without: bundle))
-      expect draft.worth(bundle) == after - before
+      verdict = scales.weigh(edit draft, [bundle])[0]
+      expect scales.worth(draft, bundle) == after - before
+      expect (verdict is :worthless) == (after <= before)
       expect draft.try_prune(bundle) == (after <= before)
     } else if rng.sample(symbols, 2) is [first, second] {
       members = draft.bundles.members(first).list() + draft.bundles.members(second)
@@ -105,4 +103,23 @@ test "a bundle that a larger one leaves nearly unused is pruned" {
   expect not draft.try_prune(4) and draft.try_prune(3)
   expect draft.lists() == [[0, 1, 2]]
   draft.expect_plain_covers(training)
+}
+
+test "a bundle's worth stays right as other bundles come and go" (seed: Int) {
+  var rng = random.new(seed)
+  training = crowded_baskets(edit rng)
+  var draft = Draft.new(training), scales = Scales.new(draft)
+  for _ in 0..30 {
+    symbols = Set.of(draft.slots(Basket(rng.below(60))).map(slot => slot.symbol)).keys()
+    if rng.sample(symbols, 2) is [first, second] { _ = draft.merge(first, second) }
+    if rng.chance(0.3) and rng.choice(draft.chosen()) is some(bundle) {
+      _ = draft.try_prune(bundle)
+    }
+
+    weighed = draft.chosen().filter(_ => rng.chance(0.7))
+    verdicts = scales.weigh(edit draft, weighed)
+    var fresh = Scales.new(draft)
+    expect verdicts == fresh.weigh(edit draft, weighed)
+    expect weighed.all(bundle => scales.worth(draft, bundle) == fresh.worth(draft, bundle))
+  }
 }

@@ -6,7 +6,7 @@ import ./bundles { Symbol }
 import ./code_table { CodeTable }
 import ./draft { Draft }
 import ./proposals { Rejections }
-import ./recount { Scratch }
+import ./scales { Scales, Verdict }
 
 // `worth` is how many bits larger the packed file would be without this bundle.
 pub data Bundle { members: List<Product>, usage: Int, worth: Int }
@@ -20,15 +20,14 @@ pub fn Learned.table(self, names: [Text]) -> CodeTable {
   CodeTable.new(names.list(), @bundles.map(bundle => bundle.members), usages)
 }
 
-// A bundle that's worth this many bits seldom stops paying its way, so it isn't weighed again until
-// everything else has settled.
-const safe_worth = 256
-
 pub fn learn(training: Baskets) -> Learned {
   tested claim result.saved_bits >= 0
 
-  var draft = Draft.new(training), rejections = Rejections(), safe = Set<Symbol>()
+  var draft = Draft.new(training), rejections = Rejections(), scales = Scales.new(draft)
   plain_bits = draft.ledger.bits
+
+  // The bundles that aren't weighed again until everything else has settled.
+  var safe = Set<Symbol>()
 
   // The symbols that may have a partner worth trying.
   var active = List.filled_by(training.names.size, product => Symbol(product))
@@ -37,13 +36,14 @@ pub fn learn(training: Baskets) -> Learned {
 
     is_full_sweep = safe.is_empty()
     symbols = draft.chosen().filter(symbol => not safe.has(symbol))
-    bundles = weigh(draft, symbols)
-    active = prune(edit draft, symbols, bundles)
+    verdicts = scales.weigh(edit draft, symbols)
+    active = prune(edit draft, symbols, verdicts)
     if not active.is_empty() {
-      for i, bundle in bundles {
-        if bundle.worth >= safe_worth { safe.add(symbols[i]) }
+      for i, verdict in verdicts {
+        if verdict is :safe { safe.add(symbols[i]) }
       }
     } else if is_full_sweep {
+      bundles = describe(draft, scales, symbols)
       alone = List.filled_by(training.names.size, product => draft.ledger.usage(product))
       return Learned { bundles, alone, saved_bits: plain_bits - draft.ledger.bits }
     } else {
@@ -76,25 +76,22 @@ fn merge_round(edit draft: Draft, active: [Symbol], edit rejections: Rejections)
   next.keys()
 }
 
-fn weigh(draft: Draft, symbols: [Symbol]) -> List<Bundle> {
-  parallel
-    .map(symbols.chunks(16).list(), some_symbols => {
-      var scratch = Scratch.new(draft.bundles.product_count)
-      some_symbols.map(symbol => Bundle {
-        members: draft.bundles.members(symbol).list(),
-        usage: draft.ledger.usage(symbol),
-        worth: -draft.ledger.saving(draft.changes_without(symbol, edit scratch), draft.bundles),
-      })
-    })
-    .flatten()
+fn describe(draft: Draft, scales: Scales, symbols: [Symbol]) -> List<Bundle> {
+  parallel.map(symbols, symbol => Bundle {
+    members: draft.bundles.members(symbol).list(),
+    usage: draft.ledger.usage(symbol),
+    worth: scales.worth(draft, symbol),
+  })
 }
 
 // Removes the bundles that were weighed as worthless, and still are when their turn comes. Returns
 // their products, which are free to find other partners.
-fn prune(edit draft: Draft, symbols: [Symbol], weighed: [Bundle]) -> List<Symbol> {
+fn prune(edit draft: Draft, symbols: [Symbol], verdicts: [Verdict]) -> List<Symbol> {
   var freed = Set<Symbol>()
-  for i, bundle in weighed {
-    if bundle.worth <= 0 and draft.try_prune(symbols[i]) { freed.extend(bundle.members) }
+  for i, symbol in symbols {
+    if verdicts[i] is :worthless and draft.try_prune(symbol) {
+      freed.extend(draft.bundles.members(symbol))
+    }
   }
 
   freed.keys()

@@ -1,13 +1,14 @@
 // Keeps each symbol's usage, and the exact number of bits that the bundles and the codes would take
 // in a packed file. A change is priced without visiting the baskets or the symbols that it leaves
 // alone.
+import ./bounds { Bounds }
 import ./bundles { Bundles, Symbol }
 import ./code_table
 import ./huffman { Run }
 import ./windows { Windows }
 
-// How much each symbol's usage would rise or fall.
-pub type Changes = Map<Symbol, Int>
+// How much a symbol's usage would rise or fall. A list of these has each symbol once at most.
+pub data Change { symbol: Symbol, by: Int }
 
 // A bundle that isn't used isn't in the table, so it costs nothing.
 pub type Ledger {
@@ -40,12 +41,18 @@ pub inline fn Ledger.usage(self, symbol: Int) -> Int { @usages.get(symbol) else 
 pub fn Ledger.total_usage(self) -> Int { @usages.sum() }
 
 // Returns how much smaller the changes would make the table and the data together.
-pub fn Ledger.saving(self, changes: Changes, bundles: Bundles) -> Int {
+pub fn Ledger.saving(self, changes: [Change], bundles: Bundles) -> Int {
   @price(changes, bundles).saving
 }
 
+// Returns none if fewer than two symbols are used.
+pub fn Ledger.bounds(self) -> Bounds? {
+  runs = with_unsorted_edits(@runs, @pending)
+  if runs.sum(run => run.count) < 2 { none } else { Bounds.new(runs) }
+}
+
 // Makes the changes only if they save at least `least` bits. Nothing else changes a Ledger.
-pub fn Ledger.accept(edit self, changes: Changes, bundles: Bundles, least: Size) -> Bool {
+pub fn Ledger.accept(edit self, changes: [Change], bundles: Bundles, least: Size) -> Bool {
   tested claim result == ((old self).saving(changes, bundles) >= least)
   tested claim if result { @bits <= old @bits - least } else { identical(self, old self) }
 
@@ -56,13 +63,14 @@ pub fn Ledger.accept(edit self, changes: Changes, bundles: Bundles, least: Size)
   @table_bits = price.table_bits
   @edit_runs(price.edits, price.is_in_windows)
   @usages.grow_to(bundles.symbol_count(), 0)
-  for symbol, change in changes { @usages[symbol] += change }
+  for change in changes { @usages[change.symbol] += change.by }
   true
 }
 
-fn Ledger.table_bits_after(self, changes: Changes, bundles: Bundles) -> Int {
-  var bits = @table_bits
-  for symbol, change in changes {
+// Returns how much larger the changes would make the table.
+pub fn Ledger.table_bits_added(self, changes: [Change], bundles: Bundles) -> Int {
+  var bits = 0
+  for Change { symbol, by: change } in changes {
     if symbol < bundles.product_count { continue }
     entries = Int(@usage(symbol) + change > 0) - Int(@usage(symbol) > 0)
     bits += entries * code_table.bundle_bits(bundles.size_of(symbol), bundles.product_count)
@@ -71,17 +79,17 @@ fn Ledger.table_bits_after(self, changes: Changes, bundles: Bundles) -> Int {
   bits
 }
 
-fn Ledger.price(self, changes: Changes, bundles: Bundles) -> Price {
+fn Ledger.price(self, changes: [Change], bundles: Bundles) -> Price {
   var edits = List<Run>()
   edits.reserve(2 * changes.size)
-  for symbol, change in changes {
+  for Change { symbol, by: change } in changes {
     if change == 0 { continue }
     edits.push(Run { weight: @usage(symbol), count: -1 })
     edits.push(Run { weight: @usage(symbol) + change, count: 1 })
   }
 
   huffman.sort_edits(edit edits)
-  table_bits = @table_bits_after(changes, bundles)
+  table_bits = @table_bits + @table_bits_added(changes, bundles)
   in_windows = @windows.bits_after(edits)
   data_bits = in_windows
     else huffman.tree_bits(huffman.nodes_up_to(with_unsorted_edits(@runs, @pending + edits)))

@@ -32,7 +32,7 @@ test "changes are priced exactly, and made only if they save enough" (
   usages.push(0)
   for (drawn, must_shrink) in steps {
     next = drawn.map(usage => usage.value())
-    changes = Map.of_pairs(List.filled_by(5, i => (Symbol(i), next[i] - usages[i])))
+    changes = List.filled_by(5, i => Change { symbol: Symbol(i), by: next[i] - usages[i] })
 
     // The bundle takes 3 bits for its size, 2 for each product and 6 for its code's length.
     size = code_bits(next) + if next[4] > 0 { 13 } else { 0 }

@@ -7,7 +7,6 @@ import ./batch { Product }
 import ./bundles { Bundles, Symbol, holds }
 import ./cover { Coverer, Index, Rank, Remainder, rank_of }
 import ./covers { Basket, Covers, Record, position_of }
-import ./ledger { Changes }
 
 // Stands for the bundle on trial, which has no symbol until it's accepted.
 pub const newcomer = Symbol.max_value()
@@ -24,14 +23,14 @@ pub data Outcome {
   long_edits: List<(Basket, Symbol)> = [],  // Each symbol that a long basket would start using.
   losers: [List<Basket>; 2] = [[], []],
   moves: List<Move> = [],
-  changes: Changes = Map(),  // How much those change each bundle's usage.
+  changes: Map<Symbol, Int> = Map(),  // How much those change each bundle's usage.
 }
 
 // Returns how many baskets would start or stop using the bundle on trial.
 pub fn Outcome.count(self) -> Size { @baskets.size + @long_baskets.size }
 
 // Drops the moves of wide products, which have been treated like bundles, and adds up the others.
-fn Outcome.add_up(edit self, product_count: Size) {
+pub fn Outcome.add_up(edit self, product_count: Size) {
   @moves.retain(move => move.bundle >= product_count)
   for move in @moves {
     @changes.get_or_insert(move.bundle, 0) += 2 * Int(move.is_gain) - 1
@@ -296,7 +295,6 @@ pub simd fn Recounter.prune(
     },
   )
 
-  outcome.add_up(@bundles.product_count)
   outcome
 }
 

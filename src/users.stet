@@ -17,6 +17,11 @@ pub fn Users.settle(edit self) {
   if 8 * @toggled.size > @settled.size { self = Users { settled: @list() } }
 }
 
+// Whether `test` holds for a user, or for a basket that was one lately.
+pub inline fn Users.may_have(self, test: fn(Basket) -> Bool) -> Bool {
+  @settled.any(test) or @toggled.any(test)
+}
+
 // Returns the users in order.
 pub fn Users.list(self) -> List<Basket> {
   var toggled = copy @toggled, users = List<Basket>(), next = 0

@@ -1,0 +1,137 @@
+// Weighs bundles: how much larger would the file be without each? Most baskets haven't changed
+// since the last time, so what they would do without a bundle is remembered.
+import ./basket_set { BasketSet }
+import ./bounds { Bounds, Shift }
+import ./bundles { Symbol, holds }
+import ./covers { Basket }
+import ./draft { Draft }
+import ./ledger { Change }
+import ./recount { Scratch }
+
+// A bundle that's worth this many bits seldom stops paying its way.
+pub const safe_worth = 256
+
+pub type Verdict = worthless | doubtful | safe
+
+// Without some bundle, this basket would start or stop using another.
+data Swap { basket: Basket, bundle: Symbol }
+
+// What would happen without a bundle, as of some sweep. `changes` adds up the swaps.
+data Record {
+  sweep: Int = -1,
+  usage: Int = 0,
+  gains: List<Swap> = [],
+  losses: List<Swap> = [],
+  changes: List<Change> = [],
+  verdict: Verdict = :doubtful,
+}
+
+pub type Scales {
+  records: List<Record> = [],  // For each bundle.
+  sweep: Int = 0,
+  touched: BasketSet,  // Since the last time that every bundle was weighed.
+}
+
+pub fn Scales.new(draft: Draft) -> Scales {
+  Scales { touched: BasketSet.new(draft.covers.limit()) }
+}
+
+// How many bundles a thread weighs at a time.
+const share_size = 64
+
+// Weighs some of the bundles in use, which are in order.
+pub fn Scales.weigh(edit self, edit draft: Draft, symbols: [Symbol]) -> List<Verdict> {
+  recent = draft.take_touched()
+  @touched.add_all(recent)
+  @sweep += 1
+
+  (sweep, touched, first_bundle) = (@sweep, @touched, draft.bundles.product_count)
+  bounds = draft.ledger.bounds()
+  @records.grow_to(draft.bundles.symbol_count() - first_bundle, Record {})
+  @records.parallel_chunks(share_size, (first, edit records) => {
+    var scratch: Scratch? = none, shifts = List<Shift>()
+    from = symbols.partition_point(symbol => symbol < first_bundle + first)
+    for symbol in symbols[from..] {
+      edit record = records.get(symbol - first_bundle - first) else break
+      record.update(
+        draft,
+        symbol,
+        if record.sweep == sweep - 1 { recent } else { touched },
+        edit scratch,
+      )
+      record.sweep = sweep
+      record.verdict = verdict_on(record, draft, bounds, edit shifts)
+    }
+  })
+
+  if symbols.size == draft.chosen().size { @touched.clear() }
+  symbols.map(symbol => @records[symbol - first_bundle].verdict)
+}
+
+// Returns the exact worth of a bundle that has been weighed since the draft last changed.
+pub fn Scales.worth(self, draft: Draft, bundle: Symbol) -> Int {
+  -draft.ledger.saving(@records[bundle - draft.bundles.product_count].changes, draft.bundles)
+}
+
+// Recounts the users that have been touched, or that would have turned to a bundle that's gone.
+fn Record.update(
+  edit self,
+  draft: Draft,
+  bundle: Symbol,
+  touched: BasketSet,
+  edit scratch: Scratch?,
+) {
+  usage = draft.ledger.usage(bundle)
+  has_orphans = @changes.any(change => is_gone(change.symbol, draft))
+  if usage == @usage and not has_orphans and not draft.may_have_user_in(bundle, touched) { return }
+
+  var orphans = List<Basket>()
+  if has_orphans {
+    orphans = @gains.filter(swap => is_gone(swap.bundle, draft)).map(swap => swap.basket).sorted()
+  }
+
+  var stale = draft.users_of(bundle)
+  if @usage > 0 {
+    stale.retain(basket => touched.has(basket) or holds(orphans, basket))
+  }
+
+  @gains.retain(swap => not touched.has(swap.basket) and not holds(orphans, swap.basket))
+  @losses.retain(swap => not touched.has(swap.basket) and not holds(orphans, swap.basket))
+  for moves in draft.moves_without(bundle, stale, edit scratch) {
+    for move in moves {
+      edit swaps = if move.is_gain { @gains } else { @losses }
+      swaps.push(Swap { basket: move.basket, bundle: move.bundle })
+    }
+  }
+
+  @gains.shrink_to_fit()
+  var changes = Map.of_pairs([(bundle, -usage)])
+  for swap in @gains { changes.increment(swap.bundle) }
+  for swap in @losses { changes.get_or_insert(swap.bundle, 0) -= 1 }
+  @changes = draft.with_products(changes)
+  @usage = usage
+}
+
+inline fn is_gone(symbol: Symbol, draft: Draft) -> Bool {
+  symbol >= draft.bundles.product_count and draft.ledger.usage(symbol) == 0
+}
+
+// The bounds usually settle it, without the exact worth.
+fn verdict_on(record: Record, draft: Draft, bounds: Bounds?, edit shifts: List<Shift>) -> Verdict {
+  if bounds is some(quick) {
+    shifts.clear()
+    for change in record.changes {
+      shifts.push(Shift { usage: draft.ledger.usage(change.symbol), change: change.by })
+    }
+
+    table_bits = draft.ledger.table_bits_added(record.changes, draft.bundles)
+    least = (F64(table_bits) + quick.least(shifts)).ceil()
+    if least >= F64(safe_worth) { return :safe }
+    most = table_bits + quick.most(shifts, record.usage)
+    if most <= 0 { return :worthless }
+    if least > 0.0 and most < safe_worth { return :doubtful }
+  }
+
+  worth = -draft.ledger.saving(record.changes, draft.bundles)
+  if worth <= 0 { :worthless } else if worth < safe_worth { :doubtful } else { :safe }
+}
