@@ -48,7 +48,14 @@ pub type Covers {
   pub readonly narrow_count: Size,  // The symbols below this are narrow.
   long: List<List<Slot>>,
   first_long: Int,
+  journal: Journal? = none,
 }
+
+// The records that have been replaced, each followed by its replacement. `words` is padded.
+pub type Journal { words: List<u16> = [], end: Size = 0 }
+
+// A journal is given up if it would take more than this share of the records' room.
+const journal_share = 6
 
 // Starts with each product by itself.
 pub fn Covers.new(training: Baskets) -> Covers {
@@ -217,7 +224,7 @@ pub fn Covers.long_baskets(self) -> List<Basket> {
 pub inline fn Covers.slots(self, record: Record) -> [Slot] { @long[record.wide(0)] }
 
 // How many baskets ahead a record is fetched.
-const lead = 24
+const lead = 64
 
 // Each record is copied a little before its turn, so that reading whole rows of it touches no other
 // line of memory.
@@ -275,9 +282,34 @@ pub simd fn Covers.replace(edit self, baskets: [Basket], records: [u16], newcome
   for i, basket in baskets {
     if i + lead < baskets.size { @fetch(baskets[i + lead]) }
     (start, stride) = @locate(basket)
+    if edit @journal is some(journal) { journal.add(Record.of(@words[start..])) }
     copy_stride(records[at..at + stride], edit @words[start..start + stride])
     if newcomer is some(symbol) { write_wide(symbol, 0, edit @words[start..]) }
+    if edit @journal is some(journal) { journal.add(Record.of(@words[start..])) }
     at += Record.of(records[at..]).size()
+  }
+
+  if @journal is some(journal) and journal.end > @words.size / journal_share { @journal = none }
+}
+
+pub fn Covers.start_journal(edit self) { @journal = Journal {} }
+
+// Ends the journal. It's none if it wasn't started, or was given up.
+pub fn Covers.take_journal(edit self) -> Journal? { @journal.take() }
+
+fn Journal.add(edit self, record: Record) {
+  @words.grow_to(@end + record.size() + row_size, 0)
+  @words[@end..][..record.size()].copy_from(record.words[..record.size()])
+  @end += record.size()
+}
+
+pub inline fn Journal.each_edit(self, visit: fn(Record, Record)) {
+  var at: Size = 0
+  while at < @end {
+    before = Record.of(@words[at..])
+    after = Record.of(@words[at + before.size()..])
+    visit(before, after)
+    at += before.size() + after.size()
   }
 }
 

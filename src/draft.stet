@@ -5,7 +5,7 @@ import ./basket_set { BasketSet }
 import ./baskets { Baskets }
 import ./bundles { Bundles, Symbol }
 import ./cover { Index }
-import ./covers { Basket, Covers, Slot, set_slots }
+import ./covers { Basket, Covers, Journal, Slot, set_slots }
 import ./holders { Holders }
 import ./ledger { Change, Ledger }
 import ./recount { Merge, Move, Outcome, Recounter, Scratch }
@@ -70,9 +70,18 @@ pub fn Draft.take_touched(edit self) -> BasketSet {
   replace(edit @touched, BasketSet.new(@covers.limit()))
 }
 
+pub fn Draft.start_journal(edit self) { @covers.start_journal() }
+
+pub fn Draft.take_journal(edit self) -> Journal? { @covers.take_journal() }
+
 // Returns a bundle's users, or the baskets that hold a product, which include its users.
 pub fn Draft.likely_users(self, symbol: Symbol) -> List<Basket> {
   if symbol < @bundles.product_count { @holders.of_all([symbol]) } else { @users_of(symbol) }
+}
+
+// Returns the long ones among `likely_users`.
+pub fn Draft.long_likely_users(self, symbol: Symbol) -> List<Basket> {
+  @holders.of_all_among(@bundles.members(symbol), @covers.long_baskets())
 }
 
 // Returns a basket's products in order, each with the symbol that covers it.

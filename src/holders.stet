@@ -108,19 +108,22 @@ pub fn Holders.of_all(self, products: [Product]) -> List<Basket> {
 
       ones_in(words)
     }
-    :sparse(first) => {
-      var ones = ones_after(first.steps)
-      for product in rarest_first[1..] {
-        match @sets[product] {
-          :dense(words) => keep_set_bits(edit ones, words)
-          :sparse(others) => keep_common(edit ones, ones_after(others.steps))
-        }
-      }
+    :sparse(first) => { @of_all_among(rarest_first[1..], ones_after(first.steps)) }
+  }
+}
 
-      ones.shrink_to_fit()
-      ones
+// Returns those of some baskets, which are in order, that hold all of these products.
+pub fn Holders.of_all_among(self, products: [Product], take ones: List<Basket>) -> List<Basket> {
+  for product in products {
+    if ones.is_empty() { break }
+    match @sets[product] {
+      :dense(words) => keep_set_bits(edit ones, words)
+      :sparse(others) => keep_common(edit ones, ones_after(others.steps))
     }
   }
+
+  ones.shrink_to_fit()
+  ones
 }
 
 inline fn set_bit(edit words: [u64], at: Int) { words[at >> 6] |= u64(1) << (at & 63) }

@@ -5,7 +5,7 @@ import ./batch { Product }
 import ./bundles { Symbol }
 import ./code_table { CodeTable }
 import ./draft { Draft }
-import ./proposals { Rejections }
+import ./proposals { Proposer }
 import ./scales { Scales, Verdict }
 
 // `worth` is how many bits larger the packed file would be without this bundle.
@@ -23,7 +23,7 @@ pub fn Learned.table(self, names: [Text]) -> CodeTable {
 pub fn learn(training: Baskets) -> Learned {
   tested claim result.saved_bits >= 0
 
-  var draft = Draft.new(training), rejections = Rejections(), scales = Scales.new(draft)
+  var draft = Draft.new(training), proposer = Proposer.new(), scales = Scales.new(draft)
   plain_bits = draft.ledger.bits
 
   // The bundles that aren't weighed again until everything else has settled.
@@ -32,7 +32,7 @@ pub fn learn(training: Baskets) -> Learned {
   // The symbols that may have a partner worth trying.
   var active = List.filled_by(training.names.size, product => Symbol(product))
   loop {
-    while not active.is_empty() { active = merge_round(edit draft, active, edit rejections) }
+    while not active.is_empty() { active = merge_round(edit draft, active, edit proposer) }
 
     is_full_sweep = safe.is_empty()
     symbols = draft.chosen().filter(symbol => not safe.has(symbol))
@@ -53,9 +53,9 @@ pub fn learn(training: Baskets) -> Learned {
 }
 
 // Tries each proposal once, and returns the symbols to look at again.
-fn merge_round(edit draft: Draft, active: [Symbol], edit rejections: Rejections) -> List<Symbol> {
+fn merge_round(edit draft: Draft, active: [Symbol], edit proposer: Proposer) -> List<Symbol> {
   var next = Set<Symbol>()
-  for proposal in proposals.propose(draft, active, rejections) {
+  for proposal in proposer.propose(edit draft, active) {
     (first, second) = proposal.pair
     next.extend([first, second])
 
@@ -65,7 +65,7 @@ fn merge_round(edit draft: Draft, active: [Symbol], edit rejections: Rejections)
     }
 
     merged = draft.try_merge(draft.trial(first, second)) else {
-      rejections[proposal.pair] = proposal.together
+      proposer.reject(proposal)
       continue
     }
 

@@ -5,6 +5,7 @@ import ./code_table
 import ./covers { Basket }
 import ./draft { Draft }
 import ./fields
+import ./rows { Row }
 import ./tally { Partner, Sieve, Tally, in_reach, most_baskets, sift_totals }
 
 // The lower symbol comes first.
@@ -14,7 +15,7 @@ pub type Pair = (Symbol, Symbol)
 pub data Proposal { pair: Pair, together: Int, gain: F64 }
 
 // The pairs that were turned down, and how many baskets used each at the time.
-pub type Rejections = Map<Pair, Int>
+type Rejections = Map<Pair, Int>
 
 // How many partners one symbol proposes in a round.
 const partners_per_round = 4
@@ -36,17 +37,37 @@ data Round {
   total_usage: Int,
   large_gain: F64,
   usages: List<F32>,
+  rows: [Row],
+}
+
+// A symbol is popular if it has this share of all the usage, and enough baskets to be worth a row.
+const popular_share = 1024
+const default_least_popular = 8192
+
+pub type Proposer { rejections: Rejections = Map(), rows: List<Row> = [], least_popular: Int }
+
+pub fn Proposer.new(least_popular: Int = default_least_popular) -> Proposer {
+  Proposer { least_popular }
+}
+
+// The pair isn't proposed again until more baskets use it.
+pub fn Proposer.reject(edit self, proposal: Proposal) {
+  @rejections[proposal.pair] = proposal.together
 }
 
 // Returns the best partners of each of these symbols, with the most promising first.
-pub fn propose(draft: Draft, symbols: [Symbol], rejections: Rejections) -> List<Proposal> {
+pub fn Proposer.propose(edit self, edit draft: Draft, symbols: [Symbol]) -> List<Proposal> {
+  total_usage = draft.ledger.total_usage()
+  @update_rows(edit draft, symbols, total_usage)
+
   symbol_count = draft.bundles.symbol_count()
   round = Round {
     draft,
-    rejections,
-    total_usage: draft.ledger.total_usage(),
+    rejections: @rejections,
+    total_usage,
     large_gain: large_gain_share * F64(draft.ledger.bits),
     usages: List.filled_by(symbol_count.round_up(32), symbol => F32(draft.ledger.usage(symbol))),
+    rows: @rows,
   }
 
   var proposals = parallel
@@ -59,6 +80,38 @@ pub fn propose(draft: Draft, symbols: [Symbol], rejections: Rejections) -> List<
   proposals.sort_by(proposal => (-proposal.gain, proposal.pair))
   proposals.dedup_by(proposal => proposal.pair)
   proposals
+}
+
+// While most symbols are still active, too many baskets change for a row to be worth keeping.
+fn Proposer.update_rows(edit self, edit draft: Draft, active: [Symbol], total_usage: Int) {
+  size = draft.bundles.symbol_count().round_up(32)
+  if draft.take_journal() is some(journal) {
+    @rows.parallel_each((_, edit row) => row.follow(journal, draft.covers.narrow_count, size))
+  } else {
+    @rows.clear()
+  }
+
+  if 2 * active.sum(symbol => draft.ledger.usage(symbol)) < total_usage {
+    least = max(total_usage / popular_share, @least_popular)
+    popular = active.filter(
+      symbol => draft.ledger.usage(symbol) >= least and @rows.all(row => row.symbol != symbol)
+    )
+    @rows.append(parallel.map(popular, symbol => {
+      var row = Row { symbol, counts: List.filled(size, u32(0)) }, tally = Tally.new(size)
+      add_to_row(draft, draft.likely_users(symbol), with_long: false, edit tally, edit row)
+      row
+    }))
+  }
+
+  if not @rows.is_empty() { draft.start_journal() }
+}
+
+fn add_to_row(draft: Draft, baskets: [Basket], with_long: Bool, edit tally: Tally, edit row: Row) {
+  for some_baskets in baskets.chunks(most_baskets) {
+    tally.add(row.symbol, some_baskets, draft.covers, draft.bundles, with_long)
+    row.total += tally.total
+    tally.move_to(edit row.counts)
+  }
 }
 
 // Deals out the symbols that could have a partner, so that each share is worth its own Tally.
@@ -107,21 +160,35 @@ fn Round.best_partners(self, symbol: Symbol, edit tally: Tally) -> List<Proposal
 
 // Returns the partners that could be worth proposing, and the sum of all the partners' counts.
 fn Round.count_partners(self, symbol: Symbol, edit tally: Tally) -> (List<Partner>, Int) {
-  (baskets, usage) = (@draft.likely_users(symbol), @draft.ledger.usage(symbol))
-  if baskets.size <= most_baskets {
-    tally.add(symbol, baskets, @draft.covers, @draft.bundles, with_long: true)
-    met = tally.total - usage
-    return (tally.sift(@sieve(met, usage)), met)
+  usage = @draft.ledger.usage(symbol)
+  if @rows.first_where(row => row.symbol == symbol) is some(kept) {
+    return @finish_row(kept, @draft.long_likely_users(symbol), edit tally)
   }
 
-  var totals = List.filled(@usages.size, u32(0)), met = -usage
-  for some_baskets in baskets.chunks(most_baskets) {
-    tally.add(symbol, some_baskets, @draft.covers, @draft.bundles, with_long: true)
-    met += tally.total
-    tally.move_to(edit totals)
+  baskets = @draft.likely_users(symbol)
+  if baskets.size > most_baskets {
+    return @finish_row(
+      Row { symbol, counts: List.filled(@usages.size, u32(0)) },
+      baskets,
+      edit tally,
+    )
   }
 
-  (sift_totals(totals, @sieve(met, usage)), met)
+  tally.add(symbol, baskets, @draft.covers, @draft.bundles, with_long: true)
+  met = tally.total - usage
+  (tally.sift(@sieve(met, usage)), met)
+}
+
+fn Round.finish_row(
+  self,
+  take row: Row,
+  baskets: [Basket],
+  edit tally: Tally,
+) -> (List<Partner>, Int) {
+  add_to_row(@draft, baskets, with_long: true, edit tally, edit row)
+  usage = @draft.ledger.usage(row.symbol)
+  met = row.total - usage
+  (sift_totals(row.counts, @sieve(met, usage)), met)
 }
 
 // The sieve's figures are rough, so they're loosened by this much.

@@ -1,8 +1,11 @@
 import ./basket_text
 import ./baskets { Baskets }
+import ./made_up
+import ./samples
 
 fn propose_all(training: Baskets, rejections: Rejections = Rejections()) -> List<Proposal> {
-  propose(Draft.new(training), List.filled_by(training.names.size, i => Symbol(i)), rejections)
+  var draft = Draft.new(training), proposer = Proposer { ..Proposer.new(), rejections }
+  proposer.propose(edit draft, List.filled_by(training.names.size, i => Symbol(i)))
 }
 
 test "each pair is proposed once, with its count, and the best comes first" {
@@ -21,7 +24,8 @@ test "a bundle is counted once in each basket" {
   training = basket_text.parse("a, b, c\n".repeat(40) + "a, b\n".repeat(9))
   var draft = Draft.new(training)
   expect draft.try_merge(draft.trial(0, 1)) == 3
-  expect propose(draft, [2], Rejections()).map(found => (found.pair, found.together))
+  var proposer = Proposer.new()
+  expect proposer.propose(edit draft, [2]).map(found => (found.pair, found.together))
     == [((2, 3), 40)]
 }
 
@@ -29,4 +33,26 @@ test "a pair is beyond chance only if it's both twice as common and surprising" 
   expect is_beyond_chance(100.0, 10.0)
   expect not is_beyond_chance(5.0, 1.0)
   expect not is_beyond_chance(15_000.0, 10_000.0)
+}
+
+test "rows that are kept up to date give the same proposals as counting again" {
+  set_time_limit(120s)
+  long_line = List.filled_by(150, i => "a{i}, ").join("") + "milk, pasta, parmesan\n"
+  training =
+    basket_text.parse(samples.text_of(made_up.generate(1500, 100, 1)) + long_line.repeat(3))
+  var draft = Draft.new(training), keeper = Proposer.new(least_popular: 1), merges = 0
+  var active = List.filled_by(30, i => Symbol(training.names.size - 1 - i))
+  for _ in 0..12 {
+    var fresh_draft = copy draft, fresh = Proposer.new()
+    found = keeper.propose(edit draft, active)
+    expect found == fresh.propose(edit fresh_draft, active) and not keeper.rows.is_empty()
+
+    pair = (found.first() else break).pair
+    if draft.try_merge(draft.trial(pair.0, pair.1)) is some(merged) {
+      active.push(merged)
+      merges += 1
+    }
+  }
+
+  expect merges >= 5
 }

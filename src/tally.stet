@@ -112,7 +112,7 @@ fn Tally.add_long(edit self, symbol: Symbol, slots: [Slot], bundles: Bundles) {
 // Returns the slots that a symbol can see in a basket, or none of them if it isn't used there.
 pub inline fn in_reach(symbol: Symbol, slots: [Slot], bundles: Bundles) -> [Slot] {
   at = position_of(slots, bundles.members(symbol)[0])
-  if slots[at].symbol != symbol { return slots[..0] }
+  if slots.get(at)?.symbol != symbol { return slots[..0] }
   slots[max(at - reach, 0)..min(at + reach, slots.size)]
 }
 
