@@ -1,6 +1,9 @@
 // Finds the baskets that hold a set of products, by intersecting a bitset for each product.
+import masks
 import parallel
+import cpu/simd512
 import ./batch { Product }
+import ./bundles { holds }
 import ./covers { Basket, Covers }
 
 // A rare product's bitset would be nearly all zeros, so just the distances between its ones are
@@ -14,7 +17,7 @@ const longest_step = 0xffff
 const default_rarity = 64
 
 // `counts` has how many baskets hold each product.
-pub type Holders { pub readonly counts: List<Int>, sets: List<Bitset>, basket_count: Size }
+pub type Holders { pub readonly counts: List<Int>, sets: List<Bitset> }
 
 // For some baskets from `first`, the ones that hold each product, counting from there.
 data Shard { first: Int, starts: List<Int>, holders: List<u16> }
@@ -47,7 +50,7 @@ pub fn Holders.of(all: Covers, take counts: List<Int>, rarity: Size = default_ra
     })
   }
 
-  Holders { counts, sets, basket_count: all.limit() }
+  Holders { counts, sets }
 }
 
 fn Shard.of(all: Covers, product_count: Size, first: Int) -> Shard {
@@ -118,7 +121,7 @@ pub fn Holders.of_all_among(self, products: [Product], take ones: List<Basket>) 
     if ones.is_empty() { break }
     match @sets[product] {
       :dense(words) => keep_set_bits(edit ones, words)
-      :sparse(others) => keep_common(edit ones, ones_after(others.steps))
+      :sparse(others) => ones = in_common(ones, ones_after(others.steps))
     }
   }
 
@@ -147,20 +150,56 @@ fn ones_in(words: [u64]) -> List<Basket> {
   ones
 }
 
-// This and the two below store every candidate and count the ones to keep, to avoid a branch that
-// couldn't be predicted.
-fn ones_after(steps: [u16]) -> List<Basket> {
-  var ones = List.filled(steps.size, Basket(0)), kept: Size = 0, basket = -1
-  for step in steps {
-    basket += if step == 0 { longest_step } else { step }
-    ones[kept] = Basket(basket)
-    kept += Int(step > 0)
+const lanes = 16
+const few = 8
+
+// How far ahead the steps are fetched.
+const steps_ahead = 1024
+
+// Adds up a row of steps at a time, unless it has a 0.
+simd fn ones_after(steps: [u16]) -> List<Basket> {
+  simd512.enable()
+  var ones = List.filled(steps.size, Basket(0)), kept: Size = 0, at: Size = 0, reached = -1
+  for early in 0..min(steps.size, steps_ahead) by 2 * lanes { steps.prefetch(early) }
+  while at < steps.size {
+    steps.prefetch(at + steps_ahead)
+    if at + lanes <= steps.size and masks.bitmask_x16(k => steps[at + k] == 0) == 0 {
+      var sums = [u32(0); lanes]
+      for k in 0..lanes { sums[k] = steps[at + k] }
+      sums = add_earlier(add_earlier(add_earlier(add_earlier(sums, 1), 2), 4), 8)
+
+      // `reached` starts at -1, but each sum is a basket's number.
+      edit row = ones[kept..kept + lanes]
+      for k in 0..lanes { row[k] = Basket.wrap(reached) +% sums[k] }
+      reached += sums[lanes - 1]
+      kept += lanes
+    } else {
+      for step in steps[at..min(at + lanes, steps.size)] {
+        reached += if step == 0 { longest_step } else { step }
+        ones[kept] = Basket(reached)
+        kept += Int(step > 0)
+      }
+    }
+
+    at += lanes
   }
 
   ones.truncate(kept)
   ones
 }
 
+// Adds to each lane the one that's `distance` before it. A row of steps is far too small to wrap.
+inline fn add_earlier(sums: [u32; lanes], distance: Size) -> [u32; lanes] {
+  var next = [u32(0); lanes]
+  for k in 0..lanes {
+    next[k] = sums[k] +% if k >= distance { sums[(k - distance) & (lanes - 1)] } else { 0 }
+  }
+
+  next
+}
+
+// It stores every candidate and counts the ones to keep, to avoid a branch that couldn't be
+// predicted.
 fn keep_set_bits(edit ones: List<Basket>, words: [u64]) {
   var kept = 0
   for i in 0..ones.size {
@@ -172,15 +211,32 @@ fn keep_set_bits(edit ones: List<Basket>, words: [u64]) {
   ones.truncate(kept)
 }
 
-fn keep_common(edit ones: List<Basket>, others: [Basket]) {
-  var kept = 0, i = 0, j = 0
-  while i < ones.size and j < others.size {
-    (ours, theirs) = (ones[i], others[j])
-    ones[kept] = ours
-    kept += Int(ours == theirs)
-    i += Int(ours <= theirs)
-    j += Int(ours >= theirs)
+// Compares a few of `ours`, which should be the shorter list, with a row of `theirs` at a time.
+simd fn in_common(ours: [Basket], theirs: [Basket]) -> List<Basket> {
+  simd512.enable()
+  var common = List<Basket>(), i: Size = 0, j: Size = 0
+  while i + few <= ours.size and j + lanes <= theirs.size {
+    (some_of_ours, row) = (ours[i..i + few], theirs[j..j + lanes])
+    var found = u16(0)
+    for basket in some_of_ours { found |= masks.bitmask_x16(k => row[k] == basket) }
+    while found != 0 {
+      common.push(row[found.trailing_zeros()])
+      found &= found - 1
+    }
+
+    i += few * Int(some_of_ours[few - 1] <= row[lanes - 1])
+    j += lanes * Int(some_of_ours[few - 1] >= row[lanes - 1])
   }
 
-  ones.truncate(kept)
+  (short, long) = if i + few > ours.size {
+    (ours[i..], theirs[j..])
+  } else {
+    (theirs[j..], ours[i..])
+  }
+
+  for basket in short {
+    if holds(long, basket) { common.push(basket) }
+  }
+
+  common
 }

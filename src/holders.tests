@@ -56,3 +56,24 @@ test "so does one of baskets that are far apart, and in several shards" {
   expect holders.of_all([0, 1]) == [0, Basket(gap)]
   expect holders.of_all([0, 2]) == [Basket(gap), Basket(3 * gap)]
 }
+
+test "two sorted lists have in common what a search finds" (
+  first: [u8; 90],
+  second: [u8; 150],
+  cut: u8,
+) {
+  ours = Set.of(first[..Int(cut) % 91].map(number => Basket(number))).keys().sorted()
+  theirs = Set.of(second.map(number => Basket(number))).keys().sorted()
+  expect in_common(ours, theirs) == ours.filter(basket => theirs.has(basket))
+  expect in_common(theirs, ours) == ours.filter(basket => theirs.has(basket))
+}
+
+test "steps are added up as one at a time would be" (steps: List<u16>) {
+  var expected = List<Basket>(), reached = -1
+  for step in steps.repeat(3) {
+    reached += if step == 0 { longest_step } else { step }
+    if step > 0 { expected.push(Basket(reached)) }
+  }
+
+  expect ones_after(steps.repeat(3)) == expected
+}
