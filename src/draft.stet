@@ -20,12 +20,43 @@ pub type Draft {
   pub readonly covers: Covers,
   index: Index,
   users: List<Users> = [],  // For each bundle.
-  touched: BasketSet,       // The baskets whose covers have changed, or that hold a new bundle.
+  // The baskets whose covers have changed, or that hold a new bundle, once anyone has asked.
+  touched: BasketSet? = none,
   scratch: Scratch,
 }
 
-// A merge that's partly been recounted. `rest` has the other baskets that hold its products.
-pub data Trial { merge: Merge, outcomes: List<Outcome> = [], rest: List<Basket> }
+// A merge, and the baskets that hold its products. Those in `early` can be recounted before its
+// turn, which gives `outcomes`, and those in `rest` can't.
+pub type Trial {
+  merge: Merge,
+  early: List<Basket> = [],
+  outcomes: List<Outcome> = [],
+  pub readonly rest: List<Basket>,
+}
+
+// Takes for an early recount the baskets that no earlier trial has claimed.
+pub fn Trial.claim_baskets(edit self, edit claimed: BasketSet) {
+  @early = @rest.take()
+  var kept = 0
+  for i in 0..@early.size {
+    basket = @early[i]
+    if claimed.has(basket) {
+      @rest.push(basket)
+    } else {
+      claimed.add(basket)
+      @early[kept] = basket
+      kept += 1
+    }
+  }
+
+  @early.truncate(kept)
+}
+
+// Forgets the early recount.
+pub fn Trial.start_over(edit self) {
+  @outcomes.clear()
+  @rest.append(@early.take())
+}
 
 // How many baskets a thread recounts at a time.
 const batch_size = 128
@@ -38,7 +69,6 @@ pub fn Draft.new(training: Baskets) -> Draft {
     ledger: Ledger.new(holders.counts),
     index: Index.new(holders.counts),
     scratch: Scratch.new(training.names.size),
-    touched: BasketSet.new(covers.limit()),
     holders,
     covers,
   }
@@ -65,9 +95,15 @@ pub fn Draft.may_have_user_in(self, bundle: Symbol, baskets: BasketSet) -> Bool 
   @users[bundle - @bundles.product_count].may_have(basket => baskets.has(basket))
 }
 
-// Returns the baskets that have been touched since the last call.
+// Returns the baskets that have been touched since the last call. The first call returns none of
+// them.
 pub fn Draft.take_touched(edit self) -> BasketSet {
-  replace(edit @touched, BasketSet.new(@covers.limit()))
+  replace(edit @touched, BasketSet.new(@covers.limit())) else BasketSet.new(@covers.limit())
+}
+
+fn Draft.touch(edit self, baskets: [Basket]) {
+  edit touched = @touched else return
+  for basket in baskets { touched.add(basket) }
 }
 
 pub fn Draft.start_journal(edit self) { @covers.start_journal() }
@@ -110,6 +146,47 @@ pub fn Draft.trial(self, first: Symbol, second: Symbol) -> Trial {
   Trial { rest: @holders.of_all(members), merge: Merge { halves: [first, second], members } }
 }
 
+// A part of one trial's early baskets.
+data Task { trial: Int, start: Int, end: Int }
+
+// Recounts the trials' early baskets. Only these trials may change the draft until they're
+// finished.
+pub fn Draft.recount_early(self, take trials: List<Trial?>) -> List<Trial?> {
+  size = 2 * batch_size_for(@bundles.product_count)
+  var shares = List<List<Task>>(), room = 0
+  for trial, started in trials {
+    count = started?.early.size else 0
+    for start in 0..count by size {
+      if room <= 0 {
+        shares.push([])
+        room = size
+      }
+
+      end = min(start + size, count)
+      shares[shares.size - 1].push(Task { trial, start, end })
+      room -= end - start
+    }
+  }
+
+  recounter = @recounter()
+  results = parallel.map(shares, tasks => {
+    var scratch = Scratch.new(@bundles.product_count)
+    tasks.map(task => {
+      trial = trials[task.trial] else panic("a task's trial has started")
+      (task.trial, recounter.merge(trial.merge, trial.early[task.start..task.end], edit scratch))
+    })
+  })
+
+  for outcomes in take results {
+    for (number, outcome) in take outcomes {
+      edit trial = trials[number] else panic("a task's trial has started")
+      trial.outcomes.push(outcome)
+    }
+  }
+
+  trials
+}
+
 // Finishes a trial, and adds its bundle if that makes the file smaller.
 pub fn Draft.try_merge(edit self, take trial: Trial) -> Symbol? {
   tested claim if result is none {
@@ -118,8 +195,13 @@ pub fn Draft.try_merge(edit self, take trial: Trial) -> Symbol? {
     @ledger.bits < old @ledger.bits
   }
 
-  Trial { merge, outcomes: early, rest } = take trial
-  outcomes = early + @recount(rest, (recounter, batch, edit scratch) => {
+  // An early recount may have counted on a bundle that has been withdrawn since.
+  if trial.outcomes.any(outcome => outcome.changes.any((bundle, _) => @ledger.usage(bundle) == 0)) {
+    trial.start_over()
+  }
+
+  merge = trial.merge
+  outcomes = trial.outcomes.take() + @recount(trial.rest, (recounter, batch, edit scratch) => {
     recounter.merge(merge, batch, edit scratch)
   })
 
@@ -132,7 +214,8 @@ pub fn Draft.try_merge(edit self, take trial: Trial) -> Symbol? {
 
   @index.add(merged, merge.members)
   @users.push(Users.new())
-  for basket in rest { @touched.add(basket) }
+  @touch(trial.early)
+  @touch(trial.rest)
   @apply(outcomes, merged, merge.halves, changes)
   merged
 }
@@ -154,7 +237,7 @@ pub fn Draft.try_prune(edit self, bundle: Symbol) -> Bool {
 
   changes = @changes(outcomes, bundle, -1)
   if not @ledger.accept(changes, @bundles, 0) { return false }
-  for basket in users { @touched.add(basket) }
+  @touch(users)
   @apply(outcomes, bundle, none, changes)
   true
 }

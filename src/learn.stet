@@ -5,6 +5,7 @@ import ./batch { Product }
 import ./bundles { Symbol }
 import ./code_table { CodeTable }
 import ./draft { Draft }
+import ./merging { Pace, merge_round }
 import ./proposals { Proposer }
 import ./scales { Scales, Verdict }
 
@@ -20,7 +21,8 @@ pub fn Learned.table(self, names: [Text]) -> CodeTable {
   CodeTable.new(names.list(), @bundles.map(bundle => bundle.members), usages)
 }
 
-pub fn learn(training: Baskets) -> Learned {
+// The pace only affects the speed.
+pub fn learn(training: Baskets, pace: Pace = Pace {}) -> Learned {
   tested claim result.saved_bits >= 0
 
   var draft = Draft.new(training), proposer = Proposer.new(), scales = Scales.new(draft)
@@ -32,7 +34,9 @@ pub fn learn(training: Baskets) -> Learned {
   // The symbols that may have a partner worth trying.
   var active = List.filled_by(training.names.size, product => Symbol(product))
   loop {
-    while not active.is_empty() { active = merge_round(edit draft, active, edit proposer) }
+    while not active.is_empty() {
+      active = merge_round(edit draft, active, edit proposer, pace)
+    }
 
     is_full_sweep = safe.is_empty()
     symbols = draft.chosen().filter(symbol => not safe.has(symbol))
@@ -50,30 +54,6 @@ pub fn learn(training: Baskets) -> Learned {
       safe.clear()
     }
   }
-}
-
-// Tries each proposal once, and returns the symbols to look at again.
-fn merge_round(edit draft: Draft, active: [Symbol], edit proposer: Proposer) -> List<Symbol> {
-  var next = Set<Symbol>()
-  for proposal in proposer.propose(edit draft, active) {
-    (first, second) = proposal.pair
-    next.extend([first, second])
-
-    // An earlier merge in this round has taken most of their baskets, so they need counting again.
-    if 2 * min(draft.ledger.usage(first), draft.ledger.usage(second)) < proposal.together {
-      continue
-    }
-
-    merged = draft.try_merge(draft.trial(first, second)) else {
-      proposer.reject(proposal)
-      continue
-    }
-
-    next.add(merged)
-  }
-
-  draft.settle()
-  next.keys()
 }
 
 fn describe(draft: Draft, scales: Scales, symbols: [Symbol]) -> List<Bundle> {

@@ -1,0 +1,33 @@
+import ./basket_text
+import ./proposals { Pair }
+
+// Makes some merges, and then checks that trying more together is like trying them one at a time.
+fn expect_same_together(text: Str, made: [Pair], tried: [(Pair, Int)]) {
+  var draft = Draft.new(basket_text.parse(text)), proposer = Proposer.new()
+  for (first, second) in made {
+    expect draft.try_merge(draft.trial(first, second)) is not none
+  }
+
+  var alone = copy draft
+  proposals = tried.map(((pair, together)) => Proposal { pair, together, gain: 1.0 })
+  expected = try_all(edit alone, proposals, edit proposer, Pace { found: 1, recounted: 1 })
+  expect expected.size == tried.size
+  expect try_all(edit draft, proposals, edit proposer, Pace {}) == expected
+  expect draft.ledger.bits == alone.ledger.bits
+  for symbol in 0..draft.bundles.symbol_count() {
+    expect draft.ledger.usage(symbol) == alone.ledger.usage(symbol)
+  }
+}
+
+// The first merge frees d, which the second needs. That takes e from some of the third's baskets.
+test "a proposal that seemed outdated can change the baskets of a later one" {
+  text = "a, b, c, d, e\n".repeat(200) + "d, e, f\n".repeat(20) + "e, f\n".repeat(100)
+  expect_same_together(text, [(0, 1), (2, 3)], [((2, 6), 0), ((3, 4), 100), ((4, 5), 0)])
+}
+
+// The first merge leaves (d, e) unused. The second breaks up (c, d), in baskets that have an e too.
+test "an early recount can't use a bundle that has been withdrawn since" {
+  text = "a, b, c, d, e\n".repeat(200) + "c, d\n".repeat(200) + "d, e, f\n".repeat(200)
+  more = "a, b, c\n".repeat(900)
+  expect_same_together(text + more, [(2, 3), (3, 4), (0, 1)], [((5, 7), 0), ((2, 8), 0)])
+}
