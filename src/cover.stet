@@ -27,17 +27,23 @@ pub type Index {
   spans: List<Span>,
   entries: List<Entry> = [],
   partners: List<Product> = [],  // Each entry's second product, which rules most of them out.
-  // A product's row has a bit for each product under which a bundle that has it was ever filed. The
-  // rows overlap, and products share bits, so a bit that's set only means that there may be one.
+  // A product's row has two bits for each product under which a bundle that has it was ever filed.
+  // The rows overlap, and products share bits, so those only mean that there may be one.
   links: List<u64>,
 }
 
 const link_words = 64
-const link_spacing = 2
+const link_spacing = 4
 
 inline fn link_word(product: Product) -> Int { product / 64 % link_words }
 
-inline fn link_bit(product: Product) -> u64 { u64(1) << (product % 64) }
+inline fn link_bits(product: Product) -> u64 {
+  (u64(1) << (product % 64)) | (u64(1) << ((product *% 0x9e37_79b1) >> 26))
+}
+
+inline fn has_link(links: [u64; link_words], product: Product) -> Bool {
+  link_bits(product) & ~links[link_word(product)] == 0
+}
 
 // `popularity` has about how often each product is bought. It only affects the speed.
 pub fn Index.new(take popularity: List<Int>) -> Index {
@@ -52,7 +58,7 @@ pub fn Index.add(edit self, symbol: Symbol, members: [Product]) {
 
   rarest = rarest_first[0]
   for product in rarest_first[1..] {
-    @links[link_spacing * Int(product) + link_word(rarest)] |= link_bit(rarest)
+    @links[link_spacing * Int(product) + link_word(rarest)] |= link_bits(rarest)
   }
 
   edit span = @spans[rarest]
@@ -184,21 +190,19 @@ inline fn list_linked(
   var count = rest.freed.size
   for product in rest.singles {
     out[count] = product
-    count += Int(links[link_word(product)] & link_bit(product) != 0)
+    count += Int(has_link(links, product))
   }
 
   for bundle in rest.holding {
-    var found = u64(0)
-    bundles.visit_members(bundle, product => {
-      found |= links[link_word(product)] & link_bit(product)
-    })
+    var is_linked = false
+    bundles.visit_members(bundle, product => { is_linked |= has_link(links, product) })
 
-    if found == 0 { continue }
+    if not is_linked { continue }
     members = bundles.members(bundle)
     linked.grow_to(count + members.size, 0)
     for product in members {
       linked[count] = product
-      count += Int(links[link_word(product)] & link_bit(product) != 0)
+      count += Int(has_link(links, product))
     }
   }
 

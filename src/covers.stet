@@ -220,40 +220,45 @@ pub fn Covers.long_baskets(self) -> List<Basket> {
   List.filled_by(@long.size, i => Basket(@first_long + i))
 }
 
-// The record has to be a long basket's.
-pub inline fn Covers.slots(self, record: Record) -> [Slot] { @long[record.wide(0)] }
+// The record has to be a long basket's. Most of those are only just long, and are fetched whole.
+pub fn Covers.slots(self, record: Record) -> [Slot] {
+  slots = @long[record.wide(0)][..]
+  for i in 0..min(slots.size, 2 * longest_record) by 5 { slots.prefetch(i) }
+  slots
+}
 
 // How many baskets ahead a record is fetched.
-const lead = 64
+const lead = 32
 
-// Each record is copied a little before its turn, so that reading whole rows of it touches no other
+// A few records are copied before their turns, so that reading whole rows of one touches no other
 // line of memory.
-const stage_count = 4
+const stage_count = 32
 
-// Calls `visit` with each of these baskets, and `prepare` with its record a little earlier.
+// Calls `visit` with each of these baskets. `stage` is scratch space.
 pub inline fn Covers.visit_each(
   self,
   baskets: [Basket],
-  prepare: fn(Record),
+  edit stage: List<u16>,
   visit: fn(Basket, Record),
 ) {
-  var stages = [u16(0); stage_count * record_room]
+  stage.grow_to((min(baskets.size, stage_count) + 1) * record_room, 0)
+  edit words = stage[..]
   for basket in baskets.first_items(lead) { @fetch(basket) }
-  for i in 0..baskets.size + stage_count - 1 {
-    if i + lead < baskets.size { @fetch(baskets[i + lead]) }
-    if i < baskets.size {
-      (start, stride) = @locate(baskets[i])
-      copy_stride(
-        @words[start..start + stride],
-        edit stages[i % stage_count * record_room..][..stride],
-      )
-      prepare(Record.of(@words[start..]))
+  for first in 0..baskets.size by stage_count {
+    staged = baskets[first..min(first + stage_count, baskets.size)]
+    for basket in baskets[min(first + lead, baskets.size)..].first_items(stage_count) {
+      @fetch(basket)
     }
 
-    if i >= stage_count - 1 {
-      turn = i - (stage_count - 1)
-      visit(baskets[turn], Record.of(stages[turn % stage_count * record_room..][..record_room]))
+    var starts = [u16(0); stage_count], end = 0
+    for i, basket in staged {
+      (start, stride) = @locate(basket)
+      copy_stride(@words[start..start + stride], edit words[end..end + stride])
+      starts[i] = u16(end)
+      end += stride
     }
+
+    for i, basket in staged { visit(basket, Record.of(words[starts[i]..][..record_room])) }
   }
 }
 

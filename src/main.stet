@@ -1,5 +1,6 @@
 // The command line. This is the only module that reads or writes files.
 import cli
+import cores
 import io
 import system
 import ./basket_text
@@ -113,6 +114,7 @@ fn read_table(file: cli.File) -> CodeTable {
 }
 
 fn learn_table(training: Baskets) -> (CodeTable, Learned) {
+  cores.use_huge_pages()  // Learning reads large tables at random.
   learned = learn.learn(training)
   (learned.table(training.names), learned)
 }

@@ -225,16 +225,12 @@ fn Round.keep_first_few(self, symbol: Symbol, edit best: List<Proposal>) {
   best.retain(proposal => proposal.gain > gain)
   if best.size == partners_per_round { return }
   covers = @draft.covers
-  var meetings = List<Basket>()
-  covers.visit_each(
-    @draft.likely_users(symbol),
-    _ => {},
-    (basket, record) => {
-      if record.is_long() or tied.any((other, _) => record.has(other, covers.narrow_count)) {
-        meetings.push(basket)
-      }
-    },
-  )
+  var meetings = List<Basket>(), stage = List<u16>()
+  covers.visit_each(@draft.likely_users(symbol), edit stage, (basket, record) => {
+    if record.is_long() or tied.any((other, _) => record.has(other, covers.narrow_count)) {
+      meetings.push(basket)
+    }
+  })
 
   for basket in meetings.sorted_by(basket => covers.place_of(basket)) {
     slots = @draft.slots(basket)

@@ -2,6 +2,7 @@
 //
 // The bundles that come before that one in the cover stay where they are. And if a new bundle takes
 // the place of only whole symbols, nothing is freed for others to use, so those stay too.
+import masks
 import cpu/simd512
 import ./batch { Product }
 import ./bundles { Bundles, Symbol, holds }
@@ -44,10 +45,12 @@ pub data Merge { halves: [Symbol; 2], members: List<Product> }
 pub type Recounter { covers: read Covers, bundles: read Bundles, index: read Index }
 
 // A thread's working space.
-pub type Scratch { coverer: Coverer, rest: Remainder = Remainder {} }
+pub type Scratch { stage: List<u16> = [], work: Work }
+
+data Work { coverer: Coverer, rest: Remainder = Remainder {} }
 
 pub fn Scratch.new(product_count: Size) -> Scratch {
-  Scratch { coverer: Coverer.new(product_count) }
+  Scratch { work: Work { coverer: Coverer.new(product_count) } }
 }
 
 pub fn Recounter.new(covers: Covers, bundles: Bundles, index: Index) -> Recounter {
@@ -62,34 +65,61 @@ pub simd fn Recounter.merge(
   edit scratch: Scratch,
 ) -> Outcome {
   simd512.enable()
-  var outcome = Outcome {}, end: Size = 0
+  edit work = scratch.work
+  var outcome = Outcome {}, end: Size = 0, blockers = Blockers {}
   outcome.baskets.reserve(baskets.size)
-  @covers.visit_each(
-    baskets,
-    next => @fetch_bundles(next),
-    (basket, record) => {
-      if record.is_long() {
-        return @merge_long(merge, basket, edit scratch, edit outcome)
-      }
+  @covers.visit_each(baskets, edit scratch.stage, (basket, record) => {
+    if record.is_long() { return @merge_long(merge, basket, edit work, edit outcome) }
+    halves = @find_halves(merge, record, blockers) else return
+    if halves != both_halves
+        and not @displace_others(merge, record, edit blockers, edit work.rest) {
+      return
+    }
 
-      if outcome.records.size < end + covers.record_room {
-        outcome.records.grow_to(end + covers.record_room + 8 * baskets.size, 0)
-      }
+    if outcome.records.size < end + covers.record_room {
+      outcome.records.grow_to(end + covers.record_room + 16 * baskets.size, 0)
+    }
 
-      if @merge_record(
-        merge,
-        basket,
+    edit out = outcome.records[end..]
+    for half in 0..2 {
+      if (halves >> half) & 1 != 0 and merge.halves[half] >= @bundles.product_count {
+        outcome.losers[half].push(basket)
+      }
+    }
+
+    if halves == both_halves {
+      write_without(
         record,
-        edit outcome.records[end..],
-        edit scratch,
-        edit outcome.losers,
-        edit outcome.moves,
-      ) {
-        outcome.baskets.push(basket)
-        end += Record.of(outcome.records[end..]).size()
+        symbol => (symbol == merge.halves[0]) | (symbol == merge.halves[1]),
+        merge.halves,
+        1,
+        edit out,
+      )
+    } else {
+      write_without(
+        record,
+        symbol => merge.halves.has(symbol) or work.rest.released.has(symbol),
+        merge.members,
+        1,
+        edit out,
+      )
+      if work.rest.freed.is_empty() {
+        note_moves(basket, [], edit work.rest.released, edit outcome.moves)
+      } else {
+        @repair_record(
+          basket,
+          rank_of(newcomer, merge.members.size),
+          1,
+          edit out,
+          edit work,
+          edit outcome.moves,
+        )
       }
-    },
-  )
+    }
+
+    outcome.baskets.push(basket)
+    end += Record.of(out).size()
+  })
 
   outcome.add_up(@bundles.product_count)
   for i, half in merge.halves {
@@ -101,80 +131,101 @@ pub simd fn Recounter.merge(
   outcome
 }
 
-// Few records have more bundles than this fetches.
-inline fn Recounter.fetch_bundles(self, record: Record) {
-  for i in 0..6 {
-    @bundles.prefetch(if i < record.wide_count { record.wide(i) } else { 0 })
+// Some bundles that have kept a merge out of a basket. A few of them account for most such baskets.
+data Blockers { symbols: [Symbol; 16] = [newcomer; 16], count: Size = 0 }
+
+const both_halves = 3
+
+// Returns a bit for each half of the merge that the record has. It's none if the merge is surely
+// kept out. That settles most baskets without a look at any bundle's products.
+inline fn Recounter.find_halves(self, merge: Merge, record: Record, blockers: Blockers) -> Int? {
+  var halves = 0, is_blocked = false
+  for half in 0..2 {
+    symbol = merge.halves[half]
+    if symbol < @covers.narrow_count {
+      halves += Int(record.has(symbol, @covers.narrow_count)) << half
+    }
   }
+
+  if merge.members.size == 2 and merge.members[1] < @covers.narrow_count {
+    return if halves == both_halves { halves } else { none }
+  }
+
+  for i in 0..record.wide_count {
+    symbol = record.wide(i)
+    halves += Int(symbol == merge.halves[0]) + 2 * Int(symbol == merge.halves[1])
+    is_blocked |= masks.bitmask_x16(k => blockers.symbols[k] == symbol) != 0
+  }
+
+  if is_blocked { none } else { halves }
 }
 
-// Writes the new record, unless a bundle that's at least as large keeps the merge out.
-inline fn Recounter.merge_record(
+// Releases the record's other wide symbols that overlap the merge. Returns false if one of them is
+// at least as large, and so keeps it out.
+inline fn Recounter.displace_others(
   self,
   merge: Merge,
-  basket: Basket,
   record: Record,
-  edit out: [u16],
-  edit scratch: Scratch,
-  edit losers: [List<Basket>; 2],
-  edit moves: List<Move>,
+  edit blockers: Blockers,
+  edit rest: Remainder,
 ) -> Bool {
-  var wide: Size = 1, halves = 0
-  edit rest = scratch.rest
+  for i in 0..record.wide_count { @bundles.prefetch(record.wide(i)) }
   rest.released.clear()
   rest.freed.clear()
   for i in 0..record.wide_count {
     symbol = record.wide(i)
-    half = Int(symbol == merge.halves[0]) + 2 * Int(symbol == merge.halves[1])
-    halves += half
-    if (half == 0) & @bundles.overlaps(symbol, merge.members) {
-      if @bundles.size_of(symbol) >= merge.members.size { return false }
-      @displace(symbol, merge, edit rest)
-      continue
+    if merge.halves.has(symbol) or not @bundles.overlaps(symbol, merge.members) { continue }
+    if @bundles.size_of(symbol) >= merge.members.size {
+      blockers.symbols[blockers.count % blockers.symbols.size] = symbol
+      blockers.count += 1
+      return false
     }
 
-    covers.write_wide(symbol, wide, edit out)
-    wide += Int(half == 0)
-  }
-
-  // Each of the merge's products is searched for in the old record, to be dropped from the new.
-  var narrow: Int = record.narrow_count
-  edit singles = out[covers.narrow_start(wide)..]
-  covers.copy_rows(record.narrow_onward(), narrow, edit singles)
-  for product in merge.members {
-    word = u16.of(product) else break
-    at = covers.find_word(singles, narrow, word)
-    if at < narrow {
-      narrow -= 1
-      singles[at] = singles[narrow]
-    }
-  }
-
-  out[0] = covers.header(narrow, wide)
-  for half in 0..2 {
-    if (halves >> half) & 1 != 0 { losers[half].push(basket) }
-  }
-
-  if rest.freed.is_empty() {
-    for bundle in rest.released { moves.push(Move { basket, bundle, is_gain: false }) }
-  } else {
-    @repair_record(
-      basket,
-      rank_of(newcomer, merge.members.size),
-      1,
-      edit out,
-      edit scratch,
-      edit moves,
-    )
+    @displace(symbol, merge, edit rest)
   }
 
   true
 }
 
+// Copies a record without some of its wide symbols, or any narrow one that's in `singles`. It
+// leaves room for `added` wide symbols at the front.
+inline fn write_without(
+  record: Record,
+  is_dropped: fn(Symbol) -> Bool,
+  singles: [Symbol],
+  added: Size,
+  edit out: [u16],
+) {
+  var wide = added, narrow: Int = record.narrow_count
+  for i in 0..record.wide_count {
+    covers.write_wide(record.wide(i), wide, edit out)
+    wide += Int(not is_dropped(record.wide(i)))
+  }
+
+  edit words = out[covers.narrow_start(wide)..]
+  covers.copy_rows(record.narrow_onward(), narrow, edit words)
+  for single in singles {
+    word = u16.of(single) else continue
+    at = covers.find_word(words, narrow, word)
+    if at < narrow {
+      narrow -= 1
+      words[at] = words[narrow]
+    }
+  }
+
+  out[0] = covers.header(narrow, wide)
+}
+
 inline fn Recounter.displace(self, symbol: Symbol, merge: Merge, edit rest: Remainder) {
   rest.released.push(symbol)
   for product in @bundles.members(symbol) {
-    if not holds(merge.members, product) { rest.freed.push(product) }
+    is_taken = if merge.members.size <= 16 {
+      merge.members.has(product)
+    } else {
+      holds(merge.members, product)
+    }
+
+    if not is_taken { rest.freed.push(product) }
   }
 }
 
@@ -186,10 +237,10 @@ inline fn Recounter.repair_record(
   rank: Rank,
   kept: Size,
   edit out: [u16],
-  edit scratch: Scratch,
+  edit work: Work,
   edit moves: List<Move>,
 ) {
-  edit rest = scratch.rest
+  edit rest = work.rest
   var wide = kept
   rest.holding.clear()
   rest.singles.clear()
@@ -206,9 +257,9 @@ inline fn Recounter.repair_record(
     }
   }
 
-  scratch.coverer.repair(@index, @bundles, rank, edit rest)
-  rest.holding.extend(scratch.coverer.chosen)
-  note_moves(basket, scratch.coverer.chosen, edit rest.released, edit moves)
+  work.coverer.repair(@index, @bundles, rank, edit rest)
+  rest.holding.extend(work.coverer.chosen)
+  note_moves(basket, work.coverer.chosen, edit rest.released, edit moves)
   if @covers.narrow_count < @bundles.product_count {
     rest.holding.append(rest.singles.filter(product => product >= @covers.narrow_count))
     rest.singles.retain(product => product < @covers.narrow_count)
@@ -258,42 +309,29 @@ pub simd fn Recounter.prune(
   edit scratch: Scratch,
 ) -> Outcome {
   simd512.enable()
+  edit work = scratch.work
   members = @bundles.members(bundle)
   rank = rank_of(bundle, members.size)
   var outcome = Outcome {}, end: Size = 0
-  @covers.visit_each(
-    baskets,
-    next => @fetch_bundles(next),
-    (basket, record) => {
-      scratch.rest.released.clear()
-      scratch.rest.freed.clear()
-      scratch.rest.freed.extend(members)
-      if record.is_long() {
-        return @repair_long(basket, rank, [bundle], edit scratch, edit outcome)
-      }
+  @covers.visit_each(baskets, edit scratch.stage, (basket, record) => {
+    work.rest.released.clear()
+    work.rest.freed.clear()
+    work.rest.freed.extend(members)
+    if record.is_long() {
+      return @repair_long(basket, rank, [bundle], edit work, edit outcome)
+    }
 
-      if outcome.records.size < end + covers.record_room {
-        outcome.records.grow_to(end + covers.record_room + 8 * baskets.size, 0)
-      }
+    if outcome.records.size < end + covers.record_room {
+      outcome.records.grow_to(end + covers.record_room + 8 * baskets.size, 0)
+    }
 
-      edit out = outcome.records[end..]
-      var wide: Size = 0
-      for i in 0..record.wide_count {
-        covers.write_wide(record.wide(i), wide, edit out)
-        wide += Int(record.wide(i) != bundle)
-      }
-
-      covers.copy_rows(
-        record.narrow_onward(),
-        record.narrow_count,
-        edit out[covers.narrow_start(wide)..],
-      )
-      out[0] = covers.header(record.narrow_count, wide)
-      @repair_record(basket, rank, 0, edit out, edit scratch, edit outcome.moves)
-      end += Record.of(out).size()
-      outcome.baskets.push(basket)
-    },
-  )
+    edit out = outcome.records[end..]
+    for i in 0..record.wide_count { @bundles.prefetch(record.wide(i)) }
+    write_without(record, symbol => symbol == bundle, [], 0, edit out)
+    @repair_record(basket, rank, 0, edit out, edit work, edit outcome.moves)
+    end += Record.of(out).size()
+    outcome.baskets.push(basket)
+  })
 
   outcome
 }
@@ -302,7 +340,7 @@ fn Recounter.merge_long(
   self,
   merge: Merge,
   basket: Basket,
-  edit scratch: Scratch,
+  edit work: Work,
   edit outcome: Outcome,
 ) {
   slots = @covers.slots(@covers.record(basket))
@@ -310,21 +348,15 @@ fn Recounter.merge_long(
   displaced.dedup()
   if displaced.any(symbol => @bundles.size_of(symbol) >= merge.members.size) { return }
 
-  scratch.rest.released.clear()
-  scratch.rest.freed.clear()
-  for symbol in displaced { @displace(symbol, merge, edit scratch.rest) }
+  work.rest.released.clear()
+  work.rest.freed.clear()
+  for symbol in displaced { @displace(symbol, merge, edit work.rest) }
   outcome.long_edits.push((basket, newcomer))
-  if scratch.rest.freed.is_empty() {
-    note_moves(basket, [], edit scratch.rest.released, edit outcome.moves)
+  if work.rest.freed.is_empty() {
+    note_moves(basket, [], edit work.rest.released, edit outcome.moves)
     outcome.long_baskets.push(basket)
   } else {
-    @repair_long(
-      basket,
-      rank_of(newcomer, merge.members.size),
-      displaced,
-      edit scratch,
-      edit outcome,
-    )
+    @repair_long(basket, rank_of(newcomer, merge.members.size), displaced, edit work, edit outcome)
   }
 }
 
@@ -335,10 +367,10 @@ simd fn Recounter.repair_long(
   basket: Basket,
   rank: Rank,
   gone: [Symbol],
-  edit scratch: Scratch,
+  edit work: Work,
   edit outcome: Outcome,
 ) {
-  edit rest = scratch.rest
+  edit rest = work.rest
   rest.holding.clear()
   rest.singles.clear()
   slots = @covers.slots(@covers.record(basket))
@@ -355,9 +387,9 @@ simd fn Recounter.repair_long(
   }
 
   // A chosen bundle's edit comes later, and so overrides those of its products.
-  scratch.coverer.repair(@index, @bundles, rank, edit rest)
+  work.coverer.repair(@index, @bundles, rank, edit rest)
   for product in rest.freed { outcome.long_edits.push((basket, product)) }
-  for bundle in scratch.coverer.chosen { outcome.long_edits.push((basket, bundle)) }
-  note_moves(basket, scratch.coverer.chosen, edit rest.released, edit outcome.moves)
+  for bundle in work.coverer.chosen { outcome.long_edits.push((basket, bundle)) }
+  note_moves(basket, work.coverer.chosen, edit rest.released, edit outcome.moves)
   outcome.long_baskets.push(basket)
 }

@@ -22,6 +22,7 @@ pub type Tally {
   narrow: Seen = Seen {},
   wide: Seen = Seen {},
   is_complete: Bool = true,
+  stage: List<u16> = [],
   pub readonly total: Int = 0,  // The sum of the counts.
 }
 
@@ -48,26 +49,24 @@ pub simd fn Tally.add(
 ) {
   simd512.enable()
   is_bundle = symbol >= bundles.product_count
+  var stage = @stage.take()
   @make_room()
-  all.visit_each(
-    baskets,
-    _ => {},
-    (_, record) => {
-      if record.is_long() {
-        if with_long { @add_long(symbol, all.slots(record), bundles) }
-        return
-      }
+  all.visit_each(baskets, edit stage, (_, record) => {
+    if record.is_long() {
+      if with_long { @add_long(symbol, all.slots(record), bundles) }
+      return
+    }
 
-      is_user = Int(is_bundle or record.has(symbol, all.narrow_count))
-      copy_rows(record.narrow_onward(), record.narrow_count, edit @narrow.words[@narrow.end..])
-      copy_rows(record.words[1..], 2 * Int(record.wide_count), edit @wide.words[@wide.end..])
-      @narrow.end += is_user * record.narrow_count
-      @wide.end += is_user * 2 * record.wide_count
-      if @narrow.end - @narrow.counted + @wide.end - @wide.counted >= run_size { @count_run() }
-    },
-  )
+    is_user = Int(is_bundle or record.has(symbol, all.narrow_count))
+    copy_rows(record.narrow_onward(), record.narrow_count, edit @narrow.words[@narrow.end..])
+    copy_rows(record.words[1..], 2 * Int(record.wide_count), edit @wide.words[@wide.end..])
+    @narrow.end += is_user * record.narrow_count
+    @wide.end += is_user * 2 * record.wide_count
+    if @narrow.end - @narrow.counted + @wide.end - @wide.counted >= run_size { @count_run() }
+  })
 
   @count_run()
+  @stage = stage
 }
 
 inline fn Tally.make_room(edit self) {
