@@ -243,7 +243,7 @@ pub inline fn Covers.visit_each(
 ) {
   stage.grow_to((min(baskets.size, stage_count) + 1) * record_room, 0)
   edit words = stage[..]
-  for basket in baskets.first_items(lead) { @fetch(basket) }
+  @fetch_first(baskets)
   for first in 0..baskets.size by stage_count {
     staged = baskets[first..min(first + stage_count, baskets.size)]
     for basket in baskets[min(first + lead, baskets.size)..].first_items(stage_count) {
@@ -260,6 +260,10 @@ pub inline fn Covers.visit_each(
 
     for i, basket in staged { visit(basket, Record.of(words[starts[i]..][..record_room])) }
   }
+}
+
+pub inline fn Covers.fetch_first(self, baskets: [Basket]) {
+  for basket in baskets.first_items(lead) { @fetch(basket) }
 }
 
 inline fn Covers.fetch(self, basket: Basket) {
@@ -283,7 +287,7 @@ inline fn copy_stride(from: [u16], edit to: [u16]) {
 // there's a `newcomer`, it's the first wide symbol of each.
 pub simd fn Covers.replace(edit self, baskets: [Basket], records: [u16], newcomer: Symbol?) {
   var at: Size = 0
-  for basket in baskets.first_items(lead) { @fetch(basket) }
+  @fetch_first(baskets)
   for i, basket in baskets {
     if i + lead < baskets.size { @fetch(baskets[i + lead]) }
     (start, stride) = @locate(basket)

@@ -16,7 +16,7 @@ import ./users { Users }
 pub type Draft {
   pub readonly bundles: Bundles,
   pub readonly ledger: Ledger,
-  pub readonly holders: Holders,
+  pub readonly holders: Frozen<Holders>,
   pub readonly covers: Covers,
   index: Index,
   users: List<Users> = [],  // For each bundle.
@@ -31,8 +31,14 @@ pub type Trial {
   merge: Merge,
   early: List<Basket> = [],
   outcomes: List<Outcome> = [],
-  pub readonly rest: List<Basket>,
+  rest: List<Basket>,
 }
+
+pub fn Trial.new(take merge: Merge, holders: Holders) -> Trial {
+  Trial { rest: holders.of_all(merge.members), merge }
+}
+
+pub fn Trial.holder_count(self) -> Size { @early.size + @rest.size }
 
 // Takes for an early recount the baskets that no earlier trial has claimed.
 pub fn Trial.claim_baskets(edit self, edit claimed: BasketSet) {
@@ -69,7 +75,7 @@ pub fn Draft.new(training: Baskets) -> Draft {
     ledger: Ledger.new(holders.counts),
     index: Index.new(holders.counts),
     scratch: Scratch.new(training.names.size),
-    holders,
+    holders: Frozen.of(holders),
     covers,
   }
 }
@@ -140,10 +146,14 @@ pub fn Draft.settle(edit self) {
   })
 }
 
-// Starts to try the bundle of two symbols' products, which can't overlap.
-pub fn Draft.trial(self, first: Symbol, second: Symbol) -> Trial {
+// Returns the bundle of two symbols' products, which can't overlap.
+pub fn Draft.merge_of(self, first: Symbol, second: Symbol) -> Merge {
   members = (@bundles.members(first).list() + @bundles.members(second)).sorted()
-  Trial { rest: @holders.of_all(members), merge: Merge { halves: [first, second], members } }
+  Merge { halves: [first, second], members }
+}
+
+pub fn Draft.trial(self, first: Symbol, second: Symbol) -> Trial {
+  Trial.new(@merge_of(first, second), @holders)
 }
 
 // A part of one trial's early baskets.
@@ -151,7 +161,7 @@ data Task { trial: Int, start: Int, end: Int }
 
 // Recounts the trials' early baskets. Only these trials may change the draft until they're
 // finished.
-pub fn Draft.recount_early(self, take trials: List<Trial?>) -> List<Trial?> {
+pub fn Draft.recount_early(self, edit trials: [Trial?]) {
   size = 2 * batch_size_for(@bundles.product_count)
   var shares = List<List<Task>>(), room = 0
   for trial, started in trials {
@@ -183,12 +193,10 @@ pub fn Draft.recount_early(self, take trials: List<Trial?>) -> List<Trial?> {
       trial.outcomes.push(outcome)
     }
   }
-
-  trials
 }
 
 // Finishes a trial, and adds its bundle if that makes the file smaller.
-pub fn Draft.try_merge(edit self, take trial: Trial) -> Symbol? {
+pub fn Draft.try_merge(edit self, edit trial: Trial) -> Symbol? {
   tested claim if result is none {
     identical(@ledger, old @ledger)
   } else {
@@ -201,9 +209,12 @@ pub fn Draft.try_merge(edit self, take trial: Trial) -> Symbol? {
   }
 
   merge = trial.merge
-  outcomes = trial.outcomes.take() + @recount(trial.rest, (recounter, batch, edit scratch) => {
+  trial.outcomes.append(@recount(trial.rest, (recounter, batch, edit scratch) => {
     recounter.merge(merge, batch, edit scratch)
-  })
+  }))
+
+  outcomes = trial.outcomes[..]
+  for outcome in outcomes.first_items(1) { @covers.fetch_first(outcome.baskets) }
 
   merged = @bundles.add(merge.members)
   changes = @changes(outcomes, merged, 1)

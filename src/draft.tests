@@ -32,7 +32,8 @@ fn Draft.lists(self, without: Symbol? = none) -> List<List<Product>> {
 }
 
 fn Draft.merge(edit self, first: Symbol, second: Symbol) -> Symbol? {
-  @try_merge(@trial(first, second))
+  var trial = @trial(first, second)
+  @try_merge(edit trial)
 }
 
 // Returns the baskets that aren't empty.

@@ -5,7 +5,7 @@ import ./batch { Product }
 import ./bundles { Symbol }
 import ./code_table { CodeTable }
 import ./draft { Draft }
-import ./merging { Pace, merge_round }
+import ./merging { merge_round }
 import ./proposals { Proposer }
 import ./scales { Scales, Verdict }
 
@@ -22,7 +22,7 @@ pub fn Learned.table(self, names: [Text]) -> CodeTable {
 }
 
 // The pace only affects the speed.
-pub fn learn(training: Baskets, pace: Pace = Pace {}) -> Learned {
+pub fn learn(training: Baskets, pace: Int = merging.default_pace) -> Learned {
   tested claim result.saved_bits >= 0
 
   var draft = Draft.new(training), proposer = Proposer.new(), scales = Scales.new(draft)

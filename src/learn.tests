@@ -68,10 +68,9 @@ fn patterned(count: Size, product_count: Size, pattern_size: Size, seed: Int) ->
   basket_text.parse(text)
 }
 
-test "the plain learner finds the same bundles" (seed: Int, found: u8, recounted: u8) {
+test "the plain learner finds the same bundles" (seed: Int, pace: u8) {
   all = patterned(80, 12, 5, seed)
-  expect learn(all, Pace { found: 4 * Int(found), recounted: 2 * Int(recounted) })
-    == plain.learned(all)
+  expect learn(all, 4 * Int(pace)) == plain.learned(all)
 }
 
 test "and so it does in a made-up shop" {

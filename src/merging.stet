@@ -5,10 +5,12 @@ import parallel
 import ./basket_set { BasketSet }
 import ./bundles { Symbol }
 import ./draft { Draft, Trial }
+import ./holders { Holders }
 import ./proposals { Proposal, Proposer }
+import ./recount { Merge }
 
-// In baskets: about how many are found at a time, and how many are recounted at a time.
-pub data Pace { found: Int = 1 << 18, recounted: Int = 1 << 14 }
+// About how many baskets are recounted at a time.
+pub const default_pace = 1 << 14
 
 // Even a proposal with few baskets takes as long as this many would.
 const least_work = 32
@@ -18,7 +20,7 @@ pub fn merge_round(
   edit draft: Draft,
   active: [Symbol],
   edit proposer: Proposer,
-  pace: Pace,
+  pace: Int,
 ) -> List<Symbol> {
   proposals = proposer.propose(edit draft, active)
   var next = try_all(edit draft, proposals, edit proposer, pace)
@@ -29,37 +31,78 @@ pub fn merge_round(
   next
 }
 
-// Returns the bundles that were accepted.
+// Some proposals that are tried together, from `first` on. A trial is none if it seemed outdated.
+data Group { first: Int = 0, trials: List<Trial?> = [] }
+
+// Returns the bundles that were accepted. While one group is decided, the other cores find the next
+// one's baskets and free the last one's memory.
 fn try_all(
   edit draft: Draft,
   proposals: [Proposal],
   edit proposer: Proposer,
-  pace: Pace,
+  pace: Int,
 ) -> List<Symbol> {
-  var accepted = List<Symbol>(), done = 0
-  for count in run_sizes(proposals.map(proposal => proposal.together), pace.found) {
-    for group in take find_baskets(draft, proposals[done..done + count], pace.recounted) {
-      var is_spoiled = false
-      for early in take draft.recount_early(group) {
-        proposal = proposals[done]
-        done += 1
-        if is_outdated(proposal, draft) { continue }
-
-        // A proposal that seemed outdated has claimed no baskets, so it may change any of those
-        // that the rest of the group has recounted.
-        is_spoiled |= early is none
-        var trial = early else draft.trial(proposal.pair.0, proposal.pair.1)
-        if is_spoiled { trial.start_over() }
-        if draft.try_merge(trial) is some(merged) {
-          accepted.push(merged)
-        } else {
-          proposer.reject(proposal)
-        }
+  holders = copy draft.holders
+  limit = draft.covers.limit()
+  var accepted = List<Symbol>(), group = Group {}, finished = Group {}
+  while group.first < proposals.size {
+    draft.recount_early(edit group.trials)
+    first = group.first + group.trials.size
+    count = group_size(proposals[first..], holders_per_user(group, proposals), pace)
+    merges = proposals[first..first + count].map(proposal => {
+      if is_outdated(proposal, draft) {
+        none
+      } else {
+        some(draft.merge_of(proposal.pair.0, proposal.pair.1))
       }
-    }
+    })
+
+    (_, trials) = parallel.both_complete(
+      () => decide(
+        edit draft,
+        proposals[group.first..first],
+        edit group.trials,
+        edit proposer,
+        edit accepted,
+      ),
+      () => {
+        finished.trials.clear()
+        start_trials(merges, holders, limit)
+      },
+    )
+
+    finished = replace(edit group, Group { first, trials })
   }
 
   accepted
+}
+
+fn decide(
+  edit draft: Draft,
+  proposals: [Proposal],
+  edit trials: [Trial?],
+  edit proposer: Proposer,
+  edit accepted: List<Symbol>,
+) {
+  var is_spoiled = false
+  for i, proposal in proposals {
+    if is_outdated(proposal, draft) { continue }
+
+    // A proposal that seemed outdated has claimed no baskets, so it may change any of those that
+    // the rest of the group has recounted.
+    if trials[i] is none {
+      trials[i] = draft.trial(proposal.pair.0, proposal.pair.1)
+      is_spoiled = true
+    }
+
+    edit trial = trials[i] else panic("it has started")
+    if is_spoiled { trial.start_over() }
+    if draft.try_merge(edit trial) is some(merged) {
+      accepted.push(merged)
+    } else {
+      proposer.reject(proposal)
+    }
+  }
 }
 
 // An earlier merge in this round has taken most of their baskets, so they need counting again.
@@ -68,44 +111,33 @@ fn is_outdated(proposal: Proposal, draft: Draft) -> Bool {
     < proposal.together
 }
 
-// Cuts a list into runs that have about `limit` baskets each, and returns their sizes.
-fn run_sizes(basket_counts: [Int], limit: Int) -> List<Int> {
-  var sizes = List<Int>(), room = 0
-  for count in basket_counts {
-    if room <= 0 {
-      sizes.push(0)
-      room = limit
-    }
-
-    sizes[sizes.size - 1] += 1
-    room -= least_work + count
+// Returns about how many baskets held a group's products, for each that used both of its symbols.
+fn holders_per_user(group: Group, proposals: [Proposal]) -> Int {
+  var held = 1, together = 1
+  for i, trial in group.trials {
+    held += trial?.holder_count() else continue
+    together += proposals[group.first + i].together
   }
 
-  sizes
+  held.ceil_div(together)
 }
 
-// Starts a trial of each proposal that isn't outdated, in groups that can be recounted together.
-fn find_baskets(draft: Draft, proposals: [Proposal], group_size: Int) -> List<List<Trial?>> {
-  var trials = parallel.map(proposals, proposal => {
-    if is_outdated(proposal, draft) {
-      none
-    } else {
-      some(draft.trial(proposal.pair.0, proposal.pair.1))
-    }
-  })
-
-  var groups = List<List<Trial?>>()
-  for size in reverse run_sizes(trials.map(trial => trial?.rest.size else 0), group_size) {
-    groups.push(trials.split_off(trials.size - size))
+fn group_size(proposals: [Proposal], holders_per_user: Int, pace: Int) -> Int {
+  var work = 0
+  for i, proposal in proposals {
+    work += least_work + holders_per_user * proposal.together
+    if work >= pace { return i + 1 }
   }
 
-  groups.reverse()
-  groups.parallel_each((_, edit group) => {
-    var claimed = BasketSet.new(draft.covers.limit())
-    for edit trial in group {
-      if edit trial is some(started) { started.claim_baskets(edit claimed) }
-    }
-  })
+  proposals.size
+}
 
-  groups
+fn start_trials(merges: [Merge?], holders: Holders, limit: Size) -> List<Trial?> {
+  var trials = parallel.map(merges, wanted => wanted.map(merge => Trial.new(merge, holders)))
+  var claimed = BasketSet.new(limit)
+  for edit trial in trials {
+    if edit trial is some(started) { started.claim_baskets(edit claimed) }
+  }
+
+  trials
 }

@@ -5,14 +5,15 @@ import ./proposals { Pair }
 fn expect_same_together(text: Str, made: [Pair], tried: [(Pair, Int)]) {
   var draft = Draft.new(basket_text.parse(text)), proposer = Proposer.new()
   for (first, second) in made {
-    expect draft.try_merge(draft.trial(first, second)) is not none
+    var trial = draft.trial(first, second)
+    expect draft.try_merge(edit trial) is not none
   }
 
   var alone = copy draft
   proposals = tried.map(((pair, together)) => Proposal { pair, together, gain: 1.0 })
-  expected = try_all(edit alone, proposals, edit proposer, Pace { found: 1, recounted: 1 })
+  expected = try_all(edit alone, proposals, edit proposer, pace: 1)
   expect expected.size == tried.size
-  expect try_all(edit draft, proposals, edit proposer, Pace {}) == expected
+  expect try_all(edit draft, proposals, edit proposer, default_pace) == expected
   expect draft.ledger.bits == alone.ledger.bits
   for symbol in 0..draft.bundles.symbol_count() {
     expect draft.ledger.usage(symbol) == alone.ledger.usage(symbol)

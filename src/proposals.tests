@@ -23,7 +23,8 @@ test "a pair that was turned down waits until more baskets use it" {
 test "a bundle is counted once in each basket" {
   training = basket_text.parse("a, b, c\n".repeat(40) + "a, b\n".repeat(9))
   var draft = Draft.new(training)
-  expect draft.try_merge(draft.trial(0, 1)) == 3
+  var trial = draft.trial(0, 1)
+  expect draft.try_merge(edit trial) == 3
   var proposer = Proposer.new()
   expect proposer.propose(edit draft, [2]).map(found => (found.pair, found.together))
     == [((2, 3), 40)]
@@ -48,7 +49,8 @@ test "rows that are kept up to date give the same proposals as counting again" {
     expect found == fresh.propose(edit fresh_draft, active) and not keeper.rows.is_empty()
 
     pair = (found.first() else break).pair
-    if draft.try_merge(draft.trial(pair.0, pair.1)) is some(merged) {
+    var trial = draft.trial(pair.0, pair.1)
+    if draft.try_merge(edit trial) is some(merged) {
       active.push(merged)
       merges += 1
     }
