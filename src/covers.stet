@@ -7,6 +7,7 @@
 // size.
 import masks
 import parallel
+import cpu/simd512
 import ./baskets { Baskets }
 import ./batch { Product }
 import ./bundles { Symbol }
@@ -207,13 +208,13 @@ pub inline fn copy_rows(from: [u16], count: Int, edit to: [u16]) {
 }
 
 // Returns where a basket's record starts, and its stride.
-inline fn Covers.locate(self, basket: Basket) -> (Int, Int) {
-  group = @groups[basket / group_size]
+inline fn locate(groups: [Group], basket: Basket) -> (Int, Int) {
+  group = groups[basket / group_size]
   (group.start + Int(basket % group_size) * group.stride, group.stride)
 }
 
 pub inline fn Covers.record(self, basket: Basket) -> Record {
-  Record.of(@words[@locate(basket).0..])
+  Record.of(@words[locate(@groups, basket).0..])
 }
 
 pub fn Covers.long_baskets(self) -> List<Basket> {
@@ -252,7 +253,7 @@ pub inline fn Covers.visit_each(
 
     var starts = [u16(0); stage_count], end = 0
     for i, basket in staged {
-      (start, stride) = @locate(basket)
+      (start, stride) = locate(@groups, basket)
       copy_stride(@words[start..start + stride], edit words[end..end + stride])
       starts[i] = u16(end)
       end += stride
@@ -267,7 +268,7 @@ pub inline fn Covers.fetch_first(self, baskets: [Basket]) {
 }
 
 inline fn Covers.fetch(self, basket: Basket) {
-  (start, stride) = @locate(basket)
+  (start, stride) = locate(@groups, basket)
   @words.prefetch(start)
   for more in row_size..stride by row_size { @words.prefetch(start + more) }
 }
@@ -283,22 +284,62 @@ inline fn copy_stride(from: [u16], edit to: [u16]) {
   }
 }
 
-// Replaces the records of these baskets with those in `records`, which follow one another. If
-// there's a `newcomer`, it's the first wide symbol of each.
-pub simd fn Covers.replace(edit self, baskets: [Basket], records: [u16], newcomer: Symbol?) {
-  var at: Size = 0
-  @fetch_first(baskets)
-  for i, basket in baskets {
-    if i + lead < baskets.size { @fetch(baskets[i + lead]) }
-    (start, stride) = @locate(basket)
-    if edit @journal is some(journal) { journal.add(Record.of(@words[start..])) }
-    copy_stride(records[at..at + stride], edit @words[start..start + stride])
-    if newcomer is some(symbol) { write_wide(symbol, 0, edit @words[start..]) }
-    if edit @journal is some(journal) { journal.add(Record.of(@words[start..])) }
-    at += Record.of(records[at..]).size()
+// New records for some baskets, which are in order. The records follow one another, and are padded
+// by `record_room`.
+pub data Rewrite { baskets: List<Basket> = [], records: List<u16> = [] }
+
+// This many rewrites of separate ranges are worth sharing among the cores.
+const least_to_share = 4
+
+// Makes rewrites that aren't empty. If there's a `newcomer`, it's the first wide symbol of each
+// record.
+pub fn Covers.replace(edit self, rewrites: [read Rewrite], newcomer: Symbol?) {
+  if edit @journal is some(journal) {
+    for rewrite in rewrites { journal.add(rewrite, @words, @groups, newcomer) }
+    if journal.end > @words.size / journal_share { @journal = none }
   }
 
-  if @journal is some(journal) and journal.end > @words.size / journal_share { @journal = none }
+  var apart = min(1, rewrites.size)
+  while apart < rewrites.size
+      and rewrites[apart].baskets[0] > rewrites[apart - 1].baskets.last_items(1)[0] {
+    apart += 1
+  }
+
+  if apart < least_to_share { apart = 0 }
+
+  groups = @groups[..]
+  if apart > 0 {
+    bounds = rewrites[..apart].map(rewrite => locate(groups, rewrite.baskets[0]).0) + [@words.size]
+    parallel.parts(
+      edit @words,
+      bounds,
+      (i, edit words) => write_records(rewrites[i], newcomer, groups, bounds[i], edit words),
+    )
+  }
+
+  for rewrite in rewrites[apart..] { write_records(rewrite, newcomer, groups, 0, edit @words) }
+}
+
+// `words` starts `offset` words into the covers.
+simd fn write_records(
+  rewrite: Rewrite,
+  newcomer: Symbol?,
+  groups: [Group],
+  offset: Int,
+  edit words: [u16],
+) {
+  simd512.enable()
+  for at in 0..rewrite.records.size by row_size { rewrite.records.prefetch(at) }
+  for basket in rewrite.baskets { words.prefetch(locate(groups, basket).0 - offset) }
+
+  var at: Size = 0
+  for basket in rewrite.baskets {
+    (start, stride) = locate(groups, basket)
+    edit record = words[start - offset..][..stride]
+    copy_stride(rewrite.records[at..at + stride], edit record)
+    if newcomer is some(symbol) { write_wide(symbol, 0, edit record) }
+    at += Record.of(rewrite.records[at..]).size()
+  }
 }
 
 pub fn Covers.start_journal(edit self) { @journal = Journal {} }
@@ -306,7 +347,20 @@ pub fn Covers.start_journal(edit self) { @journal = Journal {} }
 // Ends the journal. It's none if it wasn't started, or was given up.
 pub fn Covers.take_journal(edit self) -> Journal? { @journal.take() }
 
-fn Journal.add(edit self, record: Record) {
+fn Journal.add(edit self, rewrite: Rewrite, words: [u16], groups: [Group], newcomer: Symbol?) {
+  for basket in rewrite.baskets { words.prefetch(locate(groups, basket).0) }
+
+  var at: Size = 0
+  for basket in rewrite.baskets {
+    after = Record.of(rewrite.records[at..])
+    @add_record(Record.of(words[locate(groups, basket).0..]))
+    @add_record(after)
+    if newcomer is some(symbol) { write_wide(symbol, 0, edit @words[@end - after.size()..]) }
+    at += after.size()
+  }
+}
+
+fn Journal.add_record(edit self, record: Record) {
   @words.grow_to(@end + record.size() + row_size, 0)
   @words[@end..][..record.size()].copy_from(record.words[..record.size()])
   @end += record.size()

@@ -5,7 +5,7 @@ import ./basket_set { BasketSet }
 import ./baskets { Baskets }
 import ./bundles { Bundles, Symbol }
 import ./cover { Index }
-import ./covers { Basket, Covers, Journal, Slot, set_slots }
+import ./covers { Basket, Covers, Journal, Rewrite, Slot, set_slots }
 import ./holders { Holders }
 import ./ledger { Change, Ledger }
 import ./recount { Merge, Move, Outcome, Recounter, Scratch }
@@ -62,6 +62,7 @@ pub fn Trial.claim_baskets(edit self, edit claimed: BasketSet) {
 pub fn Trial.start_over(edit self) {
   @outcomes.clear()
   @rest.append(@early.take())
+  @rest.sort()
 }
 
 // How many baskets a thread recounts at a time.
@@ -95,6 +96,10 @@ pub fn Draft.chosen(self) -> List<Symbol> {
 // Returns the baskets that use a bundle, in order.
 pub fn Draft.users_of(self, bundle: Symbol) -> List<Basket> {
   @users[bundle - @bundles.product_count].list()
+}
+
+pub inline fn Draft.prefetch_users(self, bundle: Symbol) {
+  @users[bundle - @bundles.product_count].prefetch()
 }
 
 pub fn Draft.may_have_user_in(self, bundle: Symbol, baskets: BasketSet) -> Bool {
@@ -214,7 +219,7 @@ pub fn Draft.try_merge(edit self, edit trial: Trial) -> Symbol? {
   }))
 
   outcomes = trial.outcomes[..]
-  for outcome in outcomes.first_items(1) { @covers.fetch_first(outcome.baskets) }
+  for outcome in outcomes.first_items(1) { @covers.fetch_first(outcome.rewrite.baskets) }
 
   merged = @bundles.add(merge.members)
   changes = @changes(outcomes, merged, 1)
@@ -328,15 +333,20 @@ fn Draft.apply(
   halves: [Symbol; 2]?,
   changes: [Change],
 ) {
+  var rewrites = List<read Rewrite>()
+  for outcome in outcomes {
+    if not outcome.rewrite.baskets.is_empty() { rewrites.push(outcome.rewrite) }
+  }
+
+  @covers.replace(rewrites, halves.map(_ => bundle))
   first_bundle = @bundles.product_count
   for outcome in outcomes {
-    @covers.replace(outcome.baskets, outcome.records, halves.map(_ => bundle))
     for (basket, used) in outcome.long_edits {
       symbol = if used == recount.newcomer { bundle } else { used }
       @covers.set_slots(basket, @bundles.members(symbol), symbol)
     }
 
-    @users[bundle - first_bundle].toggle_all(outcome.baskets)
+    @users[bundle - first_bundle].toggle_all(outcome.rewrite.baskets)
     @users[bundle - first_bundle].toggle_all(outcome.long_baskets)
     for move in outcome.moves { @users[move.bundle - first_bundle].toggle(move.basket) }
     for i, half in halves else continue {

@@ -38,6 +38,8 @@ pub fn Ledger.new(take usages: List<Int>) -> Ledger {
 // A bundle that's on trial is past the end of the list.
 pub inline fn Ledger.usage(self, symbol: Int) -> Int { @usages.get(symbol) else 0 }
 
+pub inline fn Ledger.prefetch(self, symbol: Int) { @usages.prefetch(symbol) }
+
 pub fn Ledger.total_usage(self) -> Int { @usages.sum() }
 
 // Returns how much smaller the changes would make the table and the data together.
@@ -73,6 +75,7 @@ pub fn Ledger.table_bits_added(self, changes: [Change], bundles: Bundles) -> Int
   for Change { symbol, by: change } in changes {
     if symbol < bundles.product_count { continue }
     entries = Int(@usage(symbol) + change > 0) - Int(@usage(symbol) > 0)
+    if entries == 0 { continue }
     bits += entries * code_table.bundle_bits(bundles.size_of(symbol), bundles.product_count)
   }
 
@@ -97,17 +100,13 @@ fn Ledger.price(self, changes: [Change], bundles: Bundles) -> Price {
   Price { edits, table_bits, saving, is_in_windows: in_windows is not none }
 }
 
+// The windows are also made again from time to time, in case they can now be narrower.
 fn Ledger.edit_runs(edit self, edits: [Run], is_in_windows: Bool) {
   @pending.extend(edits)
-  if @pending.size > most_pending or not is_in_windows {
-    @runs = with_unsorted_edits(@runs, @pending.take())
-  }
+  if is_in_windows and @pending.size <= most_pending { return @windows.apply(edits) }
 
-  if is_in_windows {
-    @windows.apply(edits)
-  } else {
-    @windows = Windows.new(@runs, huffman.nodes_up_to(@runs))
-  }
+  @runs = with_unsorted_edits(@runs, @pending.take())
+  @windows = Windows.new(@runs, huffman.nodes_up_to(@runs))
 }
 
 fn with_unsorted_edits(runs: [Run], take edits: List<Run>) -> List<Run> {

@@ -7,7 +7,7 @@ import cpu/simd512
 import ./batch { Product }
 import ./bundles { Bundles, Symbol, holds }
 import ./cover { Coverer, Index, Rank, Remainder, rank_of }
-import ./covers { Basket, Covers, Record, position_of }
+import ./covers { Basket, Covers, Record, Rewrite, position_of }
 
 // Stands for the bundle on trial, which has no symbol until it's accepted.
 pub const newcomer = Symbol.max_value()
@@ -18,8 +18,7 @@ pub data Move { basket: Basket, bundle: Symbol, is_gain: Bool }
 // What would change. `losers` has, for each half of a merge, the baskets that would give it up, and
 // `moves` has the other gains and losses, apart from those of the bundle on trial.
 pub data Outcome {
-  baskets: List<Basket> = [],  // Those that have records.
-  records: List<u16> = [],     // Their new ones.
+  rewrite: Rewrite = Rewrite {},
   long_baskets: List<Basket> = [],
   long_edits: List<(Basket, Symbol)> = [],  // Each symbol that a long basket would start using.
   losers: [List<Basket>; 2] = [[], []],
@@ -28,7 +27,7 @@ pub data Outcome {
 }
 
 // Returns how many baskets would start or stop using the bundle on trial.
-pub fn Outcome.count(self) -> Size { @baskets.size + @long_baskets.size }
+pub fn Outcome.count(self) -> Size { @rewrite.baskets.size + @long_baskets.size }
 
 // Drops the moves of wide products, which have been treated like bundles, and adds up the others.
 pub fn Outcome.add_up(edit self, product_count: Size) {
@@ -67,7 +66,7 @@ pub simd fn Recounter.merge(
   simd512.enable()
   edit work = scratch.work
   var outcome = Outcome {}, end: Size = 0, blockers = Blockers {}
-  outcome.baskets.reserve(baskets.size)
+  outcome.rewrite.baskets.reserve(baskets.size)
   @covers.visit_each(baskets, edit scratch.stage, (basket, record) => {
     if record.is_long() { return @merge_long(merge, basket, edit work, edit outcome) }
     halves = @find_halves(merge, record, blockers) else return
@@ -76,11 +75,11 @@ pub simd fn Recounter.merge(
       return
     }
 
-    if outcome.records.size < end + covers.record_room {
-      outcome.records.grow_to(end + covers.record_room + 16 * baskets.size, 0)
+    if outcome.rewrite.records.size < end + covers.record_room {
+      outcome.rewrite.records.grow_to(end + covers.record_room + 16 * baskets.size, 0)
     }
 
-    edit out = outcome.records[end..]
+    edit out = outcome.rewrite.records[end..]
     for half in 0..2 {
       if (halves >> half) & 1 != 0 and merge.halves[half] >= @bundles.product_count {
         outcome.losers[half].push(basket)
@@ -117,10 +116,11 @@ pub simd fn Recounter.merge(
       }
     }
 
-    outcome.baskets.push(basket)
+    outcome.rewrite.baskets.push(basket)
     end += Record.of(out).size()
   })
 
+  outcome.rewrite.records.truncate(end + covers.record_room)
   outcome.add_up(@bundles.product_count)
   for i, half in merge.halves {
     if half >= @bundles.product_count {
@@ -321,16 +321,16 @@ pub simd fn Recounter.prune(
       return @repair_long(basket, rank, [bundle], edit work, edit outcome)
     }
 
-    if outcome.records.size < end + covers.record_room {
-      outcome.records.grow_to(end + covers.record_room + 8 * baskets.size, 0)
+    if outcome.rewrite.records.size < end + covers.record_room {
+      outcome.rewrite.records.grow_to(end + covers.record_room + 8 * baskets.size, 0)
     }
 
-    edit out = outcome.records[end..]
+    edit out = outcome.rewrite.records[end..]
     for i in 0..record.wide_count { @bundles.prefetch(record.wide(i)) }
     write_without(record, symbol => symbol == bundle, [], 0, edit out)
     @repair_record(basket, rank, 0, edit out, edit work, edit outcome.moves)
     end += Record.of(out).size()
-    outcome.baskets.push(basket)
+    outcome.rewrite.baskets.push(basket)
   })
 
   outcome

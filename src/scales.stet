@@ -51,8 +51,25 @@ pub fn Scales.weigh(edit self, edit draft: Draft, symbols: [Symbol]) -> List<Ver
   @records.parallel_chunks(share_size, (first, edit records) => {
     var scratch: Scratch? = none, shifts = List<Shift>()
     from = symbols.partition_point(symbol => symbol < first_bundle + first)
-    for symbol in symbols[from..] {
-      edit record = records.get(symbol - first_bundle - first) else break
+    own = symbols[
+      from..symbols.partition_point(symbol => symbol < first_bundle + first + records.size)
+    ]
+
+    // There's little to do for most bundles but wait for memory, so it's all asked for first.
+    for symbol in own {
+      records[symbol - first_bundle - first].changes.prefetch(0)
+      records[symbol - first_bundle - first].changes.prefetch(4)
+      draft.prefetch_users(symbol)
+    }
+
+    for symbol in own {
+      for change in records[symbol - first_bundle - first].changes {
+        draft.ledger.prefetch(change.symbol)
+      }
+    }
+
+    for symbol in own {
+      edit record = records[symbol - first_bundle - first]
       record.update(
         draft,
         symbol,

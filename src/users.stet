@@ -17,9 +17,11 @@ pub fn Users.settle(edit self) {
   if 8 * @toggled.size > @settled.size { self = Users { settled: @list() } }
 }
 
+pub inline fn Users.prefetch(self) { @settled.prefetch(0) }
+
 // Whether `test` holds for a user, or for a basket that was one lately.
 pub inline fn Users.may_have(self, test: fn(Basket) -> Bool) -> Bool {
-  @settled.any(test) or @toggled.any(test)
+  @settled.count(test) + @toggled.count(test) > 0
 }
 
 // Returns the users in order.

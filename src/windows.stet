@@ -16,7 +16,7 @@ data Window { low: Int, high: Int, leaves: List<Run>, lighter: Int, lighter_weig
 pub type Windows { windows: List<Window>, leaf_count: Int }
 
 // A window reaches this fraction of its weight to each side of its boundary, or more if it must.
-const first_margin = 256
+const first_margin = 2048
 
 // The deepest window is the first whose boundary is no heavier than this.
 const light_weight = 8
