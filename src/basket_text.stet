@@ -40,7 +40,11 @@ pub fn Parser.new() -> Parser { Parser {} }
 // Adds whole lines. Only the last line of the last part may lack its newline.
 pub fn Parser.add(edit self, text: [u8], piece_size: Size = default_piece_size) fails BadLine {
   lines = if @line_count == 0 { text.strip_prefix(byte_order_mark) else text } else { text }
-  for piece in take parallel.map(split_at_lines(lines, piece_size), part => @parse_piece(part)) {
+  @add_pieces(parallel.map(split_at_lines(lines, piece_size), part => @parse_piece(part)))
+}
+
+pub fn Parser.add_pieces(edit self, take pieces: List<Piece>) fails BadLine {
+  for piece in take pieces {
     @line_count += piece.baskets.count
     if piece.problem is some(problem) { fail BadLine { line: @line_count + 1, problem } }
 
@@ -88,7 +92,7 @@ fn split_at_lines(text: [u8], size: Size) -> List<[u8]> {
 
 // The baskets in some lines, as they were scanned. The parser had `known` products, and the new
 // names are numbered from there.
-data Piece {
+pub type Piece {
   baskets: Stored,
   known: Size,
   new_names: List<List<u8>>,
@@ -98,7 +102,8 @@ data Piece {
 // A piece while it's being read.
 data Reading { batch: Batch = Batch {}, new_names: Map<List<u8>, ()> = Map() }
 
-fn Parser.parse_piece(self, text: [u8]) -> Piece {
+// Parses whole lines from after the first, to be added once those before them have been.
+pub fn Parser.parse_piece(self, text: [u8]) -> Piece {
   @parse_quickly(text) catch _ { none } else @parse_plainly(text)
 }
 
@@ -147,23 +152,33 @@ simd fn Parser.parse_quickly(self, text: [u8]) -> Piece? fails Problem {
   var products = List.filled(ends.size, Product(0)), quantities = List.filled(ends.size, u32(0))
   var starts = List.filled(ends.size + 1, 0), reading = Reading {}
   var next: Size = 0, items: Size = 0, lines: Size = 0, large = 0, large_line = 0
-  for end in ends {
-    start = replace(edit next, Int(end) + 1)
-    is_last = end == text.size or text[end] == '\n'
-    if @ordinary_item(text, start, end) is some((product, quantity)) {
-      (products[items], quantities[items]) = (product, quantity)
-      items += 1
-    } else if not (is_last and starts[lines] == items and text[start..end].trim().is_empty()) {
-      (product, quantity) = @read_field(text[start..end], edit reading)
-      if replace(edit large_line, lines) != lines { large = 0 }
-      large += quantity
-      if large + 9 * ends.size > u32.max_value() { return none }
-      (products[items], quantities[items]) = (product, quantity)
-      items += 1
+  var guesses = [Guess {}; block_size]
+  for block in ends.chunks(block_size) {
+    var after = next
+    for i, end in block {
+      guesses[i] = guess(text, replace(edit after, Int(end) + 1), end)
     }
 
-    starts[lines + 1] = items
-    lines += Int(is_last)
+    for found in guesses[..block.size] { @products.prefetch(found.key) }
+
+    for i, end in block {
+      start = replace(edit next, Int(end) + 1)
+      is_last = end == text.size or text[end] == '\n'
+      if @products.find_quickly(guesses[i].key) is some(product) {
+        (products[items], quantities[items]) = (product, guesses[i].quantity)
+        items += 1
+      } else if not (is_last and starts[lines] == items and text[start..end].trim().is_empty()) {
+        (product, quantity) = @read_field(text[start..end], edit reading)
+        if replace(edit large_line, lines) != lines { large = 0 }
+        large += quantity
+        if large + 9 * ends.size > u32.max_value() { return none }
+        (products[items], quantities[items]) = (product, quantity)
+        items += 1
+      }
+
+      starts[lines + 1] = items
+      lines += Int(is_last)
+    }
   }
 
   starts.truncate(lines + 1)
@@ -172,14 +187,20 @@ simd fn Parser.parse_quickly(self, text: [u8]) -> Piece? fails Problem {
   @piece_of(reading, none)
 }
 
-inline fn Parser.ordinary_item(self, text: [u8], start: Size, end: Size) -> (Product, u32)? {
-  if end - start < 2 or start > text.size - 17 { return none }
+// How many items are looked up together, so that their trips to memory overlap.
+const block_size = 128
+
+// What an item is if it's an ordinary one. That's so if its key is a known name's.
+data Guess { key: Key = dictionary.no_key, quantity: u32 = 0 }
+
+inline fn guess(text: [u8], start: Size, end: Size) -> Guess {
+  if end - start < 2 or start > text.size - 17 { return Guess {} }
   first = start + Int(text[start] == ' ')
   has_quantity = text[end - 2] == '*'
   quantity = if has_quantity { text[end - 1] -% '0' } else { 1 }
   size = end - 2 * Int(has_quantity) - first
-  if not (1 <= quantity <= 9 and 0 < size <= dictionary.longest_short) { return none }
-  (try @products.find_quickly(Key.of(text[first..first + 16], size)), quantity)
+  if not (1 <= quantity <= 9 and 0 < size <= dictionary.longest_short) { return Guess {} }
+  Guess { key: Key.of(text[first..first + 16], size), quantity }
 }
 
 // Returns where each comma and each line's end is.

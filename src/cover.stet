@@ -1,6 +1,6 @@
 // The one way that bundles cover a basket. Larger bundles go first, and then older ones, and each
 // is used if the basket has all of its products still free. What's left stands alone.
-import ./batch { Product }
+import ./batch { Batch, Product }
 import ./bundles { Bundles, Symbol }
 
 // A bundle's size with its bits flipped, above its symbol. Ranks sort in the order of the cover.
@@ -11,7 +11,8 @@ pub inline fn rank_of(symbol: Symbol, size: Int) -> Rank { (Rank(~u32(size)) << 
 // How many of a bundle's products are kept beside its rank.
 const near_count = 6
 
-// `near` has a bundle's rarest products, and repeats the last if there are too few.
+// `near` has a bundle's rarest products, and repeats the last if there are too few. If there are
+// too many, it ends with the bundle's first instead, so that's always the least of them.
 data Entry { rank: Rank = 0, near: [Product; near_count] = [0; near_count] }
 
 inline fn Entry.symbol(self) -> Symbol { Symbol.wrap(@rank) }
@@ -55,6 +56,7 @@ pub fn Index.add(edit self, symbol: Symbol, members: [Product]) {
   rarest_first = members.sorted_by(product => @popularity[product])
   var entry = Entry { rank: rank_of(symbol, members.size) }
   for i in 0..near_count { entry.near[i] = rarest_first[min(i, members.size - 1)] }
+  if entry.is_large() { entry.near[near_count - 1] = members[0] }
 
   rarest = rarest_first[0]
   for product in rarest_first[1..] {
@@ -144,8 +146,9 @@ pub inline fn Coverer.repair(
   loop {
     for product in rest.freed { states[product] = free | freed }
     linked = list_linked(index, bundles, rest, edit @searched)
-    count = gather(index, @searched[..linked], edit @found)
+    count = gather(index, @searched[..linked], 0, edit @found)
     likely = keep_likely(index.partners, states, edit @found[..count])
+    for at in @found[..likely] { index.entries.prefetch(at) }
     if rest.holding.is_empty() { break }
 
     tries += 1
@@ -155,6 +158,7 @@ pub inline fn Coverer.repair(
 
   @chosen.clear()
   choose(index.entries, bundles, after, edit @found[..likely], edit states, edit @chosen)
+  for edit at in @chosen { at = index.entries[at].symbol() }
   for bundle in rest.holding {
     bundles.visit_members(bundle, product => { states[product] = 0 })
   }
@@ -266,28 +270,68 @@ fn release(
   is_changed
 }
 
-// Covers a sorted basket, and puts its symbols at the front of `symbols`, in order of their first
-// products. Returns how many there are.
-pub inline fn Coverer.cover_in_order(
-  edit self,
-  index: Index,
-  bundles: Bundles,
+// Each basket's symbols, in order of their first products, and where each basket's end.
+pub data Covered { symbols: List<Symbol>, ends: List<Int> }
+
+// How many baskets go through each step together, so that their trips to memory overlap.
+const block_size = 32
+
+// Covers baskets that are sorted.
+pub simd fn Index.cover(self, bundles: Bundles, batch: Batch) -> Covered {
+  var states = List.filled(bundles.product_count, u8(0)), chosen = List<u32>()
+  var symbols = List.filled(batch.products.size, Symbol(0)), ends = List<Int>(), end: Size = 0
+  var found = List<u32>(), bounds = [0; block_size + 1]
+  for first in 0..batch.count() by block_size {
+    count = min(block_size, batch.count() - first)
+    for product in batch.products[batch.starts[first]..batch.starts[first + count]] {
+      @partners.prefetch(@spans[product].start)
+    }
+
+    for i in 0..count {
+      products = batch.at(first + i)
+      for product in products { states[product] = free }
+      gathered = gather(self, products, bounds[i], edit found)
+      bounds[i + 1] = bounds[i] + keep_likely(@partners, states, edit found[bounds[i]..gathered])
+      for product in products { states[product] = 0 }
+    }
+
+    for at in found[..bounds[count]] { @entries.prefetch(at) }
+    for i in 0..count {
+      products = batch.at(first + i)
+      for product in products { states[product] = free }
+      chosen.clear()
+      choose(@entries, bundles, 0, edit found[bounds[i]..bounds[i + 1]], edit states, edit chosen)
+      end += put_in_order(
+        products,
+        chosen,
+        @entries,
+        edit states,
+        edit symbols[end..end + products.size],
+      )
+      ends.push(end)
+    }
+  }
+
+  symbols.truncate(end)
+  Covered { symbols, ends }
+}
+
+// Writes each chosen bundle in place of its first product, and each product that's still free.
+// Returns how many symbols that makes.
+inline fn put_in_order(
   products: [Product],
+  chosen: [u32],
+  entries: [Entry],
+  edit states: [u8],
   edit symbols: [Symbol],
 ) -> Size {
   require symbols.size == products.size
 
-  edit states = @states[..]
-  for product in products { states[product] = free }
-  found = gather(index, products, edit @found)
-  likely = keep_likely(index.partners, states, edit @found[..found])
-  @chosen.clear()
-  choose(index.entries, bundles, 0, edit @found[..likely], edit states, edit @chosen)
-
-  symbols.copy_from(products)
-  for bundle in @chosen {
-    first = bundles.members(bundle)[0]
-    symbols[products.partition_point(product => product < first)] = bundle
+  for i, product in products { symbols[i] = product }
+  for at in chosen {
+    var first = entries[at].near[0]
+    for k in 1..near_count { first = min(first, entries[at].near[k]) }
+    symbols[products.partition_point(product => product < first)] = entries[at].symbol()
     states[first] = free
   }
 
@@ -302,10 +346,10 @@ pub inline fn Coverer.cover_in_order(
 
 const row_size = 8
 
-// Lists all that's filed under these products. Most have few entries, so it writes a
-// whole row for each, which needs no branch.
-inline fn gather(index: Index, products: [Product], edit found: List<u32>) -> Size {
-  var count: Size = 0
+// Lists all that's filed under these products, from `start` in `found`, and returns where that
+// ends. Most have few entries, so it writes a whole row for each, which needs no branch.
+inline fn gather(index: Index, products: [Product], start: Size, edit found: List<u32>) -> Size {
+  var count = start
   for product in products {
     span = index.spans[product]
     if found.size < count + span.count + row_size {
@@ -340,14 +384,15 @@ inline fn keep_likely(partners: [Product], states: [u8], edit found: [u32]) -> S
 // After this many bundles have been chosen by searching, it's quicker to sort the rest.
 const most_searches = 12
 
-// Takes the first bundle that fits, again and again, and drops those that no longer do.
+// Takes the first bundle that fits, again and again, and drops those that no longer do. It adds
+// their positions in the index to `chosen`.
 inline fn choose(
   entries: [Entry],
   bundles: Bundles,
   after: Rank,
   edit found: [u32],
   edit states: [u8],
-  edit chosen: List<Symbol>,
+  edit chosen: List<u32>,
 ) {
   var count = found.size
   while count > 0 and chosen.size < most_searches {
@@ -364,7 +409,7 @@ inline fn choose(
     }
 
     if kept == 0 { return }
-    use(entries[found[best_place]], bundles, edit states, edit chosen)
+    use(entries, found[best_place], bundles, edit states, edit chosen)
     count = kept - 1
     found[best_place] = found[count]
   }
@@ -379,11 +424,11 @@ fn choose_in_order(
   bundles: Bundles,
   edit found: [u32],
   edit states: [u8],
-  edit chosen: List<Symbol>,
+  edit chosen: List<u32>,
 ) {
   found.sort_by(at => entries[at].rank)
   for at in found {
-    if is_free(entries[at], bundles, states) { use(entries[at], bundles, edit states, edit chosen) }
+    if is_free(entries[at], bundles, states) { use(entries, at, bundles, edit states, edit chosen) }
   }
 }
 
@@ -393,9 +438,15 @@ inline fn is_free(entry: Entry, bundles: Bundles, states: [u8]) -> Bool {
   all_free != 0
 }
 
-inline fn use(entry: Entry, bundles: Bundles, edit states: [u8], edit chosen: List<Symbol>) {
-  visit_entry(entry, bundles, product => { states[product] = 0 })
-  chosen.push(entry.symbol())
+inline fn use(
+  entries: [Entry],
+  at: u32,
+  bundles: Bundles,
+  edit states: [u8],
+  edit chosen: List<u32>,
+) {
+  visit_entry(entries[at], bundles, product => { states[product] = 0 })
+  chosen.push(at)
 }
 
 // Calls `visit` with each of an entry's products, and with some of them again.

@@ -16,10 +16,16 @@ fn Shop.of(product_count: Size, lists: [List<Product>]) -> Shop {
 }
 
 fn Shop.symbols_for(self, products: [Product]) -> List<Symbol> {
-  var coverer = Coverer.new(@bundles.product_count), symbols = products.list()
-  symbols.truncate(coverer.cover_in_order(@index, @bundles, products, edit symbols))
-  expect coverer.states.all(state => state == 0)
-  symbols
+  // A basket is covered the same way whatever came before it.
+  var batch = Batch {}
+  for basket in [products, products[products.size / 2..], products] {
+    batch.products.extend(basket)
+    batch.end_basket()
+  }
+
+  Covered { symbols, ends } = @index.cover(@bundles, batch)
+  expect symbols[..ends[0]] == symbols[ends[1]..]
+  symbols[..ends[0]].list()
 }
 
 fn plain_symbols(product_count: Size, lists: [List<Product>], products: [Product]) -> List<Symbol> {

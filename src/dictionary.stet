@@ -7,6 +7,9 @@ pub const longest_short = 15
 // A short name's bytes, padded with zeros, and then its size. A long name's key is all zeros.
 pub data Key { low: u64 = 0, high: u64 = 0 }
 
+// No name has this key.
+pub const no_key = Key { low: 1 }
+
 // For each size of name, the bits of a Key that it fills.
 const filled_bits = List.filled_by(longest_short + 1, size => {
   ones = List.filled(size, u8(0xff)) + List.filled(16 - size, u8(0))
@@ -46,6 +49,11 @@ pub fn Dictionary.size(self) -> Size { @products.size }
 pub fn Dictionary.names(self) -> List<List<u8>> { @products.keys() }
 
 pub inline fn Dictionary.find(self, name: [u8]) -> Product? { @products.get(name) }
+
+// Starts to fetch what `find_quickly` will need.
+pub inline fn Dictionary.prefetch(self, key: Key) {
+  @keys.prefetch(@slots[key.hash() & (@slots.size - 1)])
+}
 
 // May return none for a name that `find` would find.
 pub inline fn Dictionary.find_quickly(self, key: Key) -> Product? {

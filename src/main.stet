@@ -49,22 +49,54 @@ Train is cli.Cli { out as "-o --out FILE" }
 // Something is wrong with what's in a file, or with the files that were named.
 type Failure = bad_input(Text) | bad_usage(Text)
 
-// How many bytes of text are read before they're parsed.
-const read_size = 16 << 20
+// `allowed` is how many more pieces may be read in this round.
+type Input { reader: io.Reader, allowed: Int = 1, is_done: Bool = false }
 
-fn read_baskets(file: cli.FileOrDash) -> Baskets {
-  var input = io.reader_or_stdin(file.path()), parser = basket_text.Parser.new()
-  var wanted = read_size
-  while input.fill(wanted) >= wanted {
-    if input.buffered().find_last('\n') is some(end) {
-      parser.add(input.buffered()[..end + 1])
-      input.skip(end + 1)
+// Returns some whole lines, or what's left after the last newline.
+fn Input.next(edit self) -> List<u8>? {
+  if @allowed == 0 or @is_done { return none }
+  @allowed -= 1
+
+  var searched = 0, wanted = basket_text.default_piece_size
+  while @reader.fill(wanted) >= wanted {
+    if @reader.buffered()[searched..].find_last('\n') is some(last) {
+      lines = copy @reader.buffered()[..searched + last + 1]
+      @reader.skip(lines.size)
+      return lines
     }
 
-    wanted = input.buffered().size + read_size
+    searched = @reader.buffered().size
+    wanted = searched + basket_text.default_piece_size
   }
 
-  parser.add(input.buffered())
+  @is_done = true
+  if @reader.buffered().is_empty() { none } else { copy @reader.buffered() }
+}
+
+// The threads of a round only know the names from earlier ones, so the first rounds are short.
+const longest_round = 256
+
+fn read_baskets(file: cli.FileOrDash) -> Baskets {
+  var input = Input { reader: io.reader_or_stdin(file.path()) }, parser = basket_text.Parser.new()
+  parser.add(input.next() else [])
+
+  var round = 2
+  while not input.is_done {
+    round = min(2 * round, longest_round)
+    input.allowed = round
+    (pieces, rest) = cores.fold_stream(
+      input,
+      Input.next,
+      :in_order,
+      List<basket_text.Piece>(),
+      lines => parser.parse_piece(lines),
+      (edit all, take piece) => all.push(piece),
+    )
+
+    input = rest
+    parser.add_pieces(pieces)
+  }
+
   parser.finish()
 }
 

@@ -4,9 +4,8 @@ import cursor/bits { Writer }
 import ./baskets { Baskets }
 import ./batch { Batch, Product }
 import ./bit_string { BitString }
-import ./bundles { Symbol }
 import ./code_table { CodeTable }
-import ./cover { Coverer, Index }
+import ./cover { Covered, Index }
 import ./number_list
 
 // A product that has no code, and the number of its basket.
@@ -60,21 +59,8 @@ inline fn write_gaps(
   })
 }
 
-simd fn code_batch(batch: Batch, first_basket: Int, table: CodeTable, index: Index) -> Coded {
-  var coverer = Coverer.new(table.names.size), symbols = List.filled(batch.products.size, Symbol(0))
-  var ends = List<Int>(), end = 0
-  for basket in 0..batch.count() {
-    products = batch.at(basket)
-    end += coverer.cover_in_order(
-      index,
-      table.bundles,
-      products,
-      edit symbols[end..end + products.size],
-    )
-    ends.push(end)
-  }
-
-  symbols.truncate(end)
+fn code_batch(batch: Batch, first_basket: Int, table: CodeTable, index: Index) -> Coded {
+  Covered { symbols, ends } = index.cover(table.bundles, batch)
   sizes = List.filled_by(batch.count(), basket => u32(batch.at(basket).size))
   var coded = Coded { codes: BitString.new(), sizes, strays: [] }
   for at in table.code.write_all(symbols, edit coded.codes) {
