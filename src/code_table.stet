@@ -9,7 +9,7 @@ import ./basket_text
 import ./baskets
 import ./batch { Product }
 import ./bundles { Bundles, Symbol }
-import ./cover { Index }
+import ./index { Index }
 import ./fields { Malformed }
 import ./prefix_code { Code }
 

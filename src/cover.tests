@@ -1,4 +1,6 @@
 import random
+import ./index { rank_of }
+import ./repair { Remainder, Repairer }
 
 type Few = Int where 0 <= it < 9
 
@@ -23,7 +25,7 @@ fn Shop.symbols_for(self, products: [Product]) -> List<Symbol> {
     batch.end_basket()
   }
 
-  Covered { symbols, ends } = @index.cover(@bundles, batch)
+  Covered { symbols, ends } = cover(batch, @index, @bundles)
   expect symbols[..ends[0]] == symbols[ends[1]..]
   symbols[..ends[0]].list()
 }
@@ -44,9 +46,9 @@ test "larger bundles go first, and then older ones" {
   expect shop.symbols_for([0, 1, 2, 5]) == [0, 6, 5]
   expect shop.symbols_for([0, 1, 2, 3, 4]) == [7, 8]
 
-  var coverer = Coverer.new(6), rest = Remainder { freed: [2, 3, 4], holding: [7] }
-  coverer.repair(shop.index, shop.bundles, rank_of(8, 3), edit rest)
-  expect coverer.chosen == [6] and rest.released == [7] and rest.singles.sorted() == [0, 3, 4]
+  var repairer = Repairer.new(6), rest = Remainder { freed: [2, 3, 4], holding: [7] }
+  repairer.repair(shop.index, shop.bundles, rank_of(8, 3), edit rest)
+  expect repairer.chosen == [6] and rest.released == [7] and rest.singles.sorted() == [0, 3, 4]
 
   shop.index.withdraw(6, [1, 2])
   expect shop.symbols_for([0, 1, 2, 5]) == [7, 2, 5]
@@ -85,7 +87,7 @@ test "a bundle isn't used just because its rarest products are there" {
 
 // Drops each bundle in turn from a cover, and compares the repair with a cover from the start.
 fn expect_repairs(product_count: Size, lists: [List<Product>], products: [Product]) {
-  var coverer = Coverer.new(product_count)
+  var repairer = Repairer.new(product_count)
   shop = Shop.of(product_count, lists)
   before = shop.symbols_for(products)
   for dropped in before.filter(symbol => symbol >= product_count) {
@@ -98,13 +100,13 @@ fn expect_repairs(product_count: Size, lists: [List<Product>], products: [Produc
     }
 
     earlier = used.filter(bundle => rank_of(bundle, shop.bundles.size_of(bundle)) < after)
-    coverer.repair(shop.index, shop.bundles, after, edit rest)
-    expect coverer.states.all(state => state == 0)
+    repairer.repair(shop.index, shop.bundles, after, edit rest)
+    expect repairer.is_clear()
 
     // No basket has this product, so the bundle can't be used, and the others keep their symbols.
     var without = lists.list()
     without[dropped - product_count] = [0, Product.max_value()]
-    expect (earlier + rest.holding + coverer.chosen + rest.singles).sorted()
+    expect (earlier + rest.holding + repairer.chosen + rest.singles).sorted()
       == plain_symbols(product_count, without, products).sorted()
   }
 }

@@ -4,7 +4,7 @@ import parallel
 import ./basket_set { BasketSet }
 import ./baskets { Baskets }
 import ./bundles { Bundles, Symbol }
-import ./cover { Index }
+import ./index { Index }
 import ./covers { Basket, Covers, Journal, Rewrite, Slot, set_slots }
 import ./holders { Holders }
 import ./ledger { Change, Ledger }

@@ -6,8 +6,9 @@ import masks
 import cpu/simd512
 import ./batch { Product }
 import ./bundles { Bundles, Symbol, holds }
-import ./cover { Coverer, Index, Rank, Remainder, rank_of }
 import ./covers { Basket, Covers, Record, Rewrite, position_of }
+import ./index { Index, Rank, rank_of }
+import ./repair { Remainder, Repairer }
 
 // Stands for the bundle on trial, which has no symbol until it's accepted.
 pub const newcomer = Symbol.max_value()
@@ -46,10 +47,10 @@ pub type Recounter { covers: read Covers, bundles: read Bundles, index: read Ind
 // A thread's working space.
 pub type Scratch { stage: List<u16> = [], work: Work }
 
-data Work { coverer: Coverer, rest: Remainder = Remainder {} }
+data Work { repairer: Repairer, rest: Remainder = Remainder {} }
 
 pub fn Scratch.new(product_count: Size) -> Scratch {
-  Scratch { work: Work { coverer: Coverer.new(product_count) } }
+  Scratch { work: Work { repairer: Repairer.new(product_count) } }
 }
 
 pub fn Recounter.new(covers: Covers, bundles: Bundles, index: Index) -> Recounter {
@@ -257,9 +258,9 @@ inline fn Recounter.repair_record(
     }
   }
 
-  work.coverer.repair(@index, @bundles, rank, edit rest)
-  rest.holding.extend(work.coverer.chosen)
-  note_moves(basket, work.coverer.chosen, edit rest.released, edit moves)
+  work.repairer.repair(@index, @bundles, rank, edit rest)
+  rest.holding.extend(work.repairer.chosen)
+  note_moves(basket, work.repairer.chosen, edit rest.released, edit moves)
   if @covers.narrow_count < @bundles.product_count {
     rest.holding.append(rest.singles.filter(product => product >= @covers.narrow_count))
     rest.singles.retain(product => product < @covers.narrow_count)
@@ -387,9 +388,9 @@ simd fn Recounter.repair_long(
   }
 
   // A chosen bundle's edit comes later, and so overrides those of its products.
-  work.coverer.repair(@index, @bundles, rank, edit rest)
+  work.repairer.repair(@index, @bundles, rank, edit rest)
   for product in rest.freed { outcome.long_edits.push((basket, product)) }
-  for bundle in work.coverer.chosen { outcome.long_edits.push((basket, bundle)) }
-  note_moves(basket, work.coverer.chosen, edit rest.released, edit outcome.moves)
+  for bundle in work.repairer.chosen { outcome.long_edits.push((basket, bundle)) }
+  note_moves(basket, work.repairer.chosen, edit rest.released, edit outcome.moves)
   outcome.long_baskets.push(basket)
 }

@@ -5,7 +5,8 @@ import ./baskets { Baskets }
 import ./batch { Batch, Product }
 import ./bit_string { BitString }
 import ./code_table { CodeTable }
-import ./cover { Covered, Index }
+import ./cover { Covered }
+import ./index { Index }
 import ./number_list
 
 // A product that has no code, and the number of its basket.
@@ -60,7 +61,7 @@ inline fn write_gaps(
 }
 
 fn code_batch(batch: Batch, first_basket: Int, table: CodeTable, index: Index) -> Coded {
-  Covered { symbols, ends } = index.cover(table.bundles, batch)
+  Covered { symbols, ends } = cover.cover(batch, index, table.bundles)
   sizes = List.filled_by(batch.count(), basket => u32(batch.at(basket).size))
   var coded = Coded { codes: BitString.new(), sizes, strays: [] }
   for at in table.code.write_all(symbols, edit coded.codes) {
