@@ -69,6 +69,7 @@ pub inline fn holds(sorted: [Product], product: Product) -> Bool {
   sorted.get(sorted.partition_point(other => other < product)) == product
 }
 
+// allow(slow-guard): it goes through the members anyway.
 pub fn Bundles.add(edit self, members: [Product]) -> ignorable Symbol {
   require members.size >= 2, every i in 1..members.size { members[i - 1] < members[i] }
 

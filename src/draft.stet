@@ -202,7 +202,7 @@ pub fn Draft.recount_early(self, edit trials: [Trial?]) {
 
 // Finishes a trial, and adds its bundle if that makes the file smaller.
 pub fn Draft.try_merge(edit self, edit trial: Trial) -> Symbol? {
-  tested claim if result is none {
+  claim if result is none {
     identical(@ledger, old @ledger)
   } else {
     @ledger.bits < old @ledger.bits
@@ -238,11 +238,7 @@ pub fn Draft.try_merge(edit self, edit trial: Trial) -> Symbol? {
 
 // Removes a bundle, unless that would make the file larger.
 pub fn Draft.try_prune(edit self, bundle: Symbol) -> Bool {
-  tested claim if result {
-    @ledger.bits <= old @ledger.bits
-  } else {
-    identical(@ledger, old @ledger)
-  }
+  claim if result { @ledger.bits <= old @ledger.bits } else { identical(@ledger, old @ledger) }
 
   (users, product_count) = (@users_of(bundle), @bundles.product_count)
   outcomes = @recount(users, (recounter, batch, edit scratch) => {

@@ -23,7 +23,7 @@ pub fn Learned.table(self, names: [Text]) -> CodeTable {
 
 // The pace only affects the speed.
 pub fn learn(training: Baskets, pace: Int = merging.default_pace) -> Learned {
-  tested claim result.saved_bits >= 0
+  claim result.saved_bits >= 0
 
   var draft = Draft.new(training), proposer = Proposer.new(), scales = Scales.new(draft)
   plain_bits = draft.ledger.bits

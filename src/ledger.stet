@@ -55,8 +55,8 @@ pub fn Ledger.bounds(self) -> Bounds? {
 
 // Makes the changes only if they save at least `least` bits. Nothing else changes a Ledger.
 pub fn Ledger.accept(edit self, changes: [Change], bundles: Bundles, least: Size) -> Bool {
-  tested claim result == ((old self).saving(changes, bundles) >= least)
-  tested claim if result { @bits <= old @bits - least } else { identical(self, old self) }
+  claim result == ((old self).saving(changes, bundles) >= least)
+  claim if result { @bits <= old @bits - least } else { identical(self, old self) }
 
   price = @price(changes, bundles)
   if price.saving < least { return false }

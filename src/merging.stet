@@ -22,6 +22,8 @@ pub fn merge_round(
   edit proposer: Proposer,
   pace: Int,
 ) -> List<Symbol> {
+  claim draft.ledger.bits <= old draft.ledger.bits
+
   proposals = proposer.propose(edit draft, active)
   var next = try_all(edit draft, proposals, edit proposer, pace)
   for proposal in proposals { next.extend([proposal.pair.0, proposal.pair.1]) }
@@ -42,6 +44,8 @@ fn try_all(
   edit proposer: Proposer,
   pace: Int,
 ) -> List<Symbol> {
+  claim draft.ledger.bits <= old draft.ledger.bits
+
   holders = copy draft.holders
   limit = draft.covers.limit()
   var accepted = List<Symbol>(), group = Group {}, finished = Group {}
@@ -84,6 +88,8 @@ fn decide(
   edit proposer: Proposer,
   edit accepted: List<Symbol>,
 ) {
+  claim draft.ledger.bits <= old draft.ledger.bits
+
   var is_spoiled = false
   for i, proposal in proposals {
     if is_outdated(proposal, draft) { continue }
