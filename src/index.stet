@@ -1,5 +1,4 @@
 // Finds the bundles that a basket may hold, without looking at the others.
-import hint
 import ./batch { Product }
 import ./bundles { Bundles, Symbol }
 
@@ -23,7 +22,6 @@ pub inline fn Entry.is_large(self) -> Bool { @rank < rank_of(0, near_count) }
 pub inline fn Entry.visit_members(self, bundles: Bundles, visit: fn(Product)) {
   for k in 0..near_count { visit(@near[k]) }
   if @is_large() {
-    hint.cold_path()
     for product in bundles.members(@symbol()) { visit(product) }
   }
 }
