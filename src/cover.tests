@@ -123,3 +123,21 @@ test "and so it does when one change runs along a whole chain of bundles" {
   lists = List.filled_by(15, i => [Product(i), Product(i + 1)].list())
   expect_repairs(16, lists, List.filled_by(16, product => Product(product)))
 }
+
+test "covers and repairs are right in a shop where each product is in many bundles" {
+  var rng = random.new(each(0..4))
+  product_count = each([12, 70])
+
+  shelf = List.filled_by(12, i => Product(i * product_count / 12))
+  lists = List.filled_by(900, _ => rng.sample(shelf, 2 + rng.below(7)).sorted())
+  products = shelf.filter(_ => rng.chance(0.8))
+  expect_repairs(product_count, lists, products)
+
+  var shop = Shop.of(product_count, lists), left = lists.list()
+  for i in 0..lists.size by 2 {
+    shop.index.withdraw(Symbol(product_count + i), lists[i])
+    left[i] = [0, Product.max_value()]
+  }
+
+  expect shop.symbols_for(products) == plain_symbols(product_count, left, products)
+}

@@ -1,6 +1,7 @@
 // Finds the bundles that a basket may hold, without looking at the others.
+import masks
 import ./batch { Product }
-import ./bundles { Bundles, Symbol }
+import ./bundles { Bundles, Symbol, holds }
 
 // A bundle's size with its bits flipped, above its symbol. Ranks sort in the order of the cover.
 pub type Rank = u64
@@ -35,6 +36,10 @@ pub type Index {
   spans: List<Span>,
   pub readonly entries: List<Entry> = [],
   partners: List<Product> = [],  // Each entry's second product, which rules most of them out.
+  // In a small shop that rules out too few. So each entry also has a bit for each of the `staples`,
+  // the most popular products, that's in its bundle.
+  staples: List<Product>,
+  signatures: List<u64> = [],
   // A product's row has two bits for each product under which a bundle that has it was ever filed.
   // The rows overlap, and products share bits, so those only mean that there may be one.
   links: List<u64>,
@@ -43,7 +48,9 @@ pub type Index {
 // `popularity` has about how often each product is bought. It only affects the speed.
 pub fn Index.new(take popularity: List<Int>) -> Index {
   links = List.filled(link_spacing * popularity.size + link_words, u64(0))
-  Index { spans: List.filled(popularity.size, Span {}), popularity, links }
+  products = List.filled_by(popularity.size, product => Product(product))
+  staples = products.sorted_by(product => -popularity[product]).first_items(64).list()
+  Index { spans: List.filled(popularity.size, Span {}), popularity, staples, links }
 }
 
 pub fn Index.add(edit self, symbol: Symbol, members: [Product]) {
@@ -53,6 +60,7 @@ pub fn Index.add(edit self, symbol: Symbol, members: [Product]) {
   if entry.is_large() { entry.near[near_count - 1] = members[0] }
 
   rarest = rarest_first[0]
+  signature = @signature(product => holds(members, product))
   for product in rarest_first[1..] {
     @links[link_spacing * Int(product) + link_word(rarest)] |= link_bits(rarest)
   }
@@ -62,13 +70,16 @@ pub fn Index.add(edit self, symbol: Symbol, members: [Product]) {
     (start, room) = (@entries.size, max(2 * Int(span.count), 1))
     @entries.grow_by(room, Entry {})
     @partners.grow_by(room, 0)
+    @signatures.grow_by(room, 0)
     @entries.copy_items(span.start, start, span.count)
     @partners.copy_items(span.start, start, span.count)
+    @signatures.copy_items(span.start, start, span.count)
     span.start = u32(start)
   }
 
   @entries[span.start + span.count] = entry
   @partners[span.start + span.count] = entry.near[1]
+  @signatures[span.start + span.count] = signature
   span.count += 1
 }
 
@@ -80,12 +91,19 @@ pub fn Index.withdraw(edit self, symbol: Symbol, members: [Product]) {
   for at in span.start..=last {
     if @entries[at].symbol() == symbol {
       (@entries[at], @partners[at]) = (@entries[last], @partners[last])
+      @signatures[at] = @signatures[last]
       span.count -= 1
       return
     }
   }
 
   panic("only a bundle that's in use is withdrawn")
+}
+
+inline fn Index.signature(self, has: fn(Product) -> Bool) -> u64 {
+  var bits = u64(0)
+  for k, staple in @staples { bits |= u64(has(staple)) << k }
+  bits
 }
 
 const link_words = 64
@@ -116,8 +134,8 @@ pub inline fn Links.may_have(self, product: Product) -> Bool {
 
 pub inline fn Index.prefetch(self, product: Product) { @partners.prefetch(@spans[product].start) }
 
-// Lists in `found`, from `start`, the entries that are filed under these products and whose second
-// product's state isn't 0. Returns where they end.
+// Lists in `found`, from `start`, the entries that are filed under these products, leaving out most
+// of those that have a product whose state is 0. Returns where they end.
 pub inline fn Index.find(
   self,
   products: [Product],
@@ -125,7 +143,7 @@ pub inline fn Index.find(
   start: Size,
   edit found: List<u32>,
 ) -> Size {
-  end = @gather(products, start, edit found)
+  end = @gather(products, states, start, edit found)
   partners = @partners[..]
   edit likely = found[start..end]
   var kept: Size = 0
@@ -140,13 +158,29 @@ pub inline fn Index.find(
 
 const row_size = 8
 
+// A product with more entries than this has them sifted by their signatures.
+const crowded = 32
+
 // Most products have few entries, so it writes a whole row for each, which needs no branch.
-inline fn Index.gather(self, products: [Product], start: Size, edit found: List<u32>) -> Size {
-  var end = start
+inline fn Index.gather(
+  self,
+  products: [Product],
+  states: [u8],
+  start: Size,
+  edit found: List<u32>,
+) -> Size {
+  var end = start, on_hand: u64? = none
   for product in products {
     span = @spans[product]
     if span.count > row_size or found.size < end + row_size {
       found.grow_to(end + span.count + 32 * row_size, 0)
+      if span.count > crowded {
+        signature = on_hand else @signature(staple => states[staple] != 0)
+        on_hand = signature
+        end += @sift(span, signature, edit found[end..])
+        continue
+      }
+
       for k in row_size..span.count { found[end + k] = span.start + k }
     }
 
@@ -157,4 +191,21 @@ inline fn Index.gather(self, products: [Product], start: Size, edit found: List<
   }
 
   end
+}
+
+// Lists a crowded span's entries whose staples are all on hand, and returns how many there are. Its
+// room is a whole number of rows.
+inline fn Index.sift(self, span: Span, on_hand: u64, edit found: [u32]) -> Size {
+  var count: Size = 0
+  for first in 0..Int(span.count) by crowded {
+    row = @signatures[span.start + first..][..crowded]
+    var passed = masks.bitmask_x32(k => row[k] & ~on_hand == 0)
+    while passed != 0 and first + passed.trailing_zeros() < span.count {
+      found[count] = u32(span.start + first + passed.trailing_zeros())
+      count += 1
+      passed &= passed - 1
+    }
+  }
+
+  count
 }
