@@ -2,7 +2,7 @@
 
 ## Open questions
 - Should it merge products that only meet by chance? Such a pair can save a few bits too. Trying them all made a million baskets 2% smaller and took 14 times as long. So a pair is tried only if it meets at least twice as often as chance would have it, and too often for luck, or if it promises a thousandth of the file. Learning stops when no such pair is left to try, and not when no possible bundle would help.
-- Must every count come from bitsets? Intersecting them finds the baskets that hold a product, a bundle or a proposal. But a symbol's partners are counted in one pass over its baskets, since an intersection for every pair grows with the square of the catalogue.
+- Must every count come from bitsets? Intersecting them finds the baskets that hold a product or a proposal, and a rare product's bitset is kept as the distances between its ones. But an accepted bundle keeps a list of the baskets that use it. And a symbol's partners are counted in one pass over its baskets, since an intersection for every pair grows with the square of the catalogue.
 - Should a packed file carry its code table? The spec doesn't say. It does here, unless it was packed with a table that was trained earlier, and then it needs that table to be unpacked.
 - Is a quantity part of a bundle? It isn't here, so two packs of pasta with one sauce use the same bundle as one of each.
 
@@ -19,7 +19,7 @@
 - A quantity is a whole number from 1 to 4,294,967,295. A product that's listed twice in a basket has its quantities added.
 - A blank line is an empty basket, and is kept. CR LF, and a byte-order mark at the start, are accepted and aren't kept.
 - The first bad line stops the run, and nothing is saved.
-- Baskets and products are numbered in 32 bits. Memory is the nearer limit, since all the baskets are held at once.
+- Baskets and products are numbered in 32 bits. Memory is the nearer limit, since packing holds all the baskets at once.
 - Sizes are compared in bits, and the file is then padded to a whole byte. A bundle that saves exactly nothing is pruned.
 - The same baskets always give the same file, on any number of cores.
 - `--table` takes any file that holds a table, whether from `train` or from `pack`. `unpack` only uses it for a file that has no table of its own.

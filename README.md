@@ -36,23 +36,39 @@ It exits with 1 for a bad line, a damaged file or the wrong table, and with 2 fo
 line or a file that can't be read or written.
 
 ## How it works
-1. Intersecting the products' bitsets finds the baskets that use a product or a bundle, and its most
-   promising partners there are proposed for a merge (src/holders.stet, src/proposals.stet).
-2. A basket is covered by the largest bundles first, with no overlaps (src/bundles.stet).
-3. A proposal is tried by recounting just the baskets that hold it (src/draft.stet). It's priced in
-   exact bits, for its place in the table and for the Huffman codes of the data (src/ledger.stet).
-4. Merging and pruning take turns until neither shrinks the file (src/learn.stet).
+1. The most promising partners of each product or bundle are proposed for a merge
+   (src/proposals.stet). Intersecting the products' bitsets finds the baskets that hold one
+   (src/holders.stet).
+2. A basket is covered by the largest bundles first, with no overlaps (src/cover.stet). Each bundle
+   is filed under its rarest product, so a basket looks at few of them (src/index.stet).
+3. A proposal is tried by recounting just the baskets that hold it (src/draft.stet), and in those
+   just the products that it frees (src/recount.stet, src/repair.stet). Several are recounted at
+   once, and then decided in order (src/merging.stet).
+4. It's priced in exact bits, for its place in the table and for the Huffman codes of the data
+   (src/ledger.stet, src/windows.stet).
+5. Merging and pruning take turns until neither shrinks the file (src/learn.stet). A bundle is
+   weighed again only on the baskets that have changed (src/scales.stet).
 
-The file format is at the top of src/packed.stet.
+The file format is at the top of src/packed.stet. For the same method with none of the speed, read
+src/plain.tests.
 
-| On four cores | Text | Packed | `pack` | `unpack` | Memory |
-|-|-:|-:|-:|-:|-:|
-| 1 million baskets, 5,000 products | 129 MB | 10.6 MB | 4 to 5 s | 0.4 s | 0.3 GB |
-| 5 million baskets, 50,000 products | 702 MB | 62.5 MB | 30 to 40 s | 2.4 s | 1.3 GB |
+## Speed
+| On four cores | Text | Packed | `pack` | `unpack` |
+|-|-:|-:|-:|-:|
+| 1 million baskets, 5,000 products | 129 MB | 10.6 MB | 0.8 s, 140 MB | 0.1 s, 30 MB |
+| 5 million baskets, 50,000 products | 702 MB | 62.5 MB | 5.5 s, 620 MB | 0.5 s, 90 MB |
+| A chain's month: 3 million baskets, 30,000 products | 512 MB | 49.6 MB | 6.5 s, 520 MB | 0.3 s, 80 MB |
 
-The first takes 14.5 MB with no bundles, 16.7 MB with xz and 23.6 MB with gzip. Learning is much
-slower if every basket is a random large share of a tiny shop, since thousands of bundles then
-compete for each one. Half a million such baskets, of 30 products, take two to three minutes.
+The first takes 14.5 MB with no bundles, 16.7 MB with xz and 23.6 MB with gzip. The month has 62,000
+bundles, and the next month is packed with its table in 0.85 s and 200 MB. `sh bench/time.sh` makes
+both months and times what `stet build` made.
+
+Learning is much slower if every basket is a random large share of a tiny shop, since thousands of
+bundles then compete for each one. Half a million such baskets, of 30 products, take half a minute.
+
+src/main.counts is a profile that saves about 5%. After rewriting busy code, take it again with
+`stet build --profile`, on `pack`, `pack --table` and `unpack`. Use small inputs, since counting is
+many times slower.
 
 ## What's proved, checked and tested
 - **Proved:** by the learner's own count of bits, a bundle is accepted only if the table and data
@@ -65,3 +81,6 @@ compete for each one. Half a million such baskets, of 30 products, take two to t
 - **Only tested:** reading and printing the text, the standard order, that bundles don't overlap,
   that new products can be stored, that damaged files and wrong tables are refused, that a save is
   all or nothing, and the speed on two million baskets.
+- **Tested against plain versions:** the fast parser, cover and learner give the same answers as
+  simple ones, on generated baskets. On up to two million, the files have the same checksums as
+  those that the program wrote before it was tuned.
