@@ -45,8 +45,8 @@ pub fn CodeTable.with_products(self, more: [Text]) -> CodeTable {
   CodeTable { names, bundles, code }
 }
 
-// Returns an index of the bundles, to cover baskets with. The codes' lengths show how popular each
-// product is.
+// Returns an index of the bundles that have codes, to cover baskets with. The codes' lengths show
+// how popular each product is.
 pub fn CodeTable.index(self) -> Index {
   var popularity = List.filled(@names.size, 0)
   for symbol in @code.symbols {
@@ -56,7 +56,7 @@ pub fn CodeTable.index(self) -> Index {
 
   var index = Index.new(popularity)
   for symbol in @names.size..@bundles.symbol_count() {
-    index.add(Symbol(symbol), @bundles.members(symbol))
+    if @code.has(symbol) { index.add(Symbol(symbol), @bundles.members(symbol)) }
   }
 
   index

@@ -88,6 +88,35 @@ test "products that training never saw, or never saw alone, come back" {
     == later_sample
 }
 
+// Learning never leaves such a bundle, but the format allows one, so --table accepts it.
+test "a table whose bundle has no code stores a basket that holds the bundle" {
+  training = basket_text.parse("a\nb\n")
+  trained = table_in(pack(training, plain.fitted_table(training, [[0, 1]])))
+  text = each("a, b\n", "a, b, c\n")
+  expect text_of(unpack(pack_with(basket_text.parse(text), trained), trained)) == text
+}
+
+// A table of these products and bundles. Only the symbols whose bits are set in `coded` have codes.
+fn any_table(names: [Text], sets: [u8], coded: u16) -> CodeTable {
+  products = List.filled_by(names.size, product => u32(product))
+  chosen = sets
+    .map(set => products.filter(product => (set >> product) & 1 != 0))
+    .filter(members => members.size >= 2)
+  usages = List.filled_by(names.size + chosen.size, symbol => Int((coded >> (symbol % 16)) & 1))
+  CodeTable.new(names.list(), chosen, usages)
+}
+
+test "any table stores any basket" (
+  known: Receipt,
+  sets: List<u8>,
+  coded: u16,
+  later: List<Receipt>,
+) {
+  trained = any_table(basket_text.parse(as_scanned([known])).names, sets, coded)
+  file = pack_with(basket_text.parse(as_scanned(later)), trained)
+  expect text_of(unpack(file, trained)) == in_standard_order(later)
+}
+
 test "a file that's packed with a trained table needs that very table" {
   file = pack_with(basket_text.parse(later_sample), table_in(pack_text(sample)))
   expect unpack(file) fails :no_table
