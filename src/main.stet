@@ -3,11 +3,11 @@ import cli
 import cores
 import io
 import system
+import ./audit { Audited }
 import ./basket_text
 import ./baskets { Baskets }
 import ./batch { Batch }
 import ./code_table { CodeTable }
-import ./learn { Learned }
 import ./made_up
 import ./packed
 import ./printer { Lines, Printer }
@@ -145,10 +145,9 @@ fn read_table(file: cli.File) -> CodeTable {
   }
 }
 
-fn learn_table(training: Baskets) -> (CodeTable, Learned) {
+fn learn_from(training: Baskets) -> Audited {
   cores.use_huge_pages()  // Learning reads large tables at random.
-  learned = learn.learn(training)
-  (learned.table(training.names), learned)
+  audit.learn_and_pack(training)
 }
 
 fn pack(file: cli.FileOrDash, options: Pack) {
@@ -159,8 +158,8 @@ fn pack(file: cli.FileOrDash, options: Pack) {
   (bytes, details) = if trained is some(table) {
     (packed.pack_with(all, table), report.unseen(packed.unseen_names(all, table).size))
   } else {
-    (table, learned) = learn_table(all)
-    (packed.pack(all, table), report.savings(all.names, learned, options.top))
+    Audited { file: learned_file, learned } = learn_from(all)
+    (learned_file, report.savings(all.names, learned, options.top))
   }
 
   save_and_report(options.out, bytes, report.packing(all, bytes.size) + details)
@@ -170,8 +169,8 @@ fn pack(file: cli.FileOrDash, options: Pack) {
 fn train(file: cli.FileOrDash, options: Train) {
   refuse_to_overwrite(file.path(), options.out)
   all = read_baskets(file)
-  (table, learned) = learn_table(all)
-  bytes = packed.pack(all.emptied(), table)
+  learned = learn_from(all).learned
+  bytes = packed.pack(all.emptied(), learned.table(all.names))
   details = report.savings(all.names, learned, options.top)
   save_and_report(options.out, bytes, report.training(all, bytes.size) + details)
 }

@@ -104,6 +104,13 @@ fn open(file: [u8], trained: CodeTable?, spacing: Spacing = Spacing {}) -> Conte
   }
 }
 
+// Returns the size of a file's table and codes, which are all that its bundles change. It's none
+// unless the file has its own table, with a code for every product that stands alone.
+pub fn description_bits(file: [u8]) -> Int? {
+  contents = open(file, none) catch _ { return none }
+  if contents.stray_count() > 0 { none } else { contents.start - 1 + contents.code_bits() }
+}
+
 // Returns the table that a file holds.
 pub fn table_in(file: [u8]) -> CodeTable fails Refusal {
   var input = bits.reader(checked_body(file))

@@ -11,6 +11,7 @@ import ./prefix_code { Code }
 pub type Contents {
   pub readonly table: CodeTable,
   body: [u8],
+  pub readonly start: Int,  // The position of the first bit after the table.
   stray_gaps: NumberList,
   strays: NumberList,
   sizes: NumberList,
@@ -20,7 +21,6 @@ pub type Contents {
   excesses: NumberList,
 }
 
-// `start` is the position of the first bit after the table.
 pub fn Contents.new(body: [u8], start: Int, take table: CodeTable, spacing: Spacing) -> Contents
     fails Malformed {
   stray_gaps = NumberList.new(body, start, spacing)
@@ -45,7 +45,18 @@ pub fn Contents.new(body: [u8], start: Int, take table: CodeTable, spacing: Spac
     fail Malformed {}
   }
 
-  Contents { table, body, stray_gaps, strays, sizes, code_sizes, codes, quantity_gaps, excesses }
+  Contents {
+    table,
+    body,
+    start,
+    stray_gaps,
+    strays,
+    sizes,
+    code_sizes,
+    codes,
+    quantity_gaps,
+    excesses,
+  }
 }
 
 // Returns how many products each code stands for, in the order of the codes. These are read at
@@ -81,6 +92,10 @@ fn survey_codes(
 fn items_passed(mark: Mark) -> i128 { mark.total + mark.count }
 
 pub fn Contents.count(self) -> Size { @sizes.end().count }
+
+pub fn Contents.stray_count(self) -> Size { @strays.end().count }
+
+pub fn Contents.code_bits(self) -> Int { @codes[@codes.size - 1].position - @codes[0].position }
 
 // Returns the baskets from `first` up to `end`, in the standard order.
 pub fn Contents.batch(self, first: Int, end: Int) -> Batch fails Malformed {

@@ -1,0 +1,92 @@
+import random
+import ./basket_text
+import ./baskets { Stored }
+import ./batch { Batch, Product }
+import ./made_up
+import ./plain
+import ./samples { Receipt, as_scanned }
+
+fn real_bits(all: Baskets, chosen: [List<Product>]) -> Int {
+  packed.description_bits(packed.pack(all, plain.fitted_table(all, chosen)))
+    else panic("a fitted table has a code for every product")
+}
+
+test "the size with no bundles is that of a real file" (receipts: List<Receipt>) {
+  all = basket_text.parse(as_scanned(receipts))
+  expect unbundled_bits(all) == real_bits(all, [])
+}
+
+test "bundles change nothing in a file's size but its description" (
+  receipts: List<Receipt>,
+  count: u8,
+) {
+  all = basket_text.parse(as_scanned(receipts))
+  chosen = samples.products_of(all).filter(members => members.size >= 2).first_items(count).list()
+  (bundled, unbundled) = (plain.fitted_table(all, chosen), plain.fitted_table(all, []))
+  added = 8 * (packed.pack(all, bundled).size - packed.pack(all, unbundled).size)
+  expect (added - (real_bits(all, chosen) - real_bits(all, []))).abs() < 8
+}
+
+test "a count that's off by one bit is noticed, and so is a product that was left with no code" {
+  all = basket_text.parse("a, b\n".repeat(100) + "c\n")
+  Audited { file, learned } = learn_and_pack(all)
+  expect is_as_counted(file, all, learned)
+  miscounted = Learned { ..learned, saved_bits: learned.saved_bits + each(-1, 1) }
+  expect not is_as_counted(file, all, miscounted)
+
+  forgetful = Learned { ..learned, alone: [0, 0, 0] }
+  expect packed.description_bits(packed.pack(all, forgetful.table(all.names))) is none
+}
+
+// Leaves out some of the bundles in turn, and packs a real file without it.
+fn expect_real_worths(all: Baskets, least_bundles: Size, tried: Size) {
+  bundles = learn_and_pack(all).learned.bundles
+  expect bundles.size >= least_bundles
+
+  chosen = bundles.map(bundle => bundle.members)
+  size = real_bits(all, chosen)
+  for i in 0..bundles.size by bundles.size.ceil_div(tried) {
+    var others = copy chosen
+    others.remove(i)
+    expect bundles[i].worth == real_bits(all, in_use(all, others)) - size
+  }
+}
+
+// A bundle that no basket uses is dropped from the table.
+fn in_use(all: Baskets, chosen: [List<Product>]) -> List<List<Product>> {
+  used = Set.of(plain.covers(all, chosen).flatten())
+  List.filled_by(chosen.size, i => i).filter(i => used.has(all.names.size + i)).map(i => chosen[i])
+}
+
+test "a bundle's listed bits are how much larger the real file is without it" {
+  set_time_limit(120s)
+  expect_real_worths(made_up.generate(1500, 100, 3), least_bundles: 15, tried: 40)
+}
+
+// Each basket has most of a few overlapping patterns, which are drawn from `shelf`.
+fn patterned(name_count: Size, shelf: [Product], count: Size, patterns_each: Size) -> Baskets {
+  var rng = random.new(name_count), batch = Batch {}
+  patterns = List.filled_by(shelf.size / 2, _ => rng.sample(shelf, rng.between(2, 5)))
+  for _ in 0..count {
+    for pattern in rng.sample(patterns, patterns_each) {
+      for product in pattern.filter(_ => rng.chance(0.9)) { batch.add_item(product, 1) }
+    }
+
+    batch.end_basket()
+  }
+
+  names = List.filled_by(name_count, product => product.zero_pad(5))
+  Baskets.of(names, [Stored.of(batch)], (_, product) => product)
+}
+
+test "and so they are where some products' numbers don't fit in 16 bits" {
+  set_time_limit(120s)
+  shelf = List.filled_by(24, i => Product(0x1_0000 - 12 + i))
+  expect_real_worths(patterned(0x1_0000 + 12, shelf, 600, 2), least_bundles: 10, tried: 4)
+}
+
+test "and where baskets are too long to have a record" {
+  set_time_limit(120s)
+  shelf = List.filled_by(600, i => Product(i))
+  expect_real_worths(patterned(600, shelf, 300, 50), least_bundles: 10, tried: 4)
+}
