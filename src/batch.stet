@@ -1,4 +1,6 @@
 // Some baskets that follow one another, laid out for a thread to work on.
+part proofs/batch
+
 import masks
 
 // A position in a list of product names.
@@ -13,6 +15,74 @@ pub data Batch {
   starts: List<Int> = [0],
   products: List<Product> = [],
   multiples: List<Multiple> = [],  // In order.
+}
+
+// The quantity of the item at a position.
+pub spec fn quantity_at(multiples: [Multiple], at: Int) -> u32 {
+  claim result >= 1
+
+  last = multiples.last() else return 1
+  if last.at == at { last.quantity } else { quantity_at(multiples[..multiples.size - 1], at) }
+}
+
+pub spec fn Batch.quantity_list(self) -> [u32] {
+  range_list(0, @products.size).map(at => quantity_at(@multiples, at))
+}
+
+// How many of a product the items from `start` up to `end` add up to.
+pub spec fn amount(
+  product: Int,
+  products: [Product],
+  quantities: [u32],
+  start: Int,
+  end: Int,
+) -> Int {
+  decreases end - start
+
+  if end <= start { return 0 }
+  amount(product, products, quantities, start, end - 1)
+    + share(product, products, quantities, end - 1)
+}
+
+pub spec fn share(product: Int, products: [Product], quantities: [u32], at: Int) -> Int {
+  if 0 <= at < min(products.size, quantities.size) and products[at] == product {
+    quantities[at]
+  } else {
+    0
+  }
+}
+
+// How many of a product a basket has.
+pub spec fn Batch.amount_in(self, basket: Int, product: Int) -> Int {
+  if not 0 <= basket < @starts.size - 1 { return 0 }
+  amount(product, @products, @quantity_list(), @starts[basket], @starts[basket + 1])
+}
+
+// The baskets follow one another, and every item is in one of them.
+pub spec fn are_starts(starts: [Int], item_count: Int) -> Bool {
+  starts.size > 0
+    and starts[0] == 0
+    and starts[starts.size - 1] == item_count
+    and never_falls(starts)
+}
+
+pub spec fn never_falls(numbers: [Int]) -> Bool {
+  every j in 0..numbers.size {
+    every i in 0..j { numbers[i] <= numbers[j] }
+  }
+}
+
+pub spec fn rises(products: [Product], start: Int, end: Int) -> Bool {
+  0 <= start <= end <= products.size and every j in start..end {
+    every i in start..j { products[i] < products[j] }
+  }
+}
+
+// Each basket is in order of product, and has each of its products once.
+pub spec fn Batch.is_standard(self) -> Bool {
+  are_starts(@starts, @products.size) and every basket in 0..@starts.size - 1 {
+    rises(@products, @starts[basket], @starts[basket + 1])
+  }
 }
 
 pub fn Batch.count(self) -> Size { @starts.size - 1 }
@@ -30,38 +100,153 @@ pub inline fn Batch.end_basket(edit self) { @starts.push(@products.size) }
 
 // Returns the quantity of every item.
 pub fn Batch.quantities(self) -> List<u32> {
+  claim result == @quantity_list()
+
   var quantities = List.filled(@products.size, u32(1))
-  for multiple in @multiples { quantities[multiple.at] = multiple.quantity }
+  for done, multiple in @multiples {
+    invariant every i in 0..quantities.size { quantities[i] == quantity_at(@multiples[..done], i) }
+
+    quantities[multiple.at] = multiple.quantity
+  }
+
   quantities
 }
 
 // Sorts each basket by product. A product that's listed twice has its quantities added, as when a
 // till scans it twice, and the caller has to have checked that the sum fits.
 pub fn Batch.sort(edit self) {
+  require @starts.first() == 0 and @starts.last() == @products.size
+  claim @is_standard() and @starts.size == old @starts.size
+  claim every basket in 0..@starts.size - 1 {
+    every product: Product {
+      @amount_in(basket, product) == (old self).amount_in(basket, product)
+    }
+  }
+
+  claim every product in @products { (old @products).has(product) }
+
   places = sorted_places(@starts, edit @products)
+  spec given = @quantity_list()
   var products = List.filled(places.size, Product(0)), quantities = List.filled(places.size, u32(0))
   if @multiples.is_empty() {
     for i, place in places {
+      invariant is_moved(@products, given, places, i, products, quantities)
+
+      proof one_more_moved(@products, given, @starts, places, i, products, quantities)
       products[place] = @products[i]
       quantities[place] += 1
     }
   } else {
     for i, quantity in @quantities() {
+      invariant is_moved(@products, given, places, i, products, quantities)
+
+      proof one_more_moved(@products, given, @starts, places, i, products, quantities)
       products[places[i]] = @products[i]
       quantities[places[i]] += quantity
     }
   }
 
+  prove every basket in 0..@starts.size - 1 {
+    is_sorted_copy(
+      @products,
+      given,
+      @starts[basket],
+      @starts[basket + 1],
+      products,
+      quantities,
+      @starts[basket],
+      @starts[basket + 1],
+    )
+  } by {
+    moved_basket_is_sorted(
+      @products,
+      given,
+      places,
+      products,
+      quantities,
+      @starts[basket],
+      @starts[basket + 1],
+    )
+  }
+
+  prove every k in 0..products.size { quantities[k] == 0 or @products.has(products[k]) }
+
   @products = products
-  if quantities.has(0) { @close_gaps(edit quantities) }
+  spec moved = self
+  spec spread = quantities
+  if quantities.has(0) {
+    @close_gaps(edit quantities)
+    prove every basket in 0..@starts.size - 1 {
+      is_sorted_copy(
+        old @products,
+        given,
+        moved.starts[basket],
+        moved.starts[basket + 1],
+        @products,
+        quantities,
+        @starts[basket],
+        @starts[basket + 1],
+      )
+    } by {
+      closing_keeps_basket(
+        moved.products,
+        spread,
+        @products,
+        quantities,
+        moved.starts[basket],
+        moved.starts[basket + 1],
+      )
+    }
+
+    proof closing_keeps_basket(moved.products, spread, @products, quantities, 0, spread.size)
+  }
+
+  prove quantities.size == @products.size and every quantity in quantities { quantity > 0 }
+  prove are_starts(@starts, @products.size)
+  prove every basket in 0..@starts.size - 1 {
+    is_sorted_copy(
+      old @products,
+      given,
+      moved.starts[basket],
+      moved.starts[basket + 1],
+      @products,
+      quantities,
+      @starts[basket],
+      @starts[basket + 1],
+    )
+  }
+
   @multiples = multiples_in(quantities)
+  prove @quantity_list() == quantities
 }
 
 // Drops the places that repeated products have left empty.
 fn Batch.close_gaps(edit self, edit quantities: List<u32>) {
+  proved require are_starts(@starts, @products.size) and quantities.size == @products.size
+  claim is_closed(old @products, old quantities, old quantities.size, @products, quantities)
+  claim @products.size == quantities.size == filled(old quantities, old quantities.size)
+  claim @starts.size == old @starts.size and are_starts(@starts, @products.size)
+  claim every i, start in @starts { start == filled(old quantities, (old @starts)[i]) }
+
   var kept = 0, from = 0
   for basket in 1..@starts.size {
+    invariant from == (old @starts)[basket - 1] and kept == filled(old quantities, from)
+    invariant is_closed(old @products, old quantities, from, @products, quantities)
+    invariant every k in from..quantities.size {
+      @products[k] == (old @products)[k] and quantities[k] == (old quantities)[k]
+    }
+
+    invariant every k, start in @starts {
+      start == if k < basket { filled(old quantities, (old @starts)[k]) } else { (old @starts)[k] }
+    }
+
     for i in from..@starts[basket] {
+      invariant kept == filled(old quantities, i)
+      invariant is_closed(old @products, old quantities, i, @products, quantities)
+      invariant every k in i..quantities.size {
+        @products[k] == (old @products)[k] and quantities[k] == (old quantities)[k]
+      }
+
       quantity = quantities[i]
       (@products[kept], quantities[kept]) = (@products[i], quantity)
       kept += Int(quantity > 0)
@@ -75,12 +260,28 @@ fn Batch.close_gaps(edit self, edit quantities: List<u32>) {
   quantities.truncate(kept)
 }
 
+// The multiples give the first `end` quantities, and no others.
+pub spec fn lists_multiples(multiples: [Multiple], quantities: [u32], end: Int) -> Bool {
+  every i in 0..quantities.size {
+    quantity_at(multiples, i) == if i < end { max(quantities[i], 1) } else { 1 }
+  }
+}
+
 pub simd fn multiples_in(quantities: [u32]) -> List<Multiple> {
+  claim lists_multiples(result, quantities, quantities.size)
+
   var multiples = List<Multiple>(), at: Size = 0
   while at + 64 <= quantities.size {
+    invariant at <= quantities.size and lists_multiples(multiples, quantities, at)
+
     var found = masks.bitmask_x64(k => quantities[at + k] > 1)
+    spec var from = 0
     while found != 0 {
+      invariant 0 <= from <= 64 and lists_multiples(multiples, quantities, at + from)
+      invariant every k in 0..64 { has_bit(found, k) == (k >= from and quantities[at + k] > 1) }
+
       i = at + masks.first_set_bit(found)
+      spec from = i - at + 1
       multiples.push(Multiple { at: i, quantity: quantities[i] })
       found = masks.clear_first_set_bit(found)
     }
@@ -89,6 +290,8 @@ pub simd fn multiples_in(quantities: [u32]) -> List<Multiple> {
   }
 
   for i in at..quantities.size {
+    invariant lists_multiples(multiples, quantities, i)
+
     if quantities[i] > 1 { multiples.push(Multiple { at: i, quantity: quantities[i] }) }
   }
 
@@ -104,27 +307,28 @@ const most_to_compare = 256
 // Returns where each item belongs once its basket is sorted. Equal products get the same place.
 // `products` is padded meanwhile, so that a whole vector can be read at any item.
 simd fn sorted_places(starts: [Int], edit products: List<Product>) -> List<Int> {
+  require starts.first() == 0 and starts.last() == products.size
+  claim products == old products
+    and result.size == products.size
+    and are_starts(starts, products.size)
+  claim are_places(products, starts, result, starts.size - 1)
+
   size = products.size
   products.grow_by(lanes, 0)
   var places = List.filled(size + lanes, 0)
   for basket in 1..starts.size {
+    invariant never_falls(starts[..basket]) and are_places(products, starts, places, basket - 1)
+
     (start, end) = (starts[basket - 1], starts[basket])
     items = products[start..end]
+    spec before = places
     if items.size > most_to_compare {
       place_by_sorting(items, start, edit places[start..end])
-      continue
+    } else {
+      place_by_comparing(products, start, end, edit places)
     }
 
-    for at in start..end by lanes {
-      row = products[at..at + lanes]
-      var smaller = [u32(0); lanes]
-      for other in items {
-        for k in 0..lanes { smaller[k] = smaller[k] +% u32(other < row[k]) }
-      }
-
-      edit found = places[at..at + lanes]
-      for k in 0..lanes { found[k] = start + smaller[k] }
-    }
+    proof one_more_placed(products, starts, before, places, basket - 1)
   }
 
   products.truncate(size)
@@ -132,9 +336,60 @@ simd fn sorted_places(starts: [Int], edit products: List<Product>) -> List<Int> 
   places
 }
 
+// It may also write the places of a few items past the basket's end.
+inline fn place_by_comparing(products: [Product], start: Int, end: Int, edit places: [Int]) {
+  proved require 0 <= start <= end <= min(products.size, start + most_to_compare)
+  claim keeps_order(products, places, start, end)
+  claim every i in 0..min(start, places.size) { places[i] == (old places)[i] }
+
+  items = products[start..end]
+  for at in start..end by lanes {
+    invariant every i in 0..min(start, places.size) { places[i] == (old places)[i] }
+    invariant every i in start..min(at, end) {
+      i < places.size and places[i] == start + count_below(items, products[i])
+    }
+
+    row = products[at..at + lanes]
+    var smaller = [u32(0); lanes]
+    for done, other in items {
+      invariant every k in 0..lanes { smaller[k] == count_below(items[..done], row[k]) }
+
+      for k in 0..lanes { smaller[k] = smaller[k] +% u32(other < row[k]) }
+    }
+
+    edit found = places[at..at + lanes]
+    for k in 0..lanes { found[k] = start + smaller[k] }
+  }
+
+  prove every i in start..end {
+    i < places.size and places[i] == start + count_below(items, products[i])
+  }
+
+  proof counts_keep_order(products, places, start, end)
+}
+
 fn place_by_sorting(items: [Product], start: Int, edit places: [Int]) {
+  proved require places.size == items.size
+  claim every place in places { start <= place < start + items.size }
+  claim every i in 0..items.size {
+    every j in 0..items.size { (items[i] < items[j]) == (places[i] < places[j]) }
+  }
+
   order = List.filled_by(items.size, i => i).sorted_by(i => items[i])
+  prove every i in order { 0 <= i < items.size }
+  prove every i in 0..items.size { order.has(i) }
+  prove every b in 0..order.size {
+    every a in 0..b { order[a] != order[b] and items[order[a]] <= items[order[b]] }
+  }
+
   for rank, i in order {
+    invariant every a in 0..rank { start <= places[order[a]] <= start + a }
+    invariant every a in 0..rank {
+      every b in 0..rank {
+        (items[order[a]] < items[order[b]]) == (places[order[a]] < places[order[b]])
+      }
+    }
+
     is_repeat = rank > 0 and items[order[rank - 1]] == items[i]
     places[i] = if is_repeat { places[order[rank - 1]] } else { start + rank }
   }

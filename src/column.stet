@@ -2,9 +2,23 @@
 
 pub type Column = bytes(List<u8>) | halves(List<u16>) | words(List<u32>)
 
+pub spec fn Column.items(self) -> [u32] {
+  match self {
+    :bytes(numbers) => numbers.map(number => u32(number))
+    :halves(numbers) => numbers.map(number => u32(number))
+    :words(numbers) => numbers
+  }
+}
+
 pub simd fn Column.of(numbers: [u32]) -> Column {
+  claim result.items() == numbers
+
   var all_bits = u32(0)
-  for number in numbers { all_bits |= number }
+  for at, number in numbers {
+    invariant every earlier in numbers[..at] { earlier <= all_bits }
+
+    all_bits |= number
+  }
 
   // The numbers fit, as `all_bits` has shown.
   if all_bits <= 0xff {
@@ -17,6 +31,8 @@ pub simd fn Column.of(numbers: [u32]) -> Column {
 }
 
 pub simd fn Column.numbers(self) -> List<u32> {
+  claim result == @items()
+
   match self {
     :bytes(numbers) => numbers.map(number => u32(number))
     :halves(numbers) => numbers.map(number => u32(number))

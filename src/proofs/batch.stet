@@ -1,0 +1,320 @@
+// Why a batch's sort keeps every quantity. It finds each item's place, moves the items there, and
+// then closes the gaps that repeated products have left.
+part of batch
+
+spec fn count_below(items: [Product], product: Product) -> Int {
+  claim 0 <= result <= items.size
+
+  last = items.last() else return 0
+  count_below(items[..items.size - 1], product) + Int(last < product)
+}
+
+proof fn larger_has_more_below(items: [Product], at: Int, larger: Product) {
+  require 0 <= at < items.size
+  claim count_below(items, items[at]) < items.size
+  claim if items[at] < larger { count_below(items, items[at]) < count_below(items, larger) }
+
+  if at < items.size - 1 { larger_has_more_below(items[..items.size - 1], at, larger) }
+  no_fewer_below(items[..items.size - 1], items[at], larger)
+}
+
+proof fn no_fewer_below(items: [Product], product: Product, larger: Product) {
+  claim if product <= larger { count_below(items, product) <= count_below(items, larger) }
+}
+
+// A basket's places are its own, and compare as its products do.
+spec fn keeps_order(products: [Product], places: [Int], start: Int, end: Int) -> Bool {
+  every i in start..end {
+    0 <= i < min(products.size, places.size) and start <= places[i] < end
+  }
+    and every i in start..end {
+      every j in start..end { (products[i] < products[j]) == (places[i] < places[j]) }
+    }
+}
+
+proof fn counts_keep_order(products: [Product], places: [Int], start: Int, end: Int) {
+  require 0 <= start <= end <= products.size
+  require every i in start..end {
+    i < places.size and places[i] == start + count_below(products[start..end], products[i])
+  }
+
+  claim keeps_order(products, places, start, end)
+
+  prove every i in start..end { places[i] < end } by {
+    larger_has_more_below(products[start..end], i - start, 0)
+  }
+
+  prove every i in start..end {
+    every j in start..end {
+      if products[i] < products[j] { places[i] < places[j] }
+    }
+  } by {
+    larger_has_more_below(products[start..end], i - start, products[j])
+  }
+}
+
+// The first `count` baskets have their places, and no item's place is in another basket.
+spec fn are_places(products: [Product], starts: [Int], places: [Int], count: Int) -> Bool {
+  0 <= count < starts.size
+    and 0 <= starts[count] <= min(products.size, places.size)
+    and (every basket in 0..count {
+      keeps_order(products, places, starts[basket], starts[basket + 1])
+    })
+    and (every basket in 0..=count {
+      every i in 0..starts[count] { (i < starts[basket]) == (places[i] < starts[basket]) }
+    })
+    and every i in 0..starts[count] {
+      every j in 0..starts[count] {
+        if places[i] == places[j] { products[i] == products[j] }
+      }
+    }
+}
+
+proof fn one_more_placed(
+  products: [Product],
+  starts: [Int],
+  before: [Int],
+  places: [Int],
+  count: Int,
+) {
+  require are_places(products, starts, before, count) and count + 1 < starts.size
+  require never_falls(starts[..count + 1]) and starts[count] <= starts[count + 1] <= products.size
+  require places.size == before.size and every i in 0..starts[count] { places[i] == before[i] }
+  require keeps_order(products, places, starts[count], starts[count + 1])
+  claim are_places(products, starts, places, count + 1) and never_falls(starts[..count + 2])
+
+  prove every basket in 0..=count { starts[basket] <= starts[count] }
+  prove starts[count + 1] <= places.size
+  prove every basket in 0..count {
+    keeps_order(products, places, starts[basket], starts[basket + 1])
+  }
+}
+
+// The total quantity that the items from `start` up to `end` bring to a place.
+spec fn load(place: Int, places: [Int], quantities: [u32], start: Int, end: Int) -> Int {
+  decreases end - start
+
+  if end <= start { return 0 }
+  is_there = 0 < end <= min(places.size, quantities.size) and places[end - 1] == place
+  load(place, places, quantities, start, end - 1)
+    + if is_there { Int(quantities[end - 1]) } else { 0 }
+}
+
+// The first `count` items have been moved to their places.
+spec fn is_moved(
+  products: [Product],
+  quantities: [u32],
+  places: [Int],
+  count: Int,
+  moved: [Product],
+  sums: [u32],
+) -> Bool {
+  0 <= count <= products.size
+    and products.size == quantities.size == places.size == moved.size == sums.size
+    and (every i in 0..count {
+      0 <= places[i] < moved.size and moved[places[i]] == products[i]
+    })
+    and (every k in 0..sums.size { sums[k] == load(k, places, quantities, 0, count) })
+    and every k in 0..sums.size {
+      sums[k] == 0 or any i in 0..count { places[i] == k }
+    }
+}
+
+proof fn one_more_moved(
+  products: [Product],
+  quantities: [u32],
+  starts: [Int],
+  places: [Int],
+  i: Int,
+  moved: [Product],
+  sums: [u32],
+) {
+  require is_moved(products, quantities, places, i, moved, sums) and i < products.size
+  require are_starts(starts, products.size)
+    and are_places(products, starts, places, starts.size - 1)
+  claim 0 <= places[i] < sums.size
+  claim if u32.of(sums[places[i]] + quantities[i]) is some(sum) {
+    is_moved(
+      products,
+      quantities,
+      places,
+      i + 1,
+      moved.with_item_at(places[i], products[i]),
+      sums.with_item_at(places[i], sum),
+    )
+  }
+}
+
+// The second run of items has as many of each product as the first. Apart from its gaps, it's in
+// order and has no product twice.
+spec fn is_sorted_copy(
+  products: [Product],
+  quantities: [u32],
+  start: Int,
+  end: Int,
+  sorted: [Product],
+  sums: [u32],
+  from: Int,
+  to: Int,
+) -> Bool {
+  rises_between_gaps(sorted, sums, from, to) and every product: Product {
+    amount(product, sorted, sums, from, to) == amount(product, products, quantities, start, end)
+  }
+}
+
+spec fn rises_between_gaps(products: [Product], quantities: [u32], start: Int, end: Int) -> Bool {
+  0 <= start <= end <= min(products.size, quantities.size) and every j in start..end {
+    every i in start..j {
+      quantities[i] == 0 or quantities[j] == 0 or products[i] < products[j]
+    }
+  }
+}
+
+// If one item at most has a share of a product, that's its amount.
+proof fn amount_of_one(
+  product: Int,
+  products: [Product],
+  quantities: [u32],
+  start: Int,
+  end: Int,
+  at: Int,
+) {
+  require every i in start..end { i == at or share(product, products, quantities, i) == 0 }
+  decreases end - start
+  claim amount(product, products, quantities, start, end)
+    == if start <= at < end { share(product, products, quantities, at) } else { 0 }
+
+  if start < end {
+    amount_of_one(product, products, quantities, start, end - 1, at)
+  }
+}
+
+proof fn load_is_amount(
+  place: Int,
+  places: [Int],
+  product: Int,
+  products: [Product],
+  quantities: [u32],
+  start: Int,
+  end: Int,
+  count: Int,
+) {
+  require 0 <= start <= end
+    and 0 <= count <= products.size
+    and products.size == quantities.size == places.size
+  require every i in 0..count {
+    (places[i] == place) == (start <= i < end and products[i] == product)
+  }
+
+  decreases count
+  claim load(place, places, quantities, 0, count)
+    == amount(product, products, quantities, start, min(end, count))
+
+  if count > 0 {
+    load_is_amount(place, places, product, products, quantities, start, end, count - 1)
+  }
+}
+
+proof fn moved_basket_is_sorted(
+  products: [Product],
+  quantities: [u32],
+  places: [Int],
+  moved: [Product],
+  sums: [u32],
+  start: Int,
+  end: Int,
+) {
+  require is_moved(products, quantities, places, products.size, moved, sums)
+  require 0 <= start <= end <= products.size and keeps_order(products, places, start, end)
+  require every i in 0..products.size { (start <= i < end) == (start <= places[i] < end) }
+  claim is_sorted_copy(products, quantities, start, end, moved, sums, start, end)
+
+  prove every k in start..end {
+    sums[k] == 0 or any i in start..end { places[i] == k and products[i] == moved[k] }
+  }
+
+  prove rises_between_gaps(moved, sums, start, end)
+  prove every i in start..end {
+    amount(products[i], moved, sums, start, end)
+      == amount(products[i], products, quantities, start, end)
+  } by {
+    amount_of_one(products[i], moved, sums, start, end, places[i])
+    load_is_amount(places[i], places, products[i], products, quantities, start, end, products.size)
+  }
+
+  prove every product: Product {
+    if every i in start..end { products[i] != product } {
+      amount(product, moved, sums, start, end) == amount(product, products, quantities, start, end)
+    }
+  } by {
+    amount_of_one(product, moved, sums, start, end, -1)
+    amount_of_one(product, products, quantities, start, end, -1)
+  }
+}
+
+// How many of the places before `end` aren't gaps.
+spec fn filled(quantities: [u32], end: Int) -> Int {
+  decreases end
+  claim 0 <= result <= max(end, 0)
+
+  if end <= 0 {
+    0
+  } else {
+    filled(quantities, end - 1) + Int(end <= quantities.size and quantities[end - 1] > 0)
+  }
+}
+
+proof fn filled_rises(quantities: [u32], start: Int, end: Int) {
+  about filled(quantities, start), filled(quantities, end)
+  claim if start <= end { filled(quantities, start) <= filled(quantities, end) }
+  claim if 0 <= start < min(end, quantities.size) and quantities[start] > 0 {
+    filled(quantities, start) < filled(quantities, end)
+  }
+}
+
+// The items before `end` have been moved up over the gaps.
+spec fn is_closed(
+  products: [Product],
+  quantities: [u32],
+  end: Int,
+  closed: [Product],
+  sums: [u32],
+) -> Bool {
+  0 <= end <= products.size and products.size == quantities.size and every i in 0..end {
+    at = filled(quantities, i)
+    quantities[i] == 0
+      or at < min(closed.size, sums.size)
+        and closed[at] == products[i]
+        and sums[at] == quantities[i]
+  }
+}
+
+proof fn closing_keeps_basket(
+  products: [Product],
+  quantities: [u32],
+  closed: [Product],
+  sums: [u32],
+  start: Int,
+  end: Int,
+) {
+  require is_closed(products, quantities, products.size, closed, sums)
+    and 0 <= start <= end <= products.size
+  require closed.size == sums.size == filled(quantities, products.size)
+  decreases end - start
+  claim every k in filled(quantities, start)..filled(quantities, end) {
+    sums[k] > 0 and any i in start..end { quantities[i] > 0 and products[i] == closed[k] }
+  }
+
+  claim if rises_between_gaps(products, quantities, start, end) {
+    rises_between_gaps(closed, sums, filled(quantities, start), filled(quantities, end))
+  }
+
+  claim every product: Product {
+    amount(product, closed, sums, filled(quantities, start), filled(quantities, end))
+      == amount(product, products, quantities, start, end)
+  }
+
+  if start < end {
+    closing_keeps_basket(products, quantities, closed, sums, start, end - 1)
+  }
+}
