@@ -1,6 +1,6 @@
 import random
 import ./basket_text
-import ./baskets { Stored }
+import ./baskets { Numbering, Stored }
 import ./batch { Batch, Product }
 import ./made_up
 import ./plain
@@ -76,7 +76,7 @@ fn patterned(name_count: Size, shelf: [Product], count: Size, patterns_each: Siz
   }
 
   names = List.filled_by(name_count, product => product.zero_pad(5))
-  Baskets.of(names, [Stored.of(batch)], (_, product) => product)
+  Baskets.of(names, [Stored.of(batch)], [Numbering { known: name_count }])
 }
 
 test "and so they are where some products' numbers don't fit in 16 bits" {

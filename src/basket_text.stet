@@ -1,7 +1,7 @@
 // Reads baskets as text. Each line is a basket, such as `pasta*2, tomato sauce`.
 import masks
 import parallel
-import ./baskets { Baskets, Stored }
+import ./baskets { Baskets, Numbering, Stored }
 import ./batch { Batch, Product, Quantity }
 import ./dictionary { Dictionary, Key }
 
@@ -32,9 +32,6 @@ pub type Parser {
   line_count: Int = 0,
 }
 
-// In a batch, the products from `known` up stand for those in `others`.
-data Numbering { known: Size, others: List<Product> }
-
 pub fn Parser.new() -> Parser { Parser {} }
 
 // Adds whole lines. Only the last line of the last part may lack its newline.
@@ -57,10 +54,7 @@ pub fn Parser.add_pieces(edit self, take pieces: List<Piece>) fails BadLine {
 pub fn Parser.finish(take self) -> Baskets {
   Parser { products, batches, numberings, .. } = take self
   names = products.names().map(name => "{name.utf8() else panic("each name was checked")}")
-  Baskets.of(names, batches, (number, product) => {
-    known = numberings[number].known
-    if product < known { product } else { numberings[number].others[product - known] }
-  })
+  Baskets.of(names, batches, numberings)
 }
 
 pub fn parse(text: [u8]) -> Baskets fails BadLine {

@@ -73,7 +73,7 @@ fn expect_same_as_plain(text: [u8]) {
   parser.add("a, 5012345678900, fifteen letters, a name of sixteen, ab, aa\n")
   if text.is_empty() { return }
   (found, expected) = (parser.parse_piece(text), parser.parse_plainly(text))
-  expect found.baskets == expected.baskets
+  expect found.baskets.batch() == expected.baskets.batch()
   expect found.new_names == expected.new_names and found.problem == expected.problem
 }
 

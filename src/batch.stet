@@ -85,6 +85,59 @@ pub spec fn Batch.is_standard(self) -> Bool {
   }
 }
 
+pub spec fn Batch.is_within(self, product_count: Int) -> Bool {
+  every product in @products { product < product_count }
+}
+
+// The names are sorted by their bytes, with no repeats.
+pub spec fn are_in_order(names: [Text]) -> Bool {
+  every j in 0..names.size {
+    every i in 0..j { names[i] < names[j] }
+  }
+}
+
+// The name of each item.
+pub spec fn Batch.labels(self, names: [Text]) -> [[u8]?] {
+  @products.map(product => if product < names.size { some(names[product].bytes) } else { none })
+}
+
+// How many the items with this name add up to, from `start` up to `end`.
+pub spec fn named_amount(
+  name: [u8],
+  labels: [[u8]?],
+  multiples: [Multiple],
+  start: Int,
+  end: Int,
+) -> Int {
+  decreases end - start
+
+  if end <= start { return 0 }
+  is_it = 0 < end <= labels.size and labels[end - 1] == name
+  named_amount(name, labels, multiples, start, end - 1)
+    + if is_it { Int(quantity_at(multiples, end - 1)) } else { 0 }
+}
+
+// Each basket of one batch has as many of every name as that basket of the other.
+pub spec fn is_same_shopping(
+  one: Batch,
+  labels: [[u8]?],
+  other: Batch,
+  other_labels: [[u8]?],
+) -> Bool {
+  one.starts.size == other.starts.size and every basket in 0..one.starts.size - 1 {
+    every name: List<u8> {
+      named_amount(name, labels, one.multiples, one.starts[basket], one.starts[basket + 1])
+        == named_amount(
+          name,
+          other_labels,
+          other.multiples,
+          other.starts[basket],
+          other.starts[basket + 1],
+        )
+    }
+  }
+}
+
 pub fn Batch.count(self) -> Size { @starts.size - 1 }
 
 pub inline fn Batch.at(self, basket: Int) -> [Product] {

@@ -1,7 +1,7 @@
 // Makes up a shop and its customers' baskets. A basket has some loose products, and parts of some
 // habits, which are sets of products that go together.
 import random
-import ./baskets { Baskets, Stored }
+import ./baskets { Baskets, Numbering, Stored }
 import ./batch { Batch, Product, Quantity }
 
 // The commonest habits, in order. The shop gets more of them at random.
@@ -61,7 +61,8 @@ pub fn generate(count: Size, product_count: ProductCount, seed: Int) -> Baskets 
     }
   }
 
-  Baskets.of(names, batches, (_, product) => product)
+  numberings = List.filled(batches.size, Numbering { known: names.size })
+  Baskets.of(names, batches, numberings)
 }
 
 // Returns the names in order of how often each is bought by itself.
@@ -109,8 +110,9 @@ fn pick_quantity(edit rng: random.Rng) -> Quantity {
 }
 
 test "a seed gives the same baskets each time, and another seed gives others" {
-  expect generate(50, 100, 1) == generate(50, 100, 1)
-  expect generate(50, 100, 1) != generate(50, 100, 2)
+  (first, again, other) = (generate(50, 100, 1), generate(50, 100, 1), generate(50, 100, 2))
+  expect first.names == again.names and first.batch(0) == again.batch(0)
+  expect first.batch(0) != other.batch(0)
 }
 
 test "the baskets are in the standard order" (seed: Int) {

@@ -318,3 +318,74 @@ proof fn closing_keeps_basket(
     closing_keeps_basket(products, quantities, closed, sums, start, end - 1)
   }
 }
+
+// If a name is on just the items that are some product, it has that product's amount.
+proof fn name_has_amount(
+  batch: Batch,
+  labels: [[u8]?],
+  name: [u8],
+  product: Int,
+  start: Int,
+  end: Int,
+) {
+  require labels.size == batch.products.size
+  require every i, label in labels { (label == name) == (batch.products[i] == product) }
+  decreases end - start
+  claim named_amount(name, labels, batch.multiples, start, end)
+    == amount(product, batch.products, batch.quantity_list(), start, end)
+  claim if not 0 <= product <= Product.max_value() {
+    named_amount(name, labels, batch.multiples, start, end) == 0
+  }
+
+  if start < end {
+    name_has_amount(batch, labels, name, product, start, end - 1)
+  }
+}
+
+pub proof fn same_amounts_by_name(one: Batch, other: Batch, names: [Text]) {
+  require are_in_order(names) and one.starts.size == other.starts.size
+  require every basket in 0..one.starts.size - 1 {
+    every product: Product {
+      one.amount_in(basket, product) == other.amount_in(basket, product)
+    }
+  }
+
+  claim is_same_shopping(one, one.labels(names), other, other.labels(names))
+
+  prove every basket in 0..one.starts.size - 1 {
+    every name: List<u8> {
+      named_amount(
+        name,
+        one.labels(names),
+        one.multiples,
+        one.starts[basket],
+        one.starts[basket + 1],
+      )
+        == named_amount(
+          name,
+          other.labels(names),
+          other.multiples,
+          other.starts[basket],
+          other.starts[basket + 1],
+        )
+    }
+  } by {
+    product = names.find_where(known => known.bytes == name) else -1
+    name_has_amount(
+      one,
+      one.labels(names),
+      name,
+      product,
+      one.starts[basket],
+      one.starts[basket + 1],
+    )
+    name_has_amount(
+      other,
+      other.labels(names),
+      name,
+      product,
+      other.starts[basket],
+      other.starts[basket + 1],
+    )
+  }
+}
