@@ -11,6 +11,7 @@ pub fn learn_and_pack(all: Baskets) -> Audited {
   // The bundles save just the bits that the report says, and never make the file larger.
   claim packed.description_bits(result.file) == unbundled_bits(all) - result.learned.saved_bits
   claim result.learned.saved_bits >= 0
+  claim packed.restores(result.file, none, all)
 
   learned = learn.learn(all)
   Audited { file: pack_as_counted(all, learned), learned }

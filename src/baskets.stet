@@ -119,7 +119,7 @@ pub type Baskets {
   pub readonly names: List<Text>,
   pub readonly batches: List<Stored>,
   // How many baskets and items come before each batch, and then how many there are in all.
-  firsts: List<Int>,
+  pub readonly firsts: List<Int>,
   item_firsts: List<Int>,
 }
   // The baskets are in the standard order: the names are sorted, each basket is sorted by product,
@@ -130,6 +130,7 @@ pub type Baskets {
   }
   claim @firsts.size == @batches.size + 1 and @firsts[0] == 0
   claim every i, stored in @batches { @firsts[i + 1] == @firsts[i] + stored.count }
+  claim batch.never_falls(@firsts)
 
 // Puts baskets into the standard order. `names` may be in any order, and a batch's numbering says
 // where in it that batch's products are.
@@ -167,7 +168,7 @@ pub fn Baskets.of(names: [Text], take batches: List<Stored>, numberings: [Number
 
   var firsts: List<Int> = [0], item_firsts: List<Int> = [0]
   for i, stored in batches {
-    invariant firsts.size == i + 1 and firsts[0] == 0
+    invariant firsts.size == i + 1 and firsts[0] == 0 and batch.never_falls(firsts)
     invariant every k in 0..i { firsts[k + 1] == firsts[k] + batches[k].count }
 
     firsts.push(firsts[i] + stored.count)

@@ -7,7 +7,7 @@ import crc
 import cursor/bits { Reader, Writer }
 import ./basket_text
 import ./baskets
-import ./batch { Product }
+import ./batch { Product, are_in_order }
 import ./bundles { Bundles, Symbol }
 import ./index { Index }
 import ./fields { Malformed }
@@ -18,10 +18,12 @@ pub type CodeTable {
   pub readonly bundles: Bundles,
   pub readonly code: Code,
 }
+  claim are_in_order(@names)
 
 // Makes the table that has these bundles, oldest first. `usages` has one for each product by
 // itself, and then for each bundle.
 pub fn CodeTable.new(take names: List<Text>, chosen: [List<Product>], usages: [Int]) -> CodeTable {
+  proved require are_in_order(names)
   require usages.size == names.size + chosen.size
 
   var bundles = Bundles.new(names.size)
@@ -32,7 +34,10 @@ pub fn CodeTable.new(take names: List<Text>, chosen: [List<Product>], usages: [I
 // Returns the table with more products, which have no codes. The symbols keep their order, so each
 // of the others keeps its code.
 pub fn CodeTable.with_products(self, more: [Text]) -> CodeTable {
-  names = Set.of(@names + more).keys().sorted()
+  claim every name in @names + more { result.names.has(name) }
+
+  var names = (@names + more).sorted()
+  names.dedup()
   positions = baskets.positions_in(names, @names)
   var bundles = Bundles.new(names.size), lengths = List.filled(names.size, prefix_code.Length(0))
   for product, position in positions { lengths[position] = @code.lengths[product] }
@@ -124,8 +129,12 @@ pub fn write_names(edit out: Writer, names: [Text]) {
 }
 
 pub fn read_names(edit input: Reader) -> List<Text> fails Malformed {
+  claim if succeeds { are_in_order(result) }
+
   var names = List<Text>(), bytes = List<u8>()
   for _ in 0..fields.read_list_size(edit input) {
+    invariant are_in_order(names)
+
     shared = fields.read_count(edit input)
     if shared > bytes.size { fail Malformed {} }
     bytes.truncate(shared)

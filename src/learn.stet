@@ -1,7 +1,7 @@
 // Learns bundles, by merging and pruning for as long as the file shrinks.
 import parallel
 import ./baskets { Baskets }
-import ./batch { Product }
+import ./batch { Product, are_in_order }
 import ./bundles { Symbol }
 import ./code_table { CodeTable }
 import ./draft { Draft }
@@ -17,6 +17,8 @@ pub data Bundle { members: List<Product>, usage: Int, worth: Int }
 pub data Learned { bundles: List<Bundle>, alone: List<Int>, saved_bits: Int }
 
 pub fn Learned.table(self, names: [Text]) -> CodeTable {
+  proved require are_in_order(names)
+
   usages = @alone + @bundles.map(bundle => bundle.usage)
   CodeTable.new(names.list(), @bundles.map(bundle => bundle.members), usages)
 }

@@ -146,11 +146,24 @@ fn read_table(file: cli.File) -> CodeTable {
 }
 
 fn learn_from(training: Baskets) -> Audited {
+  claim packed.restores(result.file, none, training)
+
   cores.use_huge_pages()  // Learning reads large tables at random.
   audit.learn_and_pack(training)
 }
 
 fn pack(file: cli.FileOrDash, options: Pack) {
+  // The only thing that's saved is a file that unpacks to the baskets that were read.
+  claim never uses files except [files.read, io.save]
+  claim before io.save(_, bytes) {
+    last read_baskets returned all
+      and if options.table is none {
+        packed.restores(bytes, none, all)
+      } else {
+        last read_table returned table and packed.restores(bytes, table, all)
+      }
+  }
+
   refuse_to_overwrite(file.path(), options.out)
   refuse_to_overwrite(options.table?.path(), options.out)
   trained = options.table.map(named => read_table(named))

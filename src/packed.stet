@@ -16,6 +16,7 @@ import cursor/bits { Reader, Writer }
 import ./baskets { Baskets }
 import ./batch { Batch }
 import ./code_table { CodeTable }
+import ./compare
 import ./fields { Malformed }
 import ./marks { Spacing }
 import ./reading { Contents }
@@ -34,10 +35,29 @@ pub table Refusal | message: Str {
   wrong_table     | "it was packed with another table"
 }
 
+// The file holds these baskets, so `unpack` will give them back, as its claim says.
+pub spec fn restores(file: [u8], trained: CodeTable?, all: Baskets) -> Bool {
+  open(file, trained) returns contents
+    and gives_back(Unpacked { contents }, all)
+    and every number in 0..contents.count().ceil_div(batch_size) {
+      Unpacked { contents }.can_read(number)
+    }
+}
+
+// The unpacked batches have just these baskets, in order, with the same names and quantities.
+pub spec fn gives_back(unpacked: Unpacked, all: Baskets) -> Bool {
+  unpacked.contents.count() == all.firsts[all.batches.size]
+    and every number in 0..unpacked.contents.count().ceil_div(batch_size) {
+      read = unpacked.batch(number)
+      read.starts.size - 1 == min(batch_size, unpacked.contents.count() - number * batch_size)
+        and compare.has_run(all, number * batch_size, read, unpacked.contents.table.names)
+    }
+}
+
 // Returns a file that holds the table as well as the baskets.
 pub fn pack(all: Baskets, table: CodeTable) -> List<u8> {
   require all.names == table.names
-  claim unpacks_to(result, none, all)
+  claim restores(result, none, all)
 
   var out = start_file(has_table: true)
   table.write(edit out)
@@ -47,7 +67,7 @@ pub fn pack(all: Baskets, table: CodeTable) -> List<u8> {
 
 // Returns a file that needs `trained` to be unpacked. The baskets may have any products.
 pub fn pack_with(all: Baskets, trained: CodeTable) -> List<u8> {
-  claim unpacks_to(result, trained, all)
+  claim restores(result, trained, all)
 
   unseen = unseen_names(all, trained)
   table = trained.with_products(unseen)
@@ -72,20 +92,43 @@ const batch_size = 2048
 
 // `trained` is only used if the file has no table of its own.
 pub fn unpack(file: [u8], trained: CodeTable? = none) -> Unpacked fails Refusal {
-  unpacked = Unpacked { contents: open(file, trained) }
-  parallel.each_index(unpacked.batch_count(), number => {
-    _ = unpacked.checked_batch(number) catch _ { fail Refusal.damaged }
-  })
+  claim if succeeds { is_sealed(file) }
+  claim every all: Baskets {
+    if restores(file, trained, all) { succeeds and gives_back(result, all) }
+  }
 
+  unpacked = Unpacked { contents: open(file, trained) }
+  if not unpacked.is_whole() { fail :damaged }
   unpacked
 }
 
-pub fn Unpacked.names(self) -> [Text] { @contents.table.names }
+fn Unpacked.is_whole(self) -> Bool {
+  claim result == every number in 0..@batch_count() { @can_read(number) }
 
-pub fn Unpacked.batch_count(self) -> Size { @contents.count().ceil_div(batch_size) }
+  parallel.filled_by(@batch_count(), number => @can_read(number)).all(is_read => is_read)
+}
+
+fn Unpacked.can_read(self, number: Int) -> Bool {
+  claim result == (@checked_batch(number) succeeds)
+
+  _ = @checked_batch(number) catch _ { return false }
+  true
+}
+
+pub fn Unpacked.names(self) -> [Text] {
+  claim batch.are_in_order(result)
+
+  @contents.table.names
+}
+
+pub fn Unpacked.count(self) -> Size { @contents.count() }
+
+pub fn Unpacked.batch_count(self) -> Size { @count().ceil_div(batch_size) }
 
 // Reading a batch a second time takes less than keeping them all would.
 pub fn Unpacked.batch(self, number: Int) -> Batch {
+  claim result.is_standard()
+
   @checked_batch(number) catch _ { panic("every batch was checked") }
 }
 
@@ -94,6 +137,8 @@ fn Unpacked.checked_batch(self, number: Int) -> Batch fails Malformed {
 }
 
 fn open(file: [u8], trained: CodeTable?, spacing: Spacing = Spacing {}) -> Contents fails Refusal {
+  claim if succeeds { is_sealed(file) }
+
   body = checked_body(file)
   var input = bits.reader(body)
   {
@@ -133,28 +178,56 @@ fn finish_file(take out: Writer, trained: CodeTable?, all: Baskets) -> List<u8> 
   file
 }
 
-// Whether the file has the same names and quantities in the same places, however the products are
-// numbered.
+// Reads the very batches that `unpack` would, but only once.
 fn unpacks_to(file: [u8], trained: CodeTable?, all: Baskets) -> Bool {
-  contents = open(file, trained) catch _ { return false }
-  if contents.count() != all.count() { return false }
+  claim if result { restores(file, trained, all) }
 
-  numbers = Map.of_pairs(List.filled_by(all.names.size, i => (all.names[i][..], i)))
-  ours = contents.table.names.map(name => numbers.get(name) else -1)
-  parallel
-    .filled_by(all.batch_count(), number => {
-      given = all.batch(number)
-      read = contents.batch(all.first_of(number), all.first_of(number + 1)) catch _ { return false }
-      read.starts == given.starts
-        and read.multiples == given.multiples
-        and every i, product in read.products { ours[product] == given.products[i] }
-    })
-    .all(is_same => is_same)
+  unpacked = Unpacked { contents: open(file, trained) catch _ { return false } }
+  if unpacked.count() != all.count() { return false }
+
+  ours = compare.positions_among(all.names, unpacked.names())
+  verdicts =
+    parallel.filled_by(unpacked.batch_count(), number => unpacked.is_batch_right(number, all, ours))
+  if not verdicts.all(is_same => is_same) { return false }
+
+  prove every number in 0..unpacked.batch_count() {
+    verdicts[number] and unpacked.is_batch_right(number, all, ours)
+  }
+
+  prove every number in 0..unpacked.batch_count() { unpacked.checked_batch(number) succeeds }
+  prove every number in 0..unpacked.batch_count() {
+    unpacked.batch(number) == unpacked.checked_batch(number)
+  }
+
+  prove gives_back(unpacked, all)
+  prove every number in 0..unpacked.batch_count() { unpacked.can_read(number) }
+  true
+}
+
+fn Unpacked.is_batch_right(self, number: Size, all: Baskets, ours: [Int]) -> Bool {
+  proved require compare.are_positions_or_missing(ours, all.names, @contents.table.names)
+  claim if result {
+    @checked_batch(number) returns read
+      and read.starts.size - 1 == min(batch_size, @contents.count() - number * batch_size)
+      and compare.has_run(all, number * batch_size, read, @contents.table.names)
+  }
+
+  read = @checked_batch(number) catch _ { return false }
+  compare.is_run_of(all, number * batch_size, read, @names(), ours)
 }
 
 fn with_checksum(take bytes: List<u8>) -> List<u8> {
   bytes.put_le32(crc.crc32(0, bytes))
   bytes
+}
+
+// The file is of this version, and ends with the checksum of all the rest.
+spec fn is_sealed(file: [u8]) -> Bool {
+  end = file.size - 4
+  end >= 5
+    and file[..4] == "BSKT".bytes
+    and file[4] == 1
+    and little_endian(file[end..]) == crc.crc32(0, file[..end])
 }
 
 // Returns what's between the header and the checksum.

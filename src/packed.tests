@@ -189,3 +189,20 @@ test "files from version 1 still unpack" {
     else panic("it's hex")
   expect text_of(unpack(later, table_in(own))) == "egg, fig*3, ham\n"
 }
+
+test "the check notices a difference in any basket, however the baskets are cut into batches" {
+  lines = List.filled_by(2 * batch_size + 3, i => ["a, b*2", "", "b, c", "c*3"][i % 4])
+  file = pack_text(lines.join("\n") + "\n")
+  piece_size = each(1000, 12_000)
+  expect unpacks_to(file, none, in_pieces(lines, piece_size))
+
+  var changed = copy lines
+  changed[each(0, batch_size - 2, batch_size, lines.size - 1)] = each("a, b", "a, c*2", "b", "b, d")
+  expect not unpacks_to(file, none, in_pieces(changed, piece_size))
+}
+
+fn in_pieces(lines: [Str], piece_size: Size) -> Baskets {
+  var parser = basket_text.Parser.new()
+  parser.add(lines.join("\n") + "\n", piece_size)
+  parser.finish()
+}

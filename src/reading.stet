@@ -100,12 +100,17 @@ pub fn Contents.code_bits(self) -> Int { @codes[@codes.size - 1].position - @cod
 // Returns the baskets from `first` up to `end`, in the standard order.
 pub fn Contents.batch(self, first: Int, end: Int) -> Batch fails Malformed {
   require 0 <= first <= end <= @count()
+  claim if succeeds {
+    result.is_standard() and result.starts.size - 1 == end - first
+  }
 
   var size_mark = @sizes.mark_at(@body, first), batch = Batch {}
   coded_before = size_mark.total
   batch.starts.reserve(end - first)
   var item_count = 0
-  for _ in first..end {
+  for basket in first..end {
+    invariant batch.starts.size - 1 == basket - first
+
     size = @sizes.read(@body, edit size_mark)
     if size > @table.names.size { fail Malformed {} }
     item_count += size
@@ -199,6 +204,8 @@ fn expand(places: [u32], table: CodeTable, sizes: [u8], starts: [Int]) -> List<P
 
 // Adds the strays to a batch that starts at basket `first`, and returns how many come before it.
 fn Contents.add_strays(self, first: Int, edit batch: Batch) -> Int fails Malformed {
+  claim batch.starts.size == old batch.starts.size
+
   var mark = @stray_gaps.last_mark_where(earlier => earlier.total < first), owners = List<Int>()
   var before = mark.count
   while mark.count < @stray_gaps.end().count {
