@@ -242,6 +242,8 @@ pub fn Baskets.batch(self, number: Int) -> Batch {
 
 // These are quicker, if only a part of a batch is needed.
 pub fn Baskets.without_quantities(self, batch: Int) -> Batch {
+  claim result.is_standard()
+
   @batches[batch].without_quantities()
 }
 

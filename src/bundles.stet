@@ -1,5 +1,5 @@
 // Bundles of products. cover.stet says how they cover a basket.
-import ./batch { Product }
+import ./batch { Product, rises }
 
 // What a code stands for. The first symbols are the products by themselves, with their own numbers,
 // and the bundles follow in the order that they were added.
@@ -17,8 +17,55 @@ pub type Bundles {
   shapes: List<Shape>,
   large: List<List<Product>> = [],
 }
+  // A product's symbol stands for just that product, and a bundle's products are in order.
+  claim @product_count <= @shapes.size
+  claim every product in 0..@product_count {
+    @shapes[product].size == 1 and @shapes[product].products[0] == product
+  }
+  claim every shape in @shapes { shape.is_sound(@large, @product_count) }
+  claim every j, later in @shapes {
+    every i in 0..j {
+      min(@shapes[i].size, later.size) <= room or @shapes[i].products[0] < later.products[0]
+    }
+  }
+
+spec fn Shape.members(self, large: [List<Product>]) -> [Product] {
+  if @size <= room {
+    @products[..@size]
+  } else if @products[0] < large.size {
+    large[@products[0]]
+  } else {
+    []
+  }
+}
+
+spec fn Shape.is_sound(self, large: [List<Product>], product_count: Int) -> Bool {
+  members = @members(large)
+  members.size == @size
+    and @size > 0
+    and rises(members, 0, members.size)
+    and members[@size - 1] < product_count
+    and every k in Int(@size)..room { @products[k] == members[@size - 1] }
+}
+
+// The products that a symbol stands for.
+pub spec fn Bundles.products_of(self, symbol: Int) -> [Product] {
+  opaque
+
+  claim rises(result, 0, result.size) and every product in result { product < @product_count }
+  claim if 0 <= symbol < @product_count { result.size == 1 and result[0] == symbol }
+
+  if 0 <= symbol < @shapes.size { @shapes[symbol].members(@large) } else { [] }
+}
+
+// How many of these symbols stand for a product.
+pub spec fn Bundles.times(self, symbols: [Symbol], product: Product) -> Int {
+  symbols.count(symbol => @products_of(symbol).has(product))
+}
 
 pub fn Bundles.new(product_count: Size) -> Bundles {
+  claim result.product_count == product_count
+
   Bundles {
     product_count,
     shapes: List.filled_by(product_count, product => Shape {
@@ -31,6 +78,8 @@ pub fn Bundles.new(product_count: Size) -> Bundles {
 pub fn Bundles.symbol_count(self) -> Size { @shapes.size }
 
 pub inline fn Bundles.members(self, symbol: Int) -> [Product] {
+  claim result == @products_of(symbol) and result.size > 0
+
   size = @shapes[symbol].size
   if size <= room { @shapes[symbol].products[..size] } else { @large[@shapes[symbol].products[0]] }
 }
@@ -72,7 +121,9 @@ pub inline fn holds(sorted: [Product], product: Product) -> Bool {
 // allow(slow-guard): it goes through the members anyway.
 pub fn Bundles.add(edit self, members: [Product]) -> ignorable Symbol {
   require members.size >= 2, every i in 1..members.size { members[i - 1] < members[i] }
+  require members[members.size - 1] < @product_count
 
+  prove rises(members, 0, members.size)
   var shape = Shape { products: [0; room], size: u32(members.size) }
   if members.size <= room {
     for k in 0..room { shape.products[k] = members[min(k, members.size - 1)] }

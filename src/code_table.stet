@@ -9,7 +9,7 @@ import ./basket_text
 import ./baskets
 import ./batch { Product, are_in_order }
 import ./bundles { Bundles, Symbol }
-import ./index { Index }
+import ./index { Entry, Index, are_sound }
 import ./fields { Malformed }
 import ./prefix_code { Code }
 
@@ -18,7 +18,7 @@ pub type CodeTable {
   pub readonly bundles: Bundles,
   pub readonly code: Code,
 }
-  claim are_in_order(@names)
+  claim are_in_order(@names) and @bundles.product_count == @names.size
 
 // Makes the table that has these bundles, oldest first. `usages` has one for each product by
 // itself, and then for each bundle.
@@ -50,9 +50,17 @@ pub fn CodeTable.with_products(self, more: [Text]) -> CodeTable {
   CodeTable { names, bundles, code }
 }
 
+pub spec fn CodeTable.has_codes_for(self, entries: [Entry]) -> Bool {
+  every entry in entries {
+    entry.symbol() < @names.size or (@code.lengths.get(entry.symbol()) else 0) > 0
+  }
+}
+
 // Returns an index of the bundles that have codes, to cover baskets with. The codes' lengths show
 // how popular each product is.
 pub fn CodeTable.index(self) -> Index {
+  claim are_sound(result.entries, @bundles) and @has_codes_for(result.entries)
+
   var popularity = List.filled(@names.size, 0)
   for symbol in @code.symbols {
     share = 1 << (fields.max_width - @code.lengths[symbol])
@@ -61,6 +69,8 @@ pub fn CodeTable.index(self) -> Index {
 
   var index = Index.new(popularity)
   for symbol in @names.size..@bundles.symbol_count() {
+    invariant are_sound(index.entries, @bundles) and @has_codes_for(index.entries)
+
     if @code.has(symbol) { index.add(Symbol(symbol), @bundles.members(symbol)) }
   }
 

@@ -6,7 +6,11 @@ import ./bundles { Bundles, Symbol, holds }
 // A bundle's size with its bits flipped, above its symbol. Ranks sort in the order of the cover.
 pub type Rank = u64
 
-pub inline fn rank_of(symbol: Symbol, size: Int) -> Rank { (Rank(~u32(size)) << 32) | symbol }
+pub inline fn rank_of(symbol: Symbol, size: Int) -> Rank {
+  claim result == (u32.max_value() - size) * (1 << 32) + symbol
+
+  (Rank(~u32(size)) << 32) | symbol
+}
 
 // How many of a bundle's products are kept beside its rank.
 pub const near_count = 6
@@ -18,6 +22,25 @@ pub data Entry { rank: Rank = 0, near: [Product; near_count] = [0; near_count] }
 pub inline fn Entry.symbol(self) -> Symbol { Symbol.wrap(@rank) }
 
 pub inline fn Entry.is_large(self) -> Bool { @rank < rank_of(0, near_count) }
+
+// The entry is a true summary of a symbol that has these products.
+pub spec fn Entry.describes(self, members: [Product]) -> Bool {
+  members.size > 0
+    and @rank < Rank.max_value()
+    and @near.has(members[0])
+    and (every product in @near { members.has(product) })
+    and (@is_large() or every product in members { @near.has(product) })
+}
+
+// An entry that isn't in use may be an old copy, or blank, which describes product 0. So nothing
+// that a search finds can spoil a cover.
+pub spec fn are_sound(entries: [Entry], bundles: Bundles) -> Bool {
+  every entry in entries { entry.describes(bundles.products_of(entry.symbol())) }
+}
+
+pub spec fn Entry.visits(self, bundles: Bundles) -> [Product] {
+  if @is_large() { @near + bundles.products_of(@symbol()) } else { @near }
+}
 
 // Calls `visit` with each of an entry's products, and with some of them again.
 pub inline fn Entry.visit_members(self, bundles: Bundles, visit: fn(Product)) {
@@ -47,17 +70,38 @@ pub type Index {
 
 // `popularity` has about how often each product is bought. It only affects the speed.
 pub fn Index.new(take popularity: List<Int>) -> Index {
+  claim result.entries.is_empty()
+
   links = List.filled(link_spacing * popularity.size + link_words, u64(0))
   products = List.filled_by(popularity.size, product => Product(product))
   staples = products.sorted_by(product => -popularity[product]).first_items(64).list()
   Index { spans: List.filled(popularity.size, Span {}), popularity, staples, links }
 }
 
-pub fn Index.add(edit self, symbol: Symbol, members: [Product]) {
-  rarest_first = members.sorted_by(product => @popularity[product])
+fn Entry.of(symbol: Symbol, members: [Product], rarest_first: [Product]) -> Entry {
+  proved require is_permutation(rarest_first, members)
+  claim result.symbol() == symbol and result.describes(members)
+
   var entry = Entry { rank: rank_of(symbol, members.size) }
   for i in 0..near_count { entry.near[i] = rarest_first[min(i, members.size - 1)] }
+  prove entry.is_large() == (members.size > near_count)
+  prove if members.size <= near_count {
+    every i in 0..members.size { entry.near[i] == rarest_first[i] }
+  }
+
   if entry.is_large() { entry.near[near_count - 1] = members[0] }
+  entry
+}
+
+pub fn Index.add(edit self, symbol: Symbol, members: [Product]) {
+  claim every entry in @entries {
+    (old @entries).has(entry)
+      or entry == Entry {}
+      or entry.symbol() == symbol and entry.describes(members)
+  }
+
+  rarest_first = members.sorted_by(product => @popularity[product])
+  entry = Entry.of(symbol, members, rarest_first)
 
   rarest = rarest_first[0]
   signature = @signature(product => holds(members, product))

@@ -66,6 +66,8 @@ pub type Code {
   floors: [Int; max_width + 2],  // For each length, its first padded code.
   shortest: [Length; 1 << lookup_bits],
 }
+  claim @words.size == @lengths.size
+    and every symbol, word in @words { (word == 0) == (@lengths[symbol] == 0) }
 
 pub fn Code.for_usages(usages: [Int]) -> Code {
   Code.of(best_lengths(usages)) else panic("Huffman's lengths fit in a prefix code")
@@ -87,6 +89,8 @@ pub fn Code.of(take lengths: List<Length>) -> Code? {
   var words = List.filled(lengths.size, 0), symbols = List.filled(firsts[max_width + 1], u32(0))
   var handed_out = [0; max_width + 1]
   for symbol, length in lengths {
+    invariant every other, word in words { (word == 0) == (other >= symbol or lengths[other] == 0) }
+
     if length == 0 { continue }
     word = (floors[length] >> (max_width - length)) + handed_out[length]
     words[symbol] = (word << length_bits) | length
@@ -115,6 +119,8 @@ pub inline fn Code.write(self, edit out: BitString, symbol: Int) {
 
 // Writes each of the symbols that has a code, and returns the positions of the others.
 pub fn Code.write_all(self, symbols: [u32], edit out: BitString) -> List<Int> {
+  claim every at in result { 0 <= at < symbols.size and @lengths.get(symbols[at]) == 0 }
+
   var codeless = List<Int>(), string = replace(edit out, BitString.new())
   string.reserve(max_width * symbols.size)
   for at, symbol in symbols {

@@ -2,11 +2,11 @@
 import parallel
 import cursor/bits { Writer }
 import ./baskets { Baskets }
-import ./batch { Batch, Product }
+import ./batch { Batch, Product, rises }
 import ./bit_string { BitString }
 import ./code_table { CodeTable }
 import ./cover { Covered }
-import ./index { Index }
+import ./index { Index, are_sound }
 import ./number_list
 
 // A product that has no code, and the number of its basket.
@@ -18,13 +18,15 @@ data Coded { codes: BitString, sizes: List<u32>, strays: List<Stray> }
 // The table has to have all of the baskets' names.
 pub fn write_baskets(edit out: Writer, all: Baskets, table: CodeTable) {
   positions = baskets.positions_in(table.names, all.names)
+  prove every j in 0..positions.size {
+    every i in 0..j { table.names[positions[i]] < table.names[positions[j]] }
+  }
+
+  prove rises(positions, 0, positions.size)
   index = table.index()
   parts = parallel.filled_by(all.batch_count(), number => {
     var batch = all.without_quantities(number)
-    if table.names.size > all.names.size {
-      for edit product in batch.products { product = positions[product] }
-    }
-
+    if table.names.size > all.names.size { renumber(edit batch, positions) }
     code_batch(batch, all.first_of(number), table, index)
   })
 
@@ -60,11 +62,36 @@ inline fn write_gaps(
   })
 }
 
+inline fn renumber(edit batch: Batch, positions: [Product]) {
+  proved require batch.is_standard() and rises(positions, 0, positions.size)
+  claim batch.is_standard()
+
+  for i, edit product in batch.products {
+    invariant every k, given in old batch.products {
+      if k < i {
+        given < positions.size and batch.products[k] == positions[given]
+      } else {
+        batch.products[k] == given
+      }
+    }
+
+    product = positions[product]
+  }
+}
+
 fn code_batch(batch: Batch, first_basket: Int, table: CodeTable, index: Index) -> Coded {
+  proved require batch.is_standard()
+  proved require are_sound(index.entries, table.bundles) and table.has_codes_for(index.entries)
+
+  // Whatever has no code is a product that the table names, and never a bundle.
+  claim every stray in result.strays { stray.product < table.names.size }
+
   Covered { symbols, ends } = cover.cover(batch, index, table.bundles)
   sizes = List.filled_by(batch.count(), basket => u32(batch.at(basket).size))
   var coded = Coded { codes: BitString.new(), sizes, strays: [] }
   for at in table.code.write_all(symbols, edit coded.codes) {
+    invariant every stray in coded.strays { stray.product < table.names.size }
+
     basket = ends.partition_point(earlier => earlier <= at)
     coded.sizes[basket] -= 1
     coded.strays.push(Stray { basket: first_basket + basket, product: symbols[at] })
