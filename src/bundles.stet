@@ -89,6 +89,16 @@ pub inline fn Bundles.size_of(self, symbol: Int) -> Int { @shapes[symbol].size }
 // Any number may be passed.
 pub inline fn Bundles.prefetch(self, symbol: Int) { @shapes.prefetch(symbol) }
 
+pub spec fn Bundles.visits(self, symbol: Int) -> [Product] {
+  claim every product: Product { result.has(product) == @products_of(symbol).has(product) }
+
+  if 0 <= symbol < @shapes.size and @shapes[symbol].size <= room {
+    @shapes[symbol].products
+  } else {
+    @products_of(symbol)
+  }
+}
+
 // Calls `visit` with each of a symbol's products, and with some of them again. That takes no branch
 // on its size.
 pub inline fn Bundles.visit_members(self, symbol: Int, visit: fn(Product)) {

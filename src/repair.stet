@@ -3,10 +3,12 @@
 // Nothing can change except by a bundle that has a freed product, so only those are searched for.
 // If one could take a product from a later bundle, all of that one's are freed, and it searches
 // again.
-import ./batch { Product }
+part proofs/repair
+
+import ./batch { Product, rises }
 import ./bundles { Bundles, Symbol }
-import ./cover { choose, present }
-import ./index { Entry, Index, Rank, rank_of }
+import ./cover { are_set, choose, is_choice, present, state_of, uses }
+import ./index { Entry, Index, Rank, are_sound, rank_of }
 
 // The other bits of a product's state.
 const freed = u8(2)
@@ -21,6 +23,15 @@ pub data Remainder {
   released: List<Symbol> = [],  // Those that have been taken out of `holding`.
 }
 
+// How many times a product is in the remainder, by itself or in a bundle.
+pub spec fn Remainder.times(self, bundles: Bundles, product: Product) -> Int {
+  @freed.count_of(product) + @singles.count_of(product) + bundles.times(@holding, product)
+}
+
+pub spec fn Remainder.has_no_overlaps(self, bundles: Bundles) -> Bool {
+  every product: Product { @times(bundles, product) <= 1 }
+}
+
 // After this many tries, all of a remainder's bundles are released.
 const most_tries = 3
 
@@ -32,7 +43,11 @@ pub type Repairer {
   pub readonly chosen: List<Symbol> = [],
 }
 
+pub spec fn Repairer.is_ready(self) -> Bool { cover.is_clear(@states) }
+
 pub fn Repairer.new(product_count: Size) -> Repairer {
+  claim result.is_ready()
+
   Repairer { states: List.filled(product_count, u8(0)) }
 }
 
@@ -45,40 +60,169 @@ pub inline fn Repairer.repair(
   after: Rank,
   edit rest: Remainder,
 ) {
+  // If the remainder had no overlaps, it still has just the same products, each of them once.
+  claim if are_sound(index.entries, bundles)
+      and (old self).is_ready()
+      and (old rest).has_no_overlaps(bundles) {
+    @is_ready() and every product: Product {
+      rest.singles.count_of(product) + bundles.times(rest.holding + @chosen, product)
+        == (old rest).times(bundles, product)
+    }
+  }
+
+  spec is_valid =
+    are_sound(index.entries, bundles) and @is_ready() and rest.has_no_overlaps(bundles)
   edit states = @states[..]
   entries = index.entries[..]
-  for product in rest.singles { states[product] = present }
-  for bundle in rest.holding {
-    bundles.visit_members(bundle, product => { states[product] = present | held })
-  }
+  set_singles(rest.singles, present, edit states)
+  set_bundles(rest.holding, bundles, present | held, edit states)
 
   var fitting: Size = 0, tries = 0
   loop {
-    for product in rest.freed { states[product] = present | freed }
+    invariant every product: Product {
+      rest.times(bundles, product) == (old rest).times(bundles, product)
+    }
+
+    invariant if is_valid { rest.is_shown_by(states, bundles) }
+
+    set_singles(rest.freed, present | freed, edit states)
     linked = list_linked(index, bundles, rest, edit @searched)
     likely = index.find(@searched[..linked], states, 0, edit @found)
     var rival: Rank? = none
     fitting = keep_fitting(entries, bundles, after, edit @found[..likely], edit states, edit rival)
     tries += 1
+    prove if is_valid {
+      rest.is_shown_by(states, bundles)
+        and every product in rest.freed { state_of(states, product) == present | freed }
+    }
+
     if not release(bundles, rival else break, tries >= most_tries, states, edit rest) { break }
   }
 
-  choose(entries, bundles, edit @found[..fitting], edit states, edit @chosen)
-  for edit at in @chosen { at = entries[at].symbol() }
-  for bundle in rest.holding {
-    bundles.visit_members(bundle, product => { states[product] = 0 })
+  prove if is_valid {
+    rest.has_no_overlaps(bundles) and rest.is_shown_by(states, bundles)
   }
 
-  for product in rest.freed { rest.singles.push(product) }
+  prove if is_valid {
+    every product in rest.freed { state_of(states, product) == present | freed }
+  }
+
+  prove if is_valid { all_are_free(entries, bundles, states, @found[..fitting]) }
+  spec marked = states
+  choose(entries, bundles, edit @found[..fitting], edit states, edit @chosen)
+  spec positions = @chosen
+  prove if is_valid {
+    is_choice(entries, bundles, positions, marked, states)
+      and all_are_free(entries, bundles, marked, positions)
+  }
+
+  prove if is_valid {
+    every product: Product {
+      uses(entries, bundles, positions, product) == 0 or state_of(marked, product) & held == 0
+    }
+  }
+
+  name_chosen(entries, proof_only(bundles), edit @chosen)
+  set_bundles(rest.holding, bundles, 0, edit states)
+
+  rest.singles.extend(rest.freed)
+  prove if is_valid {
+    every product: Product {
+      rest.singles.count_of(product) <= 1
+        and (state_of(states, product) == 0 or rest.singles.has(product))
+        and Int(state_of(states, product) & present) + bundles.times(@chosen, product)
+          == rest.singles.count_of(product)
+    }
+  }
+
+  keep_present_singles(edit rest.singles, edit states)
+}
+
+inline fn set_singles(products: [Product], state: u8, edit states: [u8]) {
+  claim are_set(products, state, old states, states)
+
+  for i, product in products {
+    invariant are_set(products[..i], state, old states, states)
+
+    states[product] = state
+  }
+}
+
+inline fn set_bundles(symbols: [Symbol], bundles: Bundles, state: u8, edit states: [u8]) {
+  claim every product: Product {
+    state_of(states, product)
+      == if bundles.times(symbols, product) > 0 { state } else { state_of(old states, product) }
+  }
+
+  for i, symbol in symbols {
+    invariant every product: Product {
+      state_of(states, product)
+        == if bundles.times(symbols[..i], product) > 0 {
+          state
+        } else {
+          state_of(old states, product)
+        }
+    }
+
+    set_bundle(symbol, bundles, state, edit states)
+  }
+}
+
+inline fn set_bundle(symbol: Symbol, bundles: Bundles, state: u8, edit states: [u8]) {
+  claim are_set(bundles.products_of(symbol), state, old states, states)
+
+  spec visited = bundles.visits(symbol)
+  spec var done = 0
+  bundles.visit_members(symbol, product => {
+    invariant 0 <= done <= visited.size and are_set(visited[..done], state, old states, states)
+
+    states[product] = state
+    spec done += 1
+  })
+}
+
+// Replaces positions in the index with their entries' symbols.
+inline fn name_chosen(entries: [Entry], bundles: ProofOnly<Bundles>, edit chosen: [u32]) {
+  claim every product: Product {
+    bundles.times(chosen, product) == uses(entries, bundles, old chosen, product)
+  }
+
+  for i, edit at in chosen {
+    invariant chosen[i..] == (old chosen)[i..]
+    invariant every product: Product {
+      bundles.times(chosen[..i], product) == uses(entries, bundles, (old chosen)[..i], product)
+    }
+
+    at = entries[at].symbol()
+  }
+}
+
+// Drops the singles that a bundle has taken, and clears the states of all of them.
+inline fn keep_present_singles(edit singles: List<Product>, edit states: [u8]) {
+  claim are_set(old singles, 0, old states, states)
+  claim every product: Product {
+    singles.count_of(product)
+      == Int((old singles).has(product) and state_of(old states, product) & present != 0)
+  }
+
   var left: Size = 0
-  edit singles = rest.singles[..]
-  for i in 0..singles.size {
-    product = singles[i]
-    singles[left] = product
+  edit products = singles[..]
+  for i in 0..products.size {
+    invariant left <= i and every k in i..products.size { products[k] == (old singles)[k] }
+    invariant are_set((old singles)[..i], 0, old states, states)
+    invariant every other: Product {
+      products[..left].count_of(other)
+        == Int((old singles)[..i].has(other) and state_of(old states, other) & present != 0)
+    }
+
+    product = products[i]
+    spec kept = products[..left]
+    products[left] = product
+    prove products[..left] == kept and products[..left + 1] == kept + [product]
     left += replace(edit states[product], 0) & present
   }
 
-  rest.singles.truncate(left)
+  singles.truncate(left)
 }
 
 // Lists the products under which a bundle with a freed one may be filed, and returns their number.
@@ -125,15 +269,20 @@ inline fn keep_fitting(
   edit states: [u8],
   edit rival: Rank?,
 ) -> Size {
+  claim result <= found.size and are_only_wanted(old states, states)
+  claim if are_sound(entries, bundles) {
+    all_are_free(entries, bundles, old states, found[..result])
+  }
+
   var kept: Size = 0
   for i in 0..found.size {
-    at = found[i]
-    var any_state = u8(0), all_states = present
-    entries[at].visit_members(bundles, product => {
-      any_state |= states[product]
-      all_states &= states[product]
-    })
+    invariant kept <= i and are_only_wanted(old states, states)
+    invariant if are_sound(entries, bundles) {
+      every k in 0..kept { is_free(entries, bundles, old states, found[k]) }
+    }
 
+    at = found[i]
+    (any_state, all_states) = joined_states(entries[at], bundles, states)
     is_possible = (all_states != 0) & (entries[at].rank > after)
     found[kept] = at
     kept += Int(is_possible & (any_state & held == 0))
@@ -145,9 +294,48 @@ inline fn keep_fitting(
   kept
 }
 
+// Returns the bits that any of an entry's products has, and `present` if they all have that.
+inline fn joined_states(entry: Entry, bundles: Bundles, states: [u8]) -> (u8, u8) {
+  claim if result.1 != 0 and result.0 & held == 0 {
+    are_free(entry.near, states)
+      and (not entry.is_large() or are_free(bundles.products_of(entry.symbol()), states))
+  }
+
+  var any_state = u8(0), all_states = present
+  join_states(entry.near, states, edit any_state, edit all_states)
+  if entry.is_large() {
+    join_states(bundles.members(entry.symbol()), states, edit any_state, edit all_states)
+  }
+
+  (any_state, all_states)
+}
+
+inline fn join_states(products: [Product], states: [u8], edit any_state: u8, edit all_states: u8) {
+  proved require all_states <= present
+  claim all_states <= present
+  claim if all_states != 0 and any_state & held == 0 {
+    old all_states != 0 and (old any_state) & held == 0 and are_free(products, states)
+  }
+
+  for i, product in products {
+    invariant all_states <= present
+    invariant if all_states != 0 and any_state & held == 0 {
+      old all_states != 0 and (old any_state) & held == 0 and are_free(products[..i], states)
+    }
+
+    proof joining_keeps_free(any_state, all_states, state_of(states, product))
+    any_state |= states[product]
+    all_states &= states[product]
+  }
+}
+
 fn note_rival(entry: Entry, bundles: Bundles, edit states: [u8], edit rival: Rank?) {
+  claim are_only_wanted(old states, states)
+
   rival = min(rival else entry.rank, entry.rank)
   entry.visit_members(bundles, product => {
+    invariant are_only_wanted(old states, states)
+
     if states[product] & held != 0 { states[product] |= wanted }
   })
 }
@@ -160,17 +348,41 @@ fn release(
   states: [u8],
   edit rest: Remainder,
 ) -> Bool {
+  claim every product: Product {
+    rest.times(bundles, product) == (old rest).times(bundles, product)
+  }
+
+  claim rest.singles == old rest.singles
+    and every product in old rest.freed { rest.freed.has(product) }
+  claim result or rest.freed == old rest.freed
+
   var kept = 0
   for i in 0..rest.holding.size {
+    invariant 0 <= kept <= i and rest.holding.size == old rest.holding.size
+    invariant every k in i..rest.holding.size { rest.holding[k] == (old rest.holding)[k] }
+    invariant kept < i or rest.freed == old rest.freed
+    invariant every product in old rest.freed { rest.freed.has(product) }
+    invariant every product: Product {
+      rest.freed.count_of(product) + bundles.times(rest.holding[..kept], product)
+        == (old rest.freed).count_of(product) + bundles.times((old rest.holding)[..i], product)
+    }
+
     bundle = rest.holding[i]
     members = bundles.members(bundle)
+    prove every product: Product { members.count_of(product) == Int(members.has(product)) } by {
+      rising_has_once(members, product)
+    }
+
+    prove (old rest.holding)[..i + 1] == (old rest.holding)[..i] + [bundle]
     if is_all
         or rival < rank_of(bundle, members.size)
           and members.any(product => states[product] & wanted != 0) {
       rest.released.push(bundle)
       rest.freed.extend(members)
     } else {
+      spec earlier = rest.holding[..kept]
       rest.holding[kept] = bundle
+      prove rest.holding[..kept + 1] == earlier + [bundle]
       kept += 1
     }
   }
