@@ -7,6 +7,21 @@ pub const longest_short = 15
 // A short name's bytes, padded with zeros, and then its size. A long name's key is all zeros.
 pub data Key { low: u64 = 0, high: u64 = 0 }
 
+// The name that a key spells.
+pub spec fn Key.name(self) -> [u8] {
+  range_list(0, min(@high >> 56, longest_short)).map(at => @byte(at))
+}
+
+spec fn Key.byte(self, at: Int) -> u8 {
+  if 0 <= at < 8 {
+    u8.wrap(@low >> (8 * at))
+  } else if 8 <= at < 16 {
+    u8.wrap(@high >> (8 * at - 64))
+  } else {
+    0
+  }
+}
+
 // No name has this key.
 pub const no_key = Key { low: 1 }
 
@@ -19,11 +34,16 @@ const filled_bits = List.filled_by(longest_short + 1, size => {
 // `bytes` starts with the name, and may go on past it.
 pub inline fn Key.of(bytes: [u8], size: Int) -> Key {
   require bytes.size == 16, 0 < size <= longest_short
+  claim result.name() == bytes[..size]
 
-  Key {
+  key = Key {
     low: bytes.load_le64(0) & filled_bits[size].low,
     high: (bytes.load_le64(8) & filled_bits[size].high) | (u64(size) << 56),
   }
+
+  prove key.high >> 56 == size by { cases size }
+  prove every at in 0..size { key.byte(at) == bytes[at] } by { cases size }
+  key
 }
 
 inline fn Key.hash(self) -> Int {
@@ -38,17 +58,42 @@ pub type Dictionary {
   keys: List<Key> = [Key {}],
   slots: List<u32> = List.filled(64, u32(0)),
 }
+  // A name's number is its position, and a key is its name's or else blank.
+  claim every i, entry in @products.entry_list() { entry.value == i }
+  claim @keys.size == @products.size + 1 and @keys[0] == Key {}
+  claim every i, entry in @products.entry_list() {
+    @keys[i + 1] == Key {} or @keys[i + 1].name() == entry.key and entry.key.size > 0
+  }
+
+// The names, in the order of their numbers.
+pub spec fn Dictionary.listed(self) -> [List<u8>] { @products.entry_list().map(entry => entry.key) }
 
 const slots_per_name = 4
 const most_probes = 4
 
-pub fn Dictionary.new() -> Dictionary { Dictionary {} }
+pub fn Dictionary.new() -> Dictionary {
+  claim result.listed().is_empty()
 
-pub fn Dictionary.size(self) -> Size { @products.size }
+  Dictionary {}
+}
 
-pub fn Dictionary.names(self) -> List<List<u8>> { @products.keys() }
+pub fn Dictionary.size(self) -> Size {
+  claim result == @listed().size
 
-pub inline fn Dictionary.find(self, name: [u8]) -> Product? { @products.get(name) }
+  @products.size
+}
+
+pub fn Dictionary.names(self) -> List<List<u8>> {
+  claim result == @listed()
+
+  @products.keys()
+}
+
+pub inline fn Dictionary.find(self, name: [u8]) -> Product? {
+  claim if result is some(product) { @listed().get(product) == name }
+
+  @products.get(name)
+}
 
 // Starts to fetch what `find_quickly` will need.
 pub inline fn Dictionary.prefetch(self, key: Key) {
@@ -57,6 +102,10 @@ pub inline fn Dictionary.prefetch(self, key: Key) {
 
 // May return none for a name that `find` would find.
 pub inline fn Dictionary.find_quickly(self, key: Key) -> Product? {
+  claim if result is some(product) {
+    key == Key {} or key.name().size > 0 and @listed().get(product) == key.name()
+  }
+
   home = key.hash()
   for probe in 0..most_probes {
     position = @slots[(home + probe) & (@slots.size - 1)]
@@ -68,6 +117,9 @@ pub inline fn Dictionary.find_quickly(self, key: Key) -> Product? {
 
 // Returns the name's number, which is the next one if it's new.
 pub fn Dictionary.add(edit self, name: [u8]) -> Product {
+  claim @listed().get(result) == name
+  claim @listed() == (old self).listed() or @listed() == (old self).listed() + [name]
+
   if @find(name) is some(known) { return known }
 
   product = Product(@products.size)
