@@ -1,9 +1,15 @@
 // Reads baskets as text. Each line is a basket, such as `pasta*2, tomato sauce`.
+part proofs/basket_text
+
 import masks
 import parallel
 import ./baskets { Baskets, Numbering, Stored }
-import ./batch { Batch, Product, Quantity }
+import ./batch { Batch, Multiple, Product, Quantity, quantity_at }
 import ./dictionary { Dictionary, Key }
+import ./line_rules {
+  all_fields, fields_in, has_items, has_lines, is_item, lines_in, name_in, quantity_in, starts_of,
+  without_last_newline,
+}
 
 pub table Problem | message: Str {
   no_name         | "an item has no name"
@@ -31,6 +37,7 @@ pub type Parser {
   numberings: List<Numbering> = [],
   line_count: Int = 0,
 }
+  claim are_tidy(@products.listed())
 
 pub fn Parser.new() -> Parser { Parser {} }
 
@@ -92,38 +99,93 @@ pub type Piece {
   new_names: List<List<u8>>,
   problem: Problem?,  // What's wrong with the line after those in `baskets`.
 }
+  claim are_tidy(@new_names)
 
 // A piece while it's being read.
-data Reading { batch: Batch = Batch {}, new_names: Map<List<u8>, ()> = Map() }
+type Reading { batch: Batch = Batch {}, new_names: Map<List<u8>, ()> = Map() }
+  claim every name, _ in @new_names { is_tidy(name) }
+
+// The names that the products of a reading stand for.
+spec fn Parser.names_in(self, reading: Reading) -> [List<u8>] {
+  @products.listed() + reading.new_names.entry_list().map(entry => entry.key)
+}
+
+// Unless it reports a problem, the piece has just the text's baskets.
+pub spec fn Parser.is_piece_of(self, piece: Piece, text: [u8]) -> Bool {
+  piece.known == @products.listed().size
+    and (piece.problem is not none
+      or has_lines(piece.baskets.contents, lines_in(text), @products.listed() + piece.new_names))
+}
 
 // Parses whole lines from after the first, to be added once those before them have been.
 pub fn Parser.parse_piece(self, text: [u8]) -> Piece {
+  claim @is_piece_of(result, text)
+
   @parse_quickly(text) catch _ { none } else @parse_plainly(text)
 }
 
 fn Parser.piece_of(self, reading: Reading, problem: Problem?) -> Piece {
+  claim result.baskets.contents == reading.batch and result.problem == problem
+  claim result.known == @products.listed().size
+    and @products.listed() + result.new_names == @names_in(reading)
+
   baskets = Stored.of(reading.batch)
   Piece { baskets, known: @products.size(), new_names: reading.new_names.keys(), problem }
 }
 
 fn Parser.parse_plainly(self, text: [u8]) -> Piece {
+  claim @is_piece_of(result, text)
+
   var reading = Reading {}
+  spec var done = lines_in(text)[..0]
   for line in (text.strip_suffix("\n") else text).split('\n') {
-    @read_line(line, edit reading) catch problem { return @piece_of(reading, problem) }
+    invariant done + _rest.remaining() == lines_in(text)
+    invariant has_lines(reading.batch, done, @names_in(reading))
+      and has_no_later_multiple(reading.batch)
+
+    @read_line(line, proof_only(all_fields(done)), edit reading) catch problem {
+      return @piece_of(reading, problem)
+    }
+
+    spec done = done + [line]
   }
 
   @piece_of(reading, none)
 }
 
-fn Parser.read_line(self, line: [u8], edit reading: Reading) fails Problem {
+// `earlier` has the fields of the lines before it.
+fn Parser.read_line(self, line: [u8], earlier: ProofOnly<List<List<u8>>>, edit reading: Reading)
+    fails Problem {
+  proved require has_items(reading.batch, earlier, @names_in(reading))
+    and has_no_later_multiple(reading.batch)
+  claim if succeeds {
+    has_items(reading.batch, earlier + fields_in(line), @names_in(reading))
+      and has_no_later_multiple(reading.batch)
+      and reading.batch.starts == old reading.batch.starts + [reading.batch.products.size]
+  }
+
   var totals = Map<Product, Int>()
   if not line.trim().is_empty() {
+    spec var done = line.parts(',')[..0]
     for field in line.split(',') {
+      invariant done + _rest.remaining() == line.parts(',')
+      invariant has_items(reading.batch, earlier + done, @names_in(reading))
+        and has_no_later_multiple(reading.batch)
+
+      spec before = reading.batch
       (product, quantity) = @read_field(field, edit reading)
+      prove has_items(reading.batch, earlier + done, @names_in(reading))
       edit total = totals.get_or_insert(product, 0)
       total += quantity
       if Quantity.of(total) is none { fail :too_many_of_one }
+      proof unlisted_is_one(reading.batch.multiples, reading.batch.products.size)
       reading.batch.add_item(product, quantity)
+      prove every i in 0..before.products.size {
+        quantity_at(reading.batch.multiples, i) == quantity_at(before.multiples, i)
+      }
+
+      prove quantity_at(reading.batch.multiples, before.products.size) == quantity
+      spec done = done + [field]
     }
   }
 
@@ -132,8 +194,13 @@ fn Parser.read_line(self, line: [u8], edit reading: Reading) fails Problem {
 
 fn Parser.read_field(self, field: [u8], edit reading: Reading) -> (Product, Quantity)
     fails Problem {
+  claim reading.batch == old reading.batch
+    and @names_in(old reading).is_prefix_of(@names_in(reading))
+  claim if succeeds { is_item(field, result.0, result.1, @names_in(reading)) }
+
   (name, digits) = field.cut('*')
   quantity: Quantity = if digits is some(text) { parse_quantity(text.trim()) } else { 1 }
+  proof names_are_tidy(field)
   (@product_named(name.trim(), edit reading), quantity)
 }
 
@@ -141,43 +208,105 @@ fn Parser.read_field(self, field: [u8], edit reading: Reading) -> (Product, Quan
 // before it and a quantity of one digit. It leaves a piece to `parse_plainly` if there's anything
 // wrong with it, or if a line's quantities are large enough that they might add up to too many.
 simd fn Parser.parse_quickly(self, text: [u8]) -> Piece? fails Problem {
+  claim if succeeds and result is some(piece) {
+    piece.problem is none and @is_piece_of(piece, text)
+  }
+
   if text.size > u32.max_value() / 9 { return none }
   ends = field_ends(text)
   var products = List.filled(ends.size, Product(0)), quantities = List.filled(ends.size, u32(0))
   var starts = List.filled(ends.size + 1, 0), reading = Reading {}
   var next: Size = 0, items: Size = 0, lines: Size = 0, large = 0, large_line = 0
-  var guesses = [Guess {}; block_size]
-  for block in ends.chunks(block_size) {
+  var guesses = [Guess {}; block_size], first: Size = 0
+  spec body = without_last_newline(text)
+  spec var line_start = 0
+  spec var done = lines_in(text)[..0]
+  spec var open = lines_in(text)[..0]
+  while first < ends.size {
+    invariant first <= ends.size
+      and next == start_of(ends, first)
+      and is_scanned(body, next, line_start, done, open)
+    invariant lines == done.size and lines < starts.size and starts[..lines + 1] == starts_of(done)
+    invariant items == all_fields(done).size + open.size
+      and are_items(all_fields(done) + open, products, quantities, @names_in(reading))
+
+    block = ends[first..min(first + block_size, ends.size)]
     var after = next
     for i, end in block {
+      invariant after == start_of(ends, first + i)
+      invariant every k in 0..i {
+        guesses[k].is_fair(text, start_of(ends, first + k), ends[first + k])
+      }
+
       guesses[i] = guess(text, replace(edit after, Int(end) + 1), end)
     }
 
     for found in guesses[..block.size] { @products.prefetch(found.key) }
 
     for i, end in block {
+      invariant next == start_of(ends, first + i) and is_scanned(body, next, line_start, done, open)
+      invariant lines == done.size
+        and lines < starts.size
+        and starts[..lines + 1] == starts_of(done)
+      invariant items == all_fields(done).size + open.size
+        and are_items(all_fields(done) + open, products, quantities, @names_in(reading))
+
+      prove has_no_separator(body, next, end) and (end == body.size or is_separator(body[end]))
+      proof one_more_field(body, next, end, line_start, done, open)
+      prove guesses[i].is_fair(text, next, end) and body[next..end] == text[next..end]
+      prove starts[lines] == all_fields(done).size
       start = replace(edit next, Int(end) + 1)
       is_last = end == text.size or text[end] == '\n'
+      prove is_last == not (end < body.size and body[end] == ',')
+      spec field = body[start..end]
+      spec was_open = open
       if @products.find_quickly(guesses[i].key) is some(product) {
+        prove is_field(field, @products.listed()[product], guesses[i].quantity)
+        prove is_item(field, product, guesses[i].quantity, @names_in(reading))
         (products[items], quantities[items]) = (product, guesses[i].quantity)
         items += 1
+        spec open = open + [field]
       } else if not (is_last and starts[lines] == items and text[start..end].trim().is_empty()) {
         (product, quantity) = @read_field(text[start..end], edit reading)
+        prove are_items(all_fields(done) + open, products, quantities, @names_in(reading))
         if replace(edit large_line, lines) != lines { large = 0 }
         large += quantity
         if large + 9 * ends.size > u32.max_value() { return none }
         (products[items], quantities[items]) = (product, quantity)
         items += 1
+        spec open = open + [field]
+      }
+
+      prove are_items(all_fields(done) + open, products, quantities, @names_in(reading))
+      prove if is_last {
+        open == fields_in(body[line_start..end])
+      } else {
+        open == was_open + [field]
       }
 
       starts[lines + 1] = items
       lines += Int(is_last)
+      spec fields = all_fields(done) + open
+      spec done = if is_last { done + [body[line_start..end]] } else { done }
+      spec open = if is_last { open[..0] } else { open }
+      spec line_start = if is_last { end + 1 } else { line_start }
+      prove all_fields(done) + open == fields
     }
+
+    first += block.size
   }
 
+  prove done == lines_in(text) and open.is_empty()
   starts.truncate(lines + 1)
   products.truncate(items)
+  spec names = @names_in(reading)
   reading.batch = Batch { starts, products, multiples: batch.multiples_in(quantities[..items]) }
+  prove every i in 0..items {
+    quantities[i] > 0
+      and is_item(all_fields(done)[i], reading.batch.products[i], quantities[i], names)
+  }
+
+  prove has_lines(reading.batch, done, names)
   @piece_of(reading, none)
 }
 
@@ -187,29 +316,76 @@ const block_size = 128
 // What an item is if it's an ordinary one. That's so if its key is a known name's.
 data Guess { key: Key = dictionary.no_key, quantity: u32 = 0 }
 
+spec fn Guess.is_fair(self, text: [u8], start: Int, end: Int) -> Bool {
+  name = @key.name()
+  @key != Key {}
+    and (name.is_empty()
+      or not is_tidy(name)
+      or 0 <= start <= end <= text.size and is_field(text[start..end], name, @quantity))
+}
+
 inline fn guess(text: [u8], start: Size, end: Size) -> Guess {
+  claim result.is_fair(text, start, end)
+
   if end - start < 2 or start > text.size - 17 { return Guess {} }
   first = start + Int(text[start] == ' ')
   has_quantity = text[end - 2] == '*'
   quantity = if has_quantity { text[end - 1] -% '0' } else { 1 }
   size = end - 2 * Int(has_quantity) - first
   if not (1 <= quantity <= 9 and 0 < size <= dictionary.longest_short) { return Guess {} }
-  Guess { key: Key.of(text[first..first + 16], size), quantity }
+
+  key = Key.of(text[first..first + 16], size)
+  prove end <= text.size and key.name() == text[start..end][first - start..first - start + size]
+  prove if is_tidy(key.name()) { is_field(text[start..end], key.name(), quantity) } by {
+    ordinary_field(text[start..end], first - start, first - start + size, quantity)
+  }
+
+  Guess { key, quantity }
 }
 
 // Returns where each comma and each line's end is.
 inline fn field_ends(text: [u8]) -> List<u32> {
+  claim are_field_ends(text, result)
+
   var ends = List<u32>(), count: Size = 0, at: Size = 0
   while at + 64 <= text.size {
+    invariant are_ends_before(text, ends, count, at)
+
     var found = masks.bitmask_x64(k => (text[at + k] == ',') | (text[at + k] == '\n'))
     if ends.size < count + 64 { ends.grow_to(count + 4096, 0) }
     var next = count
+    spec var written = count
+    spec var from = 0
     count += found.count_ones()
 
     // Eight are written at a time, whether or not there are as many, to save a branch for each.
     loop {
-      for edit end in ends[next..next + 8] {
-        end = u32(at + masks.first_set_bit(found))
+      invariant written == next and written + found.count_ones() == count
+      invariant 0 <= from <= 64 and are_ends_before(text, ends, written, at + from)
+      invariant every k in 0..64 {
+        has_bit(found, k) == (k >= from and is_separator(text[at + k]))
+      }
+
+      for slot in next..next + 8 {
+        invariant written <= slot
+          and (found == 0 or written == slot)
+          and written + found.count_ones() == count
+        invariant 0 <= from <= 64 and are_ends_before(text, ends, written, at + from)
+        invariant every k in 0..64 {
+          has_bit(found, k) == (k >= from and is_separator(text[at + k]))
+        }
+
+        bit = masks.first_set_bit(found)
+        prove every k in at + from..at + bit {
+          not has_bit(found, k - at) and not is_separator(text[k])
+        }
+
+        proof one_bit_fewer(found)
+        spec before = ends
+        ends[slot] = u32(at + bit)
+        prove every i in 0..=written { start_of(ends, i) == start_of(before, i) }
+        spec written += Int(found != 0)
+        spec from = if found != 0 { bit + 1 } else { from }
         found = masks.clear_first_set_bit(found)
       }
 
@@ -217,19 +393,28 @@ inline fn field_ends(text: [u8]) -> List<u32> {
       next += 8
     }
 
+    prove every k in at + from..at + 64 { not has_bit(found, k - at) and not is_separator(text[k]) }
     at += 64
   }
 
   ends.truncate(count)
   for i in at..text.size {
+    invariant are_ends_before(text, ends, ends.size, i)
+
     if text[i] is ',' | '\n' { ends.push(u32(i)) }
   }
 
+  prove are_ends_before(text, ends, ends.size, text.size)
   if not text.ends_with("\n") { ends.push(u32(text.size)) }
   ends
 }
 
 fn Parser.product_named(self, name: [u8], edit reading: Reading) -> Product fails Problem {
+  proved require is_tidy(name)
+  claim reading.batch == old reading.batch
+    and @names_in(old reading).is_prefix_of(@names_in(reading))
+  claim if succeeds { @names_in(reading).get(result) == name }
+
   if @products.find(name) is some(product) { return product }
   count = reading.new_names.size
   position = reading.new_names.position_or_insert(name, ())
