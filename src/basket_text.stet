@@ -4,11 +4,11 @@ part proofs/basket_text
 import masks
 import parallel
 import ./baskets { Baskets, Numbering, Stored }
-import ./batch { Batch, Multiple, Product, Quantity, quantity_at }
+import ./batch { Batch, Multiple, Product, Quantity, named_amount, quantity_at }
 import ./dictionary { Dictionary, Key }
 import ./line_rules {
-  all_fields, fields_in, has_items, has_lines, is_item, lines_in, name_in, quantity_in, starts_of,
-  without_last_newline,
+  all_fields, fields_in, has_items, has_lines, has_totals, is_item, lines_in, name_in, quantity_in,
+  starts_of, total_in, without_last_newline,
 }
 
 pub table Problem | message: Str {
@@ -36,32 +36,117 @@ pub type Parser {
   batches: List<Stored> = [],
   numberings: List<Numbering> = [],
   line_count: Int = 0,
+  sources: ProofOnly<List<Source>> = proof_only([]),
 }
   claim are_tidy(@products.listed())
+  claim @batches.size == @numberings.size == @sources.size
+  claim every i, source in @sources {
+    has_lines(@batches[i].contents, lines_in(source.text), source.names)
+      and source.is_numbered(@numberings[i], @products.listed())
+  }
 
-pub fn Parser.new() -> Parser { Parser {} }
+// The text of each piece that has been added.
+pub spec fn Parser.texts(self) -> [List<u8>] { @sources.map(source => source.text) }
+
+pub fn Parser.new() -> Parser {
+  claim result.texts().is_empty()
+
+  Parser {}
+}
 
 // Adds whole lines. Only the last line of the last part may lack its newline.
 pub fn Parser.add(edit self, text: [u8], piece_size: Size = default_piece_size) fails BadLine {
+  claim if succeeds {
+    added = joined(@texts()[(old self).texts().size..])
+    (old self).texts().is_prefix_of(@texts())
+      and (added == text or byte_order_mark.bytes + added == text)
+  }
+
   lines = if @line_count == 0 { text.strip_prefix(byte_order_mark) else text } else { text }
-  @add_pieces(parallel.map(split_at_lines(lines, piece_size), part => @parse_piece(part)))
+  parts = split_at_lines(lines, piece_size)
+  @add_pieces(parallel.map(parts, part => @parse_piece(part)))
+  prove @texts()[(old self).texts().size..] == parts
+}
+
+// The piece was parsed by this parser, now or earlier.
+pub spec fn Parser.can_add(self, piece: Piece) -> Bool {
+  piece.source.names[..piece.known].is_prefix_of(@products.listed())
 }
 
 pub fn Parser.add_pieces(edit self, take pieces: List<Piece>) fails BadLine {
-  for piece in take pieces {
-    @line_count += piece.baskets.count
-    if piece.problem is some(problem) { fail BadLine { line: @line_count + 1, problem } }
+  proved require every piece in pieces { @can_add(piece) }
+  claim if succeeds {
+    @texts() == (old self).texts() + (old pieces).map(piece => piece.text())
+  }
 
-    others = piece.new_names.map(name => @products.add(name))
-    @numberings.push(Numbering { known: piece.known, others })
-    @batches.push(take piece.baskets)
+  for i, piece in take pieces {
+    invariant (old @products).listed().is_prefix_of(@products.listed())
+    invariant @texts() == (old self).texts() + (old pieces)[..i].map(earlier => earlier.text())
+
+    @add_piece(piece)
   }
 }
 
+fn Parser.add_piece(edit self, take piece: Piece) fails BadLine {
+  proved require @can_add(piece)
+  claim (old @products).listed().is_prefix_of(@products.listed())
+  claim if succeeds { @texts() == (old self).texts() + [(old piece).text()] }
+
+  Piece { baskets, known, new_names, problem, source } = take piece
+  @line_count += baskets.count
+  if problem is some(found) { fail BadLine { line: @line_count + 1, problem: found } }
+
+  @numberings.push(Numbering { known, others: add_names(new_names, edit @products) })
+  @batches.push(baskets)
+  @sources = proof_only(@sources + [source])
+}
+
+fn add_names(names: [List<u8>], edit products: Dictionary) -> List<Product> {
+  proved require are_tidy(names) and are_tidy(products.listed())
+  claim (old products).listed().is_prefix_of(products.listed()) and are_tidy(products.listed())
+  claim result.size == names.size
+    and every i, product in result { products.listed().get(product) == names[i] }
+
+  var numbers = List<Product>()
+  for done, name in names {
+    invariant (old products).listed().is_prefix_of(products.listed())
+      and are_tidy(products.listed())
+    invariant numbers.size == done
+      and every i, product in numbers { products.listed().get(product) == names[i] }
+
+    numbers.push(products.add(name))
+  }
+
+  numbers
+}
+
 pub fn Parser.finish(take self) -> Baskets {
-  Parser { products, batches, numberings, .. } = take self
-  names = products.names().map(name => "{name.utf8() else panic("each name was checked")}")
+  // There's a basket for each line, in order, with as many of every name as that line has.
+  claim result.batches.size == (old self).texts().size
+  claim every i, text in (old self).texts() {
+    made = result.batches[i].contents
+    has_totals(made, made.labels(result.names), lines_in(text))
+  }
+
+  Parser { products, batches, numberings, sources, .. } = take self
+  names = products.names().map(name => as_text(name))
+  prove every i, source in sources {
+    has_totals(
+      batches[i].contents,
+      numberings[i].labels(batches[i].contents, names),
+      lines_in(source.text),
+    )
+  } by {
+    lines_have_totals(batches[i].contents, source, numberings[i], products.listed(), names)
+  }
+
   Baskets.of(names, batches, numberings)
+}
+
+fn as_text(name: [u8]) -> Text {
+  claim result.bytes == name
+
+  name.utf8() else panic("each name was checked")
 }
 
 pub fn parse(text: [u8]) -> Baskets fails BadLine {
@@ -78,10 +163,19 @@ pub fn is_name(name: Str) -> Bool {
     and name.chars.all(c => c is not ',' | '*' | '\u{0}'..='\u{1f}' | '\u{7f}'..='\u{9f}')
 }
 
+spec fn joined(pieces: [[u8]]) -> [u8] { pieces.flat_map(piece => piece) }
+
 // Cuts the text after the first newline that's at least `size` bytes into each piece.
 fn split_at_lines(text: [u8], size: Size) -> List<[u8]> {
+  claim joined(result) == text and every i in 0..result.size - 1 { result[i].last() == '\n' }
+
   var pieces = List<[u8]>(), start = 0
   while start < text.size {
+    invariant 0 <= start <= text.size and joined(pieces) == text[..start]
+    invariant every i, piece in pieces {
+      piece.last() == '\n' or i == pieces.size - 1 and start == text.size
+    }
+
     from = min(start + size, text.size)
     end = min(from + text[from..].find_or_end('\n') + 1, text.size)
     pieces.push(text[start..end])
@@ -98,8 +192,15 @@ pub type Piece {
   known: Size,
   new_names: List<List<u8>>,
   problem: Problem?,  // What's wrong with the line after those in `baskets`.
+  source: ProofOnly<Source>,
 }
-  claim are_tidy(@new_names)
+  // Unless it has a problem, a piece has just the baskets of its text.
+  claim @problem is not none or has_lines(@baskets.contents, lines_in(@source.text), @source.names)
+  claim @known <= @source.names.size
+    and @source.names[@known..] == @new_names
+    and are_tidy(@new_names)
+
+pub spec fn Piece.text(self) -> List<u8> { @source.text }
 
 // A piece while it's being read.
 type Reading { batch: Batch = Batch {}, new_names: Map<List<u8>, ()> = Map() }
@@ -110,31 +211,28 @@ spec fn Parser.names_in(self, reading: Reading) -> [List<u8>] {
   @products.listed() + reading.new_names.entry_list().map(entry => entry.key)
 }
 
-// Unless it reports a problem, the piece has just the text's baskets.
-pub spec fn Parser.is_piece_of(self, piece: Piece, text: [u8]) -> Bool {
-  piece.known == @products.listed().size
-    and (piece.problem is not none
-      or has_lines(piece.baskets.contents, lines_in(text), @products.listed() + piece.new_names))
-}
-
 // Parses whole lines from after the first, to be added once those before them have been.
 pub fn Parser.parse_piece(self, text: [u8]) -> Piece {
-  claim @is_piece_of(result, text)
+  claim result.text() == text and @can_add(result)
 
   @parse_quickly(text) catch _ { none } else @parse_plainly(text)
 }
 
-fn Parser.piece_of(self, reading: Reading, problem: Problem?) -> Piece {
-  claim result.baskets.contents == reading.batch and result.problem == problem
-  claim result.known == @products.listed().size
-    and @products.listed() + result.new_names == @names_in(reading)
+fn Parser.piece_of(self, text: ProofOnly<List<u8>>, reading: Reading, problem: Problem?) -> Piece {
+  proved require problem is not none or has_lines(reading.batch, lines_in(text), @names_in(reading))
+  claim result.text() == text and @can_add(result)
 
-  baskets = Stored.of(reading.batch)
-  Piece { baskets, known: @products.size(), new_names: reading.new_names.keys(), problem }
+  Piece {
+    baskets: Stored.of(reading.batch),
+    known: @products.size(),
+    new_names: reading.new_names.keys(),
+    problem,
+    source: proof_only(Source { text, names: @names_in(reading) }),
+  }
 }
 
 fn Parser.parse_plainly(self, text: [u8]) -> Piece {
-  claim @is_piece_of(result, text)
+  claim result.text() == text and @can_add(result)
 
   var reading = Reading {}
   spec var done = lines_in(text)[..0]
@@ -144,13 +242,13 @@ fn Parser.parse_plainly(self, text: [u8]) -> Piece {
       and has_no_later_multiple(reading.batch)
 
     @read_line(line, proof_only(all_fields(done)), edit reading) catch problem {
-      return @piece_of(reading, problem)
+      return @piece_of(proof_only(text), reading, problem)
     }
 
     spec done = done + [line]
   }
 
-  @piece_of(reading, none)
+  @piece_of(proof_only(text), reading, none)
 }
 
 // `earlier` has the fields of the lines before it.
@@ -208,9 +306,7 @@ fn Parser.read_field(self, field: [u8], edit reading: Reading) -> (Product, Quan
 // before it and a quantity of one digit. It leaves a piece to `parse_plainly` if there's anything
 // wrong with it, or if a line's quantities are large enough that they might add up to too many.
 simd fn Parser.parse_quickly(self, text: [u8]) -> Piece? fails Problem {
-  claim if succeeds and result is some(piece) {
-    piece.problem is none and @is_piece_of(piece, text)
-  }
+  claim if succeeds and result is some(piece) { piece.text() == text and @can_add(piece) }
 
   if text.size > u32.max_value() / 9 { return none }
   ends = field_ends(text)
@@ -307,7 +403,7 @@ simd fn Parser.parse_quickly(self, text: [u8]) -> Piece? fails Problem {
   }
 
   prove has_lines(reading.batch, done, names)
-  @piece_of(reading, none)
+  @piece_of(proof_only(text), reading, none)
 }
 
 // How many items are looked up together, so that their trips to memory overlap.

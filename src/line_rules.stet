@@ -1,5 +1,5 @@
 // What a text of baskets means, for claims. None of this runs.
-import ./batch { Batch, Product, quantity_at }
+import ./batch { Batch, Product, named_amount, quantity_at }
 
 pub spec fn without_last_newline(text: [u8]) -> [u8] {
   if text.last() == '\n' { text[..text.size - 1] } else { text }
@@ -53,4 +53,21 @@ pub spec fn has_items(batch: Batch, fields: [[u8]], names: [List<u8>]) -> Bool {
 // The batch has a basket for each line, with just that line's items.
 pub spec fn has_lines(batch: Batch, lines: [[u8]], names: [List<u8>]) -> Bool {
   batch.starts == starts_of(lines) and has_items(batch, all_fields(lines), names)
+}
+
+// How many of a name some fields add up to.
+pub spec fn total_in(name: [u8], fields: [[u8]]) -> Int {
+  last = fields.last() else return 0
+  total_in(name, fields[..fields.size - 1])
+    + if name_in(last) == name { quantity_in(last) else 0 } else { 0 }
+}
+
+// The batch has a basket for each line, with as many of every name as that line has.
+pub spec fn has_totals(batch: Batch, labels: [[u8]?], lines: [[u8]]) -> Bool {
+  batch.starts.size == lines.size + 1 and every basket, line in lines {
+    every name: List<u8> {
+      named_amount(name, labels, batch.multiples, batch.starts[basket], batch.starts[basket + 1])
+        == total_in(name, fields_in(line))
+    }
+  }
 }

@@ -36,3 +36,11 @@ seq -f 'a product with the number %07.0f' 600000 -1 1 | paste -s -d , > long
 seq -f 'a product with the number %07.0f' 1 600000 | paste -s -d , | sed 's/,/, /g' > expected
 timeout 60 "$PROGRAM" pack long -o long.packed > report
 "$PROGRAM" unpack long.packed | cmp - expected
+
+# A bad line's number is right however many pieces and rounds come before it.
+status=0
+(head -n 1234567 baskets; echo 'tea*0'; head -n 100000 baskets; echo ',') \
+  | "$PROGRAM" pack - -o refused 2> report || status=$?
+test "$status" = 1
+test ! -e refused
+grep -q '^baskets: line 1234568: a quantity has to be' report

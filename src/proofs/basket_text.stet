@@ -159,3 +159,81 @@ proof fn unlisted_is_one(multiples: [Multiple], at: Int) {
   require every multiple in multiples { multiple.at != at }
   claim quantity_at(multiples, at) == 1
 }
+
+// A piece's text, and the names that its products stand for.
+spec data Source { text: List<u8>, names: List<List<u8>> }
+
+// The numbering leads from each of the source's names to the same one in `names`.
+spec fn Source.is_numbered(self, numbering: Numbering, names: [List<u8>]) -> Bool {
+  @names.size == numbering.known + numbering.others.size
+    and numbering.known <= names.size
+    and (every i in 0..numbering.known { names[i] == @names[i] })
+    and every i, other in numbering.others {
+      other < names.size and names[other] == @names[numbering.known + i]
+    }
+}
+
+proof fn line_has_its_fields(lines: [[u8]], line: Int) {
+  require 0 <= line < lines.size
+  claim 0 <= starts_of(lines)[line] <= starts_of(lines)[line + 1] <= all_fields(lines).size
+  claim all_fields(lines)[starts_of(lines)[line]..starts_of(lines)[line + 1]]
+    == fields_in(lines[line])
+
+  if line < lines.size - 1 { line_has_its_fields(lines[..lines.size - 1], line) }
+}
+
+proof fn amount_is_total(
+  name: [u8],
+  labels: [[u8]?],
+  multiples: [Multiple],
+  fields: [[u8]],
+  start: Int,
+  end: Int,
+) {
+  require 0 <= start <= end <= fields.size and labels.size == fields.size
+  require every i, field in fields {
+    labels[i] == name_in(field) and quantity_in(field) == Int(quantity_at(multiples, i))
+  }
+
+  decreases end - start
+  claim named_amount(name, labels, multiples, start, end) == total_in(name, fields[start..end])
+
+  if start < end {
+    amount_is_total(name, labels, multiples, fields, start, end - 1)
+  }
+}
+
+proof fn lines_have_totals(
+  batch: Batch,
+  source: Source,
+  numbering: Numbering,
+  listed: [List<u8>],
+  names: [Text],
+) {
+  require has_lines(batch, lines_in(source.text), source.names)
+    and source.is_numbered(numbering, listed)
+  require names.size == listed.size and every i, name in names { name.bytes == listed[i] }
+  claim has_totals(batch, numbering.labels(batch, names), lines_in(source.text))
+
+  (lines, labels) = (lines_in(source.text), numbering.labels(batch, names))
+  prove every i, field in all_fields(lines) {
+    labels[i] == name_in(field) and quantity_in(field) == Int(quantity_at(batch.multiples, i))
+  }
+
+  prove every basket, line in lines {
+    every name: List<u8> {
+      named_amount(name, labels, batch.multiples, batch.starts[basket], batch.starts[basket + 1])
+        == total_in(name, fields_in(line))
+    }
+  } by {
+    line_has_its_fields(lines, basket)
+    amount_is_total(
+      name,
+      labels,
+      batch.multiples,
+      all_fields(lines),
+      batch.starts[basket],
+      batch.starts[basket + 1],
+    )
+  }
+}
