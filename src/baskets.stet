@@ -281,17 +281,20 @@ pub inline fn Baskets.each_of(self, wanted: [u32], visit: fn(Int, [Product])) {
   }
 }
 
-// Returns where each of `wanted` is in the sorted list `names`.
+// Returns where each of `wanted` is in `names`.
 pub fn positions_in(names: [Text], wanted: [Text]) -> List<Product> {
+  proved require batch.are_in_order(names) and every name in wanted { names.has(name) }
   claim are_positions(result, names, wanted)
 
   if names.size == wanted.size and names == wanted {
     return List.filled_by(names.size, i => Product(i))
   }
 
-  parallel.map(wanted, name => {
-    position = names.partition_point(other => other < name)
-    if names[position] != name { panic("the list holds every name that's looked up") }
-    Product(position)
-  })
+  parallel.map(wanted, name => position_in(names, name))
+}
+
+fn position_in(names: [Text], name: Str) -> Product {
+  claim if batch.are_in_order(names) and names.has(name) { names.get(result) == name }
+
+  Product(names.partition_point(other => other < name))
 }

@@ -80,6 +80,8 @@ pub fn pack_with(all: Baskets, trained: CodeTable) -> List<u8> {
 }
 
 pub fn unseen_names(all: Baskets, trained: CodeTable) -> List<Text> {
+  claim every name in all.names { result.has(name) != trained.names.has(name) }
+
   known = Set.of(trained.names)
   all.names.filter(name => not known.has(name))
 }

@@ -15,8 +15,9 @@ data Stray { basket: Int, product: Product }
 // A batch's codes, and how many of each basket's products they stand for.
 data Coded { codes: BitString, sizes: List<u32>, strays: List<Stray> }
 
-// The table has to have all of the baskets' names.
 pub fn write_baskets(edit out: Writer, all: Baskets, table: CodeTable) {
+  proved require every name in all.names { table.names.has(name) }
+
   positions = baskets.positions_in(table.names, all.names)
   prove every j in 0..positions.size {
     every i in 0..j { table.names[positions[i]] < table.names[positions[j]] }
