@@ -100,13 +100,19 @@ fn Ledger.price(self, changes: [Change], bundles: Bundles) -> Price {
   Price { edits, table_bits, saving, is_in_windows: in_windows is not none }
 }
 
-// The windows are also made again from time to time, in case they can now be narrower.
+// The windows are also made again from time to time, in case they can now be narrower. That builds
+// the whole tree, so the latest price is checked at no cost.
 fn Ledger.edit_runs(edit self, edits: [Run], is_in_windows: Bool) {
   @pending.extend(edits)
   if is_in_windows and @pending.size <= most_pending { return @windows.apply(edits) }
 
   @runs = with_unsorted_edits(@runs, @pending.take())
-  @windows = Windows.new(@runs, huffman.nodes_up_to(@runs))
+  nodes = huffman.nodes_up_to(@runs)
+  if @table_bits + huffman.tree_bits(nodes) != @bits {
+    panic("the price from the windows isn't that of the whole tree")
+  }
+
+  @windows = Windows.new(@runs, nodes)
 }
 
 fn with_unsorted_edits(runs: [Run], take edits: List<Run>) -> List<Run> {

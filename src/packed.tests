@@ -124,6 +124,18 @@ test "a file that's packed with a trained table needs that very table" {
   expect unpack(file, table_in(pack_text(sample + "jam\n"))) fails :wrong_table
 }
 
+test "a table that differs in just a name, a bundle or a code's length is refused" {
+  names: List<Text> = ["a", "b", "c"]
+  trained = CodeTable.new(names, [[0, 1]], [1, 1, 2, 4])
+  file = pack_with(basket_text.parse("a, b\nc\n"), trained)
+  other = each(
+    CodeTable.new(["a", "b", "d"], [[0, 1]], [1, 1, 2, 4]),
+    CodeTable.new(names, [[0, 2]], [1, 1, 2, 4]),
+    CodeTable.new(names, [[0, 1]], [1, 1, 4, 2]),
+  )
+  expect unpack(file, other) fails :wrong_table
+}
+
 test "the check of a packed file notices any difference" {
   file = pack_text("a, b*2\nc\n")
   expect unpacks_to(file, none, basket_text.parse("a, b*2\nc\n"))
