@@ -90,3 +90,9 @@ test "and where baskets are too long to have a record" {
   shelf = List.filled_by(600, i => Product(i))
   expect_real_worths(patterned(600, shelf, 300, 50), least_bundles: 10, tried: 4)
 }
+
+test "and where a bundle has too many users for one thread to weigh" {
+  set_time_limit(120s)
+  all = basket_text.parse("a, b, c\n".repeat(2100) + "a, b\nb, c\nd\n".repeat(300))
+  expect_real_worths(all, least_bundles: 3, tried: 3)
+}

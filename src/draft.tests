@@ -106,6 +106,42 @@ test "a bundle that a larger one leaves nearly unused is pruned" {
   draft.expect_plain_covers(training)
 }
 
+fn Draft.expect_real_count(self, training: Baskets) {
+  @expect_plain_covers(training)
+  plain_bits = Draft.new(training).ledger.bits
+  expect plain_bits - @ledger.bits == written_bits(training, []) - written_bits(training, @lists())
+}
+
+// Each product is bundled with the next, so freeing one of a long basket's moves all of its pairs.
+test "a merge that changes every bundle of a long basket is counted exactly" {
+  set_time_limit(120s)
+  names = List.filled_by(2 * covers.longest_record + 20, i => "p{i.zero_pad(3)}")
+  var text = "a, b, {names.join(", ")}\n" + "a, b, p000\n".repeat(40)
+  for i in 1..names.size { text.add("{names[i - 1]}, {names[i]}\n".repeat(12)) }
+
+  training = basket_text.parse(text)
+  var draft = Draft.new(training)
+  for product in 3..training.names.size {
+    expect draft.merge(Symbol(product - 1), Symbol(product)) is not none
+  }
+
+  pair = draft.merge(0, 1) else panic("it's in 41 baskets")
+  expect draft.merge(pair, 2) is not none
+  draft.expect_real_count(training)
+}
+
+test "so is a large merge that breaks up another bundle" {
+  many = List.filled_by(20, i => "p{i.zero_pad(2)}").join(", ")
+  training = basket_text.parse("{many}, q\n".repeat(5) + "{many}\np19, q\nr\n".repeat(200))
+  var draft = Draft.new(training), growing = Symbol(0)
+  expect draft.merge(19, 20) is not none
+  for product in 1..20 {
+    growing = draft.merge(growing, Symbol(product)) else panic("it's in 205 baskets")
+  }
+
+  draft.expect_real_count(training)
+}
+
 test "a bundle's worth stays right as other bundles come and go" (seed: Int) {
   var rng = random.new(seed)
   training = crowded_baskets(edit rng)

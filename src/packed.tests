@@ -1,5 +1,7 @@
 import codec
 import ./basket_text
+import ./bit_string { BitString }
+import ./number_list
 import ./plain
 import ./samples { Receipt, as_scanned, in_standard_order, lines_of }
 
@@ -26,6 +28,12 @@ test "every basket comes back" (receipts: List<Receipt>) {
 
 test "no baskets, empty ones, one product and the largest quantity come back" {
   text = each("", "\n\n\n", "a\na\n", "a*4294967295, b\n")
+  expect text_of(unpack(pack_text(text))) == text
+}
+
+test "a bundle comes back if its size doesn't fit in a byte" {
+  line = List.filled_by(each(255, 256, 300), i => "p{i.zero_pad(3)}").join(", ")
+  text = "{line}\na\n{line}, z*2\n"
   expect text_of(unpack(pack_text(text))) == text
 }
 
@@ -97,13 +105,14 @@ test "a table whose bundle has no code stores a basket that holds the bundle" {
 }
 
 // A table of these products and bundles. Only the symbols whose bits are set in `coded` have codes.
-fn any_table(names: [Text], sets: [u8], coded: u16) -> CodeTable {
+fn any_table(known: Receipt, sets: [u8], coded: u16) -> CodeTable {
+  names = basket_text.parse(as_scanned([known])).names
   products = List.filled_by(names.size, product => u32(product))
   chosen = sets
     .map(set => products.filter(product => (set >> product) & 1 != 0))
     .filter(members => members.size >= 2)
   usages = List.filled_by(names.size + chosen.size, symbol => Int((coded >> (symbol % 16)) & 1))
-  CodeTable.new(names.list(), chosen, usages)
+  CodeTable.new(names, chosen, usages)
 }
 
 test "any table stores any basket" (
@@ -112,7 +121,7 @@ test "any table stores any basket" (
   coded: u16,
   later: List<Receipt>,
 ) {
-  trained = any_table(basket_text.parse(as_scanned([known])).names, sets, coded)
+  trained = any_table(known, sets, coded)
   file = pack_with(basket_text.parse(as_scanned(later)), trained)
   expect text_of(unpack(file, trained)) == in_standard_order(later)
 }
@@ -188,6 +197,52 @@ test "so does each file that's forged by one bit" {
     forged[bit / 8] ^= u8(1) << (bit % 8)
     expect_refused_or_standard(forged)
   }
+}
+
+// The sections of a file whose table has a, b and their bundle, which is symbol 2.
+data Sections {
+  stray_gaps: List<Size> = [],
+  strays: List<Size> = [],
+  sizes: List<Size> = [],
+  symbols: List<u32> = [],
+  quantity_gaps: List<Size> = [],
+  excesses: List<Size> = [],
+}
+
+fn Sections.file(self) -> List<u8> {
+  table = CodeTable.new(["a", "b"], [[0, 1]], [1, 1, 1])
+  var out = start_file(has_table: true), codes = BitString.new()
+  table.write(edit out)
+  for list in [@stray_gaps, @strays, @sizes] { number_list.write(edit out, 1, _ => list) }
+  _ = table.code.write_all(@symbols, edit codes)
+  codes.add_to(edit out)
+  for list in [@quantity_gaps, @excesses] { number_list.write(edit out, 1, _ => list) }
+  with_checksum(out.finish())
+}
+
+test "sections that don't fit together are refused, even with the right checksum" {
+  fair = Sections { sizes: [2, 1], symbols: [2, 0], quantity_gaps: [2], excesses: [0xffff_fffd] }
+  all = basket_text.parse("a, b\na*4294967295\n")
+  expect unpacks_to(fair.file(), none, all)
+
+  forged = each(
+    Sections { ..fair, sizes: [1, 2] },                 // A bundle spans two baskets.
+    Sections { ..fair, sizes: [3, 0] },                 // A basket is larger than the shop.
+    Sections { ..fair, symbols: [0, 0, 0] },            // A product has two codes.
+    Sections { ..fair, stray_gaps: [0], strays: [1] },  // A bundle's product is a stray too.
+    Sections { ..fair, stray_gaps: [1], strays: [2] },  // A stray has no name.
+    Sections { ..fair, stray_gaps: [2], strays: [1] },  // A stray has no basket.
+    Sections { ..fair, quantity_gaps: [3] },            // A quantity has no item.
+    Sections { ..fair, excesses: [0xffff_fffe] },       // A quantity is too large.
+  )
+  expect unpack(forged.file()) fails :damaged
+  expect not unpacks_to(forged.file(), none, all)
+}
+
+test "so is a bundle that spans two batches" {
+  sizes = List.filled(batch_size - 1, Size(0)) + [Size(1), Size(1)]
+  expect unpack(Sections { sizes, symbols: [0, 1] }.file()) succeeds
+  expect unpack(Sections { sizes, symbols: [2] }.file()) fails :damaged
 }
 
 // If this fails, the format has changed, and files that people already have need the old reader.
