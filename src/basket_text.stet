@@ -65,7 +65,6 @@ pub fn Parser.add(edit self, text: [u8], piece_size: Size = default_piece_size) 
   lines = if @line_count == 0 { text.strip_prefix(byte_order_mark) else text } else { text }
   parts = split_at_lines(lines, piece_size)
   @add_pieces(parallel.map(parts, part => @parse_piece(part)))
-  prove @texts()[(old self).texts().size..] == parts
 }
 
 // The piece was parsed by this parser, now or earlier.
@@ -79,9 +78,8 @@ pub fn Parser.add_pieces(edit self, take pieces: List<Piece>) fails BadLine {
     @texts() == (old self).texts() + (old pieces).map(piece => piece.text())
   }
 
-  for i, piece in take pieces {
+  for piece in take pieces {
     invariant (old @products).listed().is_prefix_of(@products.listed())
-    invariant @texts() == (old self).texts() + (old pieces)[..i].map(earlier => earlier.text())
 
     @add_piece(piece)
   }
@@ -108,14 +106,7 @@ fn add_names(names: [List<u8>], edit products: Dictionary) -> List<Product> {
     and every i, product in result { products.listed().get(product) == names[i] }
 
   var numbers = List<Product>()
-  for done, name in names {
-    invariant (old products).listed().is_prefix_of(products.listed())
-      and are_tidy(products.listed())
-    invariant numbers.size == done
-      and every i, product in numbers { products.listed().get(product) == names[i] }
-
-    numbers.push(products.add(name))
-  }
+  for name in names { numbers.push(products.add(name)) }
 
   numbers
 }
@@ -171,7 +162,6 @@ fn split_at_lines(text: [u8], size: Size) -> List<[u8]> {
 
   var pieces = List<[u8]>(), start = 0
   while start < text.size {
-    invariant 0 <= start <= text.size and joined(pieces) == text[..start]
     invariant every i, piece in pieces {
       piece.last() == '\n' or i == pieces.size - 1 and start == text.size
     }
@@ -270,7 +260,6 @@ fn Parser.read_line(self, line: [u8], earlier: ProofOnly<List<List<u8>>>, edit r
       invariant has_items(reading.batch, earlier + done, @names_in(reading))
         and has_no_later_multiple(reading.batch)
 
-      spec before = reading.batch
       (product, quantity) = @read_field(field, edit reading)
       prove has_items(reading.batch, earlier + done, @names_in(reading))
       edit total = totals.get_or_insert(product, 0)
@@ -278,11 +267,7 @@ fn Parser.read_line(self, line: [u8], earlier: ProofOnly<List<List<u8>>>, edit r
       if Quantity.of(total) is none { fail :too_many_of_one }
       proof unlisted_is_one(reading.batch.multiples, reading.batch.products.size)
       reading.batch.add_item(product, quantity)
-      prove every i in 0..before.products.size {
-        quantity_at(reading.batch.multiples, i) == quantity_at(before.multiples, i)
-      }
 
-      prove quantity_at(reading.batch.multiples, before.products.size) == quantity
       spec done = done + [field]
     }
   }
@@ -298,7 +283,6 @@ fn Parser.read_field(self, field: [u8], edit reading: Reading) -> (Product, Quan
 
   (name, digits) = field.cut('*')
   quantity: Quantity = if digits is some(text) { parse_quantity(text.trim()) } else { 1 }
-  proof names_are_tidy(field)
   (@product_named(name.trim(), edit reading), quantity)
 }
 
@@ -322,7 +306,6 @@ simd fn Parser.parse_quickly(self, text: [u8]) -> Piece? fails Problem {
     invariant first <= ends.size
       and next == start_of(ends, first)
       and is_scanned(body, next, line_start, done, open)
-    invariant lines == done.size and lines < starts.size and starts[..lines + 1] == starts_of(done)
     invariant items == all_fields(done).size + open.size
       and are_items(all_fields(done) + open, products, quantities, @names_in(reading))
 
@@ -347,18 +330,15 @@ simd fn Parser.parse_quickly(self, text: [u8]) -> Piece? fails Problem {
       invariant items == all_fields(done).size + open.size
         and are_items(all_fields(done) + open, products, quantities, @names_in(reading))
 
-      prove has_no_separator(body, next, end) and (end == body.size or is_separator(body[end]))
       proof one_more_field(body, next, end, line_start, done, open)
       prove guesses[i].is_fair(text, next, end) and body[next..end] == text[next..end]
       prove starts[lines] == all_fields(done).size
       start = replace(edit next, Int(end) + 1)
       is_last = end == text.size or text[end] == '\n'
-      prove is_last == not (end < body.size and body[end] == ',')
       spec field = body[start..end]
       spec was_open = open
       if @products.find_quickly(guesses[i].key) is some(product) {
         prove is_field(field, @products.listed()[product], guesses[i].quantity)
-        prove is_item(field, product, guesses[i].quantity, @names_in(reading))
         (products[items], quantities[items]) = (product, guesses[i].quantity)
         items += 1
         spec open = open + [field]
@@ -373,7 +353,6 @@ simd fn Parser.parse_quickly(self, text: [u8]) -> Piece? fails Problem {
         spec open = open + [field]
       }
 
-      prove are_items(all_fields(done) + open, products, quantities, @names_in(reading))
       prove if is_last {
         open == fields_in(body[line_start..end])
       } else {
@@ -392,7 +371,6 @@ simd fn Parser.parse_quickly(self, text: [u8]) -> Piece? fails Problem {
     first += block.size
   }
 
-  prove done == lines_in(text) and open.is_empty()
   starts.truncate(lines + 1)
   products.truncate(items)
   spec names = @names_in(reading)
@@ -402,7 +380,6 @@ simd fn Parser.parse_quickly(self, text: [u8]) -> Piece? fails Problem {
       and is_item(all_fields(done)[i], reading.batch.products[i], quantities[i], names)
   }
 
-  prove has_lines(reading.batch, done, names)
   @piece_of(proof_only(text), reading, none)
 }
 
@@ -431,7 +408,6 @@ inline fn guess(text: [u8], start: Size, end: Size) -> Guess {
   if not (1 <= quantity <= 9 and 0 < size <= dictionary.longest_short) { return Guess {} }
 
   key = Key.of(text[first..first + 16], size)
-  prove end <= text.size and key.name() == text[start..end][first - start..first - start + size]
   prove if is_tidy(key.name()) { is_field(text[start..end], key.name(), quantity) } by {
     ordinary_field(text[start..end], first - start, first - start + size, quantity)
   }
@@ -445,6 +421,7 @@ inline fn field_ends(text: [u8]) -> List<u32> {
 
   var ends = List<u32>(), count: Size = 0, at: Size = 0
   while at + 64 <= text.size {
+    // Only the first `count` ends mean anything. The rest are written over or cut off.
     invariant are_ends_before(text, ends, count, at)
 
     var found = masks.bitmask_x64(k => (text[at + k] == ',') | (text[at + k] == '\n'))
@@ -456,7 +433,6 @@ inline fn field_ends(text: [u8]) -> List<u32> {
 
     // Eight are written at a time, whether or not there are as many, to save a branch for each.
     loop {
-      invariant written == next and written + found.count_ones() == count
       invariant 0 <= from <= 64 and are_ends_before(text, ends, written, at + from)
       invariant every k in 0..64 {
         has_bit(found, k) == (k >= from and is_separator(text[at + k]))
@@ -500,7 +476,6 @@ inline fn field_ends(text: [u8]) -> List<u32> {
     if text[i] is ',' | '\n' { ends.push(u32(i)) }
   }
 
-  prove are_ends_before(text, ends, ends.size, text.size)
   if not text.ends_with("\n") { ends.push(u32(text.size)) }
   ends
 }

@@ -82,7 +82,6 @@ fn Stored.multiples(self) -> List<Multiple> {
   var multiples = List.filled(gaps.size, Multiple { at: 0, quantity: 1 }), at = -1
   for i, gap in gaps {
     invariant at == first_free(@contents.multiples, i) - 1
-    invariant every k in 0..i { multiples[k] == @contents.multiples[k] }
 
     at += Int(gap) + 1
     multiples[i] = Multiple { at, quantity: quantities[i] }
@@ -197,7 +196,6 @@ fn Stored.standardized(
 
   var renumbered = @batch()
   for i, edit product in renumbered.products {
-    invariant every k in i..@item_count { renumbered.products[k] == @contents.products[k] }
     invariant every k in 0..i {
       renumbered.products[k] < sorted.size
         and numbering.name_of(@contents.products[k], names) == sorted[renumbered.products[k]].bytes

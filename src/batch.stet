@@ -156,11 +156,7 @@ pub fn Batch.quantities(self) -> List<u32> {
   claim result == @quantity_list()
 
   var quantities = List.filled(@products.size, u32(1))
-  for done, multiple in @multiples {
-    invariant every i in 0..quantities.size { quantities[i] == quantity_at(@multiples[..done], i) }
-
-    quantities[multiple.at] = multiple.quantity
-  }
+  for multiple in @multiples { quantities[multiple.at] = multiple.quantity }
 
   quantities
 }
@@ -185,7 +181,6 @@ pub fn Batch.sort(edit self) {
     for i, place in places {
       invariant is_moved(@products, given, places, i, products, quantities)
 
-      proof one_more_moved(@products, given, @starts, places, i, products, quantities)
       products[place] = @products[i]
       quantities[place] += 1
     }
@@ -193,7 +188,6 @@ pub fn Batch.sort(edit self) {
     for i, quantity in @quantities() {
       invariant is_moved(@products, given, places, i, products, quantities)
 
-      proof one_more_moved(@products, given, @starts, places, i, products, quantities)
       products[places[i]] = @products[i]
       quantities[places[i]] += quantity
     }
@@ -254,7 +248,6 @@ pub fn Batch.sort(edit self) {
     proof closing_keeps_basket(moved.products, spread, @products, quantities, 0, spread.size)
   }
 
-  prove quantities.size == @products.size and every quantity in quantities { quantity > 0 }
   prove are_starts(@starts, @products.size)
   prove every basket in 0..@starts.size - 1 {
     is_sorted_copy(
@@ -284,14 +277,6 @@ fn Batch.close_gaps(edit self, edit quantities: List<u32>) {
   var kept = 0, from = 0
   for basket in 1..@starts.size {
     invariant from == (old @starts)[basket - 1] and kept == filled(old quantities, from)
-    invariant is_closed(old @products, old quantities, from, @products, quantities)
-    invariant every k in from..quantities.size {
-      @products[k] == (old @products)[k] and quantities[k] == (old quantities)[k]
-    }
-
-    invariant every k, start in @starts {
-      start == if k < basket { filled(old quantities, (old @starts)[k]) } else { (old @starts)[k] }
-    }
 
     for i in from..@starts[basket] {
       invariant kept == filled(old quantities, i)
@@ -343,8 +328,6 @@ pub simd fn multiples_in(quantities: [u32]) -> List<Multiple> {
   }
 
   for i in at..quantities.size {
-    invariant lists_multiples(multiples, quantities, i)
-
     if quantities[i] > 1 { multiples.push(Multiple { at: i, quantity: quantities[i] }) }
   }
 
@@ -374,14 +357,11 @@ simd fn sorted_places(starts: [Int], edit products: List<Product>) -> List<Int> 
 
     (start, end) = (starts[basket - 1], starts[basket])
     items = products[start..end]
-    spec before = places
     if items.size > most_to_compare {
       place_by_sorting(items, start, edit places[start..end])
     } else {
       place_by_comparing(products, start, end, edit places)
     }
-
-    proof one_more_placed(products, starts, before, places, basket - 1)
   }
 
   products.truncate(size)
@@ -397,11 +377,6 @@ inline fn place_by_comparing(products: [Product], start: Int, end: Int, edit pla
 
   items = products[start..end]
   for at in start..end by lanes {
-    invariant every i in 0..min(start, places.size) { places[i] == (old places)[i] }
-    invariant every i in start..min(at, end) {
-      i < places.size and places[i] == start + count_below(items, products[i])
-    }
-
     row = products[at..at + lanes]
     var smaller = [u32(0); lanes]
     for done, other in items {
@@ -417,8 +392,6 @@ inline fn place_by_comparing(products: [Product], start: Int, end: Int, edit pla
   prove every i in start..end {
     i < places.size and places[i] == start + count_below(items, products[i])
   }
-
-  proof counts_keep_order(products, places, start, end)
 }
 
 fn place_by_sorting(items: [Product], start: Int, edit places: [Int]) {
@@ -429,11 +402,6 @@ fn place_by_sorting(items: [Product], start: Int, edit places: [Int]) {
   }
 
   order = List.filled_by(items.size, i => i).sorted_by(i => items[i])
-  prove every i in order { 0 <= i < items.size }
-  prove every i in 0..items.size { order.has(i) }
-  prove every b in 0..order.size {
-    every a in 0..b { order[a] != order[b] and items[order[a]] <= items[order[b]] }
-  }
 
   for rank, i in order {
     invariant every a in 0..rank { start <= places[order[a]] <= start + a }

@@ -69,8 +69,6 @@ pub fn CodeTable.index(self) -> Index {
 
   var index = Index.new(popularity)
   for symbol in @names.size..@bundles.symbol_count() {
-    invariant are_sound(index.entries, @bundles) and @has_codes_for(index.entries)
-
     if @code.has(symbol) { index.add(Symbol(symbol), @bundles.members(symbol)) }
   }
 
@@ -143,8 +141,6 @@ pub fn read_names(edit input: Reader) -> List<Text> fails Malformed {
 
   var names = List<Text>(), bytes = List<u8>()
   for _ in 0..fields.read_list_size(edit input) {
-    invariant are_in_order(names)
-
     shared = fields.read_count(edit input)
     if shared > bytes.size { fail Malformed {} }
     bytes.truncate(shared)

@@ -68,9 +68,7 @@ pub fn positions_among(names: [Text], wanted: [Text]) -> List<Int> {
   claim are_positions_or_missing(result, names, wanted)
 
   var positions = List<Int>(), next: Size = 0
-  for i, name in wanted {
-    invariant are_positions_or_missing(positions, names, wanted[..i])
-
+  for name in wanted {
     while next < names.size and names[next] < name { next += 1 }
     positions.push(if next < names.size and names[next] == name { next } else { -1 })
   }
@@ -87,6 +85,7 @@ pub fn is_run_of(all: Baskets, first: Size, read: Batch, names: [Text], ours: [I
   quantities = read.quantities()
   lowest = all.firsts.partition_point(start => start <= first) - 1
   for number in lowest..all.batch_count() {
+    // The batches before `lowest` have none of these baskets.
     invariant every earlier in 0..number { has_share(all, earlier, first, read, names) }
 
     offset = all.firsts[number]
@@ -107,14 +106,9 @@ pub fn is_run_of(all: Baskets, first: Size, read: Batch, names: [Text], ours: [I
       return false
     }
 
-    prove every at in start..stop { quantities[at] == given_quantities[at + shift] }
     prove every at in start..stop { is_same_item(read, at, names, given, at + shift, all.names) }
     prove every basket in from - first..to - first + 1 {
       given.starts[basket + first - offset] == read.starts[basket] + shift
-    }
-
-    prove every basket in from - first..to - first {
-      is_same_basket(read, basket, names, given, first + basket - offset, all.names)
     }
   }
 

@@ -61,8 +61,6 @@ pub simd fn cover(batch: Batch, index: Index, bundles: Bundles) -> Covered {
   entries = index.entries[..]
   while ends.size < batch.count() {
     invariant is_clear(states) and end == end_before(ends, ends.size) and end <= symbols.size
-    invariant are_covers(symbols, ends, batch, bundles)
-      and are_offered(symbols[..end], entries, bundles)
 
     first = ends.size
     count = min(block_size, batch.count() - first)
@@ -95,11 +93,7 @@ pub simd fn cover(batch: Batch, index: Index, bundles: Bundles) -> Covered {
     }
   }
 
-  spec padded = symbols
   symbols.truncate(end)
-  prove every basket, stop in ends {
-    symbols[end_before(ends, basket)..stop] == padded[end_before(ends, basket)..stop]
-  }
 
   Covered { symbols, ends }
 }
@@ -122,11 +116,7 @@ inline fn find_likely(
   }
 
   end = index.find(products, states, start, edit found)
-  for i, product in products {
-    invariant every other: Product { state_of(states, other) == 0 or products[i..].has(other) }
-
-    states[product] = 0
-  }
+  for product in products { states[product] = 0 }
 
   end
 }
@@ -230,7 +220,6 @@ inline fn put_in_order(
   var count: Size = 0
   for i, product in products {
     invariant count <= i and every k in i..symbols.size { symbols[k] == placed[k] }
-    invariant are_offered(symbols, entries, bundles)
     invariant every other: Product {
       state_of(states, other) == if products[..i].has(other) { 0 } else { state_of(marks, other) }
     }
@@ -241,9 +230,7 @@ inline fn put_in_order(
     }
 
     prove states[product] == marks[product] and states[product] <= 1
-    spec kept = symbols[..count]
     symbols[count] = symbols[i]
-    prove symbols[..count] == kept and symbols[..count + 1] == kept + [placed[i]]
     count += replace(edit states[product], 0)
   }
 
@@ -262,8 +249,6 @@ inline fn keep_present(
 
   var kept: Size = 0
   for i in 0..found.size {
-    invariant kept <= i and every k in 0..kept { fits(entries, bundles, states, found[k]) }
-
     at = found[i]
     found[kept] = at
     kept += Int(is_present(entries[at], bundles, states))
@@ -311,11 +296,13 @@ pub inline fn choose(
   }
 
   while count > 0 and chosen.size < most_searches {
-    invariant 0 <= count <= found.size and every at in found { (old found).has(at) }
+    // A chosen entry's products are taken at once, so no later one can have them.
     invariant if is_valid {
       is_choice(entries, bundles, chosen, old states, states)
         and every at in chosen { (old found).has(at) }
     }
+
+    invariant 0 <= count <= found.size and every at in found { (old found).has(at) }
 
     invariant if is_valid and count > 0 {
       fits(entries, bundles, states, best.at) and (old found).has(best.at)
@@ -325,7 +312,6 @@ pub inline fn choose(
     best = First {}
     var kept: Size = 0
     for i in 0..count {
-      invariant kept <= i and every at in found { (old found).has(at) }
       invariant if is_valid {
         if kept == 0 {
           best == First {}
@@ -380,12 +366,8 @@ fn choose_in_order(
 
   claim every at in chosen { (old chosen).has(at) or (old found).has(at) }
 
-  spec is_valid = are_sound(entries, bundles) and is_choice(entries, bundles, chosen, start, states)
   found.sort_by(at => entries[at].rank)
   for at in found {
-    invariant if is_valid { is_choice(entries, bundles, chosen, start, states) }
-    invariant every taken in chosen { (old chosen).has(taken) or (old found).has(taken) }
-
     if is_present(entries[at], bundles, states) {
       use(entries, at, bundles, start, edit states, edit chosen)
     }

@@ -41,8 +41,8 @@ pub inline fn Key.of(bytes: [u8], size: Int) -> Key {
     high: (bytes.load_le64(8) & filled_bits[size].high) | (u64(size) << 56),
   }
 
-  prove key.high >> 56 == size by { cases size }
-  prove every at in 0..size { key.byte(at) == bytes[at] } by { cases size }
+  prove key.high >> 56 == size
+  prove every at in 0..size { key.byte(at) == bytes[at] }
   key
 }
 

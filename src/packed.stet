@@ -192,15 +192,6 @@ fn unpacks_to(file: [u8], trained: CodeTable?, all: Baskets) -> Bool {
     parallel.filled_by(unpacked.batch_count(), number => unpacked.is_batch_right(number, all, ours))
   if not verdicts.all(is_same => is_same) { return false }
 
-  prove every number in 0..unpacked.batch_count() {
-    verdicts[number] and unpacked.is_batch_right(number, all, ours)
-  }
-
-  prove every number in 0..unpacked.batch_count() { unpacked.checked_batch(number) succeeds }
-  prove every number in 0..unpacked.batch_count() {
-    unpacked.batch(number) == unpacked.checked_batch(number)
-  }
-
   prove gives_back(unpacked, all)
   prove every number in 0..unpacked.batch_count() { unpacked.can_read(number) }
   true

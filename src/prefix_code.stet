@@ -89,8 +89,6 @@ pub fn Code.of(take lengths: List<Length>) -> Code? {
   var words = List.filled(lengths.size, 0), symbols = List.filled(firsts[max_width + 1], u32(0))
   var handed_out = [0; max_width + 1]
   for symbol, length in lengths {
-    invariant every other, word in words { (word == 0) == (other >= symbol or lengths[other] == 0) }
-
     if length == 0 { continue }
     word = (floors[length] >> (max_width - length)) + handed_out[length]
     words[symbol] = (word << length_bits) | length

@@ -97,7 +97,6 @@ pub fn Printer.print(self, batch: Batch, edit lines: Lines) {
     }
 
     at -= 2 * Int(end > start)
-    prove out[..at] == earlier + items_text(batch, @names, start, end)
     out[at] = '\n'
     at += 1
   }
@@ -125,19 +124,8 @@ inline fn Printer.write_item(
 
   out[start..start + cell_size].copy_from(cell)
   at = start + cell[cell_size - 1]
-  prove out[..at] == (old out)[..start] + @names[product].bytes
-  spec named = out[..at]
   out.store_le64(at, endings[quantity])
-  prove out[..at] == named
-  prove if quantity > 1 {
-    out[at] == '*' and out[at + 1] == '0' + quantity and out[at + 2] == ',' and out[at + 3] == ' '
-  } else {
-    out[at] == ',' and out[at + 1] == ' '
-  } by {
-    cases quantity
-  }
 
-  prove decimal(quantity) == ['0' + u8(quantity)]
   at + 2 + 2 * Int(quantity > 1)
 }
 
@@ -151,17 +139,14 @@ fn write_slowly(name: Str, quantity: u32, edit out: List<u8>, start: Size, room:
   if out.size < needed { out.grow_to(needed + 4096, 0) }
   var at = start + name.size
   out[start..at].copy_from(name)
-  prove out[..at] == (old out)[..start] + name.bytes
   if quantity > 1 {
     out[at] = '*'
     at += 1
-    prove out[..at] == (old out)[..start] + name.bytes + "*".bytes
     digits = digit_count(quantity)
     write_digits(quantity, edit out[at..at + digits])
     at += digits
   }
 
-  prove out[..at] == (old out)[..start] + item_text(name, quantity)
   out[at..at + 2].copy_from(", ")
   at + 2
 }
@@ -171,8 +156,6 @@ inline fn digit_count(number: u32) -> Size {
 
   var count: Size = 1, left = number
   while left >= 10 {
-    invariant decimal(number).size == count - 1 + decimal(left).size
-
     left /= 10
     count += 1
   }

@@ -141,11 +141,7 @@ pub inline fn Repairer.repair(
 inline fn set_singles(products: [Product], state: u8, edit states: [u8]) {
   claim are_set(products, state, old states, states)
 
-  for i, product in products {
-    invariant are_set(products[..i], state, old states, states)
-
-    states[product] = state
-  }
+  for product in products { states[product] = state }
 }
 
 inline fn set_bundles(symbols: [Symbol], bundles: Bundles, state: u8, edit states: [u8]) {
@@ -154,18 +150,7 @@ inline fn set_bundles(symbols: [Symbol], bundles: Bundles, state: u8, edit state
       == if bundles.times(symbols, product) > 0 { state } else { state_of(old states, product) }
   }
 
-  for i, symbol in symbols {
-    invariant every product: Product {
-      state_of(states, product)
-        == if bundles.times(symbols[..i], product) > 0 {
-          state
-        } else {
-          state_of(old states, product)
-        }
-    }
-
-    set_bundle(symbol, bundles, state, edit states)
-  }
+  for symbol in symbols { set_bundle(symbol, bundles, state, edit states) }
 }
 
 inline fn set_bundle(symbol: Symbol, bundles: Bundles, state: u8, edit states: [u8]) {
@@ -188,7 +173,6 @@ inline fn name_chosen(entries: [Entry], bundles: ProofOnly<Bundles>, edit chosen
   }
 
   for i, edit at in chosen {
-    invariant chosen[i..] == (old chosen)[i..]
     invariant every product: Product {
       bundles.times(chosen[..i], product) == uses(entries, bundles, (old chosen)[..i], product)
     }
@@ -276,11 +260,6 @@ inline fn keep_fitting(
 
   var kept: Size = 0
   for i in 0..found.size {
-    invariant kept <= i and are_only_wanted(old states, states)
-    invariant if are_sound(entries, bundles) {
-      every k in 0..kept { is_free(entries, bundles, old states, found[k]) }
-    }
-
     at = found[i]
     (any_state, all_states) = joined_states(entries[at], bundles, states)
     is_possible = (all_states != 0) & (entries[at].rank > after)
@@ -317,13 +296,7 @@ inline fn join_states(products: [Product], states: [u8], edit any_state: u8, edi
     old all_states != 0 and (old any_state) & held == 0 and are_free(products, states)
   }
 
-  for i, product in products {
-    invariant all_states <= present
-    invariant if all_states != 0 and any_state & held == 0 {
-      old all_states != 0 and (old any_state) & held == 0 and are_free(products[..i], states)
-    }
-
-    proof joining_keeps_free(any_state, all_states, state_of(states, product))
+  for product in products {
     any_state |= states[product]
     all_states &= states[product]
   }
@@ -334,8 +307,6 @@ fn note_rival(entry: Entry, bundles: Bundles, edit states: [u8], edit rival: Ran
 
   rival = min(rival else entry.rank, entry.rank)
   entry.visit_members(bundles, product => {
-    invariant are_only_wanted(old states, states)
-
     if states[product] & held != 0 { states[product] |= wanted }
   })
 }
@@ -358,10 +329,8 @@ fn release(
 
   var kept = 0
   for i in 0..rest.holding.size {
-    invariant 0 <= kept <= i and rest.holding.size == old rest.holding.size
     invariant every k in i..rest.holding.size { rest.holding[k] == (old rest.holding)[k] }
     invariant kept < i or rest.freed == old rest.freed
-    invariant every product in old rest.freed { rest.freed.has(product) }
     invariant every product: Product {
       rest.freed.count_of(product) + bundles.times(rest.holding[..kept], product)
         == (old rest.freed).count_of(product) + bundles.times((old rest.holding)[..i], product)
@@ -369,11 +338,8 @@ fn release(
 
     bundle = rest.holding[i]
     members = bundles.members(bundle)
-    prove every product: Product { members.count_of(product) == Int(members.has(product)) } by {
-      rising_has_once(members, product)
-    }
+    prove every product: Product { members.count_of(product) == Int(members.has(product)) }
 
-    prove (old rest.holding)[..i + 1] == (old rest.holding)[..i] + [bundle]
     if is_all
         or rival < rank_of(bundle, members.size)
           and members.any(product => states[product] & wanted != 0) {

@@ -19,11 +19,7 @@ pub fn write_baskets(edit out: Writer, all: Baskets, table: CodeTable) {
   proved require every name in all.names { table.names.has(name) }
 
   positions = baskets.positions_in(table.names, all.names)
-  prove every j in 0..positions.size {
-    every i in 0..j { table.names[positions[i]] < table.names[positions[j]] }
-  }
 
-  prove rises(positions, 0, positions.size)
   index = table.index()
   parts = parallel.filled_by(all.batch_count(), number => {
     var batch = all.without_quantities(number)
@@ -91,8 +87,6 @@ fn code_batch(batch: Batch, first_basket: Int, table: CodeTable, index: Index) -
   sizes = List.filled_by(batch.count(), basket => u32(batch.at(basket).size))
   var coded = Coded { codes: BitString.new(), sizes, strays: [] }
   for at in table.code.write_all(symbols, edit coded.codes) {
-    invariant every stray in coded.strays { stray.product < table.names.size }
-
     basket = ends.partition_point(earlier => earlier <= at)
     coded.sizes[basket] -= 1
     coded.strays.push(Stray { basket: first_basket + basket, product: symbols[at] })

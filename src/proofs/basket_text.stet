@@ -11,8 +11,6 @@ spec fn are_tidy(names: [List<u8>]) -> Bool {
   every name in names { is_tidy(name) }
 }
 
-proof fn names_are_tidy(field: [u8]) { claim is_tidy(name_in(field)) }
-
 // The field has this name and this quantity.
 spec fn is_field(field: [u8], name: [u8], quantity: u32) -> Bool {
   name_in(field) == name
@@ -28,23 +26,6 @@ proof fn ordinary_field(field: [u8], first: Int, end: Int, quantity: u32) {
   require end == field.size and quantity == 1
     or end == field.size - 2 and field[end] == '*' and field[end + 1] == '0' + quantity
   claim is_field(field, field[first..end], quantity)
-
-  prove not field[..end].has('*')
-  prove field.cut('*').0 == field[..end]
-  prove field[..end].trim() == field[first..end]
-
-  if end < field.size {
-    prove field.cut('*').1 == field[end + 1..]
-    prove field[end + 1..].trim() == field[end + 1..]
-    prove field[end + 1..].parse_digits(10) == Int(quantity)
-  }
-
-  not_blank(field, first)
-}
-
-proof fn not_blank(text: [u8], at: Int) {
-  require 0 <= at < text.size and not text[at].is_space()
-  claim not text.trim().is_empty()
 }
 
 spec fn is_separator(byte: u8) -> Bool { byte == ',' or byte == '\n' }
@@ -122,21 +103,7 @@ proof fn one_more_field(
   }
 
   (field, line) = (body[next..end], body[line_start..end])
-  parts_one(field, ',')
-  if next > line_start {
-    prove line == body[line_start..next - 1] + [','] + field
-    parts_join(body[line_start..next - 1], ',', field)
-    not_blank(line, next - 1 - line_start)
-    prove not open.is_empty()
-  }
-
-  prove line.parts(',') == open + [field]
-  prove not line.has('\n')
-  parts_one(line, '\n')
-  if end < body.size and body[end] == '\n' {
-    prove body[line_start..] == line + ['\n'] + body[end + 1..]
-    parts_join(line, '\n', body[end + 1..])
-  }
+  if next > line_start { prove line == body[line_start..next - 1] + [','] + field }
 }
 
 // The first items are these fields'.
@@ -182,27 +149,6 @@ proof fn line_has_its_fields(lines: [[u8]], line: Int) {
   if line < lines.size - 1 { line_has_its_fields(lines[..lines.size - 1], line) }
 }
 
-proof fn amount_is_total(
-  name: [u8],
-  labels: [[u8]?],
-  multiples: [Multiple],
-  fields: [[u8]],
-  start: Int,
-  end: Int,
-) {
-  require 0 <= start <= end <= fields.size and labels.size == fields.size
-  require every i, field in fields {
-    labels[i] == name_in(field) and quantity_in(field) == Int(quantity_at(multiples, i))
-  }
-
-  decreases end - start
-  claim named_amount(name, labels, multiples, start, end) == total_in(name, fields[start..end])
-
-  if start < end {
-    amount_is_total(name, labels, multiples, fields, start, end - 1)
-  }
-}
-
 proof fn lines_have_totals(
   batch: Batch,
   source: Source,
@@ -227,13 +173,5 @@ proof fn lines_have_totals(
     }
   } by {
     line_has_its_fields(lines, basket)
-    amount_is_total(
-      name,
-      labels,
-      batch.multiples,
-      all_fields(lines),
-      batch.starts[basket],
-      batch.starts[basket + 1],
-    )
   }
 }

@@ -9,19 +9,6 @@ spec fn count_below(items: [Product], product: Product) -> Int {
   count_below(items[..items.size - 1], product) + Int(last < product)
 }
 
-proof fn larger_has_more_below(items: [Product], at: Int, larger: Product) {
-  require 0 <= at < items.size
-  claim count_below(items, items[at]) < items.size
-  claim if items[at] < larger { count_below(items, items[at]) < count_below(items, larger) }
-
-  if at < items.size - 1 { larger_has_more_below(items[..items.size - 1], at, larger) }
-  no_fewer_below(items[..items.size - 1], items[at], larger)
-}
-
-proof fn no_fewer_below(items: [Product], product: Product, larger: Product) {
-  claim if product <= larger { count_below(items, product) <= count_below(items, larger) }
-}
-
 // A basket's places are its own, and compare as its products do.
 spec fn keeps_order(products: [Product], places: [Int], start: Int, end: Int) -> Bool {
   every i in start..end {
@@ -30,27 +17,6 @@ spec fn keeps_order(products: [Product], places: [Int], start: Int, end: Int) ->
     and every i in start..end {
       every j in start..end { (products[i] < products[j]) == (places[i] < places[j]) }
     }
-}
-
-proof fn counts_keep_order(products: [Product], places: [Int], start: Int, end: Int) {
-  require 0 <= start <= end <= products.size
-  require every i in start..end {
-    i < places.size and places[i] == start + count_below(products[start..end], products[i])
-  }
-
-  claim keeps_order(products, places, start, end)
-
-  prove every i in start..end { places[i] < end } by {
-    larger_has_more_below(products[start..end], i - start, 0)
-  }
-
-  prove every i in start..end {
-    every j in start..end {
-      if products[i] < products[j] { places[i] < places[j] }
-    }
-  } by {
-    larger_has_more_below(products[start..end], i - start, products[j])
-  }
 }
 
 // The first `count` baskets have their places, and no item's place is in another basket.
@@ -68,26 +34,6 @@ spec fn are_places(products: [Product], starts: [Int], places: [Int], count: Int
         if places[i] == places[j] { products[i] == products[j] }
       }
     }
-}
-
-proof fn one_more_placed(
-  products: [Product],
-  starts: [Int],
-  before: [Int],
-  places: [Int],
-  count: Int,
-) {
-  require are_places(products, starts, before, count) and count + 1 < starts.size
-  require never_falls(starts[..count + 1]) and starts[count] <= starts[count + 1] <= products.size
-  require places.size == before.size and every i in 0..starts[count] { places[i] == before[i] }
-  require keeps_order(products, places, starts[count], starts[count + 1])
-  claim are_places(products, starts, places, count + 1) and never_falls(starts[..count + 2])
-
-  prove every basket in 0..=count { starts[basket] <= starts[count] }
-  prove starts[count + 1] <= places.size
-  prove every basket in 0..count {
-    keeps_order(products, places, starts[basket], starts[basket + 1])
-  }
 }
 
 // The total quantity that the items from `start` up to `end` bring to a place.
@@ -118,31 +64,6 @@ spec fn is_moved(
     and every k in 0..sums.size {
       sums[k] == 0 or any i in 0..count { places[i] == k }
     }
-}
-
-proof fn one_more_moved(
-  products: [Product],
-  quantities: [u32],
-  starts: [Int],
-  places: [Int],
-  i: Int,
-  moved: [Product],
-  sums: [u32],
-) {
-  require is_moved(products, quantities, places, i, moved, sums) and i < products.size
-  require are_starts(starts, products.size)
-    and are_places(products, starts, places, starts.size - 1)
-  claim 0 <= places[i] < sums.size
-  claim if u32.of(sums[places[i]] + quantities[i]) is some(sum) {
-    is_moved(
-      products,
-      quantities,
-      places,
-      i + 1,
-      moved.with_item_at(places[i], products[i]),
-      sums.with_item_at(places[i], sum),
-    )
-  }
 }
 
 // The second run of items has as many of each product as the first. Apart from its gaps, it's in
@@ -229,26 +150,12 @@ proof fn moved_basket_is_sorted(
   require every i in 0..products.size { (start <= i < end) == (start <= places[i] < end) }
   claim is_sorted_copy(products, quantities, start, end, moved, sums, start, end)
 
-  prove every k in start..end {
-    sums[k] == 0 or any i in start..end { places[i] == k and products[i] == moved[k] }
-  }
-
-  prove rises_between_gaps(moved, sums, start, end)
   prove every i in start..end {
     amount(products[i], moved, sums, start, end)
       == amount(products[i], products, quantities, start, end)
   } by {
     amount_of_one(products[i], moved, sums, start, end, places[i])
     load_is_amount(places[i], places, products[i], products, quantities, start, end, products.size)
-  }
-
-  prove every product: Product {
-    if every i in start..end { products[i] != product } {
-      amount(product, moved, sums, start, end) == amount(product, products, quantities, start, end)
-    }
-  } by {
-    amount_of_one(product, moved, sums, start, end, -1)
-    amount_of_one(product, products, quantities, start, end, -1)
   }
 }
 

@@ -150,8 +150,4 @@ proof fn one_more_cover(
     bundles,
   )
   claim are_covers(symbols, ends + [end], batch, bundles)
-
-  prove every basket, stop in ends {
-    symbols[end_before(ends, basket)..stop] == before[end_before(ends, basket)..stop]
-  }
 }

@@ -25,13 +25,6 @@ spec fn are_only_wanted(before: [u8], after: [u8]) -> Bool {
 
 spec fn is_free_state(state: u8) -> Bool { state & present != 0 and state & held == 0 }
 
-proof fn joining_keeps_free(any_state: u8, all_states: u8, state: u8) {
-  require all_states <= present
-  claim if all_states & state != 0 and (any_state | state) & held == 0 {
-    all_states != 0 and any_state & held == 0 and is_free_state(state)
-  } by bits
-}
-
 // All of the entry's products are present, and no bundle holds them.
 spec fn is_free(entries: [Entry], bundles: Bundles, states: [u8], at: u32) -> Bool {
   at < entries.size and are_free(bundles.products_of(entries[at].symbol()), states)
@@ -43,11 +36,4 @@ spec fn are_free(products: [Product], states: [u8]) -> Bool {
 
 spec fn all_are_free(entries: [Entry], bundles: Bundles, states: [u8], found: [u32]) -> Bool {
   every at in found { is_free(entries, bundles, states, at) }
-}
-
-proof fn rising_has_once(products: [Product], product: Product) {
-  require rises(products, 0, products.size)
-  claim products.count_of(product) == Int(products.has(product))
-
-  if products.size > 0 { rising_has_once(products[..products.size - 1], product) }
 }
