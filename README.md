@@ -48,6 +48,8 @@ line or a file that can't be read or written.
    (src/ledger.stet, src/windows.stet).
 5. Merging and pruning take turns until neither shrinks the file (src/learn.stet). A bundle is
    weighed again only on the baskets that have changed (src/scales.stet).
+6. The packed file is read back, and held against the baskets and the learner's count
+   (src/compare.stet, src/audit.stet).
 
 The file format is at the top of src/packed.stet. For the same method with none of the speed, read
 src/plain.tests.
@@ -71,16 +73,49 @@ src/main.counts is a profile that saves about 5%. After rewriting busy code, tak
 many times slower.
 
 ## What's proved, checked and tested
-- **Proved:** by the learner's own count of bits, a bundle is accepted only if the table and data
+Each proof is about runs that finish. None rules out a panic, which exits with 101.
+
+**Proved**
+- *Reading.* Once a piece of text has been accepted, there's a basket for each of its lines, with as
+  many of every name as the line has. That covers the quick and the plain parser, the dictionary,
+  the sort and the compact storage. src/line_rules.stet says what a line means. Cutting the input
+  into pieces as it's read, in main, is only tested. So is which lines are accepted and which are
+  refused.
+- *The standard order.* Baskets that are read or unpacked have their products in the order of their
+  names, each product once. That holds for any file that `unpack` accepts, even a forged one.
+- *Printing.* A batch's text is just its names and quantities, a line for each basket. Handing the
+  batches to the printer and writing their text in order, in main, is only tested.
+- *Covers.* In the cover of every basket that's written, with any table, each product is in just one
+  bundle or stands alone, and no other product is added. Whatever has no code there is a product
+  that the table names, seen in training or not, and never a bundle.
+- *Repairs.* While learning, repairing the part of a cover that may change leaves each of its
+  products in it once, and adds none. That supposes that the part had no overlaps and that the index
+  matches the bundles. That the learner always meets those is only tested.
+- *Learning.* By the learner's own count of bits, a bundle is accepted only if the table and data
   together get smaller, a prune never makes them larger, and learning never ends above where it
-  began. That this count is the file's real size is only tested, against a full recount of the
-  written bits after every step. So is that any bundles are found.
-- **Checked on every run:** before a file is saved, it's unpacked again and compared with the
-  baskets that were read, name by name and quantity by quantity. It's proved that packing can't
-  return without passing that check.
-- **Only tested:** reading and printing the text, the standard order, that bundles don't overlap,
-  that new products can be stored, that damaged files and wrong tables are refused, that a save is
-  all or nothing, and the speed on two million baskets.
-- **Tested against plain versions:** the fast parser, cover and learner give the same answers as
-  simple ones, on generated baskets. On up to two million, the files have the same checksums as
-  those that the program wrote before it was tuned.
+  began. That the count is the real size after *each* step is only tested.
+- *Damage.* `unpack` accepts a file only if its header and its CRC-32 are right.
+
+**Checked on every run.** If one of these checks fails, the program panics and saves nothing.
+- Before `pack` saves a file, it reads back the very batches that `unpack` would, and compares them
+  with the baskets that were read. It's proved that `pack` saves only a file that has passed, and
+  that `unpack` then doesn't refuse it and gives the same names and quantities. That the check
+  always passes is only tested. So it's proved that a basket with an unseen product is never stored
+  wrongly, but not that it can always be stored.
+- After learning, `pack` and `train` measure the table and the codes in a real packed file. Those
+  have to be smaller than with no bundles by just the total that's reported, which is proved not to
+  be negative. The measuring itself is only tested. For this, `train` does all the work of `pack`.
+- Whenever the learner builds a whole Huffman tree, its latest quick price is compared with that.
+
+**Only tested**
+- Each bundle's "bits saved", against real files without it, and that any bundles are found.
+- That any basket can be stored with any table, and that wrong tables, cut or altered files and
+  sections that don't fit together are refused.
+- That the fast cover and learner choose the same bundles as plain versions. On up to two million
+  baskets, the files have the same checksums as those that the program wrote before it was tuned.
+- That files and reports are the same on 1, 2, 3 and 7 cores, and that a save is all or nothing.
+- That two million baskets are packed in under a minute, whether from `generate` or from a chain
+  with 35,000 bundles. For the chain, learning also has to take less than 15 times the work of
+  packing with a table, where it takes about 7.
+
+The lemmas are in src/proofs/. test/month.sh needs `python3` and GNU `time`.
