@@ -23,5 +23,5 @@
 - Sizes are compared in bits, and the file is then padded to a whole byte. A bundle that saves exactly nothing is pruned.
 - The same baskets always give the same file, on any number of cores.
 - `--table` takes any file that holds a table, whether from `train` or from `pack`. `unpack` only uses it for a file that has no table of its own. If a bundle in the table has no code, it isn't used.
-- `--out` replaces a file, but not one that's named as an input. If it's standard output, the report goes to standard error.
+- `--out` replaces a file, but not one that's an input, whether by name or as `- < file`. If it's standard output, the report goes to standard error.
 - `generate` needs a shop of at least 100 products.

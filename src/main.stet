@@ -125,6 +125,14 @@ fn print_baskets(all: Baskets) {
   print_batches(all.names, all.batch_count(), i => all.batch(i))
 }
 
+// Returns the file that the baskets come from, which for `-` may be behind standard input. A socket
+// or a terminal there can be written to as well, and loses nothing.
+fn source_of(file: cli.FileOrDash) -> Path? {
+  if file.path() is some(named) { return named }
+  stdin: Path = "/dev/stdin"
+  if io.stat(stdin)?.kind == :file { stdin } else { none }
+}
+
 fn refuse_to_overwrite(input: Path?, out: cli.File) {
   if input is some(path) and io.is_same_file(path, out.path()) {
     fail Failure.bad_usage("--out would overwrite an input")
@@ -164,7 +172,7 @@ fn pack(file: cli.FileOrDash, options: Pack) {
       }
   }
 
-  refuse_to_overwrite(file.path(), options.out)
+  refuse_to_overwrite(source_of(file), options.out)
   refuse_to_overwrite(options.table?.path(), options.out)
   trained = options.table.map(named => read_table(named))
   all = read_baskets(file)
@@ -180,7 +188,7 @@ fn pack(file: cli.FileOrDash, options: Pack) {
 
 // A table's file is a packed file with no baskets.
 fn train(file: cli.FileOrDash, options: Train) {
-  refuse_to_overwrite(file.path(), options.out)
+  refuse_to_overwrite(source_of(file), options.out)
   all = read_baskets(file)
   learned = learn_from(all).learned
   bytes = packed.pack(all.emptied(), learned.table(all.names))
