@@ -44,3 +44,8 @@ status=0
 test "$status" = 1
 test ! -e refused
 grep -q '^baskets: line 1234568: a quantity has to be' report
+
+# A coupon that goes with each of 80,000 products equally often.
+awk 'BEGIN { for (i = 0; i < 2400000; i++) print "coupon, p" i % 80000 "\ntea\ntea\ntea\ntea" }' > tied
+timeout 60 "$PROGRAM" pack tied -o tied.packed --top 0 > report
+"$PROGRAM" unpack tied.packed | cmp - tied
