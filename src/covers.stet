@@ -186,6 +186,10 @@ pub inline fn Record.has(self, symbol: Symbol, narrow_count: Size) -> Bool {
   }
 }
 
+pub inline fn Record.has_any(self, is_wanted: fn(Symbol) -> Bool) -> Bool {
+  @narrow().any(word => is_wanted(word)) or any i in 0..@wide_count { is_wanted(@wide(i)) }
+}
+
 // Returns where a word is among the first `count`, or else a number that's at least `count`.
 pub inline fn find_word(words: [u16], count: Int, word: u16) -> Int {
   var at: Size = 0

@@ -227,9 +227,7 @@ fn Round.keep_first_few(self, symbol: Symbol, edit best: List<Proposal>) {
   covers = @draft.covers
   var meetings = List<Basket>(), stage = List<u16>()
   covers.visit_each(@draft.likely_users(symbol), edit stage, (basket, record) => {
-    if record.is_long() or tied.any((other, _) => record.has(other, covers.narrow_count)) {
-      meetings.push(basket)
-    }
+    if record.is_long() or record.has_any(other => tied.has(other)) { meetings.push(basket) }
   })
 
   for basket in meetings.sorted_by(basket => covers.place_of(basket)) {
