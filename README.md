@@ -94,7 +94,8 @@ Each proof is about runs that finish. None rules out a panic, which exits with 1
 - *Learning.* By the learner's own count of bits, a bundle is accepted only if the table and data
   together get smaller, a prune never makes them larger, and learning never ends above where it
   began. That the count is the real size after *each* step is only tested.
-- *Damage.* `unpack` accepts a file only if its header and its CRC-32 are right.
+- *Damage.* `unpack` and `--table` accept a file only if its header and its CRC-32 are right. A file
+  with no table of its own is unpacked only with a table whose fingerprint it holds.
 
 **Checked on every run.** If one of these checks fails, the program panics and saves nothing.
 - Before `pack` saves a file, it reads back the very batches that `unpack` would, and compares them
@@ -109,8 +110,8 @@ Each proof is about runs that finish. None rules out a panic, which exits with 1
 
 **Only tested**
 - Each bundle's "bits saved", against real files without it, and that any bundles are found.
-- That any basket can be stored with any table, and that wrong tables, cut or altered files and
-  sections that don't fit together are refused.
+- That any basket can be stored with any table, that another table has another fingerprint, and that
+  cut or altered files and sections that don't fit together are refused.
 - That the fast cover and learner choose the same bundles as plain versions. On up to two million
   baskets, the files have the same checksums as those that the program wrote before it was tuned.
 - That files and reports are the same on 1, 2, 3 and 7 cores, and that a save is all or nothing.

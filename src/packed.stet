@@ -94,7 +94,7 @@ const batch_size = 2048
 
 // `trained` is only used if the file has no table of its own.
 pub fn unpack(file: [u8], trained: CodeTable? = none) -> Unpacked fails Refusal {
-  claim if succeeds { is_sealed(file) }
+  claim if succeeds { is_sealed(file) and has_its_table(file, trained) }
   claim every all: Baskets {
     if restores(file, trained, all) { succeeds and gives_back(result, all) }
   }
@@ -139,7 +139,7 @@ fn Unpacked.checked_batch(self, number: Int) -> Batch fails Malformed {
 }
 
 fn open(file: [u8], trained: CodeTable?, spacing: Spacing = Spacing {}) -> Contents fails Refusal {
-  claim if succeeds { is_sealed(file) }
+  claim if succeeds { is_sealed(file) and has_its_table(file, trained) }
 
   body = checked_body(file)
   var input = bits.reader(body)
@@ -160,6 +160,8 @@ pub fn description_bits(file: [u8]) -> Int? {
 
 // Returns the table that a file holds.
 pub fn table_in(file: [u8]) -> CodeTable fails Refusal {
+  claim if succeeds { is_sealed(file) and has_its_table(file, none) }
+
   var input = bits.reader(checked_body(file))
   read_table(edit input, none) catch Malformed(_) { fail :damaged }
 }
@@ -221,6 +223,14 @@ spec fn is_sealed(file: [u8]) -> Bool {
     and file[..4] == "BSKT".bytes
     and file[4] == 1
     and little_endian(file[end..]) == crc.crc32(0, file[..end])
+}
+
+// The file holds its own table, or else names one with the fingerprint of `trained`.
+spec fn has_its_table(file: [u8], trained: CodeTable?) -> Bool {
+  file.size >= 9
+    and (bits.number_at(file[5..file.size - 4], 0, 1) == 0
+      or trained is some(table)
+        and bits.number_at(file[5..file.size - 4], 1, 57) == table.fingerprint())
 }
 
 // Returns what's between the header and the checksum.

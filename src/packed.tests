@@ -51,6 +51,7 @@ test "a file is refused if any bit is flipped, or it's cut short or added to" {
     }
 
     expect refusal_of(flipped) == refusal
+    expect table_refusal_of(flipped) == refusal
   }
 
   for size in 0..4 { expect unpack(file[..size]) fails :not_packed }
@@ -60,6 +61,11 @@ test "a file is refused if any bit is flipped, or it's cut short or added to" {
 
 fn refusal_of(file: [u8]) -> Refusal? {
   _ = unpack(file) catch refusal { return refusal }
+  none
+}
+
+fn table_refusal_of(file: [u8]) -> Refusal? {
+  _ = table_in(file) catch refusal { return refusal }
   none
 }
 
