@@ -78,9 +78,9 @@ Each proof is about runs that finish. None rules out a panic, which exits with 1
 **Proved**
 - *Reading.* Once a piece of text has been accepted, there's a basket for each of its lines, with as
   many of every name as the line has. That covers the quick and the plain parser, the dictionary,
-  the sort and the compact storage. src/line_rules.stet says what a line means. Cutting the input
-  into pieces as it's read, in main, is only tested. So is which lines are accepted and which are
-  refused.
+  the sort and the compact storage. src/line_rules.stet says what a line means. Main cuts the input
+  only at the end of a line, and never into an empty piece. That it hands on every piece once, in
+  order, is only tested. So is which lines are accepted and which are refused.
 - *The standard order.* Baskets that are read or unpacked have their products in the order of their
   names, each product once. That holds for any file that `unpack` accepts, even a forged one.
 - *Printing.* A batch's text is just its names and quantities, a line for each basket. Handing the

@@ -54,6 +54,11 @@ type Input { reader: io.Reader, allowed: Int = 1, is_done: Bool = false }
 
 // Returns some whole lines, or what's left after the last newline.
 fn Input.next(edit self) -> List<u8>? {
+  // A line that was cut in two would make two baskets, and an empty piece would make one.
+  claim if succeeds and result is some(lines) {
+    lines.size > 0 and (lines.last() == '\n' or @is_done)
+  }
+
   if @allowed == 0 or @is_done { return none }
   @allowed -= 1
 

@@ -16,6 +16,22 @@ test "baskets come back in the standard order" with scenarios {
   })
 }
 
+// Lines that all differ, and are as they would be printed. They have `size` bytes in all.
+fn numbered_lines(size: Size) -> Text {
+  lines = List.filled_by(size / 1024 - 1, i => "{i}".pad_end(1023, 'x') + "\n").join("")
+  lines + "z".repeat(size - lines.size - 1) + "\n"
+}
+
+test "no basket is lost, added or split, wherever the input ends among its pieces" with scenarios {
+  set_time_limit(120s)
+  text = numbered_lines(each(1, 2) * basket_text.default_piece_size + each(-1, 0, 1))
+  input = text[..text.size - each(0, 1)]
+  with_tool(() => {
+    expect run_command("pack - -o packed", input).exit_code == 0
+    expect run_command("unpack packed") == CommandResult { stdout: text }
+  })
+}
+
 test "pack says what it did" with scenarios {
   with_tool(() => {
     plain = run_command("pack in -o packed")
