@@ -96,6 +96,7 @@ Each proof is about runs that finish. None rules out a panic, which exits with 1
   began. That the count is the real size after *each* step is only tested.
 - *Damage.* `unpack` and `--table` accept a file only if its header and its CRC-32 are right. A file
   with no table of its own is unpacked only with a table whose fingerprint it holds.
+- *Saving.* `pack` and `train` succeed only if their save has.
 
 **Checked on every run.** If one of these checks fails, the program panics and saves nothing.
 - Before `pack` saves a file, it reads back the very batches that `unpack` would, and compares them

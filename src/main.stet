@@ -177,6 +177,8 @@ fn pack(file: cli.FileOrDash, options: Pack) {
       }
   }
 
+  claim if succeeds { io.save returned _ }
+
   refuse_to_overwrite(source_of(file), options.out)
   refuse_to_overwrite(options.table?.path(), options.out)
   trained = options.table.map(named => read_table(named))
@@ -193,6 +195,11 @@ fn pack(file: cli.FileOrDash, options: Pack) {
 
 // A table's file is a packed file with no baskets.
 fn train(file: cli.FileOrDash, options: Train) {
+  // It saves only after what it learned has been checked, and succeeds only if it has saved.
+  claim never uses files except [files.read, io.save]
+  claim before io.save(_, _) { audit.learn_and_pack returned _ }
+  claim if succeeds { io.save returned _ }
+
   refuse_to_overwrite(source_of(file), options.out)
   all = read_baskets(file)
   learned = learn_from(all).learned

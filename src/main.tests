@@ -64,6 +64,16 @@ test "a trained table stores a product that it never saw" with scenarios {
   })
 }
 
+test "train saves the very table that pack learns" with scenarios {
+  with_tool(() => {
+    input = run_command("generate 300 --products 100").stdout
+    expect run_command("train - -o table", input).stdout.contains("bundles saved")
+    expect run_command("pack - -o whole", input).exit_code == 0
+    expect run_command("pack - -o packed --table table", input).exit_code == 0
+    expect run_command("unpack packed --table whole") == CommandResult { stdout: input }
+  })
+}
+
 test "a missing or wrong table is refused" with scenarios {
   with_tool(() => {
     expect run_command("train in -o table").exit_code == 0
