@@ -33,7 +33,8 @@ later baskets with, even if they have new products.
     dragon fruit, pasta*2, tomato sauce
 
 It exits with 1 for a bad line, a damaged file or the wrong table, and with 2 for a wrong command
-line or a file that can't be read or written.
+line or a file that can't be read or written. If memory runs out it exits with 102, and if
+whatever reads the printed baskets stops early, as `head` does, with 141.
 
 ## How it works
 1. The most promising partners of each product or bundle are proposed for a merge
@@ -65,8 +66,16 @@ The first takes 14.5 MB with no bundles, 16.7 MB with xz and 23.6 MB with gzip. 
 bundles, and the next month is packed with its table in 0.85 s and 200 MB. `sh bench/time.sh` makes
 both months and times what `stet build` made.
 
-Learning is much slower if every basket is a random large share of a tiny shop, since thousands of
-bundles then compete for each one. Half a million such baskets, of 30 products, take half a minute.
+Learning is much slower on some kinds of baskets.
+
+| Baskets | `pack` | Why |
+|-|-:|-|
+| 1 million, each a random half of 30 products | 190 s | Thousands of bundles compete for each basket |
+| 2 million, from 40,000 households that each rebuy 90% of their own 25 products | 80 s | There are 800,000 bundles to find |
+| 20,000, all of the same 300 products | 17 s | Every pair ties, so a round merges few of them |
+| 8 million, where one pair goes with each of 32,000 rare products | 11 s | The pair gains only four of its rarest partners in a round |
+
+In the first and the last, the time grows faster than the input.
 
 src/main.counts is a profile that saves about 5%. After rewriting busy code, take it again with
 `stet build --profile`, on `pack`, `pack --table` and `unpack`. Use small inputs, since counting is
@@ -116,8 +125,10 @@ Each proof is about runs that finish. None rules out a panic, which exits with 1
 - That the fast cover and learner choose the same bundles as plain versions. On up to two million
   baskets, the files have the same checksums as those that the program wrote before it was tuned.
 - That files and reports are the same on 1, 2, 3 and 7 cores, and that a save is all or nothing.
+- That `--out` never replaces an input, and that `train` saves the table that `pack` would learn.
 - That two million baskets are packed in under a minute, whether from `generate` or from a chain
   with 35,000 bundles. For the chain, learning also has to take less than 15 times the work of
-  packing with a table, where it takes about 7.
+  packing with a table, where it takes about 7. In twelve shapes of shop, eight times the input has
+  to take at most 24 times the work.
 
-The lemmas are in src/proofs/. test/month.sh needs `python3` and GNU `time`.
+The lemmas are in src/proofs/. The scripts in test/ need `python3` and GNU `time`.
