@@ -109,6 +109,37 @@ test "a missing file, or an output that's an input, exits with 2" with scenarios
   })
 }
 
+test "a bad --out is refused before a bad line is read" with scenarios {
+  command = each("pack", "train")
+  with_tool(() => {
+    scenarios.write_file("saved/keep.txt", "keep\n")
+    scenarios.write_file("month.txt", "tea, milk\nbread*two\n")
+    expect run_command("{command} - -o nodir/x.bsk", input: "tea*0\n")
+      == refusal(2, "\"nodir/x.bsk\": no such file or folder")
+    expect run_command("{command} month.txt -o saved") == refusal(2, "\"saved\": it's a folder")
+    expect run_command("{command} - -o in/x.bsk", input: "tea*0\n")
+      == refusal(2, "\"in/x.bsk\": it isn't a folder")
+  })
+}
+
+test "a run that fails leaves no new file, and an old one as it was" with scenarios {
+  with_tool(() => {
+    expect run_command("pack - -o day.bsk", input: "tea, milk*2\n\nmilk, tea, tea\n").stdout.lines()
+      == [
+        "Packed 3 baskets with 4 items into 30 bytes.",
+        "No bundle was found that would make the file smaller.",
+      ]
+
+    for command in ["pack - -o day.bsk", "train - -o new.table"] {
+      failed = run_command(command, input: "jam\ntea*0\n")
+      expect failed.exit_code == 1 and failed.stdout == "" and failed.stderr.contains("line 2")
+    }
+
+    expect run_command("unpack day.bsk") == CommandResult { stdout: "milk*2, tea\n\nmilk, tea*2\n" }
+    expect run_command("unpack new.table") == refusal(2, "\"new.table\": no such file or folder")
+  })
+}
+
 test "whatever fails, the packed file is the old one or the new one" with scenarios {
   with_tool(() => {
     expect run_command("pack - -o packed", input: "tea").exit_code == 0
