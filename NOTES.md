@@ -4,7 +4,6 @@
 - Should it merge products that only meet by chance? Such a pair can save a few bits too. Trying them all made a million baskets 2% smaller and took 14 times as long. So a pair is tried only if it meets at least twice as often as chance would have it, and too often for luck, or if it promises a thousandth of the file. Learning stops when no such pair is left to try, and not when no possible bundle would help.
 - Should learning stop early, and settle for a larger file? It doesn't, so the slow kinds of baskets in README.md can take minutes. One of them, where households nearly repeat their shopping, may well count as ordinary under rule 6. A limit on the work, or more merges in a round, would change which bundles are found.
 - Should `unpack` limit its memory? It doesn't. It holds the text of about 50,000 baskets at once, so a 69 KB file of baskets with 1,000 products each takes 600 MB, and a stranger's file could take all there is. A limit would refuse some real files too.
-- Should `--out` take a named pipe, or `>(command)`? It refuses them, though only once the work is done. `-o /dev/stdout` can be piped.
 - Must every count come from bitsets? Intersecting them finds the baskets that hold a product or a proposal, and a rare product's bitset is kept as the distances between its ones. But an accepted bundle keeps a list of the baskets that use it. And a symbol's partners are counted in one pass over its baskets, since an intersection for every pair grows with the square of the catalogue.
 - Should a packed file carry its code table? The spec doesn't say. It does here, unless it was packed with a table that was trained earlier, and then it needs that table to be unpacked.
 - Is a quantity part of a bundle? It isn't here, so two packs of pasta with one sauce use the same bundle as one of each.
@@ -27,4 +26,5 @@
 - The same baskets always give the same file, on any number of cores.
 - `--table` takes any file that holds a table, whether from `train` or from `pack`. `unpack` only uses it for a file that has no table of its own, but refuses a bad one either way. If a bundle in the table has no code, it isn't used.
 - `--out` replaces a file, but not one that's an input, whether by name or as `- < file`. If it's standard output, the report goes to standard error.
+- `pack` and `train` refuse an `--out` that can't be saved before they read any baskets or table: a folder, a named pipe, `>(command)`, or a name whose folder is missing, isn't one or can't be written to. They exit with 2, and name the path. `-o /dev/stdout` can be piped.
 - `generate` needs a shop of at least 100 products. It holds the shop and all its baskets in memory, at about 130 bytes for a product and 30 for a basket.

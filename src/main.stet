@@ -144,8 +144,43 @@ fn refuse_to_overwrite(input: Path?, out: cli.File) {
   }
 }
 
+type Abandoned {}
+
+// Fails as a save would, but leaves the files as they were. It starts a real save, and abandons it.
+fn refuse_unsavable(out: cli.File) {
+  claim before io.save(_, bytes) { bytes.is_empty() }
+
+  io.save_with(out.path(), _ => fail Abandoned {}) catch e {
+    match e {
+      Abandoned(_) => {}
+      io.Error { reason: :invalid, .. } => try_saving_nothing(out)
+      io.Error { reason, .. } => fail io.error(out.path(), reason)
+    }
+  }
+}
+
+// A path in /dev or /sys is written in place, so its save can't be abandoned. Saving nothing is as
+// good a test where there's nothing to lose: a missing file, a folder or the pipe of `>(command)`.
+fn try_saving_nothing(out: cli.File) {
+  claim before io.remove(_, _) { io.exists returned false }
+
+  (name, kind) = (out.text(), io.stat(out.path())?.kind)
+  if not io.exists(out.path()) {
+    io.save(out.path(), [])
+    io.remove(out.path())
+  } else if kind == :folder
+      or name.ends_with("/")
+      or kind == :pipe and name.starts_with("/dev/fd/") {
+    io.save(out.path(), [])
+  }
+}
+
 // The report goes to standard error if it would otherwise end up inside the saved file.
 fn save_and_report(out: cli.File, bytes: [u8], summary: Str) {
+  claim never uses files except [files.read, io.save]
+  claim before io.save(_, saved) { saved == bytes }
+  claim if succeeds { io.save returned _ }
+
   is_stdout = io.is_same_file(out.path(), "/dev/stdout")
   io.save(out.path(), bytes)
   if is_stdout { io.print_error(summary.trim_end()) } else { io.write_stdout(summary) }
@@ -167,8 +202,8 @@ fn learn_from(training: Baskets) -> Audited {
 
 fn pack(file: cli.FileOrDash, options: Pack) {
   // The only thing that's saved is a file that unpacks to the baskets that were read.
-  claim never uses files except [files.read, io.save]
-  claim before io.save(_, bytes) {
+  claim never uses files except [files.read, refuse_unsavable, save_and_report]
+  claim before save_and_report(_, bytes, _) {
     last read_baskets returned all
       and if options.table is none {
         packed.restores(bytes, none, all)
@@ -177,8 +212,10 @@ fn pack(file: cli.FileOrDash, options: Pack) {
       }
   }
 
-  claim if succeeds { io.save returned _ }
+  claim if succeeds { save_and_report returned _ }
+  claim before read_baskets(_) { refuse_unsavable returned _ }
 
+  refuse_unsavable(options.out)
   refuse_to_overwrite(source_of(file), options.out)
   refuse_to_overwrite(options.table?.path(), options.out)
   trained = options.table.map(named => read_table(named))
@@ -196,10 +233,12 @@ fn pack(file: cli.FileOrDash, options: Pack) {
 // A table's file is a packed file with no baskets.
 fn train(file: cli.FileOrDash, options: Train) {
   // It saves only after what it learned has been checked, and succeeds only if it has saved.
-  claim never uses files except [files.read, io.save]
-  claim before io.save(_, _) { audit.learn_and_pack returned _ }
-  claim if succeeds { io.save returned _ }
+  claim never uses files except [files.read, refuse_unsavable, save_and_report]
+  claim before save_and_report(_, _, _) { audit.learn_and_pack returned _ }
+  claim if succeeds { save_and_report returned _ }
+  claim before read_baskets(_) { refuse_unsavable returned _ }
 
+  refuse_unsavable(options.out)
   refuse_to_overwrite(source_of(file), options.out)
   all = read_baskets(file)
   learned = learn_from(all).learned

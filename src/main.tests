@@ -119,6 +119,10 @@ test "a bad --out is refused before a bad line is read" with scenarios {
     expect run_command("{command} month.txt -o saved") == refusal(2, "\"saved\": it's a folder")
     expect run_command("{command} - -o in/x.bsk", input: "tea*0\n")
       == refusal(2, "\"in/x.bsk\": it isn't a folder")
+
+    scenarios.main_host().edit_disk(disk => { disk.denied = ["saved"] })
+    expect run_command("{command} month.txt -o saved/x.bsk")
+      == refusal(2, "\"saved/x.bsk\": access is denied")
   })
 }
 
