@@ -53,6 +53,10 @@ for command in 'pack -' 'pack - --table ../table' 'train -'; do
     expect_failure 1 '< ../bad'
   done
 
+  for out in new file to_file; do
+    expect_failure 2 '< ../baskets > /dev/full'
+  done
+
   out=/dev/full
   expect_failure 2 '< ../baskets'
 done
@@ -72,3 +76,9 @@ for command in pack train; do
     "$PROGRAM" $command ../baskets -o $out > ../report
   done
 done
+
+# Whoever reads the report may stop early, as `head` does. That doesn't fail the run.
+echo 'old' > file
+exec 4<> pipe 5> pipe 4<&-
+"$PROGRAM" train ../baskets -o file >&5
+cmp file ../expected
