@@ -27,4 +27,5 @@
 - `--table` takes any file that holds a table, whether from `train` or from `pack`. `unpack` only uses it for a file that has no table of its own, but refuses a bad one either way. If a bundle in the table has no code, it isn't used.
 - `--out` replaces a file, but not one that's an input, whether by name or as `- < file`. If it's standard output, the report goes to standard error.
 - `pack` and `train` refuse an `--out` that can't be saved before they read any baskets or table: a folder, a named pipe, `>(command)`, or a name whose folder is missing, isn't one or can't be written to. They exit with 2, and name the path. `-o /dev/stdout` can be piped.
+- A run that fails leaves no new file behind, and an old one as it was. So the report is printed just before the file takes its place, and if it can't be, nothing is saved. A reader that stops early, as `head` does, doesn't fail the run.
 - `generate` needs a shop of at least 100 products. It holds the shop and all its baskets in memory, at about 130 bytes for a product and 30 for a basket.

@@ -1,6 +1,7 @@
 // The command line. This is the only module that reads or writes files.
 import cli
 import cores
+import file_changes { Writer, save_by_writer }
 import io
 import system
 import ./audit { Audited }
@@ -175,15 +176,31 @@ fn try_saving_nothing(out: cli.File) {
   }
 }
 
-// The report goes to standard error if it would otherwise end up inside the saved file.
-fn save_and_report(out: cli.File, bytes: [u8], summary: Str) {
-  claim never uses files except [files.read, io.save]
-  claim before io.save(_, saved) { saved == bytes }
-  claim if succeeds { io.save returned _ }
+// The report goes to standard error if it would otherwise end up inside the saved file. Its reader
+// may stop early, as `head` does.
+fn print_report(out: cli.File, summary: Str) {
+  if io.is_same_file(out.path(), "/dev/stdout") { return io.print_error(summary.trim_end()) }
+  io.write_stdout(summary) catch io.Error { reason: :closed, .. } {}
+}
 
-  is_stdout = io.is_same_file(out.path(), "/dev/stdout")
-  io.save(out.path(), bytes)
-  if is_stdout { io.print_error(summary.trim_end()) } else { io.write_stdout(summary) }
+// The file takes its place last of all, so a run that fails leaves the old one. A device has no
+// old one, and is written in place.
+fn save_and_report(out: cli.File, bytes: [u8], summary: Str) {
+  claim never uses files except [files.read, save_by_writer, Writer.add, Writer.sync, io.save]
+  claim before io.save(_, saved) { saved == bytes }
+  claim before Writer.add(_, added) { added == bytes }
+  claim if succeeds {
+    io.save returned _ or save_by_writer returned _ and Writer.add.calls.size == 1
+  }
+
+  save_by_writer(out.path(), (edit writer) => {
+    writer.add(bytes)
+    writer.sync()
+    print_report(out, summary)
+  }) catch io.Error { reason: :invalid, .. } {
+    io.save(out.path(), bytes)
+    print_report(out, summary)
+  }
 }
 
 fn read_table(file: cli.File) -> CodeTable {
