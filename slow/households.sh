@@ -1,0 +1,27 @@
+#!/bin/sh
+# Times the built program, $PROGRAM, on households that rebuy their shopping. Run it in an empty
+# folder, with four cores to itself. Each run has to take under a minute.
+set -e
+
+stet build "$(dirname "$0")/../bench/households.stet" -o households > /dev/null
+
+timed() { /usr/bin/time -f "$1: %e s, %M KB" timeout 60 "$PROGRAM" "$@" --top 0; }
+
+# The arguments are those of bench/households.stet.
+expect_quick() {
+  echo "households $*"
+  ./households "$@" > baskets
+  timed pack baskets -o packed
+  "$PROGRAM" unpack packed | cmp - baskets
+}
+
+# The argument is the size of the file that learning made when it never hurried.
+expect_within_5_percent() { test $((100 * $(wc -c < packed))) -le $((105 * $1)); }
+
+expect_quick 2000000 40000 90 0
+expect_within_5_percent 34411799
+timed train baskets -o table
+
+expect_quick 2000000 40000 75 2
+expect_within_5_percent 46807084
+timed train baskets -o table
