@@ -25,3 +25,10 @@ timed train baskets -o table
 expect_quick 2000000 40000 75 2
 expect_within_5_percent 46807084
 timed train baskets -o table
+
+# The minute doesn't depend on how many households or baskets there are, or how loyal they are.
+for households in 400 4000 200000; do expect_quick 2000000 $households 90 0; done
+expect_quick 2000000 40000 100 0
+expect_quick 2000000 40000 50 5
+expect_quick 3000000 60000 85 1
+expect_quick 5000000 40000 80 2
