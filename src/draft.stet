@@ -20,12 +20,12 @@ pub type Draft {
   pub readonly covers: Covers,
   index: Index,
   users: List<Users> = [],  // For each bundle.
-  // The baskets whose covers have changed, or that hold a new bundle, once anyone has asked.
+  // The baskets whose covers have changed, or that may hold a new bundle, once anyone has asked.
   touched: BasketSet? = none,
   scratch: Scratch,
 }
 
-// A merge, and the baskets that hold its products. Those in `early` can be recounted before its
+// A merge, and the baskets that may hold its products. Those in `early` can be recounted before its
 // turn, which gives `outcomes`, and those in `rest` can't.
 pub type Trial {
   merge: Merge,
@@ -35,7 +35,7 @@ pub type Trial {
 }
 
 pub fn Trial.new(take merge: Merge, holders: Holders) -> Trial {
-  Trial { rest: holders.of_all(merge.members), merge }
+  Trial { rest: holders.candidates(merge.members), merge }
 }
 
 pub fn Trial.holder_count(self) -> Size { @early.size + @rest.size }

@@ -2,6 +2,7 @@ import random
 import cursor/bits { Writer }
 import ./basket_text
 import ./plain
+import ./samples
 import ./scales { Scales }
 import ./batch { Product }
 import ./bit_string { BitString }
@@ -86,6 +87,25 @@ test "each merge and prune is decided as a full recount of the written bits woul
     draft.expect_plain_covers(training)
     expect fixed_bits + draft.ledger.bits == written_bits(training, draft.lists())
   }
+}
+
+test "a trial passes over baskets that lack some of its products, short or long" (seed: Int) {
+  var rng = random.new(seed)
+  padding = List.filled_by(covers.longest_record, i => "z{i}").join(",")
+  long_lines = ["a,b", "a,b,c,d", "b,c,e", "d,e,f"].map(line => "{line},{padding}\n").join("")
+  training = basket_text.parse(samples.text_of(crowded_baskets(edit rng)) + long_lines)
+  var draft = Draft.new(training), exact = Draft.new(training)
+  for _ in 0..12 {
+    symbols = Set.of(draft.slots(Basket(rng.below(60))).map(slot => slot.symbol)).keys()
+    [first, second] = rng.sample(symbols, 2) else continue
+    merge = draft.merge_of(first, second)
+    var loose = Trial { merge, rest: draft.baskets() }
+    var tight = Trial { merge, rest: draft.holders.of_all(merge.members) }
+    expect draft.try_merge(edit loose) == exact.try_merge(edit tight)
+    expect draft.ledger.bits == exact.ledger.bits
+  }
+
+  draft.expect_plain_covers(training)
 }
 
 test "a bundle has to pay for its place in the table" {

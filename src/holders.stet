@@ -115,6 +115,26 @@ pub fn Holders.of_all(self, products: [Product]) -> List<Basket> {
   }
 }
 
+// Checking one basket's record takes about as long as passing this many steps.
+const steps_per_basket = 64
+
+// Returns the baskets that hold all of these products, in order, and maybe a few that hold only
+// some. It leaves out a sparse bitset that would take longer to pass than they would to check.
+pub fn Holders.candidates(self, products: [Product]) -> List<Basket> {
+  require products.size > 0
+
+  rarest_first = products.sorted_by(product => @counts[product])
+  if @sets[rarest_first[0]] is :dense(_) { return @of_all(products) }
+  var ones = @of_all(rarest_first[..1])
+  for product in rarest_first[1..] {
+    if @sets[product] is :dense(_) or @counts[product] <= steps_per_basket * ones.size {
+      ones = @of_all_among([product], ones)
+    }
+  }
+
+  ones
+}
+
 // Returns those of some baskets, which are in order, that hold all of these products.
 pub fn Holders.of_all_among(self, products: [Product], take ones: List<Basket>) -> List<Basket> {
   for product in products {

@@ -57,6 +57,21 @@ test "so does one of baskets that are far apart, and in several shards" {
   expect holders.of_all([0, 2]) == [Basket(gap), Basket(3 * gap)]
 }
 
+test "the candidates keep a basket that only a far longer list would rule out" {
+  for (count, expected) in [(steps_per_basket, 1), (4 * steps_per_basket, 2)] {
+    all = basket_text.parse("a, b\na\n" + "b\n".repeat(count))
+    expect Shop.of(all, rarity: 0).holders.candidates([0, 1]).size == expected
+  }
+}
+
+test "the candidates have every holder, in order" (numbers: [u8; 3], rarity: u8) {
+  products = numbers.map(number => Product(number % 100))
+  holders = Shop.of(shop, Int(rarity)).holders
+  candidates = holders.candidates(products)
+  expect candidates.is_sorted()
+  expect holders.of_all_among(products, candidates) == holders.of_all(products)
+}
+
 test "two sorted lists have in common what a search finds" (
   first: [u8; 90],
   second: [u8; 150],

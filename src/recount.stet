@@ -57,7 +57,8 @@ pub fn Recounter.new(covers: Covers, bundles: Bundles, index: Index) -> Recounte
   Recounter { covers, bundles, index }
 }
 
-// The baskets have to hold the merge's products. In each new record, it's the first wide symbol.
+// Passes over any basket that lacks one of the merge's products. In each new record, the merge is
+// the first wide symbol.
 pub simd fn Recounter.merge(
   self,
   merge: Merge,
@@ -71,9 +72,9 @@ pub simd fn Recounter.merge(
   @covers.visit_each(baskets, edit scratch.stage, (basket, record) => {
     if record.is_long() { return @merge_long(merge, basket, edit work, edit outcome) }
     halves = @find_halves(merge, record, blockers) else return
-    if halves != both_halves
-        and not @displace_others(merge, record, edit blockers, edit work.rest) {
-      return
+    if halves != both_halves {
+      if not @displace_others(merge, record, edit blockers, edit work.rest) { return }
+      if not @holds_merge(merge, record, halves, work.rest) { return }
     }
 
     if outcome.rewrite.records.size < end + covers.record_room {
@@ -186,6 +187,27 @@ inline fn Recounter.displace_others(
   }
 
   true
+}
+
+// Whether a record has all of a merge's products, in its halves, in the symbols that it has
+// displaced, or by themselves.
+inline fn Recounter.holds_merge(
+  self,
+  merge: Merge,
+  record: Record,
+  halves: Int,
+  rest: Remainder,
+) -> Bool {
+  var found = rest.released.sum(symbol => @bundles.size_of(symbol)) - rest.freed.size
+  for i, half in merge.halves {
+    if (halves >> i) & 1 != 0 and half >= @covers.narrow_count { found += @bundles.size_of(half) }
+  }
+
+  found += merge.members.count(product => {
+    product < @covers.narrow_count and record.has(product, @covers.narrow_count)
+  })
+
+  found == merge.members.size
 }
 
 // Copies a record without some of its wide symbols, or any narrow one that's in `singles`. It
@@ -345,6 +367,10 @@ fn Recounter.merge_long(
   edit outcome: Outcome,
 ) {
   slots = @covers.slots(@covers.record(basket))
+  if merge.members.any(product => slots.get(position_of(slots, product))?.product != product) {
+    return
+  }
+
   var displaced = merge.members.map(product => slots[position_of(slots, product)].symbol).sorted()
   displaced.dedup()
   if displaced.any(symbol => @bundles.size_of(symbol) >= merge.members.size) { return }
