@@ -135,10 +135,13 @@ fn shares(draft: Draft, symbols: [Symbol]) -> List<List<Symbol>> {
 fn Round.best_partners(self, symbol: Symbol, edit tally: Tally) -> List<Proposal> {
   (partners, met) = @count_partners(symbol, edit tally)
   other_usage = F64(@total_usage - @draft.ledger.usage(symbol))
-  var best = List<Proposal>()
+  ceiling = @ceiling(symbol)
+
+  // `leaders` has the highest few gains so far, and a partner has to match the first to be kept.
+  var best = List<Proposal>(), leaders = List.filled(partners_per_round, 0.0)
   for partner in partners {
     Partner { symbol: other, together } = partner
-    if other == symbol { continue }
+    if other == symbol or ceiling.most_gain(together, @usages[other]) < leaders[0] { continue }
 
     // A merge saves about one code in each basket at most, so most pairs need no estimate.
     by_chance = F64(met) * F64(@draft.ledger.usage(other)) / other_usage
@@ -148,8 +151,10 @@ fn Round.best_partners(self, symbol: Symbol, edit tally: Tally) -> List<Proposal
     pair = (min(symbol, other), max(symbol, other))
     gain = estimated_gain(@draft, pair, together, @total_usage)
     least_gain = if is_habit { 0.0 } else { @large_gain }
-    if gain > least_gain and together > (@rejections.get(pair) else 0) {
+    if gain > least_gain and gain >= leaders[0] and together > (@rejections.get(pair) else 0) {
       best.push(Proposal { pair, together, gain })
+      leaders[0] = gain
+      leaders.sort_by(leader => leader)
     }
   }
 
@@ -260,6 +265,25 @@ fn estimated_gain(draft: Draft, pair: Pair, together: Int, total_usage: Int) -> 
   }
 
   gain - F64(code_table.bundle_bits(merged_size, product_count))
+}
+
+// A quick bound on the estimated gains of one symbol's merges.
+data Ceiling { usage: Int, scale: F64, table_bits: F64 }
+
+// This is Euler's number, with a little more for rounding.
+const over_e = 2.72
+
+fn Round.ceiling(self, symbol: Symbol) -> Ceiling {
+  (usage, size) = (@draft.ledger.usage(symbol), @draft.bundles.size_of(symbol))
+  table_bits = code_table.bundle_bits(size + 1, @draft.bundles.product_count)
+  Ceiling { usage, scale: over_e * F64(@total_usage) / F64(usage), table_bits: F64(table_bits) }
+}
+
+// Each basket saves at most the log of e times the pair's lift. But a half that's used up may give
+// back its place in the table too.
+inline fn Ceiling.most_gain(self, together: Int, other_usage: F32) -> F64 {
+  if together == @usage or F32(together) == other_usage { return F64.infinity() }
+  F64(together) * (@scale * F64(together) / F64(other_usage)).log2() - @table_bits
 }
 
 fn weighted_log(count: Int) -> F64 {
