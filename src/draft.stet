@@ -200,6 +200,11 @@ pub fn Draft.recount_early(self, edit trials: [Trial?]) {
   }
 }
 
+// An early recount may have counted on a bundle that has been withdrawn since.
+fn Draft.uses_withdrawn(self, outcome: Outcome) -> Bool {
+  outcome.changes.any((bundle, _) => @ledger.usage(bundle) == 0)
+}
+
 // Finishes a trial, and adds its bundle if that makes the file smaller.
 pub fn Draft.try_merge(edit self, edit trial: Trial) -> Symbol? {
   claim if result is none {
@@ -208,10 +213,7 @@ pub fn Draft.try_merge(edit self, edit trial: Trial) -> Symbol? {
     @ledger.bits < old @ledger.bits
   }
 
-  // An early recount may have counted on a bundle that has been withdrawn since.
-  if trial.outcomes.any(outcome => outcome.changes.any((bundle, _) => @ledger.usage(bundle) == 0)) {
-    trial.start_over()
-  }
+  if trial.outcomes.any(outcome => @uses_withdrawn(outcome)) { trial.start_over() }
 
   merge = trial.merge
   trial.outcomes.append(@recount(trial.rest, (recounter, batch, edit scratch) => {
@@ -246,6 +248,38 @@ pub fn Draft.try_prune(edit self, bundle: Symbol) -> Bool {
     outcome.add_up(product_count)
     outcome
   })
+
+  @finish_prune(bundle, users, outcomes)
+}
+
+// A prune that has been recounted before its turn.
+pub type Removal { bundle: Symbol, users: List<Basket>, outcome: Outcome }
+
+// Returns none if the bundle has enough users to keep all the cores busy by itself.
+pub fn Draft.removal(self, bundle: Symbol, edit scratch: Scratch) -> Removal? {
+  if @ledger.usage(bundle) > batch_size_for(@bundles.product_count) { return none }
+  users = @users_of(bundle)
+  var outcome = @recounter().prune(bundle, users, edit scratch)
+  outcome.add_up(@bundles.product_count)
+  Removal { bundle, users, outcome }
+}
+
+// Like `try_prune`. `changed` has to have the baskets whose covers have changed since the recount.
+pub fn Draft.try_removal(edit self, take removal: Removal, changed: BasketSet) -> Bool {
+  claim if result { @ledger.bits <= old @ledger.bits } else { identical(@ledger, old @ledger) }
+
+  Removal { bundle, users, outcome } = take removal
+  if @ledger.usage(bundle) != users.size
+      or users.any(basket => changed.has(basket))
+      or @uses_withdrawn(outcome) {
+    return @try_prune(bundle)
+  }
+
+  @finish_prune(bundle, users, [outcome])
+}
+
+fn Draft.finish_prune(edit self, bundle: Symbol, users: [Basket], outcomes: [Outcome]) -> Bool {
+  claim if result { @ledger.bits <= old @ledger.bits } else { identical(@ledger, old @ledger) }
 
   changes = @changes(outcomes, bundle, -1)
   if not @ledger.accept(changes, @bundles, 0) { return false }

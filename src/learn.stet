@@ -7,6 +7,7 @@ import ./code_table { CodeTable }
 import ./draft { Draft }
 import ./merging { merge_round }
 import ./proposals { Proposer }
+import ./pruning { prune_all }
 import ./scales { Scales, Verdict }
 
 // `worth` is how many bits larger the packed file would be without this bundle.
@@ -69,12 +70,11 @@ fn describe(draft: Draft, scales: Scales, symbols: [Symbol]) -> List<Bundle> {
 // Removes the bundles that were weighed as worthless, and still are when their turn comes. Returns
 // their products, which are free to find other partners.
 fn prune(edit draft: Draft, symbols: [Symbol], verdicts: [Verdict]) -> List<Symbol> {
-  var freed = Set<Symbol>()
+  var worthless = List<Symbol>(), freed = Set<Symbol>()
   for i, symbol in symbols {
-    if verdicts[i] is :worthless and draft.try_prune(symbol) {
-      freed.extend(draft.bundles.members(symbol))
-    }
+    if verdicts[i] is :worthless { worthless.push(symbol) }
   }
 
+  for symbol in prune_all(edit draft, worthless) { freed.extend(draft.bundles.members(symbol)) }
   freed.keys()
 }
