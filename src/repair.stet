@@ -87,7 +87,9 @@ pub inline fn Repairer.repair(
 
     set_singles(rest.freed, present | freed, edit states)
     linked = list_linked(index, bundles, rest, edit @searched)
+    for product in @searched[..linked] { index.prefetch(product) }
     likely = index.find(@searched[..linked], states, 0, edit @found)
+    for at in @found[..likely] { entries.prefetch(at) }
     var rival: Rank? = none
     fitting = keep_fitting(entries, bundles, after, edit @found[..likely], edit states, edit rival)
     tries += 1
@@ -261,8 +263,9 @@ inline fn keep_fitting(
   var kept: Size = 0
   for i in 0..found.size {
     at = found[i]
+    if entries[at].rank <= after { continue }
     (any_state, all_states) = joined_states(entries[at], bundles, states)
-    is_possible = (all_states != 0) & (entries[at].rank > after)
+    is_possible = all_states != 0
     found[kept] = at
     kept += Int(is_possible & (any_state & held == 0))
     if is_possible & (any_state & (held | freed) == held | freed) {
@@ -282,7 +285,7 @@ inline fn joined_states(entry: Entry, bundles: Bundles, states: [u8]) -> (u8, u8
 
   var any_state = u8(0), all_states = present
   join_states(entry.near, states, edit any_state, edit all_states)
-  if entry.is_large() {
+  if entry.is_large() and all_states != 0 {
     join_states(bundles.members(entry.symbol()), states, edit any_state, edit all_states)
   }
 
