@@ -205,12 +205,12 @@ fn Draft.uses_withdrawn(self, outcome: Outcome) -> Bool {
   outcome.changes.any((bundle, _) => @ledger.usage(bundle) == 0)
 }
 
-// Finishes a trial, and adds its bundle if that makes the file smaller.
-pub fn Draft.try_merge(edit self, edit trial: Trial) -> Symbol? {
+// Finishes a trial, and adds its bundle if that makes the file smaller, by more than `margin` bits.
+pub fn Draft.try_merge(edit self, edit trial: Trial, margin: Size = 0) -> Symbol? {
   claim if result is none {
     identical(@ledger, old @ledger)
   } else {
-    @ledger.bits < old @ledger.bits
+    @ledger.bits < old @ledger.bits - margin
   }
 
   if trial.outcomes.any(outcome => @uses_withdrawn(outcome)) { trial.start_over() }
@@ -225,7 +225,7 @@ pub fn Draft.try_merge(edit self, edit trial: Trial) -> Symbol? {
 
   merged = @bundles.add(merge.members)
   changes = @changes(outcomes, merged, 1)
-  if not @ledger.accept(changes, @bundles, 1) {
+  if not @ledger.accept(changes, @bundles, margin + 1) {
     @bundles.remove_last()
     return none
   }

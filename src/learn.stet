@@ -1,10 +1,12 @@
-// Learns bundles, by merging and pruning for as long as the file shrinks.
+// Learns bundles, by merging and pruning for as long as the file shrinks. Merging may end sooner,
+// as effort.stet decides, but pruning always goes on until every bundle pays its way.
 import parallel
 import ./baskets { Baskets }
 import ./batch { Product, are_in_order }
 import ./bundles { Symbol }
 import ./code_table { CodeTable }
 import ./draft { Draft }
+import ./effort { Effort }
 import ./merging { merge_round }
 import ./proposals { Proposer }
 import ./pruning { prune_all }
@@ -24,11 +26,18 @@ pub fn Learned.table(self, names: [Text]) -> CodeTable {
   CodeTable.new(names.list(), @bundles.map(bundle => bundle.members), usages)
 }
 
+pub fn learn(training: Baskets) -> Learned {
+  claim result.saved_bits >= 0
+
+  learn_with(training, Effort.new(), merging.default_pace)
+}
+
 // The pace only affects the speed.
-pub fn learn(training: Baskets, pace: Int = merging.default_pace) -> Learned {
+fn learn_with(training: Baskets, allowed: Effort, pace: Int) -> Learned {
   claim result.saved_bits >= 0
 
   var draft = Draft.new(training), proposer = Proposer.new(), scales = Scales.new(draft)
+  var effort = allowed
   plain_bits = draft.ledger.bits
 
   // The bundles that aren't weighed again until everything else has settled.
@@ -37,8 +46,8 @@ pub fn learn(training: Baskets, pace: Int = merging.default_pace) -> Learned {
   // The symbols that may have a partner worth trying.
   var active = List.filled_by(training.names.size, product => Symbol(product))
   loop {
-    while not active.is_empty() {
-      active = merge_round(edit draft, active, edit proposer, pace)
+    while effort.may_merge and not active.is_empty() {
+      active = merge_round(edit draft, active, edit proposer, edit effort, pace)
     }
 
     is_full_sweep = safe.is_empty()

@@ -70,13 +70,24 @@ fn patterned(count: Size, product_count: Size, pattern_size: Size, seed: Int) ->
 
 test "the plain learner finds the same bundles" (seed: Int, pace: u8) {
   all = patterned(80, 12, 5, seed)
-  expect learn(all, 4 * Int(pace)) == plain.learned(all)
+  expect learn_with(all, Effort.new(), 4 * Int(pace)) == plain.learned(all)
 }
 
-test "and so it does in a made-up shop" {
+test "and so it does in a hurry" (seed: Int, pace: u8) {
+  all = patterned(200, 16, 8, seed)
+  hurried = learn_with(all, Effort.new(patience: 0), 4 * Int(pace))
+  expect hurried == plain.learned(all, hurries: true)
+  expect_real_savings(all, hurried)
+}
+
+test "and in a made-up shop" {
   set_time_limit(120s)
   all = made_up.generate(1500, 100, each(1, 2))
   expect learn(all) == plain.learned(all)
+
+  hurried = learn_with(all, Effort.new(patience: 0), merging.default_pace)
+  expect hurried == plain.learned(all, hurries: true)
+  expect hurried.saved_bits < learn(all).saved_bits
 }
 
 test "and in baskets that are longer than a symbol can see" {

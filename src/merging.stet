@@ -5,6 +5,7 @@ import parallel
 import ./basket_set { BasketSet }
 import ./bundles { Symbol }
 import ./draft { Draft, Trial }
+import ./effort { Effort, Manner }
 import ./holders { Holders }
 import ./proposals { Proposal, Proposer }
 import ./recount { Merge }
@@ -20,12 +21,15 @@ pub fn merge_round(
   edit draft: Draft,
   active: [Symbol],
   edit proposer: Proposer,
+  edit effort: Effort,
   pace: Int,
 ) -> List<Symbol> {
   claim draft.ledger.bits <= old draft.ledger.bits
 
-  proposals = proposer.propose(edit draft, active)
-  var next = try_all(edit draft, proposals, edit proposer, pace)
+  before = draft.ledger.bits
+  proposals = proposer.propose(edit draft, active, effort.manner)
+  var next = try_all(edit draft, proposals, edit proposer, edit effort, pace)
+  effort.end_round(before, draft.ledger.bits)
   for proposal in proposals { next.extend([proposal.pair.0, proposal.pair.1]) }
   draft.settle()
   next.sort_by_int(symbol => symbol)
@@ -42,6 +46,7 @@ fn try_all(
   edit draft: Draft,
   proposals: [Proposal],
   edit proposer: Proposer,
+  edit effort: Effort,
   pace: Int,
 ) -> List<Symbol> {
   claim draft.ledger.bits <= old draft.ledger.bits
@@ -54,7 +59,7 @@ fn try_all(
     first = group.first + group.trials.size
     count = group_size(proposals[first..], holders_per_user(group, proposals), pace)
     merges = proposals[first..first + count].map(proposal => {
-      if is_outdated(proposal, draft) {
+      if is_outdated(proposal, draft, effort.manner) {
         none
       } else {
         some(draft.merge_of(proposal.pair.0, proposal.pair.1))
@@ -67,6 +72,7 @@ fn try_all(
         proposals[group.first..first],
         edit group.trials,
         edit proposer,
+        edit effort,
         edit accepted,
       ),
       () => {
@@ -86,13 +92,14 @@ fn decide(
   proposals: [Proposal],
   edit trials: [Trial?],
   edit proposer: Proposer,
+  edit effort: Effort,
   edit accepted: List<Symbol>,
 ) {
   claim draft.ledger.bits <= old draft.ledger.bits
 
   var is_spoiled = false
   for i, proposal in proposals {
-    if is_outdated(proposal, draft) { continue }
+    if is_outdated(proposal, draft, effort.manner) { continue }
 
     // A proposal that seemed outdated has claimed no baskets, so it may change any of those that
     // the rest of the group has recounted.
@@ -103,7 +110,8 @@ fn decide(
 
     edit trial = trials[i] else panic("it has started")
     if is_spoiled { trial.start_over() }
-    if draft.try_merge(edit trial) is some(merged) {
+    effort.count_trial(trial.holder_count())
+    if draft.try_merge(edit trial, effort.manner.margin) is some(merged) {
       accepted.push(merged)
     } else {
       proposer.reject(proposal)
@@ -111,10 +119,10 @@ fn decide(
   }
 }
 
-// An earlier merge in this round has taken most of their baskets, so they need counting again.
-fn is_outdated(proposal: Proposal, draft: Draft) -> Bool {
-  2 * min(draft.ledger.usage(proposal.pair.0), draft.ledger.usage(proposal.pair.1))
-    < proposal.together
+// An earlier merge in this round has taken too many of their baskets, so they need counting again.
+fn is_outdated(proposal: Proposal, draft: Draft, manner: Manner) -> Bool {
+  100 * min(draft.ledger.usage(proposal.pair.0), draft.ledger.usage(proposal.pair.1))
+    < manner.least_left * proposal.together
 }
 
 // Returns about how many baskets held a group's products, for each that used both of its symbols.

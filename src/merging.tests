@@ -3,7 +3,7 @@ import ./proposals { Pair }
 
 // Makes some merges, and then checks that trying more together is like trying them one at a time.
 fn expect_same_together(text: Str, made: [Pair], tried: [(Pair, Int)]) {
-  var draft = Draft.new(basket_text.parse(text)), proposer = Proposer.new()
+  var draft = Draft.new(basket_text.parse(text)), proposer = Proposer.new(), effort = Effort.new()
   for (first, second) in made {
     var trial = draft.trial(first, second)
     expect draft.try_merge(edit trial) is not none
@@ -11,9 +11,9 @@ fn expect_same_together(text: Str, made: [Pair], tried: [(Pair, Int)]) {
 
   var alone = copy draft
   proposals = tried.map(((pair, together)) => Proposal { pair, together, gain: 1.0 })
-  expected = try_all(edit alone, proposals, edit proposer, pace: 1)
+  expected = try_all(edit alone, proposals, edit proposer, edit effort, pace: 1)
   expect expected.size == tried.size
-  expect try_all(edit draft, proposals, edit proposer, default_pace) == expected
+  expect try_all(edit draft, proposals, edit proposer, edit effort, default_pace) == expected
   expect draft.ledger.bits == alone.ledger.bits
   for symbol in 0..draft.bundles.symbol_count() {
     expect draft.ledger.usage(symbol) == alone.ledger.usage(symbol)

@@ -17,17 +17,25 @@ data Model {
   covers: List<List<Int>>,
   usages: List<Int>,
   bits: Int = 0,
+  is_hurried: Bool = false,
 }
 
 data Proposal { first: Int, second: Int, together: Int, gain: F64 }
 
-pub fn learned(training: Baskets) -> Learned {
+// If it `hurries`, only the first round is thorough.
+pub fn learned(training: Baskets, hurries: Bool = false) -> Learned {
   var model = Model.of(training), rejections = Map<(Int, Int), Int>(), safe = Set<Int>()
   plain_bits = model.bits
-  var active = List.filled_by(model.product_count, product => product)
+  var active = List.filled_by(model.product_count, product => product), may_merge = true
   loop {
-    while not active.is_empty() { active = model.merge_round(active, edit rejections) }
+    while may_merge and not active.is_empty() {
+      before = model.bits
+      active = model.merge_round(active, edit rejections)
+      may_merge = not model.is_hurried or before - model.bits >= before / 300
+      model.is_hurried = hurries
+    }
 
+    active.clear()
     is_full_sweep = safe.is_empty()
     symbols = model.order.sorted().filter(symbol => not safe.has(symbol))
     bundles = symbols.map(symbol => Bundle {
@@ -145,10 +153,11 @@ fn Model.merge_round(edit self, active: [Int], edit rejections: Map<(Int, Int), 
     Proposal { first, second, together, .. } = proposal
     next.push_unique(first)
     next.push_unique(second)
-    if 2 * min(@usages[first], @usages[second]) < together { continue }
+    left = min(@usages[first], @usages[second])
+    if 2 * left < together or @is_hurried and 10 * left < 9 * together { continue }
 
     merged = @with_bundle((@members[first] + @members[second]).sorted())
-    if merged.bits < @bits {
+    if @bits - merged.bits > @margin() {
       next.push(@members.size)
       self = merged
     } else {
@@ -184,12 +193,20 @@ fn Model.best_partners(self, symbol: Int, rejections: Map<(Int, Int), Int>) -> L
       gain > large_gain and F64(57 * together) >= large_gain
     }
 
-    if is_promising and together >= 2 and together > (rejections.get((first, second)) else 0) {
+    if is_promising
+        and gain > F64(@margin())
+        and together >= 2
+        and together > (rejections.get((first, second)) else 0) {
       best.push(Proposal { first, second, together, gain })
     }
   }
 
-  best.sorted_by(proposal => -proposal.gain).first_items(4).list()
+  count = if @is_hurried and symbol >= @product_count { 1 } else { 4 }
+  best.sorted_by(proposal => -proposal.gain).first_items(count).list()
+}
+
+fn Model.margin(self) -> Int {
+  if @is_hurried { 44 } else { 0 }
 }
 
 fn Model.estimated_gain(self, first: Int, second: Int, together: Int, total: Int) -> F64 {

@@ -4,6 +4,7 @@ import ./bundles { Symbol }
 import ./code_table
 import ./covers { Basket }
 import ./draft { Draft }
+import ./effort { Manner }
 import ./fields
 import ./rows { Row }
 import ./tally { Partner, Sieve, Tally, in_reach, most_baskets, sift_totals }
@@ -17,8 +18,8 @@ pub data Proposal { pair: Pair, together: Int, gain: F64 }
 // The pairs that were turned down, and how many baskets used each at the time.
 type Rejections = Map<Pair, Int>
 
-// How many partners one symbol proposes in a round.
-const partners_per_round = 4
+// How many partners one product proposes in a round.
+const product_partners = 4
 
 // Any two products that meet often enough save a little as a bundle, even if they meet by chance,
 // since one code says nothing about their order. Such pairs are many and slow to try. So a pair has
@@ -34,6 +35,7 @@ const share_size = 1 << 15
 data Round {
   draft: read Draft,
   rejections: read Rejections,
+  manner: Manner,
   total_usage: Int,
   large_gain: F64,
   usages: List<F32>,
@@ -56,7 +58,12 @@ pub fn Proposer.reject(edit self, proposal: Proposal) {
 }
 
 // Returns the best partners of each of these symbols, with the most promising first.
-pub fn Proposer.propose(edit self, edit draft: Draft, symbols: [Symbol]) -> List<Proposal> {
+pub fn Proposer.propose(
+  edit self,
+  edit draft: Draft,
+  symbols: [Symbol],
+  manner: Manner = :thorough,
+) -> List<Proposal> {
   total_usage = draft.ledger.total_usage()
   @update_rows(edit draft, symbols, total_usage)
 
@@ -64,6 +71,7 @@ pub fn Proposer.propose(edit self, edit draft: Draft, symbols: [Symbol]) -> List
   round = Round {
     draft,
     rejections: @rejections,
+    manner,
     total_usage,
     large_gain: large_gain_share * F64(draft.ledger.bits),
     usages: List.filled_by(symbol_count.round_up(32), symbol => F32(draft.ledger.usage(symbol))),
@@ -136,9 +144,15 @@ fn Round.best_partners(self, symbol: Symbol, edit tally: Tally) -> List<Proposal
   (partners, met) = @count_partners(symbol, edit tally)
   other_usage = F64(@total_usage - @draft.ledger.usage(symbol))
   ceiling = @ceiling(symbol)
+  margin = F64(@manner.margin)
+  count = if symbol < @draft.bundles.product_count {
+    product_partners
+  } else {
+    @manner.bundle_partners
+  }
 
   // `leaders` has the highest few gains so far, and a partner has to match the first to be kept.
-  var best = List<Proposal>(), leaders = List.filled(partners_per_round, 0.0)
+  var best = List<Proposal>(), leaders = List.filled(count, margin)
   for partner in partners {
     Partner { symbol: other, together } = partner
     if other == symbol or ceiling.most_gain(together, @usages[other]) < leaders[0] { continue }
@@ -150,7 +164,7 @@ fn Round.best_partners(self, symbol: Symbol, edit tally: Tally) -> List<Proposal
 
     pair = (min(symbol, other), max(symbol, other))
     gain = estimated_gain(@draft, pair, together, @total_usage)
-    least_gain = if is_habit { 0.0 } else { @large_gain }
+    least_gain = if is_habit { margin } else { max(@large_gain, margin) }
     if gain > least_gain and gain >= leaders[0] and together > (@rejections.get(pair) else 0) {
       best.push(Proposal { pair, together, gain })
       leaders[0] = gain
@@ -159,7 +173,7 @@ fn Round.best_partners(self, symbol: Symbol, edit tally: Tally) -> List<Proposal
   }
 
   best.sort_by(proposal => -proposal.gain)
-  if best.size > partners_per_round { @keep_first_few(symbol, edit best) }
+  if best.size > count { @keep_first_few(symbol, count, edit best) }
   best
 }
 
@@ -215,10 +229,10 @@ fn Round.sieve(self, met: Int, usage: Int) -> Sieve {
   }
 }
 
-// Cuts a sorted list of proposals short. Of partners that tie for the last place, it keeps those
-// that the symbol meets first.
-fn Round.keep_first_few(self, symbol: Symbol, edit best: List<Proposal>) {
-  gain = best[partners_per_round].gain
+// Cuts a sorted list of proposals to `count`. Of partners that tie for the last place, it keeps
+// those that the symbol meets first.
+fn Round.keep_first_few(self, symbol: Symbol, count: Size, edit best: List<Proposal>) {
+  gain = best[count].gain
   var tied = Map<Symbol, Proposal>()
   for proposal in best {
     (low, high) = proposal.pair
@@ -228,7 +242,7 @@ fn Round.keep_first_few(self, symbol: Symbol, edit best: List<Proposal>) {
   }
 
   best.retain(proposal => proposal.gain > gain)
-  if best.size == partners_per_round { return }
+  if best.size == count { return }
   covers = @draft.covers
   var meetings = List<Basket>(), stage = List<u16>()
   covers.visit_each(@draft.likely_users(symbol), edit stage, (basket, record) => {
@@ -239,7 +253,7 @@ fn Round.keep_first_few(self, symbol: Symbol, edit best: List<Proposal>) {
     slots = @draft.slots(basket)
     for slot in in_reach(symbol, slots, @draft.bundles) {
       best.push(tied.swap_remove(slot.symbol) else continue)
-      if best.size == partners_per_round { return }
+      if best.size == count { return }
     }
   }
 }

@@ -67,7 +67,16 @@ test "no pair's estimate is above its ceiling" (counts: [u8; 5]) {
   _ = draft.try_merge(edit trial)
 
   (total_usage, rejections) = (draft.ledger.total_usage(), Rejections())
-  round = Round { draft, rejections, total_usage, large_gain: 0.0, usages: [], rows: [] }
+  round = Round {
+    draft,
+    rejections,
+    manner: :thorough,
+    total_usage,
+    large_gain: 0.0,
+    usages: [],
+    rows: [],
+  }
+
   for first in 0..draft.bundles.symbol_count() {
     for second in 0..draft.bundles.symbol_count() {
       pair = (Symbol(first), Symbol(second))
