@@ -6,7 +6,7 @@ import ./batch { Product, are_in_order }
 import ./bundles { Symbol }
 import ./code_table { CodeTable }
 import ./draft { Draft }
-import ./effort { Effort }
+import ./effort { Effort, budget_for }
 import ./merging { merge_round }
 import ./proposals { Proposer }
 import ./pruning { prune_all }
@@ -29,7 +29,7 @@ pub fn Learned.table(self, names: [Text]) -> CodeTable {
 pub fn learn(training: Baskets) -> Learned {
   claim result.saved_bits >= 0
 
-  learn_with(training, Effort.new(), merging.default_pace)
+  learn_with(training, Effort.new(budget: budget_for(training.item_count())), merging.default_pace)
 }
 
 // The pace only affects the speed.

@@ -105,3 +105,22 @@ test "and in baskets that are longer than a symbol can see" {
   all = basket_text.parse(text)
   expect learn(all) == plain.learned(all)
 }
+
+test "wherever learning hurries or ends, it saves what it says, and the pace changes nothing" (
+  seed: Int,
+  patience: u8,
+  budget: u8,
+  pace: u8,
+) {
+  all = patterned(200, 16, 8, seed)
+  effort = Effort.new(32 * Int(patience), 32 * Int(budget))
+  learned = learn_with(all, effort, 4 * Int(pace))
+  expect_real_savings(all, learned)
+  expect learned == learn_with(all, effort, merging.default_pace)
+}
+
+test "a small budget ends learning early" {
+  all = basket_text.parse("a, b, c, d, e, f, g, h\n".repeat(100))
+  early = learn_with(all, Effort.new(budget: 1), merging.default_pace)
+  expect 0 < early.saved_bits < learn(all).saved_bits
+}
