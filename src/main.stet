@@ -244,6 +244,8 @@ fn pack(file: cli.FileOrDash, options: Pack) {
     (learned_file, report.savings(all.names, learned, options.top))
   }
 
+  // Either way, the file has been read back and compared with the baskets.
+  prove packed.restores(bytes, trained, all)
   save_and_report(options.out, bytes, report.packing(all, bytes.size) + details)
 }
 
