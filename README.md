@@ -34,7 +34,8 @@ later baskets with, even if they have new products.
 
 It exits with 1 for a bad line, a damaged file or the wrong table, and with 2 for a wrong command
 line or a file that can't be read or written. If memory runs out it exits with 102, and if
-whatever reads the printed baskets stops early, as `head` does, with 141.
+whatever reads the printed baskets stops early, as `head` does, with 141. An `--out` that can't be
+saved is refused before any baskets are read, and a run that fails leaves the files as they were.
 
 ## How it works
 1. The most promising partners of each product or bundle are proposed for a merge
@@ -47,8 +48,9 @@ whatever reads the printed baskets stops early, as `head` does, with 141.
    once, and then decided in order (src/merging.stet).
 4. It's priced in exact bits, for its place in the table and for the Huffman codes of the data
    (src/ledger.stet, src/windows.stet).
-5. Merging and pruning take turns until neither shrinks the file (src/learn.stet). A bundle is
-   weighed again only on the baskets that have changed (src/scales.stet).
+5. Merging and pruning take turns until neither shrinks the file (src/learn.stet, src/pruning.stet).
+   A bundle is weighed again only on the baskets that have changed (src/scales.stet). If that takes
+   much work, merging hurries, and then stops (src/effort.stet).
 6. The packed file is read back, and held against the baskets and the learner's count
    (src/compare.stet, src/audit.stet).
 
@@ -66,20 +68,40 @@ The first takes 14.5 MB with no bundles, 16.7 MB with xz and 23.6 MB with gzip. 
 bundles, and the next month is packed with its table in 0.85 s and 200 MB. `sh bench/time.sh` makes
 both months and times what `stet build` made.
 
-Learning is much slower on some kinds of baskets.
+`unpack` has no limit on its memory. It holds the packed file, its table and the text of about
+50,000 baskets at once. So its memory depends on how long the baskets are as text, and not just on
+the size of the file: 69 KB of baskets with 1,000 products each takes 600 MB.
+
+Households that rebuy their shopping have hundreds of thousands of bundles, so learning hurries. It
+passes over merges that save little, and stops merging when a round gains little or its budget is
+spent. That goes by counted work, and never by the clock or the cores. Below, each household has 25
+of 30,000 products, and "larger by" compares the file with that of a learner that never hurries.
+These times are from four slower cores, on which the month takes 12 s and is the same either way.
+
+| Baskets | Households | Each rebuys | `pack` | Packed | Larger by |
+|-|-:|-|-:|-:|-:|
+| 2 million | 40,000 | 90% | 39 s, 1.2 GB | 35.6 MB | 3.5% |
+| 2 million | 40,000 | 75%, and 2 others | 30 s, 840 MB | 48.2 MB | 2.9% |
+| 3 million | 60,000 | 85%, and 1 other | 46 s, 1.2 GB | 71.0 MB | 13% |
+| 5 million | 40,000 | 80%, and 2 others | 44 s, 1.6 GB | 130.7 MB | 23% |
+
+`train` takes as long. Without hurrying, the first two take about 105 s and 85 s. The last two
+spend their budget, which is why they lose more. Nothing larger has been timed. To time these and
+other households, run slow/households.sh in an empty folder, with the program's path in PROGRAM.
+
+Learning is still slow on three kinds of baskets, which aren't ordinary, and can take minutes.
 
 | Baskets | `pack` | Why |
 |-|-:|-|
-| 1 million, each a random half of 30 products | 190 s | Thousands of bundles compete for each basket |
-| 2 million, from 40,000 households that each rebuy 90% of their own 25 products | 80 s | There are 800,000 bundles to find |
+| 1 million, each a random half of 30 products | 37 s | Thousands of bundles compete for each basket. It hurries, and the file is 13% larger |
 | 20,000, all of the same 300 products | 17 s | Every pair ties, so a round merges few of them |
 | 8 million, where one pair goes with each of 32,000 rare products | 11 s | The pair gains only four of its rarest partners in a round |
 
-In the first and the last, the time grows faster than the input.
+In the last, the time grows faster than the input, and in the first it does until the budget is spent.
 
 src/main.counts is a profile that saves about 5%. After rewriting busy code, take it again with
-`stet build --profile`, on `pack`, `pack --table` and `unpack`. Use small inputs, since counting is
-many times slower.
+`stet build --profile`, on `pack`, `pack --table` and `unpack`, with households among the inputs.
+Use small ones, since counting is many times slower.
 
 ## What's proved, checked and tested
 Each proof is about runs that finish. None rules out a panic, which exits with 101.
@@ -102,10 +124,11 @@ Each proof is about runs that finish. None rules out a panic, which exits with 1
   matches the bundles. That the learner always meets those is only tested.
 - *Learning.* By the learner's own count of bits, a bundle is accepted only if the table and data
   together get smaller, a prune never makes them larger, and learning never ends above where it
-  began. That the count is the real size after *each* step is only tested.
+  began. That holds however learning ends. That the count is the real size after *each* step is only tested.
 - *Damage.* `unpack` and `--table` accept a file only if its header and its CRC-32 are right. A file
   with no table of its own is unpacked only with a table whose fingerprint it holds.
-- *Saving.* `pack` and `train` succeed only if their save has.
+- *Saving.* `pack` and `train` succeed only if their save has, and read baskets only after `--out`
+  has passed a trial. That the trial refuses the right paths and changes no file is only tested.
 
 **Checked on every run.** If one of these checks fails, the program panics and saves nothing.
 - Before `pack` saves a file, it reads back the very batches that `unpack` would, and compares them
@@ -122,13 +145,18 @@ Each proof is about runs that finish. None rules out a panic, which exits with 1
 - Each bundle's "bits saved", against real files without it, and that any bundles are found.
 - That any basket can be stored with any table, that another table has another fingerprint, and that
   cut or altered files and sections that don't fit together are refused.
-- That the fast cover and learner choose the same bundles as plain versions. On up to two million
-  baskets, the files have the same checksums as those that the program wrote before it was tuned.
-- That files and reports are the same on 1, 2, 3 and 7 cores, and that a save is all or nothing.
+- That the fast cover and learner choose the same bundles as plain versions, in a hurry or not. The
+  plain learner has no budget. On up to two million baskets from `generate`, the files have the
+  same checksums as those that the program wrote before it was tuned.
+- That files and reports are the same on 1, 2, 3 and 7 cores, that a save is all or nothing,
+  and that a run that fails changes no file.
 - That `--out` never replaces an input, and that `train` saves the table that `pack` would learn.
 - That two million baskets are packed in under a minute, whether from `generate` or from a chain
   with 35,000 bundles. For the chain, learning also has to take less than 15 times the work of
   packing with a table, where it takes about 7. In twelve shapes of shop, eight times the input has
   to take at most 24 times the work.
+- That two million baskets of loyal households take less than 18 times the work of packing with a
+  table, and come out at most 5% larger. The minute itself, for two to five million, is tested only
+  by slow/households.sh, which needs the cores to itself and so isn't run by `stet test --scripts`.
 
 The lemmas are in src/proofs/. The scripts in test/ need `python3` and GNU `time`.

@@ -32,3 +32,11 @@ expect_quick 2000000 40000 100 0
 expect_quick 2000000 40000 50 5
 expect_quick 3000000 60000 85 1
 expect_quick 5000000 40000 80 2
+
+# Learning hurries here too, and the file and the report are the same on any number of cores.
+./households 500000 10000 90 0 > baskets
+for cores in 4 1 3 7; do
+  STET_CORES=$cores "$PROGRAM" pack baskets -o packed.$cores --top 1000000 > report.$cores
+  cmp packed.$cores packed.4
+  cmp report.$cores report.4
+done
