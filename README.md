@@ -93,7 +93,7 @@ Learning is still slow on three kinds of baskets, which aren't ordinary, and can
 
 | Baskets | `pack` | Why |
 |-|-:|-|
-| 1 million, each a random half of 30 products | 37 s | Thousands of bundles compete for each basket. It hurries, and the file is 13% larger |
+| 1 million, each a random half of 30 products | 37 s | Thousands of bundles compete for each basket. This is on the slower cores, and hurrying costs 13% |
 | 20,000, all of the same 300 products | 17 s | Every pair ties, so a round merges few of them |
 | 8 million, where one pair goes with each of 32,000 rare products | 11 s | The pair gains only four of its rarest partners in a round |
 
