@@ -8,11 +8,13 @@
 5. A damaged file, or the wrong table, is refused. I never get other baskets from it.
 6. `pack` and `train` take under a minute for millions of ordinary baskets, including those of households that rebuy their shopping. That comes before the size of the file.
 7. The same baskets give the same file, on any number of cores. What learning does never depends on the clock.
+8. Every basket of a till export comes back under its own receipt and card number, with exactly its products and totals.
+9. A lookup gives just the rows that a full unpacking has for that number, and refuses a damaged file or the wrong table.
 
 ## Other rules
-- A name is UTF-8, with no comma, `*`, control character or byte-order mark. Spaces around it are dropped, and names that differ in case or in any byte are different products.
-- A quantity is a whole number from 1 to 4,294,967,295. A product that's listed twice in a basket has its quantities added.
-- A blank line is an empty basket, and is kept. CR LF, and a byte-order mark at the start, are accepted and aren't kept.
+- A name is UTF-8, with no control character or byte-order mark. Only with `--csv` may it hold a comma or `*`. Spaces around it are dropped, and names that differ in case or in any byte are different products.
+- Without `--csv`, a quantity is a whole number from 1 to 4,294,967,295. A product that's listed twice in a basket has its quantities added.
+- Without `--csv`, a blank line is an empty basket, and is kept. In either form, CR LF, and a byte-order mark at the start, are accepted and aren't kept.
 - The first bad line stops the run, and nothing is saved.
 - Baskets and products are numbered in 32 bits. Memory is the nearer limit, since packing holds all the baskets at once.
 - Sizes are compared in bits, and the file is then padded to a whole byte. A bundle that saves exactly nothing is pruned.
@@ -27,3 +29,11 @@
 - `pack` and `train` refuse an `--out` that can't be saved before they read any baskets or table: a folder, a named pipe, `>(command)`, or a name whose folder is missing, isn't one or can't be written to. They exit with 2, and name the path. `-o /dev/stdout` can be piped.
 - A run that fails leaves no new file behind, and an old one as it was. So the report is printed just before the file takes its place, and if it can't be, nothing is saved. A reader that stops early, as `head` does, doesn't fail the run.
 - `generate` needs a shop of at least 100 products. It holds the shop and all its baskets in memory, at about 130 bytes for a product and 30 for a basket.
+- In a till export, a line of nothing but spaces or tabs is blank, and a line of commas isn't. Blank lines may come before the header, and they count in a bad line's number. An export with no header at all is refused at line 1.
+- A row's quantity is digits, with `-` before them for a voided item. `0` and `007` are accepted, and `+1` and `1.0` aren't. A quantity with no product is a bad line, even if it's 0.
+- Only a product's final total has to be in range, so a void may come before its sale. Of several receipts with a bad total, the one whose first row comes first is named.
+- A skipped column may be unnamed or repeated, and may hold any bytes, but its quotes have to be right. The report quotes its name if that's blank or holds a comma, and shows what can't be printed as U+FFFD.
+- A header with a CR inside a name is refused. An export whose lines end in CR alone would otherwise pass for a header with no baskets.
+- A lookup takes its number as it's given, with no spaces dropped. `--card ''` gives the baskets that have no card. On a sound file that was packed without `--csv`, a lookup exits with 2, even if the file's table wasn't named.
+- A table's file is the same from either form, so `unpack` prints nothing for one from `train --csv`, not even a header.
+- `--quiet` leaves out only the report. Errors are still printed.
