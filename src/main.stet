@@ -30,6 +30,7 @@ data Pack {
   out: cli.File,     // where to save the packed baskets
   table: cli.File?,  // use the table in this file, and don't learn or list any bundles
   top: Size = 10,    // how many bundles to list
+  quiet: Bool,       // print no report
 }
 
 data Unpack {
@@ -39,6 +40,7 @@ data Unpack {
 data Train {
   out: cli.File,   // where to save the table
   top: Size = 10,  // how many bundles to list
+  quiet: Bool,     // print no report
 }
 
 Command is cli.Cli
@@ -179,6 +181,7 @@ fn try_saving_nothing(out: cli.File) {
 // The report goes to standard error if it would otherwise end up inside the saved file. Its reader
 // may stop early, as `head` does.
 fn print_report(out: cli.File, summary: Str) {
+  if summary.is_empty() { return }
   if io.is_same_file(out.path(), "/dev/stdout") { return io.print_error(summary.trim_end()) }
   io.write_stdout(summary) catch io.Error { reason: :closed, .. } {}
 }
@@ -246,7 +249,8 @@ fn pack(file: cli.FileOrDash, options: Pack) {
 
   // Either way, the file has been read back and compared with the baskets.
   prove packed.restores(bytes, trained, all)
-  save_and_report(options.out, bytes, report.packing(all, bytes.size) + details)
+  summary = if options.quiet { "" } else { report.packing(all, bytes.size) + details }
+  save_and_report(options.out, bytes, summary)
 }
 
 // A table's file is a packed file with no baskets.
@@ -263,7 +267,8 @@ fn train(file: cli.FileOrDash, options: Train) {
   learned = learn_from(all).learned
   bytes = packed.pack(all.emptied(), learned.table(all.names))
   details = report.savings(all.names, learned, options.top)
-  save_and_report(options.out, bytes, report.training(all, bytes.size) + details)
+  summary = if options.quiet { "" } else { report.training(all, bytes.size) + details }
+  save_and_report(options.out, bytes, summary)
 }
 
 fn unpack(file: cli.FileOrDash, options: Unpack) {

@@ -51,6 +51,17 @@ test "pack says what it did" with scenarios {
   })
 }
 
+test "--quiet prints no report, but saves the same file and still prints errors" with scenarios {
+  command = each("pack", "train")
+  with_tool(() => {
+    expect run_command("{command} in -o loud").exit_code == 0
+    expect run_command("{command} in -o quiet --quiet") == CommandResult {}
+    expect read_file_bytes("quiet") == read_file_bytes("loud")
+    expect run_command("{command} - -o quiet --quiet", input: ",")
+      == refusal(1, "line 1: an item has no name")
+  })
+}
+
 test "a trained table stores a product that it never saw" with scenarios {
   with_tool(() => {
     // That's 9 bytes of header and checksum, 88 bits of table, and 10 bits for five empty lists.

@@ -10,6 +10,11 @@ echo 'tea*2' | "$PROGRAM" pack - -o /dev/stdout 2> report | "$PROGRAM" unpack - 
 test "$(cat unpacked)" = 'tea*2'
 grep -q '^Packed 1 basket' report
 
+# With --quiet, nothing is printed in its place.
+echo 'tea*2' | "$PROGRAM" pack - -o /dev/stdout --quiet 2> report | "$PROGRAM" unpack - > unpacked
+test "$(cat unpacked)" = 'tea*2'
+test ! -s report
+
 # Baskets that can't be printed are reported.
 status=0
 "$PROGRAM" unpack packed > /dev/full 2> report || status=$?
