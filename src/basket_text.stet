@@ -146,13 +146,16 @@ pub fn parse(text: [u8]) -> Baskets fails BadLine {
   parser.finish()
 }
 
-// Whether a name can be written in a basket's line, and would be read back unchanged.
+// Whether a text can be a product's name, or a receipt's or a card's number.
 pub fn is_name(name: Str) -> Bool {
   not name.is_empty()
     and name == name.trim()
     and not name.contains(byte_order_mark)
-    and name.chars.all(c => c is not ',' | '*' | '\u{0}'..='\u{1f}' | '\u{7f}'..='\u{9f}')
+    and name.chars.all(c => c is not '\u{0}'..='\u{1f}' | '\u{7f}'..='\u{9f}')
 }
+
+// Whether a name can be written in a basket's line, and would be read back unchanged.
+pub fn fits_in_line(name: Str) -> Bool { not name.has(',') and not name.has('*') }
 
 spec fn joined(pieces: [[u8]]) -> [u8] { pieces.flat_map(piece => piece) }
 

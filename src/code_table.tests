@@ -36,11 +36,16 @@ test "a table that's cut short is refused" {
 }
 
 test "names that couldn't have come from baskets are refused" {
-  names: List<Text> = each(["b", "a"], ["a", "a"], [""], ["a,b"], ["a\nb"], [" a"])
+  names: List<Text> = each(["b", "a"], ["a", "a"], [""], ["a\nb"], [" a"])
   var out = Writer.new()
   write_names(edit out, names)
   bytes = out.finish()
 
   var input = bits.reader(bytes)
   expect read_names(edit input) fails Malformed {}
+}
+
+test "a name from a till export may hold commas and stars" {
+  names: List<Text> = ["Milk 1,5%", "cola 6*330ml"]
+  expect decode(encode(CodeTable.new(names, [], [1, 1]))).0.names == names
 }

@@ -205,8 +205,9 @@ test "so does each file that's forged by one bit" {
   }
 }
 
-// The sections of a file whose table has a, b and their bundle, which is symbol 2.
+// The sections of a file whose table has two products and their bundle, which is symbol 2.
 data Sections {
+  names: List<Text> = ["a", "b"],
   stray_gaps: List<Size> = [],
   strays: List<Size> = [],
   sizes: List<Size> = [],
@@ -216,7 +217,7 @@ data Sections {
 }
 
 fn Sections.file(self) -> List<u8> {
-  table = CodeTable.new(["a", "b"], [[0, 1]], [1, 1, 1])
+  table = CodeTable.new(@names, [[0, 1]], [1, 1, 1])
   var out = start_file(has_table: true), codes = BitString.new()
   table.write(edit out)
   for list in [@stray_gaps, @strays, @sizes] { number_list.write(edit out, 1, _ => list) }
@@ -243,6 +244,17 @@ test "sections that don't fit together are refused, even with the right checksum
   )
   expect unpack(forged.file()) fails :damaged
   expect not unpacks_to(forged.file(), none, all)
+}
+
+test "so is a basket whose line would name other products, though its table may have the name" {
+  names: List<Text> = ["a", each("b,c", "b*2")]
+  expect text_of(unpack(Sections { names, sizes: [1], symbols: [0] }.file())) == "a\n"
+  forged = each(
+    Sections { names, sizes: [1], symbols: [1] },
+    Sections { names, sizes: [2], symbols: [2] },
+    Sections { names, sizes: [0], stray_gaps: [0], strays: [1] },
+  )
+  expect unpack(forged.file()) fails :damaged
 }
 
 test "so is a bundle that spans two batches" {

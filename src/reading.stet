@@ -1,5 +1,6 @@
 // Reads the baskets of a packed file, any range at a time. packed.stet describes the format.
 import cursor/bits
+import ./basket_text
 import ./batch { Batch, Multiple, Product, Quantity }
 import ./code_table { CodeTable }
 import ./fields { Malformed }
@@ -19,6 +20,8 @@ pub type Contents {
   codes: List<Mark>,  // A code's value is how many products it stands for.
   quantity_gaps: NumberList,
   excesses: NumberList,
+  // The products that a basket's line can't name, which a table from a till export may have.
+  unprintable: Set<Product>,
 }
 
 pub fn Contents.new(body: [u8], start: Int, take table: CodeTable, spacing: Spacing) -> Contents
@@ -45,6 +48,7 @@ pub fn Contents.new(body: [u8], start: Int, take table: CodeTable, spacing: Spac
     fail Malformed {}
   }
 
+  unprintable = unprintable_in(table.names)
   Contents {
     table,
     body,
@@ -56,7 +60,17 @@ pub fn Contents.new(body: [u8], start: Int, take table: CodeTable, spacing: Spac
     codes,
     quantity_gaps,
     excesses,
+    unprintable,
   }
+}
+
+fn unprintable_in(names: [Text]) -> Set<Product> {
+  var products = Set<Product>()
+  for product, name in names {
+    if not basket_text.fits_in_line(name) { products.add(Product(product)) }
+  }
+
+  products
 }
 
 // Returns how many products each code stands for, in the order of the codes. These are read at
@@ -124,6 +138,9 @@ pub fn Contents.batch(self, first: Int, end: Int) -> Batch fails Malformed {
   listed = batch.products.size
   batch.sort()
   if batch.products.size < listed { fail Malformed {} }
+  if not @unprintable.is_empty() and batch.products.any(product => @unprintable.has(product)) {
+    fail Malformed {}
+  }
 
   batch.multiples = @multiples(Int(coded_before) + strays_before, listed)
   batch

@@ -1,6 +1,7 @@
 // What the commands tell their user.
 import unicode
 import ./baskets { Baskets }
+import ./csv_line
 import ./learn { Learned }
 
 pub fn packing(all: Baskets, file_size: Size) -> Text {
@@ -34,9 +35,14 @@ pub fn savings(names: [Text], learned: Learned, top: Size) -> Text {
 
   var rows: List<List<Text>> = [["bits saved", "baskets", "bundle"]]
   for bundle in learned.bundles.sorted_by(bundle => -bundle.worth).first_items(top) {
-    products = bundle.members.map(product => names[product]).join(", ")
+    products = bundle.members.map(product => listed(names[product])).join(", ")
     rows.push([bundle.worth.with_commas(), bundle.usage.with_commas(), products])
   }
 
   "{total}\n{unicode.format_table(rows, [:right, :right, :left])}"
+}
+
+// Returns a name as it's shown among others, with commas between them.
+fn listed(name: Str) -> Text {
+  if name.has(',') { csv_line.quoted(name) } else { name }
 }

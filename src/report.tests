@@ -26,3 +26,9 @@ test "the list can be left out, and stops when the bundles do" {
   expect savings(names, learned, 0) == "3 bundles saved 6,000 bits.\n"
   expect savings(names, learned, 99).lines().size == 6
 }
+
+test "a name is quoted only if it holds a comma" {
+  odd: List<Text> = [`12" pizza`, `9" pie, apple`, "cola 6*330ml"]
+  expect savings(odd, learned, 1).lines()[3]
+    == `     5,000    1,200  12" pizza, "9"" pie, apple", cola 6*330ml`
+}
