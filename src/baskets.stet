@@ -2,6 +2,7 @@
 import parallel
 import ./batch { Batch, Multiple, Product, is_same_shopping }
 import ./column { Column }
+import ./till_numbers { Numbers }
 
 // A batch at rest. `gaps` has how many items come between each multiple and the one before.
 pub type Stored {
@@ -120,6 +121,7 @@ pub type Baskets {
   // How many baskets and items come before each batch, and then how many there are in all.
   pub readonly firsts: List<Int>,
   item_firsts: List<Int>,
+  pub readonly numbers: List<Numbers>? = none,  // Each basket's, if they came from a till export.
 }
   // The baskets are in the standard order: the names are sorted, each basket is sorted by product,
   // and there are no repeats in either.
@@ -216,7 +218,13 @@ pub spec fn are_positions(positions: [Product], names: [Text], wanted: [Text]) -
     and every i, position in positions { position < names.size and names[position] == wanted[i] }
 }
 
-// Returns no baskets, with the same names.
+pub fn Baskets.set_numbers(edit self, take numbers: List<Numbers>) {
+  require numbers.size == @count()
+
+  @numbers = numbers
+}
+
+// Returns no baskets and no numbers, with the same names.
 pub fn Baskets.emptied(self) -> Baskets {
   Baskets { names: @names, batches: [], firsts: [0], item_firsts: [0] }
 }

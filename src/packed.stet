@@ -8,6 +8,7 @@
 //   codes       each basket's bundles and single products, in order of their first products
 //   quantities  two number lists, about the items whose quantity isn't 1. The first has how many
 //               items come between each and the one before, and the second its quantity less 2
+//   numbers     only in version 2, each basket's receipt and card (till_numbers.stet)
 //
 // Only the table and the codes depend on which bundles were chosen.
 import crc
@@ -20,10 +21,12 @@ import ./compare
 import ./fields { Malformed }
 import ./marks { Spacing }
 import ./reading { Contents }
+import ./till_numbers { Numbers }
 import ./writing
 
 const magic = "BSKT"
-const version = u8(1)
+const plain_version = u8(1)
+const numbered_version = u8(2)
 const header_size = magic.size + 1
 const checksum_size = 4
 
@@ -44,9 +47,11 @@ pub spec fn restores(file: [u8], trained: CodeTable?, all: Baskets) -> Bool {
     }
 }
 
-// The unpacked batches have just these baskets, in order, with the same names and quantities.
+// The unpacked batches have just these baskets, in order, with the same names, quantities and
+// numbers.
 pub spec fn gives_back(unpacked: Unpacked, all: Baskets) -> Bool {
   unpacked.contents.count() == all.firsts[all.batches.size]
+    and unpacked.contents.numbers == all.numbers
     and every number in 0..unpacked.contents.count().ceil_div(batch_size) {
       read = unpacked.batch(number)
       read.starts.size - 1 == min(batch_size, unpacked.contents.count() - number * batch_size)
@@ -59,7 +64,7 @@ pub fn pack(all: Baskets, table: CodeTable) -> List<u8> {
   require all.names == table.names
   claim restores(result, none, all)
 
-  var out = start_file(has_table: true)
+  var out = start_file(has_table: true, has_numbers: all.numbers is not none)
   table.write(edit out)
   writing.write_baskets(edit out, all, table)
   finish_file(out, none, all)
@@ -72,7 +77,7 @@ pub fn pack_with(all: Baskets, trained: CodeTable) -> List<u8> {
   unseen = unseen_names(all, trained)
   table = trained.with_products(unseen)
 
-  var out = start_file(has_table: false)
+  var out = start_file(has_table: false, has_numbers: all.numbers is not none)
   fields.write_fixed(edit out, trained.fingerprint(), fields.max_width)
   code_table.write_names(edit out, unseen)
   writing.write_baskets(edit out, all, table)
@@ -123,6 +128,9 @@ pub fn Unpacked.names(self) -> [Text] {
   @contents.table.names
 }
 
+// Returns each basket's numbers, if the file was packed from a till export.
+pub fn Unpacked.numbers(self) -> [Numbers]? { (try @contents.numbers)[..] }
+
 pub fn Unpacked.count(self) -> Size { @contents.count() }
 
 pub fn Unpacked.batch_count(self) -> Size { @count().ceil_div(batch_size) }
@@ -145,7 +153,7 @@ fn open(file: [u8], trained: CodeTable?, spacing: Spacing = Spacing {}) -> Conte
   var input = bits.reader(body)
   {
     table = read_table(edit input, trained)
-    Contents.new(body, input.position, table, spacing)
+    Contents.new(body, input.position, table, file[magic.size] == numbered_version, spacing)
   } catch Malformed(_) {
     fail :damaged
   }
@@ -166,7 +174,8 @@ pub fn table_in(file: [u8]) -> CodeTable fails Refusal {
   read_table(edit input, none) catch Malformed(_) { fail :damaged }
 }
 
-fn start_file(has_table: Bool) -> Writer {
+fn start_file(has_table: Bool, has_numbers: Bool) -> Writer {
+  version = if has_numbers { numbered_version } else { plain_version }
   var out = Writer.append_to(concat([magic, [version]]))
   out.put(Int(not has_table), 1)
   out
@@ -187,7 +196,7 @@ fn unpacks_to(file: [u8], trained: CodeTable?, all: Baskets) -> Bool {
   claim if result { restores(file, trained, all) }
 
   unpacked = Unpacked { contents: open(file, trained) catch _ { return false } }
-  if unpacked.count() != all.count() { return false }
+  if unpacked.count() != all.count() or unpacked.contents.numbers != all.numbers { return false }
 
   ours = compare.positions_among(all.names, unpacked.names())
   verdicts =
@@ -216,12 +225,12 @@ fn with_checksum(take bytes: List<u8>) -> List<u8> {
   bytes
 }
 
-// The file is of this version, and ends with the checksum of all the rest.
+// The file is of a known version, and ends with the checksum of all the rest.
 spec fn is_sealed(file: [u8]) -> Bool {
   end = file.size - 4
   end >= 5
     and file[..4] == "BSKT".bytes
-    and file[4] == 1
+    and 1 <= file[4] <= 2
     and little_endian(file[end..]) == crc.crc32(0, file[..end])
 }
 
@@ -238,7 +247,8 @@ fn checked_body(file: [u8]) -> [u8] fails Refusal {
   if not file.starts_with(magic) { fail :not_packed }
   end = file.size - checksum_size
   if end < header_size { fail :damaged }
-  if file[magic.size] != version { fail :other_version }
+  version = file[magic.size]
+  if version != plain_version and version != numbered_version { fail :other_version }
   if file.load_le32(end) != crc.crc32(0, file[..end]) { fail :damaged }
   file[header_size..end]
 }

@@ -20,6 +20,18 @@ fn pack_text(text: Str) -> List<u8> {
   pack(all, table_for(all))
 }
 
+// Gives the baskets receipts from two tills, and cards to most of them.
+fn numbered(text: Str) -> Baskets {
+  var all = basket_text.parse(text)
+  all.set_numbers(List.filled_by(all.count(), i => {
+    Numbers { receipt: "T{i % 2}-0{8 + i}", card: ["9001", "", "007"][i % 3] }
+  }))
+
+  all
+}
+
+fn pack_numbered(text: Str) -> List<u8> { pack(numbered(text), table_for(numbered(text))) }
+
 const sample = "ham, egg*2\nham, jam, tea\n\negg, ham, jam*70, tea\ntea\n"
 
 test "every basket comes back" (receipts: List<Receipt>) {
@@ -31,6 +43,14 @@ test "no baskets, empty ones, one product and the largest quantity come back" {
   expect text_of(unpack(pack_text(text))) == text
 }
 
+test "every basket comes back with its numbers, with any table" (receipts: List<Receipt>) {
+  all = numbered(as_scanned(receipts))
+  file = each(pack(all, table_for(all)), pack_with(all, sample_table))
+  unpacked = unpack(file, sample_table)
+  expect unpacked.contents.numbers == all.numbers
+  expect text_of(unpacked) == in_standard_order(receipts)
+}
+
 test "a bundle comes back if its size doesn't fit in a byte" {
   line = List.filled_by(each(255, 256, 300), i => "p{i.zero_pad(3)}").join(", ")
   text = "{line}\na\n{line}, z*2\n"
@@ -38,7 +58,7 @@ test "a bundle comes back if its size doesn't fit in a byte" {
 }
 
 test "a file is refused if any bit is flipped, or it's cut short or added to" {
-  file = pack_text(sample)
+  file = each(pack_text(sample), pack_numbered(sample))
   for bit in 0..8 * file.size {
     var flipped = copy file
     flipped[bit / 8] ^= u8(1) << (bit % 8)
@@ -158,6 +178,18 @@ test "the check of a packed file notices any difference" {
   expect not unpacks_to(file, none, basket_text.parse(other))
 }
 
+test "and any difference in the numbers" {
+  file = pack_numbered("a\n")
+  var other = basket_text.parse("a\n")
+  expect not unpacks_to(file, none, other)
+  other.set_numbers([Numbers { receipt: "T0-08", card: "9001" }])
+  expect unpacks_to(file, none, other) and not unpacks_to(pack_text("a\n"), none, other)
+
+  (receipt, card) = each(("T0-8", "9001"), ("T0-08", ""))
+  other.set_numbers([Numbers { receipt, card }])
+  expect not unpacks_to(file, none, other)
+}
+
 const sample_table = table_for(basket_text.parse(sample))
 
 fn sample_file(has_table: Bool) -> List<u8> {
@@ -205,6 +237,24 @@ test "so does each file that's forged by one bit" {
   }
 }
 
+test "a file with numbers that's forged by one bit is refused, or has them for each basket" {
+  file = pack_numbered(sample)
+  for bit in 8 * header_size..8 * (file.size - checksum_size) {
+    var forged = copy file[..file.size - checksum_size]
+    forged[bit / 8] ^= u8(1) << (bit % 8)
+    sealed = with_checksum(forged)
+    unpacked = unpack(sealed) catch refusal {
+      expect refusal == if names_another_table(sealed) { :no_table } else { :damaged }
+      continue
+    }
+
+    all = unpacked.numbers() else panic("the version is as it was")
+    expect all.size == unpacked.count()
+    expect all.all(numbers => basket_text.is_name(numbers.receipt))
+    expect all.all(numbers => numbers.card == "" or basket_text.is_name(numbers.card))
+  }
+}
+
 // The sections of a file whose table has two products and their bundle, which is symbol 2.
 data Sections {
   names: List<Text> = ["a", "b"],
@@ -214,16 +264,18 @@ data Sections {
   symbols: List<u32> = [],
   quantity_gaps: List<Size> = [],
   excesses: List<Size> = [],
+  numbers: List<Numbers>? = none,
 }
 
 fn Sections.file(self) -> List<u8> {
   table = CodeTable.new(@names, [[0, 1]], [1, 1, 1])
-  var out = start_file(has_table: true), codes = BitString.new()
+  var out = start_file(has_table: true, has_numbers: @numbers is not none), codes = BitString.new()
   table.write(edit out)
   for list in [@stray_gaps, @strays, @sizes] { number_list.write(edit out, 1, _ => list) }
   _ = table.code.write_all(@symbols, edit codes)
   codes.add_to(edit out)
   for list in [@quantity_gaps, @excesses] { number_list.write(edit out, 1, _ => list) }
+  if @numbers is some(numbers) { till_numbers.write(edit out, numbers) }
   with_checksum(out.finish())
 }
 
@@ -233,14 +285,16 @@ test "sections that don't fit together are refused, even with the right checksum
   expect unpacks_to(fair.file(), none, all)
 
   forged = each(
-    Sections { ..fair, sizes: [1, 2] },                 // A bundle spans two baskets.
-    Sections { ..fair, sizes: [3, 0] },                 // A basket is larger than the shop.
-    Sections { ..fair, symbols: [0, 0, 0] },            // A product has two codes.
-    Sections { ..fair, stray_gaps: [0], strays: [1] },  // A bundle's product is a stray too.
-    Sections { ..fair, stray_gaps: [1], strays: [2] },  // A stray has no name.
-    Sections { ..fair, stray_gaps: [2], strays: [1] },  // A stray has no basket.
-    Sections { ..fair, quantity_gaps: [3] },            // A quantity has no item.
-    Sections { ..fair, excesses: [0xffff_fffe] },       // A quantity is too large.
+    Sections { ..fair, sizes: [1, 2] },                      // A bundle spans two baskets.
+    Sections { ..fair, sizes: [3, 0] },                      // A basket is larger than the shop.
+    Sections { ..fair, symbols: [0, 0, 0] },                 // A product has two codes.
+    Sections { ..fair, stray_gaps: [0], strays: [1] },       // A bundle's product is a stray too.
+    Sections { ..fair, stray_gaps: [1], strays: [2] },       // A stray has no name.
+    Sections { ..fair, stray_gaps: [2], strays: [1] },       // A stray has no basket.
+    Sections { ..fair, quantity_gaps: [3] },                 // A quantity has no item.
+    Sections { ..fair, excesses: [0xffff_fffe] },            // A quantity is too large.
+    Sections { ..fair, numbers: numbered("\n").numbers },    // A basket has no receipt.
+    Sections { ..fair, numbers: numbered(sample).numbers },  // A receipt has no basket.
   )
   expect unpack(forged.file()) fails :damaged
   expect not unpacks_to(forged.file(), none, all)

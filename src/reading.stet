@@ -7,6 +7,7 @@ import ./fields { Malformed }
 import ./marks { Mark, Spacing }
 import ./number_list { NumberList }
 import ./prefix_code { Code }
+import ./till_numbers { Numbers }
 
 // A file whose sections have been found, and fit together. Each basket is checked as it's read.
 pub type Contents {
@@ -20,12 +21,18 @@ pub type Contents {
   codes: List<Mark>,  // A code's value is how many products it stands for.
   quantity_gaps: NumberList,
   excesses: NumberList,
+  pub readonly numbers: List<Numbers>?,
   // The products that a basket's line can't name, which a table from a till export may have.
   unprintable: Set<Product>,
 }
 
-pub fn Contents.new(body: [u8], start: Int, take table: CodeTable, spacing: Spacing) -> Contents
-    fails Malformed {
+pub fn Contents.new(
+  body: [u8],
+  start: Int,
+  take table: CodeTable,
+  has_numbers: Bool,
+  spacing: Spacing,
+) -> Contents fails Malformed {
   stray_gaps = NumberList.new(body, start, spacing)
   strays = NumberList.new(body, stray_gaps.end().position, spacing)
   sizes = NumberList.new(body, strays.end().position, spacing)
@@ -38,8 +45,10 @@ pub fn Contents.new(body: [u8], start: Int, take table: CodeTable, spacing: Spac
   stray_count = strays.end().count
   var rest = bits.reader(body)
   rest.skip(excesses.end().position) catch _ { fail Malformed {} }
+  numbers = if has_numbers { some(till_numbers.read(body, edit rest)) } else { none }
   if rest.align() != 0
       or rest.remaining() > 0
+      or has_numbers and numbers?.size != sizes.end().count
       or stray_gaps.end().count != stray_count
       or stray_count > 0 and stray_gaps.end().total >= sizes.end().count
       or codes[codes.size - 1].total != coded_items
@@ -48,7 +57,7 @@ pub fn Contents.new(body: [u8], start: Int, take table: CodeTable, spacing: Spac
     fail Malformed {}
   }
 
-  unprintable = unprintable_in(table.names)
+  unprintable = if has_numbers { Set<Product>() } else { unprintable_in(table.names) }
   Contents {
     table,
     body,
@@ -60,6 +69,7 @@ pub fn Contents.new(body: [u8], start: Int, take table: CodeTable, spacing: Spac
     codes,
     quantity_gaps,
     excesses,
+    numbers,
     unprintable,
   }
 }

@@ -8,6 +8,7 @@ import ./code_table { CodeTable }
 import ./cover { Covered }
 import ./index { Index, are_sound }
 import ./number_list
+import ./till_numbers
 
 // A product that has no code, and the number of its basket.
 data Stray { basket: Int, product: Product }
@@ -39,6 +40,8 @@ pub fn write_baskets(edit out: Writer, all: Baskets, table: CodeTable) {
   number_list.write(edit out, all.batch_count(), i => {
     all.multiples(i).map(multiple => Size(multiple.quantity - 2))
   })
+
+  if all.numbers is some(numbers) { till_numbers.write(edit out, numbers) }
 }
 
 // Writes how far each of some rising numbers is past the one before, less `least`.
