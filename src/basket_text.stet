@@ -24,7 +24,7 @@ BadLine is Shown {
   fn text(self) -> Text { "line {@line}: {@problem.message}" }
 }
 
-const byte_order_mark = "\u{feff}"
+pub const byte_order_mark = "\u{feff}"
 
 // How many bytes a thread parses at a time.
 pub const default_piece_size = 256 << 10
