@@ -7,12 +7,13 @@ import system
 import ./audit { Audited }
 import ./basket_text
 import ./baskets { Baskets }
-import ./batch { Batch }
 import ./code_table { CodeTable }
 import ./made_up
-import ./packed
+import ./packed { Unpacked }
 import ./printer { Lines, Printer }
 import ./report
+import ./till_export
+import ./till_printer { RowPrinter }
 
 // Compresses shopping baskets, by learning which products are bought together.
 type Command =
@@ -30,6 +31,7 @@ data Pack {
   out: cli.File,     // where to save the packed baskets
   table: cli.File?,  // use the table in this file, and don't learn or list any bundles
   top: Size = 10,    // how many bundles to list
+  csv: Bool,         // read a till's export, with a row for each item
   quiet: Bool,       // print no report
 }
 
@@ -40,6 +42,7 @@ data Unpack {
 data Train {
   out: cli.File,   // where to save the table
   top: Size = 10,  // how many bundles to list
+  csv: Bool,       // read a till's export, with a row for each item
   quiet: Bool,     // print no report
 }
 
@@ -84,10 +87,13 @@ fn Input.next(edit self) -> List<u8>? {
 // The threads of a round only know the names from earlier ones, so the first rounds are short.
 const longest_round = 256
 
-fn read_baskets(file: cli.FileOrDash) -> Baskets {
-  var input = Input { reader: io.reader_or_stdin(file.path()) }, parser = basket_text.Parser.new()
-  parser.add(input.next() else [])
-
+// Parses the rest of the input on all cores, and adds the pieces of each round in order.
+inline fn parse_rounds<T: Any, P: Copy + Owned, E>(
+  take input: Input,
+  edit parser: T,
+  parse: pure fn(T, [u8]) -> P,
+  add: fn(edit T, take List<P>) fails E,
+) {
   var round = 2
   while not input.is_done {
     round = min(2 * round, longest_round)
@@ -96,41 +102,99 @@ fn read_baskets(file: cli.FileOrDash) -> Baskets {
       input,
       Input.next,
       :in_order,
-      List<basket_text.Piece>(),
-      lines => parser.parse_piece(lines),
+      List<P>(),
+      lines => parse(parser, lines),
       (edit all, take piece) => all.push(piece),
     )
 
     input = rest
-    parser.add_pieces(pieces)
+    add(edit parser, pieces)
   }
+}
+
+fn read_lines(take input: Input) -> Baskets {
+  var parser = basket_text.Parser.new()
+  parser.add(input.next() else [])
+  parse_rounds(
+    input,
+    edit parser,
+    (known, lines) => known.parse_piece(lines),
+    (edit known, take pieces) => known.add_pieces(pieces),
+  )
 
   parser.finish()
+}
+
+fn read_export(take input: Input) -> (Baskets, List<Text>) {
+  var parser = till_export.Parser.new()
+  while not parser.has_header() and not input.is_done {
+    input.allowed = 1
+    parser.add(input.next() else [])
+  }
+
+  parse_rounds(
+    input,
+    edit parser,
+    (known, lines) => known.parse_piece(lines),
+    (edit known, take pieces) => {
+      for piece in take pieces { known.add_piece(piece) }
+    },
+  )
+
+  parser.finish()
+}
+
+// Also returns the names of any columns that were skipped.
+fn read_baskets(file: cli.FileOrDash, is_csv: Bool) -> (Baskets, List<Text>) {
+  input = Input { reader: io.reader_or_stdin(file.path()) }
+  if is_csv { read_export(input) } else { (read_lines(input), []) }
+}
+
+fn flush() {
+  if Stdout.flush() is :failed(reason) { fail io.Error { path: "standard output", reason } }
 }
 
 // How many batches are turned into text while the ones before them are written.
 const print_round = 12
 
-inline fn print_batches(names: [Text], count: Size, batch_at: pure fn(Int) -> Batch) {
-  printer = Printer.new(names)
+inline fn print_batches(count: Size, print: pure fn(Int, edit Lines)) {
   var rounds = List.filled(2, List.filled(print_round, Lines.new()))
   _ = rounds.pipeline(
     count.ceil_div(print_round),
     (number, edit round) => {
       first = number * print_round
       round.truncate(count - first)
-      round.parallel_each((i, edit lines) => printer.print(batch_at(first + i), edit lines))
+      round.parallel_each((i, edit lines) => print(first + i, edit lines))
       true
     },
     (_, edit round) => {
       for lines in round { Stdout.write(lines.bytes()) }
-      if Stdout.flush() is :failed(reason) { fail io.Error { path: "standard output", reason } }
+      flush()
     },
   )
 }
 
 fn print_baskets(all: Baskets) {
-  print_batches(all.names, all.batch_count(), i => all.batch(i))
+  printer = Printer.new(all.names)
+  print_batches(all.batch_count(), (i, edit lines) => printer.print(all.batch(i), edit lines))
+}
+
+fn print_lines(unpacked: Unpacked) {
+  printer = Printer.new(unpacked.names())
+  print_batches(unpacked.batch_count(), (i, edit lines) => {
+    printer.print(unpacked.batch(i), edit lines)
+  })
+}
+
+fn print_rows(unpacked: Unpacked) {
+  Stdout.write(till_printer.header)
+  flush()
+  printer = RowPrinter.new(unpacked.names())
+  print_batches(unpacked.batch_count(), (i, edit lines) => {
+    lines.rewrite(
+      (edit out) => printer.print(unpacked.batch(i), unpacked.batch_numbers(i), edit out)
+    )
+  })
 }
 
 // Returns the file that the baskets come from, which for `-` may be behind standard input. A socket
@@ -224,7 +288,7 @@ fn pack(file: cli.FileOrDash, options: Pack) {
   // The only thing that's saved is a file that unpacks to the baskets that were read.
   claim never uses files except [files.read, refuse_unsavable, save_and_report]
   claim before save_and_report(_, bytes, _) {
-    last read_baskets returned all
+    last read_baskets returned (all, _)
       and if options.table is none {
         packed.restores(bytes, none, all)
       } else {
@@ -233,13 +297,13 @@ fn pack(file: cli.FileOrDash, options: Pack) {
   }
 
   claim if succeeds { save_and_report returned _ }
-  claim before read_baskets(_) { refuse_unsavable returned _ }
+  claim before read_baskets(_, _) { refuse_unsavable returned _ }
 
   refuse_unsavable(options.out)
   refuse_to_overwrite(source_of(file), options.out)
   refuse_to_overwrite(options.table?.path(), options.out)
   trained = options.table.map(named => read_table(named))
-  all = read_baskets(file)
+  (all, skipped) = read_baskets(file, options.csv)
   (bytes, details) = if trained is some(table) {
     (packed.pack_with(all, table), report.unseen(packed.unseen_names(all, table).size))
   } else {
@@ -249,8 +313,8 @@ fn pack(file: cli.FileOrDash, options: Pack) {
 
   // Either way, the file has been read back and compared with the baskets.
   prove packed.restores(bytes, trained, all)
-  summary = if options.quiet { "" } else { report.packing(all, bytes.size) + details }
-  save_and_report(options.out, bytes, summary)
+  summary = report.packing(all, bytes.size) + report.skipped(skipped) + details
+  save_and_report(options.out, bytes, if options.quiet { "" } else { summary })
 }
 
 // A table's file is a packed file with no baskets.
@@ -259,16 +323,16 @@ fn train(file: cli.FileOrDash, options: Train) {
   claim never uses files except [files.read, refuse_unsavable, save_and_report]
   claim before save_and_report(_, _, _) { audit.learn_and_pack returned _ }
   claim if succeeds { save_and_report returned _ }
-  claim before read_baskets(_) { refuse_unsavable returned _ }
+  claim before read_baskets(_, _) { refuse_unsavable returned _ }
 
   refuse_unsavable(options.out)
   refuse_to_overwrite(source_of(file), options.out)
-  all = read_baskets(file)
+  (all, skipped) = read_baskets(file, options.csv)
   learned = learn_from(all).learned
   bytes = packed.pack(all.emptied(), learned.table(all.names))
   details = report.savings(all.names, learned, options.top)
-  summary = if options.quiet { "" } else { report.training(all, bytes.size) + details }
-  save_and_report(options.out, bytes, summary)
+  summary = report.training(all, bytes.size) + report.skipped(skipped) + details
+  save_and_report(options.out, bytes, if options.quiet { "" } else { summary })
 }
 
 fn unpack(file: cli.FileOrDash, options: Unpack) {
@@ -279,7 +343,7 @@ fn unpack(file: cli.FileOrDash, options: Unpack) {
     fail Failure.bad_input("can't unpack {file.text()}: {refusal.message}{hint}")
   }
 
-  print_batches(unpacked.names(), unpacked.batch_count(), i => unpacked.batch(i))
+  if unpacked.numbers() is none { print_lines(unpacked) } else { print_rows(unpacked) }
 }
 
 fn run(command: Command) {
@@ -300,6 +364,7 @@ fn main() -> u8 {
   run(command) catch e {
     return match e {
       basket_text.BadLine(bad) => report_error(1, bad.text())
+      till_export.BadExport(bad) => report_error(1, bad.text())
       Failure(:bad_input(message)) => report_error(1, message)
       Failure(:bad_usage(message)) => report_error(2, message)
       io.Error(error) => report_error(2, "{error}")

@@ -169,3 +169,116 @@ test "generate prints as many baskets as were asked for" with scenarios {
     expect run_command("generate 7 --products 99").exit_code == 2
   })
 }
+
+const day = [
+  "time,Product,Quantity,RECEIPT,card",
+  `09:01,"Milk 1,5%",2,007,9001`,
+  "09:01,tea,,7,",
+  "09:01,jam,-1,007,9001",
+  `09:02,"12"" pizza",1,7,`,
+  "",
+  "09:02,wine,1,A-3,9001",
+  "09:02, cola 6*330ml ,1,007,9001",
+  "09:03,wine,-1,A-3,9001",
+  "09:03,jam,3,007,9001",
+  "09:04,tea,1,B-1,90010",
+  `09:04,12" pizza,2,7,`,
+  "",
+].join("\r\n")
+
+const day_rows = [
+  `007,9001,"Milk 1,5%",2`,
+  "007,9001,cola 6*330ml,1",
+  "007,9001,jam,2",
+  `7,,"12"" pizza",3`,
+  "7,,tea,1",
+  "A-3,9001,,",
+  "B-1,90010,tea,1",
+]
+
+fn with_day(scene: fn()) {
+  with_tool(() => {
+    scenarios.write_file("day.csv", day)
+    expect run_command("pack day.csv --csv --quiet -o day.bsk") == CommandResult {}
+    scene()
+  })
+}
+
+fn printed(rows: [Str]) -> CommandResult {
+  CommandResult { stdout: "receipt,card,product,quantity\n" + rows.map(row => "{row}\n").join("") }
+}
+
+test "an export unpacks as CSV, which packs to the same file" with scenarios {
+  with_day(() => {
+    expect run_command("unpack day.bsk") == printed(day_rows)
+    expect run_command("pack - --csv -o again", input: printed(day_rows).stdout).exit_code == 0
+    expect read_file_bytes("again") == read_file_bytes("day.bsk")
+  })
+}
+
+test "an export with no rows comes back, and so do numbers that need quotes" with scenarios {
+  rows: List<Str> = each([], [`"1,2","""9""",tea,4294967295`, `"""",",",,`])
+  with_tool(() => {
+    expect run_command("pack - --csv -o packed", input: printed(rows).stdout).exit_code == 0
+    expect run_command("unpack packed") == printed(rows)
+  })
+}
+
+test "train reports the skipped columns, and saves the table that lines would give" with scenarios {
+  var input = "time,receipt,product,quantity,Price\n"
+  for i in 1..=24 { input.add("9,R{i},pasta,1,0.99\n") }
+  for i in 1..=24 { input.add("9,R{i},sauce,1,\"1,20\"\n") }
+  input.add("9,R25,tea,2,3\n9,R25,wine,1,8\n9,R25,wine,-1,-8\n9,R26,,,\n")
+  with_tool(() => {
+    summary = run_command("train - --csv -o shop.table", input).stdout
+    expect summary.lines() == [
+      "Learned a table of 31 bytes from 26 baskets with 49 items.",
+      "Skipped 2 columns: time, Price.",
+      "1 bundle saved 36 bits.",
+      "",
+      "bits saved  baskets  bundle",
+      "        36       24  pasta, sauce",
+    ]
+
+    expect run_command("pack - --csv -o packed", input).stdout.lines()[1..] == summary.lines()[1..]
+    lines = "pasta, sauce\n".repeat(24) + "tea*2\n\n"
+    expect run_command("train - -o plain.table", input: lines).exit_code == 0
+    expect read_file_bytes("shop.table") == read_file_bytes("plain.table")
+  })
+}
+
+test "a table from either form packs the other" with scenarios {
+  with_day(() => {
+    expect run_command("pack in -o packed --table day.bsk").exit_code == 0
+    expect run_command("unpack packed --table day.bsk").stdout == "pasta*2, sauce\n\nmilk\n"
+
+    // The wine was voided, so it isn't among the new products.
+    expect run_command("train in -o table").exit_code == 0
+    expect run_command("pack day.csv --csv -o packed --table table").stdout.lines()[1..]
+      == ["Skipped 1 column: time.", "Stored 5 products that training never saw."]
+    expect run_command("unpack packed --table table") == printed(day_rows)
+  })
+}
+
+test "a bad export exits with 1, and saves nothing" with scenarios {
+  command = "{each("pack", "train")} - --csv -o x.bsk"
+  cards = "receipt,card,product\nR1,9001,tea\n\nR2,,jam\nR1,,milk\nR3,9002\n"
+  voids = "receipt,product,quantity\nR-1,tea,-1\nR-20,jam,1\nR-30,wine,-1\nR-20,jam,-2\nR-1,tea,1\n"
+  with_tool(() => {
+    expect run_command(command) == refusal(1, "line 1: there's no header to name the columns")
+    expect run_command(command, input: cards)
+      == refusal(1, "line 5: the card isn't the one on the receipt's first row")
+    expect run_command(command, input: voids)
+      == refusal(1, "receipt R-20: the quantities of jam add up to less than 0")
+    expect read_file_bytes("x.bsk") is none
+  })
+}
+
+test "the header and a receipt's rows may be in different pieces" with scenarios {
+  gap = "\n".pad_start(1024).repeat(basket_text.default_piece_size / 512)
+  input = "{gap}receipt,product\nR,tea\n{gap}S,jam\nR,tea"
+  with_tool(() => {
+    expect run_command("pack - --csv -o packed", input).exit_code == 0
+    expect run_command("unpack packed") == printed(["R,,tea,2", "S,,jam,1"])
+  })
+}

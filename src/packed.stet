@@ -142,6 +142,12 @@ pub fn Unpacked.batch(self, number: Int) -> Batch {
   @checked_batch(number) catch _ { panic("every batch was checked") }
 }
 
+// Returns the numbers of a batch's baskets.
+pub fn Unpacked.batch_numbers(self, number: Int) -> [Numbers] {
+  all = @numbers() else panic("only a till export has numbers")
+  all[number * batch_size..min((number + 1) * batch_size, @count())]
+}
+
 fn Unpacked.checked_batch(self, number: Int) -> Batch fails Malformed {
   @contents.batch(number * batch_size, min((number + 1) * batch_size, @contents.count()))
 }

@@ -70,6 +70,12 @@ pub fn Lines.new() -> Lines { Lines {} }
 
 pub fn Lines.bytes(self) -> [u8] { @buffer[..@size] }
 
+// Replaces the text with what `write` leaves in the buffer.
+pub inline fn Lines.rewrite(edit self, write: fn(edit List<u8>)) {
+  write(edit @buffer)
+  @size = @buffer.size
+}
+
 // Replaces `lines` with the batch's.
 pub fn Printer.print(self, batch: Batch, edit lines: Lines) {
   claim lines.bytes() == lines_text(batch, @names, batch.starts.size - 1)

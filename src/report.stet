@@ -18,6 +18,12 @@ fn contents(all: Baskets) -> Text {
   "{count} with {items}"
 }
 
+pub fn skipped(columns: [Text]) -> Text {
+  if columns.is_empty() { return "" }
+  count = columns.size.with_noun("column", "columns")
+  "Skipped {count}: {columns.map(name => listed(name)).join(", ")}.\n"
+}
+
 pub fn unseen(count: Size) -> Text {
   products = count.with_noun("product", "products")
   if count == 0 { "" } else { "Stored {products} that training never saw.\n" }
@@ -44,5 +50,5 @@ pub fn savings(names: [Text], learned: Learned, top: Size) -> Text {
 
 // Returns a name as it's shown among others, with commas between them.
 fn listed(name: Str) -> Text {
-  if name.has(',') { csv_line.quoted(name) } else { name }
+  if name.is_empty() or name.has(',') { csv_line.quoted(name) } else { name }
 }

@@ -32,3 +32,9 @@ test "a name is quoted only if it holds a comma" {
   expect savings(odd, learned, 1).lines()[3]
     == `     5,000    1,200  12" pizza, "9"" pie, apple", cola 6*330ml`
 }
+
+test "skipped columns are listed in order" {
+  expect skipped([]) == ""
+  expect skipped(["time"]) == "Skipped 1 column: time.\n"
+  expect skipped(["time", "net, £", ""]) == `Skipped 3 columns: time, "net, £", "".` + "\n"
+}
