@@ -13,7 +13,7 @@ import ./packed { Unpacked }
 import ./printer { Lines, Printer }
 import ./report
 import ./till_export
-import ./till_printer { RowPrinter }
+import ./till_printer { Lookup, RowPrinter }
 
 // Compresses shopping baskets, by learning which products are bought together.
 type Command =
@@ -37,6 +37,8 @@ data Pack {
 
 data Unpack {
   table: cli.File?,  // the table that the baskets were packed with, if any
+  receipt: Text?,    // print just the basket with this receipt number
+  card: Text?,       // print just the baskets with this card number
 }
 
 data Train {
@@ -49,7 +51,7 @@ data Train {
 Command is cli.Cli
 Generate is cli.Cli
 Pack is cli.Cli { out as "-o --out FILE" }
-Unpack is cli.Cli
+Unpack is cli.Cli { receipt as "--receipt NUMBER", card as "--card NUMBER" }
 Train is cli.Cli { out as "-o --out FILE" }
 
 // Something is wrong with what's in a file, or with the files that were named.
@@ -186,13 +188,13 @@ fn print_lines(unpacked: Unpacked) {
   })
 }
 
-fn print_rows(unpacked: Unpacked) {
+fn print_rows(unpacked: Unpacked, lookup: Lookup) {
   Stdout.write(till_printer.header)
   flush()
   printer = RowPrinter.new(unpacked.names())
   print_batches(unpacked.batch_count(), (i, edit lines) => {
     lines.rewrite(
-      (edit out) => printer.print(unpacked.batch(i), unpacked.batch_numbers(i), edit out)
+      (edit out) => printer.print(unpacked.batch(i), unpacked.batch_numbers(i), lookup, edit out)
     )
   })
 }
@@ -338,12 +340,19 @@ fn train(file: cli.FileOrDash, options: Train) {
 fn unpack(file: cli.FileOrDash, options: Unpack) {
   trained = options.table.map(named => read_table(named))
   bytes = io.reader_or_stdin(file.path()).read_all()
+  lookup = Lookup { receipt: options.receipt, card: options.card }
+  if lookup != Lookup {} and packed.lacks_numbers(bytes) {
+    fail Failure.bad_usage(
+      "{file.text()} was packed without --csv, so it has no numbers to look up"
+    )
+  }
+
   unpacked = packed.unpack(bytes, trained) catch refusal {
     hint = if refusal is :no_table { ", so name that with --table" } else { "" }
     fail Failure.bad_input("can't unpack {file.text()}: {refusal.message}{hint}")
   }
 
-  if unpacked.numbers() is none { print_lines(unpacked) } else { print_rows(unpacked) }
+  if unpacked.numbers() is none { print_lines(unpacked) } else { print_rows(unpacked, lookup) }
 }
 
 fn run(command: Command) {

@@ -216,6 +216,62 @@ test "an export unpacks as CSV, which packs to the same file" with scenarios {
   })
 }
 
+test "a lookup prints just the baskets with exactly that number" with scenarios {
+  with_day(() => {
+    expect run_command("unpack day.bsk --card 9001")
+      == printed(day_rows[..3].list() + [day_rows[5]])
+    expect run_command("unpack day.bsk --receipt 007") == printed(day_rows[..3])
+    expect run_command("unpack day.bsk --receipt 7") == printed(day_rows[3..5])
+    expect run_command("unpack day.bsk --card ''") == printed(day_rows[3..5])
+    expect run_command("unpack day.bsk --card 9001 --receipt A-3") == printed(["A-3,9001,,"])
+    for lookup in [
+      "--card 900",
+      "--card 7",
+      "--receipt a-3",
+      "--receipt ''",
+      "--receipt 7 --card 9001",
+    ] {
+      expect run_command("unpack day.bsk {lookup}") == printed([])
+    }
+  })
+}
+
+test "a lookup needs the right table" with scenarios {
+  input = "product,receipt\ntea,10\n\"figs, dried\",1\n\"Milk 1,5%\",1\n\"figs, dried\",1\n,2\n"
+  with_day(() => {
+    expect run_command("pack - --csv --quiet --table day.bsk -o next.bsk", input)
+      == CommandResult {}
+    expect run_command("unpack next.bsk --table day.bsk --receipt 1")
+      == printed([`1,,"Milk 1,5%",1`, `1,,"figs, dried",2`])
+
+    expect run_command("train in -o other").exit_code == 0
+    expect run_command("unpack next.bsk --table other --receipt {each("1", "nobody")}")
+      == refusal(1, "can't unpack next.bsk: it was packed with another table")
+  })
+}
+
+test "a lookup refuses a file that's damaged anywhere, even if nothing would match" with scenarios {
+  lookup = each("--receipt 007", "--card nobody")
+  with_day(() => {
+    file = read_file_bytes("day.bsk") else panic("it was saved")
+    for at in 4..file.size {
+      var damaged = copy file
+      damaged[at] ^= 3  // In the header, that makes it look like a file with no numbers.
+      expect run_command("unpack - {lookup}", input: damaged)
+        == refusal(1, "can't unpack -: it's damaged")
+    }
+  })
+}
+
+test "a lookup in a file with no numbers exits with 2" with scenarios {
+  command = each("pack in", "pack in --table day.bsk", "train day.csv --csv")
+  with_day(() => {
+    expect run_command("{command} -o plain").exit_code == 0
+    expect run_command("unpack plain {each("--receipt 7", "--card ''")}")
+      == refusal(2, "plain was packed without --csv, so it has no numbers to look up")
+  })
+}
+
 test "an export with no rows comes back, and so do numbers that need quotes" with scenarios {
   rows: List<Str> = each([], [`"1,2","""9""",tea,4294967295`, `"""",",",,`])
   with_tool(() => {

@@ -172,6 +172,12 @@ pub fn description_bits(file: [u8]) -> Int? {
   if contents.stray_count() > 0 { none } else { contents.start - 1 + contents.code_bits() }
 }
 
+// Whether a file is undamaged, and wasn't packed from a till export. That doesn't need its table.
+pub fn lacks_numbers(file: [u8]) -> Bool {
+  _ = checked_body(file) catch _ { return false }
+  file[magic.size] == plain_version
+}
+
 // Returns the table that a file holds.
 pub fn table_in(file: [u8]) -> CodeTable fails Refusal {
   claim if succeeds { is_sealed(file) and has_its_table(file, none) }
