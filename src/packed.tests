@@ -329,6 +329,14 @@ test "files from version 1 still unpack" {
   expect text_of(unpack(later, table_in(own))) == "egg, fig*3, ham\n"
 }
 
+test "and so do those from version 2" {
+  file = codec.from_hex(
+    "42534b5402391959d9e4746561820f99820ddbcb32a1816981819182298969818191818300000001800000000000000001801001"
+      + "00171b13ae4303030223060ac00000000000000000000010000000000000000000000000000000000000000519498600c040405f"
+  ) else panic("it's hex")
+  expect unpacks_to(file, none, numbered("egg\n\ntea\ntea\negg\n"))
+}
+
 test "the check notices a difference in any basket, however the baskets are cut into batches" {
   lines = List.filled_by(2 * batch_size + 3, i => ["a, b*2", "", "b, c", "c*3"][i % 4])
   file = pack_text(lines.join("\n") + "\n")

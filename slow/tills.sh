@@ -1,0 +1,22 @@
+#!/bin/sh
+# Times the built program, $PROGRAM, on till exports of 3 million receipts and 36 million rows. Run
+# it in an empty folder with 4 GB free, and four cores to itself. Each run has to take under a minute.
+set -e
+
+for tool in month households tills; do
+  stet build "$(dirname "$0")/../bench/$tool.stet" -o $tool > /dev/null
+done
+
+timed() { /usr/bin/time -f "$1 $2: %e s, %M KB" timeout 60 "$PROGRAM" "$@" --csv -o saved --quiet; }
+
+./month 3000000 1 | ./tills > january
+timed pack january
+timed train january
+
+(head -n 1 january; tail -n +2 january | shuf) > shuffled
+timed pack shuffled
+rm january shuffled
+
+./households 3000000 60000 48 0 | grep . | ./tills > loyal
+timed pack loyal
+rm loyal
