@@ -48,8 +48,15 @@ inline fn Values.add_field(edit self, text: [u8]) -> Int fails BadQuote {
   text.size - rest.size
 }
 
+pub spec fn as_field(value: [u8]) -> [u8] {
+  if not value.has(',') and not value.has('"') { return value }
+  `"`.bytes + value.replace(`"`, `""`) + `"`.bytes
+}
+
 // Returns a value as a field, which is quoted only if it has to be.
 pub fn field(value: Str) -> Text {
+  claim result.bytes == as_field(value)
+
   if value.has(',') or value.has('"') { quoted(value) } else { value }
 }
 

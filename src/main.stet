@@ -338,6 +338,10 @@ fn train(file: cli.FileOrDash, options: Train) {
 }
 
 fn unpack(file: cli.FileOrDash, options: Unpack) {
+  // Even a lookup prints no rows until the whole file and its table have been accepted.
+  claim before print_rows(_, _) { packed.unpack returned _ }
+  claim if succeeds { packed.unpack returned _ }
+
   trained = options.table.map(named => read_table(named))
   bytes = io.reader_or_stdin(file.path()).read_all()
   lookup = Lookup { receipt: options.receipt, card: options.card }

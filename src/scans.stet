@@ -52,21 +52,74 @@ pub fn Scans.finish(take self, names: [Text]) -> Baskets fails BadTotal {
   Baskets.of(bought, stored, List.filled(@batches.size, Numbering { known: bought.size }))
 }
 
+// How many of a product some scans add up to, in one basket.
+spec fn total_in(scans: [Scan], basket: Int, product: Int) -> Int {
+  scans.sum(scan => if scan.basket == basket and scan.product == product {
+    scan.quantity
+  } else {
+    0
+  })
+}
+
+// Orders scans by basket, and then by product. It starts from the lowest Int, so that any two fit.
+inline fn Scan.key(self) -> Int { (Int(@basket) - (1 << 31)) * (1 << 32) + @product }
+
 // Returns one scan for each product whose total in a basket isn't 0, in order of basket.
 fn totals_of(take scans: List<Scan>) -> List<Scan> {
-  scans.sort_by_int(scan => (Int(scan.basket % batch_size) << 32) + scan.product)
+  claim every total in result {
+    total.quantity != 0 and total.quantity == total_in(old scans, total.basket, total.product)
+  }
+
+  // Nothing is lost, counted twice, or moved to another basket or product.
+  claim every basket: u32 {
+    every product: Product {
+      total_in(result, basket, product) == total_in(old scans, basket, product)
+    }
+  }
+
+  scans.sort_by_int(scan => scan.key())
   var totals = List<Scan>()
   totals.reserve(scans.size)
-  for scan in scans {
-    if totals.last() is some(last) and last.basket == scan.basket and last.product == scan.product {
+  for at, scan in scans {
+    invariant keys_rise(totals)
+    invariant if totals.size > 0 {
+      at > 0 and totals[totals.size - 1].key() == scans[at - 1].key()
+    }
+
+    invariant every basket: u32 {
+      every product: Product {
+        total_in(totals, basket, product) == total_in(scans[..at], basket, product)
+      }
+    }
+
+    if totals.last()?.key() == scan.key() {
       totals[totals.size - 1].quantity += scan.quantity
     } else {
       totals.push(scan)
     }
   }
 
+  prove every i, total in totals {
+    total.quantity == total_in(totals, total.basket, total.product)
+  } by {
+    stands_alone(totals, i)
+  }
+
   totals.retain(total => total.quantity != 0)
   totals
+}
+
+spec fn keys_rise(scans: [Scan]) -> Bool {
+  every j in 0..scans.size {
+    every i in 0..j { scans[i].key() < scans[j].key() }
+  }
+}
+
+proof fn stands_alone(totals: [Scan], at: Int) {
+  require keys_rise(totals), 0 <= at < totals.size
+  claim total_in(totals, totals[at].basket, totals[at].product) == totals[at].quantity
+
+  prove total_in(totals.without(at), totals[at].basket, totals[at].product) == 0
 }
 
 // Returns the baskets from `first` up to `end`, whose totals these are.
