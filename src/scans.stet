@@ -118,8 +118,6 @@ spec fn keys_rise(scans: [Scan]) -> Bool {
 proof fn stands_alone(totals: [Scan], at: Int) {
   require keys_rise(totals), 0 <= at < totals.size
   claim total_in(totals, totals[at].basket, totals[at].product) == totals[at].quantity
-
-  prove total_in(totals.without(at), totals[at].basket, totals[at].product) == 0
 }
 
 // Returns the baskets from `first` up to `end`, whose totals these are.

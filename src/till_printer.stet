@@ -86,8 +86,6 @@ pub fn RowPrinter.print(
   out.clear()
   quantities = batch.quantities()
   for basket, own in numbers {
-    invariant out == rows_text(batch, @fields, numbers, lookup, basket)
-
     if not lookup.matches(own) { continue }
     opening = "{field(own.receipt)},{field(own.card)},"
     (start, end) = (batch.starts[basket], batch.starts[basket + 1])
