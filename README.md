@@ -32,10 +32,42 @@ later baskets with, even if they have new products.
     $ baskets unpack today.bsk --table shop.table
     dragon fruit, pasta*2, tomato sauce
 
-It exits with 1 for a bad line, a damaged file or the wrong table, and with 2 for a wrong command
-line or a file that can't be read or written. If memory runs out it exits with 102, and if
+`--quiet` leaves out the report of `pack` or `train`.
+
+It exits with 1 for a bad line or total, a damaged file or the wrong table, and with 2 for a wrong
+command line or a file that can't be read or written. If memory runs out it exits with 102, and if
 whatever reads the printed baskets stops early, as `head` does, with 141. An `--out` that can't be
 saved is refused before any baskets are read, and a run that fails leaves the files as they were.
+
+## Till exports
+With `--csv`, `pack` and `train` read a row for each item, and `pack` keeps the receipt and card
+numbers. The header names `receipt` and `product`, and perhaps `card` and `quantity`, in any order
+or case. Other columns are skipped.
+
+    $ cat day.csv
+    time,receipt,card,product,quantity
+    09:01,007,9001,"Milk 1,5%",2
+    09:01,7,,tea,
+    09:02,A-3,9001,wine,1
+    09:02,007,9001,jam,1
+    09:03,A-3,9001,wine,-1
+    $ baskets pack day.csv --csv --quiet -o day.bsk
+    $ baskets unpack day.bsk --card 9001
+    receipt,card,product,quantity
+    007,9001,"Milk 1,5%",2
+    007,9001,jam,1
+    A-3,9001,,
+
+- All the rows with one receipt number make one basket, and have to have the same card, which may
+  be blank. Baskets are in the order of their first rows. Numbers are text, so `007` isn't `7`.
+- A field in double quotes may hold commas, and `""` for a quote, but can't span lines. Spaces
+  around a value are dropped, and blank lines are skipped.
+- A blank quantity is 1, and a negative one is a void. A product's total in a receipt has to be
+  from 0 to 4,294,967,295, and at 0 it wasn't bought. An empty basket is a row with no product or
+  quantity.
+- The file unpacks as CSV, which packs to the same file again. `--receipt` and `--card` print just
+  the baskets with those numbers, and exit with 2 on a file that was packed without `--csv`.
+- Learning ignores the numbers, and `train` saves none. A table from either form packs both.
 
 ## How it works
 1. The most promising partners of each product or bundle are proposed for a merge
@@ -54,6 +86,10 @@ saved is refused before any baskets are read, and a run that fails leaves the fi
 6. The packed file is read back, and held against the baskets and the learner's count
    (src/compare.stet, src/audit.stet).
 
+A till export is parsed on all cores (src/till_export.stet), and its rows are added up into the same
+baskets (src/scans.stet). A receipt is stored as its till's pattern and a step from that till's last
+number (src/serials.stet), and a card as its place in a sorted list (src/till_numbers.stet).
+
 The file format is at the top of src/packed.stet. For the same method with none of the speed, read
 src/plain.tests.
 
@@ -63,14 +99,20 @@ src/plain.tests.
 | 1 million baskets, 5,000 products | 129 MB | 10.6 MB | 0.8 s, 140 MB | 0.1 s, 30 MB |
 | 5 million baskets, 50,000 products | 702 MB | 62.5 MB | 5.5 s, 620 MB | 0.5 s, 90 MB |
 | A chain's month: 3 million baskets, 30,000 products | 512 MB | 49.6 MB | 6.5 s, 520 MB | 0.3 s, 80 MB |
+| That month as a till export of 37 million rows | 1.8 GB | 60.8 MB | 11 s, 1.1 GB | 0.9 s, 440 MB |
 
 The first takes 14.5 MB with no bundles, 16.7 MB with xz and 23.6 MB with gzip. The month has 62,000
 bundles, and the next month is packed with its table in 0.85 s and 200 MB. `sh bench/time.sh` makes
 both months and times what `stet build` made.
 
-`unpack` has no limit on its memory. It holds the packed file, its table and the text of about
-50,000 baskets at once. So its memory depends on how long the baskets are as text, and not just on
-the size of the file: 69 KB of baskets with 1,000 products each takes 600 MB.
+The export has 300 tills and 200,000 cards, and its numbers add 3.7 bytes a basket. A lookup checks
+the whole file, and takes 0.7 s. slow/tills.sh times such exports. Numbers that neither count up nor
+repeat, such as UUIDs, take about as much room as their text.
+
+`unpack` has no limit on its memory. It holds the packed file, its table, any receipt and card
+numbers, and the text of about 50,000 baskets at once. So its memory depends on how long the baskets
+are as text, and not just on the size of the file: 69 KB of baskets with 1,000 products each takes
+600 MB.
 
 Households that rebuy their shopping have hundreds of thousands of bundles, so learning hurries. It
 passes over merges that save little, and stops merging when a round gains little or its budget is
@@ -111,11 +153,19 @@ Each proof is about runs that finish. None rules out a panic, which exits with 1
   many of every name as the line has. That covers the quick and the plain parser, the dictionary,
   the sort and the compact storage. src/line_rules.stet says what a line means. Main cuts the input
   only at the end of a line, and never into an empty piece. That it hands on every piece once, in
-  order, is only tested. So is which lines are accepted and which are refused.
+  order, is only tested. So is which lines are accepted and which are refused. This is
+  about reading without `--csv`.
+- *Adding up an export.* Adding up some scans and voids gives each product's exact total in each
+  basket, and leaves out just the totals of 0. Turning rows into scans, finding their receipts and
+  cards, and making baskets of the totals are only tested, against a plain model and against Python.
 - *The standard order.* Baskets that are read or unpacked have their products in the order of their
   names, each product once. That holds for any file that `unpack` accepts, even a forged one.
 - *Printing.* A batch's text is just its names and quantities, a line for each basket. Handing the
   batches to the printer and writing their text in order, in main, is only tested.
+- *Lookups.* A batch's CSV is just the rows of the baskets that have exactly the numbers asked for,
+  in order, and a basket's rows are the same as in a full unpacking. None is printed until the file
+  and its table have been accepted. Handing the options, the batches and their numbers to that
+  printer is only tested, and so is that a quoted field reads back as it was.
 - *Covers.* In the cover of every basket that's written, with any table, each product is in just one
   bundle or stands alone, and no other product is added. Whatever has no code there is a product
   that the table names, seen in training or not, and never a bundle.
@@ -133,9 +183,9 @@ Each proof is about runs that finish. None rules out a panic, which exits with 1
 **Checked on every run.** If one of these checks fails, the program panics and saves nothing.
 - Before `pack` saves a file, it reads back the very batches that `unpack` would, and compares them
   with the baskets that were read. It's proved that `pack` saves only a file that has passed, and
-  that `unpack` then doesn't refuse it and gives the same names and quantities. That the check
-  always passes is only tested. So it's proved that a basket with an unseen product is never stored
-  wrongly, but not that it can always be stored.
+  that `unpack` then doesn't refuse it and gives each basket the same names, quantities, receipt and
+  card. That the check always passes is only tested. So it's proved that a basket with an unseen
+  product is never stored wrongly, but not that it can always be stored.
 - After learning, `pack` and `train` measure the table and the codes in a real packed file. Those
   have to be smaller than with no bundles by just the total that's reported, which is proved not to
   be negative. The measuring itself is only tested. For this, `train` does all the work of `pack`.
@@ -158,5 +208,8 @@ Each proof is about runs that finish. None rules out a panic, which exits with 1
 - That two million baskets of loyal households take less than 18 times the work of packing with a
   table, and come out at most 5% larger. The minute itself, for two to five million, is tested only
   by slow/households.sh, which needs the cores to itself and so isn't run by `stet test --scripts`.
+- That an export of three million receipts gives the same table and bundle list as its lines, in
+  less than four times the work, and with at most 6 bytes more for a basket. Its minute is tested
+  only by slow/tills.sh.
 
-The lemmas are in src/proofs/. The scripts in test/ need `python3` and GNU `time`.
+Most of the lemmas are in src/proofs/. The scripts in test/ need `python3` and GNU `time`.
