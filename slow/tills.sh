@@ -1,6 +1,6 @@
 #!/bin/sh
 # Times the built program, $PROGRAM, on till exports of 3 million receipts and 36 million rows. Run
-# it in an empty folder with 4 GB free, and four cores to itself. Each run has to take under a minute.
+# it in an empty folder with 4 GB free, and four cores to itself. Each has to take under a minute.
 set -e
 
 for tool in month households tills; do

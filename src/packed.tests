@@ -331,8 +331,9 @@ test "files from version 1 still unpack" {
 
 test "and so do those from version 2" {
   file = codec.from_hex(
-    "42534b5402391959d9e4746561820f99820ddbcb32a1816981819182298969818191818300000001800000000000000001801001"
-      + "00171b13ae4303030223060ac00000000000000000000010000000000000000000000000000000000000000519498600c040405f"
+    "42534b5402391959d9e4746561820f99820ddbcb32a181698181918229896981819181"
+      + "830000000180000000000000000180100100171b13ae4303030223060ac00000000000"
+      + "000000000010000000000000000000000000000000000000000519498600c040405f"
   ) else panic("it's hex")
   expect unpacks_to(file, none, numbered("egg\n\ntea\ntea\negg\n"))
 }

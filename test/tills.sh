@@ -19,7 +19,7 @@ lines=$(work_of "$PROGRAM" pack baskets -o plain --top 1000000)
 tail -n +2 report > bundles
 rows=$(./tills < baskets | work_of "$PROGRAM" pack - --csv -o packed --top 1000000)
 
-# An export takes less than twice the work of the same baskets as lines.
+# An export takes about twice the work of the same baskets as lines. A minute would be about ten.
 echo "rows took $rows, and lines $lines"
 test "$rows" -lt $((4 * lines))
 
