@@ -1,5 +1,8 @@
 # Notes
 
+## Open question
+- How should `unpack --lines` print a name that holds a comma or `*`, as a till export's may? A line has no quoting, so `Milk 1,5%` would read as two products, and `eggs*6` as six of `eggs`. That would break rule 1, so for now such a basket is refused. Printing it needs a way to quote names that both `pack` and your analysis read.
+
 ## Rules that must always hold
 1. However learning ends, every basket comes back with exactly the products and quantities that I put in, in a standard order.
 2. No product in my basket is covered by two bundles, and no bundle adds a product that I didn't buy.
@@ -10,6 +13,7 @@
 7. The same baskets give the same file, on any number of cores. What learning does never depends on the clock.
 8. Every basket of a till export comes back under its own receipt and card number, with exactly its products and totals.
 9. A lookup gives just the rows that a full unpacking has for that number, and refuses a damaged file or the wrong table.
+10. `--lines` picks the same baskets, in the same order, as the same command without it. It never leaves one out.
 
 ## Other rules
 - A name is UTF-8, with no control character or byte-order mark. Only with `--csv` may it hold a comma or `*`. Spaces around it are dropped, and names that differ in case or in any byte are different products.
@@ -35,5 +39,6 @@
 - A skipped column may be unnamed or repeated, and may hold any bytes, but its quotes have to be right. The report quotes its name if that's blank or holds a comma, and shows what can't be printed as U+FFFD.
 - A header with a CR inside a name is refused. An export whose lines end in CR alone would otherwise pass for a header with no baskets.
 - A lookup takes its number as it's given, with no spaces dropped. `--card ''` gives the baskets that have no card. On a sound file that was packed without `--csv`, a lookup exits with 2, even if the file's table wasn't named.
+- If a basket that `--lines` picks has a product with a comma or `*` in its name, no basket is printed, and the exit is 1. The error names the first such receipt and product. Such a name does no harm in a basket that isn't picked, or only in the table.
 - A table's file is the same from either form, so `unpack` prints nothing for one from `train --csv`, not even a header.
 - `--quiet` leaves out only the report. Errors are still printed.
