@@ -4,9 +4,12 @@ import ./batch { Batch, Product, quantity_at }
 // The text of a batch's first `count` baskets.
 pub spec fn lines_text(batch: Batch, names: [Text], count: Int) -> [u8] {
   if not 0 < count < batch.starts.size { return [] }
-  lines_text(batch, names, count - 1)
-    + items_text(batch, names, batch.starts[count - 1], batch.starts[count])
-    + "\n".bytes
+  lines_text(batch, names, count - 1) + line_text(batch, names, count - 1)
+}
+
+pub spec fn line_text(batch: Batch, names: [Text], basket: Int) -> [u8] {
+  if not 0 <= basket < batch.starts.size - 1 { return [] }
+  items_text(batch, names, batch.starts[basket], batch.starts[basket + 1]) + "\n".bytes
 }
 
 spec fn items_text(batch: Batch, names: [Text], start: Int, end: Int) -> [u8] {
@@ -65,10 +68,13 @@ fn cell_of(name: Str) -> [u8; cell_size] {
 
 // Some text, in a buffer that can be used again.
 pub type Lines { buffer: List<u8> = [], size: Size = 0 }
+  claim @size <= @buffer.size
 
 pub fn Lines.new() -> Lines { Lines {} }
 
 pub fn Lines.bytes(self) -> [u8] { @buffer[..@size] }
+
+pub fn Lines.clear(edit self) { @size = 0 }
 
 // Replaces the text with what `write` leaves in the buffer.
 pub inline fn Lines.rewrite(edit self, write: fn(edit List<u8>)) {
@@ -81,33 +87,46 @@ pub fn Printer.print(self, batch: Batch, edit lines: Lines) {
   claim lines.bytes() == lines_text(batch, @names, batch.starts.size - 1)
 
   quantities = batch.quantities()
-  edit out = lines.buffer
-  var at: Size = 0
+  lines.clear()
   for basket in 0..batch.count() {
-    invariant at <= out.size and out[..at] == lines_text(batch, @names, basket)
+    invariant lines.bytes() == lines_text(batch, @names, basket)
 
-    (start, end) = (batch.starts[basket], batch.starts[basket + 1])
-    room = (end - start) * (cell_size + longest_ending) + 1
-    spec earlier = lines_text(batch, @names, basket)
-    if out.size < at + room { out.grow_to(at + room + 4096, 0) }
-    for i in start..end {
-      invariant at <= out.size and (i == start or start >= 0)
-      invariant out[..at]
-        == if i == start {
-          earlier
-        } else {
-          earlier + items_text(batch, @names, start, i) + ", ".bytes
-        }
+    @add_line(batch, quantities, basket, edit lines)
+  }
+}
 
-      at = @write_item(batch.products[i], quantities[i], edit out, at, room)
-    }
+// Adds one basket's line. `quantities` has those of all the batch's items.
+pub inline fn Printer.add_line(
+  self,
+  batch: Batch,
+  quantities: [u32],
+  basket: Size,
+  edit lines: Lines,
+) {
+  proved require quantities == batch.quantity_list()
+  claim lines.bytes() == (old lines).bytes() + line_text(batch, @names, basket)
 
-    at -= 2 * Int(end > start)
-    out[at] = '\n'
-    at += 1
+  (start, end) = (batch.starts[basket], batch.starts[basket + 1])
+  room = (end - start) * (cell_size + longest_ending) + 1
+  spec earlier = lines.bytes()
+  var at = lines.size
+  edit out = lines.buffer
+  if out.size < at + room { out.grow_to(at + room + 4096, 0) }
+  for i in start..end {
+    invariant at <= out.size and (i == start or start >= 0)
+    invariant out[..at]
+      == if i == start {
+        earlier
+      } else {
+        earlier + items_text(batch, @names, start, i) + ", ".bytes
+      }
+
+    at = @write_item(batch.products[i], quantities[i], edit out, at, room)
   }
 
-  lines.size = at
+  at -= 2 * Int(end > start)
+  out[at] = '\n'
+  lines.size = at + 1
 }
 
 // Writes an item and a separator, and returns where they end.
