@@ -8,7 +8,7 @@ pub const header = "receipt,card,product,quantity\n"
 // Which baskets to print. With neither number, it's all of them.
 pub data Lookup { receipt: Text? = none, card: Text? = none }
 
-spec fn is_wanted(numbers: Numbers, lookup: Lookup) -> Bool {
+pub spec fn is_wanted(numbers: Numbers, lookup: Lookup) -> Bool {
   (lookup.receipt is none or lookup.receipt == numbers.receipt)
     and (lookup.card is none or lookup.card == numbers.card)
 }
@@ -54,7 +54,7 @@ spec fn row_text(opening: [u8], product: [u8], quantity: u32) -> [u8] {
   opening + product + ",".bytes + decimal(quantity) + "\n".bytes
 }
 
-fn Lookup.matches(self, numbers: Numbers) -> Bool {
+pub fn Lookup.matches(self, numbers: Numbers) -> Bool {
   claim result == is_wanted(numbers, self)
 
   if @receipt is some(receipt) and receipt != numbers.receipt { return false }
