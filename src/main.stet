@@ -13,6 +13,7 @@ import ./packed { Unpacked }
 import ./printer { Lines, Printer }
 import ./report
 import ./till_export
+import ./till_lines
 import ./till_printer { Lookup, RowPrinter }
 
 // Compresses shopping baskets, by learning which products are bought together.
@@ -39,6 +40,7 @@ data Unpack {
   table: cli.File?,  // the table that the baskets were packed with, if any
   receipt: Text?,    // print just the basket with this receipt number
   card: Text?,       // print just the baskets with this card number
+  lines: Bool,       // print a till's export with one basket to a line, and no numbers
 }
 
 data Train {
@@ -199,6 +201,19 @@ fn print_rows(unpacked: Unpacked, lookup: Lookup) {
   })
 }
 
+fn print_export_lines(unpacked: Unpacked, lookup: Lookup) {
+  // A refusal prints no baskets, so a part of them can't be taken for the whole.
+  claim before Stdout.write(_) { till_lines.refuse_misfits(unpacked, lookup) returned _ }
+
+  till_lines.refuse_misfits(unpacked, lookup)
+  printer = Printer.new(unpacked.names())
+  print_batches(unpacked.batch_count(), (i, edit lines) => {
+    numbers = unpacked.batch_numbers(i)
+    if not lookup.matches_any(numbers) { return lines.clear() }
+    till_lines.print(printer, unpacked.batch(i), numbers, lookup, edit lines)
+  })
+}
+
 // Returns the file that the baskets come from, which for `-` may be behind standard input. A socket
 // or a terminal there can be written to as well, and loses nothing.
 fn source_of(file: cli.FileOrDash) -> Path? {
@@ -338,8 +353,9 @@ fn train(file: cli.FileOrDash, options: Train) {
 }
 
 fn unpack(file: cli.FileOrDash, options: Unpack) {
-  // Even a lookup prints no rows until the whole file and its table have been accepted.
+  // Even a lookup prints no baskets until the whole file and its table have been accepted.
   claim before print_rows(_, _) { packed.unpack returned _ }
+  claim before print_export_lines(_, _) { packed.unpack returned _ }
   claim if succeeds { packed.unpack returned _ }
 
   trained = options.table.map(named => read_table(named))
@@ -356,7 +372,13 @@ fn unpack(file: cli.FileOrDash, options: Unpack) {
     fail Failure.bad_input("can't unpack {file.text()}: {refusal.message}{hint}")
   }
 
-  if unpacked.numbers() is none { print_lines(unpacked) } else { print_rows(unpacked, lookup) }
+  if unpacked.numbers() is none {
+    print_lines(unpacked)
+  } else if options.lines {
+    print_export_lines(unpacked, lookup)
+  } else {
+    print_rows(unpacked, lookup)
+  }
 }
 
 fn run(command: Command) {
@@ -378,6 +400,7 @@ fn main() -> u8 {
     return match e {
       basket_text.BadLine(bad) => report_error(1, bad.text())
       till_export.BadExport(bad) => report_error(1, bad.text())
+      till_lines.Misfit(misfit) => report_error(1, misfit.text())
       Failure(:bad_input(message)) => report_error(1, message)
       Failure(:bad_usage(message)) => report_error(2, message)
       io.Error(error) => report_error(2, "{error}")

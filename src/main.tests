@@ -1,5 +1,6 @@
 // These tests run the real main on a simulated machine.
 import server/scenarios { CommandResult, check_all_or_nothing, read_file_bytes, run_command }
+import ./csv_line
 
 fn with_tool(scene: fn()) {
   scenarios.run(main, autostart: false, files: [("in", "sauce, pasta*2\n\nmilk\n")], scene)
@@ -251,7 +252,7 @@ test "a lookup needs the right table" with scenarios {
 }
 
 test "a lookup refuses a file that's damaged anywhere, even if nothing would match" with scenarios {
-  lookup = each("--receipt 007", "--card nobody")
+  lookup = each("--receipt 007", "--card nobody", "--card nobody --lines")
   with_day(() => {
     file = read_file_bytes("day.bsk") else panic("it was saved")
     for at in 4..file.size {
@@ -336,5 +337,121 @@ test "the header and a receipt's rows may be in different pieces" with scenarios
   with_tool(() => {
     expect run_command("pack - --csv -o packed", input).exit_code == 0
     expect run_command("unpack packed") == printed(["R,,tea,2", "S,,jam,1"])
+  })
+}
+
+// Unlike `day`, it has no name with a comma or a star.
+const plain_day = """
+  time,receipt,card,product,quantity
+  09:01,007,9001,pasta,1
+  09:01,7,,tea,
+  09:01,007,9001,milk,2
+  09:02,A-3,9001,wine,1
+  09:02,7,,"12"" pizza",3
+  09:02,007,9001,jam,3
+  09:03,A-3,9001,wine,-1
+  09:03,007,9001,jam,-1
+  09:04,"B,1",90010,tea,4294967295
+  09:05,002,9001,éclair,1
+  09:05,002,9001,apple,1
+  09:05,002,9001,Tea,1
+  """
+
+test "--lines prints a line for each basket that's picked" with scenarios {
+  with_tool(() => {
+    expect run_command("pack - --csv --quiet -o day.bsk", input: plain_day) == CommandResult {}
+    for (lookup, stdout) in [
+      ("", "jam*2, milk*2, pasta\n12\" pizza*3, tea\n\ntea*4294967295\nTea, apple, éclair\n"),
+      ("--card 9001", "jam*2, milk*2, pasta\n\nTea, apple, éclair\n"),
+      ("--card ''", "12\" pizza*3, tea\n"),
+      ("--receipt 7 --card 9001", ""),
+    ] {
+      expect run_command("unpack day.bsk --lines {lookup}") == CommandResult { stdout }
+    }
+
+    expect run_command("unpack --help").stdout.contains("--lines")
+  })
+}
+
+test "--lines needs the right table, whose unused names may be any" with scenarios {
+  input = "receipt,product\n10,tea\n1,pasta\n1,dragon fruit\n10,jam\n1,dragon fruit\n"
+  with_tool(() => {
+    expect run_command("pack - --csv -o day.bsk", input: each(plain_day, day)).exit_code == 0
+    expect run_command("pack - --csv --quiet --table day.bsk -o next.bsk", input)
+      == CommandResult {}
+    expect run_command("unpack next.bsk --table day.bsk --receipt 1 --lines")
+      == CommandResult { stdout: "dragon fruit*2, pasta\n" }
+    expect run_command("unpack next.bsk --table day.bsk --lines")
+      == CommandResult { stdout: "jam, tea\ndragon fruit*2, pasta\n" }
+
+    expect run_command("train in -o other").exit_code == 0
+    expect run_command("unpack next.bsk --table other --lines")
+      == refusal(1, "can't unpack next.bsk: it was packed with another table")
+  })
+}
+
+test "--lines changes nothing on a file that was packed without --csv" with scenarios {
+  with_tool(() => {
+    expect run_command("pack - --quiet -o plain", input: "tea, milk*2\n\njam\n") == CommandResult {}
+    expect run_command("unpack plain --lines") == CommandResult { stdout: "milk*2, tea\n\njam\n" }
+    expect run_command("unpack plain --lines {each("--receipt 7", "--card ''")}")
+      == refusal(2, "plain was packed without --csv, so it has no numbers to look up")
+  })
+}
+
+fn misfit(receipt: Str, name: Str) -> CommandResult {
+  refusal(
+    1,
+    "receipt {receipt}: a line can't hold the comma or * in \"{name}\", so leave out --lines",
+  )
+}
+
+test "--lines refuses a name that would be misread, but only in a basket that's picked"
+    with scenarios {
+  with_day(() => {
+    for lookup in ["", "--card 9001", "--receipt 007"] {
+      expect run_command("unpack day.bsk --lines {lookup}") == misfit("007", "Milk 1,5%")
+    }
+
+    expect run_command("unpack day.bsk --lines --card 90010") == CommandResult { stdout: "tea\n" }
+    expect run_command("unpack day.bsk --lines --card nobody") == CommandResult {}
+  })
+}
+
+// Each basket is a card and some products, which `choices` has the numbers of.
+test "--lines gives lines that pack to the picked baskets, or else none" (
+  choices: List<(u8, List<u8>)>,
+  wanted: u8?,
+) with scenarios {
+  (names, cards) =
+    (["tea", "Tea", `12" pizza`, "éclair", "6", "a b", "eggs*6", "1,5%"], ["", "9", "90"])
+  var input = "receipt,card,product\n", stdout = "", refused: CommandResult? = none
+  for receipt, (card, products) in choices {
+    bought = products.map(product => names[product % 8])
+    for name in bought + [""] {
+      input.add("{receipt},{cards[card % 3]},{csv_line.quoted(name)}\n")
+    }
+
+    if wanted is some(only) and only % 3 != card % 3 { continue }
+
+    var items = List<Text>()
+    for name in names.sorted() {
+      count = bought.count(other => other == name)
+      if count == 0 { continue }
+      items.push(if count == 1 { name } else { "{name}*{count}" })
+      if refused is none and names[6..].has(name) { refused = misfit("{receipt}", name) }
+    }
+
+    stdout.add(items.join(", ") + "\n")
+  }
+
+  lookup = if wanted is some(only) { "--card '{cards[only % 3]}'" } else { "" }
+  with_tool(() => {
+    expect run_command("pack - --csv -o packed", input).exit_code == 0
+    expect run_command("unpack packed --lines {lookup}") == (refused else CommandResult { stdout })
+    if refused is none {
+      expect run_command("pack - -o again", input: stdout).exit_code == 0
+      expect run_command("unpack again") == CommandResult { stdout }
+    }
   })
 }

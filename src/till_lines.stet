@@ -1,5 +1,9 @@
 // Writes a till export's baskets one to a line, without their numbers.
+import parallel
+import ./basket_text
 import ./batch { Batch }
+import ./csv_line
+import ./packed { Unpacked }
 import ./printer { Lines, Printer, line_text }
 import ./till_numbers { Numbers }
 import ./till_printer { Lookup, is_wanted }
@@ -36,5 +40,59 @@ pub fn print(
     invariant lines.bytes() == wanted_text(batch, printer.names, numbers, lookup, basket)
 
     if lookup.matches(own) { printer.add_line(batch, quantities, basket, edit lines) }
+  }
+}
+
+// A product that its basket's line would misstate, as two products or with another quantity.
+pub data Misfit { receipt: Text, name: Text }
+
+Misfit is Shown {
+  fn text(self) -> Text {
+    "receipt {@receipt}: a line can't hold the comma or * in {csv_line.quoted(@name)}, so leave out --lines"
+  }
+}
+
+// No wanted basket has a name with a comma or a star, which mean something else in a line.
+spec fn has_plain_names(batch: Batch, names: [Text], numbers: [Numbers], lookup: Lookup) -> Bool {
+  numbers.size < batch.starts.size and every basket, own in numbers {
+    if is_wanted(own, lookup) {
+      every i, product in batch.products {
+        if batch.starts[basket] <= i < batch.starts[basket + 1] {
+          product < names.size and is_plain(names[product])
+        }
+      }
+    }
+  }
+}
+
+spec fn is_plain(name: [u8]) -> Bool { not name.has(',') and not name.has('*') }
+
+// Fails with the first misfit in the baskets that match. Others in the file or its table do no
+// harm.
+pub fn refuse_misfits(unpacked: Unpacked, lookup: Lookup) fails Misfit {
+  names = unpacked.names()
+  fits = names.map(name => basket_text.fits_in_line(name))
+  if not fits.has(false) { return }
+
+  parallel.each_index(unpacked.batch_count(), i => {
+    numbers = unpacked.batch_numbers(i)
+    if lookup.matches_any(numbers) {
+      refuse_in_batch(unpacked.batch(i), names, fits, numbers, lookup)
+    }
+  })
+}
+
+fn refuse_in_batch(batch: Batch, names: [Text], fits: [Bool], numbers: [Numbers], lookup: Lookup)
+    fails Misfit {
+  require numbers.size == batch.count()
+  proved require fits.size == names.size and every i, name in names { fits[i] == is_plain(name) }
+  claim succeeds == has_plain_names(batch, names, numbers, lookup)
+
+  for basket, own in numbers {
+    if not lookup.matches(own) { continue }
+    for i in batch.starts[basket]..batch.starts[basket + 1] {
+      product = batch.products[i]
+      if not fits[product] { fail Misfit { receipt: own.receipt, name: names[product] } }
+    }
   }
 }

@@ -62,6 +62,8 @@ pub fn Lookup.matches(self, numbers: Numbers) -> Bool {
   true
 }
 
+pub fn Lookup.matches_any(self, numbers: [Numbers]) -> Bool { numbers.any(own => @matches(own)) }
+
 // `fields` has each product's name, quoted if it has to be.
 pub type RowPrinter { fields: List<Text> }
 
