@@ -36,6 +36,25 @@ card=$(echo "$last" | cut -d , -f 2)
 "$PROGRAM" unpack packed --receipt "$receipt" > found
 grep -e ^receipt, -e "^$receipt," expected | cmp - found
 
+# As lines, the month is what its plain file gives, and takes no more work than as CSV.
+"$PROGRAM" unpack plain > expected
+"$PROGRAM" unpack packed --lines | cmp - expected
+as_lines=0 as_rows=0
+for _ in 1 2 3; do
+  as_lines=$((as_lines + $(work_of "$PROGRAM" unpack packed --lines)))
+  as_rows=$((as_rows + $(work_of "$PROGRAM" unpack packed)))
+done
+echo "printing lines took $as_lines, and rows $as_rows"
+test "$as_lines" -le "$as_rows"
+
+# A lookup's lines are its rows, joined up.
+"$PROGRAM" unpack packed --card "$card" | python3 -c '
+import csv, itertools, sys
+for _, rows in itertools.groupby(list(csv.reader(sys.stdin))[1:], lambda row: row[0]):
+    print(", ".join(name if count == "1" else f"{name}*{count}" for _, _, name, count in rows))
+' > expected
+"$PROGRAM" unpack packed --card "$card" --lines | cmp - expected
+
 # A smaller export, with its rows in no order at all, is held against Python's reading of it.
 head -n 100000 baskets | ./tills | python3 -c '
 import csv, random, sys
@@ -62,6 +81,19 @@ for cores in 1 3 7; do
   STET_CORES=$cores "$PROGRAM" pack day --csv -o day.packed --quiet
   cmp day.packed again
 done
+
+# A name that a line can't hold is refused before any is printed, however late it comes. Of two in
+# different batches, the first is named on any number of cores.
+(cat day; echo '9,A,,eggs*6,1'; seq -f '9,%g,,tea,1' 5000; echo '9,B,,"Milk 1,5%",1') \
+  | "$PROGRAM" pack - --csv -o misfits --quiet
+for cores in 1 3 7; do
+  status=0
+  STET_CORES=$cores "$PROGRAM" unpack misfits --lines > found 2> report || status=$?
+  test "$status" = 1
+  test ! -s found
+  grep -q '^baskets: receipt A: .* "eggs\*6"' report
+done
+test "$("$PROGRAM" unpack misfits --lines --receipt 5000)" = tea
 
 # Another card is noticed however many pieces and rounds come before it.
 status=0
