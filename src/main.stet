@@ -202,10 +202,6 @@ fn print_rows(unpacked: Unpacked, lookup: Lookup) {
 }
 
 fn print_export_lines(unpacked: Unpacked, lookup: Lookup) {
-  // A refusal prints no baskets, so a part of them can't be taken for the whole.
-  claim before Stdout.write(_) { till_lines.refuse_misfits(unpacked, lookup) returned _ }
-
-  till_lines.refuse_misfits(unpacked, lookup)
   printer = Printer.new(unpacked.names())
   print_batches(unpacked.batch_count(), (i, edit lines) => {
     numbers = unpacked.batch_numbers(i)
@@ -358,6 +354,9 @@ fn unpack(file: cli.FileOrDash, options: Unpack) {
   claim before print_export_lines(_, _) { packed.unpack returned _ }
   claim if succeeds { packed.unpack returned _ }
 
+  // A misfit is refused before any line is printed, so some baskets can't be taken for all of them.
+  claim before print_export_lines(all, wanted) { till_lines.refuse_misfits(all, wanted) returned _ }
+
   trained = options.table.map(named => read_table(named))
   bytes = io.reader_or_stdin(file.path()).read_all()
   lookup = Lookup { receipt: options.receipt, card: options.card }
@@ -375,6 +374,7 @@ fn unpack(file: cli.FileOrDash, options: Unpack) {
   if unpacked.numbers() is none {
     print_lines(unpacked)
   } else if options.lines {
+    till_lines.refuse_misfits(unpacked, lookup)
     print_export_lines(unpacked, lookup)
   } else {
     print_rows(unpacked, lookup)

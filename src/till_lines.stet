@@ -54,11 +54,11 @@ Misfit is Shown {
 
 // No wanted basket has a name with a comma or a star, which mean something else in a line.
 spec fn has_plain_names(batch: Batch, names: [Text], numbers: [Numbers], lookup: Lookup) -> Bool {
-  numbers.size < batch.starts.size and every basket, own in numbers {
-    if is_wanted(own, lookup) {
+  every basket, own in numbers {
+    if is_wanted(own, lookup) and basket + 1 < batch.starts.size {
       every i, product in batch.products {
-        if batch.starts[basket] <= i < batch.starts[basket + 1] {
-          product < names.size and is_plain(names[product])
+        if batch.starts[basket] <= i < batch.starts[basket + 1] and product < names.size {
+          is_plain(names[product])
         }
       }
     }
@@ -70,11 +70,19 @@ spec fn is_plain(name: [u8]) -> Bool { not name.has(',') and not name.has('*') }
 // Fails with the first misfit in the baskets that match. Others in the file or its table do no
 // harm.
 pub fn refuse_misfits(unpacked: Unpacked, lookup: Lookup) fails Misfit {
+  claim succeeds == every i in 0..unpacked.batch_count() {
+    numbers = unpacked.batch_numbers(i)
+    if any own in numbers { is_wanted(own, lookup) } {
+      has_plain_names(unpacked.batch(i), unpacked.names(), numbers, lookup)
+    }
+  }
+
   names = unpacked.names()
   fits = names.map(name => basket_text.fits_in_line(name))
   if not fits.has(false) { return }
 
-  parallel.each_index(unpacked.batch_count(), i => {
+  // This gives the failure of the earliest batch, on any number of cores.
+  _ = parallel.filled_by(unpacked.batch_count(), i => {
     numbers = unpacked.batch_numbers(i)
     if lookup.matches_any(numbers) {
       refuse_in_batch(unpacked.batch(i), names, fits, numbers, lookup)

@@ -62,7 +62,11 @@ pub fn Lookup.matches(self, numbers: Numbers) -> Bool {
   true
 }
 
-pub fn Lookup.matches_any(self, numbers: [Numbers]) -> Bool { numbers.any(own => @matches(own)) }
+pub fn Lookup.matches_any(self, numbers: [Numbers]) -> Bool {
+  claim result == any own in numbers { is_wanted(own, self) }
+
+  numbers.any(own => @matches(own))
+}
 
 // `fields` has each product's name, quoted if it has to be.
 pub type RowPrinter { fields: List<Text> }
