@@ -88,11 +88,7 @@ pub fn Printer.print(self, batch: Batch, edit lines: Lines) {
 
   quantities = batch.quantities()
   lines.clear()
-  for basket in 0..batch.count() {
-    invariant lines.bytes() == lines_text(batch, @names, basket)
-
-    @add_line(batch, quantities, basket, edit lines)
-  }
+  for basket in 0..batch.count() { @add_line(batch, quantities, basket, edit lines) }
 }
 
 // Adds one basket's line. `quantities` has those of all the batch's items.

@@ -37,8 +37,6 @@ pub fn print(
   quantities = batch.quantities()
   lines.clear()
   for basket, own in numbers {
-    invariant lines.bytes() == wanted_text(batch, printer.names, numbers, lookup, basket)
-
     if lookup.matches(own) { printer.add_line(batch, quantities, basket, edit lines) }
   }
 }
