@@ -82,31 +82,47 @@ pub inline fn Lines.rewrite(edit self, write: fn(edit List<u8>)) {
   @size = @buffer.size
 }
 
+// Replaces the text with the start of the buffer, up to where `write` says that it ends. Each core
+// has its Lines next to another's, so storing the size after every line would slow them both.
+pub inline fn Lines.overwrite(edit self, write: fn(edit List<u8>) -> Size) {
+  @size = write(edit @buffer)
+}
+
 // Replaces `lines` with the batch's.
 pub fn Printer.print(self, batch: Batch, edit lines: Lines) {
   claim lines.bytes() == lines_text(batch, @names, batch.starts.size - 1)
 
   quantities = batch.quantities()
-  lines.clear()
-  for basket in 0..batch.count() { @add_line(batch, quantities, basket, edit lines) }
+  lines.overwrite((edit out) => {
+    var at: Size = 0
+    for basket in 0..batch.count() {
+      invariant at <= out.size and out[..at] == lines_text(batch, @names, basket)
+
+      at = @write_line(batch, quantities, basket, edit out, at)
+    }
+
+    at
+  })
 }
 
-// Adds one basket's line. `quantities` has those of all the batch's items.
-pub inline fn Printer.add_line(
+// Writes one basket's line, and returns where it ends. `quantities` has those of all the batch's
+// items.
+pub inline fn Printer.write_line(
   self,
   batch: Batch,
   quantities: [u32],
   basket: Size,
-  edit lines: Lines,
-) {
-  proved require quantities == batch.quantity_list()
-  claim lines.bytes() == (old lines).bytes() + line_text(batch, @names, basket)
+  edit out: List<u8>,
+  from: Size,
+) -> Size {
+  proved require quantities == batch.quantity_list() and from <= out.size
+  claim result <= out.size
+  claim out[..result] == (old out)[..from] + line_text(batch, @names, basket)
 
   (start, end) = (batch.starts[basket], batch.starts[basket + 1])
   room = (end - start) * (cell_size + longest_ending) + 1
-  spec earlier = lines.bytes()
-  var at = lines.size
-  edit out = lines.buffer
+  spec earlier = out[..from]
+  var at = from
   if out.size < at + room { out.grow_to(at + room + 4096, 0) }
   for i in start..end {
     invariant at <= out.size and (i == start or start >= 0)
@@ -122,7 +138,7 @@ pub inline fn Printer.add_line(
 
   at -= 2 * Int(end > start)
   out[at] = '\n'
-  lines.size = at + 1
+  at + 1
 }
 
 // Writes an item and a separator, and returns where they end.

@@ -35,10 +35,19 @@ pub fn print(
   claim lines.bytes() == wanted_text(batch, printer.names, numbers, lookup, numbers.size)
 
   quantities = batch.quantities()
-  lines.clear()
-  for basket, own in numbers {
-    if lookup.matches(own) { printer.add_line(batch, quantities, basket, edit lines) }
-  }
+  lines.overwrite((edit out) => {
+    var at: Size = 0
+    for basket, own in numbers {
+      invariant at <= out.size
+      invariant out[..at] == wanted_text(batch, printer.names, numbers, lookup, basket)
+
+      if lookup.matches(own) {
+        at = printer.write_line(batch, quantities, basket, edit out, at)
+      }
+    }
+
+    at
+  })
 }
 
 // A product that its basket's line would misstate, as two products or with another quantity.
