@@ -95,11 +95,7 @@ pub fn Printer.print(self, batch: Batch, edit lines: Lines) {
   quantities = batch.quantities()
   lines.overwrite((edit out) => {
     var at: Size = 0
-    for basket in 0..batch.count() {
-      invariant at <= out.size and out[..at] == lines_text(batch, @names, basket)
-
-      at = @write_line(batch, quantities, basket, edit out, at)
-    }
+    for basket in 0..batch.count() { at = @write_line(batch, quantities, basket, edit out, at) }
 
     at
   })

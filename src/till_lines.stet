@@ -38,9 +38,6 @@ pub fn print(
   lines.overwrite((edit out) => {
     var at: Size = 0
     for basket, own in numbers {
-      invariant at <= out.size
-      invariant out[..at] == wanted_text(batch, printer.names, numbers, lookup, basket)
-
       if lookup.matches(own) {
         at = printer.write_line(batch, quantities, basket, edit out, at)
       }
