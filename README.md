@@ -34,10 +34,11 @@ later baskets with, even if they have new products.
 
 `--quiet` leaves out the report of `pack` or `train`.
 
-It exits with 1 for a bad line or total, a damaged file or the wrong table, and with 2 for a wrong
-command line or a file that can't be read or written. If memory runs out it exits with 102, and if
-whatever reads the printed baskets stops early, as `head` does, with 141. An `--out` that can't be
-saved is refused before any baskets are read, and a run that fails leaves the files as they were.
+It exits with 1 for a bad line or total, a damaged file, the wrong table or a name that `--lines`
+can't print, and with 2 for a wrong command line or a file that can't be read or written. If memory
+runs out it exits with 102, and if whatever reads the printed baskets stops early, as `head` does,
+with 141. An `--out` that can't be saved is refused before any baskets are read, and a run that
+fails leaves the files as they were.
 
 ## Till exports
 With `--csv`, `pack` and `train` read a row for each item, and `pack` keeps the receipt and card
@@ -68,6 +69,19 @@ or case. Other columns are skipped.
 - The file unpacks as CSV, which packs to the same file again. `--receipt` and `--card` print just
   the baskets with those numbers, and exit with 2 on a file that was packed without `--csv`.
 - Learning ignores the numbers, and `train` saves none. A table from either form packs both.
+
+`unpack --lines` prints an export with one basket to a line, in the form that `pack` reads without
+`--csv`. There's no header and no numbers, and an empty basket is a blank line. `--receipt`,
+`--card` and `--table` work as they do without it. On a file that was packed without `--csv`, it
+changes nothing.
+
+A line has no quoting, so `Milk 1,5%` would read as two products, and `eggs*6` as six eggs. If a
+basket that's picked has a name with a comma or `*`, no basket is printed, and the exit is 1.
+
+    $ baskets unpack day.bsk --lines --receipt 7
+    tea
+    $ baskets unpack day.bsk --lines
+    baskets: receipt 007: a line can't hold the comma or * in "Milk 1,5%", so leave out --lines
 
 ## How it works
 1. The most promising partners of each product or bundle are proposed for a merge
@@ -108,6 +122,9 @@ both months and times what `stet build` made.
 The export has 300 tills and 200,000 cards, and its numbers add 3.7 bytes a basket. A lookup checks
 the whole file, and takes 0.7 s. slow/tills.sh times such exports. Numbers that neither count up nor
 repeat, such as UUIDs, take about as much room as their text.
+
+`--lines` prints that export in 0.7 s. If any name in the file or its table has a comma or `*`, the
+baskets are searched for it first, and then it takes about as long as CSV does.
 
 `unpack` has no limit on its memory. It holds the packed file, its table, any receipt and card
 numbers, and the text of about 50,000 baskets at once. So its memory depends on how long the baskets
@@ -166,6 +183,12 @@ Each proof is about runs that finish. None rules out a panic, which exits with 1
   in order, and a basket's rows are the same as in a full unpacking. None is printed until the file
   and its table have been accepted. Handing the options, the batches and their numbers to that
   printer is only tested, and so is that a quoted field reads back as it was.
+- *An export as lines.* With `--lines`, a batch's text is just the lines of the baskets that its CSV
+  would have rows for, in order. None is printed until the file and its table have been accepted,
+  and the names have passed a check. That check fails just when a picked basket has a name with a
+  comma or `*`. Handing the options and the batches to that printer, and skipping the batches with
+  no match, are only tested. So are which name the error gives, and that `pack` reads the lines back
+  as the same baskets.
 - *Covers.* In the cover of every basket that's written, with any table, each product is in just one
   bundle or stands alone, and no other product is added. Whatever has no code there is a product
   that the table names, seen in training or not, and never a bundle.
@@ -210,6 +233,7 @@ Each proof is about runs that finish. None rules out a panic, which exits with 1
   by slow/households.sh, which needs the cores to itself and so isn't run by `stet test --scripts`.
 - That an export of three million receipts gives the same table and bundle list as its lines, in
   less than four times the work, and with at most 6 bytes more for a basket. Its minute is tested
-  only by slow/tills.sh.
+  only by slow/tills.sh. With `--lines` it prints what its plain file does, in no more work than as
+  CSV. That's on a month with no comma or `*` in its names.
 
 Most of the lemmas are in src/proofs/. The scripts in test/ need `python3` and GNU `time`.
