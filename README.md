@@ -165,50 +165,50 @@ Use small ones, since counting is many times slower.
 ## What's proved, checked and tested
 Each proof is about runs that finish. None rules out a panic, which exits with 101.
 
+The program reads its input in pieces, and prints baskets in batches. The proofs of reading and
+printing are about one piece or one batch. It's only tested that each is handed on once, in order
+and with your options, that each basket is printed under its own receipt and card, and that the exit
+codes are right.
+
 **Proved**
-- *Reading.* Once a piece of text has been accepted, there's a basket for each of its lines, with as
-  many of every name as the line has. That covers the quick and the plain parser, the dictionary,
-  the sort and the compact storage. src/line_rules.stet says what a line means. Main cuts the input
-  only at the end of a line, and never into an empty piece. That it hands on every piece once, in
-  order, is only tested. So is which lines are accepted and which are refused. This is
-  about reading without `--csv`.
-- *Adding up an export.* Adding up some scans and voids gives each product's exact total in each
-  basket, and leaves out just the totals of 0. Turning rows into scans, finding their receipts and
-  cards, and making baskets of the totals are only tested, against a plain model and against Python.
+- *Reading lines.* Without `--csv`, each line that's accepted becomes one basket, with just that
+  line's products and quantities. No line is cut in two. src/line_rules.stet says what a line means.
+  Which lines are accepted and which are refused is only tested.
+- *Adding up an export.* Scans and voids add up to each product's exact total in each basket, and
+  only totals of 0 are left out. The rest of reading an export is only tested, against a plain model
+  and against Python: parsing its rows, finding their receipts and cards, refusing a bad total, and
+  making baskets of the totals.
 - *The standard order.* Baskets that are read or unpacked have their products in the order of their
   names, each product once. That holds for any file that `unpack` accepts, even a forged one.
-- *Printing.* A batch's text is just its names and quantities, a line for each basket. Handing the
-  batches to the printer and writing their text in order, in main, is only tested.
-- *Lookups.* A batch's CSV is just the rows of the baskets that have exactly the numbers asked for,
-  in order, and a basket's rows are the same as in a full unpacking. None is printed until the file
-  and its table have been accepted. Handing the options, the batches and their numbers to that
-  printer is only tested, and so is that a quoted field reads back as it was.
-- *An export as lines.* With `--lines`, a batch's text is just the lines of the baskets that its CSV
-  would have rows for, in order. None is printed until the file and its table have been accepted,
-  and the names have passed a check. That check fails just when a picked basket has a name with a
-  comma or `*`. Handing the options and the batches to that printer, and skipping the batches with
-  no match, are only tested. So are which name the error gives, and that `pack` reads the lines back
-  as the same baskets.
-- *Covers.* In the cover of every basket that's written, with any table, each product is in just one
-  bundle or stands alone, and no other product is added. Whatever has no code there is a product
-  that the table names, seen in training or not, and never a bundle.
-- *Repairs.* While learning, repairing the part of a cover that may change leaves each of its
-  products in it once, and adds none. That supposes that the part had no overlaps and that the index
-  matches the bundles. That the learner always meets those is only tested.
+- *Printing lines.* Each basket is printed as one line, with just its names and quantities.
+- *Lookups.* A lookup prints just the baskets that have exactly the numbers asked for, in order, with
+  the same rows as a full unpacking. None is printed until the file and its table have been accepted.
+  That a quoted field reads back as it was is only tested.
+- *An export as lines.* `--lines` prints the same baskets as CSV would, in the same order. None is
+  printed until the file, its table and the names have been accepted. The names are refused just when
+  a picked basket has one with a comma or `*`. Which name the error gives, and that `pack` reads the
+  lines back as the same baskets, are only tested.
+- *Bundles don't overlap.* When a basket is packed, with any table, each of its products is in just
+  one bundle or stands alone, and no other product is added. Only bundles that have a code are used.
+- *Recounting.* When learning chooses new bundles for part of a basket, that part keeps each of its
+  products once, and gains none. That supposes that it had no overlaps before, and that the learner's
+  index of bundles is right, which are only tested.
 - *Learning.* By the learner's own count of bits, a bundle is accepted only if the table and data
   together get smaller, a prune never makes them larger, and learning never ends above where it
-  began. That holds however learning ends. That the count is the real size after *each* step is only tested.
+  began. That holds however learning ends. That the count is the real size after *each* step is only
+  tested.
 - *Damage.* `unpack` and `--table` accept a file only if its header and its CRC-32 are right. A file
   with no table of its own is unpacked only with a table whose fingerprint it holds.
-- *Saving.* `pack` and `train` succeed only if their save has, and read baskets only after `--out`
-  has passed a trial. That the trial refuses the right paths and changes no file is only tested.
+- *Saving.* `pack` and `train` succeed only if the file was saved, and read no baskets until they've
+  tried whether `--out` can be saved. That this trial refuses the right paths and changes no file is
+  only tested.
 
 **Checked on every run.** If one of these checks fails, the program panics and saves nothing.
-- Before `pack` saves a file, it reads back the very batches that `unpack` would, and compares them
-  with the baskets that were read. It's proved that `pack` saves only a file that has passed, and
-  that `unpack` then doesn't refuse it and gives each basket the same names, quantities, receipt and
-  card. That the check always passes is only tested. So it's proved that a basket with an unseen
-  product is never stored wrongly, but not that it can always be stored.
+- Before `pack` saves a file, it unpacks it and compares it with the baskets that were read. It's
+  proved that only a file that has passed is saved, and that with the same table, such a file opens
+  and holds the same baskets and the same list of receipts and cards. That the check always passes is
+  only tested. So it's proved that a basket with an unseen product is never stored wrongly, but not
+  that it can always be stored.
 - After learning, `pack` and `train` measure the table and the codes in a real packed file. Those
   have to be smaller than with no bundles by just the total that's reported, which is proved not to
   be negative. The measuring itself is only tested. For this, `train` does all the work of `pack`.
@@ -231,6 +231,7 @@ Each proof is about runs that finish. None rules out a panic, which exits with 1
 - That two million baskets of loyal households take less than 18 times the work of packing with a
   table, and come out at most 5% larger. The minute itself, for two to five million, is tested only
   by slow/households.sh, which needs the cores to itself and so isn't run by `stet test --scripts`.
+  Both tests use households of 25 products. Those of 100 take over two minutes (see REVIEWS.md).
 - That an export of three million receipts gives the same table and bundle list as its lines, in
   less than four times the work, and with at most 6 bytes more for a basket. Its minute is tested
   only by slow/tills.sh. With `--lines` it prints what its plain file does, in no more work than as
