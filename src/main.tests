@@ -455,3 +455,38 @@ test "--lines gives lines that pack to the picked baskets, or else none" (
     }
   })
 }
+
+test "joined exports are refused at the second header, and nothing is saved" with scenarios {
+  (input, line) = each(
+    ("receipt,card,product\n1,9001,tea\nreceipt,card,product\n2,9001,jam\n", 3),
+    ("receipt,product\r\n1,tea\r\n1,milk\r\n\r\n\"Product\", RECEIPT\r\njam,2\r\n", 5),
+    (
+      "\u{feff}time,receipt,product\n09:01,1,tea\n09:02,2,milk\n"
+        + "\u{feff}time,receipt,product\n09:01,3,jam\n",
+      4,
+    ),
+    ("receipt,product,quantity\n1,tea,2\nreceipt,product,quantity\n2,jam,1\n", 3),
+  )
+
+  with_tool(() => {
+    expect run_command("{each("pack", "train")} - --csv -o x.bsk", input)
+      == refusal(1, "line {line}: the header is repeated")
+    expect read_file_bytes("x.bsk") is none
+  })
+}
+
+test "a row that has only some of the header's names is a sale" with scenarios {
+  input = """
+    receipt,product,kind,paper
+    1,tea,product,receipt
+    receipt,jam,item,slip
+    1,product,kind,paper
+    receipt,product,item,slip
+    """
+
+  with_tool(() => {
+    expect run_command("pack - --csv --quiet -o day.bsk", input) == CommandResult {}
+    expect run_command("unpack day.bsk")
+      == printed(["1,,product,1", "1,,tea,1", "receipt,,jam,1", "receipt,,product,1"])
+  })
+}
