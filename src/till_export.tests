@@ -1,3 +1,6 @@
+import random
+import unicode
+import ./csv_line
 import ./samples
 
 // Reads as main does, but in pieces of this many lines, and rounds of this many pieces.
@@ -100,4 +103,39 @@ test "any rows give what the plain rules do" (picks: List<[u8; 4]>, piece_lines:
   }
 
   expect outcome(text, piece_lines % 6 + 1, round % 4 + 1) == plain_outcome(sales)
+}
+
+// Writes a header as some till might, with its names in any order, case and quoting.
+fn any_header(names: [Text], edit rng: random.Rng) -> Text {
+  var fields = names.map(name => {
+    cased = if rng.chance(0.5) { unicode.upper(name) } else { unicode.lower(name) }
+    field = if rng.chance(0.5) { csv_line.quoted(cased) } else { csv_line.field(cased) }
+    " ".repeat(rng.below(2)) + field + " ".repeat(rng.below(2))
+  })
+
+  rng.shuffle(edit fields)
+  "\u{feff}".repeat(rng.below(2)) + fields.join(",") + "\r".repeat(rng.below(2)) + "\n"
+}
+
+test "however two exports are headed, joining them gives no baskets but an error" (seed: Int) {
+  var rng = random.new(seed)
+  others: List<Text> = ["card", "quantity", "time", "time", "", "Prix unité", "a,b", `5"`]
+  names = others.filter(_ => rng.chance(0.4)) + ["receipt", "product"]
+  row = names.map(_ => "7").join(",") + "\n"
+  first = any_header(names, edit rng) + row.repeat(rng.below(5)) + "\n".repeat(rng.below(2))
+  second = any_header(names, edit rng) + row.repeat(rng.below(3))
+  expect parse(first) succeeds and parse(second) succeeds
+  expect outcome(first + second, rng.between(1, 4), rng.between(1, 3))
+    == ["line {first.count("\n") + 1}: the header is repeated"]
+}
+
+test "a row of the header's words is a sale, unless it has each as often as the header does" {
+  words = ["receipt", "product", "note"]
+  row = List.filled_by(4, _ => each(words))
+  lines = outcome("receipt,product,note,note\n{row.join(",")}\n")
+  if row.sorted() == ["note", "note", "product", "receipt"] {
+    expect lines == ["line 2: the header is repeated"]
+  } else {
+    expect lines == ["{row[0]}||{row[1]}"]
+  }
 }
