@@ -4,7 +4,7 @@
 - How should `unpack --lines` print a name that holds a comma or `*`, as a till export's may? A line has no quoting, so `Milk 1,5%` would read as two products, and `eggs*6` as six of `eggs`. That would break rule 1, so for now such a basket is refused. Printing it needs a way to quote names that both `pack` and your analysis read.
 
 ## Rules that must always hold
-1. However learning ends, every basket comes back with exactly the products and quantities that I put in, in a standard order.
+1. However learning ends, every basket comes back with exactly the products and quantities that I put in, in a standard order. I never get a basket that nobody bought.
 2. No product in my basket is covered by two bundles, and no bundle adds a product that I didn't buy.
 3. However learning ends, a bundle was accepted only if the table and the data together got smaller, so learning never makes my file larger.
 4. I can store a basket with a product that training never saw.
@@ -37,6 +37,7 @@
 - A row's quantity is digits, with `-` before them for a voided item. `0` and `007` are accepted, and `+1` and `1.0` aren't. A quantity with no product is a bad line, even if it's 0.
 - Only a product's final total has to be in range, so a void may come before its sale. Of several receipts with a bad total, the one whose first row comes first is named.
 - A skipped column may be unnamed or repeated, and may hold any bytes, but its quotes have to be right. The report quotes its name if that's blank or holds a comma, and shows what can't be printed as U+FFFD.
+- A line repeats the header if it has each of its names as often as the header does, including those of skipped columns. Case is ignored in any alphabet.
 - A header with a CR inside a name is refused. An export whose lines end in CR alone would otherwise pass for a header with no baskets.
 - A lookup takes its number as it's given, with no spaces dropped. `--card ''` gives the baskets that have no card. On a sound file that was packed without `--csv`, a lookup exits with 2, even if the file's table wasn't named.
 - If a basket that `--lines` picks has a product with a comma or `*` in its name, no basket is printed, and the exit is 1. The error names the first such receipt and product. Such a name does no harm in a basket that isn't picked, or only in the table.

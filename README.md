@@ -63,6 +63,10 @@ or case. Other columns are skipped.
   be blank. Baskets are in the order of their first rows. Numbers are text, so `007` isn't `7`.
 - A field in double quotes may hold commas, and `""` for a quote, but can't span lines. Spaces
   around a value are dropped, and blank lines are skipped.
+- Exports can't be joined with their headers. A later line that has just the header's names, in any
+  order or case, with or without a byte-order mark, is a bad line. A second header with any other
+  name isn't noticed, and may be read as a sale, so leave it out: `(cat monday; tail -n +2 tuesday)`.
+  Check that the columns are in the same order.
 - A blank quantity is 1, and a negative one is a void. A product's total in a receipt has to be
   from 0 to 4,294,967,295, and at 0 it wasn't bought. An empty basket is a row with no product or
   quantity.

@@ -73,7 +73,7 @@ pub fn Parser.parse_piece(self, text: [u8]) -> Piece {
     piece.line_count += 1
     if line.trim().is_empty() { continue }
     {
-      till_rows.split(line, edit values)
+      header.split_row(line, edit values)
       @read_row(header.row(values), edit piece)
     } catch problem {
       piece.problem = problem

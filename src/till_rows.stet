@@ -1,12 +1,14 @@
 // What the header and the rows of a till's export mean, a line at a time.
 import printf
-import ./basket_text
+import unicode
+import ./basket_text { byte_order_mark }
 import ./csv_line { Values }
 
 pub table Problem  | message: Str {
   no_header        | "there's no header to name the columns"
   missing_column   | "the header has to name a receipt column and a product column"
   repeated_column  | "the header names receipt, card, product or quantity twice"
+  repeated_header  | "the header is repeated"
   lone_return      | "a line has to end with LF or CR LF"
   too_few_fields   | "the row has fewer fields than the header"
   too_many_fields  | "the row has more fields than the header"
@@ -28,6 +30,7 @@ pub type Header {
   card: Int?,
   quantity: Int?,
   pub readonly skipped: List<Text>,  // The names of the others, made safe to print.
+  names: List<List<u8>>?,            // All of them, as `names_in` gives them.
 }
 
 const column_names = ["receipt", "card", "product", "quantity"]
@@ -53,7 +56,34 @@ pub fn Header.of(line: [u8]) -> Header fails Problem {
     card: columns.get("card"),
     quantity: columns.get("quantity"),
     skipped,
+    names: names_in(line),
   }
+}
+
+// Returns a line's values, in a form that their order, their case and a byte-order mark don't
+// change. It's none if its quotes are wrong.
+fn names_in(line: [u8]) -> List<List<u8>>? {
+  var values = Values.new()
+  values.read(line.strip_prefix(byte_order_mark) else line) catch _ { return none }
+  List.filled_by(values.count(), column => folded(values.at(column))).sorted()
+}
+
+fn folded(name: [u8]) -> List<u8> {
+  if name.utf8() is some(text) { unicode.fold_full(text).into_bytes() } else { name.lower_ascii() }
+}
+
+// Splits a line from after the header. Another header would pass for a row, and may have its
+// columns in another order, so it's refused. Few lines could be one, and only those are compared.
+pub inline fn Header.split_row(self, line: [u8], edit values: Values) fails Problem {
+  if line.starts_with(byte_order_mark) { @refuse_repeat(line) }
+  split(line, edit values)
+  if any column in 0..values.count() { values.at(column).equals_no_case_ascii("product") } {
+    @refuse_repeat(line)
+  }
+}
+
+fn Header.refuse_repeat(self, line: [u8]) fails Problem {
+  if names_in(line) is some(names) and names == @names { fail :repeated_header }
 }
 
 // The product is empty if the row adds no item. The three texts still need `is_name`, which the
@@ -82,7 +112,7 @@ inline fn parse_quantity(text: [u8]) -> Int fails Problem {
   if is_void { -size } else { size }
 }
 
-pub inline fn split(line: [u8], edit values: Values) fails Problem {
+inline fn split(line: [u8], edit values: Values) fails Problem {
   values.read(line) catch bad {
     match bad {
       :unclosed => fail :unclosed_quote
