@@ -273,6 +273,15 @@ test "a lookup in a file with no numbers exits with 2" with scenarios {
   })
 }
 
+test "a lookup in a table from an export says that it may be a table" with scenarios {
+  with_tool(() => {
+    input = "receipt,card,product\n1,9001,tea\n"
+    expect run_command("train - --csv --quiet -o shop.bsk", input) == CommandResult {}
+    expect run_command("unpack shop.bsk --card 9001")
+      == refusal(2, "shop.bsk has no baskets to look up, and may be a table from train")
+  })
+}
+
 test "an export with no rows comes back, and so do numbers that need quotes" with scenarios {
   rows: List<Str> = each([], [`"1,2","""9""",tea,4294967295`, `"""",",",,`])
   with_tool(() => {
