@@ -264,12 +264,24 @@ test "a lookup refuses a file that's damaged anywhere, even if nothing would mat
   })
 }
 
-test "a lookup in a file with no numbers exits with 2" with scenarios {
-  command = each("pack in", "pack in --table day.bsk", "train day.csv --csv")
+// Packing no lines gives the very file that training on them does.
+test "a lookup in a file with no numbers exits with 2, and says what's true of it" with scenarios {
+  not_csv = "was packed without --csv, so it has no numbers to look up"
+  table = "has no baskets to look up, and may be a table from train"
+  (command, message) = each(
+    ("pack in", not_csv),
+    ("pack in --table day.bsk", not_csv),
+    ("pack - --table day.bsk", not_csv),
+    ("train day.csv --csv", table),
+    ("train in", table),
+    ("train -", table),
+    ("pack -", table),
+  )
+
   with_day(() => {
     expect run_command("{command} -o plain").exit_code == 0
-    expect run_command("unpack plain {each("--receipt 7", "--card ''")}")
-      == refusal(2, "plain was packed without --csv, so it has no numbers to look up")
+    expect run_command("unpack plain {each("--receipt 7", "--card ''", "--card 9 --lines")}")
+      == refusal(2, "plain {message}")
   })
 }
 
