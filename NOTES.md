@@ -41,5 +41,5 @@
 - A header with a CR inside a name is refused. An export whose lines end in CR alone would otherwise pass for a header with no baskets.
 - A lookup takes its number as it's given, with no spaces dropped. `--card ''` gives the baskets that have no card. On a sound file that was packed without `--csv`, a lookup exits with 2, even if the file's table wasn't named.
 - If a basket that `--lines` picks has a product with a comma or `*` in its name, no basket is printed, and the exit is 1. The error names the first such receipt and product. Such a name does no harm in a basket that isn't picked, or only in the table.
-- A table's file is the same from either form, so `unpack` prints nothing for one from `train --csv`, not even a header.
+- A table's file is the same from either form, so `unpack` prints nothing for one from `train --csv`, not even a header. A lookup can't tell a table from a packed file of no lines, and says of both that they may be a table.
 - `--quiet` leaves out only the report. Errors are still printed.

@@ -71,7 +71,8 @@ or case. Other columns are skipped.
   from 0 to 4,294,967,295, and at 0 it wasn't bought. An empty basket is a row with no product or
   quantity.
 - The file unpacks as CSV, which packs to the same file again. `--receipt` and `--card` print just
-  the baskets with those numbers, and exit with 2 on a file that was packed without `--csv`.
+  the baskets with those numbers, and exit with 2 on a file that was packed without `--csv`, or
+  on a table from `train`.
 - Learning ignores the numbers, and `train` saves none. A table from either form packs both.
 
 `unpack --lines` prints an export with one basket to a line, in the form that `pack` reads without

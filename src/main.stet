@@ -361,9 +361,13 @@ fn unpack(file: cli.FileOrDash, options: Unpack) {
   bytes = io.reader_or_stdin(file.path()).read_all()
   lookup = Lookup { receipt: options.receipt, card: options.card }
   if lookup != Lookup {} and packed.lacks_numbers(bytes) {
-    fail Failure.bad_usage(
-      "{file.text()} was packed without --csv, so it has no numbers to look up"
-    )
+    reason = if packed.is_bare_table(bytes) {
+      "has no baskets to look up, and may be a table from train"
+    } else {
+      "was packed without --csv, so it has no numbers to look up"
+    }
+
+    fail Failure.bad_usage("{file.text()} {reason}")
   }
 
   unpacked = packed.unpack(bytes, trained) catch refusal {

@@ -178,6 +178,12 @@ pub fn lacks_numbers(file: [u8]) -> Bool {
   file[magic.size] == plain_version
 }
 
+// Whether a file has its own table and no baskets, as those that `train` saves do.
+pub fn is_bare_table(file: [u8]) -> Bool {
+  contents = open(file, none) catch _ { return false }
+  contents.count() == 0
+}
+
 // Returns the table that a file holds.
 pub fn table_in(file: [u8]) -> CodeTable fails Refusal {
   claim if succeeds { is_sealed(file) and has_its_table(file, none) }
