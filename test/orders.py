@@ -40,3 +40,16 @@ seconds, size = pack(with_orders(ordinary, 52, 10_000))
 assert seconds < 10 and size <= 2_343_000, (seconds, size)
 seconds, _ = pack(with_orders(ordinary, 100, 10_000))
 assert seconds < 10, seconds
+
+# However half as many items again are dealt into orders, and however much of the shop each has,
+# they take a few times the work and not hundreds.
+for product_count in [3_000, 30_000, 100_000]:
+    ordinary = output_of("generate", "100000", "--products", str(product_count))
+    alone, _ = pack(ordinary)
+    for size in [300, 1_001, 2_500, 10_000, 25_000]:
+        if size > product_count:
+            continue
+
+        seconds, _ = pack(with_orders(ordinary, 500_000 // size, size))
+        print(f"orders of {size} among {product_count} products: {seconds / alone:.0f} times the work")
+        assert seconds < 15 * alone
