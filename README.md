@@ -20,6 +20,9 @@ come back in the order that they went in, each with its products sorted by the b
 A bundle's "bits saved" is how much larger the file would be without that one bundle. Others would
 partly stand in for it, so the column doesn't add up to the total.
 
+A basket of over 1,000 products, such as a stock order, teaches it no bundles. It's stored exactly,
+with any bundles that the other baskets have taught.
+
 A packed file holds its own code table. You can also train a table once and keep it apart, to pack
 later baskets with, even if they have new products.
 

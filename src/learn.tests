@@ -106,6 +106,18 @@ test "and in baskets that are longer than a symbol can see" {
   expect learn(all) == plain.learned(all)
 }
 
+test "a basket of over 1,000 products teaches no bundle, but uses those that others teach" {
+  set_time_limit(120s)
+  long_line = List.filled_by(999, i => "p{i}, ").join("") + "ham, egg\n"
+  expect learn(basket_text.parse(long_line.repeat(20))).bundles.is_empty()
+
+  all = basket_text.parse(long_line.repeat(20) + "ham, egg\n".repeat(100))
+  learned = learn(all)
+  expect learned.bundles.map(bundle => (names_of(all, bundle), bundle.usage))
+    == [(["egg", "ham"], 120)]
+  expect learned == plain.learned(all)
+}
+
 test "wherever learning hurries or ends, it saves what it says, and the pace changes nothing" (
   seed: Int,
   patience: u8,

@@ -171,6 +171,7 @@ fn Model.merge_round(edit self, active: [Int], edit rejections: Map<(Int, Int), 
 fn Model.best_partners(self, symbol: Int, rejections: Map<(Int, Int), Int>) -> List<Proposal> {
   var tally = Map<Int, Int>()
   for cover in @covers {
+    if cover.size > 1000 { continue }
     at = cover.find(symbol) else continue
     for other in Set.of(cover[max(at - 128, 0)..min(at + 128, cover.size)]) {
       if other != symbol { tally.increment(other) }

@@ -194,7 +194,7 @@ fn Round.count_partners(self, symbol: Symbol, edit tally: Tally) -> (List<Partne
   }
 
   tally.add(symbol, baskets, @draft.covers, @draft.bundles, with_long: true)
-  met = tally.total - usage
+  met = tally.total - tally.count_of(symbol)
   (tally.sift(@sieve(met, usage)), met)
 }
 
@@ -206,7 +206,7 @@ fn Round.finish_row(
 ) -> (List<Partner>, Int) {
   add_to_row(@draft, baskets, with_long: true, edit tally, edit row)
   usage = @draft.ledger.usage(row.symbol)
-  met = row.total - usage
+  met = row.total - row.counts[row.symbol]
   (sift_totals(row.counts, @sieve(met, usage)), met)
 }
 

@@ -8,6 +8,10 @@ import ./covers { Basket, Covers, Slot, copy_rows, position_of }
 // record, and keeps a huge one from taking the square of its size.
 pub const reach = covers.longest_record
 
+// A longer basket uses bundles and counts toward their worth, but none is proposed from it. Its
+// products meet so many others that a few such baskets would give every pair a try.
+const longest_counted = 1000
+
 // `together` is how many baskets use both symbols.
 pub data Partner { symbol: Symbol, together: Int }
 
@@ -36,6 +40,8 @@ const run_size = 384
 pub fn Tally.new(symbol_count: Size) -> Tally {
   Tally { counts: List.filled(symbol_count.round_up(32), u16(0)) }
 }
+
+pub fn Tally.count_of(self, symbol: Symbol) -> Int { @counts[symbol] }
 
 // Counts those of the baskets that use the symbol. Long ones are left out unless `with_long` is
 // set.
@@ -111,7 +117,7 @@ fn Tally.add_long(edit self, symbol: Symbol, slots: [Slot], bundles: Bundles) {
 // Returns the slots that a symbol can see in a basket, or none of them if it isn't used there.
 pub inline fn in_reach(symbol: Symbol, slots: [Slot], bundles: Bundles) -> [Slot] {
   at = position_of(slots, bundles.members(symbol)[0])
-  if slots.get(at)?.symbol != symbol { return slots[..0] }
+  if slots.size > longest_counted or slots.get(at)?.symbol != symbol { return slots[..0] }
   slots[max(at - reach, 0)..min(at + reach, slots.size)]
 }
 
