@@ -221,6 +221,8 @@ pub inline fn Covers.record(self, basket: Basket) -> Record {
   Record.of(@words[locate(@groups, basket).0..])
 }
 
+pub fn Covers.has_long_baskets(self) -> Bool { not @long.is_empty() }
+
 pub fn Covers.long_baskets(self) -> List<Basket> {
   List.filled_by(@long.size, i => Basket(@first_long + i))
 }
@@ -391,6 +393,12 @@ pub fn set_slots(edit slots: [Slot], products: [Product], symbol: Symbol) {
     at = position_of(slots, product)
     slots[at] = Slot { product, symbol, back: u32(at - replace(edit previous, at)) }
   }
+}
+
+// Returns the symbol that covers a product, if the long basket has it.
+pub inline fn owner_of(slots: [Slot], product: Product) -> Symbol? {
+  slot = try slots.get(position_of(slots, product))
+  if slot.product == product { slot.symbol } else { none }
 }
 
 // Returns where the product is in a long basket, or else where it would go.

@@ -9,6 +9,7 @@ import ./covers { Basket, Covers, Journal, Rewrite, Slot, set_slots }
 import ./holders { Holders }
 import ./ledger { Change, Ledger }
 import ./recount { Merge, Move, Outcome, Recounter, Scratch }
+import ./ripple { Memberships }
 import ./users { Users }
 
 // `covers` is always what the bundles in `index` would cover the baskets with, and `ledger` and
@@ -19,7 +20,8 @@ pub type Draft {
   pub readonly holders: Frozen<Holders>,
   pub readonly covers: Covers,
   index: Index,
-  users: List<Users> = [],  // For each bundle.
+  memberships: Memberships = Memberships.new(),  // Only long baskets need these.
+  users: List<Users> = [],                       // For each bundle.
   // The baskets whose covers have changed, or that may hold a new bundle, once anyone has asked.
   touched: BasketSet? = none,
   scratch: Scratch,
@@ -81,7 +83,7 @@ pub fn Draft.new(training: Baskets) -> Draft {
   }
 }
 
-pub fn Draft.recounter(self) -> Recounter { Recounter.new(@covers, @bundles, @index) }
+pub fn Draft.recounter(self) -> Recounter { Recounter.new(@covers, @bundles, @index, @memberships) }
 
 // Returns the bundles that are in use, oldest first.
 pub fn Draft.chosen(self) -> List<Symbol> {
@@ -231,6 +233,7 @@ pub fn Draft.try_merge(edit self, edit trial: Trial, margin: Size = 0) -> Symbol
   }
 
   @index.add(merged, merge.members)
+  if @covers.has_long_baskets() { @memberships.add(merged, merge.members) }
   @users.push(Users.new())
   @touch(trial.early)
   @touch(trial.rest)
@@ -319,7 +322,7 @@ inline fn Draft.recount(
   count: pure fn(Recounter, [Basket], edit Scratch) -> Outcome,
 ) -> List<Outcome> {
   if baskets.is_empty() { return [] }
-  recounter = Recounter.new(@covers, @bundles, @index)
+  recounter = Recounter.new(@covers, @bundles, @index, @memberships)
   size = batch_size_for(@bundles.product_count)
   if baskets.size <= size { return [count(recounter, baskets, edit @scratch)] }
   product_count = @bundles.product_count

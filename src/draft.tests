@@ -150,6 +150,42 @@ test "a merge that changes every bundle of a long basket is counted exactly" {
   draft.expect_real_count(training)
 }
 
+// Short baskets pay for bundles of any few products, which then compete for the padded baskets.
+test "so are merges and prunes that ripple through padded baskets" (seed: Int) {
+  set_time_limit(120s)
+  var rng = random.new(seed), text = ""
+  names = List.filled_by(14, i => "p{i}")
+  for _ in 0..20 {
+    text.add((rng.sample(names, rng.between(2, 4)).join(",") + "\n").repeat(10))
+  }
+
+  for padding in [covers.longest_record, covers.longest_record / 2] {
+    bought = names.filter(_ => rng.chance(0.9)) + List.filled_by(padding, i => "z{i}")
+    text.add(bought.join(",") + "\n")
+  }
+
+  training = basket_text.parse(text)
+  var draft = Draft.new(training)
+  for _ in 0..60 {
+    symbols = Set.of(draft.slots(Basket(rng.below(200))).map(slot => slot.symbol)).keys()
+    if rng.sample(symbols, 2) is [first, second] { _ = draft.merge(first, second) }
+    if rng.chance(0.3) and rng.choice(draft.chosen()) is some(bundle) {
+      _ = draft.try_prune(bundle)
+    }
+  }
+
+  // Weighing a bundle recounts its baskets without it, whether or not it could be pruned.
+  var scales = Scales.new(draft)
+  for bundle in rng.sample(draft.chosen(), 2).sorted() {
+    _ = scales.weigh(edit draft, [bundle])
+    expect scales.worth(draft, bundle)
+      == written_bits(training, draft.lists(without: bundle))
+        - written_bits(training, draft.lists())
+  }
+
+  draft.expect_plain_covers(training)
+}
+
 test "so is a large merge that breaks up another bundle" {
   many = List.filled_by(20, i => "p{i.zero_pad(2)}").join(", ")
   training = basket_text.parse("{many}, q\n".repeat(5) + "{many}\np19, q\nr\n".repeat(200))

@@ -6,9 +6,10 @@ import masks
 import cpu/simd512
 import ./batch { Product }
 import ./bundles { Bundles, Symbol, holds }
-import ./covers { Basket, Covers, Record, Rewrite, position_of }
+import ./covers { Basket, Covers, Record, Rewrite, owner_of }
 import ./index { Index, Rank, rank_of }
 import ./repair { Remainder, Repairer }
+import ./ripple { Memberships }
 
 // Stands for the bundle on trial, which has no symbol until it's accepted.
 pub const newcomer = Symbol.max_value()
@@ -42,7 +43,12 @@ pub fn Outcome.add_up(edit self, product_count: Size) {
 pub data Merge { halves: [Symbol; 2], members: List<Product> }
 
 // The parts of a draft that a recount reads.
-pub type Recounter { covers: read Covers, bundles: read Bundles, index: read Index }
+pub type Recounter {
+  covers: read Covers,
+  bundles: read Bundles,
+  index: read Index,
+  memberships: read Memberships,
+}
 
 // A thread's working space.
 pub type Scratch { stage: List<u16> = [], work: Work }
@@ -53,8 +59,13 @@ pub fn Scratch.new(product_count: Size) -> Scratch {
   Scratch { work: Work { repairer: Repairer.new(product_count) } }
 }
 
-pub fn Recounter.new(covers: Covers, bundles: Bundles, index: Index) -> Recounter {
-  Recounter { covers, bundles, index }
+pub fn Recounter.new(
+  covers: Covers,
+  bundles: Bundles,
+  index: Index,
+  memberships: Memberships,
+) -> Recounter {
+  Recounter { covers, bundles, index, memberships }
 }
 
 // Passes over any basket that lacks one of the merge's products. In each new record, the merge is
@@ -367,11 +378,8 @@ fn Recounter.merge_long(
   edit outcome: Outcome,
 ) {
   slots = @covers.slots(@covers.record(basket))
-  if merge.members.any(product => slots.get(position_of(slots, product))?.product != product) {
-    return
-  }
-
-  var displaced = merge.members.map(product => slots[position_of(slots, product)].symbol).sorted()
+  var displaced = merge.members.filter_map(product => owner_of(slots, product)).sorted()
+  if displaced.size < merge.members.size { return }
   displaced.dedup()
   if displaced.any(symbol => @bundles.size_of(symbol) >= merge.members.size) { return }
 
@@ -387,8 +395,8 @@ fn Recounter.merge_long(
   }
 }
 
-// Covers again all that comes after `rank`. The symbols in `gone`, which is sorted, have already
-// given up their products.
+// Covers again what could change after `rank`. The symbols in `gone` have already given up their
+// products.
 simd fn Recounter.repair_long(
   self,
   basket: Basket,
@@ -401,16 +409,9 @@ simd fn Recounter.repair_long(
   rest.holding.clear()
   rest.singles.clear()
   slots = @covers.slots(@covers.record(basket))
-  for slot in slots {
-    if slot.back > 0 or gone[0] <= slot.symbol <= gone[gone.size - 1] and holds(gone, slot.symbol) {
-      continue
-    }
-
-    if slot.symbol == slot.product {
-      rest.singles.push(slot.product)
-    } else if rank_of(slot.symbol, @bundles.size_of(slot.symbol)) > rank {
-      rest.holding.push(slot.symbol)
-    }
+  for symbol in @memberships.reached(slots, gone, @bundles) {
+    edit list = if symbol < @bundles.product_count { rest.singles } else { rest.holding }
+    list.push(symbol)
   }
 
   // A chosen bundle's edit comes later, and so overrides those of its products.
