@@ -1,5 +1,5 @@
 #!/usr/bin/env python3
-# Runs the built program, $PROGRAM, on ordinary baskets with some very long orders among them.
+# Runs the built program, $PROGRAM, on long orders, by themselves and among ordinary baskets.
 import os, random, resource, subprocess
 
 PROGRAM = os.environ["PROGRAM"]
@@ -28,10 +28,14 @@ def pack(text):
     return seconds, os.path.getsize("packed")
 
 
+def as_text(baskets):
+    return "".join(", ".join(sorted(basket)) + "\n" for basket in baskets)
+
+
 def with_orders(text, count, size):
     random.seed(1)
     names = sorted({item.split("*")[0] for line in text.splitlines() for item in line.split(", ")})
-    return text + "".join(", ".join(sorted(random.sample(names, size))) + "\n" for _ in range(count))
+    return text + as_text(random.sample(names, size) for _ in range(count))
 
 
 # A year or two of weekly stock orders. The first file had 2.13 MB when it took minutes.
@@ -53,3 +57,17 @@ for product_count in [3_000, 30_000, 100_000]:
         seconds, _ = pack(with_orders(ordinary, 500_000 // size, size))
         print(f"orders of {size} among {product_count} products: {seconds / alone:.0f} times the work")
         assert seconds < 15 * alone
+
+# Each lamp comes with its own shade, whose name may sort beside it or far away.
+for forms in [("lamp {}", "shade {}"), ("{} lamp", "{} shade")]:
+    random.seed(1)
+    orders = [random.sample(range(3000), 150) for _ in range(5000)]
+    _, size = pack(as_text([form.format(n) for n in order for form in forms] for order in orders))
+    assert size < 1_200_000, (forms, size)
+
+for pair in [["apples", "yoghurt"], ["apples", "bananas"]]:
+    random.seed(1)
+    orders = [[f"p{n}" for n in random.sample(range(30_000), 130)] for _ in range(20_000)]
+    pack(as_text(order + pair * (i % 2) for i, order in enumerate(orders)))
+    report = output_of("train", "baskets", "-o", "table", "--top", "1")
+    assert report.endswith(f"10,000  {', '.join(pair)}\n"), report
