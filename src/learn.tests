@@ -106,6 +106,29 @@ test "and in baskets that are longer than a symbol can see" {
   expect learn(all) == plain.learned(all)
 }
 
+// Returns baskets of `size` products, every other one of which has both of the first two names.
+fn with_planted_pair(names: [Text], count: Size, size: Size, edit rng: random.Rng) -> Baskets {
+  lines = List.filled_by(count, basket => {
+    planted = names[..2 * (basket % 2)]
+    (planted.list() + rng.sample(names[2..], size - planted.size)).join(",") + "\n"
+  })
+
+  basket_text.parse(lines.join(""))
+}
+
+test "a pair that saves much is found in baskets of up to 1,000 products, whatever its names" {
+  set_time_limit(120s)
+  size = each(2, 30, 127, 129, 254, 257, 600, 1000)
+  var rng = random.new(size), names = List.filled_by(10 * size, i => "p{i.zero_pad(5)}")
+  (first, second) = each((0, 1), (0, names.size - 1), (size, 6 * size))
+  names.swap(0, first)
+  names.swap(1, second)
+  all = with_planted_pair(names, 200, size, edit rng)
+  expect learn(all).bundles.any(bundle => {
+    names_of(all, bundle) == names[..2].sorted() and bundle.usage == 100
+  })
+}
+
 test "a basket of over 1,000 products teaches no bundle, but uses those that others teach" {
   set_time_limit(120s)
   long_line = List.filled_by(999, i => "p{i}, ").join("") + "ham, egg\n"
