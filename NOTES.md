@@ -14,6 +14,7 @@
 8. Every basket of a till export comes back under its own receipt and card number, with exactly its products and totals.
 9. A lookup gives just the rows that a full unpacking has for that number, and refuses a damaged file or the wrong table.
 10. `--lines` picks the same baskets, in the same order, as the same command without it. It never leaves one out.
+11. In baskets of up to 1,000 products, a pair that would save much is never missed because of its names.
 
 ## Other rules
 - A name is UTF-8, with no control character or byte-order mark. Only with `--csv` may it hold a comma or `*`. Spaces around it are dropped, and names that differ in case or in any byte are different products.
@@ -22,7 +23,7 @@
 - The first bad line stops the run, and nothing is saved.
 - Baskets and products are numbered in 32 bits. Memory is the nearer limit, since packing holds all the baskets at once.
 - Sizes are compared in bits, and the file is then padded to a whole byte. A bundle that saves exactly nothing is pruned.
-- Pairs that only meet by chance needn't be tried. A pair is tried only if it meets at least twice as often as chance would have it, and too often for luck, or if it promises a thousandth of the file.
+- Pairs that only meet by chance needn't be tried. A pair is tried only if it meets at least twice as often as chance would have it, and too often for luck, or if it promises a thousandth of the file or two bits for every basket.
 - No bundle is proposed from a basket of over 1,000 products. Such a basket uses the bundles that others teach, and counts toward what they save.
 - After a set amount of work, learning hurries: it passes over merges that save little, and may stop merging while some would still help. It always prunes to the end, so every bundle that's listed saves something.
 - Counts needn't all come from bitsets. Those find the baskets that may hold a product or a proposal, but a bundle keeps a list of its baskets, and a symbol's partners are counted in one pass over them.

@@ -1,10 +1,9 @@
 // The symbols that cover each training basket, packed so that looking at one takes few cache lines.
 //
-// A basket's record is a run of 16-bit words. The first has how many narrow symbols there are in
-// its low byte, and how many wide ones in its high byte. The wide ones follow, in two words each,
-// and then the narrow ones, in no order. A narrow symbol is a product whose number fits in a word.
-// A bundle is wide, but stands for at least two products, so a record never outgrows its first
-// size.
+// A basket's record is a run of 16-bit words. The first has how many narrow symbols there are, and
+// the second how many wide ones. The wide ones follow, in two words each, and then the narrow ones,
+// in no order. A narrow symbol is a product whose number fits in a word. A bundle is wide, but
+// stands for at least two products, so a record never outgrows its first size.
 import masks
 import parallel
 import cpu/simd512
@@ -15,25 +14,27 @@ import ./bundles { Symbol }
 // A basket's number here, which isn't its place in the input. Some numbers aren't used.
 pub type Basket = u32
 
-// A longer basket has no record, and is kept in order as slots.
-pub const longest_record = 128
+// A longer basket has no record, and is kept in order as slots. It uses bundles and counts toward
+// their worth, but none is proposed from it, since its pairs are as many as the square of its size.
+pub const longest_record = 1000
 
-// A product in a basket, and the symbol that covers it. `back` is how many slots earlier that
-// symbol's previous product is, or 0 for its first.
-pub data Slot { product: Product, symbol: Symbol, back: u32 = 0 }
+// A product in a basket, and the symbol that covers it.
+pub data Slot { product: Product, symbol: Symbol }
 
 // How many words are copied or searched at once. Any list of records is padded by this many.
 pub const row_size = 32
 
-// The most words that writing one record can touch.
-pub const record_room = 2 * longest_record + 2 * row_size
+const header_size = 2
 
-// The first word of a long basket's record. Its place among the long ones follows, as a wide
-// symbol.
-const long_header = u16(0xffff)
+// A long basket's record has this as its number of wide symbols. The first of them is its place
+// among the long ones.
+const long_mark = 0xffff
 
 // How many words apart the records of each class are. The last is for long baskets.
-const strides = [8, 16, 32, 64, 96, 128, 160, 192, 224, 256, 288, 8]
+const strides: List<Int> = [8, 16].list()
+  + List.filled_by((header_size + 2 * longest_record).ceil_div(row_size), i => (i + 1) * row_size)
+  + [8]
+
 const long_class = strides.size - 1
 
 // The baskets of a group are in one class. Only a class's last group has unused numbers.
@@ -87,7 +88,7 @@ pub fn Covers.new(training: Baskets) -> Covers {
     training.each_of(places[group.first..][..group.count], (i, products) => {
       edit record = records[i * group.stride..]
       if products.size <= longest_record { return write_products(products, edit record) }
-      record[0] = long_header
+      write_header(0, long_mark, edit record)
       write_wide(u32(number * group_size + i - first_long), 0, edit record)
       found.push(products.map(product => Slot { product, symbol: product }))
     })
@@ -102,7 +103,7 @@ pub fn Covers.new(training: Baskets) -> Covers {
 fn sort_into_classes(training: Baskets, words_per_item: Int) -> List<List<u32>> {
   class_by_size = List.filled_by(longest_record + 2, size => {
     if size > longest_record { return long_class }
-    strides.find_where(stride => stride > words_per_item * size)
+    strides.find_where(stride => stride >= header_size + words_per_item * size)
       else panic("the strides go that far")
   })
 
@@ -115,6 +116,8 @@ fn sort_into_classes(training: Baskets, words_per_item: Int) -> List<List<u32>> 
 
   classes
 }
+
+pub fn Covers.count(self) -> Size { @places.size }
 
 // Every basket's number is below this.
 pub fn Covers.limit(self) -> Size { @groups.size * group_size }
@@ -143,35 +146,40 @@ inline fn write_products(products: [Product], edit out: [u16]) {
     write_wide(products[narrow], products.size - narrow - 1, edit out)
   }
 
-  out[0] = header(narrow, products.size - narrow)
+  write_header(narrow, products.size - narrow, edit out)
   edit singles = out[narrow_start(products.size - narrow)..][..narrow]
   for i in 0..narrow { singles[i] = u16(products[i]) }
 }
 
-pub inline fn header(narrow: Int, wide: Int) -> u16 { u16(narrow + 256 * wide) }
+pub inline fn write_header(narrow: Int, wide: Int, edit record: [u16]) {
+  (record[0], record[1]) = (u16(narrow), u16(wide))
+}
 
-pub inline fn narrow_start(wide: Int) -> Int { 1 + 2 * wide }
+pub inline fn narrow_start(wide: Int) -> Int { header_size + 2 * wide }
 
 // Writes a record's wide symbol.
 pub inline fn write_wide(symbol: Symbol, number: Int, edit record: [u16]) {
-  record[1 + 2 * number] = u16.wrap(symbol)
-  record[2 + 2 * number] = u16(symbol >> 16)
+  record[header_size + 2 * number] = u16.wrap(symbol)
+  record[header_size + 2 * number + 1] = u16(symbol >> 16)
 }
 
 // `words` starts with the record, and goes on for at least a row past it.
-pub data Record { words: [u16], narrow_count: u8, wide_count: u8 }
+pub data Record { words: [u16], narrow_count: u16, wide_count: u16 }
 
 pub inline fn Record.of(words: [u16]) -> Record {
-  Record { words, narrow_count: u8.wrap(words[0]), wide_count: u8(words[0] >> 8) }
+  Record { words, narrow_count: words[0], wide_count: words[1] }
 }
 
-pub inline fn Record.is_long(self) -> Bool { @wide_count > longest_record }
+pub inline fn Record.is_long(self) -> Bool { @wide_count == long_mark }
 
 pub inline fn Record.size(self) -> Size { narrow_start(@wide_count) + @narrow_count }
 
 pub inline fn Record.wide(self, number: Int) -> Symbol {
-  Symbol(@words[1 + 2 * number]) | (Symbol(@words[2 + 2 * number]) << 16)
+  Symbol(@words[header_size + 2 * number]) | (Symbol(@words[header_size + 2 * number + 1]) << 16)
 }
+
+// The wide symbols, and whatever follows them.
+pub inline fn Record.wide_onward(self) -> [u16] { @words[header_size..] }
 
 // The narrow symbols, and whatever follows them.
 pub inline fn Record.narrow_onward(self) -> [u16] { @words[narrow_start(@wide_count)..] }
@@ -223,16 +231,15 @@ pub inline fn Covers.record(self, basket: Basket) -> Record {
 
 pub fn Covers.has_long_baskets(self) -> Bool { not @long.is_empty() }
 
-pub fn Covers.long_baskets(self) -> List<Basket> {
-  List.filled_by(@long.size, i => Basket(@first_long + i))
+// Returns the most words that writing a new record for one of these baskets can touch.
+pub fn Covers.room_for(self, baskets: [Basket]) -> Size {
+  var widest = 0
+  for basket in baskets { widest = max(widest, @groups[basket / group_size].stride) }
+  widest + 2 * row_size
 }
 
-// The record has to be a long basket's. Most of those are only just long, and are fetched whole.
-pub fn Covers.slots(self, record: Record) -> [Slot] {
-  slots = @long[record.wide(0)][..]
-  for i in 0..min(slots.size, 2 * longest_record) by 5 { slots.prefetch(i) }
-  slots
-}
+// The record has to be a long basket's.
+pub fn Covers.slots(self, record: Record) -> [Slot] { @long[record.wide(0)] }
 
 // How many baskets ahead a record is fetched.
 const lead = 32
@@ -248,8 +255,6 @@ pub inline fn Covers.visit_each(
   edit stage: List<u16>,
   visit: fn(Basket, Record),
 ) {
-  stage.grow_to((min(baskets.size, stage_count) + 1) * record_room, 0)
-  edit words = stage[..]
   @fetch_first(baskets)
   for first in 0..baskets.size by stage_count {
     staged = baskets[first..min(first + stage_count, baskets.size)]
@@ -260,12 +265,13 @@ pub inline fn Covers.visit_each(
     var starts = [u16(0); stage_count], end = 0
     for i, basket in staged {
       (start, stride) = locate(@groups, basket)
-      copy_stride(@words[start..start + stride], edit words[end..end + stride])
+      if stage.size < end + stride + row_size { stage.grow_to(2 * (end + stride + row_size), 0) }
+      copy_stride(@words[start..start + stride], edit stage[end..end + stride])
       starts[i] = u16(end)
       end += stride
     }
 
-    for i, basket in staged { visit(basket, Record.of(words[starts[i]..][..record_room])) }
+    for i, basket in staged { visit(basket, Record.of(stage[starts[i]..])) }
   }
 }
 
@@ -291,7 +297,7 @@ inline fn copy_stride(from: [u16], edit to: [u16]) {
 }
 
 // New records for some baskets, which are in order. The records follow one another, and are padded
-// by `record_room`.
+// by their `room_for`.
 pub data Rewrite { baskets: List<Basket> = [], records: List<u16> = [] }
 
 // This many rewrites of separate ranges are worth sharing among the cores.
@@ -388,11 +394,7 @@ pub fn Covers.set_slots(edit self, basket: Basket, products: [Product], symbol: 
 }
 
 pub fn set_slots(edit slots: [Slot], products: [Product], symbol: Symbol) {
-  var previous = position_of(slots, products[0])
-  for product in products {
-    at = position_of(slots, product)
-    slots[at] = Slot { product, symbol, back: u32(at - replace(edit previous, at)) }
-  }
+  for product in products { slots[position_of(slots, product)].symbol = symbol }
 }
 
 // Returns the symbol that covers a product, if the long basket has it.
@@ -402,6 +404,6 @@ pub inline fn owner_of(slots: [Slot], product: Product) -> Symbol? {
 }
 
 // Returns where the product is in a long basket, or else where it would go.
-pub inline fn position_of(slots: [Slot], product: Product) -> Int {
+inline fn position_of(slots: [Slot], product: Product) -> Int {
   slots.partition_point(slot => slot.product < product)
 }

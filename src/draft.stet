@@ -128,11 +128,6 @@ pub fn Draft.likely_users(self, symbol: Symbol) -> List<Basket> {
   if symbol < @bundles.product_count { @holders.of_all([symbol]) } else { @users_of(symbol) }
 }
 
-// Returns the long ones among `likely_users`.
-pub fn Draft.long_likely_users(self, symbol: Symbol) -> List<Basket> {
-  @holders.of_all_among(@bundles.members(symbol), @covers.long_baskets())
-}
-
 // Returns a basket's products in order, each with the symbol that covers it.
 pub fn Draft.slots(self, basket: Basket) -> List<Slot> {
   record = @covers.record(basket)

@@ -135,13 +135,14 @@ fn Draft.expect_real_count(self, training: Baskets) {
 // Each product is bundled with the next, so freeing one of a long basket's moves all of its pairs.
 test "a merge that changes every bundle of a long basket is counted exactly" {
   set_time_limit(120s)
-  names = List.filled_by(2 * covers.longest_record + 20, i => "p{i.zero_pad(3)}")
-  var text = "a, b, {names.join(", ")}\n" + "a, b, p000\n".repeat(40)
+  names = List.filled_by(2 * recount.short_list + 20, i => "p{i.zero_pad(3)}")
+  padding = List.filled_by(each(0, covers.longest_record), i => ", z{i}").join("")
+  var text = "a, b, {names.join(", ")}{padding}\n" + "a, b, p000\n".repeat(40)
   for i in 1..names.size { text.add("{names[i - 1]}, {names[i]}\n".repeat(12)) }
 
   training = basket_text.parse(text)
   var draft = Draft.new(training)
-  for product in 3..training.names.size {
+  for product in 3..2 + names.size {
     expect draft.merge(Symbol(product - 1), Symbol(product)) is not none
   }
 

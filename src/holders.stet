@@ -136,7 +136,7 @@ pub fn Holders.candidates(self, products: [Product]) -> List<Basket> {
 }
 
 // Returns those of some baskets, which are in order, that hold all of these products.
-pub fn Holders.of_all_among(self, products: [Product], take ones: List<Basket>) -> List<Basket> {
+fn Holders.of_all_among(self, products: [Product], take ones: List<Basket>) -> List<Basket> {
   for product in products {
     if ones.is_empty() { break }
     match @sets[product] {

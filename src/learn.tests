@@ -90,7 +90,7 @@ test "and in a made-up shop" {
   expect hurried.saved_bits < learn(all).saved_bits
 }
 
-test "and in baskets that are longer than a symbol can see" {
+test "and in baskets of over a hundred products" {
   set_time_limit(120s)
   var rng = random.new(each(1, 2)), text = ""
   for basket in 0..120 {
@@ -106,10 +106,16 @@ test "and in baskets that are longer than a symbol can see" {
   expect learn(all) == plain.learned(all)
 }
 
-// Returns baskets of `size` products, every other one of which has both of the first two names.
-fn with_planted_pair(names: [Text], count: Size, size: Size, edit rng: random.Rng) -> Baskets {
+// Returns baskets of `size` products, one in `spacing` of which has both of the first two names.
+fn with_planted_pair(
+  names: [Text],
+  count: Size,
+  size: Size,
+  spacing: Size,
+  edit rng: random.Rng,
+) -> Baskets {
   lines = List.filled_by(count, basket => {
-    planted = names[..2 * (basket % 2)]
+    planted = names[..2 * Int(basket % spacing == 0)]
     (planted.list() + rng.sample(names[2..], size - planted.size)).join(",") + "\n"
   })
 
@@ -123,10 +129,13 @@ test "a pair that saves much is found in baskets of up to 1,000 products, whatev
   (first, second) = each((0, 1), (0, names.size - 1), (size, 6 * size))
   names.swap(0, first)
   names.swap(1, second)
-  all = with_planted_pair(names, 200, size, edit rng)
-  expect learn(all).bundles.any(bundle => {
-    names_of(all, bundle) == names[..2].sorted() and bundle.usage == 100
-  })
+  spacing = each(1, 2, 4)
+  all = with_planted_pair(names, 120, size, spacing, edit rng)
+
+  // In so small a file, the pair may also pay with a third product that it meets by chance.
+  together =
+    learn(all).bundles.filter(bundle => Set.of(names_of(all, bundle)).has_all(Set.of(names[..2])))
+  expect together.sum(bundle => bundle.usage) == 120 / spacing
 }
 
 test "a basket of over 1,000 products teaches no bundle, but uses those that others teach" {

@@ -171,9 +171,8 @@ fn Model.merge_round(edit self, active: [Int], edit rejections: Map<(Int, Int), 
 fn Model.best_partners(self, symbol: Int, rejections: Map<(Int, Int), Int>) -> List<Proposal> {
   var tally = Map<Int, Int>()
   for cover in @covers {
-    if cover.size > 1000 { continue }
-    at = cover.find(symbol) else continue
-    for other in Set.of(cover[max(at - 128, 0)..min(at + 128, cover.size)]) {
+    if cover.size > 1000 or not cover.has(symbol) { continue }
+    for other in Set.of(cover) {
       if other != symbol { tally.increment(other) }
     }
   }
@@ -187,7 +186,7 @@ fn Model.best_partners(self, symbol: Int, rejections: Map<(Int, Int), Int>) -> L
     is_habit = F64(together) > 2.0 * by_chance and surprise > 30.0
     (first, second) = (min(symbol, other), max(symbol, other))
     gain = @estimated_gain(first, second, together, total_usage)
-    large_gain = 0.001 * F64(@bits)
+    large_gain = min(0.001 * F64(@bits), 2.0 * F64(@covers.size))
     is_promising = if is_habit {
       gain > 0.0
     } else {

@@ -7,7 +7,7 @@ import ./draft { Draft }
 import ./effort { Manner }
 import ./fields
 import ./rows { Row }
-import ./tally { Partner, Sieve, Tally, in_reach, most_baskets, sift_totals }
+import ./tally { Partner, Sieve, Tally, most_baskets, sift_totals }
 
 // The lower symbol comes first.
 pub type Pair = (Symbol, Symbol)
@@ -27,6 +27,10 @@ const product_partners = 4
 const least_lift = 2.0
 const least_surprise = 30.0
 const large_gain_share = 0.001
+
+// In long baskets even a pair that's in all of them is a small share, so this many bits a basket
+// are a large gain too.
+const large_gain_per_basket = 2.0
 
 // About how many baskets a thread visits at a time.
 const share_size = 1 << 15
@@ -73,7 +77,10 @@ pub fn Proposer.propose(
     rejections: @rejections,
     manner,
     total_usage,
-    large_gain: large_gain_share * F64(draft.ledger.bits),
+    large_gain: min(
+      large_gain_share * F64(draft.ledger.bits),
+      large_gain_per_basket * F64(draft.covers.count()),
+    ),
     usages: List.filled_by(symbol_count.round_up(32), symbol => F32(draft.ledger.usage(symbol))),
     rows: @rows,
   }
@@ -105,21 +112,23 @@ fn Proposer.update_rows(edit self, edit draft: Draft, active: [Symbol], total_us
       symbol => draft.ledger.usage(symbol) >= least and @rows.all(row => row.symbol != symbol)
     )
     @rows.append(parallel.map(popular, symbol => {
-      var row = Row { symbol, counts: List.filled(size, u32(0)) }, tally = Tally.new(size)
-      add_to_row(draft, draft.likely_users(symbol), with_long: false, edit tally, edit row)
-      row
+      var tally = Tally.new(size)
+      counted_row(draft, symbol, draft.likely_users(symbol), edit tally)
     }))
   }
 
   if not @rows.is_empty() { draft.start_journal() }
 }
 
-fn add_to_row(draft: Draft, baskets: [Basket], with_long: Bool, edit tally: Tally, edit row: Row) {
+fn counted_row(draft: Draft, symbol: Symbol, baskets: [Basket], edit tally: Tally) -> Row {
+  var row = Row { symbol, counts: List.filled(draft.bundles.symbol_count().round_up(32), u32(0)) }
   for some_baskets in baskets.chunks(most_baskets) {
-    tally.add(row.symbol, some_baskets, draft.covers, draft.bundles, with_long)
+    tally.add(symbol, some_baskets, draft.covers, draft.bundles)
     row.total += tally.total
     tally.move_to(edit row.counts)
   }
+
+  row
 }
 
 // Deals out the symbols that could have a partner, so that each share is worth its own Tally.
@@ -180,31 +189,19 @@ fn Round.best_partners(self, symbol: Symbol, edit tally: Tally) -> List<Proposal
 // Returns the partners that could be worth proposing, and the sum of all the partners' counts.
 fn Round.count_partners(self, symbol: Symbol, edit tally: Tally) -> (List<Partner>, Int) {
   usage = @draft.ledger.usage(symbol)
-  if @rows.first_where(row => row.symbol == symbol) is some(kept) {
-    return @finish_row(kept, @draft.long_likely_users(symbol), edit tally)
-  }
+  if @rows.first_where(row => row.symbol == symbol) is some(kept) { return @sift_row(kept) }
 
   baskets = @draft.likely_users(symbol)
   if baskets.size > most_baskets {
-    return @finish_row(
-      Row { symbol, counts: List.filled(@usages.size, u32(0)) },
-      baskets,
-      edit tally,
-    )
+    return @sift_row(counted_row(@draft, symbol, baskets, edit tally))
   }
 
-  tally.add(symbol, baskets, @draft.covers, @draft.bundles, with_long: true)
+  tally.add(symbol, baskets, @draft.covers, @draft.bundles)
   met = tally.total - tally.count_of(symbol)
   (tally.sift(@sieve(met, usage)), met)
 }
 
-fn Round.finish_row(
-  self,
-  take row: Row,
-  baskets: [Basket],
-  edit tally: Tally,
-) -> (List<Partner>, Int) {
-  add_to_row(@draft, baskets, with_long: true, edit tally, edit row)
+fn Round.sift_row(self, row: Row) -> (List<Partner>, Int) {
   usage = @draft.ledger.usage(row.symbol)
   met = row.total - row.counts[row.symbol]
   (sift_totals(row.counts, @sieve(met, usage)), met)
@@ -229,6 +226,9 @@ fn Round.sieve(self, met: Int, usage: Int) -> Sieve {
   }
 }
 
+// A record of more words than this is likely to have a tied partner, and slow to search for one.
+const longest_sifted = 256
+
 // Cuts a sorted list of proposals to `count`. Of partners that tie for the last place, it keeps
 // those that the symbol meets first.
 fn Round.keep_first_few(self, symbol: Symbol, count: Size, edit best: List<Proposal>) {
@@ -246,12 +246,15 @@ fn Round.keep_first_few(self, symbol: Symbol, count: Size, edit best: List<Propo
   covers = @draft.covers
   var meetings = List<Basket>(), stage = List<u16>()
   covers.visit_each(@draft.likely_users(symbol), edit stage, (basket, record) => {
-    if record.is_long() or record.has_any(other => tied.has(other)) { meetings.push(basket) }
+    if not record.is_long()
+        and record.has(symbol, covers.narrow_count)
+        and (record.size() > longest_sifted or record.has_any(other => tied.has(other))) {
+      meetings.push(basket)
+    }
   })
 
   for basket in meetings.sorted_by(basket => covers.place_of(basket)) {
-    slots = @draft.slots(basket)
-    for slot in in_reach(symbol, slots, @draft.bundles) {
+    for slot in @draft.slots(basket) {
       best.push(tied.swap_remove(slot.symbol) else continue)
       if best.size == count { return }
     }

@@ -38,7 +38,7 @@ test "a pair is beyond chance only if it's both twice as common and surprising" 
 
 test "rows that are kept up to date give the same proposals as counting again" {
   set_time_limit(120s)
-  long_line = List.filled_by(150, i => "a{i}, ").join("") + "milk, pasta, parmesan\n"
+  long_line = List.filled_by(each(150, 1000), i => "a{i}, ").join("") + "milk, pasta, parmesan\n"
   training =
     basket_text.parse(samples.text_of(made_up.generate(1500, 100, 1)) + long_line.repeat(3))
   var draft = Draft.new(training), keeper = Proposer.new(least_popular: 1), merges = 0

@@ -79,6 +79,7 @@ pub simd fn Recounter.merge(
   simd512.enable()
   edit work = scratch.work
   var outcome = Outcome {}, end: Size = 0, blockers = Blockers {}
+  room = @covers.room_for(baskets)
   outcome.rewrite.baskets.reserve(baskets.size)
   @covers.visit_each(baskets, edit scratch.stage, (basket, record) => {
     if record.is_long() { return @merge_long(merge, basket, edit work, edit outcome) }
@@ -88,8 +89,8 @@ pub simd fn Recounter.merge(
       if not @holds_merge(merge, record, halves, work.rest) { return }
     }
 
-    if outcome.rewrite.records.size < end + covers.record_room {
-      outcome.rewrite.records.grow_to(end + covers.record_room + 16 * baskets.size, 0)
+    if outcome.rewrite.records.size < end + room {
+      outcome.rewrite.records.grow_to(end + room + 16 * baskets.size, 0)
     }
 
     edit out = outcome.rewrite.records[end..]
@@ -133,7 +134,7 @@ pub simd fn Recounter.merge(
     end += Record.of(out).size()
   })
 
-  outcome.rewrite.records.truncate(end + covers.record_room)
+  outcome.rewrite.records.truncate(end + room)
   outcome.add_up(@bundles.product_count)
   for i, half in merge.halves {
     if half >= @bundles.product_count {
@@ -247,7 +248,7 @@ inline fn write_without(
     }
   }
 
-  out[0] = covers.header(narrow, wide)
+  covers.write_header(narrow, wide, edit out)
 }
 
 inline fn Recounter.displace(self, symbol: Symbol, merge: Merge, edit rest: Remainder) {
@@ -304,10 +305,13 @@ inline fn Recounter.repair_record(
     wide += 1
   }
 
-  out[0] = covers.header(rest.singles.size, wide)
+  covers.write_header(rest.singles.size, wide, edit out)
   edit singles = out[covers.narrow_start(wide)..][..rest.singles.size]
   for i, product in rest.singles { singles[i] = u16(product) }
 }
+
+// It's quicker to search a list than to make a set, if it's no longer than this.
+pub const short_list = 128
 
 // A bundle that was released and then chosen again hasn't moved. Few are released, unless a basket
 // is long.
@@ -317,7 +321,7 @@ inline fn note_moves(
   edit released: List<Symbol>,
   edit moves: List<Move>,
 ) {
-  if released.size > covers.longest_record {
+  if released.size > short_list {
     (gained, lost) = (Set.of(chosen), Set.of(released))
     for bundle in gained.difference(lost) { moves.push(Move { basket, bundle, is_gain: true }) }
     for bundle in lost.difference(gained) { moves.push(Move { basket, bundle, is_gain: false }) }
@@ -347,6 +351,7 @@ pub simd fn Recounter.prune(
   members = @bundles.members(bundle)
   rank = rank_of(bundle, members.size)
   var outcome = Outcome {}, end: Size = 0
+  room = @covers.room_for(baskets)
   @covers.visit_each(baskets, edit scratch.stage, (basket, record) => {
     work.rest.released.clear()
     work.rest.freed.clear()
@@ -355,8 +360,8 @@ pub simd fn Recounter.prune(
       return @repair_long(basket, rank, [bundle], edit work, edit outcome)
     }
 
-    if outcome.rewrite.records.size < end + covers.record_room {
-      outcome.rewrite.records.grow_to(end + covers.record_room + 8 * baskets.size, 0)
+    if outcome.rewrite.records.size < end + room {
+      outcome.rewrite.records.grow_to(end + room + 8 * baskets.size, 0)
     }
 
     edit out = outcome.rewrite.records[end..]

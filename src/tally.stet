@@ -2,15 +2,7 @@
 import masks
 import cpu/simd512
 import ./bundles { Bundles, Symbol }
-import ./covers { Basket, Covers, Slot, copy_rows, position_of }
-
-// A symbol looks this many products to each side of itself, which covers any basket that has a
-// record, and keeps a huge one from taking the square of its size.
-pub const reach = covers.longest_record
-
-// A longer basket uses bundles and counts toward their worth, but none is proposed from it. Its
-// products meet so many others that a few such baskets would give every pair a try.
-const longest_counted = 1000
+import ./covers { Basket, Covers, copy_rows }
 
 // `together` is how many baskets use both symbols.
 pub data Partner { symbol: Symbol, together: Int }
@@ -43,29 +35,17 @@ pub fn Tally.new(symbol_count: Size) -> Tally {
 
 pub fn Tally.count_of(self, symbol: Symbol) -> Int { @counts[symbol] }
 
-// Counts those of the baskets that use the symbol. Long ones are left out unless `with_long` is
-// set.
-pub simd fn Tally.add(
-  edit self,
-  symbol: Symbol,
-  baskets: [Basket],
-  all: Covers,
-  bundles: Bundles,
-  with_long: Bool,
-) {
+// Counts those of the baskets that use the symbol, apart from long ones.
+pub simd fn Tally.add(edit self, symbol: Symbol, baskets: [Basket], all: Covers, bundles: Bundles) {
   simd512.enable()
   is_bundle = symbol >= bundles.product_count
   var stage = @stage.take()
   @make_room()
   all.visit_each(baskets, edit stage, (_, record) => {
-    if record.is_long() {
-      if with_long { @add_long(symbol, all.slots(record), bundles) }
-      return
-    }
-
+    if record.is_long() { return }
     is_user = Int(is_bundle or record.has(symbol, all.narrow_count))
     copy_rows(record.narrow_onward(), record.narrow_count, edit @narrow.words[@narrow.end..])
-    copy_rows(record.words[1..], 2 * Int(record.wide_count), edit @wide.words[@wide.end..])
+    copy_rows(record.wide_onward(), 2 * Int(record.wide_count), edit @wide.words[@wide.end..])
     @narrow.end += is_user * record.narrow_count
     @wide.end += is_user * 2 * record.wide_count
     if @narrow.end - @narrow.counted + @wide.end - @wide.counted >= run_size { @count_run() }
@@ -76,7 +56,7 @@ pub simd fn Tally.add(
 }
 
 inline fn Tally.make_room(edit self) {
-  room = run_size + covers.record_room + 4 * reach
+  room = run_size + 2 * covers.longest_record + 2 * covers.row_size
   if @narrow.words.size < @narrow.end + room { @narrow.words.grow_to(2 * (@narrow.end + room), 0) }
   if @wide.words.size < @wide.end + room { @wide.words.grow_to(2 * (@wide.end + room), 0) }
 }
@@ -100,29 +80,6 @@ fn Tally.count_run(edit self) {
 inline fn wide_at(pairs: [u16], number: Int) -> Symbol {
   Symbol(pairs[2 * number]) | (Symbol(pairs[2 * number + 1]) << 16)
 }
-
-fn Tally.add_long(edit self, symbol: Symbol, slots: [Slot], bundles: Bundles) {
-  var end = @wide.end
-  edit words = @wide.words[..]
-  for i, slot in in_reach(symbol, slots, bundles) {
-    words[end] = u16.wrap(slot.symbol)
-    words[end + 1] = u16(slot.symbol >> 16)
-    end += 2 * Int(is_first_seen(i, slot))
-  }
-
-  @wide.end = end
-  @count_run()
-}
-
-// Returns the slots that a symbol can see in a basket, or none of them if it isn't used there.
-pub inline fn in_reach(symbol: Symbol, slots: [Slot], bundles: Bundles) -> [Slot] {
-  at = position_of(slots, bundles.members(symbol)[0])
-  if slots.size > longest_counted or slots.get(at)?.symbol != symbol { return slots[..0] }
-  slots[max(at - reach, 0)..min(at + reach, slots.size)]
-}
-
-// Whether the slot at `i` in some run of slots is the first there to have its symbol.
-pub inline fn is_first_seen(i: Int, slot: Slot) -> Bool { (slot.back == 0) | (slot.back > i) }
 
 // Which partners are worth a closer look. A partner needs `least` baskets, and then either
 // `plenty`, or well over `rate` times its usage.
