@@ -3,6 +3,7 @@
 import parallel
 import ./basket_set { BasketSet }
 import ./baskets { Baskets }
+import ./batch { Product }
 import ./bundles { Bundles, Symbol }
 import ./index { Index }
 import ./covers { Basket, Covers, Journal, Rewrite, Slot, set_slots }
@@ -148,14 +149,14 @@ pub fn Draft.settle(edit self) {
   })
 }
 
-// Returns the bundle of two symbols' products, which can't overlap.
-pub fn Draft.merge_of(self, first: Symbol, second: Symbol) -> Merge {
-  members = (@bundles.members(first).list() + @bundles.members(second)).sorted()
+// Returns the bundle of two symbols' products and any others, which can't overlap.
+pub fn Draft.merge_of(self, first: Symbol, second: Symbol, others: [Product] = []) -> Merge {
+  members = (@bundles.members(first).list() + @bundles.members(second) + others).sorted()
   Merge { halves: [first, second], members }
 }
 
-pub fn Draft.trial(self, first: Symbol, second: Symbol) -> Trial {
-  Trial.new(@merge_of(first, second), @holders)
+pub fn Draft.trial(self, first: Symbol, second: Symbol, others: [Product] = []) -> Trial {
+  Trial.new(@merge_of(first, second, others), @holders)
 }
 
 // A part of one trial's early baskets.

@@ -32,8 +32,8 @@ fn Draft.lists(self, without: Symbol? = none) -> List<List<Product>> {
   @chosen().filter(symbol => symbol != without).map(symbol => @bundles.members(symbol).list())
 }
 
-fn Draft.merge(edit self, first: Symbol, second: Symbol) -> Symbol? {
-  var trial = @trial(first, second)
+fn Draft.merge(edit self, first: Symbol, second: Symbol, others: [Product] = []) -> Symbol? {
+  var trial = @trial(first, second, others)
   @try_merge(edit trial)
 }
 
@@ -80,8 +80,11 @@ test "each merge and prune is decided as a full recount of the written bits woul
       expect draft.try_prune(bundle) == (after <= before)
     } else if rng.sample(symbols, 2) is [first, second] {
       members = draft.bundles.members(first).list() + draft.bundles.members(second)
-      after = written_bits(training, draft.lists() + [members.sorted()])
-      expect (draft.merge(first, second) is not none) == (after < before)
+      others = List
+        .filled_by(training.names.size, product => Product(product))
+        .filter(product => not members.has(product) and rng.chance(0.15))
+      after = written_bits(training, draft.lists() + [(members + others).sorted()])
+      expect (draft.merge(first, second, others) is not none) == (after < before)
     }
 
     draft.expect_plain_covers(training)
@@ -197,6 +200,18 @@ test "so is a large merge that breaks up another bundle" {
   }
 
   draft.expect_real_count(training)
+}
+
+test "a merge of many products is counted exactly, even if their numbers need two words" {
+  set_time_limit(120s)
+  padding = List.filled_by(each(1, 0xffff), i => "b{i}\n").join("")
+  training = basket_text.parse("a, x, y, z\n".repeat(50) + "a, x, y\nx, y, z\n" + padding)
+  last = Product(training.names.size - 1)
+  var draft = Draft.new(training)
+  expect draft.merge(0, last - 2, [last - 1, last]) == last + 1
+  expect [0, last - 2, last - 1, last, last + 1].map(symbol => draft.ledger.usage(symbol))
+    == [1, 2, 2, 1, 50]
+  expect draft.users_of(last + 1).all(basket => draft.slots(basket).all(slot => slot.symbol > last))
 }
 
 test "a bundle's worth stays right as other bundles come and go" (seed: Int) {

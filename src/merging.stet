@@ -62,7 +62,7 @@ fn try_all(
       if is_outdated(proposal, draft, effort.manner) {
         none
       } else {
-        some(draft.merge_of(proposal.pair.0, proposal.pair.1))
+        some(draft.merge_of(proposal.pair.0, proposal.pair.1, proposal.others))
       }
     })
 
@@ -104,7 +104,7 @@ fn decide(
     // A proposal that seemed outdated has claimed no baskets, so it may change any of those that
     // the rest of the group has recounted.
     if trials[i] is none {
-      trials[i] = draft.trial(proposal.pair.0, proposal.pair.1)
+      trials[i] = draft.trial(proposal.pair.0, proposal.pair.1, proposal.others)
       is_spoiled = true
     }
 

@@ -1,5 +1,6 @@
 // Finds pairs of symbols that look worth merging. These are only estimates, and a Draft decides.
 import parallel
+import ./batch { Product }
 import ./bundles { Symbol }
 import ./code_table
 import ./covers { Basket }
@@ -13,7 +14,8 @@ import ./tally { Partner, Sieve, Tally, most_baskets, sift_totals }
 pub type Pair = (Symbol, Symbol)
 
 // `together` is how many baskets use both symbols, and `gain` is about how many bits a merge saves.
-pub data Proposal { pair: Pair, together: Int, gain: F64 }
+// The merge may take in some other products too.
+pub data Proposal { pair: Pair, others: List<Product> = [], together: Int, gain: F64 }
 
 // The pairs that were turned down, and how many baskets used each at the time.
 type Rejections = Map<Pair, Int>
@@ -58,7 +60,7 @@ pub fn Proposer.new(least_popular: Int = default_least_popular) -> Proposer {
 
 // The pair isn't proposed again until more baskets use it.
 pub fn Proposer.reject(edit self, proposal: Proposal) {
-  @rejections[proposal.pair] = proposal.together
+  if proposal.others.is_empty() { @rejections[proposal.pair] = proposal.together }
 }
 
 // Returns the best partners of each of these symbols, with the most promising first.

@@ -39,7 +39,7 @@ pub fn Outcome.add_up(edit self, product_count: Size) {
   }
 }
 
-// A bundle that's made of two symbols' products.
+// A bundle that's made of two symbols' products, and perhaps some others.
 pub data Merge { halves: [Symbol; 2], members: List<Product> }
 
 // The parts of a draft that a recount reads.
@@ -80,11 +80,13 @@ pub simd fn Recounter.merge(
   edit work = scratch.work
   var outcome = Outcome {}, end: Size = 0, blockers = Blockers {}
   room = @covers.room_for(baskets)
+  is_pair = merge.halves.sum(half => @bundles.size_of(half)) == merge.members.size
   outcome.rewrite.baskets.reserve(baskets.size)
   @covers.visit_each(baskets, edit scratch.stage, (basket, record) => {
     if record.is_long() { return @merge_long(merge, basket, edit work, edit outcome) }
     halves = @find_halves(merge, record, blockers) else return
-    if halves != both_halves {
+    is_just_halves = is_pair & (halves == both_halves)
+    if not is_just_halves {
       if not @displace_others(merge, record, edit blockers, edit work.rest) { return }
       if not @holds_merge(merge, record, halves, work.rest) { return }
     }
@@ -100,7 +102,7 @@ pub simd fn Recounter.merge(
       }
     }
 
-    if halves == both_halves {
+    if is_just_halves {
       write_without(
         record,
         symbol => (symbol == merge.halves[0]) | (symbol == merge.halves[1]),
