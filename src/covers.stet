@@ -126,6 +126,13 @@ pub fn Covers.place_of(self, basket: Basket) -> Int {
   @places[@groups[basket / group_size].first + basket % group_size]
 }
 
+// Returns how many products a basket has, if there are no bundles yet.
+pub inline fn Covers.first_size(self, basket: Basket) -> Int {
+  if basket % group_size >= @groups[basket / group_size].count { return 0 }
+  record = @record(basket)
+  if record.is_long() { @slots(record).size } else { Int(record.narrow_count) + record.wide_count }
+}
+
 // Visits a basket's products, in no order, if there are no bundles yet. An unused number has none.
 pub inline fn Covers.each_product(self, basket: Basket, visit: fn(Product)) {
   if basket % group_size >= @groups[basket / group_size].count { return }

@@ -7,7 +7,7 @@ import ./bundles { Symbol }
 import ./code_table { CodeTable }
 import ./draft { Draft }
 import ./effort { Effort, budget_for }
-import ./merging { merge_round }
+import ./merging { merge_lists, merge_round }
 import ./proposals { Proposer }
 import ./pruning { prune_all }
 import ./scales { Scales, Verdict }
@@ -45,6 +45,7 @@ fn learn_with(training: Baskets, allowed: Effort, pace: Int) -> Learned {
 
   // The symbols that may have a partner worth trying.
   var active = List.filled_by(training.names.size, product => Symbol(product))
+  active.append(merge_lists(edit draft, edit proposer, edit effort, pace))
   loop {
     while effort.may_merge and not active.is_empty() {
       active = merge_round(edit draft, active, edit proposer, edit effort, pace)

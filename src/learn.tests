@@ -3,6 +3,7 @@ import ./basket_text
 import ./made_up
 import ./packed
 import ./plain
+import ./regulars
 import ./samples { Receipt, as_scanned }
 
 fn packed_size(all: Baskets, chosen: [Bundle]) -> Int {
@@ -88,6 +89,24 @@ test "and in a made-up shop" {
   hurried = learn_with(all, Effort.new(patience: 0), merging.default_pace)
   expect hurried == plain.learned(all, hurries: true)
   expect hurried.saved_bits < learn(all).saved_bits
+}
+
+test "and among regulars, whose lists overlap" {
+  set_time_limit(120s)
+  var rng = random.new(each(1, 2)), text = ""
+  (names, kept) = (List.filled_by(80, i => "p{i}"), each(0.85, 1.0))
+  for _ in 0..5 {
+    usual = rng.sample(names, 24)
+    for _ in 0..50 {
+      text.add((usual.filter(_ => rng.chance(kept)) + rng.sample(names, 1)).join(",") + "\n")
+    }
+  }
+
+  all = basket_text.parse(text)
+  expect not regulars.propose(Draft.new(all)).is_empty()
+  learned = learn(all)
+  expect learned == plain.learned(all)
+  expect_real_savings(all, learned)
 }
 
 test "and in baskets of over a hundred products" {

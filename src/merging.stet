@@ -9,12 +9,29 @@ import ./effort { Effort, Manner }
 import ./holders { Holders }
 import ./proposals { Proposal, Proposer }
 import ./recount { Merge }
+import ./regulars
 
 // About how many baskets are recounted at a time.
 pub const default_pace = 1 << 14
 
 // Even a proposal with few baskets takes as long as this many would.
 const least_work = 32
+
+// Tries the bundles on the regulars' lists, before any others, and returns those that were
+// accepted.
+pub fn merge_lists(
+  edit draft: Draft,
+  edit proposer: Proposer,
+  edit effort: Effort,
+  pace: Int,
+) -> List<Symbol> {
+  claim draft.ledger.bits <= old draft.ledger.bits
+
+  proposals = regulars.propose(draft)
+  accepted = try_all(edit draft, proposals, edit proposer, edit effort, pace)
+  draft.settle()
+  accepted
+}
 
 // Tries each proposal once, in order, and returns the symbols to look at again.
 pub fn merge_round(

@@ -1,10 +1,13 @@
 // The learner as plainly as it can be written, for the fast one to be compared with. It keeps no
-// index or cache, and builds a whole Huffman code to price each change.
+// index or cache, and builds a whole Huffman code to price each change. Only the proposals from
+// the regulars' lists are the fast one's.
 import ./baskets { Baskets }
 import ./batch { Product }
 import ./code_table { CodeTable }
+import ./draft { Draft }
 import ./learn { Bundle, Learned }
 import ./prefix_code
+import ./regulars
 import ./samples
 
 // `members` has each symbol's products, and `order` the bundles in use, as the cover tries them.
@@ -20,13 +23,26 @@ data Model {
   is_hurried: Bool = false,
 }
 
-data Proposal { first: Int, second: Int, together: Int, gain: F64 }
+data Proposal { first: Int, second: Int, others: List<Product> = [], together: Int, gain: F64 }
 
 // If it `hurries`, only the first round is thorough.
 pub fn learned(training: Baskets, hurries: Bool = false) -> Learned {
   var model = Model.of(training), rejections = Map<(Int, Int), Int>(), safe = Set<Int>()
   plain_bits = model.bits
   var active = List.filled_by(model.product_count, product => product), may_merge = true
+  for listed in regulars.propose(Draft.new(training)) {
+    (first, second) = listed.pair
+    proposal = Proposal {
+      first,
+      second,
+      others: listed.others,
+      together: listed.together,
+      gain: 0.0,
+    }
+
+    if model.try_merge(proposal, edit rejections) is some(merged) { active.push(merged) }
+  }
+
   loop {
     while may_merge and not active.is_empty() {
       before = model.bits
@@ -150,22 +166,27 @@ fn Model.merge_round(edit self, active: [Int], edit rejections: Map<(Int, Int), 
   proposals.sort_by(proposal => (-proposal.gain, proposal.first, proposal.second))
   proposals.dedup_by(proposal => (proposal.first, proposal.second))
   for proposal in proposals {
-    Proposal { first, second, together, .. } = proposal
-    next.push_unique(first)
-    next.push_unique(second)
-    left = min(@usages[first], @usages[second])
-    if 2 * left < together or @is_hurried and 10 * left < 9 * together { continue }
-
-    merged = @with_bundle((@members[first] + @members[second]).sorted())
-    if @bits - merged.bits > @margin() {
-      next.push(@members.size)
-      self = merged
-    } else {
-      rejections[(first, second)] = together
-    }
+    next.push_unique(proposal.first)
+    next.push_unique(proposal.second)
+    if @try_merge(proposal, edit rejections) is some(merged) { next.push(merged) }
   }
 
   next
+}
+
+fn Model.try_merge(edit self, proposal: Proposal, edit rejections: Map<(Int, Int), Int>) -> Int? {
+  Proposal { first, second, others, together, .. } = proposal
+  left = min(@usages[first], @usages[second])
+  if 2 * left < together or @is_hurried and 10 * left < 9 * together { return none }
+
+  merged = @with_bundle((@members[first] + @members[second] + others).sorted())
+  if @bits - merged.bits > @margin() {
+    self = merged
+    return @members.size - 1
+  }
+
+  if others.is_empty() { rejections[(first, second)] = together }
+  none
 }
 
 fn Model.best_partners(self, symbol: Int, rejections: Map<(Int, Int), Int>) -> List<Proposal> {

@@ -26,7 +26,7 @@ const product_partners = 4
 // Any two products that meet often enough save a little as a bundle, even if they meet by chance,
 // since one code says nothing about their order. Such pairs are many and slow to try. So a pair has
 // to meet clearly more often than chance would have it, or else promise a large share of the file.
-const least_lift = 2.0
+pub const least_lift = 2.0
 const least_surprise = 30.0
 const large_gain_share = 0.001
 
