@@ -33,6 +33,17 @@ expect_quick 2000000 40000 50 5
 expect_quick 3000000 60000 85 1
 expect_quick 5000000 40000 80 2
 
+# Nor on how long their lists are, or how few products the shop has.
+expect_quick 3000000 1000 70 1 25 200
+expect_quick 3000000 300 60 1 25 100
+expect_quick 5000000 40000 90 2 40
+for households in 200 1000 20000 1000000; do expect_quick 2000000 $households 90 2 100; done
+timed train baskets -o table
+expect_quick 2000000 20000 60 10 130
+expect_quick 2000000 20000 90 2 150
+expect_quick 100000 100 95 0 400
+expect_quick 2000 1 95 0 1000
+
 # Learning hurries here too, and the file and the report are the same on any number of cores.
 ./households 500000 10000 90 0 > baskets
 for cores in 4 1 3 7; do
