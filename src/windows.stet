@@ -18,25 +18,47 @@ pub type Windows { windows: List<Window>, leaf_count: Int }
 // A window reaches this fraction of its weight to each side of its boundary, or more if it must.
 const first_margin = 2048
 
-// The deepest window is the first whose boundary is no heavier than this.
+// The deepest window is the first whose boundary is no heavier than this, or a few times this.
 const light_weight = 8
 
 // Puts the windows around the boundaries of the tree that has these leaves and nodes.
 pub fn Windows.new(leaves: [Run], nodes: [Nodes]) -> Windows {
   boundaries = huffman.boundaries(nodes)
+  var best = Windows.narrowest(leaves, boundaries, light_weight), light = 4 * light_weight
+
+  // A gap among the light leaves widens every window, unless the deepest one reaches past it. That
+  // one then has all the leaves up to `light`, so it's only tried while those are few.
+  var work = best.work_among(leaves)
+  while light < (leaves.last()?.weight else 0)
+      and 4 * leaves.partition_point(run => run.weight <= light) < work {
+    other = Windows.narrowest(leaves, boundaries, light)
+    if other.work_among(leaves) < work { (work, best) = (other.work_among(leaves), other) }
+    light *= 4
+  }
+
+  best
+}
+
+// Windows that give no price leave all the leaves to be gone through.
+fn Windows.work_among(self, leaves: [Run]) -> Int {
+  @size() + if @bits_after([]) is none { leaves.size } else { 0 }
+}
+
+// Returns the narrowest windows that give a price, with the deepest at about `light`.
+fn Windows.narrowest(leaves: [Run], boundaries: [Boundary], light: Int) -> Windows {
+  deepest = boundaries.find_where(boundary => boundary.below <= light) else boundaries.size - 1
+  used = boundaries[..deepest + 1]
   var margin = first_margin
-  while margin > 1 and Windows.around(leaves, boundaries, 2 * margin).bits_after([]) is none {
+  while margin > 1 and Windows.around(leaves, used, 2 * margin).bits_after([]) is none {
     margin /= 2
   }
 
-  Windows.around(leaves, boundaries, margin)
+  Windows.around(leaves, used, margin)
 }
 
 fn Windows.around(leaves: [Run], boundaries: [Boundary], margin: Int) -> Windows {
-  deepest =
-    boundaries.find_where(boundary => boundary.below <= light_weight) else boundaries.size - 1
   var windows = List<Window>(), passed = 0, lighter = 0, lighter_weight = 0
-  for depth in reverse 0..=deepest {
+  for depth in reverse 0..boundaries.size {
     Boundary { below, above, .. } = boundaries[depth]
 
     // Nothing is known of the pairs that weigh over twice the last window's `high`.
@@ -58,6 +80,9 @@ fn Windows.around(leaves: [Run], boundaries: [Boundary], margin: Int) -> Windows
 
   Windows { windows, leaf_count: leaves.sum(run => run.count) }
 }
+
+// Returns how many runs of leaves a price has to go through.
+pub fn Windows.size(self) -> Size { @windows.sum(window => window.leaves.size) }
 
 // Makes some edits, which are in order of weight.
 pub fn Windows.apply(edit self, edits: [Run]) {

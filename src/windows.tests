@@ -49,3 +49,16 @@ test "small changes among many symbols stay inside the windows" {
   seed = each(0..4)
   expect expect_exact_prices(any_usages(600, 14, seed), 50, 5, seed) == 50
 }
+
+// The first few bundles are far lighter than any product.
+test "a few light leaves don't widen the windows among the heavy ones" {
+  var rng = random.new(each(0..4))
+  usages = List.filled_by(5000, _ => rng.between(2000, 4000) << rng.below(6))
+    + List.filled_by(each(1, 3, 20, 100), _ => rng.between(30, 70))
+  var edits = usages.map(weight => Run { weight, count: 1 })
+  huffman.sort_edits(edit edits)
+  leaves = huffman.with_edits([], edits)
+  windows = Windows.new(leaves, huffman.nodes_up_to(leaves))
+  expect windows.bits_after([]) == code_bits(usages)
+  expect windows.size() < leaves.size / 10
+}
