@@ -12,6 +12,7 @@ import ./ledger { Change, Ledger }
 import ./recount { Merge, Move, Outcome, Recounter, Scratch }
 import ./ripple { Memberships }
 import ./users { Users }
+import ./work { Load, Tried }
 
 // `covers` is always what the bundles in `index` would cover the baskets with, and `ledger` and
 // `users` count those. Every bundle in `index` is used.
@@ -26,6 +27,7 @@ pub type Draft {
   // The baskets whose covers have changed, or that may hold a new bundle, once anyone has asked.
   touched: BasketSet? = none,
   scratch: Scratch,
+  basket_size: Int,
 }
 
 // A merge, and the baskets that may hold its products. Those in `early` can be recounted before its
@@ -81,6 +83,37 @@ pub fn Draft.new(training: Baskets) -> Draft {
     scratch: Scratch.new(training.names.size),
     holders: Frozen.of(holders),
     covers,
+    basket_size: typical_size(training),
+  }
+}
+
+// Returns the size of the basket that an item is in, on average. A long basket is never recounted
+// whole, so it counts as the longest that is.
+fn typical_size(training: Baskets) -> Int {
+  totals = parallel.filled_by(training.batch_count(), number => {
+    training.sizes(number).sum(size => Int(size) * min(Int(size), covers.longest_record))
+  })
+
+  totals.sum() / max(training.item_count(), 1)
+}
+
+pub fn Draft.load(self) -> Load {
+  chosen = @chosen()
+  Load {
+    basket_size: @basket_size,
+    crowding: @index.crowding() / max(@covers.count(), 1),
+    bundle_count: chosen.size,
+    bundle_uses: chosen.sum(bundle => @ledger.usage(bundle)),
+  }
+}
+
+// The trial has to be finished. What it did doesn't depend on how much was recounted early.
+pub fn Draft.tried(self, trial: Trial) -> Tried {
+  Tried {
+    holders: trial.holder_count(),
+    changes: trial.outcomes.sum(outcome => outcome.count()),
+    moves: trial.outcomes.sum(outcome => outcome.moves.size),
+    weights: @ledger.window_size(),
   }
 }
 
@@ -127,6 +160,10 @@ pub fn Draft.take_journal(edit self) -> Journal? { @covers.take_journal() }
 // Returns a bundle's users, or the baskets that hold a product, which include its users.
 pub fn Draft.likely_users(self, symbol: Symbol) -> List<Basket> {
   if symbol < @bundles.product_count { @holders.of_all([symbol]) } else { @users_of(symbol) }
+}
+
+pub fn Draft.likely_user_count(self, symbol: Symbol) -> Int {
+  if symbol < @bundles.product_count { @holders.counts[symbol] } else { @ledger.usage(symbol) }
 }
 
 // Returns a basket's products in order, each with the symbol that covers it.

@@ -124,6 +124,14 @@ pub fn Index.add(edit self, symbol: Symbol, members: [Product]) {
   span.count += 1
 }
 
+// Returns how many entries are filed under the products of all the baskets together, if
+// `popularity` has how many baskets hold each.
+pub fn Index.crowding(self) -> Int {
+  var total = 0
+  for product, span in @spans { total += Int(span.count) * @popularity[product] }
+  total
+}
+
 // Stops using a bundle.
 pub fn Index.withdraw(edit self, symbol: Symbol, members: [Product]) {
   rarest = members.min_by(product => @popularity[product]) else panic("a bundle has products")

@@ -38,6 +38,7 @@ fn learn_with(training: Baskets, allowed: Effort, pace: Int) -> Learned {
 
   var draft = Draft.new(training), proposer = Proposer.new(), scales = Scales.new(draft)
   var effort = allowed
+  effort.review(draft.load())
   plain_bits = draft.ledger.bits
 
   // The bundles that aren't weighed again until everything else has settled.

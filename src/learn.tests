@@ -176,10 +176,19 @@ test "wherever learning hurries or ends, it saves what it says, and the pace cha
   pace: u8,
 ) {
   all = patterned(200, 16, 8, seed)
-  effort = Effort.new(32 * Int(patience), 32 * Int(budget))
+  effort = Effort.new(32 * Int(patience), 8000 * Int(budget))
   learned = learn_with(all, effort, 4 * Int(pace))
   expect_real_savings(all, learned)
   expect learned == learn_with(all, effort, merging.default_pace)
+}
+
+test "a round is cut short when the budget is spent" {
+  all = basket_text.parse(List.filled_by(100, i => "a{i}, b{i}\n".repeat(30)).join(""))
+  counts = [500_000, 1_000_000, 100_000_000].map(budget => {
+    learn_with(all, Effort.new(budget: budget), merging.default_pace).bundles.size
+  })
+
+  expect 0 < counts[0] < counts[1] < counts[2] and counts[2] == 100
 }
 
 test "a small budget ends learning early" {

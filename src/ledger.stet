@@ -47,6 +47,8 @@ pub fn Ledger.saving(self, changes: [Change], bundles: Bundles) -> Int {
   @price(changes, bundles).saving
 }
 
+pub fn Ledger.window_size(self) -> Size { @windows.size() }
+
 // Returns none if fewer than two symbols are used.
 pub fn Ledger.bounds(self) -> Bounds? {
   runs = with_unsorted_edits(@runs, @pending)

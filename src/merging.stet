@@ -28,12 +28,14 @@ pub fn merge_lists(
   claim draft.ledger.bits <= old draft.ledger.bits
 
   proposals = regulars.propose(draft)
+  effort.start_lists()
   accepted = try_all(edit draft, proposals, edit proposer, edit effort, pace)
+  effort.end_lists()
   draft.settle()
   accepted
 }
 
-// Tries each proposal once, in order, and returns the symbols to look at again.
+// Tries each proposal once, in order, while the budget lasts. Returns the symbols to look at again.
 pub fn merge_round(
   edit draft: Draft,
   active: [Symbol],
@@ -44,7 +46,7 @@ pub fn merge_round(
   claim draft.ledger.bits <= old draft.ledger.bits
 
   before = draft.ledger.bits
-  proposals = proposer.propose(edit draft, active, effort.manner)
+  proposals = proposer.propose(edit draft, active, edit effort)
   var next = try_all(edit draft, proposals, edit proposer, edit effort, pace)
   effort.end_round(before, draft.ledger.bits)
   for proposal in proposals { next.extend([proposal.pair.0, proposal.pair.1]) }
@@ -71,7 +73,7 @@ fn try_all(
   holders = copy draft.holders
   limit = draft.covers.limit()
   var accepted = List<Symbol>(), group = Group {}, finished = Group {}
-  while group.first < proposals.size {
+  while group.first < proposals.size and effort.may_merge {
     draft.recount_early(edit group.trials)
     first = group.first + group.trials.size
     count = group_size(proposals[first..], holders_per_user(group, proposals), pace)
@@ -116,6 +118,7 @@ fn decide(
 
   var is_spoiled = false
   for i, proposal in proposals {
+    if not effort.may_merge { return }
     if is_outdated(proposal, draft, effort.manner) { continue }
 
     // A proposal that seemed outdated has claimed no baskets, so it may change any of those that
@@ -127,12 +130,14 @@ fn decide(
 
     edit trial = trials[i] else panic("it has started")
     if is_spoiled { trial.start_over() }
-    effort.count_trial(trial.holder_count())
     if draft.try_merge(edit trial, effort.manner.margin) is some(merged) {
       accepted.push(merged)
     } else {
       proposer.reject(proposal)
     }
+
+    if effort.needs_review() { effort.review(draft.load()) }
+    effort.count_trial(draft.tried(trial))
   }
 }
 

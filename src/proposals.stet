@@ -5,7 +5,7 @@ import ./bundles { Symbol }
 import ./code_table
 import ./covers { Basket }
 import ./draft { Draft }
-import ./effort { Manner }
+import ./effort { Effort, Manner }
 import ./fields
 import ./rows { Row }
 import ./tally { Partner, Sieve, Tally, most_baskets, sift_totals }
@@ -68,16 +68,20 @@ pub fn Proposer.propose(
   edit self,
   edit draft: Draft,
   symbols: [Symbol],
-  manner: Manner = :thorough,
+  edit effort: Effort,
 ) -> List<Proposal> {
   total_usage = draft.ledger.total_usage()
-  @update_rows(edit draft, symbols, total_usage)
+  @follow_rows(edit draft)
+  visit_counts = @visit_counts(draft, symbols)
+  effort.count_search(visit_counts.size, visit_counts.sum())
+  @add_rows(draft, symbols, total_usage)
+  if not @rows.is_empty() { draft.start_journal() }
 
   symbol_count = draft.bundles.symbol_count()
   round = Round {
     draft,
     rejections: @rejections,
-    manner,
+    manner: effort.manner,
     total_usage,
     large_gain: min(
       large_gain_share * F64(draft.ledger.bits),
@@ -99,27 +103,35 @@ pub fn Proposer.propose(
   proposals
 }
 
-// While most symbols are still active, too many baskets change for a row to be worth keeping.
-fn Proposer.update_rows(edit self, edit draft: Draft, active: [Symbol], total_usage: Int) {
+// Returns how many baskets each symbol's search would visit, leaving out those that need none.
+fn Proposer.visit_counts(self, draft: Draft, symbols: [Symbol]) -> List<Int> {
+  counted = Set.of(@rows.map(row => row.symbol))
+  symbols
+    .filter(symbol => draft.ledger.usage(symbol) >= 2 and not counted.has(symbol))
+    .map(symbol => draft.likely_user_count(symbol))
+}
+
+fn Proposer.follow_rows(edit self, edit draft: Draft) {
   size = draft.bundles.symbol_count().round_up(32)
   if draft.take_journal() is some(journal) {
     @rows.parallel_each((_, edit row) => row.follow(journal, draft.covers.narrow_count, size))
   } else {
     @rows.clear()
   }
+}
 
+// While most symbols are still active, too many baskets change for a row to be worth keeping.
+fn Proposer.add_rows(edit self, draft: Draft, active: [Symbol], total_usage: Int) {
   if 2 * active.sum(symbol => draft.ledger.usage(symbol)) < total_usage {
     least = max(total_usage / popular_share, @least_popular)
     popular = active.filter(
       symbol => draft.ledger.usage(symbol) >= least and @rows.all(row => row.symbol != symbol)
     )
     @rows.append(parallel.map(popular, symbol => {
-      var tally = Tally.new(size)
+      var tally = Tally.new(draft.bundles.symbol_count())
       counted_row(draft, symbol, draft.likely_users(symbol), edit tally)
     }))
   }
-
-  if not @rows.is_empty() { draft.start_journal() }
 }
 
 fn counted_row(draft: Draft, symbol: Symbol, baskets: [Basket], edit tally: Tally) -> Row {

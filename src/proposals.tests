@@ -5,7 +5,8 @@ import ./samples
 
 fn propose_all(training: Baskets, rejections: Rejections = Rejections()) -> List<Proposal> {
   var draft = Draft.new(training), proposer = Proposer { ..Proposer.new(), rejections }
-  proposer.propose(edit draft, List.filled_by(training.names.size, i => Symbol(i)))
+  var effort = Effort.new()
+  proposer.propose(edit draft, List.filled_by(training.names.size, i => Symbol(i)), edit effort)
 }
 
 test "each pair is proposed once, with its count, and the best comes first" {
@@ -25,8 +26,8 @@ test "a bundle is counted once in each basket" {
   var draft = Draft.new(training)
   var trial = draft.trial(0, 1)
   expect draft.try_merge(edit trial) == 3
-  var proposer = Proposer.new()
-  expect proposer.propose(edit draft, [2]).map(found => (found.pair, found.together))
+  var proposer = Proposer.new(), effort = Effort.new()
+  expect proposer.propose(edit draft, [2], edit effort).map(found => (found.pair, found.together))
     == [((2, 3), 40)]
 }
 
@@ -44,9 +45,10 @@ test "rows that are kept up to date give the same proposals as counting again" {
   var draft = Draft.new(training), keeper = Proposer.new(least_popular: 1), merges = 0
   var active = List.filled_by(30, i => Symbol(training.names.size - 1 - i))
   for _ in 0..12 {
-    var fresh_draft = copy draft, fresh = Proposer.new()
-    found = keeper.propose(edit draft, active)
-    expect found == fresh.propose(edit fresh_draft, active) and not keeper.rows.is_empty()
+    var fresh_draft = copy draft, fresh = Proposer.new(), effort = Effort.new()
+    found = keeper.propose(edit draft, active, edit effort)
+    expect found == fresh.propose(edit fresh_draft, active, edit effort)
+      and not keeper.rows.is_empty()
 
     pair = (found.first() else break).pair
     var trial = draft.trial(pair.0, pair.1)
