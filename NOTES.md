@@ -26,7 +26,7 @@
 - Pairs that only meet by chance needn't be tried. A pair is tried only if it meets at least twice as often as chance would have it, and too often for luck, or if it promises a thousandth of the file or two bits for every basket.
 - If 8 or more baskets share most of a list of 16 or more products, bundles may be cut straight from it, before any pair is tried. Each is accepted by the same rule as a pair. A list that isn't noticed is left to the pairs.
 - No bundle is proposed from a basket of over 1,000 products. Such a basket uses the bundles that others teach, and counts toward what they save.
-- After a set amount of work, learning hurries: it passes over merges that save little, and may stop merging while some would still help. Its budget allows for the sizes of the baskets and for the pruning to come, and can run out in the middle of a round. It always prunes to the end, so every bundle that's listed saves something.
+- After a set amount of work, learning hurries: it passes over merges that save little, and may stop merging while some would still help. Its budget allows for the sizes of the baskets and for the pruning to come, and can run out in the middle of a round. When counting every product's partners would take too much of it, each is counted in a sample of its baskets. It always prunes to the end, so every bundle that's listed saves something.
 - Counts needn't all come from bitsets. Those find the baskets that may hold a product or a proposal, but a bundle keeps a list of its baskets, and a symbol's partners are counted in one pass over them.
 - A quantity isn't part of a bundle, so two packs of pasta with one sauce use the same bundle as one of each.
 - A packed file carries its own table, unless it was packed with `--table`. Then it needs that table to be unpacked.

@@ -66,6 +66,11 @@ pub fn Effort.start_lists(edit self) { @reserved = @budget / pairs_share }
 
 pub fn Effort.end_lists(edit self) { (@reserved, @may_merge) = (0, true) }
 
+// A search may take half of what's left.
+pub fn Effort.allows_search(self, symbol_count: Int, visits: Int) -> Bool {
+  2 * @load.search(symbol_count, visits) <= @left()
+}
+
 pub fn Effort.count_search(edit self, symbol_count: Int, visits: Int) {
   @spent += @load.search(symbol_count, visits)
 }

@@ -157,6 +157,17 @@ test "a pair that saves much is found in baskets of up to 1,000 products, whatev
   expect together.sum(bundle => bundle.usage) == 120 / spacing
 }
 
+test "and so it is when the budget allows only a sample and one trial" {
+  set_time_limit(120s)
+  var rng = random.new(each(1, 2)), names = List.filled_by(400, i => "p{i}")
+  rng.shuffle(edit names)
+  spacing = each(1, 2, 8)
+  all = with_planted_pair(names, 1600, 40, spacing, edit rng)
+  learned = learn_with(all, Effort.new(budget: 1), merging.default_pace)
+  expect learned.bundles.map(bundle => (names_of(all, bundle), bundle.usage))
+    == [(names[..2].sorted(), 1600 / spacing)]
+}
+
 test "a basket of over 1,000 products teaches no bundle, but uses those that others teach" {
   set_time_limit(120s)
   long_line = List.filled_by(999, i => "p{i}, ").join("") + "ham, egg\n"

@@ -42,6 +42,7 @@ data Round {
   draft: read Draft,
   rejections: read Rejections,
   manner: Manner,
+  sample_size: Size? = none,
   total_usage: Int,
   large_gain: F64,
   usages: List<F32>,
@@ -72,9 +73,8 @@ pub fn Proposer.propose(
 ) -> List<Proposal> {
   total_usage = draft.ledger.total_usage()
   @follow_rows(edit draft)
-  visit_counts = @visit_counts(draft, symbols)
-  effort.count_search(visit_counts.size, visit_counts.sum())
-  @add_rows(draft, symbols, total_usage)
+  sample_size = plan_search(@visit_counts(draft, symbols), edit effort)
+  if sample_size is none { @add_rows(draft, symbols, total_usage) }
   if not @rows.is_empty() { draft.start_journal() }
 
   symbol_count = draft.bundles.symbol_count()
@@ -82,6 +82,7 @@ pub fn Proposer.propose(
     draft,
     rejections: @rejections,
     manner: effort.manner,
+    sample_size,
     total_usage,
     large_gain: min(
       large_gain_share * F64(draft.ledger.bits),
@@ -109,6 +110,23 @@ fn Proposer.visit_counts(self, draft: Draft, symbols: [Symbol]) -> List<Int> {
   symbols
     .filter(symbol => draft.ledger.usage(symbol) >= 2 and not counted.has(symbol))
     .map(symbol => draft.likely_user_count(symbol))
+}
+
+// A pair that saves much still shows in this many of a symbol's baskets.
+const least_sample = 64
+
+// Counts a search's work. If that would be too much, no symbol is passed over, but each looks at a
+// sample of its baskets, whose largest size is returned.
+fn plan_search(visit_counts: [Int], edit effort: Effort) -> Size? {
+  most = try visit_counts.max()
+  var size = most, visits = visit_counts.sum()
+  while size > least_sample and not effort.allows_search(visit_counts.size, visits) {
+    size = max(size / 2, least_sample)
+    visits = visit_counts.sum(count => min(count, size))
+  }
+
+  effort.count_search(visit_counts.size, visits)
+  if size < most { size } else { none }
 }
 
 fn Proposer.follow_rows(edit self, edit draft: Draft) {
@@ -164,8 +182,9 @@ fn shares(draft: Draft, symbols: [Symbol]) -> List<List<Symbol>> {
 }
 
 fn Round.best_partners(self, symbol: Symbol, edit tally: Tally) -> List<Proposal> {
-  (partners, met) = @count_partners(symbol, edit tally)
-  other_usage = F64(@total_usage - @draft.ledger.usage(symbol))
+  Census { partners, met, scale } = @count_partners(symbol, edit tally)
+  usage = @draft.ledger.usage(symbol)
+  other_usage = F64(@total_usage - usage)
   ceiling = @ceiling(symbol)
   margin = F64(@manner.margin)
   count = if symbol < @draft.bundles.product_count {
@@ -177,12 +196,19 @@ fn Round.best_partners(self, symbol: Symbol, edit tally: Tally) -> List<Proposal
   // `leaders` has the highest few gains so far, and a partner has to match the first to be kept.
   var best = List<Proposal>(), leaders = List.filled(count, margin)
   for partner in partners {
-    Partner { symbol: other, together } = partner
+    // Scaling up a sample can overshoot.
+    Partner { symbol: other, together: seen } = partner
+    together = if scale == 1 {
+      seen
+    } else {
+      min(scale * seen, min(usage, @draft.ledger.usage(other)))
+    }
+
     if other == symbol or ceiling.most_gain(together, @usages[other]) < leaders[0] { continue }
 
     // A merge saves about one code in each basket at most, so most pairs need no estimate.
     by_chance = F64(met) * F64(@draft.ledger.usage(other)) / other_usage
-    is_habit = is_beyond_chance(F64(together), by_chance)
+    is_habit = is_beyond_chance(F64(seen), by_chance)
     if not is_habit and F64(together * fields.max_width) < @large_gain { continue }
 
     pair = (min(symbol, other), max(symbol, other))
@@ -200,25 +226,33 @@ fn Round.best_partners(self, symbol: Symbol, edit tally: Tally) -> List<Proposal
   best
 }
 
-// Returns the partners that could be worth proposing, and the sum of all the partners' counts.
-fn Round.count_partners(self, symbol: Symbol, edit tally: Tally) -> (List<Partner>, Int) {
-  usage = @draft.ledger.usage(symbol)
-  if @rows.first_where(row => row.symbol == symbol) is some(kept) { return @sift_row(kept) }
+// The partners that could be worth proposing, and the sum of all the partners' counts, in one of
+// every `scale` baskets.
+data Census { partners: List<Partner>, met: Int, scale: Int }
 
-  baskets = @draft.likely_users(symbol)
+fn Round.count_partners(self, symbol: Symbol, edit tally: Tally) -> Census {
+  if @rows.first_where(row => row.symbol == symbol) is some(kept) { return @sift_row(kept, 1) }
+
+  var baskets = @draft.likely_users(symbol)
+  scale = if @sample_size is some(size) { baskets.size.ceil_div(size) } else { 1 }
+  if scale > 1 { baskets = one_in(scale, baskets) }
   if baskets.size > most_baskets {
-    return @sift_row(counted_row(@draft, symbol, baskets, edit tally))
+    return @sift_row(counted_row(@draft, symbol, baskets, edit tally), scale)
   }
 
   tally.add(symbol, baskets, @draft.covers, @draft.bundles)
   met = tally.total - tally.count_of(symbol)
-  (tally.sift(@sieve(met, usage)), met)
+  Census { partners: tally.sift(@sieve(symbol, met, scale)), met, scale }
 }
 
-fn Round.sift_row(self, row: Row) -> (List<Partner>, Int) {
-  usage = @draft.ledger.usage(row.symbol)
+// The place in each run varies, in case the baskets come in a cycle.
+fn one_in(scale: Size, baskets: [Basket]) -> List<Basket> {
+  List.filled_by(baskets.size / scale, run => baskets[run * scale + run % scale])
+}
+
+fn Round.sift_row(self, row: Row, scale: Int) -> Census {
   met = row.total - row.counts[row.symbol]
-  (sift_totals(row.counts, @sieve(met, usage)), met)
+  Census { partners: sift_totals(row.counts, @sieve(row.symbol, met, scale)), met, scale }
 }
 
 // The sieve's figures are rough, so they're loosened by this much.
@@ -227,9 +261,9 @@ const slack = 0.99
 // Returns a sieve that passes every partner that `best_partners` could keep. A surprise is at most
 // the square of the excess, over twice what's expected. It's also at most `together` times the log
 // of the lift, which is greatest for a partner that's never used without this symbol.
-fn Round.sieve(self, met: Int, usage: Int) -> Sieve {
-  rate = slack * F64(met) / F64(max(@total_usage - usage, 1))
-  plenty = slack * @large_gain / F64(fields.max_width)
+fn Round.sieve(self, symbol: Symbol, met: Int, scale: Int) -> Sieve {
+  rate = slack * F64(met) / F64(max(@total_usage - @draft.ledger.usage(symbol), 1))
+  plenty = slack * @large_gain / F64(scale * fields.max_width)
   least = min(plenty, least_surprise / max(-rate.log2(), 1.0))
   Sieve {
     least: max(least.ceil().to_int() else panic("it's at most least_surprise"), 2),
