@@ -25,7 +25,7 @@ pub fn Load.search(self, symbol_count: Int, visits: Int) -> Int {
 
 pub fn Load.trial(self, tried: Tried) -> Int {
   6000
-    + tried.holders * (4 + @basket_size / 4)
+    + tried.holders * (8 + @basket_size / 4)
     + tried.changes * (10 + 3 * @basket_size / 2)
     + tried.moves * @repair()
     + tried.weights * 30
