@@ -21,6 +21,9 @@ const first_margin = 2048
 // The deepest window is the first whose boundary is no heavier than this, or a few times this.
 const light_weight = 8
 
+// Windows with this many runs of leaves are quicker to use than to improve.
+const narrow_enough = 256
+
 // Puts the windows around the boundaries of the tree that has these leaves and nodes.
 pub fn Windows.new(leaves: [Run], nodes: [Nodes]) -> Windows {
   boundaries = huffman.boundaries(nodes)
@@ -30,7 +33,7 @@ pub fn Windows.new(leaves: [Run], nodes: [Nodes]) -> Windows {
   // one then has all the leaves up to `light`, so it's only tried while those are few.
   var work = best.work_among(leaves)
   while light < (leaves.last()?.weight else 0)
-      and 4 * leaves.partition_point(run => run.weight <= light) < work {
+      and narrow_enough + 4 * leaves.partition_point(run => run.weight <= light) < work {
     other = Windows.narrowest(leaves, boundaries, light)
     if other.work_among(leaves) < work { (work, best) = (other.work_among(leaves), other) }
     light *= 4
