@@ -27,18 +27,22 @@ pub fn propose(draft: Draft) -> List<Proposal> {
 // groups of their own, and join the rest if they have the same rarest products on their list.
 fn regulars(draft: Draft) -> List<List<Basket>> {
   groups = with_same_key(basket_keys(draft), least_baskets / 2)
-  keys = parallel.map(groups, baskets => {
-    var lots = Habit.of(baskets, draft).items.map(item => {
+  keys = parallel.filled_by(groups.size, group => {
+    var lots = Habit.of(groups[group], draft).items.map(item => {
       lot_of(item.product, u32(draft.holders.counts[item.product]))
     })
 
-    key_of(edit lots, draft)
+    if lots.size < shortest_list { return none }
+    some(Keyed { key: key_of(edit lots, draft), number: u32(group) })
   })
 
-  with_same_key(keys, 1)
+  with_same_key(keys.filter_map(keyed => keyed), 1)
     .map(same => same.flat_map(group => groups[group]))
     .filter(baskets => baskets.size >= least_baskets)
 }
+
+// A basket or a group of them.
+data Keyed { key: u32, number: u32 }
 
 // A product, below a number that puts it in order.
 type Lot = u64
@@ -48,28 +52,31 @@ inline fn lot_of(product: Product, order: u32) -> Lot { (Lot(order) << 32) | pro
 // A product is common if it's in more than one basket in this many.
 const commonness = 64
 
+// How many baskets a thread finds keys for at a time.
+const share_size = 4096
+
 // The products are put in a random order, so similar baskets tend to start with the same ones.
 // Common products say little about a basket, so they tend to come late.
-fn basket_keys(draft: Draft) -> List<u32?> {
+fn basket_keys(draft: Draft) -> List<Keyed> {
   (all, counts) = (draft.covers, draft.holders.counts)
   by_product = List.filled_by(counts.size, product => {
     weight = max(counts[product], all.count() / commonness)
     lot_of(Product(product), (F32(scrambled(u64(product))) * F32(weight)).bits())
   })
 
-  var keys: List<u32?> = List.filled(all.limit(), none)
-  keys.parallel_chunks(4096, (first, edit some_keys) => {
-    var lots = List<Lot>()
-    for i, edit key in some_keys {
-      basket = Basket(first + i)
-      if not shortest_list <= all.first_size(basket) <= longest_record { continue }
+  shares = parallel.filled_by(all.limit().ceil_div(share_size), share => {
+    var keyed = List<Keyed>(), lots = List<Lot>()
+    for basket in share * share_size..min((share + 1) * share_size, all.limit()) {
+      if not shortest_list <= all.first_size(Basket(basket)) <= longest_record { continue }
       lots.clear()
-      all.each_product(basket, product => lots.push(by_product[product]))
-      key = key_of(edit lots, draft)
+      all.each_product(Basket(basket), product => lots.push(by_product[product]))
+      keyed.push(Keyed { key: key_of(edit lots, draft), number: u32(basket) })
     }
+
+    keyed
   })
 
-  keys
+  shares.flatten()
 }
 
 // A key has enough products that this share of the baskets would have them all by chance, unless
@@ -77,9 +84,8 @@ fn basket_keys(draft: Draft) -> List<u32?> {
 const key_chance = 1e-5
 const longest_key = 12
 
-// Returns a hash of the first few products, or none if there are too few for a list.
-simd fn key_of(edit lots: [Lot], draft: Draft) -> u32? {
-  if lots.size < shortest_list { return none }
+// Returns a hash of the first few products.
+simd fn key_of(edit lots: [Lot], draft: Draft) -> u32 {
   var key = u32(0), chance = 1.0
   for _ in 0..longest_key {
     first = lots.min() else panic("a list is longer than a key")
@@ -106,13 +112,12 @@ fn share_of(product: Product, draft: Draft) -> F64 {
   F64(draft.holders.counts[product]) / F64(draft.covers.count())
 }
 
-// Returns the positions that have each key, if there are at least `least` of them.
-fn with_same_key(keys: [u32?], least: Int) -> List<List<u32>> {
-  var keyed = List<(u32, u32)>(), groups = List<List<u32>>()
-  for position, key in keys { keyed.push((key else continue, u32(position))) }
-  parallel.sort_by_int(edit keyed, entry => entry.0)
-  for run in keyed.chunks_by(entry => entry.0) {
-    if run.size >= least { groups.push(run.map(entry => entry.1)) }
+// Returns the numbers that have each key, if there are at least `least` of them.
+fn with_same_key(take keyed: List<Keyed>, least: Int) -> List<List<u32>> {
+  var groups = List<List<u32>>()
+  parallel.sort_by_int(edit keyed, entry => entry.key)
+  for run in keyed.chunks_by(entry => entry.key) {
+    if run.size >= least { groups.push(run.map(entry => entry.number)) }
   }
 
   groups
