@@ -30,3 +30,4 @@ expect_one_code_each 100000  50    0      200  30000
 expect_one_code_each 500000  4000  0      60   30000
 expect_one_code_each 500000  400   2      60   30000
 expect_one_code_each 500000  400   0      60   200
+expect_one_code_each 500000  8000  0      60   200
