@@ -168,6 +168,19 @@ test "and so it is when the budget allows only a sample and one trial" {
     == [(names[..2].sorted(), 1600 / spacing)]
 }
 
+test "fixed lists become bundles, though each saves less than a product's extra bit costs" {
+  set_time_limit(120s)
+  var rng = random.new(1)
+  names = List.filled_by(40, i => "p{i}")
+  lines = List.filled_by(400, _ => (rng.sample(names, 20).join(",") + "\n").repeat(8))
+  all = basket_text.parse(lines.join(""))
+
+  // Among so few products, two lists can have the same key, and then neither is proposed whole.
+  whole = regulars.propose(Draft.new(all)).count(proposal => proposal.others.size == 18)
+  learned = learn_with(all, Effort.new(patience: 0), merging.default_pace)
+  expect whole >= 396 and learned.bundles.count(bundle => bundle.members.size == 20) == whole
+}
+
 test "a basket of over 1,000 products teaches no bundle, but uses those that others teach" {
   set_time_limit(120s)
   long_line = List.filled_by(999, i => "p{i}, ").join("") + "ham, egg\n"

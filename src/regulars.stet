@@ -12,7 +12,7 @@ import ./proposals { Proposal, least_lift }
 const shortest_list = 16
 const least_baskets = 8
 
-// The draft can't have any bundles yet. The most promising proposal comes first.
+// The draft can't have any bundles yet. The proposals are in the order to try them in.
 pub fn propose(draft: Draft) -> List<Proposal> {
   total_usage = draft.ledger.total_usage()
   var proposals = parallel
@@ -20,7 +20,26 @@ pub fn propose(draft: Draft) -> List<Proposal> {
     .flatten()
 
   proposals.sort_by(proposal => -proposal.gain)
-  proposals
+  if proposals.first() is some(best) { stepping_stones(best, draft) + proposals } else { [] }
+}
+
+// A new code lengthens the rarest one, and in a small, busy shop that costs more than any list
+// saves. So this returns ever longer parts of the best list, which many baskets hold by chance.
+// Each can pay its way, and has a rarer code than the last. If the best is only a short piece of a
+// list, pairs do as well.
+fn stepping_stones(best: Proposal, draft: Draft) -> List<Proposal> {
+  if 2 + best.others.size < shortest_list { return [] }
+  var rarest = F64(draft.holders.counts.filter(count => count > 0).min() else return [])
+  var usage = F64(draft.holders.counts[best.pair.0]) * share_of(best.pair.1, draft)
+  var stones = List<Proposal>()
+  for size, next in best.others {
+    if 2.0 * rarest < best.gain { break }
+    stones.push(Proposal { ..best, others: best.others[..size].list() })
+    rarest = min(rarest, usage)
+    usage *= share_of(next, draft)
+  }
+
+  stones
 }
 
 // Returns each regular's baskets. Those that lack one of the products in their key are found in
