@@ -1,8 +1,5 @@
 # Notes
 
-## Open question
-- How should `unpack --lines` print a name that holds a comma or `*`, as a till export's may? A line has no quoting, so `Milk 1,5%` would read as two products, and `eggs*6` as six of `eggs`. That would break rule 1, so for now such a basket is refused. Printing it needs a way to quote names that both `pack` and your analysis read.
-
 ## Rules that must always hold
 1. However learning ends, every basket comes back with exactly the products and quantities that I put in, in a standard order. I never get a basket that nobody bought.
 2. No product in my basket is covered by two bundles, and no bundle adds a product that I didn't buy.
@@ -24,7 +21,7 @@
 - Baskets and products are numbered in 32 bits. Memory is the nearer limit, since packing holds all the baskets at once.
 - Sizes are compared in bits, and the file is then padded to a whole byte. A bundle that saves exactly nothing is pruned.
 - Pairs that only meet by chance needn't be tried. A pair is tried only if it meets at least twice as often as chance would have it, and too often for luck, or if it promises a thousandth of the file or two bits for every basket.
-- If 8 or more baskets share most of a list of 16 or more products, bundles may be cut straight from it, before any pair is tried. Each is accepted by the same rule as a pair. A list that isn't noticed is left to the pairs.
+- If 8 or more baskets share most of a list of 16 or more products, bundles may be cut straight from it, before any pair is tried. Each is accepted by the same rule as a pair. Lists are found by hashing, so the names can change which are noticed. One that isn't is left to the pairs.
 - No bundle is proposed from a basket of over 1,000 products. Such a basket uses the bundles that others teach, and counts toward what they save.
 - After a set amount of work, learning hurries: it passes over merges that save little, and may stop merging while some would still help. Its budget allows for the sizes of the baskets and for the pruning to come, and can run out in the middle of a round. When counting every product's partners would take too much of it, each is counted in a sample of its baskets. It always prunes to the end, so every bundle that's listed saves something.
 - Counts needn't all come from bitsets. Those find the baskets that may hold a product or a proposal, but a bundle keeps a list of its baskets, and a symbol's partners are counted in one pass over them.

@@ -43,6 +43,18 @@ runs out it exits with 102, and if whatever reads the printed baskets stops earl
 with 141. An `--out` that can't be saved is refused before any baskets are read, and a run that
 fails leaves the files as they were.
 
+## Take care
+- `--out` replaces a file without asking, even if no baskets were read. In
+  `baskets unpack mistyped.bsk | baskets pack - -o old.bsk`, old.bsk ends up empty.
+- `--out` also replaces a table that older archives need, and they can't be unpacked without it. So
+  give each table a new name.
+- Only a column named `quantity` gives quantities and voids. One named `qty` is skipped, so each of
+  its rows counts as one sale, even a void. The report lists the skipped columns.
+- A receipt number that's used again, by another till or on another day, joins its baskets into one
+  for good, unless their cards differ, which is refused. Make the numbers unique first.
+- Without `--csv`, an export is read as lines. Its header becomes a basket, and each field a product.
+- `unpack --lines` refuses a name with a comma or `*`, since lines have no quoting.
+
 ## Till exports
 With `--csv`, `pack` and `train` read a row for each item, and `pack` keeps the receipt and card
 numbers. The header names `receipt` and `product`, and perhaps `card` and `quantity`, in any order
@@ -92,19 +104,20 @@ basket that's picked has a name with a comma or `*`, no basket is printed, and t
     baskets: receipt 007: a line can't hold the comma or * in "Milk 1,5%", so leave out --lines
 
 ## How it works
-1. The most promising partners of each product or bundle are proposed for a merge
+1. Baskets that share a long list are grouped, and the list is cut into bundles (src/regulars.stet).
+   Then the most promising partners of each product or bundle are proposed for a merge
    (src/proposals.stet). Intersecting the products' bitsets finds the baskets that hold one
    (src/holders.stet).
 2. A basket is covered by the largest bundles first, with no overlaps (src/cover.stet). Each bundle
    is filed under its rarest product, so a basket looks at few of them (src/index.stet).
 3. A proposal is tried by recounting just the baskets that hold it (src/draft.stet), and in those
-   just the products that it frees (src/recount.stet, src/repair.stet). Several are recounted at
-   once, and then decided in order (src/merging.stet).
+   just the products that it frees (src/recount.stet, src/repair.stet, src/ripple.stet). Several are
+   recounted at once, and then decided in order (src/merging.stet).
 4. It's priced in exact bits, for its place in the table and for the Huffman codes of the data
    (src/ledger.stet, src/windows.stet).
 5. Merging and pruning take turns until neither shrinks the file (src/learn.stet, src/pruning.stet).
    A bundle is weighed again only on the baskets that have changed (src/scales.stet). If that takes
-   much work, merging hurries, and then stops (src/effort.stet).
+   much work, merging hurries, and then stops (src/effort.stet, src/work.stet).
 6. The packed file is read back, and held against the baskets and the learner's count
    (src/compare.stet, src/audit.stet).
 
@@ -141,34 +154,47 @@ are as text, and not just on the size of the file: 69 KB of baskets with 1,000 p
 
 Households that rebuy their shopping have hundreds of thousands of bundles, so learning hurries. It
 passes over merges that save little, and stops merging when a round gains little or its budget is
-spent. That goes by counted work, and never by the clock or the cores. Below, each household has 25
-of 30,000 products, and "larger by" compares the file with that of a learner that never hurries.
-These times are from four slower cores, on which the month takes 12 s and is the same either way.
+spent. That goes by counted work, and never by the clock or the cores. The minute comes before the
+size, and the report doesn't say when learning stopped early. The times below are from four slower
+cores, on which the month takes 9 s. The shop has 30,000 products, unless the row says otherwise.
 
-| Baskets | Households | Each rebuys | `pack` | Packed | Larger by |
-|-|-:|-|-:|-:|-:|
-| 2 million | 40,000 | 90% | 39 s, 1.2 GB | 35.6 MB | 3.5% |
-| 2 million | 40,000 | 75%, and 2 others | 30 s, 840 MB | 48.2 MB | 2.9% |
-| 3 million | 60,000 | 85%, and 1 other | 46 s, 1.2 GB | 71.0 MB | 13% |
-| 5 million | 40,000 | 80%, and 2 others | 44 s, 1.6 GB | 130.7 MB | 23% |
+| Baskets | Households | Each rebuys | `pack` | Packed |
+|-|-:|-|-:|-:|
+| 2 million | 40,000 | 90% of 25 | 17 s, 770 MB | 34.3 MB |
+| 2 million | 40,000 | 75% of 25, and 2 others | 19 s, 750 MB | 47.7 MB |
+| 3 million | 60,000 | 85% of 25, and 1 other | 21 s, 1.0 GB | 65.0 MB |
+| 5 million | 40,000 | 80% of 25, and 2 others | 26 s, 1.5 GB | 117.9 MB |
+| 5 million | 40,000 | 90% of 40, and 2 others | 22 s, 1.9 GB | 170.9 MB |
+| 2 million | 20,000 | 90% of 100, and 2 others | 21 s, 1.6 GB | 163.7 MB |
+| 2 million | 1,000 | 90% of 100, and 2 others | 14 s, 1.5 GB | 153.4 MB |
+| 2 million | 400 | All of 60 | 3 s, 900 MB | 3.7 MB |
+| 3 million, of 200 products | 1,000 | 70% of 25, and 1 other | 29 s, 680 MB | 38.3 MB |
+| 3 million, of 100 products | 300 | 60% of 25, and 1 other | 25 s, 660 MB | 29.7 MB |
+| 100,000 | 100 | 95% of 400 | 9 s, 370 MB | 22.2 MB |
+| 2,000 | 1 | 95% of 1,000 | 5 s, 90 MB | 0.3 MB |
 
-`train` takes as long. Without hurrying, the first two take about 105 s and 85 s. The last two
-spend their budget, which is why they lose more. Nothing larger has been timed. To time these and
-other households, run slow/households.sh in an empty folder, with the program's path in PROGRAM.
+`train` takes as long. Nothing larger than 5 million baskets or 280 million items has been timed. To
+time such households, run slow/households.sh in an empty folder, with the program's path in PROGRAM.
 
-Learning is still slow on three kinds of baskets, which aren't ordinary, and can take minutes.
+None of the slow inputs in REVIEWS.md takes over a minute. These are from the same cores.
 
-| Baskets | `pack` | Why |
-|-|-:|-|
-| 1 million, each a random half of 30 products | 37 s | Thousands of bundles compete for each basket. This is on the slower cores, and hurrying costs 13% |
-| 20,000, all of the same 300 products | 17 s | Every pair ties, so a round merges few of them |
-| 8 million, where one pair goes with each of 32,000 rare products | 11 s | The pair gains only four of its rarest partners in a round |
+| Baskets | `pack` | Packed |
+|-|-:|-:|
+| 100,000 ordinary ones, and 52 stock orders of 10,000 products | 0.5 s | 2.33 MB |
+| The same, with 100 orders | 0.8 s | 3.18 MB |
+| 5,000 orders of 150 lamps, each with its own shade | 0.8 s | 1.13 MB |
+| 4 million, each 12 of the 40 products of one of 20 kinds of shopper | 24 s | 32.6 MB |
+| 20,000, all of the same 300 products | 0.2 s | 26 KB |
+| 1 million, each a random half of 30 products | 32 s | 5.77 MB |
+| 8 million, where one pair goes with each of 32,000 rare products | 2 s | 4.9 MB |
 
-In the last, the time grows faster than the input, and in the first it does until the budget is spent.
+The last two aren't ordinary. Thousands of bundles compete for each random half, so pruning takes
+longer than the budget allows for. The pair gains only four of its rarest partners in a round, so
+there the time can grow faster than the input.
 
 src/main.counts is a profile that saves about 5%. After rewriting busy code, take it again with
 `stet build --profile`, on `pack`, `pack --table` and `unpack`, with households among the inputs.
-Use small ones, since counting is many times slower.
+Use small ones and STET_CORES=1, since counting is many times slower.
 
 ## What's proved, checked and tested
 Each proof is about runs that finish. None rules out a panic, which exits with 101.
@@ -200,7 +226,7 @@ codes are right.
   one bundle or stands alone, and no other product is added. Only bundles that have a code are used.
 - *Recounting.* When learning chooses new bundles for part of a basket, that part keeps each of its
   products once, and gains none. That supposes that it had no overlaps before, and that the learner's
-  index of bundles is right, which are only tested.
+  index of bundles is right, which are only tested. So is finding the part that could change.
 - *Learning.* By the learner's own count of bits, a bundle is accepted only if the table and data
   together get smaller, a prune never makes them larger, and learning never ends above where it
   began. That holds however learning ends. That the count is the real size after *each* step is only
@@ -227,7 +253,7 @@ codes are right.
 - That any basket can be stored with any table, that another table has another fingerprint, and that
   cut or altered files and sections that don't fit together are refused.
 - That the fast cover and learner choose the same bundles as plain versions, in a hurry or not. The
-  plain learner has no budget. On up to two million baskets from `generate`, the files have the
+  plain learner has no budget, and is given the proposals from the regulars' lists. On up to two million baskets from `generate`, the files have the
   same checksums as those that the program wrote before it was tuned.
 - That files and reports are the same on 1, 2, 3 and 7 cores, that a save is all or nothing,
   and that a run that fails changes no file.
@@ -239,7 +265,12 @@ codes are right.
 - That two million baskets of loyal households take less than 18 times the work of packing with a
   table, and come out at most 5% larger. The minute itself, for two to five million, is tested only
   by slow/households.sh, which needs the cores to itself and so isn't run by `stet test --scripts`.
-  Both tests use households of 25 products. Those of 100 take over two minutes (see REVIEWS.md).
+- That two million weekly shops of 100 products take less than 8 times the work of packing with a
+  table, and that fixed lists of 60 to 1,000 products take about one code for each repeat.
+- That a pair in a quarter or more of the baskets is found, in baskets of 2 to 1,000 products,
+  wherever its names sort. That orders of up to 25,000 products, with half as many items as the
+  ordinary baskets, take less than 15 times the work of those.
+- That a repeated header is refused, and that other rows of a header's words aren't.
 - That an export of three million receipts gives the same table and bundle list as its lines, in
   less than four times the work, and with at most 6 bytes more for a basket. Its minute is tested
   only by slow/tills.sh. With `--lines` it prints what its plain file does, in no more work than as
