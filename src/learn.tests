@@ -174,11 +174,8 @@ test "fixed lists become bundles, though each saves less than a product's extra 
   names = List.filled_by(40, i => "p{i}")
   lines = List.filled_by(400, _ => (rng.sample(names, 20).join(",") + "\n").repeat(8))
   all = basket_text.parse(lines.join(""))
-
-  // Among so few products, two lists can have the same key, and then neither is proposed whole.
-  whole = regulars.propose(Draft.new(all)).count(proposal => proposal.others.size == 18)
   learned = learn_with(all, Effort.new(patience: 0), merging.default_pace)
-  expect whole >= 396 and learned.bundles.count(bundle => bundle.members.size == 20) == whole
+  expect learned.bundles.count(bundle => bundle.members.size == 20) == 400
 }
 
 test "a basket of over 1,000 products teaches no bundle, but uses those that others teach" {

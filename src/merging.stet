@@ -142,7 +142,9 @@ fn decide(
 }
 
 // An earlier merge in this round has taken too many of their baskets, so they need counting again.
+// A bundle from a list is only proposed once, and can take its products back from smaller ones.
 fn is_outdated(proposal: Proposal, draft: Draft, manner: Manner) -> Bool {
+  if not proposal.others.is_empty() { return false }
   100 * min(draft.ledger.usage(proposal.pair.0), draft.ledger.usage(proposal.pair.1))
     < manner.least_left * proposal.together
 }

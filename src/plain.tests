@@ -177,7 +177,8 @@ fn Model.merge_round(edit self, active: [Int], edit rejections: Map<(Int, Int), 
 fn Model.try_merge(edit self, proposal: Proposal, edit rejections: Map<(Int, Int), Int>) -> Int? {
   Proposal { first, second, others, together, .. } = proposal
   left = min(@usages[first], @usages[second])
-  if 2 * left < together or @is_hurried and 10 * left < 9 * together { return none }
+  is_outdated = 2 * left < together or @is_hurried and 10 * left < 9 * together
+  if is_outdated and others.is_empty() { return none }
 
   merged = @with_bundle((@members[first] + @members[second] + others).sorted())
   if @bits - merged.bits > @margin() {
