@@ -52,7 +52,8 @@ fails leaves the files as they were.
   its rows counts as one sale, even a void. The report lists the skipped columns.
 - A receipt number that's used again, by another till or on another day, joins its baskets into one
   for good, unless their cards differ, which is refused. Make the numbers unique first.
-- Without `--csv`, an export is read as lines. Its header becomes a basket, and each field a product.
+- Without `--csv`, an export is read as lines. Its header becomes a basket, and each field a
+  product.
 - `unpack --lines` refuses a name with a comma or `*`, since lines have no quoting.
 
 ## Till exports
@@ -80,8 +81,8 @@ or case. Other columns are skipped.
   around a value are dropped, and blank lines are skipped.
 - Exports can't be joined with their headers. A later line that has just the header's names, in any
   order or case, with or without a byte-order mark, is a bad line. A second header with any other
-  name isn't noticed, and may be read as a sale, so leave it out: `(cat monday; tail -n +2 tuesday)`.
-  Check that the columns are in the same order.
+  name isn't noticed, and may be read as a sale, so leave it out:
+  `(cat monday; tail -n +2 tuesday)`. Check that the columns are in the same order.
 - A blank quantity is 1, and a negative one is a void. A product's total in a receipt has to be
   from 0 to 4,294,967,295, and at 0 it wasn't bought. An empty basket is a row with no product or
   quantity.
@@ -225,8 +226,9 @@ codes are right.
 - *Bundles don't overlap.* When a basket is packed, with any table, each of its products is in just
   one bundle or stands alone, and no other product is added. Only bundles that have a code are used.
 - *Recounting.* When learning chooses new bundles for part of a basket, that part keeps each of its
-  products once, and gains none. That supposes that it had no overlaps before, and that the learner's
-  index of bundles is right, which are only tested. So is finding the part that could change.
+  products once, and gains none. That supposes that it had no overlaps before, and that the
+  learner's index of bundles is right, which are only tested. So is finding the part that could
+  change.
 - *Learning.* By the learner's own count of bits, a bundle is accepted only if the table and data
   together get smaller, a prune never makes them larger, and learning never ends above where it
   began. That holds however learning ends. That the count is the real size after *each* step is only
@@ -240,9 +242,9 @@ codes are right.
 **Checked on every run.** If one of these checks fails, the program panics and saves nothing.
 - Before `pack` saves a file, it unpacks it and compares it with the baskets that were read. It's
   proved that only a file that has passed is saved, and that with the same table, such a file opens
-  and holds the same baskets and the same list of receipts and cards. That the check always passes is
-  only tested. So it's proved that a basket with an unseen product is never stored wrongly, but not
-  that it can always be stored.
+  and holds the same baskets and the same list of receipts and cards. That the check always passes
+  is only tested. So it's proved that a basket with an unseen product is never stored wrongly, but
+  not that it can always be stored.
 - After learning, `pack` and `train` measure the table and the codes in a real packed file. Those
   have to be smaller than with no bundles by just the total that's reported, which is proved not to
   be negative. The measuring itself is only tested. For this, `train` does all the work of `pack`.
@@ -253,8 +255,9 @@ codes are right.
 - That any basket can be stored with any table, that another table has another fingerprint, and that
   cut or altered files and sections that don't fit together are refused.
 - That the fast cover and learner choose the same bundles as plain versions, in a hurry or not. The
-  plain learner has no budget, and is given the proposals from the regulars' lists. On up to two million baskets from `generate`, the files have the
-  same checksums as those that the program wrote before it was tuned.
+  plain learner has no budget, and is given the proposals from the regulars' lists. On up to two
+  million baskets from `generate`, the files have the same checksums as those that the program wrote
+  before it was tuned.
 - That files and reports are the same on 1, 2, 3 and 7 cores, that a save is all or nothing,
   and that a run that fails changes no file.
 - That `--out` never replaces an input, and that `train` saves the table that `pack` would learn.

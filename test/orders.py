@@ -55,7 +55,7 @@ for product_count in [3_000, 30_000, 100_000]:
             continue
 
         seconds, _ = pack(with_orders(ordinary, 500_000 // size, size))
-        print(f"orders of {size} among {product_count} products: {seconds / alone:.0f} times the work")
+        print(f"orders of {size} among {product_count} products: {seconds / alone:.0f}x the work")
         assert seconds < 15 * alone
 
 # Each lamp comes with its own shade, whose name may sort beside it or far away.
