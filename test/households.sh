@@ -20,7 +20,7 @@ learning=$(work_of "$PROGRAM" pack baskets -o packed --top 0)
 # When learning never hurried, the file had 46,807,084 bytes. It may be 5% larger.
 test "$(wc -c < packed)" -le 49147438
 
-# Learning takes about 8 times the work of packing with a table, and a minute would be about 18.
+# Learning takes about 10 times the work of packing with a table, and a minute would be about 18.
 covering=$(work_of "$PROGRAM" pack baskets -o again --table packed)
 echo "learning took $learning, and covering $covering"
 test "$learning" -lt $((18 * covering))

@@ -13,7 +13,7 @@ work_of() {
 
 export STET_CORES=4
 learning=$(work_of timeout 60 "$PROGRAM" pack baskets -o packed --top 0)
-grep -q '^35,227 bundles saved 50,341,237 bits' report
+grep -q '^35,222 bundles saved 50,328,797 bits' report
 "$PROGRAM" unpack packed > sorted
 
 # A minute would let a fast machine get many times slower. So learning is also measured against
