@@ -193,8 +193,10 @@ fn Model.try_merge(edit self, proposal: Proposal, edit rejections: Map<(Int, Int
 fn Model.best_partners(self, symbol: Int, rejections: Map<(Int, Int), Int>) -> List<Proposal> {
   var tally = Map<Int, Int>()
   for cover in @covers {
-    if cover.size > 1000 or not cover.has(symbol) { continue }
-    for other in Set.of(cover) {
+    if cover.size > 1000 { continue }
+    own = cover.find(symbol) else continue
+    start = if cover.size > 128 { own } else { 0 }
+    for other in Set.of(cover[start..].list() + cover[..start]) {
       if other != symbol { tally.increment(other) }
     }
   }

@@ -277,6 +277,10 @@ fn Round.sieve(self, symbol: Symbol, met: Int, scale: Int) -> Sieve {
 // A record of more words than this is likely to have a tied partner, and slow to search for one.
 const longest_sifted = 256
 
+// If all of a basket's products tied and chose its first few, a round would merge few of them. In a
+// basket of more than this many, that would take seconds, so each looks on from its own place.
+const longest_from_start = 128
+
 // Cuts a sorted list of proposals to `count`. Of partners that tie for the last place, it keeps
 // those that the symbol meets first.
 fn Round.keep_first_few(self, symbol: Symbol, count: Size, edit best: List<Proposal>) {
@@ -302,8 +306,11 @@ fn Round.keep_first_few(self, symbol: Symbol, count: Size, edit best: List<Propo
   })
 
   for basket in meetings.sorted_by(basket => covers.place_of(basket)) {
-    for slot in @draft.slots(basket) {
-      best.push(tied.swap_remove(slot.symbol) else continue)
+    slots = @draft.slots(basket)
+    own = slots.find_where(slot => slot.symbol == symbol) else panic("the basket uses it")
+    start = if slots.size > longest_from_start { own } else { 0 }
+    for i in 0..slots.size {
+      best.push(tied.swap_remove(slots[(start + i) % slots.size].symbol) else continue)
       if best.size == count { return }
     }
   }

@@ -31,6 +31,14 @@ test "a bundle is counted once in each basket" {
     == [((2, 3), 40)]
 }
 
+test "products that tie in a long basket choose different partners" {
+  line = List.filled_by(200, i => "p{i}").join(",") + "\n"
+  proposals = propose_all(basket_text.parse(line.repeat(7) + "tea\n".repeat(2000)))
+  for product in 0..200 {
+    expect proposals.count(found => found.pair.0 == product or found.pair.1 == product) == 8
+  }
+}
+
 test "a search that's too much work looks at a sample, of at least 64 baskets" {
   var plenty = Effort.new(), short = Effort.new(budget: 40_000), spent = Effort.new(budget: 0)
   expect plan_search([10, 4000], edit plenty) is none

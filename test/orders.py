@@ -58,6 +58,10 @@ for product_count in [3_000, 30_000, 100_000]:
         print(f"orders of {size} among {product_count} products: {seconds / alone:.0f}x the work")
         assert seconds < 15 * alone
 
+# Too few repeats to show a list, so they're left to the pairs, which all tie.
+seconds, _ = pack(as_text([[f"p{n}" for n in range(1000)]] * 7))
+assert seconds < 3, seconds
+
 # Each lamp comes with its own shade, whose name may sort beside it or far away.
 for forms in [("lamp {}", "shade {}"), ("{} lamp", "{} shade")]:
     random.seed(1)
