@@ -44,6 +44,16 @@ expect_quick 2000000 20000 90 2 150
 expect_quick 100000 100 95 0 400
 expect_quick 2000 1 95 0 1000
 
+# Each of 20 kinds of shopper picks 12 of its own 40 products, so pruning is most of the work.
+python3 > baskets << 'END'
+import random
+random.seed(1)
+kinds = [[f"p{n}" for n in random.sample(range(30_000), 40)] for _ in range(20)]
+for _ in range(4_000_000):
+    print(",".join(random.sample(random.choice(kinds), 12)))
+END
+timed pack baskets -o packed
+
 # Learning hurries here too, and the file and the report are the same on any number of cores.
 ./households 500000 10000 90 0 > baskets
 for cores in 4 1 3 7; do
