@@ -39,4 +39,4 @@ pub fn Load.pruning(self, edits: Int) -> Int {
 }
 
 // Returns the work of covering some freed products of a basket again.
-fn Load.repair(self) -> Int { 150 + 3 * @basket_size + @crowding / 3 }
+fn Load.repair(self) -> Int { 350 + 3 * @basket_size + @crowding / 6 }
