@@ -238,11 +238,12 @@ pub inline fn Covers.record(self, basket: Basket) -> Record {
 
 pub fn Covers.has_long_baskets(self) -> Bool { not @long.is_empty() }
 
-// Returns the most words that writing a new record for one of these baskets can touch.
+// Returns the most words that writing a new record for one of these baskets can touch. They have to
+// be in order, so that the widest comes last, but for any long ones.
 pub fn Covers.room_for(self, baskets: [Basket]) -> Size {
-  var widest = 0
-  for basket in baskets { widest = max(widest, @groups[basket / group_size].stride) }
-  widest + 2 * row_size
+  widest = baskets.last_where(basket => basket < @first_long)
+  stride = if widest is some(basket) { locate(@groups, basket).1 } else { strides[long_class] }
+  stride + 2 * row_size
 }
 
 // The record has to be a long basket's.
@@ -255,30 +256,31 @@ const lead = 32
 // line of memory.
 const stage_count = 32
 
-// Calls `visit` with each of these baskets. `stage` is scratch space.
+// Calls `visit` with each of these baskets, which are in order. `stage` is scratch space.
 pub inline fn Covers.visit_each(
   self,
   baskets: [Basket],
   edit stage: List<u16>,
   visit: fn(Basket, Record),
 ) {
+  stage.grow_to(min(baskets.size, stage_count) * @room_for(baskets), 0)
+  edit words = stage[..]
   @fetch_first(baskets)
   for first in 0..baskets.size by stage_count {
     staged = baskets[first..min(first + stage_count, baskets.size)]
-    for basket in baskets[min(first + lead, baskets.size)..].first_items(stage_count) {
-      @fetch(basket)
-    }
-
     var starts = [u16(0); stage_count], end = 0
     for i, basket in staged {
       (start, stride) = locate(@groups, basket)
-      if stage.size < end + stride + row_size { stage.grow_to(2 * (end + stride + row_size), 0) }
-      copy_stride(@words[start..start + stride], edit stage[end..end + stride])
+      copy_stride(@words[start..start + stride], edit words[end..end + stride])
       starts[i] = u16(end)
       end += stride
     }
 
-    for i, basket in staged { visit(basket, Record.of(stage[starts[i]..])) }
+    // Asking for many records at once would stall, so one is asked for with each visit.
+    for i, basket in staged {
+      if baskets.get(first + i + lead) is some(later) { @fetch(later) }
+      visit(basket, Record.of(words[starts[i]..]))
+    }
   }
 }
 
