@@ -109,7 +109,10 @@ pub fn Draft.load(self) -> Load {
 
 // The trial has to be finished. What it did doesn't depend on how much was recounted early.
 pub fn Draft.tried(self, trial: Trial) -> Tried {
+  members = trial.merge.members
+  rarest = members.map(product => @holders.counts[product]).min() else panic("it has products")
   Tried {
+    words: members.size * min(rarest, @covers.limit() / 64),
     holders: trial.holder_count(),
     changes: trial.outcomes.sum(outcome => outcome.count()),
     moves: trial.outcomes.sum(outcome => outcome.moves.size),

@@ -142,6 +142,15 @@ test "long baskets, a crowded index, searching and the pruning to come all leave
   expect heavy.spend_all() < light.spend_all()
 }
 
+test "intersecting bitsets spends the budget, even if it finds no baskets" {
+  var effort = Effort.new(budget: 100_000)
+  effort.count_trial(Tried { holders: 0 })
+  expect effort.may_merge
+
+  effort.count_trial(Tried { words: 100_000, holders: 0 })
+  expect not effort.may_merge
+}
+
 test "the lists can't spend the pairs' share" {
   var effort = Effort.new(budget: 10_000_000)
   effort.start_lists()

@@ -11,9 +11,16 @@ pub data Load {
   bundle_uses: Int = 0,
 }
 
-// What a trial did. It looked at `holders` baskets, and put its bundle in `changes` of them. That
-// made `moves` gains and losses of other bundles, which were priced against `weights` usages.
-pub data Tried { holders: Size, changes: Size = 0, moves: Size = 0, weights: Size = 0 }
+// What a trial did. It intersected about `words` words of bitsets, looked at `holders` baskets, and
+// put its bundle in `changes` of them. That made `moves` gains and losses of other bundles, which
+// were priced against `weights` usages.
+pub data Tried {
+  words: Size = 0,
+  holders: Size,
+  changes: Size = 0,
+  moves: Size = 0,
+  weights: Size = 0,
+}
 
 // Reading an item, setting up the draft and packing take this much, whatever is learned.
 pub const per_item = 65
@@ -25,6 +32,7 @@ pub fn Load.search(self, symbol_count: Int, visits: Int) -> Int {
 
 pub fn Load.trial(self, tried: Tried) -> Int {
   6000
+    + tried.words
     + tried.holders * (8 + @basket_size / 4)
     + tried.changes * (10 + 3 * @basket_size / 2)
     + tried.moves * @repair()
