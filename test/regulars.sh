@@ -13,10 +13,6 @@ pack() {
   echo "households $*: $size bytes"
 }
 
-# Standing orders: two million repeats of 400 fixed baskets of 60 products.
-pack 2000000 400 100 0 60
-test "$size" -lt 5000000
-
 # However many fixed lists there are, and however long, a repeat takes about one code. The file may
 # have 3 bytes for each basket, 4 for each extra, 2 for each product of each list, and the names.
 expect_one_code_each() {

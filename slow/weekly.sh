@@ -1,6 +1,6 @@
 #!/bin/sh
-# Runs the built program, $PROGRAM, on two million big weekly shops. It shares the cores with other
-# scripts, so it goes by the processor's time. slow/households.sh goes by the clock.
+# Runs the built program, $PROGRAM, on two million big weekly shops. Run it in an empty folder. It
+# goes by the processor's time, and households.sh goes by the clock.
 set -e
 
 stet build "$(dirname "$0")/../bench/households.stet" -o households > /dev/null
