@@ -157,22 +157,23 @@ Households that rebuy their shopping have hundreds of thousands of bundles, so l
 passes over merges that save little, and stops merging when a round gains little or its budget is
 spent. That goes by counted work, and never by the clock or the cores. The minute comes before the
 size, and the report doesn't say when learning stopped early. The times below are from four slower
-cores, on which the month takes 9 s. The shop has 30,000 products, unless the row says otherwise.
+cores, on which the month takes 15 s. The shop has 30,000 products, unless the row says otherwise.
 
 | Baskets | Households | Each rebuys | `pack` | Packed |
 |-|-:|-|-:|-:|
-| 2 million | 40,000 | 90% of 25 | 17 s, 770 MB | 34.3 MB |
-| 2 million | 40,000 | 75% of 25, and 2 others | 19 s, 750 MB | 47.7 MB |
-| 3 million | 60,000 | 85% of 25, and 1 other | 21 s, 1.0 GB | 65.0 MB |
-| 5 million | 40,000 | 80% of 25, and 2 others | 26 s, 1.5 GB | 117.9 MB |
-| 5 million | 40,000 | 90% of 40, and 2 others | 22 s, 1.9 GB | 170.9 MB |
-| 2 million | 20,000 | 90% of 100, and 2 others | 21 s, 1.6 GB | 163.7 MB |
-| 2 million | 1,000 | 90% of 100, and 2 others | 14 s, 1.5 GB | 153.4 MB |
-| 2 million | 400 | All of 60 | 3 s, 900 MB | 3.7 MB |
-| 3 million, of 200 products | 1,000 | 70% of 25, and 1 other | 29 s, 680 MB | 38.3 MB |
-| 3 million, of 100 products | 300 | 60% of 25, and 1 other | 25 s, 660 MB | 29.7 MB |
-| 100,000 | 100 | 95% of 400 | 9 s, 370 MB | 22.2 MB |
-| 2,000 | 1 | 95% of 1,000 | 5 s, 90 MB | 0.3 MB |
+| 2 million | 40,000 | 90% of 25 | 25 s, 760 MB | 34.3 MB |
+| 2 million | 40,000 | 75% of 25, and 2 others | 26 s, 740 MB | 48.0 MB |
+| 3 million | 60,000 | 85% of 25, and 1 other | 27 s, 960 MB | 66.2 MB |
+| 5 million | 40,000 | 80% of 25, and 2 others | 24 s, 1.3 GB | 121.9 MB |
+| 5 million | 40,000 | 90% of 40, and 2 others | 27 s, 1.9 GB | 187.5 MB |
+| 2 million | 20,000 | 90% of 100, and 2 others | 29 s, 1.6 GB | 183.7 MB |
+| 2 million | 1,000 | 90% of 100, and 2 others | 19 s, 1.5 GB | 153.7 MB |
+| 2 million | 400 | 90% of 25 | 43 s, 580 MB | 14.3 MB |
+| 2 million | 400 | All of 60 | 5 s, 900 MB | 3.7 MB |
+| 3 million, of 200 products | 1,000 | 70% of 25, and 1 other | 28 s, 630 MB | 42.2 MB |
+| 3 million, of 100 products | 300 | 60% of 25, and 1 other | 31 s, 620 MB | 31.0 MB |
+| 100,000 | 100 | 95% of 400 | 14 s, 380 MB | 22.6 MB |
+| 2,000 | 1 | 95% of 1,000 | 8 s, 90 MB | 0.3 MB |
 
 `train` takes as long. Nothing larger than 5 million baskets or 280 million items has been timed. To
 time such households, run slow/households.sh in an empty folder, with the program's path in PROGRAM.
@@ -181,17 +182,17 @@ None of the slow inputs in REVIEWS.md takes over a minute. These are from the sa
 
 | Baskets | `pack` | Packed |
 |-|-:|-:|
-| 100,000 ordinary ones, and 52 stock orders of 10,000 products | 0.5 s | 2.33 MB |
-| The same, with 100 orders | 0.8 s | 3.18 MB |
-| 5,000 orders of 150 lamps, each with its own shade | 0.8 s | 1.13 MB |
-| 4 million, each 12 of the 40 products of one of 20 kinds of shopper | 24 s | 32.6 MB |
-| 20,000, all of the same 300 products | 0.2 s | 26 KB |
-| 1 million, each a random half of 30 products | 32 s | 5.77 MB |
-| 8 million, where one pair goes with each of 32,000 rare products | 2 s | 4.9 MB |
+| 100,000 ordinary ones, and 52 stock orders of 10,000 products | 1.0 s | 2.33 MB |
+| The same, with 100 orders | 1.7 s | 3.18 MB |
+| 5,000 orders of 150 lamps, each with its own shade | 1.7 s | 1.13 MB |
+| 4 million, each 12 of the 40 products of one of 20 kinds of shopper | 38 s | 38.7 MB |
+| 20,000, all of the same 300 products | 0.3 s | 26 KB |
+| 1 million, each a random half of 30 products | 53 s | 5.79 MB |
+| 8 million, where one pair goes with each of 32,000 rare products | 3 s | 18.1 MB |
 
 The last two aren't ordinary. Thousands of bundles compete for each random half, so pruning takes
-longer than the budget allows for. The pair gains only four of its rarest partners in a round, so
-there the time can grow faster than the input.
+longer than the budget allows for, and on busy cores the run can pass a minute. The pair gains only
+four of its rarest partners in a round, so there the time can grow faster than the input.
 
 src/main.counts is a profile that saves about 5%. After rewriting busy code, take it again with
 `stet build --profile`, on `pack`, `pack --table` and `unpack`, with households among the inputs.
@@ -269,7 +270,8 @@ codes are right.
   table, and come out at most 5% larger. The minute itself, for two to five million, is tested only
   by slow/households.sh, which needs the cores to itself and so isn't run by `stet test --scripts`.
 - That two million weekly shops of 100 products take less than 8 times the work of packing with a
-  table, and that fixed lists of 60 to 1,000 products take about one code for each repeat.
+  table. That's in slow/weekly.sh, which isn't run by `stet test --scripts` either.
+- That fixed lists of 60 to 1,000 products take about one code for each repeat.
 - That a pair in a quarter or more of the baskets is found, in baskets of 2 to 1,000 products,
   wherever its names sort. That orders of up to 25,000 products, with half as many items as the
   ordinary baskets, take less than 15 times the work of those.
