@@ -511,3 +511,48 @@ test "a row that has only some of the header's names is a sale" with scenarios {
       == printed(["1,,product,1", "1,,tea,1", "receipt,,jam,1", "receipt,,product,1"])
   })
 }
+
+test "a receipt whose sales were all voided is found among those with no card" with scenarios {
+  input = """
+    receipt,card,product,quantity
+    007,9001,"Milk 1,5%",2
+    7,,tea,
+    A-3,9001,wine,1
+    8,,wine,1
+    007,9001,jam,1
+    8,,wine,-1
+    7,,jam,3
+    """
+
+  with_tool(() => {
+    expect run_command("pack - --csv --quiet -o day.bsk", input) == CommandResult {}
+    expect run_command("unpack day.bsk --card ''") == printed(["7,,jam,3", "7,,tea,1", "8,,,"])
+    expect run_command("unpack day.bsk --card 900") == printed([])
+    expect run_command("unpack day.bsk --lines") == misfit("007", "Milk 1,5%")
+  })
+}
+
+test "lines that are packed with an export's table need that table, and have no numbers"
+    with scenarios {
+  rows = List.filled_by(24, i => "{i + 1},cereal\n{i + 1},\"Milk 1,5%\"\n")
+  with_day(() => {
+    training = run_command("train - --csv -o shop.table", "receipt,product\n" + rows.join(""))
+    expect training.stdout.lines() == [
+      "Learned a table of 31 bytes from 24 baskets with 48 items.",
+      "1 bundle saved 13 bits.",
+      "",
+      "bits saved  baskets  bundle",
+      `        13       24  "Milk 1,5%", cereal`,
+    ]
+
+    expect run_command("pack - --table shop.table -o today.bsk", "fig*2, cereal\n").stdout.lines()
+      == [
+        "Packed 1 basket with 2 items into 32 bytes.",
+        "Stored 1 product that training never saw.",
+      ]
+    expect run_command("unpack today.bsk --table day.bsk")
+      == refusal(1, "can't unpack today.bsk: it was packed with another table")
+    expect run_command("unpack today.bsk --table shop.table --receipt 7")
+      == refusal(2, "today.bsk was packed without --csv, so it has no numbers to look up")
+  })
+}
