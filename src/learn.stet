@@ -8,7 +8,7 @@ import ./code_table { CodeTable }
 import ./draft { Draft }
 import ./effort { Effort, budget_for }
 import ./merging { merge_lists, merge_round }
-import ./proposals { Proposer }
+import ./pairs { Proposer }
 import ./pruning { prune_all }
 import ./scales { Scales, Verdict }
 

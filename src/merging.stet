@@ -7,7 +7,7 @@ import ./bundles { Symbol }
 import ./draft { Draft, Trial }
 import ./effort { Effort, Manner }
 import ./holders { Holders }
-import ./proposals { Proposal, Proposer }
+import ./pairs { Proposal, Proposer }
 import ./recount { Merge }
 import ./regulars
 

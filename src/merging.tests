@@ -1,5 +1,5 @@
 import ./basket_text
-import ./proposals { Pair }
+import ./pairs { Pair }
 
 // Makes some merges, and then checks that trying more together is like trying them one at a time.
 fn expect_same_together(text: Str, made: [Pair], tried: [(Pair, Int)]) {

@@ -6,7 +6,7 @@ import ./batch { Product }
 import ./code_table
 import ./covers { Basket, longest_record }
 import ./draft { Draft }
-import ./proposals { Proposal, least_lift }
+import ./pairs { Proposal, least_lift }
 
 // Pairs soon build up a shorter list, and fewer baskets may be alike by chance.
 const shortest_list = 16
