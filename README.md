@@ -107,7 +107,7 @@ basket that's picked has a name with a comma or `*`, no basket is printed, and t
 ## How it works
 1. Baskets that share a long list are grouped, and the list is cut into bundles (src/regulars.stet).
    Then the most promising partners of each product or bundle are proposed for a merge
-   (src/proposals.stet). Intersecting the products' bitsets finds the baskets that hold one
+   (src/pairs.stet). Intersecting the products' bitsets finds the baskets that hold one
    (src/holders.stet).
 2. A basket is covered by the largest bundles first, with no overlaps (src/cover.stet). Each bundle
    is filed under its rarest product, so a basket looks at few of them (src/index.stet).

@@ -9,6 +9,7 @@ import ./index { Index }
 import ./covers { Basket, Covers, Journal, Rewrite, Slot, set_slots }
 import ./holders { Holders }
 import ./ledger { Change, Ledger }
+import ./proposals { Parts }
 import ./recount { Merge, Move, Outcome, Recounter, Scratch }
 import ./ripple { Memberships }
 import ./users { Users }
@@ -189,15 +190,18 @@ pub fn Draft.settle(edit self) {
   })
 }
 
-// Returns the bundle of two symbols' products and any others, which can't overlap.
-pub fn Draft.merge_of(self, first: Symbol, second: Symbol, others: [Product] = []) -> Merge {
-  members = (@bundles.members(first).list() + @bundles.members(second) + others).sorted()
-  Merge { halves: [first, second], members }
+// A pair's symbols can't overlap.
+pub fn Draft.merge_of(self, parts: Parts) -> Merge {
+  match parts {
+    :pair((first, second)) => Merge {
+      members: (@bundles.members(first).list() + @bundles.members(second)).sorted(),
+      halves: [first, second],
+    }
+    :list(products) => Merge { members: products, halves: none }
+  }
 }
 
-pub fn Draft.trial(self, first: Symbol, second: Symbol, others: [Product] = []) -> Trial {
-  Trial.new(@merge_of(first, second, others), @holders)
-}
+pub fn Draft.trial(self, parts: Parts) -> Trial { Trial.new(@merge_of(parts), @holders) }
 
 // A part of one trial's early baskets.
 data Task { trial: Int, start: Int, end: Int }
@@ -273,7 +277,7 @@ pub fn Draft.try_merge(edit self, edit trial: Trial, margin: Size = 0) -> Symbol
   @users.push(Users.new())
   @touch(trial.early)
   @touch(trial.rest)
-  @apply(outcomes, merged, merge.halves, changes)
+  @apply(outcomes, merged, merge, changes)
   merged
 }
 
@@ -393,13 +397,13 @@ pub fn Draft.with_products(self, take changes: Map<Symbol, Int>) -> List<Change>
   changes.map((symbol, by) => Change { symbol, by })
 }
 
-// Follows the ledger, which has accepted the changes. `halves` is none for a prune. Withdrawing an
+// Follows the ledger, which has accepted the changes. `merge` is none for a prune. Withdrawing an
 // unused bundle changes no cover.
 fn Draft.apply(
   edit self,
   outcomes: [Outcome],
   bundle: Symbol,
-  halves: [Symbol; 2]?,
+  merge: read Merge?,
   changes: [Change],
 ) {
   var rewrites = List<read Rewrite>()
@@ -407,7 +411,7 @@ fn Draft.apply(
     if not outcome.rewrite.baskets.is_empty() { rewrites.push(outcome.rewrite) }
   }
 
-  @covers.replace(rewrites, halves.map(_ => bundle))
+  @covers.replace(rewrites, merge.map(_ => bundle))
   first_bundle = @bundles.product_count
   for outcome in outcomes {
     for (basket, used) in outcome.long_edits {
@@ -418,7 +422,7 @@ fn Draft.apply(
     @users[bundle - first_bundle].toggle_all(outcome.rewrite.baskets)
     @users[bundle - first_bundle].toggle_all(outcome.long_baskets)
     for move in outcome.moves { @users[move.bundle - first_bundle].toggle(move.basket) }
-    for i, half in halves else continue {
+    for i, half in merge?.halves else continue {
       if half >= first_bundle { @users[half - first_bundle].toggle_all(outcome.losers[i]) }
     }
   }

@@ -32,9 +32,13 @@ fn Draft.lists(self, without: Symbol? = none) -> List<List<Product>> {
   @chosen().filter(symbol => symbol != without).map(symbol => @bundles.members(symbol).list())
 }
 
-fn Draft.merge(edit self, first: Symbol, second: Symbol, others: [Product] = []) -> Symbol? {
-  var trial = @trial(first, second, others)
+fn Draft.merge_parts(edit self, parts: Parts) -> Symbol? {
+  var trial = @trial(parts)
   @try_merge(edit trial)
+}
+
+fn Draft.merge(edit self, first: Symbol, second: Symbol) -> Symbol? {
+  @merge_parts(:pair((first, second)))
 }
 
 // Returns the baskets that aren't empty.
@@ -83,8 +87,10 @@ test "each merge and prune is decided as a full recount of the written bits woul
       others = List
         .filled_by(training.names.size, product => Product(product))
         .filter(product => not members.has(product) and rng.chance(0.15))
-      after = written_bits(training, draft.lists() + [(members + others).sorted()])
-      expect (draft.merge(first, second, others) is not none) == (after < before)
+      products = (members + others).sorted()
+      parts: Parts = if others.is_empty() { :pair((first, second)) } else { :list(products) }
+      after = written_bits(training, draft.lists() + [products])
+      expect (draft.merge_parts(parts) is not none) == (after < before)
     }
 
     draft.expect_plain_covers(training)
@@ -101,7 +107,7 @@ test "a trial passes over baskets that lack some of its products, short or long"
   for _ in 0..12 {
     symbols = Set.of(draft.slots(Basket(rng.below(60))).map(slot => slot.symbol)).keys()
     [first, second] = rng.sample(symbols, 2) else continue
-    merge = draft.merge_of(first, second)
+    merge = draft.merge_of(:pair((first, second)))
     var loose = Trial { merge, rest: draft.baskets() }
     var tight = Trial { merge, rest: draft.holders.of_all(merge.members) }
     expect draft.try_merge(edit loose) == exact.try_merge(edit tight)
@@ -208,7 +214,7 @@ test "a merge of many products is counted exactly, even if their numbers need tw
   training = basket_text.parse("a, x, y, z\n".repeat(50) + "a, x, y\nx, y, z\n" + padding)
   last = Product(training.names.size - 1)
   var draft = Draft.new(training)
-  expect draft.merge(0, last - 2, [last - 1, last]) == last + 1
+  expect draft.merge_parts(:list([0, last - 2, last - 1, last])) == last + 1
   expect [0, last - 2, last - 1, last, last + 1].map(symbol => draft.ledger.usage(symbol))
     == [1, 2, 2, 1, 50]
   expect draft.users_of(last + 1).all(basket => draft.slots(basket).all(slot => slot.symbol > last))

@@ -7,7 +7,8 @@ import ./bundles { Symbol }
 import ./draft { Draft, Trial }
 import ./effort { Effort, Manner }
 import ./holders { Holders }
-import ./pairs { Proposal, Proposer }
+import ./pairs { Proposer }
+import ./proposals { Proposal }
 import ./recount { Merge }
 import ./regulars
 
@@ -46,10 +47,11 @@ pub fn merge_round(
   claim draft.ledger.bits <= old draft.ledger.bits
 
   before = draft.ledger.bits
-  proposals = proposer.propose(edit draft, active, edit effort)
+  prospects = proposer.propose(edit draft, active, edit effort)
+  proposals = prospects.map(prospect => prospect.proposal())
   var next = try_all(edit draft, proposals, edit proposer, edit effort, pace)
   effort.end_round(before, draft.ledger.bits)
-  for proposal in proposals { next.extend([proposal.pair.0, proposal.pair.1]) }
+  for prospect in prospects { next.extend([prospect.pair.0, prospect.pair.1]) }
   draft.settle()
   next.sort_by_int(symbol => symbol)
   next.dedup()
@@ -81,7 +83,7 @@ fn try_all(
       if is_outdated(proposal, draft, effort.manner) {
         none
       } else {
-        some(draft.merge_of(proposal.pair.0, proposal.pair.1, proposal.others))
+        some(draft.merge_of(proposal.parts))
       }
     })
 
@@ -124,7 +126,7 @@ fn decide(
     // A proposal that seemed outdated has claimed no baskets, so it may change any of those that
     // the rest of the group has recounted.
     if trials[i] is none {
-      trials[i] = draft.trial(proposal.pair.0, proposal.pair.1, proposal.others)
+      trials[i] = draft.trial(proposal.parts)
       is_spoiled = true
     }
 
@@ -133,7 +135,7 @@ fn decide(
     if draft.try_merge(edit trial, effort.manner.margin) is some(merged) {
       accepted.push(merged)
     } else {
-      proposer.reject(proposal)
+      turn_down(proposal, edit proposer)
     }
 
     if effort.needs_review() { effort.review(draft.load()) }
@@ -141,15 +143,27 @@ fn decide(
   }
 }
 
-// An earlier merge in this round has taken too many of their baskets, so they need counting again.
-// A bundle from a list is only proposed once, and can take its products back from smaller ones.
+// Whether an earlier merge in this round has taken too many of a proposal's baskets, so that they
+// need counting again.
 fn is_outdated(proposal: Proposal, draft: Draft, manner: Manner) -> Bool {
-  if not proposal.others.is_empty() { return false }
-  100 * min(draft.ledger.usage(proposal.pair.0), draft.ledger.usage(proposal.pair.1))
-    < manner.least_left * proposal.together
+  match proposal.parts {
+    :pair((first, second)) => {
+      left = min(draft.ledger.usage(first), draft.ledger.usage(second))
+      100 * left < manner.least_left * proposal.together
+    }
+    // It gets no second chance, and can take its products back from smaller bundles.
+    :list(_) => false
+  }
 }
 
-// Returns about how many baskets held a group's products, for each that used both of its symbols.
+fn turn_down(proposal: Proposal, edit proposer: Proposer) {
+  match proposal.parts {
+    :pair(pair) => proposer.reject(pair, proposal.together)
+    :list(_) => {}  // It's only proposed once, so there's nothing to remember.
+  }
+}
+
+// Returns about how many baskets held a group's products, for each that had all of their parts.
 fn holders_per_user(group: Group, proposals: [Proposal]) -> Int {
   var held = 1, together = 1
   for i, trial in group.trials {

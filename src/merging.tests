@@ -1,16 +1,16 @@
 import ./basket_text
-import ./pairs { Pair }
+import ./proposals { Pair, Parts }
 
 // Makes some merges, and then checks that trying more together is like trying them one at a time.
 fn expect_same_together(text: Str, made: [Pair], tried: [(Pair, Int)]) {
   var draft = Draft.new(basket_text.parse(text)), proposer = Proposer.new(), effort = Effort.new()
-  for (first, second) in made {
-    var trial = draft.trial(first, second)
+  for pair in made {
+    var trial = draft.trial(:pair(pair))
     expect draft.try_merge(edit trial) is not none
   }
 
   var alone = copy draft
-  proposals = tried.map(((pair, together)) => Proposal { pair, together, gain: 1.0 })
+  proposals = tried.map(((pair, together)) => Proposal { parts: :pair(pair), together })
   expected = try_all(edit alone, proposals, edit proposer, edit effort, pace: 1)
   expect expected.size == tried.size
   expect try_all(edit draft, proposals, edit proposer, edit effort, default_pace) == expected
@@ -31,4 +31,14 @@ test "an early recount can't use a bundle that has been withdrawn since" {
   text = "a, b, c, d, e\n".repeat(200) + "c, d\n".repeat(200) + "d, e, f\n".repeat(200)
   more = "a, b, c\n".repeat(900)
   expect_same_together(text + more, [(2, 3), (3, 4), (0, 1)], [((5, 7), 0), ((2, 8), 0)])
+}
+
+test "a pair that has lost its baskets is passed over, and a list that has isn't" {
+  var draft = Draft.new(basket_text.parse("a, b, c, d\n".repeat(100)))
+  var proposer = Proposer.new(), effort = Effort.new()
+  lists: List<List<u32>> = [[0, 1], [1, 2], [1, 2, 3]]
+  proposals = lists.map(products => Proposal { parts: Parts.of(products), together: 100 })
+  expect try_all(edit draft, proposals[..1], edit proposer, edit effort, default_pace) == [4]
+  expect is_outdated(proposals[1], draft, :thorough)
+  expect not is_outdated(proposals[2], draft, :thorough)
 }

@@ -1,21 +1,20 @@
 // Finds pairs of symbols that look worth merging. These are only estimates, and a Draft decides.
 import parallel
-import ./batch { Product }
 import ./bundles { Symbol }
 import ./code_table
 import ./covers { Basket }
 import ./draft { Draft }
 import ./effort { Effort, Manner }
 import ./fields
+import ./proposals { Pair, Proposal }
 import ./rows { Row }
 import ./tally { Partner, Sieve, Tally, most_baskets, sift_totals }
 
-// The lower symbol comes first.
-pub type Pair = (Symbol, Symbol)
+// A pair that looks worth merging. `together` is how many baskets use both symbols, and `gain` is
+// about how many bits a merge saves.
+pub data Prospect { pair: Pair, together: Int, gain: F64 }
 
-// `together` is how many baskets use both symbols, and `gain` is about how many bits a merge saves.
-// The merge may take in some other products too.
-pub data Proposal { pair: Pair, others: List<Product> = [], together: Int, gain: F64 }
+pub fn Prospect.proposal(self) -> Proposal { Proposal { parts: :pair(@pair), together: @together } }
 
 // The pairs that were turned down, and how many baskets used each at the time.
 type Rejections = Map<Pair, Int>
@@ -60,9 +59,7 @@ pub fn Proposer.new(least_popular: Int = default_least_popular) -> Proposer {
 }
 
 // The pair isn't proposed again until more baskets use it.
-pub fn Proposer.reject(edit self, proposal: Proposal) {
-  if proposal.others.is_empty() { @rejections[proposal.pair] = proposal.together }
-}
+pub fn Proposer.reject(edit self, pair: Pair, together: Int) { @rejections[pair] = together }
 
 // Returns the best partners of each of these symbols, with the most promising first.
 pub fn Proposer.propose(
@@ -70,7 +67,7 @@ pub fn Proposer.propose(
   edit draft: Draft,
   symbols: [Symbol],
   edit effort: Effort,
-) -> List<Proposal> {
+) -> List<Prospect> {
   total_usage = draft.ledger.total_usage()
   @follow_rows(edit draft)
   sample_size = plan_search(@visit_counts(draft, symbols), edit effort)
@@ -92,16 +89,16 @@ pub fn Proposer.propose(
     rows: @rows,
   }
 
-  var proposals = parallel
+  var prospects = parallel
     .map(shares(draft, symbols), share => {
       var tally = Tally.new(symbol_count)
       share.flat_map(symbol => round.best_partners(symbol, edit tally))
     })
     .flatten()
 
-  proposals.sort_by(proposal => (-proposal.gain, proposal.pair))
-  proposals.dedup_by(proposal => proposal.pair)
-  proposals
+  prospects.sort_by(prospect => (-prospect.gain, prospect.pair))
+  prospects.dedup_by(prospect => prospect.pair)
+  prospects
 }
 
 // Returns how many baskets each symbol's search would visit, leaving out those that need none.
@@ -181,7 +178,7 @@ fn shares(draft: Draft, symbols: [Symbol]) -> List<List<Symbol>> {
   dealt
 }
 
-fn Round.best_partners(self, symbol: Symbol, edit tally: Tally) -> List<Proposal> {
+fn Round.best_partners(self, symbol: Symbol, edit tally: Tally) -> List<Prospect> {
   Census { partners, met, scale } = @count_partners(symbol, edit tally)
   usage = @draft.ledger.usage(symbol)
   other_usage = F64(@total_usage - usage)
@@ -194,7 +191,7 @@ fn Round.best_partners(self, symbol: Symbol, edit tally: Tally) -> List<Proposal
   }
 
   // `leaders` has the highest few gains so far, and a partner has to match the first to be kept.
-  var best = List<Proposal>(), leaders = List.filled(count, margin)
+  var best = List<Prospect>(), leaders = List.filled(count, margin)
   for partner in partners {
     // Scaling up a sample can overshoot.
     Partner { symbol: other, together: seen } = partner
@@ -215,13 +212,13 @@ fn Round.best_partners(self, symbol: Symbol, edit tally: Tally) -> List<Proposal
     gain = estimated_gain(@draft, pair, together, @total_usage)
     least_gain = if is_habit { margin } else { max(@large_gain, margin) }
     if gain > least_gain and gain >= leaders[0] and together > (@rejections.get(pair) else 0) {
-      best.push(Proposal { pair, together, gain })
+      best.push(Prospect { pair, together, gain })
       leaders[0] = gain
       leaders.sort_by(leader => leader)
     }
   }
 
-  best.sort_by(proposal => -proposal.gain)
+  best.sort_by(prospect => -prospect.gain)
   if best.size > count { @keep_first_few(symbol, count, edit best) }
   best
 }
@@ -281,19 +278,19 @@ const longest_sifted = 256
 // basket of more than this many, that would take seconds, so each looks on from its own place.
 const longest_from_start = 128
 
-// Cuts a sorted list of proposals to `count`. Of partners that tie for the last place, it keeps
+// Cuts a sorted list of prospects to `count`. Of partners that tie for the last place, it keeps
 // those that the symbol meets first.
-fn Round.keep_first_few(self, symbol: Symbol, count: Size, edit best: List<Proposal>) {
+fn Round.keep_first_few(self, symbol: Symbol, count: Size, edit best: List<Prospect>) {
   gain = best[count].gain
-  var tied = Map<Symbol, Proposal>()
-  for proposal in best {
-    (low, high) = proposal.pair
-    if proposal.gain == gain {
-      tied[if low == symbol { high } else { low }] = proposal
+  var tied = Map<Symbol, Prospect>()
+  for prospect in best {
+    (low, high) = prospect.pair
+    if prospect.gain == gain {
+      tied[if low == symbol { high } else { low }] = prospect
     }
   }
 
-  best.retain(proposal => proposal.gain > gain)
+  best.retain(prospect => prospect.gain > gain)
   if best.size == count { return }
   covers = @draft.covers
   var meetings = List<Basket>(), stage = List<u16>()

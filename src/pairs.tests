@@ -3,7 +3,7 @@ import ./baskets { Baskets }
 import ./made_up
 import ./samples
 
-fn propose_all(training: Baskets, rejections: Rejections = Rejections()) -> List<Proposal> {
+fn propose_all(training: Baskets, rejections: Rejections = Rejections()) -> List<Prospect> {
   var draft = Draft.new(training), proposer = Proposer { ..Proposer.new(), rejections }
   var effort = Effort.new()
   proposer.propose(edit draft, List.filled_by(training.names.size, i => Symbol(i)), edit effort)
@@ -24,7 +24,7 @@ test "a pair that was turned down waits until more baskets use it" {
 test "a bundle is counted once in each basket" {
   training = basket_text.parse("a, b, c\n".repeat(40) + "a, b\n".repeat(9))
   var draft = Draft.new(training)
-  var trial = draft.trial(0, 1)
+  var trial = draft.trial(:pair((0, 1)))
   expect draft.try_merge(edit trial) == 3
   var proposer = Proposer.new(), effort = Effort.new()
   expect proposer.propose(edit draft, [2], edit effort).map(found => (found.pair, found.together))
@@ -67,7 +67,7 @@ test "rows that are kept up to date give the same proposals as counting again" {
       and not keeper.rows.is_empty()
 
     pair = (found.first() else break).pair
-    var trial = draft.trial(pair.0, pair.1)
+    var trial = draft.trial(:pair(pair))
     if draft.try_merge(edit trial) is some(merged) {
       active.push(merged)
       merges += 1
@@ -81,7 +81,7 @@ test "no pair's estimate is above its ceiling" (counts: [u8; 5]) {
   lines = ["a, b, c\n", "a, b\n", "b, c\n", "c\n", "d\n"]
   text = List.filled_by(5, i => lines[i].repeat(counts[i])).join("") + "a, b, c, d\n"
   var draft = Draft.new(basket_text.parse(text))
-  var trial = draft.trial(0, 1)
+  var trial = draft.trial(:pair((0, 1)))
   _ = draft.try_merge(edit trial)
 
   (total_usage, rejections) = (draft.ledger.total_usage(), Rejections())

@@ -23,7 +23,7 @@ data Model {
   is_hurried: Bool = false,
 }
 
-data Proposal { first: Int, second: Int, others: List<Product> = [], together: Int, gain: F64 }
+data Proposal { first: Int, second: Int, together: Int, gain: F64 }
 
 // If it `hurries`, only the first round is thorough.
 pub fn learned(training: Baskets, hurries: Bool = false) -> Learned {
@@ -31,16 +31,15 @@ pub fn learned(training: Baskets, hurries: Bool = false) -> Learned {
   plain_bits = model.bits
   var active = List.filled_by(model.product_count, product => product), may_merge = true
   for listed in regulars.propose(Draft.new(training)) {
-    (first, second) = listed.pair
-    proposal = Proposal {
-      first,
-      second,
-      others: listed.others,
-      together: listed.together,
-      gain: 0.0,
+    merged = match listed.parts {
+      :pair((first, second)) => {
+        proposal = Proposal { first, second, together: listed.together, gain: 0.0 }
+        model.try_pair(proposal, edit rejections)
+      }
+      :list(products) => model.try_bundle(products)
     }
 
-    if model.try_merge(proposal, edit rejections) is some(merged) { active.push(merged) }
+    if merged is some(bundle) { active.push(bundle) }
   }
 
   loop {
@@ -168,26 +167,27 @@ fn Model.merge_round(edit self, active: [Int], edit rejections: Map<(Int, Int), 
   for proposal in proposals {
     next.push_unique(proposal.first)
     next.push_unique(proposal.second)
-    if @try_merge(proposal, edit rejections) is some(merged) { next.push(merged) }
+    if @try_pair(proposal, edit rejections) is some(merged) { next.push(merged) }
   }
 
   next
 }
 
-fn Model.try_merge(edit self, proposal: Proposal, edit rejections: Map<(Int, Int), Int>) -> Int? {
-  Proposal { first, second, others, together, .. } = proposal
+fn Model.try_pair(edit self, proposal: Proposal, edit rejections: Map<(Int, Int), Int>) -> Int? {
+  Proposal { first, second, together, .. } = proposal
   left = min(@usages[first], @usages[second])
-  is_outdated = 2 * left < together or @is_hurried and 10 * left < 9 * together
-  if is_outdated and others.is_empty() { return none }
+  if 2 * left < together or @is_hurried and 10 * left < 9 * together { return none }
 
-  merged = @with_bundle((@members[first] + @members[second] + others).sorted())
-  if @bits - merged.bits > @margin() {
-    self = merged
-    return @members.size - 1
-  }
+  merged = @try_bundle((@members[first] + @members[second]).sorted())
+  if merged is none { rejections[(first, second)] = together }
+  merged
+}
 
-  if others.is_empty() { rejections[(first, second)] = together }
-  none
+fn Model.try_bundle(edit self, members: [Product]) -> Int? {
+  merged = @with_bundle(members)
+  if @bits - merged.bits <= @margin() { return none }
+  self = merged
+  @members.size - 1
 }
 
 fn Model.best_partners(self, symbol: Int, rejections: Map<(Int, Int), Int>) -> List<Proposal> {

@@ -17,7 +17,7 @@ fn crowded_draft(edit rng: random.Rng) -> Draft {
   for _ in 0..80 {
     symbols = Set.of(draft.slots(rng.choice(baskets) else break).map(slot => slot.symbol)).keys()
     [first, second] = rng.sample(symbols, 2) else continue
-    var trial = draft.trial(first, second)
+    var trial = draft.trial(:pair((first, second)))
     _ = draft.try_merge(edit trial)
   }
 

@@ -17,7 +17,7 @@ pub const newcomer = Symbol.max_value()
 // A bundle that a basket would start or stop using.
 pub data Move { basket: Basket, bundle: Symbol, is_gain: Bool }
 
-// What would change. `losers` has, for each half of a merge, the baskets that would give it up, and
+// What would change. `losers` has, for each half of a pair, the baskets that would give it up, and
 // `moves` has the other gains and losses, apart from those of the bundle on trial.
 pub data Outcome {
   rewrite: Rewrite = Rewrite {},
@@ -39,8 +39,12 @@ pub fn Outcome.add_up(edit self, product_count: Size) {
   }
 }
 
-// A bundle that's made of two symbols' products, and perhaps some others.
-pub data Merge { halves: [Symbol; 2], members: List<Product> }
+// A bundle on trial. A pair's `halves` are its two symbols, and a list has none.
+pub data Merge { members: List<Product>, halves: [Symbol; 2]? }
+
+inline fn Merge.has_half(self, symbol: Symbol) -> Bool {
+  @halves is some(halves) and halves.has(symbol)
+}
 
 // The parts of a draft that a recount reads.
 pub type Recounter {
@@ -80,15 +84,13 @@ pub simd fn Recounter.merge(
   edit work = scratch.work
   var outcome = Outcome {}, end: Size = 0, blockers = Blockers {}
   room = @covers.room_for(baskets)
-  is_pair = merge.halves.sum(half => @bundles.size_of(half)) == merge.members.size
   outcome.rewrite.baskets.reserve(baskets.size)
   @covers.visit_each(baskets, edit scratch.stage, (basket, record) => {
     if record.is_long() { return @merge_long(merge, basket, edit work, edit outcome) }
-    halves = @find_halves(merge, record, blockers) else return
-    is_just_halves = is_pair & (halves == both_halves)
-    if not is_just_halves {
+    held = @find_halves(merge, record, blockers) else return
+    if held != both_halves {
       if not @displace_others(merge, record, edit blockers, edit work.rest) { return }
-      if not @holds_merge(merge, record, halves, work.rest) { return }
+      if not @holds_merge(merge, record, held, work.rest) { return }
     }
 
     if outcome.rewrite.records.size < end + room {
@@ -96,24 +98,26 @@ pub simd fn Recounter.merge(
     }
 
     edit out = outcome.rewrite.records[end..]
-    for half in 0..2 {
-      if (halves >> half) & 1 != 0 and merge.halves[half] >= @bundles.product_count {
-        outcome.losers[half].push(basket)
+    if merge.halves is some(halves) {
+      for i, half in halves {
+        if (held >> i) & 1 != 0 and half >= @bundles.product_count {
+          outcome.losers[i].push(basket)
+        }
       }
     }
 
-    if is_just_halves {
+    if held == both_halves and merge.halves is some(halves) {
       write_without(
         record,
-        symbol => (symbol == merge.halves[0]) | (symbol == merge.halves[1]),
-        merge.halves,
+        symbol => (symbol == halves[0]) | (symbol == halves[1]),
+        halves,
         1,
         edit out,
       )
     } else {
       write_without(
         record,
-        symbol => merge.halves.has(symbol) or work.rest.released.has(symbol),
+        symbol => merge.has_half(symbol) or work.rest.released.has(symbol),
         merge.members,
         1,
         edit out,
@@ -138,9 +142,11 @@ pub simd fn Recounter.merge(
 
   outcome.rewrite.records.truncate(end + room)
   outcome.add_up(@bundles.product_count)
-  for i, half in merge.halves {
-    if half >= @bundles.product_count {
-      outcome.changes.get_or_insert(half, 0) -= outcome.losers[i].size
+  if merge.halves is some(halves) {
+    for i, half in halves {
+      if half >= @bundles.product_count {
+        outcome.changes.get_or_insert(half, 0) -= outcome.losers[i].size
+      }
     }
   }
 
@@ -150,30 +156,35 @@ pub simd fn Recounter.merge(
 // Some bundles that have kept a merge out of a basket. A few of them account for most such baskets.
 data Blockers { symbols: [Symbol; 16] = [newcomer; 16], count: Size = 0 }
 
+inline fn Blockers.has(self, symbol: Symbol) -> Bool {
+  masks.bitmask_x16(k => @symbols[k] == symbol) != 0
+}
+
 const both_halves = 3
 
 // Returns a bit for each half of the merge that the record has. It's none if the merge is surely
 // kept out. That settles most baskets without a look at any bundle's products.
 inline fn Recounter.find_halves(self, merge: Merge, record: Record, blockers: Blockers) -> Int? {
-  var halves = 0, is_blocked = false
-  for half in 0..2 {
-    symbol = merge.halves[half]
-    if symbol < @covers.narrow_count {
-      halves += Int(record.has(symbol, @covers.narrow_count)) << half
+  var held = 0, is_blocked = false
+  if merge.halves is some(halves) {
+    for i, half in halves {
+      if half < @covers.narrow_count { held += Int(record.has(half, @covers.narrow_count)) << i }
     }
+
+    if merge.members.size == 2 and merge.members[1] < @covers.narrow_count {
+      return if held == both_halves { held } else { none }
+    }
+
+    for i in 0..record.wide_count {
+      symbol = record.wide(i)
+      held += Int(symbol == halves[0]) + 2 * Int(symbol == halves[1])
+      is_blocked |= blockers.has(symbol)
+    }
+  } else {
+    for i in 0..record.wide_count { is_blocked |= blockers.has(record.wide(i)) }
   }
 
-  if merge.members.size == 2 and merge.members[1] < @covers.narrow_count {
-    return if halves == both_halves { halves } else { none }
-  }
-
-  for i in 0..record.wide_count {
-    symbol = record.wide(i)
-    halves += Int(symbol == merge.halves[0]) + 2 * Int(symbol == merge.halves[1])
-    is_blocked |= masks.bitmask_x16(k => blockers.symbols[k] == symbol) != 0
-  }
-
-  if is_blocked { none } else { halves }
+  if is_blocked { none } else { held }
 }
 
 // Releases the record's other wide symbols that overlap the merge. Returns false if one of them is
@@ -190,7 +201,7 @@ inline fn Recounter.displace_others(
   rest.freed.clear()
   for i in 0..record.wide_count {
     symbol = record.wide(i)
-    if merge.halves.has(symbol) or not @bundles.overlaps(symbol, merge.members) { continue }
+    if merge.has_half(symbol) or not @bundles.overlaps(symbol, merge.members) { continue }
     if @bundles.size_of(symbol) >= merge.members.size {
       blockers.symbols[blockers.count % blockers.symbols.size] = symbol
       blockers.count += 1
@@ -209,12 +220,14 @@ inline fn Recounter.holds_merge(
   self,
   merge: Merge,
   record: Record,
-  halves: Int,
+  held: Int,
   rest: Remainder,
 ) -> Bool {
   var found = rest.released.sum(symbol => @bundles.size_of(symbol)) - rest.freed.size
-  for i, half in merge.halves {
-    if (halves >> i) & 1 != 0 and half >= @covers.narrow_count { found += @bundles.size_of(half) }
+  if merge.halves is some(halves) {
+    for i, half in halves {
+      if (held >> i) & 1 != 0 and half >= @covers.narrow_count { found += @bundles.size_of(half) }
+    }
   }
 
   found += merge.members.count(product => {

@@ -6,37 +6,43 @@ import ./batch { Product }
 import ./code_table
 import ./covers { Basket, longest_record }
 import ./draft { Draft }
-import ./pairs { Proposal, least_lift }
+import ./pairs { least_lift }
+import ./proposals { Parts, Proposal }
 
 // Pairs soon build up a shorter list, and fewer baskets may be alike by chance.
 const shortest_list = 16
 const least_baskets = 8
 
+// Some of a list's products, in order. About `together` baskets have them all, and `gain` is about
+// how many bits their bundle saves.
+data Cut { products: List<Product>, together: Int, gain: F64 }
+
 // The draft can't have any bundles yet. The proposals are in the order to try them in.
 pub fn propose(draft: Draft) -> List<Proposal> {
   total_usage = draft.ledger.total_usage()
-  var proposals = parallel
+  var cuts = parallel
     .map(regulars(draft), baskets => cut(Habit.of(baskets, draft), draft, total_usage))
     .flatten()
 
-  proposals.sort_by(proposal => -proposal.gain)
-  if proposals.first() is some(best) { stepping_stones(best, draft) + proposals } else { [] }
+  cuts.sort_by(piece => -piece.gain)
+  stepping_stones(cuts.first() else return [], draft)
+    + cuts.map(piece => Proposal { parts: Parts.of(piece.products), together: piece.together })
 }
 
 // A new code lengthens the rarest one, and in a small, busy shop that costs more than any list
 // saves. So this returns ever longer parts of the best list, which many baskets hold by chance.
 // Each can pay its way, and has a rarer code than the last. If the best is only a short piece of a
 // list, pairs do as well.
-fn stepping_stones(best: Proposal, draft: Draft) -> List<Proposal> {
-  if 2 + best.others.size < shortest_list { return [] }
+fn stepping_stones(best: Cut, draft: Draft) -> List<Proposal> {
+  if best.products.size < shortest_list { return [] }
   var rarest = F64(draft.holders.counts.filter(count => count > 0).min() else return [])
-  var usage = F64(draft.holders.counts[best.pair.0]) * share_of(best.pair.1, draft)
+  var usage = F64(draft.holders.counts[best.products[0]]) * share_of(best.products[1], draft)
   var stones = List<Proposal>()
-  for size, next in best.others {
+  for size in 2..best.products.size {
     if 2.0 * rarest < best.gain { break }
-    stones.push(Proposal { ..best, others: best.others[..size].list() })
+    stones.push(Proposal { parts: Parts.of(best.products[..size]), together: best.together })
     rarest = min(rarest, usage)
-    usage *= share_of(next, draft)
+    usage *= share_of(best.products[size], draft)
   }
 
   stones
@@ -177,9 +183,9 @@ fn Habit.of(baskets: [Basket], draft: Draft) -> Habit {
 // Cuts a list into bundles that don't overlap. Each starts from the rarest product that's left, so
 // that it's quick to find. It then takes the one that's most often with it, for as long as that
 // loses no basket, or saves more for each product. So a list that never varies stays whole.
-simd fn cut(take habit: Habit, draft: Draft, total_usage: Int) -> List<Proposal> {
+simd fn cut(take habit: Habit, draft: Draft, total_usage: Int) -> List<Cut> {
   Habit { items: listed, basket_count, sample_size } = take habit
-  var items = listed, proposals = List<Proposal>()
+  var items = listed, cuts = List<Cut>()
   item_bits =
     items.sum(item => code_bits(draft.ledger.usage(item.product), total_usage)) / F64(items.size)
   while items.pop() is some(rarest) {
@@ -201,12 +207,11 @@ simd fn cut(take habit: Habit, draft: Draft, total_usage: Int) -> List<Proposal>
     for product in members { by_chance *= share_of(product, draft) }
     if gain > 0.0 and F64(together) > least_lift * by_chance {
       members.sort()
-      pair = (members[0], members[1])
-      proposals.push(Proposal { pair, others: members[2..].list(), together, gain })
+      cuts.push(Cut { products: members, together, gain })
     }
   }
 
-  proposals
+  cuts
 }
 
 // Returns the ideal length of a code.

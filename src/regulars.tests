@@ -4,7 +4,10 @@ import ./baskets { Baskets }
 import ./made_up
 
 fn names_in(proposal: Proposal, all: Baskets) -> List<Text> {
-  ([proposal.pair.0, proposal.pair.1].list() + proposal.others).map(product => all.names[product])
+  match proposal.parts {
+    :pair((first, second)) => [all.names[first], all.names[second]]
+    :list(products) => products.map(product => all.names[product])
+  }
 }
 
 fn list_of(prefix: Str, size: Size) -> List<Text> {
