@@ -195,9 +195,7 @@ fn print_rows(unpacked: Unpacked, lookup: Lookup) {
   flush()
   printer = RowPrinter.new(unpacked.names())
   print_batches(unpacked.batch_count(), (i, edit lines) => {
-    lines.rewrite(
-      (edit out) => printer.print(unpacked.batch(i), unpacked.batch_numbers(i), lookup, edit out)
-    )
+    printer.print(unpacked.batch(i), unpacked.batch_numbers(i), lookup, edit lines)
   })
 }
 

@@ -76,12 +76,6 @@ pub fn Lines.bytes(self) -> [u8] { @buffer[..@size] }
 
 pub fn Lines.clear(edit self) { @size = 0 }
 
-// Replaces the text with what `write` leaves in the buffer.
-pub inline fn Lines.rewrite(edit self, write: fn(edit List<u8>)) {
-  write(edit @buffer)
-  @size = @buffer.size
-}
-
 // Replaces the text with the start of the buffer, up to where `write` says that it ends. Each core
 // has its Lines next to another's, so storing the size after every line would slow them both.
 pub inline fn Lines.overwrite(edit self, write: fn(edit List<u8>) -> Size) {

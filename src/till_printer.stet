@@ -1,6 +1,7 @@
 // Writes baskets and their numbers as CSV, in the form that till_export.stet reads.
 import ./batch { Batch, quantity_at }
 import ./csv_line { as_field, field }
+import ./printer { Lines }
 import ./till_numbers { Numbers }
 
 pub const header = "receipt,card,product,quantity\n"
@@ -78,36 +79,35 @@ pub fn RowPrinter.new(names: [Text]) -> RowPrinter {
   RowPrinter { fields: names.map(name => field(name)) }
 }
 
-// Replaces `out` with the rows of the baskets that match. `numbers` has those of each in the batch.
-pub fn RowPrinter.print(
-  self,
-  batch: Batch,
-  numbers: [Numbers],
-  lookup: Lookup,
-  edit out: List<u8>,
-) {
+// Replaces `lines` with the rows of the baskets that match. `numbers` has those of each in the
+// batch.
+pub fn RowPrinter.print(self, batch: Batch, numbers: [Numbers], lookup: Lookup, edit lines: Lines) {
   require numbers.size == batch.count()
-  claim out == rows_text(batch, @fields, numbers, lookup, numbers.size)
+  claim lines.bytes() == rows_text(batch, @fields, numbers, lookup, numbers.size)
 
-  out.clear()
   quantities = batch.quantities()
-  for basket, own in numbers {
-    if not lookup.matches(own) { continue }
-    opening = "{field(own.receipt)},{field(own.card)},"
-    (start, end) = (batch.starts[basket], batch.starts[basket + 1])
-    spec earlier = out
-    for i in start..end {
-      invariant i == start or start >= 0
-      invariant out == earlier + items_text(batch, @fields, opening, start, i)
+  lines.overwrite((edit out) => {
+    out.clear()
+    for basket, own in numbers {
+      if not lookup.matches(own) { continue }
+      opening = "{field(own.receipt)},{field(own.card)},"
+      (start, end) = (batch.starts[basket], batch.starts[basket + 1])
+      spec earlier = out
+      for i in start..end {
+        invariant i == start or start >= 0
+        invariant out == earlier + items_text(batch, @fields, opening, start, i)
 
-      add_row(opening, @fields[batch.products[i]], quantities[i], edit out)
+        add_row(opening, @fields[batch.products[i]], quantities[i], edit out)
+      }
+
+      if start == end {
+        out.extend(opening)
+        out.extend(",\n")
+      }
     }
 
-    if start == end {
-      out.extend(opening)
-      out.extend(",\n")
-    }
-  }
+    out.size
+  })
 }
 
 inline fn add_row(opening: [u8], product: [u8], quantity: u32, edit out: List<u8>) {
