@@ -9,12 +9,12 @@ import ./basket_text
 import ./baskets { Baskets }
 import ./code_table { CodeTable }
 import ./made_up
-import ./packed { Unpacked }
-import ./printer { Lines, Printer }
+import ./output { print_export_lines, print_lines, print_rows }
+import ./packed
 import ./report
 import ./till_export
 import ./till_lines
-import ./till_printer { Lookup, RowPrinter }
+import ./till_printer { Lookup }
 
 // Compresses shopping baskets, by learning which products are bought together.
 type Command =
@@ -154,60 +154,6 @@ fn read_baskets(file: cli.FileOrDash, is_csv: Bool) -> (Baskets, List<Text>) {
   if is_csv { read_export(input) } else { (read_lines(input), []) }
 }
 
-fn flush() {
-  if Stdout.flush() is :failed(reason) { fail io.Error { path: "standard output", reason } }
-}
-
-// How many batches are turned into text while the ones before them are written.
-const print_round = 12
-
-inline fn print_batches(count: Size, print: pure fn(Int, edit Lines)) {
-  var rounds = List.filled(2, List.filled(print_round, Lines.new()))
-  _ = rounds.pipeline(
-    count.ceil_div(print_round),
-    (number, edit round) => {
-      first = number * print_round
-      round.truncate(count - first)
-      round.parallel_each((i, edit lines) => print(first + i, edit lines))
-      true
-    },
-    (_, edit round) => {
-      for lines in round { Stdout.write(lines.bytes()) }
-      flush()
-    },
-  )
-}
-
-fn print_baskets(all: Baskets) {
-  printer = Printer.new(all.names)
-  print_batches(all.batch_count(), (i, edit lines) => printer.print(all.batch(i), edit lines))
-}
-
-fn print_lines(unpacked: Unpacked) {
-  printer = Printer.new(unpacked.names())
-  print_batches(unpacked.batch_count(), (i, edit lines) => {
-    printer.print(unpacked.batch(i), edit lines)
-  })
-}
-
-fn print_rows(unpacked: Unpacked, lookup: Lookup) {
-  Stdout.write(till_printer.header)
-  flush()
-  printer = RowPrinter.new(unpacked.names())
-  print_batches(unpacked.batch_count(), (i, edit lines) => {
-    printer.print(unpacked.batch(i), unpacked.batch_numbers(i), lookup, edit lines)
-  })
-}
-
-fn print_export_lines(unpacked: Unpacked, lookup: Lookup) {
-  printer = Printer.new(unpacked.names())
-  print_batches(unpacked.batch_count(), (i, edit lines) => {
-    numbers = unpacked.batch_numbers(i)
-    if not lookup.matches_any(numbers) { return lines.clear() }
-    till_lines.print(printer, unpacked.batch(i), numbers, lookup, edit lines)
-  })
-}
-
 // Returns the file that the baskets come from, which for `-` may be behind standard input. A socket
 // or a terminal there can be written to as well, and loses nothing.
 fn source_of(file: cli.FileOrDash) -> Path? {
@@ -286,6 +232,11 @@ fn read_table(file: cli.File) -> CodeTable {
   packed.table_in(bytes) catch refusal {
     fail Failure.bad_input("can't use {file.text()} as a table: {refusal.message}")
   }
+}
+
+fn generate(count: Size, shop: Generate) {
+  all = made_up.generate(count, shop.products, shop.seed)
+  print_lines(all.names, all.batch_count(), i => all.batch(i))
 }
 
 fn learn_from(training: Baskets) -> Audited {
@@ -374,7 +325,7 @@ fn unpack(file: cli.FileOrDash, options: Unpack) {
   }
 
   if unpacked.numbers() is none {
-    print_lines(unpacked)
+    print_lines(unpacked.names(), unpacked.batch_count(), i => unpacked.batch(i))
   } else if options.lines {
     till_lines.refuse_misfits(unpacked, lookup)
     print_export_lines(unpacked, lookup)
@@ -385,7 +336,7 @@ fn unpack(file: cli.FileOrDash, options: Unpack) {
 
 fn run(command: Command) {
   match command {
-    :generate(count, shop) => print_baskets(made_up.generate(count, shop.products, shop.seed))
+    :generate(count, shop) => generate(count, shop)
     :pack(file, options) => pack(file, options)
     :unpack(file, options) => unpack(file, options)
     :train(file, options) => train(file, options)
