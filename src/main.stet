@@ -1,7 +1,6 @@
 // The command line, and its four commands.
 import cli
 import cores
-import file_changes { Writer, save_by_writer }
 import io
 import system
 import ./audit { Audited }
@@ -13,6 +12,7 @@ import ./made_up
 import ./output { print_export_lines, print_lines, print_rows }
 import ./packed
 import ./report
+import ./saving { refuse_bad_out, refuse_unsavable, save_and_report }
 import ./till_export
 import ./till_lines
 import ./till_printer { Lookup }
@@ -60,79 +60,6 @@ Train is cli.Cli { out as "-o --out FILE" }
 // Something is wrong with what's in a file, or with the files that were named.
 type Failure = bad_input(Text) | bad_usage(Text)
 
-// Returns the file that the baskets come from, which for `-` may be behind standard input. A socket
-// or a terminal there can be written to as well, and loses nothing.
-fn source_of(file: cli.FileOrDash) -> Path? {
-  if file.path() is some(named) { return named }
-  stdin: Path = "/dev/stdin"
-  if io.stat(stdin)?.kind == :file { stdin } else { none }
-}
-
-fn refuse_to_overwrite(input: Path?, out: cli.File) {
-  if input is some(path) and io.is_same_file(path, out.path()) {
-    fail Failure.bad_usage("--out would overwrite an input")
-  }
-}
-
-type Abandoned {}
-
-// Fails as a save would, but leaves the files as they were. It starts a real save, and abandons it.
-fn refuse_unsavable(out: cli.File) {
-  claim before io.save(_, bytes) { bytes.is_empty() }
-
-  io.save_with(out.path(), _ => fail Abandoned {}) catch e {
-    match e {
-      Abandoned(_) => {}
-      io.Error { reason: :invalid, .. } => try_saving_nothing(out)
-      io.Error { reason, .. } => fail io.error(out.path(), reason)
-    }
-  }
-}
-
-// A path in /dev or /sys is written in place, so its save can't be abandoned. Saving nothing is as
-// good a test where there's nothing to lose: a missing file, a folder or the pipe of `>(command)`.
-fn try_saving_nothing(out: cli.File) {
-  claim before io.remove(_, _) { io.exists returned false }
-
-  (name, kind) = (out.text(), io.stat(out.path())?.kind)
-  if not io.exists(out.path()) {
-    io.save(out.path(), [])
-    io.remove(out.path())
-  } else if kind == :folder
-      or name.ends_with("/")
-      or kind == :pipe and name.starts_with("/dev/fd/") {
-    io.save(out.path(), [])
-  }
-}
-
-// The report goes to standard error if it would otherwise end up inside the saved file. Its reader
-// may stop early, as `head` does.
-fn print_report(out: cli.File, summary: Str) {
-  if summary.is_empty() { return }
-  if io.is_same_file(out.path(), "/dev/stdout") { return io.print_error(summary.trim_end()) }
-  io.write_stdout(summary) catch io.Error { reason: :closed, .. } {}
-}
-
-// The file takes its place last of all, so a run that fails leaves the old one. A device has no
-// old one, and is written in place.
-fn save_and_report(out: cli.File, bytes: [u8], summary: Str) {
-  claim never uses files except [files.read, save_by_writer, Writer.add, Writer.sync, io.save]
-  claim before io.save(_, saved) { saved == bytes }
-  claim before Writer.add(_, added) { added == bytes }
-  claim if succeeds {
-    io.save returned _ or save_by_writer returned _ and Writer.add.calls.size == 1
-  }
-
-  save_by_writer(out.path(), (edit writer) => {
-    writer.add(bytes)
-    writer.sync()
-    print_report(out, summary)
-  }) catch io.Error { reason: :invalid, .. } {
-    io.save(out.path(), bytes)
-    print_report(out, summary)
-  }
-}
-
 fn read_table(file: cli.File) -> CodeTable {
   bytes = io.reader(file.path()).read_all()
   packed.table_in(bytes) catch refusal {
@@ -155,7 +82,7 @@ fn learn_from(training: Baskets) -> Audited {
 fn pack(file: cli.FileOrDash, options: Pack) {
   // The only thing that's saved is a file that unpacks to the baskets that were read.
   claim never uses files except [files.read, refuse_unsavable, save_and_report]
-  claim before save_and_report(_, bytes, _) {
+  claim before save_and_report(_, bytes, _, _) {
     last read_baskets returned (all, _)
       and if options.table is none {
         packed.restores(bytes, none, all)
@@ -167,9 +94,7 @@ fn pack(file: cli.FileOrDash, options: Pack) {
   claim if succeeds { save_and_report returned _ }
   claim before read_baskets(_, _) { refuse_unsavable returned _ }
 
-  refuse_unsavable(options.out)
-  refuse_to_overwrite(source_of(file), options.out)
-  refuse_to_overwrite(options.table?.path(), options.out)
+  refuse_bad_out(options.out, file, options.table)
   trained = options.table.map(named => read_table(named))
   (all, skipped) = read_baskets(file, options.csv)
   (bytes, details) = if trained is some(table) {
@@ -181,26 +106,25 @@ fn pack(file: cli.FileOrDash, options: Pack) {
 
   // Either way, the file has been read back and compared with the baskets.
   prove packed.restores(bytes, trained, all)
-  summary = report.packing(all, bytes.size) + report.skipped(skipped) + details
-  save_and_report(options.out, bytes, if options.quiet { "" } else { summary })
+  summary = report.packing(all, bytes.size, skipped) + details
+  save_and_report(options.out, bytes, summary, options.quiet)
 }
 
 // A table's file is a packed file with no baskets.
 fn train(file: cli.FileOrDash, options: Train) {
   // It saves only after what it learned has been checked, and succeeds only if it has saved.
   claim never uses files except [files.read, refuse_unsavable, save_and_report]
-  claim before save_and_report(_, _, _) { audit.learn_and_pack returned _ }
+  claim before save_and_report(_, _, _, _) { audit.learn_and_pack returned _ }
   claim if succeeds { save_and_report returned _ }
   claim before read_baskets(_, _) { refuse_unsavable returned _ }
 
-  refuse_unsavable(options.out)
-  refuse_to_overwrite(source_of(file), options.out)
+  refuse_bad_out(options.out, file, table: none)
   (all, skipped) = read_baskets(file, options.csv)
   learned = learn_from(all).learned
   bytes = packed.pack(all.emptied(), learned.table(all.names))
-  details = report.savings(all.names, learned, options.top)
-  summary = report.training(all, bytes.size) + report.skipped(skipped) + details
-  save_and_report(options.out, bytes, if options.quiet { "" } else { summary })
+  summary =
+    report.training(all, bytes.size, skipped) + report.savings(all.names, learned, options.top)
+  save_and_report(options.out, bytes, summary, options.quiet)
 }
 
 fn unpack(file: cli.FileOrDash, options: Unpack) {
@@ -260,6 +184,7 @@ fn main() -> u8 {
       basket_text.BadLine(bad) => report_error(1, bad.text())
       till_export.BadExport(bad) => report_error(1, bad.text())
       till_lines.Misfit(misfit) => report_error(1, misfit.text())
+      saving.OutIsInput(_) => report_error(2, "--out would overwrite an input")
       Failure(:bad_input(message)) => report_error(1, message)
       Failure(:bad_usage(message)) => report_error(2, message)
       io.Error(error) => report_error(2, "{error}")

@@ -4,12 +4,13 @@ import ./baskets { Baskets }
 import ./csv_line
 import ./learn { Learned }
 
-pub fn packing(all: Baskets, file_size: Size) -> Text {
-  "Packed {contents(all)} into {file_size.with_commas()} bytes.\n"
+pub fn packing(all: Baskets, file_size: Size, skipped_columns: [Text]) -> Text {
+  "Packed {contents(all)} into {file_size.with_commas()} bytes.\n" + skipped(skipped_columns)
 }
 
-pub fn training(all: Baskets, file_size: Size) -> Text {
+pub fn training(all: Baskets, file_size: Size, skipped_columns: [Text]) -> Text {
   "Learned a table of {file_size.with_commas()} bytes from {contents(all)}.\n"
+    + skipped(skipped_columns)
 }
 
 fn contents(all: Baskets) -> Text {
@@ -18,7 +19,7 @@ fn contents(all: Baskets) -> Text {
   "{count} with {items}"
 }
 
-pub fn skipped(columns: [Text]) -> Text {
+fn skipped(columns: [Text]) -> Text {
   if columns.is_empty() { return "" }
   count = columns.size.with_noun("column", "columns")
   "Skipped {count}: {columns.map(name => listed(name)).join(", ")}.\n"
