@@ -1,5 +1,5 @@
 // A set of baskets, with a bit for each.
-import ./covers { Basket }
+import ./records { Basket }
 
 pub type BasketSet { words: List<u64> }
 

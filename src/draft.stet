@@ -5,23 +5,23 @@ import ./basket_set { BasketSet }
 import ./baskets { Baskets }
 import ./batch { Product }
 import ./bundles { Bundles, Symbol }
-import ./index { Index }
-import ./covers { Basket, Covers, Journal, Rewrite, Slot, set_slots }
 import ./holders { Holders }
+import ./index { Index }
 import ./ledger { Change, Ledger }
 import ./proposals { Parts }
+import ./records { Basket, Journal, Records, Rewrite, Slot, set_slots }
 import ./recount { Merge, Move, Outcome, Recounter, Scratch }
 import ./ripple { Memberships }
 import ./users { Users }
 import ./work { Load, Tried }
 
-// `covers` is always what the bundles in `index` would cover the baskets with, and `ledger` and
+// `records` always has what the bundles in `index` would cover the baskets with, and `ledger` and
 // `users` count those. Every bundle in `index` is used.
 pub type Draft {
   pub readonly bundles: Bundles,
   pub readonly ledger: Ledger,
   pub readonly holders: Frozen<Holders>,
-  pub readonly covers: Covers,
+  pub readonly records: Records,
   index: Index,
   memberships: Memberships = Memberships.new(),  // Only long baskets need these.
   users: List<Users> = [],                       // For each bundle.
@@ -75,15 +75,15 @@ pub fn Trial.start_over(edit self) {
 const batch_size = 128
 
 pub fn Draft.new(training: Baskets) -> Draft {
-  covers = Covers.new(training)
-  holders = Holders.of(covers, training.product_counts())
+  records = Records.new(training)
+  holders = Holders.of(records, training.product_counts())
   Draft {
     bundles: Bundles.new(training.names.size),
     ledger: Ledger.new(holders.counts),
     index: Index.new(holders.counts),
     scratch: Scratch.new(training.names.size),
     holders: Frozen.of(holders),
-    covers,
+    records,
     basket_size: typical_size(training),
   }
 }
@@ -92,7 +92,7 @@ pub fn Draft.new(training: Baskets) -> Draft {
 // whole, so it counts as the longest that is.
 fn typical_size(training: Baskets) -> Int {
   totals = parallel.filled_by(training.batch_count(), number => {
-    training.sizes(number).sum(size => Int(size) * min(Int(size), covers.longest_record))
+    training.sizes(number).sum(size => Int(size) * min(Int(size), records.longest_record))
   })
 
   totals.sum() / max(training.item_count(), 1)
@@ -102,7 +102,7 @@ pub fn Draft.load(self) -> Load {
   chosen = @chosen()
   Load {
     basket_size: @basket_size,
-    crowding: @index.crowding() / max(@covers.count(), 1),
+    crowding: @index.crowding() / max(@records.count(), 1),
     bundle_count: chosen.size,
     bundle_uses: chosen.sum(bundle => @ledger.usage(bundle)),
   }
@@ -113,7 +113,7 @@ pub fn Draft.tried(self, trial: Trial) -> Tried {
   members = trial.merge.members
   rarest = members.map(product => @holders.counts[product]).min() else panic("it has products")
   Tried {
-    words: members.size * min(rarest, @covers.limit() / 64),
+    words: members.size * min(rarest, @records.limit() / 64),
     holders: trial.holder_count(),
     changes: trial.outcomes.sum(outcome => outcome.count()),
     moves: trial.outcomes.sum(outcome => outcome.moves.size),
@@ -121,7 +121,9 @@ pub fn Draft.tried(self, trial: Trial) -> Tried {
   }
 }
 
-pub fn Draft.recounter(self) -> Recounter { Recounter.new(@covers, @bundles, @index, @memberships) }
+pub fn Draft.recounter(self) -> Recounter {
+  Recounter.new(@records, @bundles, @index, @memberships)
+}
 
 // Returns the bundles that are in use, oldest first.
 pub fn Draft.chosen(self) -> List<Symbol> {
@@ -149,7 +151,7 @@ pub fn Draft.may_have_user_in(self, bundle: Symbol, baskets: BasketSet) -> Bool 
 // Returns the baskets that have been touched since the last call. The first call returns none of
 // them.
 pub fn Draft.take_touched(edit self) -> BasketSet {
-  replace(edit @touched, BasketSet.new(@covers.limit())) else BasketSet.new(@covers.limit())
+  replace(edit @touched, BasketSet.new(@records.limit())) else BasketSet.new(@records.limit())
 }
 
 fn Draft.touch(edit self, baskets: [Basket]) {
@@ -157,9 +159,9 @@ fn Draft.touch(edit self, baskets: [Basket]) {
   for basket in baskets { touched.add(basket) }
 }
 
-pub fn Draft.start_journal(edit self) { @covers.start_journal() }
+pub fn Draft.start_journal(edit self) { @records.start_journal() }
 
-pub fn Draft.take_journal(edit self) -> Journal? { @covers.take_journal() }
+pub fn Draft.take_journal(edit self) -> Journal? { @records.take_journal() }
 
 // Returns a bundle's users, or the baskets that hold a product, which include its users.
 pub fn Draft.likely_users(self, symbol: Symbol) -> List<Basket> {
@@ -172,8 +174,8 @@ pub fn Draft.likely_user_count(self, symbol: Symbol) -> Int {
 
 // Returns a basket's products in order, each with the symbol that covers it.
 pub fn Draft.slots(self, basket: Basket) -> List<Slot> {
-  record = @covers.record(basket)
-  if record.is_long() { return @covers.slots(record).list() }
+  record = @records.record(basket)
+  if record.is_long() { return @records.slots(record).list() }
 
   wide = List.filled_by(record.wide_count, i => record.wide(i))
   products = record.narrow().map(word => u32(word))
@@ -263,7 +265,7 @@ pub fn Draft.try_merge(edit self, edit trial: Trial, margin: Size = 0) -> Symbol
   }))
 
   outcomes = trial.outcomes[..]
-  for outcome in outcomes.first_items(1) { @covers.fetch_first(outcome.rewrite.baskets) }
+  for outcome in outcomes.first_items(1) { @records.fetch_first(outcome.rewrite.baskets) }
 
   merged = @bundles.add(merge.members)
   changes = @changes(outcomes, merged, 1)
@@ -273,7 +275,7 @@ pub fn Draft.try_merge(edit self, edit trial: Trial, margin: Size = 0) -> Symbol
   }
 
   @index.add(merged, merge.members)
-  if @covers.has_long_baskets() { @memberships.add(merged, merge.members) }
+  if @records.has_long_baskets() { @memberships.add(merged, merge.members) }
   @users.push(Users.new())
   @touch(trial.early)
   @touch(trial.rest)
@@ -362,7 +364,7 @@ inline fn Draft.recount(
   count: pure fn(Recounter, [Basket], edit Scratch) -> Outcome,
 ) -> List<Outcome> {
   if baskets.is_empty() { return [] }
-  recounter = Recounter.new(@covers, @bundles, @index, @memberships)
+  recounter = Recounter.new(@records, @bundles, @index, @memberships)
   size = batch_size_for(@bundles.product_count)
   if baskets.size <= size { return [count(recounter, baskets, edit @scratch)] }
   product_count = @bundles.product_count
@@ -411,12 +413,12 @@ fn Draft.apply(
     if not outcome.rewrite.baskets.is_empty() { rewrites.push(outcome.rewrite) }
   }
 
-  @covers.replace(rewrites, merge.map(_ => bundle))
+  @records.replace(rewrites, merge.map(_ => bundle))
   first_bundle = @bundles.product_count
   for outcome in outcomes {
     for (basket, used) in outcome.long_edits {
       symbol = if used == recount.newcomer { bundle } else { used }
-      @covers.set_slots(basket, @bundles.members(symbol), symbol)
+      @records.set_slots(basket, @bundles.members(symbol), symbol)
     }
 
     @users[bundle - first_bundle].toggle_all(outcome.rewrite.baskets)

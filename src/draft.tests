@@ -1,11 +1,11 @@
 import random
 import cursor/bits { Writer }
 import ./basket_text
+import ./batch { Product }
+import ./bit_string { BitString }
 import ./plain
 import ./samples
 import ./scales { Scales }
-import ./batch { Product }
-import ./bit_string { BitString }
 
 // Makes a table with these bundles, covers every basket from the start, and counts the bits that
 // are really written for the table and the codes. Bundles that turn out to be unused are left out.
@@ -52,12 +52,12 @@ fn Draft.expect_plain_covers(self, training: Baskets) {
   symbols = List.filled_by(training.names.size, product => Symbol(product)) + @chosen()
   expected = plain.covers(training, @lists()).map(cover => cover.map(symbol => symbols[symbol]))
   baskets = @baskets()
-  covered = baskets.sorted_by(basket => @covers.place_of(basket)).map(basket => @slots(basket))
+  covered = baskets.sorted_by(basket => @records.place_of(basket)).map(basket => @slots(basket))
   expect covered.map(slots => slots.map(slot => slot.symbol))
     == expected.filter(cover => not cover.is_empty())
   for bundle in @chosen() {
     expect @users_of(bundle)
-      == baskets.filter(basket => expected[@covers.place_of(basket)].has(bundle))
+      == baskets.filter(basket => expected[@records.place_of(basket)].has(bundle))
   }
 }
 
@@ -100,7 +100,7 @@ test "each merge and prune is decided as a full recount of the written bits woul
 
 test "a trial passes over baskets that lack some of its products, short or long" (seed: Int) {
   var rng = random.new(seed)
-  padding = List.filled_by(covers.longest_record, i => "z{i}").join(",")
+  padding = List.filled_by(records.longest_record, i => "z{i}").join(",")
   long_lines = ["a,b", "a,b,c,d", "b,c,e", "d,e,f"].map(line => "{line},{padding}\n").join("")
   training = basket_text.parse(samples.text_of(crowded_baskets(edit rng)) + long_lines)
   var draft = Draft.new(training), exact = Draft.new(training)
@@ -145,7 +145,7 @@ fn Draft.expect_real_count(self, training: Baskets) {
 test "a merge that changes every bundle of a long basket is counted exactly" {
   set_time_limit(120s)
   names = List.filled_by(2 * recount.short_list + 20, i => "p{i.zero_pad(3)}")
-  padding = List.filled_by(each(0, covers.longest_record), i => ", z{i}").join("")
+  padding = List.filled_by(each(0, records.longest_record), i => ", z{i}").join("")
   var text = "a, b, {names.join(", ")}{padding}\n" + "a, b, p000\n".repeat(40)
   for i in 1..names.size { text.add("{names[i - 1]}, {names[i]}\n".repeat(12)) }
 
@@ -169,7 +169,7 @@ test "so are merges and prunes that ripple through padded baskets" (seed: Int) {
     text.add((rng.sample(names, rng.between(2, 4)).join(",") + "\n").repeat(10))
   }
 
-  for padding in [covers.longest_record, covers.longest_record / 2] {
+  for padding in [records.longest_record, records.longest_record / 2] {
     bought = names.filter(_ => rng.chance(0.9)) + List.filled_by(padding, i => "z{i}")
     text.add(bought.join(",") + "\n")
   }

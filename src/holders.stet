@@ -4,7 +4,7 @@ import parallel
 import cpu/simd512
 import ./batch { Product }
 import ./bundles { holds }
-import ./covers { Basket, Covers }
+import ./records { Basket, Records }
 
 // A rare product's bitset would be nearly all zeros, so just the distances between its ones are
 // kept. The first is from basket -1, and a step of 0 goes on by `longest_step` without a one.
@@ -25,8 +25,8 @@ data Shard { first: Int, starts: List<Int>, holders: List<u16> }
 const shard_size = 1 << 16
 const shards_per_round = 8
 
-// The covers can't have any bundles yet.
-pub fn Holders.of(all: Covers, take counts: List<Int>, rarity: Size = default_rarity) -> Holders {
+// The records can't have any bundles yet.
+pub fn Holders.of(all: Records, take counts: List<Int>, rarity: Size = default_rarity) -> Holders {
   shard_count = all.limit().ceil_div(shard_size)
   var sets = counts.map(count => {
     if count * rarity >= all.limit() {
@@ -53,7 +53,7 @@ pub fn Holders.of(all: Covers, take counts: List<Int>, rarity: Size = default_ra
   Holders { counts, sets }
 }
 
-fn Shard.of(all: Covers, product_count: Size, first: Int) -> Shard {
+fn Shard.of(all: Records, product_count: Size, first: Int) -> Shard {
   end = min(first + shard_size, all.limit())
   var starts = List.filled(product_count + 2, 0)
   for basket in first..end {

@@ -6,18 +6,18 @@ import ./samples
 const shop = made_up.generate(200, 100, 1)
 const bought = samples.products_of(shop)
 
-data Shop { covers: Covers, holders: Holders }
+data Shop { records: Records, holders: Holders }
 
 fn Shop.of(all: Baskets, rarity: Size = default_rarity) -> Shop {
-  covers = Covers.new(all)
-  Shop { holders: Holders.of(covers, all.product_counts(), rarity), covers }
+  records = Records.new(all)
+  Shop { holders: Holders.of(records, all.product_counts(), rarity), records }
 }
 
 // Returns the places of the baskets that hold the products.
 fn Shop.of_all(self, products: [Product]) -> List<Basket> {
   found = @holders.of_all(products)
   expect found.is_sorted()
-  found.map(basket => Basket(@covers.place_of(basket))).sorted()
+  found.map(basket => Basket(@records.place_of(basket))).sorted()
 }
 
 fn plain_holders(products: [Product]) -> List<Basket> {

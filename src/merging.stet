@@ -73,7 +73,7 @@ fn try_all(
   claim draft.ledger.bits <= old draft.ledger.bits
 
   holders = copy draft.holders
-  limit = draft.covers.limit()
+  limit = draft.records.limit()
   var accepted = List<Symbol>(), group = Group {}, finished = Group {}
   while group.first < proposals.size and effort.may_merge {
     draft.recount_early(edit group.trials)

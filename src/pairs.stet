@@ -2,11 +2,11 @@
 import parallel
 import ./bundles { Symbol }
 import ./code_table
-import ./covers { Basket }
 import ./draft { Draft }
 import ./effort { Effort, Manner }
 import ./fields
 import ./proposals { Pair, Proposal }
+import ./records { Basket }
 import ./rows { Row }
 import ./tally { Partner, Sieve, Tally, most_baskets, sift_totals }
 
@@ -83,7 +83,7 @@ pub fn Proposer.propose(
     total_usage,
     large_gain: min(
       large_gain_share * F64(draft.ledger.bits),
-      large_gain_per_basket * F64(draft.covers.count()),
+      large_gain_per_basket * F64(draft.records.count()),
     ),
     usages: List.filled_by(symbol_count.round_up(32), symbol => F32(draft.ledger.usage(symbol))),
     rows: @rows,
@@ -129,7 +129,7 @@ fn plan_search(visit_counts: [Int], edit effort: Effort) -> Size? {
 fn Proposer.follow_rows(edit self, edit draft: Draft) {
   size = draft.bundles.symbol_count().round_up(32)
   if draft.take_journal() is some(journal) {
-    @rows.parallel_each((_, edit row) => row.follow(journal, draft.covers.narrow_count, size))
+    @rows.parallel_each((_, edit row) => row.follow(journal, draft.records.narrow_count, size))
   } else {
     @rows.clear()
   }
@@ -152,7 +152,7 @@ fn Proposer.add_rows(edit self, draft: Draft, active: [Symbol], total_usage: Int
 fn counted_row(draft: Draft, symbol: Symbol, baskets: [Basket], edit tally: Tally) -> Row {
   var row = Row { symbol, counts: List.filled(draft.bundles.symbol_count().round_up(32), u32(0)) }
   for some_baskets in baskets.chunks(most_baskets) {
-    tally.add(symbol, some_baskets, draft.covers, draft.bundles)
+    tally.add(symbol, some_baskets, draft.records, draft.bundles)
     row.total += tally.total
     tally.move_to(edit row.counts)
   }
@@ -237,7 +237,7 @@ fn Round.count_partners(self, symbol: Symbol, edit tally: Tally) -> Census {
     return @sift_row(counted_row(@draft, symbol, baskets, edit tally), scale)
   }
 
-  tally.add(symbol, baskets, @draft.covers, @draft.bundles)
+  tally.add(symbol, baskets, @draft.records, @draft.bundles)
   met = tally.total - tally.count_of(symbol)
   Census { partners: tally.sift(@sieve(symbol, met, scale)), met, scale }
 }
@@ -292,17 +292,17 @@ fn Round.keep_first_few(self, symbol: Symbol, count: Size, edit best: List<Prosp
 
   best.retain(prospect => prospect.gain > gain)
   if best.size == count { return }
-  covers = @draft.covers
+  records = @draft.records
   var meetings = List<Basket>(), stage = List<u16>()
-  covers.visit_each(@draft.likely_users(symbol), edit stage, (basket, record) => {
+  records.visit_each(@draft.likely_users(symbol), edit stage, (basket, record) => {
     if not record.is_long()
-        and record.has(symbol, covers.narrow_count)
+        and record.has(symbol, records.narrow_count)
         and (record.size() > longest_sifted or record.has_any(other => tied.has(other))) {
       meetings.push(basket)
     }
   })
 
-  for basket in meetings.sorted_by(basket => covers.place_of(basket)) {
+  for basket in meetings.sorted_by(basket => records.place_of(basket)) {
     slots = @draft.slots(basket)
     own = slots.find_where(slot => slot.symbol == symbol) else panic("the basket uses it")
     start = if slots.size > longest_from_start { own } else { 0 }

@@ -16,7 +16,7 @@ pub fn prune_all(edit draft: Draft, symbols: [Symbol]) -> List<Symbol> {
 
   var pruned = List<Symbol>()
   for group in symbols.chunks(group_size) {
-    var removals = recount_early(draft, group), changed = BasketSet.new(draft.covers.limit())
+    var removals = recount_early(draft, group), changed = BasketSet.new(draft.records.limit())
     for i, bundle in group {
       users = draft.users_of(bundle)
       is_pruned = if removals[i].take() is some(removal) {

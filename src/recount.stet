@@ -6,8 +6,8 @@ import masks
 import cpu/simd512
 import ./batch { Product }
 import ./bundles { Bundles, Symbol, holds }
-import ./covers { Basket, Covers, Record, Rewrite, owner_of }
 import ./index { Index, Rank, rank_of }
+import ./records { Basket, Record, Records, Rewrite, owner_of }
 import ./repair { Remainder, Repairer }
 import ./ripple { Memberships }
 
@@ -48,7 +48,7 @@ inline fn Merge.has_half(self, symbol: Symbol) -> Bool {
 
 // The parts of a draft that a recount reads.
 pub type Recounter {
-  covers: read Covers,
+  records: read Records,
   bundles: read Bundles,
   index: read Index,
   memberships: read Memberships,
@@ -64,12 +64,12 @@ pub fn Scratch.new(product_count: Size) -> Scratch {
 }
 
 pub fn Recounter.new(
-  covers: Covers,
+  records: Records,
   bundles: Bundles,
   index: Index,
   memberships: Memberships,
 ) -> Recounter {
-  Recounter { covers, bundles, index, memberships }
+  Recounter { records, bundles, index, memberships }
 }
 
 // Passes over any basket that lacks one of the merge's products. In each new record, the merge is
@@ -83,9 +83,9 @@ pub simd fn Recounter.merge(
   simd512.enable()
   edit work = scratch.work
   var outcome = Outcome {}, end: Size = 0, blockers = Blockers {}
-  room = @covers.room_for(baskets)
+  room = @records.room_for(baskets)
   outcome.rewrite.baskets.reserve(baskets.size)
-  @covers.visit_each(baskets, edit scratch.stage, (basket, record) => {
+  @records.visit_each(baskets, edit scratch.stage, (basket, record) => {
     if record.is_long() { return @merge_long(merge, basket, edit work, edit outcome) }
     held = @find_halves(merge, record, blockers) else return
     if held != both_halves {
@@ -93,11 +93,11 @@ pub simd fn Recounter.merge(
       if not @holds_merge(merge, record, held, work.rest) { return }
     }
 
-    if outcome.rewrite.records.size < end + room {
-      outcome.rewrite.records.grow_to(end + room + 16 * baskets.size, 0)
+    if outcome.rewrite.words.size < end + room {
+      outcome.rewrite.words.grow_to(end + room + 16 * baskets.size, 0)
     }
 
-    edit out = outcome.rewrite.records[end..]
+    edit out = outcome.rewrite.words[end..]
     if merge.halves is some(halves) {
       for i, half in halves {
         if (held >> i) & 1 != 0 and half >= @bundles.product_count {
@@ -140,7 +140,7 @@ pub simd fn Recounter.merge(
     end += Record.of(out).size()
   })
 
-  outcome.rewrite.records.truncate(end + room)
+  outcome.rewrite.words.truncate(end + room)
   outcome.add_up(@bundles.product_count)
   if merge.halves is some(halves) {
     for i, half in halves {
@@ -168,10 +168,10 @@ inline fn Recounter.find_halves(self, merge: Merge, record: Record, blockers: Bl
   var held = 0, is_blocked = false
   if merge.halves is some(halves) {
     for i, half in halves {
-      if half < @covers.narrow_count { held += Int(record.has(half, @covers.narrow_count)) << i }
+      if half < @records.narrow_count { held += Int(record.has(half, @records.narrow_count)) << i }
     }
 
-    if merge.members.size == 2 and merge.members[1] < @covers.narrow_count {
+    if merge.members.size == 2 and merge.members[1] < @records.narrow_count {
       return if held == both_halves { held } else { none }
     }
 
@@ -226,12 +226,12 @@ inline fn Recounter.holds_merge(
   var found = rest.released.sum(symbol => @bundles.size_of(symbol)) - rest.freed.size
   if merge.halves is some(halves) {
     for i, half in halves {
-      if (held >> i) & 1 != 0 and half >= @covers.narrow_count { found += @bundles.size_of(half) }
+      if (held >> i) & 1 != 0 and half >= @records.narrow_count { found += @bundles.size_of(half) }
     }
   }
 
   found += merge.members.count(product => {
-    product < @covers.narrow_count and record.has(product, @covers.narrow_count)
+    product < @records.narrow_count and record.has(product, @records.narrow_count)
   })
 
   found == merge.members.size
@@ -248,22 +248,22 @@ inline fn write_without(
 ) {
   var wide = added, narrow: Int = record.narrow_count
   for i in 0..record.wide_count {
-    covers.write_wide(record.wide(i), wide, edit out)
+    records.write_wide(record.wide(i), wide, edit out)
     wide += Int(not is_dropped(record.wide(i)))
   }
 
-  edit words = out[covers.narrow_start(wide)..]
-  covers.copy_rows(record.narrow_onward(), narrow, edit words)
+  edit words = out[records.narrow_start(wide)..]
+  records.copy_rows(record.narrow_onward(), narrow, edit words)
   for single in singles {
     word = u16.of(single) else continue
-    at = covers.find_word(words, narrow, word)
+    at = records.find_word(words, narrow, word)
     if at < narrow {
       narrow -= 1
       words[at] = words[narrow]
     }
   }
 
-  covers.write_header(narrow, wide, edit out)
+  records.write_header(narrow, wide, edit out)
 }
 
 inline fn Recounter.displace(self, symbol: Symbol, merge: Merge, edit rest: Remainder) {
@@ -302,7 +302,7 @@ inline fn Recounter.repair_record(
     } else if rank_of(symbol, @bundles.size_of(symbol)) > rank {
       rest.holding.push(symbol)
     } else {
-      covers.write_wide(symbol, wide, edit out)
+      records.write_wide(symbol, wide, edit out)
       wide += 1
     }
   }
@@ -310,18 +310,18 @@ inline fn Recounter.repair_record(
   work.repairer.repair(@index, @bundles, rank, edit rest)
   rest.holding.extend(work.repairer.chosen)
   note_moves(basket, work.repairer.chosen, edit rest.released, edit moves)
-  if @covers.narrow_count < @bundles.product_count {
-    rest.holding.append(rest.singles.filter(product => product >= @covers.narrow_count))
-    rest.singles.retain(product => product < @covers.narrow_count)
+  if @records.narrow_count < @bundles.product_count {
+    rest.holding.append(rest.singles.filter(product => product >= @records.narrow_count))
+    rest.singles.retain(product => product < @records.narrow_count)
   }
 
   for symbol in rest.holding {
-    covers.write_wide(symbol, wide, edit out)
+    records.write_wide(symbol, wide, edit out)
     wide += 1
   }
 
-  covers.write_header(rest.singles.size, wide, edit out)
-  edit singles = out[covers.narrow_start(wide)..][..rest.singles.size]
+  records.write_header(rest.singles.size, wide, edit out)
+  edit singles = out[records.narrow_start(wide)..][..rest.singles.size]
   for i, product in rest.singles { singles[i] = u16(product) }
 }
 
@@ -366,8 +366,8 @@ pub simd fn Recounter.prune(
   members = @bundles.members(bundle)
   rank = rank_of(bundle, members.size)
   var outcome = Outcome {}, end: Size = 0
-  room = @covers.room_for(baskets)
-  @covers.visit_each(baskets, edit scratch.stage, (basket, record) => {
+  room = @records.room_for(baskets)
+  @records.visit_each(baskets, edit scratch.stage, (basket, record) => {
     work.rest.released.clear()
     work.rest.freed.clear()
     work.rest.freed.extend(members)
@@ -375,11 +375,11 @@ pub simd fn Recounter.prune(
       return @repair_long(basket, rank, [bundle], edit work, edit outcome)
     }
 
-    if outcome.rewrite.records.size < end + room {
-      outcome.rewrite.records.grow_to(end + room + 8 * baskets.size, 0)
+    if outcome.rewrite.words.size < end + room {
+      outcome.rewrite.words.grow_to(end + room + 8 * baskets.size, 0)
     }
 
-    edit out = outcome.rewrite.records[end..]
+    edit out = outcome.rewrite.words[end..]
     for i in 0..record.wide_count { @bundles.prefetch(record.wide(i)) }
     write_without(record, symbol => symbol == bundle, [], 0, edit out)
     @repair_record(basket, rank, 0, edit out, edit work, edit outcome.moves)
@@ -397,7 +397,7 @@ fn Recounter.merge_long(
   edit work: Work,
   edit outcome: Outcome,
 ) {
-  slots = @covers.slots(@covers.record(basket))
+  slots = @records.slots(@records.record(basket))
   var displaced = merge.members.filter_map(product => owner_of(slots, product)).sorted()
   if displaced.size < merge.members.size { return }
   displaced.dedup()
@@ -428,7 +428,7 @@ simd fn Recounter.repair_long(
   edit rest = work.rest
   rest.holding.clear()
   rest.singles.clear()
-  slots = @covers.slots(@covers.record(basket))
+  slots = @records.slots(@records.record(basket))
   for symbol in @memberships.reached(slots, gone, @bundles) {
     edit list = if symbol < @bundles.product_count { rest.singles } else { rest.holding }
     list.push(symbol)

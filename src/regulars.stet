@@ -4,10 +4,10 @@
 import parallel
 import ./batch { Product }
 import ./code_table
-import ./covers { Basket, longest_record }
 import ./draft { Draft }
 import ./pairs { least_lift }
 import ./proposals { Parts, Proposal }
+import ./records { Basket, longest_record }
 
 // Pairs soon build up a shorter list, and fewer baskets may be alike by chance.
 const shortest_list = 16
@@ -83,7 +83,7 @@ const share_size = 4096
 // The products are put in a random order, so similar baskets tend to start with the same ones.
 // Common products say little about a basket, so they tend to come late.
 fn basket_keys(draft: Draft) -> List<Keyed> {
-  (all, counts) = (draft.covers, draft.holders.counts)
+  (all, counts) = (draft.records, draft.holders.counts)
   by_product = List.filled_by(counts.size, product => {
     weight = max(counts[product], all.count() / commonness)
     lot_of(Product(product), (F32(scrambled(u64(product))) * F32(weight)).bits())
@@ -134,7 +134,7 @@ fn scrambled(number: u64) -> u32 {
 
 // Returns the share of all the baskets that hold a product.
 fn share_of(product: Product, draft: Draft) -> F64 {
-  F64(draft.holders.counts[product]) / F64(draft.covers.count())
+  F64(draft.holders.counts[product]) / F64(draft.records.count())
 }
 
 // Returns the numbers that have each key, if there are at least `least` of them.
@@ -169,7 +169,7 @@ fn Habit.of(baskets: [Basket], draft: Draft) -> Habit {
   sample_size = min(baskets.size, 64 * sample_words)
   var seen = Map<Product, Bits>()
   for i in 0..sample_size {
-    draft.covers.each_product(baskets[i * baskets.size / sample_size], product => {
+    draft.records.each_product(baskets[i * baskets.size / sample_size], product => {
       seen.get_or_insert(product, [0; sample_words])[i / 64] |= u64(1) << (i % 64)
     })
   }
@@ -203,7 +203,7 @@ simd fn cut(take habit: Habit, draft: Draft, total_usage: Int) -> List<Cut> {
     }
 
     // What many others buy too is slow to try, and is left for the pairs to find.
-    var by_chance = F64(draft.covers.count() - basket_count)
+    var by_chance = F64(draft.records.count() - basket_count)
     for product in members { by_chance *= share_of(product, draft) }
     if gain > 0.0 and F64(together) > least_lift * by_chance {
       members.sort()

@@ -1,8 +1,8 @@
 // Finds the part of a long basket's cover that a change could reach, without looking at the rest.
 import ./batch { Product }
 import ./bundles { Bundles, Symbol }
-import ./covers { Slot, owner_of }
 import ./index { Rank, rank_of }
+import ./records { Slot, owner_of }
 
 // The bundles that each product is in. One that has been withdrawn stays, and only makes a change
 // seem to reach further.

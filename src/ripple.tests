@@ -9,7 +9,7 @@ fn cover(products: [Product], bundles: Bundles, without: Symbol?) -> List<Slot> 
   for symbol in symbols.sorted_by(symbol => -bundles.size_of(symbol)) {
     members = bundles.members(symbol)
     if symbol != without and members.all(member => owner_of(slots, member) == member) {
-      covers.set_slots(edit slots, members, symbol)
+      records.set_slots(edit slots, members, symbol)
     }
   }
 

@@ -1,7 +1,7 @@
 // The partners' counts for the most popular symbols. Those are asked about in nearly every round,
 // and late in learning it's quicker to follow the few changes than to count again.
 import ./bundles { Symbol }
-import ./covers { Journal, Record }
+import ./records { Journal, Record }
 
 // For each symbol, how many baskets use it with this one, leaving out long baskets. `total` is the
 // sum.

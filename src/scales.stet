@@ -3,9 +3,9 @@
 import ./basket_set { BasketSet }
 import ./bounds { Bounds, Shift }
 import ./bundles { Symbol, holds }
-import ./covers { Basket }
 import ./draft { Draft }
 import ./ledger { Change }
+import ./records { Basket }
 import ./recount { Scratch }
 
 // A bundle that's worth this many bits seldom stops paying its way.
@@ -33,7 +33,7 @@ pub type Scales {
 }
 
 pub fn Scales.new(draft: Draft) -> Scales {
-  Scales { touched: BasketSet.new(draft.covers.limit()) }
+  Scales { touched: BasketSet.new(draft.records.limit()) }
 }
 
 // How many bundles a thread weighs at a time.

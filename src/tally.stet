@@ -2,7 +2,7 @@
 import masks
 import cpu/simd512
 import ./bundles { Bundles, Symbol }
-import ./covers { Basket, Covers, copy_rows }
+import ./records { Basket, Records, copy_rows }
 
 // `together` is how many baskets use both symbols.
 pub data Partner { symbol: Symbol, together: Int }
@@ -36,7 +36,13 @@ pub fn Tally.new(symbol_count: Size) -> Tally {
 pub fn Tally.count_of(self, symbol: Symbol) -> Int { @counts[symbol] }
 
 // Counts those of the baskets that use the symbol, apart from long ones.
-pub simd fn Tally.add(edit self, symbol: Symbol, baskets: [Basket], all: Covers, bundles: Bundles) {
+pub simd fn Tally.add(
+  edit self,
+  symbol: Symbol,
+  baskets: [Basket],
+  all: Records,
+  bundles: Bundles,
+) {
   simd512.enable()
   is_bundle = symbol >= bundles.product_count
   var stage = @stage.take()
@@ -56,7 +62,7 @@ pub simd fn Tally.add(edit self, symbol: Symbol, baskets: [Basket], all: Covers,
 }
 
 inline fn Tally.make_room(edit self) {
-  room = run_size + 2 * covers.longest_record + 2 * covers.row_size
+  room = run_size + 2 * records.longest_record + 2 * records.row_size
   if @narrow.words.size < @narrow.end + room { @narrow.words.grow_to(2 * (@narrow.end + room), 0) }
   if @wide.words.size < @wide.end + room { @wide.words.grow_to(2 * (@wide.end + room), 0) }
 }

@@ -1,6 +1,6 @@
 // The baskets that use a bundle.
 import sorted/numbers
-import ./covers { Basket }
+import ./records { Basket }
 
 // A basket is a user if it's in the two lists an odd number of times. `settled` is in order.
 pub type Users { settled: List<Basket> = [], toggled: List<Basket> = [] }

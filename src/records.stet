@@ -1,4 +1,5 @@
-// The symbols that cover each training basket, packed so that looking at one takes few cache lines.
+// A record for each training basket, of the symbols that cover it. They're packed so that looking
+// at one takes few cache lines.
 //
 // A basket's record is a run of 16-bit words. The first has how many narrow symbols there are, and
 // the second how many wide ones. The wide ones follow, in two words each, and then the narrow ones,
@@ -43,7 +44,7 @@ const group_size = 1024
 // `first` is where the group's baskets start in `places`.
 data Group { start: Int, stride: u16, count: u16, first: u32 }
 
-pub type Covers {
+pub type Records {
   words: List<u16>,
   groups: List<Group>,
   places: List<u32>,                // Where each basket was in the input.
@@ -60,7 +61,7 @@ pub type Journal { words: List<u16> = [], end: Size = 0 }
 const journal_share = 6
 
 // Starts with each product by itself.
-pub fn Covers.new(training: Baskets) -> Covers {
+pub fn Records.new(training: Baskets) -> Records {
   narrow_count = min(training.names.size, 1 << 16)
   classes = sort_into_classes(training, if narrow_count < training.names.size { 2 } else { 1 })
   var groups = List<Group>(), places = List<u32>(), end = 0, first_long = 0
@@ -96,7 +97,7 @@ pub fn Covers.new(training: Baskets) -> Covers {
     found
   })
 
-  Covers { words, groups, places, narrow_count, long: long.flatten(), first_long }
+  Records { words, groups, places, narrow_count, long: long.flatten(), first_long }
 }
 
 // Returns the places of the baskets in each class.
@@ -117,24 +118,24 @@ fn sort_into_classes(training: Baskets, words_per_item: Int) -> List<List<u32>> 
   classes
 }
 
-pub fn Covers.count(self) -> Size { @places.size }
+pub fn Records.count(self) -> Size { @places.size }
 
 // Every basket's number is below this.
-pub fn Covers.limit(self) -> Size { @groups.size * group_size }
+pub fn Records.limit(self) -> Size { @groups.size * group_size }
 
-pub fn Covers.place_of(self, basket: Basket) -> Int {
+pub fn Records.place_of(self, basket: Basket) -> Int {
   @places[@groups[basket / group_size].first + basket % group_size]
 }
 
 // Returns how many products a basket has, if there are no bundles yet.
-pub inline fn Covers.first_size(self, basket: Basket) -> Int {
+pub inline fn Records.first_size(self, basket: Basket) -> Int {
   if basket % group_size >= @groups[basket / group_size].count { return 0 }
   record = @record(basket)
   if record.is_long() { @slots(record).size } else { Int(record.narrow_count) + record.wide_count }
 }
 
 // Visits a basket's products, in no order, if there are no bundles yet. An unused number has none.
-pub inline fn Covers.each_product(self, basket: Basket, visit: fn(Product)) {
+pub inline fn Records.each_product(self, basket: Basket, visit: fn(Product)) {
   if basket % group_size >= @groups[basket / group_size].count { return }
   record = @record(basket)
   if record.is_long() {
@@ -232,22 +233,22 @@ inline fn locate(groups: [Group], basket: Basket) -> (Int, Int) {
   (group.start + Int(basket % group_size) * group.stride, group.stride)
 }
 
-pub inline fn Covers.record(self, basket: Basket) -> Record {
+pub inline fn Records.record(self, basket: Basket) -> Record {
   Record.of(@words[locate(@groups, basket).0..])
 }
 
-pub fn Covers.has_long_baskets(self) -> Bool { not @long.is_empty() }
+pub fn Records.has_long_baskets(self) -> Bool { not @long.is_empty() }
 
 // Returns the most words that writing a new record for one of these baskets can touch. They have to
 // be in order, so that the widest comes last, but for any long ones.
-pub fn Covers.room_for(self, baskets: [Basket]) -> Size {
+pub fn Records.room_for(self, baskets: [Basket]) -> Size {
   widest = baskets.last_where(basket => basket < @first_long)
   stride = if widest is some(basket) { locate(@groups, basket).1 } else { strides[long_class] }
   stride + 2 * row_size
 }
 
 // The record has to be a long basket's.
-pub fn Covers.slots(self, record: Record) -> [Slot] { @long[record.wide(0)] }
+pub fn Records.slots(self, record: Record) -> [Slot] { @long[record.wide(0)] }
 
 // How many baskets ahead a record is fetched.
 const lead = 32
@@ -257,7 +258,7 @@ const lead = 32
 const stage_count = 32
 
 // Calls `visit` with each of these baskets, which are in order. `stage` is scratch space.
-pub inline fn Covers.visit_each(
+pub inline fn Records.visit_each(
   self,
   baskets: [Basket],
   edit stage: List<u16>,
@@ -284,11 +285,11 @@ pub inline fn Covers.visit_each(
   }
 }
 
-pub inline fn Covers.fetch_first(self, baskets: [Basket]) {
+pub inline fn Records.fetch_first(self, baskets: [Basket]) {
   for basket in baskets.first_items(lead) { @fetch(basket) }
 }
 
-inline fn Covers.fetch(self, basket: Basket) {
+inline fn Records.fetch(self, basket: Basket) {
   (start, stride) = locate(@groups, basket)
   @words.prefetch(start)
   for more in row_size..stride by row_size { @words.prefetch(start + more) }
@@ -307,14 +308,14 @@ inline fn copy_stride(from: [u16], edit to: [u16]) {
 
 // New records for some baskets, which are in order. The records follow one another, and are padded
 // by their `room_for`.
-pub data Rewrite { baskets: List<Basket> = [], records: List<u16> = [] }
+pub data Rewrite { baskets: List<Basket> = [], words: List<u16> = [] }
 
 // This many rewrites of separate ranges are worth sharing among the cores.
 const least_to_share = 4
 
 // Makes rewrites that aren't empty. If there's a `newcomer`, it's the first wide symbol of each
 // record.
-pub fn Covers.replace(edit self, rewrites: [read Rewrite], newcomer: Symbol?) {
+pub fn Records.replace(edit self, rewrites: [read Rewrite], newcomer: Symbol?) {
   if edit @journal is some(journal) {
     for rewrite in rewrites { journal.add(rewrite, @words, @groups, newcomer) }
     if journal.end > @words.size / journal_share { @journal = none }
@@ -341,7 +342,7 @@ pub fn Covers.replace(edit self, rewrites: [read Rewrite], newcomer: Symbol?) {
   for rewrite in rewrites[apart..] { write_records(rewrite, newcomer, groups, 0, edit @words) }
 }
 
-// `words` starts `offset` words into the covers.
+// `words` starts `offset` words into the records.
 simd fn write_records(
   rewrite: Rewrite,
   newcomer: Symbol?,
@@ -350,30 +351,30 @@ simd fn write_records(
   edit words: [u16],
 ) {
   simd512.enable()
-  for at in 0..rewrite.records.size by row_size { rewrite.records.prefetch(at) }
+  for at in 0..rewrite.words.size by row_size { rewrite.words.prefetch(at) }
   for basket in rewrite.baskets { words.prefetch(locate(groups, basket).0 - offset) }
 
   var at: Size = 0
   for basket in rewrite.baskets {
     (start, stride) = locate(groups, basket)
     edit record = words[start - offset..][..stride]
-    copy_stride(rewrite.records[at..at + stride], edit record)
+    copy_stride(rewrite.words[at..at + stride], edit record)
     if newcomer is some(symbol) { write_wide(symbol, 0, edit record) }
-    at += Record.of(rewrite.records[at..]).size()
+    at += Record.of(rewrite.words[at..]).size()
   }
 }
 
-pub fn Covers.start_journal(edit self) { @journal = Journal {} }
+pub fn Records.start_journal(edit self) { @journal = Journal {} }
 
 // Ends the journal. It's none if it wasn't started, or was given up.
-pub fn Covers.take_journal(edit self) -> Journal? { @journal.take() }
+pub fn Records.take_journal(edit self) -> Journal? { @journal.take() }
 
 fn Journal.add(edit self, rewrite: Rewrite, words: [u16], groups: [Group], newcomer: Symbol?) {
   for basket in rewrite.baskets { words.prefetch(locate(groups, basket).0) }
 
   var at: Size = 0
   for basket in rewrite.baskets {
-    after = Record.of(rewrite.records[at..])
+    after = Record.of(rewrite.words[at..])
     @add_record(Record.of(words[locate(groups, basket).0..]))
     @add_record(after)
     if newcomer is some(symbol) { write_wide(symbol, 0, edit @words[@end - after.size()..]) }
@@ -398,7 +399,7 @@ pub inline fn Journal.each_edit(self, visit: fn(Record, Record)) {
 }
 
 // Covers these products of a long basket with a symbol.
-pub fn Covers.set_slots(edit self, basket: Basket, products: [Product], symbol: Symbol) {
+pub fn Records.set_slots(edit self, basket: Basket, products: [Product], symbol: Symbol) {
   set_slots(edit @long[basket - @first_long], products, symbol)
 }
 
