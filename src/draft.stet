@@ -23,7 +23,7 @@ pub type Draft {
   pub readonly holders: Frozen<Holders>,
   pub readonly records: Records,
   index: Index,
-  memberships: Memberships = Memberships.new(),  // Only long baskets need these.
+  memberships: Memberships = Memberships.new(),  // Only oversized baskets need these.
   users: List<Users> = [],                       // For each bundle.
   // The baskets whose covers have changed, or that may hold a new bundle, once anyone has asked.
   touched: BasketSet? = none,
@@ -88,11 +88,11 @@ pub fn Draft.new(training: Baskets) -> Draft {
   }
 }
 
-// Returns the size of the basket that an item is in, on average. A long basket is never recounted
-// whole, so it counts as the longest that is.
+// Returns the size of the basket that an item is in, on average. An oversized basket is never
+// recounted whole, so it counts as the largest that is.
 fn typical_size(training: Baskets) -> Int {
   totals = parallel.filled_by(training.batch_count(), number => {
-    training.sizes(number).sum(size => Int(size) * min(Int(size), records.longest_record))
+    training.sizes(number).sum(size => Int(size) * min(Int(size), records.teaching_limit))
   })
 
   totals.sum() / max(training.item_count(), 1)
@@ -175,7 +175,7 @@ pub fn Draft.likely_user_count(self, symbol: Symbol) -> Int {
 // Returns a basket's products in order, each with the symbol that covers it.
 pub fn Draft.slots(self, basket: Basket) -> List<Slot> {
   record = @records.record(basket)
-  if record.is_long() { return @records.slots(record).list() }
+  if record.is_oversized() { return @records.slots(record).list() }
 
   wide = List.filled_by(record.wide_count, i => record.wide(i))
   products = record.narrow().map(word => u32(word))
@@ -275,7 +275,7 @@ pub fn Draft.try_merge(edit self, edit trial: Trial, margin: Size = 0) -> Symbol
   }
 
   @index.add(merged, merge.members)
-  if @records.has_long_baskets() { @memberships.add(merged, merge.members) }
+  if @records.has_oversized() { @memberships.add(merged, merge.members) }
   @users.push(Users.new())
   @touch(trial.early)
   @touch(trial.rest)
@@ -416,13 +416,13 @@ fn Draft.apply(
   @records.replace(rewrites, merge.map(_ => bundle))
   first_bundle = @bundles.product_count
   for outcome in outcomes {
-    for (basket, used) in outcome.long_edits {
+    for (basket, used) in outcome.slot_edits {
       symbol = if used == recount.newcomer { bundle } else { used }
       @records.set_slots(basket, @bundles.members(symbol), symbol)
     }
 
     @users[bundle - first_bundle].toggle_all(outcome.rewrite.baskets)
-    @users[bundle - first_bundle].toggle_all(outcome.long_baskets)
+    @users[bundle - first_bundle].toggle_all(outcome.oversized)
     for move in outcome.moves { @users[move.bundle - first_bundle].toggle(move.basket) }
     for i, half in merge?.halves else continue {
       if half >= first_bundle { @users[half - first_bundle].toggle_all(outcome.losers[i]) }

@@ -98,11 +98,11 @@ test "each merge and prune is decided as a full recount of the written bits woul
   }
 }
 
-test "a trial passes over baskets that lack some of its products, short or long" (seed: Int) {
+test "a trial passes over baskets that lack some of its products, oversized or not" (seed: Int) {
   var rng = random.new(seed)
-  padding = List.filled_by(records.longest_record, i => "z{i}").join(",")
-  long_lines = ["a,b", "a,b,c,d", "b,c,e", "d,e,f"].map(line => "{line},{padding}\n").join("")
-  training = basket_text.parse(samples.text_of(crowded_baskets(edit rng)) + long_lines)
+  padding = List.filled_by(records.teaching_limit, i => "z{i}").join(",")
+  oversized = ["a,b", "a,b,c,d", "b,c,e", "d,e,f"].map(line => "{line},{padding}\n").join("")
+  training = basket_text.parse(samples.text_of(crowded_baskets(edit rng)) + oversized)
   var draft = Draft.new(training), exact = Draft.new(training)
   for _ in 0..12 {
     symbols = Set.of(draft.slots(Basket(rng.below(60))).map(slot => slot.symbol)).keys()
@@ -141,11 +141,11 @@ fn Draft.expect_real_count(self, training: Baskets) {
   expect plain_bits - @ledger.bits == written_bits(training, []) - written_bits(training, @lists())
 }
 
-// Each product is bundled with the next, so freeing one of a long basket's moves all of its pairs.
-test "a merge that changes every bundle of a long basket is counted exactly" {
+// Each product is bundled with the next, so freeing one of a basket's moves all of its pairs.
+test "a merge that moves a whole chain of bundles is counted exactly, oversized or not" {
   set_time_limit(120s)
-  names = List.filled_by(2 * recount.short_list + 20, i => "p{i.zero_pad(3)}")
-  padding = List.filled_by(each(0, records.longest_record), i => ", z{i}").join("")
+  names = List.filled_by(2 * recount.most_to_search + 20, i => "p{i.zero_pad(3)}")
+  padding = List.filled_by(each(0, records.teaching_limit), i => ", z{i}").join("")
   var text = "a, b, {names.join(", ")}{padding}\n" + "a, b, p000\n".repeat(40)
   for i in 1..names.size { text.add("{names[i - 1]}, {names[i]}\n".repeat(12)) }
 
@@ -169,7 +169,7 @@ test "so are merges and prunes that ripple through padded baskets" (seed: Int) {
     text.add((rng.sample(names, rng.between(2, 4)).join(",") + "\n").repeat(10))
   }
 
-  for padding in [records.longest_record, records.longest_record / 2] {
+  for padding in [records.teaching_limit, records.teaching_limit / 2] {
     bought = names.filter(_ => rng.chance(0.9)) + List.filled_by(padding, i => "z{i}")
     text.add(bought.join(",") + "\n")
   }

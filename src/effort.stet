@@ -129,7 +129,7 @@ test "merging ends with the trial that spends the budget, however much the round
   expect not effort.may_merge
 }
 
-test "long baskets, a crowded index, searching and the pruning to come all leave fewer trials" {
+test "bigger baskets, a crowded index, searching and the pruning to come all leave fewer trials" {
   var light = Effort.new(budget: 10_000_000), heavy = copy light
   match each(0..5) {
     0 => heavy.review(Load { basket_size: 100 })

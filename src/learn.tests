@@ -180,10 +180,10 @@ test "fixed lists become bundles, though each saves less than a product's extra 
 
 test "a basket of over 1,000 products teaches no bundle, but uses those that others teach" {
   set_time_limit(120s)
-  long_line = List.filled_by(999, i => "p{i}, ").join("") + "ham, egg\n"
-  expect learn(basket_text.parse(long_line.repeat(20))).bundles.is_empty()
+  oversized = List.filled_by(999, i => "p{i}, ").join("") + "ham, egg\n"
+  expect learn(basket_text.parse(oversized.repeat(20))).bundles.is_empty()
 
-  all = basket_text.parse(long_line.repeat(20) + "ham, egg\n".repeat(100))
+  all = basket_text.parse(oversized.repeat(20) + "ham, egg\n".repeat(100))
   learned = learn(all)
   expect learned.bundles.map(bundle => (names_of(all, bundle), bundle.usage))
     == [(["egg", "ham"], 120)]

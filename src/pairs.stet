@@ -29,8 +29,8 @@ pub const least_lift = 2.0
 const least_surprise = 30.0
 const large_gain_share = 0.001
 
-// In long baskets even a pair that's in all of them is a small share, so this many bits a basket
-// are a large gain too.
+// Where baskets have many products, even a pair that's in all of them is a small share. So this
+// many bits a basket are a large gain too.
 const large_gain_per_basket = 2.0
 
 // About how many baskets a thread visits at a time.
@@ -272,11 +272,11 @@ fn Round.sieve(self, symbol: Symbol, met: Int, scale: Int) -> Sieve {
 }
 
 // A record of more words than this is likely to have a tied partner, and slow to search for one.
-const longest_sifted = 256
+const most_words_to_sift = 256
 
 // If all of a basket's products tied and chose its first few, a round would merge few of them. In a
 // basket of more than this many, that would take seconds, so each looks on from its own place.
-const longest_from_start = 128
+const most_products_from_start = 128
 
 // Cuts a sorted list of prospects to `count`. Of partners that tie for the last place, it keeps
 // those that the symbol meets first.
@@ -295,9 +295,9 @@ fn Round.keep_first_few(self, symbol: Symbol, count: Size, edit best: List<Prosp
   records = @draft.records
   var meetings = List<Basket>(), stage = List<u16>()
   records.visit_each(@draft.likely_users(symbol), edit stage, (basket, record) => {
-    if not record.is_long()
+    if not record.is_oversized()
         and record.has(symbol, records.narrow_count)
-        and (record.size() > longest_sifted or record.has_any(other => tied.has(other))) {
+        and (record.size() > most_words_to_sift or record.has_any(other => tied.has(other))) {
       meetings.push(basket)
     }
   })
@@ -305,7 +305,7 @@ fn Round.keep_first_few(self, symbol: Symbol, count: Size, edit best: List<Prosp
   for basket in meetings.sorted_by(basket => records.place_of(basket)) {
     slots = @draft.slots(basket)
     own = slots.find_where(slot => slot.symbol == symbol) else panic("the basket uses it")
-    start = if slots.size > longest_from_start { own } else { 0 }
+    start = if slots.size > most_products_from_start { own } else { 0 }
     for i in 0..slots.size {
       best.push(tied.swap_remove(slots[(start + i) % slots.size].symbol) else continue)
       if best.size == count { return }

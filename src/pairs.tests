@@ -31,7 +31,7 @@ test "a bundle is counted once in each basket" {
     == [((2, 3), 40)]
 }
 
-test "products that tie in a long basket choose different partners" {
+test "products that tie in a basket of 200 choose different partners" {
   line = List.filled_by(200, i => "p{i}").join(",") + "\n"
   proposals = propose_all(basket_text.parse(line.repeat(7) + "tea\n".repeat(2000)))
   for product in 0..200 {
@@ -55,9 +55,8 @@ test "a pair is beyond chance only if it's both twice as common and surprising" 
 
 test "rows that are kept up to date give the same proposals as counting again" {
   set_time_limit(120s)
-  long_line = List.filled_by(each(150, 1000), i => "a{i}, ").join("") + "milk, pasta, parmesan\n"
-  training =
-    basket_text.parse(samples.text_of(made_up.generate(1500, 100, 1)) + long_line.repeat(3))
+  order = List.filled_by(each(150, 1000), i => "a{i}, ").join("") + "milk, pasta, parmesan\n"
+  training = basket_text.parse(samples.text_of(made_up.generate(1500, 100, 1)) + order.repeat(3))
   var draft = Draft.new(training), keeper = Proposer.new(least_popular: 1), merges = 0
   var active = List.filled_by(30, i => Symbol(training.names.size - 1 - i))
   for _ in 0..12 {

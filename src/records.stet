@@ -15,9 +15,11 @@ import ./bundles { Symbol }
 // A basket's number here, which isn't its place in the input. Some numbers aren't used.
 pub type Basket = u32
 
-// A longer basket has no record, and is kept in order as slots. It uses bundles and counts toward
-// their worth, but none is proposed from it, since its pairs are as many as the square of its size.
-pub const longest_record = 1000
+// A basket of more products than this teaches no bundles, as README.md says, since its pairs are as
+// many as the square of its size. Such a basket is called oversized. It still uses bundles and
+// counts toward their worth, but its cover is kept in order as slots, and its record only says
+// where.
+pub const teaching_limit = 1000
 
 // A product in a basket, and the symbol that covers it.
 pub data Slot { product: Product, symbol: Symbol }
@@ -27,16 +29,16 @@ pub const row_size = 32
 
 const header_size = 2
 
-// A long basket's record has this as its number of wide symbols. The first of them is its place
-// among the long ones.
-const long_mark = 0xffff
+// An oversized basket's record has this as its number of wide symbols. The first of them is its
+// place among the oversized ones.
+const oversized_mark = 0xffff
 
-// How many words apart the records of each class are. The last is for long baskets.
+// How many words apart the records of each class are. The last is for oversized baskets.
 const strides: List<Int> = [8, 16].list()
-  + List.filled_by((header_size + 2 * longest_record).ceil_div(row_size), i => (i + 1) * row_size)
+  + List.filled_by((header_size + 2 * teaching_limit).ceil_div(row_size), i => (i + 1) * row_size)
   + [8]
 
-const long_class = strides.size - 1
+const oversized_class = strides.size - 1
 
 // The baskets of a group are in one class. Only a class's last group has unused numbers.
 const group_size = 1024
@@ -49,8 +51,8 @@ pub type Records {
   groups: List<Group>,
   places: List<u32>,                // Where each basket was in the input.
   pub readonly narrow_count: Size,  // The symbols below this are narrow.
-  long: List<List<Slot>>,
-  first_long: Int,
+  oversized: List<List<Slot>>,
+  first_oversized: Int,
   journal: Journal? = none,
 }
 
@@ -64,10 +66,10 @@ const journal_share = 6
 pub fn Records.new(training: Baskets) -> Records {
   narrow_count = min(training.names.size, 1 << 16)
   classes = sort_into_classes(training, if narrow_count < training.names.size { 2 } else { 1 })
-  var groups = List<Group>(), places = List<u32>(), end = 0, first_long = 0
+  var groups = List<Group>(), places = List<u32>(), end = 0, first_oversized = 0
   places.reserve_exact(training.count())
   for class, members in take classes {
-    first_long = groups.size * group_size
+    first_oversized = groups.size * group_size
     for some_members in members.chunks(group_size) {
       groups.push(Group {
         start: end,
@@ -83,27 +85,27 @@ pub fn Records.new(training: Baskets) -> Records {
 
   var words = List.filled(end + 2 * row_size, u16(0))
   bounds = groups.map(group => group.start) + [end]
-  long = parallel.map_parts(edit words, bounds, (number, edit records) => {
+  oversized = parallel.map_parts(edit words, bounds, (number, edit records) => {
     group = groups[number]
     var found = List<List<Slot>>()
     training.each_of(places[group.first..][..group.count], (i, products) => {
       edit record = records[i * group.stride..]
-      if products.size <= longest_record { return write_products(products, edit record) }
-      write_header(0, long_mark, edit record)
-      write_wide(u32(number * group_size + i - first_long), 0, edit record)
+      if products.size <= teaching_limit { return write_products(products, edit record) }
+      write_header(0, oversized_mark, edit record)
+      write_wide(u32(number * group_size + i - first_oversized), 0, edit record)
       found.push(products.map(product => Slot { product, symbol: product }))
     })
 
     found
   })
 
-  Records { words, groups, places, narrow_count, long: long.flatten(), first_long }
+  Records { words, groups, places, narrow_count, oversized: oversized.flatten(), first_oversized }
 }
 
 // Returns the places of the baskets in each class.
 fn sort_into_classes(training: Baskets, words_per_item: Int) -> List<List<u32>> {
-  class_by_size = List.filled_by(longest_record + 2, size => {
-    if size > longest_record { return long_class }
+  class_by_size = List.filled_by(teaching_limit + 2, size => {
+    if size > teaching_limit { return oversized_class }
     strides.find_where(stride => stride >= header_size + words_per_item * size)
       else panic("the strides go that far")
   })
@@ -111,7 +113,7 @@ fn sort_into_classes(training: Baskets, words_per_item: Int) -> List<List<u32>> 
   var classes = List.filled(strides.size, List<u32>())
   for number in 0..training.batch_count() {
     for i, size in training.sizes(number) {
-      classes[class_by_size[min(size, longest_record + 1)]].push(u32(training.first_of(number) + i))
+      classes[class_by_size[min(size, teaching_limit + 1)]].push(u32(training.first_of(number) + i))
     }
   }
 
@@ -131,14 +133,18 @@ pub fn Records.place_of(self, basket: Basket) -> Int {
 pub inline fn Records.first_size(self, basket: Basket) -> Int {
   if basket % group_size >= @groups[basket / group_size].count { return 0 }
   record = @record(basket)
-  if record.is_long() { @slots(record).size } else { Int(record.narrow_count) + record.wide_count }
+  if record.is_oversized() {
+    @slots(record).size
+  } else {
+    Int(record.narrow_count) + record.wide_count
+  }
 }
 
 // Visits a basket's products, in no order, if there are no bundles yet. An unused number has none.
 pub inline fn Records.each_product(self, basket: Basket, visit: fn(Product)) {
   if basket % group_size >= @groups[basket / group_size].count { return }
   record = @record(basket)
-  if record.is_long() {
+  if record.is_oversized() {
     for slot in @slots(record) { visit(slot.product) }
   } else {
     for word in record.narrow() { visit(word) }
@@ -178,7 +184,7 @@ pub inline fn Record.of(words: [u16]) -> Record {
   Record { words, narrow_count: words[0], wide_count: words[1] }
 }
 
-pub inline fn Record.is_long(self) -> Bool { @wide_count == long_mark }
+pub inline fn Record.is_oversized(self) -> Bool { @wide_count == oversized_mark }
 
 pub inline fn Record.size(self) -> Size { narrow_start(@wide_count) + @narrow_count }
 
@@ -237,18 +243,18 @@ pub inline fn Records.record(self, basket: Basket) -> Record {
   Record.of(@words[locate(@groups, basket).0..])
 }
 
-pub fn Records.has_long_baskets(self) -> Bool { not @long.is_empty() }
+pub fn Records.has_oversized(self) -> Bool { not @oversized.is_empty() }
 
 // Returns the most words that writing a new record for one of these baskets can touch. They have to
-// be in order, so that the widest comes last, but for any long ones.
+// be in order, so that the widest comes last, but for any oversized ones.
 pub fn Records.room_for(self, baskets: [Basket]) -> Size {
-  widest = baskets.last_where(basket => basket < @first_long)
-  stride = if widest is some(basket) { locate(@groups, basket).1 } else { strides[long_class] }
+  widest = baskets.last_where(basket => basket < @first_oversized)
+  stride = if widest is some(basket) { locate(@groups, basket).1 } else { strides[oversized_class] }
   stride + 2 * row_size
 }
 
-// The record has to be a long basket's.
-pub fn Records.slots(self, record: Record) -> [Slot] { @long[record.wide(0)] }
+// The record has to be an oversized basket's.
+pub fn Records.slots(self, record: Record) -> [Slot] { @oversized[record.wide(0)] }
 
 // How many baskets ahead a record is fetched.
 const lead = 32
@@ -398,22 +404,22 @@ pub inline fn Journal.each_edit(self, visit: fn(Record, Record)) {
   }
 }
 
-// Covers these products of a long basket with a symbol.
+// Covers these products of an oversized basket with a symbol.
 pub fn Records.set_slots(edit self, basket: Basket, products: [Product], symbol: Symbol) {
-  set_slots(edit @long[basket - @first_long], products, symbol)
+  set_slots(edit @oversized[basket - @first_oversized], products, symbol)
 }
 
 pub fn set_slots(edit slots: [Slot], products: [Product], symbol: Symbol) {
   for product in products { slots[position_of(slots, product)].symbol = symbol }
 }
 
-// Returns the symbol that covers a product, if the long basket has it.
+// Returns the symbol that covers a product, if the oversized basket has it.
 pub inline fn owner_of(slots: [Slot], product: Product) -> Symbol? {
   slot = try slots.get(position_of(slots, product))
   if slot.product == product { slot.symbol } else { none }
 }
 
-// Returns where the product is in a long basket, or else where it would go.
+// Returns where the product is in an oversized basket, or else where it would go.
 inline fn position_of(slots: [Slot], product: Product) -> Int {
   slots.partition_point(slot => slot.product < product)
 }

@@ -21,15 +21,15 @@ pub data Move { basket: Basket, bundle: Symbol, is_gain: Bool }
 // `moves` has the other gains and losses, apart from those of the bundle on trial.
 pub data Outcome {
   rewrite: Rewrite = Rewrite {},
-  long_baskets: List<Basket> = [],
-  long_edits: List<(Basket, Symbol)> = [],  // Each symbol that a long basket would start using.
+  oversized: List<Basket> = [],
+  slot_edits: List<(Basket, Symbol)> = [],  // What the oversized ones would start using.
   losers: [List<Basket>; 2] = [[], []],
   moves: List<Move> = [],
   changes: Map<Symbol, Int> = Map(),  // How much those change each bundle's usage.
 }
 
 // Returns how many baskets would start or stop using the bundle on trial.
-pub fn Outcome.count(self) -> Size { @rewrite.baskets.size + @long_baskets.size }
+pub fn Outcome.count(self) -> Size { @rewrite.baskets.size + @oversized.size }
 
 // Drops the moves of wide products, which have been treated like bundles, and adds up the others.
 pub fn Outcome.add_up(edit self, product_count: Size) {
@@ -86,7 +86,10 @@ pub simd fn Recounter.merge(
   room = @records.room_for(baskets)
   outcome.rewrite.baskets.reserve(baskets.size)
   @records.visit_each(baskets, edit scratch.stage, (basket, record) => {
-    if record.is_long() { return @merge_long(merge, basket, edit work, edit outcome) }
+    if record.is_oversized() {
+      return @merge_oversized(merge, basket, edit work, edit outcome)
+    }
+
     held = @find_halves(merge, record, blockers) else return
     if held != both_halves {
       if not @displace_others(merge, record, edit blockers, edit work.rest) { return }
@@ -326,17 +329,17 @@ inline fn Recounter.repair_record(
 }
 
 // It's quicker to search a list than to make a set, if it's no longer than this.
-pub const short_list = 128
+pub const most_to_search = 128
 
-// A bundle that was released and then chosen again hasn't moved. Few are released, unless a basket
-// is long.
+// A bundle that was released and then chosen again hasn't moved. Few are released, unless the
+// change runs along a chain of bundles that overlap.
 inline fn note_moves(
   basket: Basket,
   chosen: [Symbol],
   edit released: List<Symbol>,
   edit moves: List<Move>,
 ) {
-  if released.size > short_list {
+  if released.size > most_to_search {
     (gained, lost) = (Set.of(chosen), Set.of(released))
     for bundle in gained.difference(lost) { moves.push(Move { basket, bundle, is_gain: true }) }
     for bundle in lost.difference(gained) { moves.push(Move { basket, bundle, is_gain: false }) }
@@ -371,8 +374,8 @@ pub simd fn Recounter.prune(
     work.rest.released.clear()
     work.rest.freed.clear()
     work.rest.freed.extend(members)
-    if record.is_long() {
-      return @repair_long(basket, rank, [bundle], edit work, edit outcome)
+    if record.is_oversized() {
+      return @repair_oversized(basket, rank, [bundle], edit work, edit outcome)
     }
 
     if outcome.rewrite.words.size < end + room {
@@ -390,7 +393,7 @@ pub simd fn Recounter.prune(
   outcome
 }
 
-fn Recounter.merge_long(
+fn Recounter.merge_oversized(
   self,
   merge: Merge,
   basket: Basket,
@@ -406,18 +409,24 @@ fn Recounter.merge_long(
   work.rest.released.clear()
   work.rest.freed.clear()
   for symbol in displaced { @displace(symbol, merge, edit work.rest) }
-  outcome.long_edits.push((basket, newcomer))
+  outcome.slot_edits.push((basket, newcomer))
   if work.rest.freed.is_empty() {
     note_moves(basket, [], edit work.rest.released, edit outcome.moves)
-    outcome.long_baskets.push(basket)
+    outcome.oversized.push(basket)
   } else {
-    @repair_long(basket, rank_of(newcomer, merge.members.size), displaced, edit work, edit outcome)
+    @repair_oversized(
+      basket,
+      rank_of(newcomer, merge.members.size),
+      displaced,
+      edit work,
+      edit outcome,
+    )
   }
 }
 
 // Covers again what could change after `rank`. The symbols in `gone` have already given up their
 // products.
-simd fn Recounter.repair_long(
+simd fn Recounter.repair_oversized(
   self,
   basket: Basket,
   rank: Rank,
@@ -436,8 +445,8 @@ simd fn Recounter.repair_long(
 
   // A chosen bundle's edit comes later, and so overrides those of its products.
   work.repairer.repair(@index, @bundles, rank, edit rest)
-  for product in rest.freed { outcome.long_edits.push((basket, product)) }
-  for bundle in work.repairer.chosen { outcome.long_edits.push((basket, bundle)) }
+  for product in rest.freed { outcome.slot_edits.push((basket, product)) }
+  for bundle in work.repairer.chosen { outcome.slot_edits.push((basket, bundle)) }
   note_moves(basket, work.repairer.chosen, edit rest.released, edit outcome.moves)
-  outcome.long_baskets.push(basket)
+  outcome.oversized.push(basket)
 }

@@ -7,7 +7,7 @@ import ./code_table
 import ./draft { Draft }
 import ./pairs { least_lift }
 import ./proposals { Parts, Proposal }
-import ./records { Basket, longest_record }
+import ./records { Basket, teaching_limit }
 
 // Pairs soon build up a shorter list, and fewer baskets may be alike by chance.
 const shortest_list = 16
@@ -92,7 +92,7 @@ fn basket_keys(draft: Draft) -> List<Keyed> {
   shares = parallel.filled_by(all.limit().ceil_div(share_size), share => {
     var keyed = List<Keyed>(), lots = List<Lot>()
     for basket in share * share_size..min((share + 1) * share_size, all.limit()) {
-      if not shortest_list <= all.first_size(Basket(basket)) <= longest_record { continue }
+      if not shortest_list <= all.first_size(Basket(basket)) <= teaching_limit { continue }
       lots.clear()
       all.each_product(Basket(basket), product => lots.push(by_product[product]))
       keyed.push(Keyed { key: key_of(edit lots, draft), number: u32(basket) })

@@ -1,4 +1,5 @@
-// Finds the part of a long basket's cover that a change could reach, without looking at the rest.
+// Finds the part of an oversized basket's cover that a change could reach, without looking at the
+// rest.
 import ./batch { Product }
 import ./bundles { Bundles, Symbol }
 import ./index { Rank, rank_of }

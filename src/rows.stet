@@ -3,8 +3,8 @@
 import ./bundles { Symbol }
 import ./records { Journal, Record }
 
-// For each symbol, how many baskets use it with this one, leaving out long baskets. `total` is the
-// sum.
+// For each symbol, how many baskets use it with this one, leaving out oversized baskets. `total`
+// is the sum.
 pub data Row { symbol: Symbol, counts: List<u32>, total: Int = 0 }
 
 // Brings the counts up to date, and makes room for `size` symbols.

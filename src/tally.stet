@@ -35,7 +35,7 @@ pub fn Tally.new(symbol_count: Size) -> Tally {
 
 pub fn Tally.count_of(self, symbol: Symbol) -> Int { @counts[symbol] }
 
-// Counts those of the baskets that use the symbol, apart from long ones.
+// Counts those of the baskets that use the symbol, apart from oversized ones.
 pub simd fn Tally.add(
   edit self,
   symbol: Symbol,
@@ -48,7 +48,7 @@ pub simd fn Tally.add(
   var stage = @stage.take()
   @make_room()
   all.visit_each(baskets, edit stage, (_, record) => {
-    if record.is_long() { return }
+    if record.is_oversized() { return }
     is_user = Int(is_bundle or record.has(symbol, all.narrow_count))
     copy_rows(record.narrow_onward(), record.narrow_count, edit @narrow.words[@narrow.end..])
     copy_rows(record.wide_onward(), 2 * Int(record.wide_count), edit @wide.words[@wide.end..])
@@ -62,7 +62,7 @@ pub simd fn Tally.add(
 }
 
 inline fn Tally.make_room(edit self) {
-  room = run_size + 2 * records.longest_record + 2 * records.row_size
+  room = run_size + 2 * records.teaching_limit + 2 * records.row_size
   if @narrow.words.size < @narrow.end + room { @narrow.words.grow_to(2 * (@narrow.end + room), 0) }
   if @wide.words.size < @wide.end + room { @wide.words.grow_to(2 * (@wide.end + room), 0) }
 }
