@@ -55,12 +55,13 @@ pub type Recounter {
 }
 
 // A thread's working space.
-pub type Scratch { stage: List<u16> = [], work: Work }
+pub type Scratch { stage: List<u16> = [], mending: Mending }
 
-data Work { repairer: Repairer, rest: Remainder = Remainder {} }
+// What it takes to cover part of one basket again.
+data Mending { repairer: Repairer, rest: Remainder = Remainder {} }
 
 pub fn Scratch.new(product_count: Size) -> Scratch {
-  Scratch { work: Work { repairer: Repairer.new(product_count) } }
+  Scratch { mending: Mending { repairer: Repairer.new(product_count) } }
 }
 
 pub fn Recounter.new(
@@ -81,19 +82,19 @@ pub simd fn Recounter.merge(
   edit scratch: Scratch,
 ) -> Outcome {
   simd512.enable()
-  edit work = scratch.work
+  edit mending = scratch.mending
   var outcome = Outcome {}, end: Size = 0, blockers = Blockers {}
   room = @records.room_for(baskets)
   outcome.rewrite.baskets.reserve(baskets.size)
   @records.visit_each(baskets, edit scratch.stage, (basket, record) => {
     if record.is_oversized() {
-      return @merge_oversized(merge, basket, edit work, edit outcome)
+      return @merge_oversized(merge, basket, edit mending, edit outcome)
     }
 
     held = @find_halves(merge, record, blockers) else return
     if held != both_halves {
-      if not @displace_others(merge, record, edit blockers, edit work.rest) { return }
-      if not @holds_merge(merge, record, held, work.rest) { return }
+      if not @displace_others(merge, record, edit blockers, edit mending.rest) { return }
+      if not @holds_merge(merge, record, held, mending.rest) { return }
     }
 
     if outcome.rewrite.words.size < end + room {
@@ -120,20 +121,20 @@ pub simd fn Recounter.merge(
     } else {
       write_without(
         record,
-        symbol => merge.has_half(symbol) or work.rest.released.has(symbol),
+        symbol => merge.has_half(symbol) or mending.rest.released.has(symbol),
         merge.members,
         1,
         edit out,
       )
-      if work.rest.freed.is_empty() {
-        note_moves(basket, [], edit work.rest.released, edit outcome.moves)
+      if mending.rest.freed.is_empty() {
+        note_moves(basket, [], edit mending.rest.released, edit outcome.moves)
       } else {
         @repair_record(
           basket,
           rank_of(newcomer, merge.members.size),
           1,
           edit out,
-          edit work,
+          edit mending,
           edit outcome.moves,
         )
       }
@@ -290,10 +291,10 @@ inline fn Recounter.repair_record(
   rank: Rank,
   kept: Size,
   edit out: [u16],
-  edit work: Work,
+  edit mending: Mending,
   edit moves: List<Move>,
 ) {
-  edit rest = work.rest
+  edit rest = mending.rest
   var wide = kept
   rest.holding.clear()
   rest.singles.clear()
@@ -310,9 +311,9 @@ inline fn Recounter.repair_record(
     }
   }
 
-  work.repairer.repair(@index, @bundles, rank, edit rest)
-  rest.holding.extend(work.repairer.chosen)
-  note_moves(basket, work.repairer.chosen, edit rest.released, edit moves)
+  mending.repairer.repair(@index, @bundles, rank, edit rest)
+  rest.holding.extend(mending.repairer.chosen)
+  note_moves(basket, mending.repairer.chosen, edit rest.released, edit moves)
   if @records.narrow_count < @bundles.product_count {
     rest.holding.append(rest.singles.filter(product => product >= @records.narrow_count))
     rest.singles.retain(product => product < @records.narrow_count)
@@ -365,17 +366,17 @@ pub simd fn Recounter.prune(
   edit scratch: Scratch,
 ) -> Outcome {
   simd512.enable()
-  edit work = scratch.work
+  edit mending = scratch.mending
   members = @bundles.members(bundle)
   rank = rank_of(bundle, members.size)
   var outcome = Outcome {}, end: Size = 0
   room = @records.room_for(baskets)
   @records.visit_each(baskets, edit scratch.stage, (basket, record) => {
-    work.rest.released.clear()
-    work.rest.freed.clear()
-    work.rest.freed.extend(members)
+    mending.rest.released.clear()
+    mending.rest.freed.clear()
+    mending.rest.freed.extend(members)
     if record.is_oversized() {
-      return @repair_oversized(basket, rank, [bundle], edit work, edit outcome)
+      return @repair_oversized(basket, rank, [bundle], edit mending, edit outcome)
     }
 
     if outcome.rewrite.words.size < end + room {
@@ -385,7 +386,7 @@ pub simd fn Recounter.prune(
     edit out = outcome.rewrite.words[end..]
     for i in 0..record.wide_count { @bundles.prefetch(record.wide(i)) }
     write_without(record, symbol => symbol == bundle, [], 0, edit out)
-    @repair_record(basket, rank, 0, edit out, edit work, edit outcome.moves)
+    @repair_record(basket, rank, 0, edit out, edit mending, edit outcome.moves)
     end += Record.of(out).size()
     outcome.rewrite.baskets.push(basket)
   })
@@ -397,7 +398,7 @@ fn Recounter.merge_oversized(
   self,
   merge: Merge,
   basket: Basket,
-  edit work: Work,
+  edit mending: Mending,
   edit outcome: Outcome,
 ) {
   slots = @records.slots(@records.record(basket))
@@ -406,19 +407,19 @@ fn Recounter.merge_oversized(
   displaced.dedup()
   if displaced.any(symbol => @bundles.size_of(symbol) >= merge.members.size) { return }
 
-  work.rest.released.clear()
-  work.rest.freed.clear()
-  for symbol in displaced { @displace(symbol, merge, edit work.rest) }
+  mending.rest.released.clear()
+  mending.rest.freed.clear()
+  for symbol in displaced { @displace(symbol, merge, edit mending.rest) }
   outcome.slot_edits.push((basket, newcomer))
-  if work.rest.freed.is_empty() {
-    note_moves(basket, [], edit work.rest.released, edit outcome.moves)
+  if mending.rest.freed.is_empty() {
+    note_moves(basket, [], edit mending.rest.released, edit outcome.moves)
     outcome.oversized.push(basket)
   } else {
     @repair_oversized(
       basket,
       rank_of(newcomer, merge.members.size),
       displaced,
-      edit work,
+      edit mending,
       edit outcome,
     )
   }
@@ -431,10 +432,10 @@ simd fn Recounter.repair_oversized(
   basket: Basket,
   rank: Rank,
   gone: [Symbol],
-  edit work: Work,
+  edit mending: Mending,
   edit outcome: Outcome,
 ) {
-  edit rest = work.rest
+  edit rest = mending.rest
   rest.holding.clear()
   rest.singles.clear()
   slots = @records.slots(@records.record(basket))
@@ -444,9 +445,9 @@ simd fn Recounter.repair_oversized(
   }
 
   // A chosen bundle's edit comes later, and so overrides those of its products.
-  work.repairer.repair(@index, @bundles, rank, edit rest)
+  mending.repairer.repair(@index, @bundles, rank, edit rest)
   for product in rest.freed { outcome.slot_edits.push((basket, product)) }
-  for bundle in work.repairer.chosen { outcome.slot_edits.push((basket, bundle)) }
-  note_moves(basket, work.repairer.chosen, edit rest.released, edit outcome.moves)
+  for bundle in mending.repairer.chosen { outcome.slot_edits.push((basket, bundle)) }
+  note_moves(basket, mending.repairer.chosen, edit rest.released, edit outcome.moves)
   outcome.oversized.push(basket)
 }

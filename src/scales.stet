@@ -17,7 +17,7 @@ pub type Verdict = worthless | doubtful | safe
 data Swap { basket: Basket, bundle: Symbol }
 
 // What would happen without a bundle, as of some sweep. `changes` adds up the swaps.
-data Record {
+data Weighing {
   sweep: Int = -1,
   usage: Int = 0,
   gains: List<Swap> = [],
@@ -27,7 +27,7 @@ data Record {
 }
 
 pub type Scales {
-  records: List<Record> = [],  // For each bundle.
+  weighings: List<Weighing> = [],  // For each bundle.
   sweep: Int = 0,
   touched: BasketSet,  // Since the last time that every bundle was weighed.
 }
@@ -47,51 +47,51 @@ pub fn Scales.weigh(edit self, edit draft: Draft, symbols: [Symbol]) -> List<Ver
 
   (sweep, touched, first_bundle) = (@sweep, @touched, draft.bundles.product_count)
   bounds = draft.ledger.bounds()
-  @records.grow_to(draft.bundles.symbol_count() - first_bundle, Record {})
-  @records.parallel_chunks(share_size, (first, edit records) => {
+  @weighings.grow_to(draft.bundles.symbol_count() - first_bundle, Weighing {})
+  @weighings.parallel_chunks(share_size, (first, edit weighings) => {
     var scratch: Scratch? = none, shifts = List<Shift>()
     from = symbols.partition_point(symbol => symbol < first_bundle + first)
     own = symbols[
-      from..symbols.partition_point(symbol => symbol < first_bundle + first + records.size)
+      from..symbols.partition_point(symbol => symbol < first_bundle + first + weighings.size)
     ]
 
     // There's little to do for most bundles but wait for memory, so it's all asked for first.
     for symbol in own {
-      records[symbol - first_bundle - first].changes.prefetch(0)
-      records[symbol - first_bundle - first].changes.prefetch(4)
+      weighings[symbol - first_bundle - first].changes.prefetch(0)
+      weighings[symbol - first_bundle - first].changes.prefetch(4)
       draft.prefetch_users(symbol)
     }
 
     for symbol in own {
-      for change in records[symbol - first_bundle - first].changes {
+      for change in weighings[symbol - first_bundle - first].changes {
         draft.ledger.prefetch(change.symbol)
       }
     }
 
     for symbol in own {
-      edit record = records[symbol - first_bundle - first]
-      record.update(
+      edit weighing = weighings[symbol - first_bundle - first]
+      weighing.update(
         draft,
         symbol,
-        if record.sweep == sweep - 1 { recent } else { touched },
+        if weighing.sweep == sweep - 1 { recent } else { touched },
         edit scratch,
       )
-      record.sweep = sweep
-      record.verdict = verdict_on(record, draft, bounds, edit shifts)
+      weighing.sweep = sweep
+      weighing.verdict = verdict_on(weighing, draft, bounds, edit shifts)
     }
   })
 
   if symbols.size == draft.chosen().size { @touched.clear() }
-  symbols.map(symbol => @records[symbol - first_bundle].verdict)
+  symbols.map(symbol => @weighings[symbol - first_bundle].verdict)
 }
 
 // Returns the exact worth of a bundle that has been weighed since the draft last changed.
 pub fn Scales.worth(self, draft: Draft, bundle: Symbol) -> Int {
-  -draft.ledger.saving(@records[bundle - draft.bundles.product_count].changes, draft.bundles)
+  -draft.ledger.saving(@weighings[bundle - draft.bundles.product_count].changes, draft.bundles)
 }
 
 // Recounts the users that have been touched, or that would have turned to a bundle that's gone.
-fn Record.update(
+fn Weighing.update(
   edit self,
   draft: Draft,
   bundle: Symbol,
@@ -134,21 +134,26 @@ inline fn is_gone(symbol: Symbol, draft: Draft) -> Bool {
 }
 
 // The bounds usually settle it, without the exact worth.
-fn verdict_on(record: Record, draft: Draft, bounds: Bounds?, edit shifts: List<Shift>) -> Verdict {
+fn verdict_on(
+  weighing: Weighing,
+  draft: Draft,
+  bounds: Bounds?,
+  edit shifts: List<Shift>,
+) -> Verdict {
   if bounds is some(quick) {
     shifts.clear()
-    for change in record.changes {
+    for change in weighing.changes {
       shifts.push(Shift { usage: draft.ledger.usage(change.symbol), change: change.by })
     }
 
-    table_bits = draft.ledger.table_bits_added(record.changes, draft.bundles)
+    table_bits = draft.ledger.table_bits_added(weighing.changes, draft.bundles)
     least = (F64(table_bits) + quick.least(shifts)).ceil()
     if least >= F64(safe_worth) { return :safe }
-    most = table_bits + quick.most(shifts, record.usage)
+    most = table_bits + quick.most(shifts, weighing.usage)
     if most <= 0 { return :worthless }
     if least > 0.0 and most < safe_worth { return :doubtful }
   }
 
-  worth = -draft.ledger.saving(record.changes, draft.bundles)
+  worth = -draft.ledger.saving(weighing.changes, draft.bundles)
   if worth <= 0 { :worthless } else if worth < safe_worth { :doubtful } else { :safe }
 }
