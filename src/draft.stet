@@ -8,9 +8,10 @@ import ./bundles { Bundles, Symbol }
 import ./holders { Holders }
 import ./index { Index }
 import ./ledger { Change, Ledger }
+import ./moves { Moves }
 import ./proposals { Parts }
 import ./records { Basket, Journal, Records, Rewrite, Slot, set_slots }
-import ./recount { Merge, Move, Outcome, Recounter, Scratch }
+import ./recount { Merge, Outcome, Recounter, Scratch }
 import ./ripple { Memberships }
 import ./users { Users }
 import ./work { Load, Tried }
@@ -116,7 +117,7 @@ pub fn Draft.tried(self, trial: Trial) -> Tried {
     words: members.size * min(rarest, @records.limit() / 64),
     holders: trial.holder_count(),
     changes: trial.outcomes.sum(outcome => outcome.count()),
-    moves: trial.outcomes.sum(outcome => outcome.moves.size),
+    moves: trial.outcomes.sum(outcome => outcome.moves.count()),
     weights: @ledger.window_size(),
   }
 }
@@ -340,7 +341,7 @@ pub fn Draft.moves_without(
   bundle: Symbol,
   users: [Basket],
   edit scratch: Scratch?,
-) -> List<List<Move>> {
+) -> List<Moves> {
   size = 16 * batch_size_for(@bundles.product_count)
   if users.size > size {
     return parallel.map(users.chunks(size).list(), batch => {
@@ -423,7 +424,7 @@ fn Draft.apply(
 
     @users[bundle - first_bundle].toggle_all(outcome.rewrite.baskets)
     @users[bundle - first_bundle].toggle_all(outcome.oversized)
-    for move in outcome.moves { @users[move.bundle - first_bundle].toggle(move.basket) }
+    outcome.moves.each(move => @users[move.bundle - first_bundle].toggle(move.basket))
     for i, half in merge?.halves else continue {
       if half >= first_bundle { @users[half - first_bundle].toggle_all(outcome.losers[i]) }
     }

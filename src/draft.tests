@@ -144,7 +144,7 @@ fn Draft.expect_real_count(self, training: Baskets) {
 // Each product is bundled with the next, so freeing one of a basket's moves all of its pairs.
 test "a merge that moves a whole chain of bundles is counted exactly, oversized or not" {
   set_time_limit(120s)
-  names = List.filled_by(2 * recount.most_to_search + 20, i => "p{i.zero_pad(3)}")
+  names = List.filled_by(2 * moves.most_to_search + 20, i => "p{i.zero_pad(3)}")
   padding = List.filled_by(each(0, records.teaching_limit), i => ", z{i}").join("")
   var text = "a, b, {names.join(", ")}{padding}\n" + "a, b, p000\n".repeat(40)
   for i in 1..names.size { text.add("{names[i - 1]}, {names[i]}\n".repeat(12)) }

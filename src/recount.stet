@@ -7,15 +7,13 @@ import cpu/simd512
 import ./batch { Product }
 import ./bundles { Bundles, Symbol, holds }
 import ./index { Index, Rank, rank_of }
+import ./moves { Moves }
 import ./records { Basket, Record, Records, Rewrite, owner_of }
 import ./repair { Remainder, Repairer }
 import ./ripple { Memberships }
 
 // Stands for the bundle on trial, which has no symbol until it's accepted.
 pub const newcomer = Symbol.max_value()
-
-// A bundle that a basket would start or stop using.
-pub data Move { basket: Basket, bundle: Symbol, is_gain: Bool }
 
 // What would change. `losers` has, for each half of a pair, the baskets that would give it up, and
 // `moves` has the other gains and losses, apart from those of the bundle on trial.
@@ -24,7 +22,7 @@ pub data Outcome {
   oversized: List<Basket> = [],
   slot_edits: List<(Basket, Symbol)> = [],  // What the oversized ones would start using.
   losers: [List<Basket>; 2] = [[], []],
-  moves: List<Move> = [],
+  moves: Moves = Moves {},
   changes: Map<Symbol, Int> = Map(),  // How much those change each bundle's usage.
 }
 
@@ -34,9 +32,7 @@ pub fn Outcome.count(self) -> Size { @rewrite.baskets.size + @oversized.size }
 // Drops the moves of wide products, which have been treated like bundles, and adds up the others.
 pub fn Outcome.add_up(edit self, product_count: Size) {
   @moves.retain(move => move.bundle >= product_count)
-  for move in @moves {
-    @changes.get_or_insert(move.bundle, 0) += 2 * Int(move.is_gain) - 1
-  }
+  @moves.add_to(edit @changes)
 }
 
 // A bundle on trial. A pair's `halves` are its two symbols, and a list has none.
@@ -127,7 +123,7 @@ pub simd fn Recounter.merge(
         edit out,
       )
       if mending.rest.freed.is_empty() {
-        note_moves(basket, [], edit mending.rest.released, edit outcome.moves)
+        outcome.moves.note(basket, [], edit mending.rest.released)
       } else {
         @repair_record(
           basket,
@@ -292,7 +288,7 @@ inline fn Recounter.repair_record(
   kept: Size,
   edit out: [u16],
   edit mending: Mending,
-  edit moves: List<Move>,
+  edit moves: Moves,
 ) {
   edit rest = mending.rest
   var wide = kept
@@ -313,7 +309,7 @@ inline fn Recounter.repair_record(
 
   mending.repairer.repair(@index, @bundles, rank, edit rest)
   rest.holding.extend(mending.repairer.chosen)
-  note_moves(basket, mending.repairer.chosen, edit rest.released, edit moves)
+  moves.note(basket, mending.repairer.chosen, edit rest.released)
   if @records.narrow_count < @bundles.product_count {
     rest.holding.append(rest.singles.filter(product => product >= @records.narrow_count))
     rest.singles.retain(product => product < @records.narrow_count)
@@ -327,35 +323,6 @@ inline fn Recounter.repair_record(
   records.write_header(rest.singles.size, wide, edit out)
   edit singles = out[records.narrow_start(wide)..][..rest.singles.size]
   for i, product in rest.singles { singles[i] = u16(product) }
-}
-
-// It's quicker to search a list than to make a set, if it's no longer than this.
-pub const most_to_search = 128
-
-// A bundle that was released and then chosen again hasn't moved. Few are released, unless the
-// change runs along a chain of bundles that overlap.
-inline fn note_moves(
-  basket: Basket,
-  chosen: [Symbol],
-  edit released: List<Symbol>,
-  edit moves: List<Move>,
-) {
-  if released.size > most_to_search {
-    (gained, lost) = (Set.of(chosen), Set.of(released))
-    for bundle in gained.difference(lost) { moves.push(Move { basket, bundle, is_gain: true }) }
-    for bundle in lost.difference(gained) { moves.push(Move { basket, bundle, is_gain: false }) }
-    return
-  }
-
-  for bundle in chosen {
-    if released.find(bundle) is some(at) {
-      released.swap_remove(at)
-    } else {
-      moves.push(Move { basket, bundle, is_gain: true })
-    }
-  }
-
-  for bundle in released { moves.push(Move { basket, bundle, is_gain: false }) }
 }
 
 // The baskets have to be using the bundle.
@@ -412,7 +379,7 @@ fn Recounter.merge_oversized(
   for symbol in displaced { @displace(symbol, merge, edit mending.rest) }
   outcome.slot_edits.push((basket, newcomer))
   if mending.rest.freed.is_empty() {
-    note_moves(basket, [], edit mending.rest.released, edit outcome.moves)
+    outcome.moves.note(basket, [], edit mending.rest.released)
     outcome.oversized.push(basket)
   } else {
     @repair_oversized(
@@ -448,6 +415,6 @@ simd fn Recounter.repair_oversized(
   mending.repairer.repair(@index, @bundles, rank, edit rest)
   for product in rest.freed { outcome.slot_edits.push((basket, product)) }
   for bundle in mending.repairer.chosen { outcome.slot_edits.push((basket, bundle)) }
-  note_moves(basket, mending.repairer.chosen, edit rest.released, edit outcome.moves)
+  outcome.moves.note(basket, mending.repairer.chosen, edit rest.released)
   outcome.oversized.push(basket)
 }

@@ -5,6 +5,7 @@ import ./bounds { Bounds, Shift }
 import ./bundles { Symbol, holds }
 import ./draft { Draft }
 import ./ledger { Change }
+import ./moves { Moves }
 import ./records { Basket }
 import ./recount { Scratch }
 
@@ -13,15 +14,11 @@ pub const safe_worth = 256
 
 pub type Verdict = worthless | doubtful | safe
 
-// Without some bundle, this basket would start or stop using another.
-data Swap { basket: Basket, bundle: Symbol }
-
-// What would happen without a bundle, as of some sweep. `changes` adds up the swaps.
+// What would happen without a bundle, as of some sweep. `changes` adds up the moves.
 data Weighing {
   sweep: Int = -1,
   usage: Int = 0,
-  gains: List<Swap> = [],
-  losses: List<Swap> = [],
+  moves: Moves = Moves {},
   changes: List<Change> = [],
   verdict: Verdict = :doubtful,
 }
@@ -104,7 +101,8 @@ fn Weighing.update(
 
   var orphans = List<Basket>()
   if has_orphans {
-    orphans = @gains.filter(swap => is_gone(swap.bundle, draft)).map(swap => swap.basket).sorted()
+    orphans =
+      @moves.gains.filter(move => is_gone(move.bundle, draft)).map(move => move.basket).sorted()
   }
 
   var stale = draft.users_of(bundle)
@@ -112,19 +110,12 @@ fn Weighing.update(
     stale.retain(basket => touched.has(basket) or holds(orphans, basket))
   }
 
-  @gains.retain(swap => not touched.has(swap.basket) and not holds(orphans, swap.basket))
-  @losses.retain(swap => not touched.has(swap.basket) and not holds(orphans, swap.basket))
-  for moves in draft.moves_without(bundle, stale, edit scratch) {
-    for move in moves {
-      edit swaps = if move.is_gain { @gains } else { @losses }
-      swaps.push(Swap { basket: move.basket, bundle: move.bundle })
-    }
-  }
+  @moves.retain(move => not touched.has(move.basket) and not holds(orphans, move.basket))
+  for moves in draft.moves_without(bundle, stale, edit scratch) { @moves.extend(moves) }
+  @moves.gains.shrink_to_fit()
 
-  @gains.shrink_to_fit()
   var changes = Map.of_pairs([(bundle, -usage)])
-  for swap in @gains { changes.increment(swap.bundle) }
-  for swap in @losses { changes.get_or_insert(swap.bundle, 0) -= 1 }
+  @moves.add_to(edit changes)
   @changes = draft.with_products(changes)
   @usage = usage
 }
