@@ -1,14 +1,14 @@
 // Finds pairs of symbols that look worth merging. These are only estimates, and a Draft decides.
 import parallel
 import ./bundles { Symbol }
-import ./code_table
 import ./draft { Draft }
 import ./effort { Effort, Manner }
-import ./fields
+import ./gains { Ceiling, estimated_gain }
 import ./proposals { Pair, Proposal }
 import ./records { Basket }
 import ./rows { Row }
-import ./tally { Partner, Sieve, Tally, most_baskets, sift_totals }
+import ./screen { Screen }
+import ./tally { Partner, Tally, most_baskets, sift_totals }
 
 // A pair that looks worth merging. `together` is how many baskets use both symbols, and `gain` is
 // about how many bits a merge saves.
@@ -22,29 +22,16 @@ type Rejections = Map<Pair, Int>
 // How many partners one product proposes in a round.
 const product_partners = 4
 
-// Any two products that meet often enough save a little as a bundle, even if they meet by chance,
-// since one code says nothing about their order. Such pairs are many and slow to try. So a pair has
-// to meet clearly more often than chance would have it, or else promise a large share of the file.
-pub const least_lift = 2.0
-const least_surprise = 30.0
-const large_gain_share = 0.001
-
-// Where baskets have many products, even a pair that's in all of them is a small share. So this
-// many bits a basket are a large gain too.
-const large_gain_per_basket = 2.0
-
 // About how many baskets a thread visits at a time.
 const share_size = 1 << 15
 
-// What every symbol's search needs to know. `usages` is padded for a Sieve.
+// What every symbol's search needs to know.
 data Round {
   draft: read Draft,
   rejections: read Rejections,
   manner: Manner,
   sample_size: Size? = none,
-  total_usage: Int,
-  large_gain: F64,
-  usages: List<F32>,
+  screen: Screen,
   rows: [Row],
 }
 
@@ -74,24 +61,18 @@ pub fn Proposer.propose(
   if sample_size is none { @add_rows(draft, symbols, total_usage) }
   if not @rows.is_empty() { draft.start_journal() }
 
-  symbol_count = draft.bundles.symbol_count()
   round = Round {
     draft,
     rejections: @rejections,
     manner: effort.manner,
     sample_size,
-    total_usage,
-    large_gain: min(
-      large_gain_share * F64(draft.ledger.bits),
-      large_gain_per_basket * F64(draft.records.count()),
-    ),
-    usages: List.filled_by(symbol_count.round_up(32), symbol => F32(draft.ledger.usage(symbol))),
+    screen: Screen.of(draft, total_usage),
     rows: @rows,
   }
 
   var prospects = parallel
     .map(shares(draft, symbols), share => {
-      var tally = Tally.new(symbol_count)
+      var tally = Tally.new(draft.bundles.symbol_count())
       share.flat_map(symbol => round.best_partners(symbol, edit tally))
     })
     .flatten()
@@ -181,8 +162,8 @@ fn shares(draft: Draft, symbols: [Symbol]) -> List<List<Symbol>> {
 fn Round.best_partners(self, symbol: Symbol, edit tally: Tally) -> List<Prospect> {
   Census { partners, met, scale } = @count_partners(symbol, edit tally)
   usage = @draft.ledger.usage(symbol)
-  other_usage = F64(@total_usage - usage)
-  ceiling = @ceiling(symbol)
+  other_usage = F64(@screen.total_usage - usage)
+  ceiling = Ceiling.of(symbol, @draft, @screen.total_usage)
   margin = F64(@manner.margin)
   count = if symbol < @draft.bundles.product_count {
     product_partners
@@ -201,16 +182,14 @@ fn Round.best_partners(self, symbol: Symbol, edit tally: Tally) -> List<Prospect
       min(scale * seen, min(usage, @draft.ledger.usage(other)))
     }
 
-    if other == symbol or ceiling.most_gain(together, @usages[other]) < leaders[0] { continue }
+    if other == symbol or ceiling.most_gain(together, @screen.usages[other]) < leaders[0] {
+      continue
+    }
 
-    // A merge saves about one code in each basket at most, so most pairs need no estimate.
     by_chance = F64(met) * F64(@draft.ledger.usage(other)) / other_usage
-    is_habit = is_beyond_chance(F64(seen), by_chance)
-    if not is_habit and F64(together * fields.max_width) < @large_gain { continue }
-
+    least_gain = max(@screen.least_gain(seen, by_chance, together) else continue, margin)
     pair = (min(symbol, other), max(symbol, other))
-    gain = estimated_gain(@draft, pair, together, @total_usage)
-    least_gain = if is_habit { margin } else { max(@large_gain, margin) }
+    gain = estimated_gain(@draft, pair, together, @screen.total_usage)
     if gain > least_gain and gain >= leaders[0] and together > (@rejections.get(pair) else 0) {
       best.push(Prospect { pair, together, gain })
       leaders[0] = gain
@@ -239,7 +218,11 @@ fn Round.count_partners(self, symbol: Symbol, edit tally: Tally) -> Census {
 
   tally.add(symbol, baskets, @draft.records, @draft.bundles)
   met = tally.total - tally.count_of(symbol)
-  Census { partners: tally.sift(@sieve(symbol, met, scale)), met, scale }
+  Census {
+    partners: tally.sift(@screen.sieve(@draft.ledger.usage(symbol), met, scale)),
+    met,
+    scale,
+  }
 }
 
 // The place in each run varies, in case the baskets come in a cycle.
@@ -249,25 +232,10 @@ fn one_in(scale: Size, baskets: [Basket]) -> List<Basket> {
 
 fn Round.sift_row(self, row: Row, scale: Int) -> Census {
   met = row.total - row.counts[row.symbol]
-  Census { partners: sift_totals(row.counts, @sieve(row.symbol, met, scale)), met, scale }
-}
-
-// The sieve's figures are rough, so they're loosened by this much.
-const slack = 0.99
-
-// Returns a sieve that passes every partner that `best_partners` could keep. A surprise is at most
-// the square of the excess, over twice what's expected. It's also at most `together` times the log
-// of the lift, which is greatest for a partner that's never used without this symbol.
-fn Round.sieve(self, symbol: Symbol, met: Int, scale: Int) -> Sieve {
-  rate = slack * F64(met) / F64(max(@total_usage - @draft.ledger.usage(symbol), 1))
-  plenty = slack * @large_gain / F64(scale * fields.max_width)
-  least = min(plenty, least_surprise / max(-rate.log2(), 1.0))
-  Sieve {
-    least: max(least.ceil().to_int() else panic("it's at most least_surprise"), 2),
-    plenty: F32(plenty),
-    rate: F32(rate),
-    spread: F32(2.0 * F64(2).ln() * least_surprise),
-    usages: @usages,
+  Census {
+    partners: sift_totals(row.counts, @screen.sieve(@draft.ledger.usage(row.symbol), met, scale)),
+    met,
+    scale,
   }
 }
 
@@ -311,50 +279,4 @@ fn Round.keep_first_few(self, symbol: Symbol, count: Size, edit best: List<Prosp
       if best.size == count { return }
     }
   }
-}
-
-// The surprise is how many bits it would waste to expect `by_chance` meetings, and see `together`.
-fn is_beyond_chance(together: F64, by_chance: F64) -> Bool {
-  together > least_lift * by_chance
-    and together * (together / by_chance).log2() - (together - by_chance) / F64(2).ln()
-      > least_surprise
-}
-
-// Supposes that every code has its ideal length, and that no other symbol's usage changes.
-fn estimated_gain(draft: Draft, pair: Pair, together: Int, total_usage: Int) -> F64 {
-  product_count = draft.bundles.product_count
-  var gain =
-    weighted_log(total_usage) - weighted_log(total_usage - together) + weighted_log(together)
-  var merged_size = 0
-  for symbol in [pair.0, pair.1] {
-    (usage, size) = (draft.ledger.usage(symbol), draft.bundles.size_of(symbol))
-    gain -= weighted_log(usage) - weighted_log(usage - together)
-    if usage == together and size > 1 { gain += F64(code_table.bundle_bits(size, product_count)) }
-    merged_size += size
-  }
-
-  gain - F64(code_table.bundle_bits(merged_size, product_count))
-}
-
-// A quick bound on the estimated gains of one symbol's merges.
-data Ceiling { usage: Int, scale: F64, table_bits: F64 }
-
-// This is Euler's number, with a little more for rounding.
-const over_e = 2.72
-
-fn Round.ceiling(self, symbol: Symbol) -> Ceiling {
-  (usage, size) = (@draft.ledger.usage(symbol), @draft.bundles.size_of(symbol))
-  table_bits = code_table.bundle_bits(size + 1, @draft.bundles.product_count)
-  Ceiling { usage, scale: over_e * F64(@total_usage) / F64(usage), table_bits: F64(table_bits) }
-}
-
-// Each basket saves at most the log of e times the pair's lift. But a half that's used up may give
-// back its place in the table too.
-inline fn Ceiling.most_gain(self, together: Int, other_usage: F32) -> F64 {
-  if together == @usage or F32(together) == other_usage { return F64.infinity() }
-  F64(together) * (@scale * F64(together) / F64(other_usage)).log2() - @table_bits
-}
-
-fn weighted_log(count: Int) -> F64 {
-  if count == 0 { 0.0 } else { F64(count) * F64(count).log2() }
 }

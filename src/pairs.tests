@@ -47,12 +47,6 @@ test "a search that's too much work looks at a sample, of at least 64 baskets" {
   expect plan_search([10, 64], edit spent) is none
 }
 
-test "a pair is beyond chance only if it's both twice as common and surprising" {
-  expect is_beyond_chance(100.0, 10.0)
-  expect not is_beyond_chance(5.0, 1.0)
-  expect not is_beyond_chance(15_000.0, 10_000.0)
-}
-
 test "rows that are kept up to date give the same proposals as counting again" {
   set_time_limit(120s)
   order = List.filled_by(each(150, 1000), i => "a{i}, ").join("") + "milk, pasta, parmesan\n"
@@ -74,34 +68,4 @@ test "rows that are kept up to date give the same proposals as counting again" {
   }
 
   expect merges >= 5
-}
-
-test "no pair's estimate is above its ceiling" (counts: [u8; 5]) {
-  lines = ["a, b, c\n", "a, b\n", "b, c\n", "c\n", "d\n"]
-  text = List.filled_by(5, i => lines[i].repeat(counts[i])).join("") + "a, b, c, d\n"
-  var draft = Draft.new(basket_text.parse(text))
-  var trial = draft.trial(:pair((0, 1)))
-  _ = draft.try_merge(edit trial)
-
-  (total_usage, rejections) = (draft.ledger.total_usage(), Rejections())
-  round = Round {
-    draft,
-    rejections,
-    manner: :thorough,
-    total_usage,
-    large_gain: 0.0,
-    usages: [],
-    rows: [],
-  }
-
-  for first in 0..draft.bundles.symbol_count() {
-    for second in 0..draft.bundles.symbol_count() {
-      pair = (Symbol(first), Symbol(second))
-      other_usage = draft.ledger.usage(second)
-      for together in 1..=min(draft.ledger.usage(first), other_usage) {
-        expect estimated_gain(draft, pair, together, total_usage)
-          <= round.ceiling(pair.0).most_gain(together, F32(other_usage))
-      }
-    }
-  }
 }

@@ -5,9 +5,9 @@ import parallel
 import ./batch { Product }
 import ./code_table
 import ./draft { Draft }
-import ./pairs { least_lift }
 import ./proposals { Parts, Proposal }
 import ./records { Basket, teaching_limit }
+import ./screen { least_lift }
 
 // Pairs soon build up a shorter list, and fewer baskets may be alike by chance.
 const shortest_list = 16
