@@ -1,14 +1,15 @@
 // Finds pairs of symbols that look worth merging. These are only estimates, and a Draft decides.
 import parallel
 import ./bundles { Symbol }
+import ./census { Census, Counter, plan_search, visit_counts }
 import ./draft { Draft }
 import ./effort { Effort, Manner }
 import ./gains { Ceiling, estimated_gain }
 import ./proposals { Pair, Proposal }
 import ./records { Basket }
-import ./rows { Row }
+import ./rows { Rows, default_least_popular }
 import ./screen { Screen }
-import ./tally { Partner, Tally, most_baskets, sift_totals }
+import ./tally { Partner, Tally }
 
 // A pair that looks worth merging. `together` is how many baskets use both symbols, and `gain` is
 // about how many bits a merge saves.
@@ -25,24 +26,10 @@ const product_partners = 4
 // About how many baskets a thread visits at a time.
 const share_size = 1 << 15
 
-// What every symbol's search needs to know.
-data Round {
-  draft: read Draft,
-  rejections: read Rejections,
-  manner: Manner,
-  sample_size: Size? = none,
-  screen: Screen,
-  rows: [Row],
-}
-
-// A symbol is popular if it has this share of all the usage, and enough baskets to be worth a row.
-const popular_share = 1024
-const default_least_popular = 8192
-
-pub type Proposer { rejections: Rejections = Map(), rows: List<Row> = [], least_popular: Int }
+pub type Proposer { rejections: Rejections = Map(), rows: Rows }
 
 pub fn Proposer.new(least_popular: Int = default_least_popular) -> Proposer {
-  Proposer { least_popular }
+  Proposer { rows: Rows.new(least_popular) }
 }
 
 // The pair isn't proposed again until more baskets use it.
@@ -56,89 +43,24 @@ pub fn Proposer.propose(
   edit effort: Effort,
 ) -> List<Prospect> {
   total_usage = draft.ledger.total_usage()
-  @follow_rows(edit draft)
-  sample_size = plan_search(@visit_counts(draft, symbols), edit effort)
-  if sample_size is none { @add_rows(draft, symbols, total_usage) }
-  if not @rows.is_empty() { draft.start_journal() }
+  @rows.catch_up(edit draft)
+  sample_size = plan_search(visit_counts(symbols, @rows.kept, draft), edit effort)
+  if sample_size is none { @rows.add_popular(symbols, draft, total_usage) }
+  if not @rows.kept.is_empty() { draft.start_journal() }
 
-  round = Round {
-    draft,
-    rejections: @rejections,
-    manner: effort.manner,
-    sample_size,
-    screen: Screen.of(draft, total_usage),
-    rows: @rows,
-  }
-
+  screen = Screen.of(draft, total_usage)
+  counter = Counter { draft, screen, rows: @rows.kept, sample_size }
+  round = Round { draft, screen, rejections: @rejections, manner: effort.manner }
   var prospects = parallel
     .map(shares(draft, symbols), share => {
       var tally = Tally.new(draft.bundles.symbol_count())
-      share.flat_map(symbol => round.best_partners(symbol, edit tally))
+      share.flat_map(symbol => round.best_partners(symbol, counter.census_of(symbol, edit tally)))
     })
     .flatten()
 
   prospects.sort_by(prospect => (-prospect.gain, prospect.pair))
   prospects.dedup_by(prospect => prospect.pair)
   prospects
-}
-
-// Returns how many baskets each symbol's search would visit, leaving out those that need none.
-fn Proposer.visit_counts(self, draft: Draft, symbols: [Symbol]) -> List<Int> {
-  counted = Set.of(@rows.map(row => row.symbol))
-  symbols
-    .filter(symbol => draft.ledger.usage(symbol) >= 2 and not counted.has(symbol))
-    .map(symbol => draft.likely_user_count(symbol))
-}
-
-// A pair that saves much still shows in this many of a symbol's baskets.
-const least_sample = 64
-
-// Counts a search's work. If that would be too much, no symbol is passed over, but each looks at a
-// sample of its baskets, whose largest size is returned.
-fn plan_search(visit_counts: [Int], edit effort: Effort) -> Size? {
-  most = try visit_counts.max()
-  var size = most, visits = visit_counts.sum()
-  while size > least_sample and not effort.allows_search(visit_counts.size, visits) {
-    size = max(size / 2, least_sample)
-    visits = visit_counts.sum(count => min(count, size))
-  }
-
-  effort.count_search(visit_counts.size, visits)
-  if size < most { size } else { none }
-}
-
-fn Proposer.follow_rows(edit self, edit draft: Draft) {
-  size = draft.bundles.symbol_count().round_up(32)
-  if draft.take_journal() is some(journal) {
-    @rows.parallel_each((_, edit row) => row.follow(journal, draft.records.narrow_count, size))
-  } else {
-    @rows.clear()
-  }
-}
-
-// While most symbols are still active, too many baskets change for a row to be worth keeping.
-fn Proposer.add_rows(edit self, draft: Draft, active: [Symbol], total_usage: Int) {
-  if 2 * active.sum(symbol => draft.ledger.usage(symbol)) < total_usage {
-    least = max(total_usage / popular_share, @least_popular)
-    popular = active.filter(
-      symbol => draft.ledger.usage(symbol) >= least and @rows.all(row => row.symbol != symbol)
-    )
-    @rows.append(parallel.map(popular, symbol => {
-      var tally = Tally.new(draft.bundles.symbol_count())
-      counted_row(draft, symbol, draft.likely_users(symbol), edit tally)
-    }))
-  }
-}
-
-fn counted_row(draft: Draft, symbol: Symbol, baskets: [Basket], edit tally: Tally) -> Row {
-  var row = Row { symbol, counts: List.filled(draft.bundles.symbol_count().round_up(32), u32(0)) }
-  for some_baskets in baskets.chunks(most_baskets) {
-    tally.add(symbol, some_baskets, draft.records, draft.bundles)
-    row.total += tally.total
-    tally.move_to(edit row.counts)
-  }
-
-  row
 }
 
 // Deals out the symbols that could have a partner, so that each share is worth its own Tally.
@@ -159,10 +81,10 @@ fn shares(draft: Draft, symbols: [Symbol]) -> List<List<Symbol>> {
   dealt
 }
 
-fn Round.best_partners(self, symbol: Symbol, edit tally: Tally) -> List<Prospect> {
-  Census { partners, met, scale } = @count_partners(symbol, edit tally)
-  usage = @draft.ledger.usage(symbol)
-  other_usage = F64(@screen.total_usage - usage)
+// What the choice of every symbol's partners needs to know.
+data Round { draft: read Draft, screen: read Screen, rejections: read Rejections, manner: Manner }
+
+fn Round.best_partners(self, symbol: Symbol, census: Census) -> List<Prospect> {
   ceiling = Ceiling.of(symbol, @draft, @screen.total_usage)
   margin = F64(@manner.margin)
   count = if symbol < @draft.bundles.product_count {
@@ -173,20 +95,14 @@ fn Round.best_partners(self, symbol: Symbol, edit tally: Tally) -> List<Prospect
 
   // `leaders` has the highest few gains so far, and a partner has to match the first to be kept.
   var best = List<Prospect>(), leaders = List.filled(count, margin)
-  for partner in partners {
-    // Scaling up a sample can overshoot.
-    Partner { symbol: other, together: seen } = partner
-    together = if scale == 1 {
-      seen
-    } else {
-      min(scale * seen, min(usage, @draft.ledger.usage(other)))
-    }
-
+  for Partner { symbol: other, together: seen } in census.partners {
+    other_usage = @draft.ledger.usage(other)
+    together = census.scaled_up(seen, other_usage)
     if other == symbol or ceiling.most_gain(together, @screen.usages[other]) < leaders[0] {
       continue
     }
 
-    by_chance = F64(met) * F64(@draft.ledger.usage(other)) / other_usage
+    by_chance = census.by_chance(other_usage, @screen.total_usage)
     least_gain = max(@screen.least_gain(seen, by_chance, together) else continue, margin)
     pair = (min(symbol, other), max(symbol, other))
     gain = estimated_gain(@draft, pair, together, @screen.total_usage)
@@ -200,43 +116,6 @@ fn Round.best_partners(self, symbol: Symbol, edit tally: Tally) -> List<Prospect
   best.sort_by(prospect => -prospect.gain)
   if best.size > count { @keep_first_few(symbol, count, edit best) }
   best
-}
-
-// The partners that could be worth proposing, and the sum of all the partners' counts, in one of
-// every `scale` baskets.
-data Census { partners: List<Partner>, met: Int, scale: Int }
-
-fn Round.count_partners(self, symbol: Symbol, edit tally: Tally) -> Census {
-  if @rows.first_where(row => row.symbol == symbol) is some(kept) { return @sift_row(kept, 1) }
-
-  var baskets = @draft.likely_users(symbol)
-  scale = if @sample_size is some(size) { baskets.size.ceil_div(size) } else { 1 }
-  if scale > 1 { baskets = one_in(scale, baskets) }
-  if baskets.size > most_baskets {
-    return @sift_row(counted_row(@draft, symbol, baskets, edit tally), scale)
-  }
-
-  tally.add(symbol, baskets, @draft.records, @draft.bundles)
-  met = tally.total - tally.count_of(symbol)
-  Census {
-    partners: tally.sift(@screen.sieve(@draft.ledger.usage(symbol), met, scale)),
-    met,
-    scale,
-  }
-}
-
-// The place in each run varies, in case the baskets come in a cycle.
-fn one_in(scale: Size, baskets: [Basket]) -> List<Basket> {
-  List.filled_by(baskets.size / scale, run => baskets[run * scale + run % scale])
-}
-
-fn Round.sift_row(self, row: Row, scale: Int) -> Census {
-  met = row.total - row.counts[row.symbol]
-  Census {
-    partners: sift_totals(row.counts, @screen.sieve(@draft.ledger.usage(row.symbol), met, scale)),
-    met,
-    scale,
-  }
 }
 
 // A record of more words than this is likely to have a tied partner, and slow to search for one.

@@ -39,14 +39,6 @@ test "products that tie in a basket of 200 choose different partners" {
   }
 }
 
-test "a search that's too much work looks at a sample, of at least 64 baskets" {
-  var plenty = Effort.new(), short = Effort.new(budget: 40_000), spent = Effort.new(budget: 0)
-  expect plan_search([10, 4000], edit plenty) is none
-  expect plan_search([10, 4000], edit short) == 2000
-  expect plan_search([10, 4000], edit spent) == 64
-  expect plan_search([10, 64], edit spent) is none
-}
-
 test "rows that are kept up to date give the same proposals as counting again" {
   set_time_limit(120s)
   order = List.filled_by(each(150, 1000), i => "a{i}, ").join("") + "milk, pasta, parmesan\n"
@@ -57,7 +49,7 @@ test "rows that are kept up to date give the same proposals as counting again" {
     var fresh_draft = copy draft, fresh = Proposer.new(), effort = Effort.new()
     found = keeper.propose(edit draft, active, edit effort)
     expect found == fresh.propose(edit fresh_draft, active, edit effort)
-      and not keeper.rows.is_empty()
+      and not keeper.rows.kept.is_empty()
 
     pair = (found.first() else break).pair
     var trial = draft.trial(:pair(pair))
