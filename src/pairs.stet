@@ -5,17 +5,11 @@ import ./census { Census, Counter, plan_search, visit_counts }
 import ./draft { Draft }
 import ./effort { Effort, Manner }
 import ./gains { Ceiling, estimated_gain }
-import ./proposals { Pair, Proposal }
-import ./records { Basket }
+import ./leaders { Leaders }
+import ./proposals { Pair, Prospect }
 import ./rows { Rows, default_least_popular }
 import ./screen { Screen }
 import ./tally { Partner, Tally }
-
-// A pair that looks worth merging. `together` is how many baskets use both symbols, and `gain` is
-// about how many bits a merge saves.
-pub data Prospect { pair: Pair, together: Int, gain: F64 }
-
-pub fn Prospect.proposal(self) -> Proposal { Proposal { parts: :pair(@pair), together: @together } }
 
 // The pairs that were turned down, and how many baskets used each at the time.
 type Rejections = Map<Pair, Int>
@@ -85,77 +79,24 @@ fn shares(draft: Draft, symbols: [Symbol]) -> List<List<Symbol>> {
 data Round { draft: read Draft, screen: read Screen, rejections: read Rejections, manner: Manner }
 
 fn Round.best_partners(self, symbol: Symbol, census: Census) -> List<Prospect> {
-  ceiling = Ceiling.of(symbol, @draft, @screen.total_usage)
-  margin = F64(@manner.margin)
-  count = if symbol < @draft.bundles.product_count {
-    product_partners
-  } else {
-    @manner.bundle_partners
-  }
-
-  // `leaders` has the highest few gains so far, and a partner has to match the first to be kept.
-  var best = List<Prospect>(), leaders = List.filled(count, margin)
+  is_product = symbol < @draft.bundles.product_count
+  count = if is_product { product_partners } else { @manner.bundle_partners }
+  (margin, total_usage) = (F64(@manner.margin), @screen.total_usage)
+  ceiling = Ceiling.of(symbol, @draft, total_usage)
+  var leaders = Leaders.new(count, margin)
   for Partner { symbol: other, together: seen } in census.partners {
+    if other == symbol { continue }
     other_usage = @draft.ledger.usage(other)
     together = census.scaled_up(seen, other_usage)
-    if other == symbol or ceiling.most_gain(together, @screen.usages[other]) < leaders[0] {
-      continue
-    }
+    if leaders.rule_out(ceiling.most_gain(together, @screen.usages[other])) { continue }
 
-    by_chance = census.by_chance(other_usage, @screen.total_usage)
-    least_gain = max(@screen.least_gain(seen, by_chance, together) else continue, margin)
+    by_chance = census.by_chance(other_usage, total_usage)
+    least_gain = @screen.least_gain(seen, by_chance, together) else continue
     pair = (min(symbol, other), max(symbol, other))
-    gain = estimated_gain(@draft, pair, together, @screen.total_usage)
-    if gain > least_gain and gain >= leaders[0] and together > (@rejections.get(pair) else 0) {
-      best.push(Prospect { pair, together, gain })
-      leaders[0] = gain
-      leaders.sort_by(leader => leader)
-    }
+    gain = estimated_gain(@draft, pair, together, total_usage)
+    if gain <= max(least_gain, margin) or leaders.rule_out(gain) { continue }
+    if together > (@rejections.get(pair) else 0) { leaders.add(Prospect { pair, together, gain }) }
   }
 
-  best.sort_by(prospect => -prospect.gain)
-  if best.size > count { @keep_first_few(symbol, count, edit best) }
-  best
-}
-
-// A record of more words than this is likely to have a tied partner, and slow to search for one.
-const most_words_to_sift = 256
-
-// If all of a basket's products tied and chose its first few, a round would merge few of them. In a
-// basket of more than this many, that would take seconds, so each looks on from its own place.
-const most_products_from_start = 128
-
-// Cuts a sorted list of prospects to `count`. Of partners that tie for the last place, it keeps
-// those that the symbol meets first.
-fn Round.keep_first_few(self, symbol: Symbol, count: Size, edit best: List<Prospect>) {
-  gain = best[count].gain
-  var tied = Map<Symbol, Prospect>()
-  for prospect in best {
-    (low, high) = prospect.pair
-    if prospect.gain == gain {
-      tied[if low == symbol { high } else { low }] = prospect
-    }
-  }
-
-  best.retain(prospect => prospect.gain > gain)
-  if best.size == count { return }
-  records = @draft.records
-  var meetings = List<Basket>(), stage = List<u16>()
-  records.visit_each(@draft.likely_users(symbol), edit stage, (basket, record) => {
-    if not record.is_oversized()
-        and record.has(symbol, records.narrow_count)
-        and (record.size() > most_words_to_sift or record.has_any(other => tied.has(other))) {
-      meetings.push(basket)
-    }
-  })
-
-  for basket in meetings.sorted_by(basket => records.place_of(basket)) {
-    slots = @draft.slots(basket)
-    own = slots.find_where(slot => slot.symbol == symbol) else panic("the basket uses it")
-    start = if slots.size > most_products_from_start { own } else { 0 }
-    for i in 0..slots.size {
-      best.push(tied.swap_remove(slots[(start + i) % slots.size].symbol) else continue)
-      if best.size == count { return }
-    }
-  }
+  leaders.finish(symbol, @draft)
 }

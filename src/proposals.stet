@@ -20,3 +20,9 @@ pub fn Parts.of(products: [Product]) -> Parts {
 
 // `together` is about how many baskets have all of the parts.
 pub data Proposal { parts: Parts, together: Int }
+
+// A pair that looks worth merging. `together` is how many baskets use both symbols, and `gain` is
+// about how many bits a merge saves.
+pub data Prospect { pair: Pair, together: Int, gain: F64 }
+
+pub fn Prospect.proposal(self) -> Proposal { Proposal { parts: :pair(@pair), together: @together } }
