@@ -175,6 +175,24 @@ pub fn Batch.sort(edit self) {
   claim every product in @products { (old @products).has(product) }
 
   places = sorted_places(@starts, edit @products)
+  var quantities = @move_to(places)
+  if quantities.has(0) {
+    spec (moved, spread) = (self, quantities)
+    @close_gaps(edit quantities)
+    proof closing_keeps_sorted(old self, moved, spread, self, quantities)
+  }
+
+  @multiples = multiples_in(quantities)
+  prove @quantity_list() == quantities
+}
+
+// Moves each product to its place, and returns the quantity that each place has got. Products that
+// are the same share a place, and so leave gaps, which have a quantity of 0.
+inline fn Batch.move_to(edit self, places: [Int]) -> List<u32> {
+  proved require are_starts(@starts, @products.size) and places.size == @products.size
+  proved require are_places(@products, @starts, places, @starts.size - 1)
+  claim @is_sorted_from(old self, result)
+
   spec given = @quantity_list()
   var products = List.filled(places.size, Product(0)), quantities = List.filled(places.size, u32(0))
   if @multiples.is_empty() {
@@ -193,77 +211,9 @@ pub fn Batch.sort(edit self) {
     }
   }
 
-  prove every basket in 0..@starts.size - 1 {
-    is_sorted_copy(
-      @products,
-      given,
-      @starts[basket],
-      @starts[basket + 1],
-      products,
-      quantities,
-      @starts[basket],
-      @starts[basket + 1],
-    )
-  } by {
-    moved_basket_is_sorted(
-      @products,
-      given,
-      places,
-      products,
-      quantities,
-      @starts[basket],
-      @starts[basket + 1],
-    )
-  }
-
-  prove every k in 0..products.size { quantities[k] == 0 or @products.has(products[k]) }
-
   @products = products
-  spec moved = self
-  spec spread = quantities
-  if quantities.has(0) {
-    @close_gaps(edit quantities)
-    prove every basket in 0..@starts.size - 1 {
-      is_sorted_copy(
-        old @products,
-        given,
-        moved.starts[basket],
-        moved.starts[basket + 1],
-        @products,
-        quantities,
-        @starts[basket],
-        @starts[basket + 1],
-      )
-    } by {
-      closing_keeps_basket(
-        moved.products,
-        spread,
-        @products,
-        quantities,
-        moved.starts[basket],
-        moved.starts[basket + 1],
-      )
-    }
-
-    proof closing_keeps_basket(moved.products, spread, @products, quantities, 0, spread.size)
-  }
-
-  prove are_starts(@starts, @products.size)
-  prove every basket in 0..@starts.size - 1 {
-    is_sorted_copy(
-      old @products,
-      given,
-      moved.starts[basket],
-      moved.starts[basket + 1],
-      @products,
-      quantities,
-      @starts[basket],
-      @starts[basket + 1],
-    )
-  }
-
-  @multiples = multiples_in(quantities)
-  prove @quantity_list() == quantities
+  proof moving_sorts(old self, places, self, quantities)
+  quantities
 }
 
 // Drops the places that repeated products have left empty.

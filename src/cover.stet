@@ -174,63 +174,51 @@ inline fn put_in_order(
   claim result <= symbols.size and is_cover(symbols[..result], products, bundles)
   claim is_clear(states) and are_offered(symbols[..result], entries, bundles)
 
-  prove every product: Product {
-    marked_times(products, symbols, states, bundles, products.size, product)
-      == state_of(states, product)
-  } by {
-    singles_stand_once(products, states, bundles, products.size, product)
-  }
-
+  proof singles_are_marked(products, chosen, entries, bundles, states)
   for done, at in chosen {
-    invariant are_marked(products, symbols, states, bundles)
-      and are_offered(symbols, entries, bundles)
-    invariant every product: Product {
-      marked_times(products, symbols, states, bundles, products.size, product)
-          + uses(entries, bundles, chosen[done..], product)
-        == Int(products.has(product))
-    }
+    invariant is_partly_marked(products, chosen[done..], entries, bundles, states, symbols)
 
-    var first = entries[at].near[0]
-    for k in 1..near_count { first = min(first, entries[at].near[k]) }
+    first = first_product(entries[at])
     place = products.partition_point(product => product < first)
-    prove entries[at].near.has(first) and has_product(entries, bundles, at, first)
-    prove every product: Product {
-      uses(entries, bundles, chosen[done..], product)
-        == Int(has_product(entries, bundles, at, product))
-          + uses(entries, bundles, chosen[done + 1..], product)
-    }
-
-    prove products.has(first)
-      and marked_times(products, symbols, states, bundles, products.size, first) == 0
-    prove place < products.size and products[place] == first
-    proof marking_adds_one(
-      products,
-      symbols,
-      states,
-      bundles,
-      products.size,
-      place,
-      entries[at].symbol(),
-    )
+    proof one_more_mark(products, chosen[done..], entries, bundles, states, symbols, first, place)
     symbols[place] = entries[at].symbol()
     states[first] = present
   }
 
-  spec (placed, marks) = (symbols, states)
+  keep_marked(products, bundles, edit states, edit symbols)
+}
+
+inline fn first_product(entry: Entry) -> Product {
+  claim entry.near.has(result)
+
+  var first = entry.near[0]
+  for k in 1..near_count { first = min(first, entry.near[k]) }
+  first
+}
+
+// Keeps the symbols in the places of marked products, and returns how many there are. It clears the
+// marks.
+inline fn keep_marked(
+  products: [Product],
+  bundles: ProofOnly<Bundles>,
+  edit states: [u8],
+  edit symbols: [Symbol],
+) -> Size {
+  proved require rises(products, 0, products.size)
+    and are_marked(products, symbols, states, bundles)
+  proved require every product in products { product < states.size }
+  claim result <= symbols.size and is_clear(states)
+  claim every symbol in symbols[..result] { (old symbols).has(symbol) }
+  claim are_kept(symbols[..result], products, old symbols, old states, bundles, products.size)
+
   var count: Size = 0
   for i, product in products {
-    invariant count <= i and every k in i..symbols.size { symbols[k] == placed[k] }
-    invariant every other: Product {
-      state_of(states, other) == if products[..i].has(other) { 0 } else { state_of(marks, other) }
-    }
+    invariant count <= i and every k in i..symbols.size { symbols[k] == (old symbols)[k] }
+    invariant are_set(products[..i], 0, old states, states)
+    invariant are_kept(symbols[..count], products, old symbols, old states, bundles, i)
 
-    invariant every other: Product {
-      bundles.times(symbols[..count], other)
-        == marked_times(products, placed, marks, bundles, i, other)
-    }
-
-    prove states[product] == marks[product] and states[product] <= 1
     symbols[count] = symbols[i]
+    prove states[product] == (old states)[product] and states[product] <= 1
     count += replace(edit states[product], 0)
   }
 

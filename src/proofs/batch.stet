@@ -91,6 +91,27 @@ spec fn rises_between_gaps(products: [Product], quantities: [u32], start: Int, e
   }
 }
 
+// With these sums as its quantities, each basket is a sorted copy of the given one, and may have
+// gaps.
+spec fn Batch.is_sorted_from(self, given: Batch, sums: [u32]) -> Bool {
+  are_starts(@starts, @products.size)
+    and @starts.size == given.starts.size
+    and sums.size == @products.size
+    and (every k in 0..sums.size { sums[k] == 0 or given.products.has(@products[k]) })
+    and every basket in 0..@starts.size - 1 {
+      is_sorted_copy(
+        given.products,
+        given.quantity_list(),
+        given.starts[basket],
+        given.starts[basket + 1],
+        @products,
+        sums,
+        @starts[basket],
+        @starts[basket + 1],
+      )
+    }
+}
+
 // If one item at most has a share of a product, that's its amount.
 proof fn amount_of_one(
   product: Int,
@@ -159,6 +180,37 @@ proof fn moved_basket_is_sorted(
   }
 }
 
+proof fn moving_sorts(given: Batch, places: [Int], moved: Batch, sums: [u32]) {
+  require are_starts(given.starts, given.products.size) and moved.starts == given.starts
+  require are_places(given.products, given.starts, places, given.starts.size - 1)
+  require is_moved(given.products, given.quantity_list(), places, places.size, moved.products, sums)
+  claim moved.is_sorted_from(given, sums)
+
+  (starts, quantities) = (given.starts, given.quantity_list())
+  prove every basket in 0..starts.size - 1 {
+    is_sorted_copy(
+      given.products,
+      quantities,
+      starts[basket],
+      starts[basket + 1],
+      moved.products,
+      sums,
+      starts[basket],
+      starts[basket + 1],
+    )
+  } by {
+    moved_basket_is_sorted(
+      given.products,
+      quantities,
+      places,
+      moved.products,
+      sums,
+      starts[basket],
+      starts[basket + 1],
+    )
+  }
+}
+
 // How many of the places before `end` aren't gaps.
 spec fn filled(quantities: [u32], end: Int) -> Int {
   decreases end
@@ -224,6 +276,45 @@ proof fn closing_keeps_basket(
   if start < end {
     closing_keeps_basket(products, quantities, closed, sums, start, end - 1)
   }
+}
+
+proof fn closing_keeps_sorted(
+  given: Batch,
+  moved: Batch,
+  spread: [u32],
+  closed: Batch,
+  sums: [u32],
+) {
+  require moved.is_sorted_from(given, spread)
+  require is_closed(moved.products, spread, spread.size, closed.products, sums)
+  require closed.products.size == sums.size == filled(spread, spread.size)
+  require closed.starts.size == moved.starts.size and are_starts(closed.starts, sums.size)
+  require every i, start in closed.starts { start == filled(spread, moved.starts[i]) }
+  claim closed.is_sorted_from(given, sums) and not sums.has(0)
+
+  prove every basket in 0..closed.starts.size - 1 {
+    is_sorted_copy(
+      given.products,
+      given.quantity_list(),
+      given.starts[basket],
+      given.starts[basket + 1],
+      closed.products,
+      sums,
+      closed.starts[basket],
+      closed.starts[basket + 1],
+    )
+  } by {
+    closing_keeps_basket(
+      moved.products,
+      spread,
+      closed.products,
+      sums,
+      moved.starts[basket],
+      moved.starts[basket + 1],
+    )
+  }
+
+  closing_keeps_basket(moved.products, spread, closed.products, sums, 0, spread.size)
 }
 
 // If a name is on just the items that are some product, it has that product's amount.

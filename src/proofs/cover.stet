@@ -82,6 +82,103 @@ spec fn marked_times(
   marked_times(products, symbols, states, bundles, end - 1, product) + Int(is_counted)
 }
 
+// The marked symbols and the chosen entries that are still `waiting` have each product once.
+spec fn is_partly_marked(
+  products: [Product],
+  waiting: [u32],
+  entries: [Entry],
+  bundles: Bundles,
+  states: [u8],
+  symbols: [Symbol],
+) -> Bool {
+  are_marked(products, symbols, states, bundles)
+    and are_offered(symbols, entries, bundles)
+    and every product: Product {
+      marked_times(products, symbols, states, bundles, products.size, product)
+          + uses(entries, bundles, waiting, product)
+        == Int(products.has(product))
+    }
+}
+
+// `kept` has the same products as the symbols in the marked places before `end`.
+spec fn are_kept(
+  kept: [Symbol],
+  products: [Product],
+  symbols: [Symbol],
+  states: [u8],
+  bundles: Bundles,
+  end: Int,
+) -> Bool {
+  every product: Product {
+    bundles.times(kept, product) == marked_times(products, symbols, states, bundles, end, product)
+  }
+}
+
+proof fn singles_are_marked(
+  products: [Product],
+  chosen: [u32],
+  entries: [Entry],
+  bundles: Bundles,
+  states: [u8],
+) {
+  require rises(products, 0, products.size)
+  require every product in products { product < bundles.product_count }
+  require every product: Product {
+    state_of(states, product) + uses(entries, bundles, chosen, product)
+      == Int(products.has(product))
+  }
+
+  claim is_partly_marked(products, chosen, entries, bundles, states, products)
+
+  prove every product: Product {
+    marked_times(products, products, states, bundles, products.size, product)
+      == state_of(states, product)
+  } by {
+    singles_stand_once(products, states, bundles, products.size, product)
+  }
+}
+
+// The first entry that's waiting takes the place of one of its products.
+proof fn one_more_mark(
+  products: [Product],
+  waiting: [u32],
+  entries: [Entry],
+  bundles: Bundles,
+  states: [u8],
+  symbols: [Symbol],
+  first: Product,
+  place: Int,
+) {
+  require rises(products, 0, products.size) and are_sound(entries, bundles)
+  require every product in products { product < states.size }
+  require is_partly_marked(products, waiting, entries, bundles, states, symbols)
+  require waiting.size > 0 and waiting[0] < entries.size and entries[waiting[0]].near.has(first)
+  require 0 <= place <= products.size
+    and every i, product in products { (i < place) == (product < first) }
+  claim place < products.size and first < states.size
+  claim is_partly_marked(
+    products,
+    waiting[1..],
+    entries,
+    bundles,
+    states.with_item_at(first, present),
+    symbols.with_item_at(place, entries[waiting[0]].symbol()),
+  )
+
+  at = waiting[0]
+  prove has_product(entries, bundles, at, first)
+  prove every product: Product {
+    uses(entries, bundles, waiting, product)
+      == Int(has_product(entries, bundles, at, product))
+        + uses(entries, bundles, waiting[1..], product)
+  }
+
+  prove products.has(first)
+    and marked_times(products, symbols, states, bundles, products.size, first) == 0
+  prove place < products.size and products[place] == first
+  marking_adds_one(products, symbols, states, bundles, products.size, place, entries[at].symbol())
+}
+
 proof fn singles_stand_once(
   products: [Product],
   states: [u8],
