@@ -72,69 +72,79 @@ pub inline fn Repairer.repair(
 
   spec is_valid =
     are_sound(index.entries, bundles) and @is_ready() and rest.has_no_overlaps(bundles)
-  edit states = @states[..]
-  entries = index.entries[..]
-  set_singles(rest.singles, present, edit states)
-  set_bundles(rest.holding, bundles, present | held, edit states)
+  set_singles(rest.singles, present, edit @states)
+  set_bundles(rest.holding, bundles, present | held, edit @states)
 
   var fitting: Size = 0, tries = 0
   loop {
-    invariant every product: Product {
-      rest.times(bundles, product) == (old rest).times(bundles, product)
-    }
+    invariant rest.has_products_of(old rest, bundles)
+    invariant if is_valid { rest.is_shown_by(@states, bundles) }
 
-    invariant if is_valid { rest.is_shown_by(states, bundles) }
-
-    set_singles(rest.freed, present | freed, edit states)
-    linked = list_linked(index, bundles, rest, edit @searched)
-    for product in @searched[..linked] { index.prefetch(product) }
-    likely = index.find(@searched[..linked], states, 0, edit @found)
-    for at in @found[..likely] { entries.prefetch(at) }
     var rival: Rank? = none
-    fitting = keep_fitting(entries, bundles, after, edit @found[..likely], edit states, edit rival)
+    fitting = @search(index, bundles, after, rest, edit rival)
     tries += 1
-    prove if is_valid {
-      rest.is_shown_by(states, bundles)
-        and every product in rest.freed { state_of(states, product) == present | freed }
+    if not release(bundles, rival else break, tries >= most_tries, @states, edit rest) { break }
+  }
+
+  @choose_from(fitting, index.entries, bundles, edit rest)
+}
+
+// Marks the freed products, and searches for the bundles that have any. Puts those that fit at the
+// start of `found`, and returns how many there are.
+inline fn Repairer.search(
+  edit self,
+  index: Index,
+  bundles: Bundles,
+  after: Rank,
+  rest: Remainder,
+  edit rival: Rank?,
+) -> Size {
+  claim if are_sound(index.entries, bundles) and rest.is_shown_by(old @states, bundles) {
+    @has_searched(result, index.entries, bundles, rest)
+  }
+
+  edit states = @states[..]
+  entries = index.entries[..]
+  set_singles(rest.freed, present | freed, edit states)
+  linked = list_linked(index, bundles, rest, edit @searched)
+  for product in @searched[..linked] { index.prefetch(product) }
+  likely = index.find(@searched[..linked], states, 0, edit @found)
+  for at in @found[..likely] { entries.prefetch(at) }
+  keep_fitting(entries, bundles, after, edit @found[..likely], edit states, edit rival)
+}
+
+// Chooses among the first `fitting` entries in `found`. What they leave of the freed products and
+// the singles becomes the new singles, and the states are cleared.
+inline fn Repairer.choose_from(
+  edit self,
+  fitting: Size,
+  entries: [Entry],
+  bundles: Bundles,
+  edit rest: Remainder,
+) {
+  claim if are_sound(entries, bundles)
+      and (old rest).has_no_overlaps(bundles)
+      and (old self).has_searched(fitting, entries, bundles, old rest) {
+    @is_ready() and every product: Product {
+      rest.singles.count_of(product) + bundles.times(rest.holding + @chosen, product)
+        == (old rest).times(bundles, product)
     }
-
-    if not release(bundles, rival else break, tries >= most_tries, states, edit rest) { break }
   }
 
-  prove if is_valid {
-    rest.has_no_overlaps(bundles) and rest.is_shown_by(states, bundles)
-  }
-
-  prove if is_valid {
-    every product in rest.freed { state_of(states, product) == present | freed }
-  }
-
-  prove if is_valid { all_are_free(entries, bundles, states, @found[..fitting]) }
-  spec marked = states
+  spec is_valid = are_sound(entries, bundles)
+    and rest.has_no_overlaps(bundles)
+    and @has_searched(fitting, entries, bundles, rest)
+  edit states = @states[..]
   choose(entries, bundles, edit @found[..fitting], edit states, edit @chosen)
-  spec positions = @chosen
   prove if is_valid {
-    is_choice(entries, bundles, positions, marked, states)
-      and all_are_free(entries, bundles, marked, positions)
-  }
-
-  prove if is_valid {
-    every product: Product {
-      uses(entries, bundles, positions, product) == 0 or state_of(marked, product) & held == 0
-    }
+    takes_only_loose(entries, bundles, @chosen, old @states, states)
   }
 
   name_chosen(entries, proof_only(bundles), edit @chosen)
   set_bundles(rest.holding, bundles, 0, edit states)
-
   rest.singles.extend(rest.freed)
   prove if is_valid {
-    every product: Product {
-      rest.singles.count_of(product) <= 1
-        and (state_of(states, product) == 0 or rest.singles.has(product))
-        and Int(state_of(states, product) & present) + bundles.times(@chosen, product)
-          == rest.singles.count_of(product)
-    }
+    are_present_or_chosen(rest.singles, @chosen, bundles, states)
   }
 
   keep_present_singles(edit rest.singles, edit states)
@@ -322,10 +332,7 @@ fn release(
   states: [u8],
   edit rest: Remainder,
 ) -> Bool {
-  claim every product: Product {
-    rest.times(bundles, product) == (old rest).times(bundles, product)
-  }
-
+  claim rest.has_products_of(old rest, bundles)
   claim rest.singles == old rest.singles
     and every product in old rest.freed { rest.freed.has(product) }
   claim result or rest.freed == old rest.freed
