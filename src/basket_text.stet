@@ -297,93 +297,111 @@ simd fn Parser.parse_quickly(self, text: [u8]) -> Piece? fails Problem {
 
   if text.size > u32.max_value() / 9 { return none }
   ends = field_ends(text)
-  var products = List.filled(ends.size, Product(0)), quantities = List.filled(ends.size, u32(0))
-  var starts = List.filled(ends.size + 1, 0), reading = Reading {}
-  var next: Size = 0, items: Size = 0, lines: Size = 0, large = 0, large_line = 0
+  var sheet = Sheet.new(ends.size), reading = Reading {}
   var guesses = [Guess {}; block_size], first: Size = 0
-  spec body = without_last_newline(text)
-  spec var line_start = 0
-  spec var done = lines_in(text)[..0]
-  spec var open = lines_in(text)[..0]
   while first < ends.size {
-    invariant first <= ends.size
-      and next == start_of(ends, first)
-      and is_scanned(body, next, line_start, done, open)
-    invariant items == all_fields(done).size + open.size
-      and are_items(all_fields(done) + open, products, quantities, @names_in(reading))
+    invariant sheet.has_read(text, ends, first, @names_in(reading))
 
     block = ends[first..min(first + block_size, ends.size)]
-    var after = next
-    for i, end in block {
-      invariant after == start_of(ends, first + i)
-      invariant every k in 0..i {
-        guesses[k].is_fair(text, start_of(ends, first + k), ends[first + k])
-      }
-
-      guesses[i] = guess(text, replace(edit after, Int(end) + 1), end)
-    }
-
+    guess_block(text, sheet.next, block, edit guesses)
     for found in guesses[..block.size] { @products.prefetch(found.key) }
-
     for i, end in block {
-      invariant next == start_of(ends, first + i) and is_scanned(body, next, line_start, done, open)
-      invariant lines == done.size
-        and lines < starts.size
-        and starts[..lines + 1] == starts_of(done)
-      invariant items == all_fields(done).size + open.size
-        and are_items(all_fields(done) + open, products, quantities, @names_in(reading))
+      invariant sheet.has_read(text, ends, first + i, @names_in(reading))
 
-      proof one_more_field(body, next, end, line_start, done, open)
-      prove guesses[i].is_fair(text, next, end) and body[next..end] == text[next..end]
-      prove starts[lines] == all_fields(done).size
-      start = replace(edit next, Int(end) + 1)
-      is_last = end == text.size or text[end] == '\n'
-      spec field = body[start..end]
-      spec was_open = open
-      if @products.find_quickly(guesses[i].key) is some(product) {
-        prove is_field(field, @products.listed()[product], guesses[i].quantity)
-        (products[items], quantities[items]) = (product, guesses[i].quantity)
-        items += 1
-        spec open = open + [field]
-      } else if not (is_last and starts[lines] == items and text[start..end].trim().is_empty()) {
-        (product, quantity) = @read_field(text[start..end], edit reading)
-        prove are_items(all_fields(done) + open, products, quantities, @names_in(reading))
-        if replace(edit large_line, lines) != lines { large = 0 }
-        large += quantity
-        if large + 9 * ends.size > u32.max_value() { return none }
-        (products[items], quantities[items]) = (product, quantity)
-        items += 1
-        spec open = open + [field]
-      }
-
-      prove if is_last {
-        open == fields_in(body[line_start..end])
-      } else {
-        open == was_open + [field]
-      }
-
-      starts[lines + 1] = items
-      lines += Int(is_last)
-      spec fields = all_fields(done) + open
-      spec done = if is_last { done + [body[line_start..end]] } else { done }
-      spec open = if is_last { open[..0] } else { open }
-      spec line_start = if is_last { end + 1 } else { line_start }
-      prove all_fields(done) + open == fields
+      if not @read_next(text, end, guesses[i], edit sheet, edit reading) { return none }
     }
 
     first += block.size
   }
 
-  starts.truncate(lines + 1)
-  products.truncate(items)
-  spec names = @names_in(reading)
-  reading.batch = Batch { starts, products, multiples: batch.multiples_in(quantities[..items]) }
-  prove every i in 0..items {
-    quantities[i] > 0
-      and is_item(all_fields(done)[i], reading.batch.products[i], quantities[i], names)
+  spec whole = sheet
+  reading.batch = sheet.finish()
+  proof sheet_has_lines(whole, text, reading.batch, @names_in(reading))
+  @piece_of(proof_only(text), reading, none)
+}
+
+// Reads the sheet's next field, which goes up to `end`. Returns false if its line's quantities
+// might add up to too many.
+inline fn Parser.read_next(
+  self,
+  text: [u8],
+  end: u32,
+  guessed: Guess,
+  edit sheet: Sheet,
+  edit reading: Reading,
+) -> Bool fails Problem {
+  proved require sheet.is_true_to(text, @names_in(reading))
+  proved require is_one_field(text, sheet.next, end) and guessed.is_fair(text, sheet.next, end)
+  claim if succeeds and result {
+    sheet.is_true_to(text, @names_in(reading)) and sheet.next == end + 1
   }
 
-  @piece_of(proof_only(text), reading, none)
+  proof one_more_cut(sheet.cut, text, sheet.next, end)
+  is_last = end == text.size or text[end] == '\n'
+  if @products.find_quickly(guessed.key) is some(product) {
+    prove is_field(text[sheet.next..end], @products.listed()[product], guessed.quantity)
+    sheet.add(product, guessed.quantity)
+  } else if not (is_last and sheet.is_line_empty() and text[sheet.next..end].trim().is_empty()) {
+    (product, quantity) = @read_field(text[sheet.next..end], edit reading)
+    prove sheet.has_its_fields(@names_in(reading))
+    if not sheet.has_room_for(quantity) { return false }
+    sheet.add(product, quantity)
+  }
+
+  sheet.cut = proof_only(sheet.cut.after(text, sheet.next, end))
+  sheet.end_field(end, is_last)
+  true
+}
+
+// The items and lines that have been read quickly. The lists have room for every field, and are in
+// use up to `items` and `lines`. `next` is where the next field starts in the text.
+type Sheet {
+  products: List<Product>,
+  quantities: List<u32>,
+  starts: List<Int>,
+  items: Size = 0,
+  lines: Size = 0,
+  next: Size = 0,
+  unguessed: Int = 0,  // The total of the quantities in `unguessed_line` that had to be parsed.
+  unguessed_line: Int = 0,
+  cut: ProofOnly<Cut> = proof_only(Cut { line_start: 0, done: [], open: [] }),
+}
+
+inline fn Sheet.new(field_count: Size) -> Sheet {
+  Sheet {
+    products: List.filled(field_count, Product(0)),
+    quantities: List.filled(field_count, u32(0)),
+    starts: List.filled(field_count + 1, 0),
+  }
+}
+
+inline fn Sheet.is_line_empty(self) -> Bool { @starts[@lines] == @items }
+
+// Counts a quantity that wasn't guessed. Any other field might add 9 to the same product.
+inline fn Sheet.has_room_for(edit self, quantity: u32) -> Bool {
+  if replace(edit @unguessed_line, @lines) != @lines { @unguessed = 0 }
+  @unguessed += quantity
+  @unguessed + 9 * @products.size <= u32.max_value()
+}
+
+inline fn Sheet.add(edit self, product: Product, quantity: u32) {
+  (@products[@items], @quantities[@items]) = (product, quantity)
+  @items += 1
+}
+
+// Moves past a field's comma or newline, without a branch on which it is.
+inline fn Sheet.end_field(edit self, end: u32, is_last: Bool) {
+  @starts[@lines + 1] = @items
+  @lines += Int(is_last)
+  @next = Int(end) + 1
+}
+
+inline fn Sheet.finish(take self) -> Batch {
+  var sheet = take self
+  sheet.starts.truncate(sheet.lines + 1)
+  sheet.products.truncate(sheet.items)
+  Sheet { starts, products, quantities, items, .. } = take sheet
+  Batch { starts, products, multiples: batch.multiples_in(quantities[..items]) }
 }
 
 // How many items are looked up together, so that their trips to memory overlap.
@@ -398,6 +416,20 @@ spec fn Guess.is_fair(self, text: [u8], start: Int, end: Int) -> Bool {
     and (name.is_empty()
       or not is_tidy(name)
       or 0 <= start <= end <= text.size and is_field(text[start..end], name, @quantity))
+}
+
+// Guesses at the fields with these ends, the first of which begins at `start`.
+inline fn guess_block(text: [u8], start: Size, ends: [u32], edit guesses: [Guess; block_size]) {
+  proved require ends.size <= block_size
+  claim are_fair(guesses, text, start, ends, ends.size)
+
+  var next = start
+  for i, end in ends {
+    invariant next == (if i == 0 { start } else { ends[i - 1] + 1 })
+      and are_fair(guesses, text, start, ends, i)
+
+    guesses[i] = guess(text, replace(edit next, Int(end) + 1), end)
+  }
 }
 
 inline fn guess(text: [u8], start: Size, end: Size) -> Guess {

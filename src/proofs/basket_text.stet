@@ -117,6 +117,92 @@ spec fn are_items(
     and every i, field in fields { is_item(field, products[i], quantities[i], names) }
 }
 
+// The text has been cut into the `done` lines, and the `open` fields of one that starts at
+// `line_start`.
+spec data Cut { line_start: Int, done: List<List<u8>>, open: List<List<u8>> }
+
+spec fn Cut.fields(self) -> [[u8]] { all_fields(@done) + @open }
+
+// Cuts off one more field, and its line if that ends there too.
+spec fn Cut.after(self, text: [u8], start: Int, end: Int) -> Cut {
+  opaque
+
+  if not 0 <= @line_start <= start <= end <= text.size { return self }
+  if end < text.size and text[end] == ',' {
+    return Cut { ..self, open: @open + [text[start..end]] }
+  }
+
+  Cut { line_start: end + 1, done: @done + [text[@line_start..end]], open: [] }
+}
+
+proof fn one_more_cut(cut: Cut, text: [u8], start: Int, end: Int) {
+  require is_scanned(without_last_newline(text), start, cut.line_start, cut.done, cut.open)
+  require is_one_field(text, start, end)
+
+  spec (later, field) = (cut.after(text, start, end), text[start..end])
+  spec is_last = end == text.size or text[end] == '\n'
+  claim is_scanned(without_last_newline(text), end + 1, later.line_start, later.done, later.open)
+  claim later.fields()
+    == if is_last and cut.open.is_empty() and field.trim().is_empty() {
+      cut.fields()
+    } else {
+      cut.fields() + [field]
+    }
+
+  claim starts_of(later.done)
+    == if is_last { starts_of(cut.done) + [later.fields().size] } else { starts_of(cut.done) }
+
+  body = without_last_newline(text)
+  one_more_field(body, start, end, cut.line_start, cut.done, cut.open)
+  prove body[start..end] == field and body[cut.line_start..end] == text[cut.line_start..end]
+}
+
+// The sheet has a basket for each line that's done, and an item for each field so far.
+spec fn Sheet.has_its_fields(self, names: [List<u8>]) -> Bool {
+  @lines == @cut.done.size
+    and @lines < @starts.size
+    and @starts[..@lines + 1] == starts_of(@cut.done)
+    and @items == @cut.fields().size
+    and are_items(@cut.fields(), @products, @quantities, names)
+}
+
+// The sheet has just what the text says before `next`.
+spec fn Sheet.is_true_to(self, text: [u8], names: [List<u8>]) -> Bool {
+  @has_its_fields(names)
+    and is_scanned(without_last_newline(text), @next, @cut.line_start, @cut.done, @cut.open)
+}
+
+// It has read the text's first `count` fields.
+spec fn Sheet.has_read(self, text: [u8], ends: [u32], count: Int, names: [List<u8>]) -> Bool {
+  count <= ends.size and @next == start_of(ends, count) and @is_true_to(text, names)
+}
+
+proof fn sheet_has_lines(sheet: Sheet, text: [u8], made: Batch, names: [List<u8>]) {
+  require sheet.is_true_to(text, names) and sheet.next > without_last_newline(text).size
+  require made.starts == sheet.starts[..sheet.lines + 1]
+    and made.products == sheet.products[..sheet.items]
+  require batch.lists_multiples(made.multiples, sheet.quantities[..sheet.items], sheet.items)
+  claim has_lines(made, lines_in(text), names)
+
+  prove every i in 0..sheet.items {
+    sheet.quantities[i] > 0
+      and is_item(all_fields(lines_in(text))[i], made.products[i], sheet.quantities[i], names)
+  }
+}
+
+spec fn is_one_field(text: [u8], start: Int, end: Int) -> Bool {
+  has_no_separator(text, start, end)
+    and end <= without_last_newline(text).size
+    and (end == text.size or is_separator(text[end]))
+}
+
+// The first `count` guesses are fair to the fields that begin at `start`, and have these ends.
+spec fn are_fair(guesses: [Guess], text: [u8], start: Int, ends: [u32], count: Int) -> Bool {
+  count <= min(guesses.size, ends.size) and every i in 0..count {
+    guesses[i].is_fair(text, if i == 0 { start } else { ends[i - 1] + 1 }, ends[i])
+  }
+}
+
 // No multiple is for an item that hasn't been added yet.
 spec fn has_no_later_multiple(batch: Batch) -> Bool {
   every multiple in batch.multiples { multiple.at < batch.products.size }
