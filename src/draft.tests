@@ -6,6 +6,8 @@ import ./bit_string { BitString }
 import ./plain
 import ./samples
 import ./scales { Scales }
+import ./shops
+import ./trials { filled_baskets, merge_pair, pair_in, stir }
 
 // Makes a table with these bundles, covers every basket from the start, and counts the bits that
 // are really written for the table and the codes. Bundles that turn out to be unused are left out.
@@ -32,26 +34,11 @@ fn Draft.lists(self, without: Symbol? = none) -> List<List<Product>> {
   @chosen().filter(symbol => symbol != without).map(symbol => @bundles.members(symbol).list())
 }
 
-fn Draft.merge_parts(edit self, parts: Parts) -> Symbol? {
-  var trial = @trial(parts)
-  @try_merge(edit trial)
-}
-
-fn Draft.merge(edit self, first: Symbol, second: Symbol) -> Symbol? {
-  @merge_parts(:pair((first, second)))
-}
-
-// Returns the baskets that aren't empty.
-fn Draft.baskets(self) -> List<Basket> {
-  products = List.filled_by(@bundles.product_count, product => Product(product))
-  Set.of(products.flat_map(product => @holders.of_all([product]))).keys().sorted()
-}
-
 // The draft's symbols have gaps where bundles have been dropped, and the plain cover's don't.
 fn Draft.expect_plain_covers(self, training: Baskets) {
   symbols = List.filled_by(training.names.size, product => Symbol(product)) + @chosen()
   expected = plain.covers(training, @lists()).map(cover => cover.map(symbol => symbols[symbol]))
-  baskets = @baskets()
+  baskets = filled_baskets(self)
   covered = baskets.sorted_by(basket => @records.place_of(basket)).map(basket => @slots(basket))
   expect covered.map(slots => slots.map(slot => slot.symbol))
     == expected.filter(cover => not cover.is_empty())
@@ -61,28 +48,20 @@ fn Draft.expect_plain_covers(self, training: Baskets) {
   }
 }
 
-// Makes baskets from a few patterns of six products, so that bundles compete for them.
-fn crowded_baskets(edit rng: random.Rng) -> Baskets {
-  patterns = List.filled_by(6, _ => ["a", "b", "c", "d", "e", "f"].filter(_ => rng.chance(0.6)))
-  lines = List.filled_by(60, _ => patterns[rng.below(6)].filter(_ => rng.chance(0.9)).join(","))
-  basket_text.parse(lines.join("\n") + "\n")
-}
-
 test "each merge and prune is decided as a full recount of the written bits would" (seed: Int) {
   var rng = random.new(seed)
-  training = crowded_baskets(edit rng)
+  training = shops.crowded(6, 60, edit rng)
   var draft = Draft.new(training), scales = Scales.new(draft)
   fixed_bits = written_bits(training, []) - draft.ledger.bits
   for _ in 0..12 {
     before = fixed_bits + draft.ledger.bits
-    symbols = Set.of(draft.slots(Basket(rng.below(60))).map(slot => slot.symbol)).keys()
     if rng.chance(0.3) and rng.choice(draft.chosen()) is some(bundle) {
       after = written_bits(training, draft.lists(without: bundle))
       verdict = scales.weigh(edit draft, [bundle])[0]
       expect scales.worth(draft, bundle) == after - before
       expect (verdict is :worthless) == (after <= before)
       expect draft.try_prune(bundle) == (after <= before)
-    } else if rng.sample(symbols, 2) is [first, second] {
+    } else if pair_in(Basket(rng.below(60)), draft, edit rng) is some((first, second)) {
       members = draft.bundles.members(first).list() + draft.bundles.members(second)
       others = List
         .filled_by(training.names.size, product => Product(product))
@@ -90,7 +69,7 @@ test "each merge and prune is decided as a full recount of the written bits woul
       products = (members + others).sorted()
       parts: Parts = if others.is_empty() { :pair((first, second)) } else { :list(products) }
       after = written_bits(training, draft.lists() + [products])
-      expect (draft.merge_parts(parts) is not none) == (after < before)
+      expect (trials.merge(edit draft, parts) is not none) == (after < before)
     }
 
     draft.expect_plain_covers(training)
@@ -101,14 +80,14 @@ test "each merge and prune is decided as a full recount of the written bits woul
 test "a trial passes over baskets that lack some of its products, oversized or not" (seed: Int) {
   var rng = random.new(seed)
   padding = List.filled_by(records.teaching_limit, i => "z{i}").join(",")
-  oversized = ["a,b", "a,b,c,d", "b,c,e", "d,e,f"].map(line => "{line},{padding}\n").join("")
-  training = basket_text.parse(samples.text_of(crowded_baskets(edit rng)) + oversized)
+  oversized =
+    ["p0,p1", "p0,p1,p2,p3", "p1,p2,p4", "p3,p4,p5"].map(line => "{line},{padding}\n").join("")
+  training = basket_text.parse(samples.text_of(shops.crowded(6, 60, edit rng)) + oversized)
   var draft = Draft.new(training), exact = Draft.new(training)
   for _ in 0..12 {
-    symbols = Set.of(draft.slots(Basket(rng.below(60))).map(slot => slot.symbol)).keys()
-    [first, second] = rng.sample(symbols, 2) else continue
-    merge = draft.merge_of(:pair((first, second)))
-    var loose = Trial { merge, rest: draft.baskets() }
+    pair = pair_in(Basket(rng.below(60)), draft, edit rng) else continue
+    merge = draft.merge_of(:pair(pair))
+    var loose = Trial { merge, rest: filled_baskets(draft) }
     var tight = Trial { merge, rest: draft.holders.of_all(merge.members) }
     expect draft.try_merge(edit loose) == exact.try_merge(edit tight)
     expect draft.ledger.bits == exact.ledger.bits
@@ -122,14 +101,14 @@ test "a bundle has to pay for its place in the table" {
   for (count, is_accepted) in [(11, false), (12, true)] {
     training = basket_text.parse("a, b\n".repeat(count))
     var draft = Draft.new(training)
-    expect (draft.merge(0, 1) is not none) == is_accepted
+    expect (merge_pair(edit draft, 0, 1) is not none) == is_accepted
   }
 }
 
 test "a bundle that a larger one leaves nearly unused is pruned" {
   training = basket_text.parse("a, b, c\n".repeat(2 * batch_size + 1) + "a, b\na\nb\n")
   var draft = Draft.new(training)
-  expect draft.merge(0, 1) == 3 and draft.merge(3, 2) == 4
+  expect merge_pair(edit draft, 0, 1) == 3 and merge_pair(edit draft, 3, 2) == 4
   expect not draft.try_prune(4) and draft.try_prune(3)
   expect draft.lists() == [[0, 1, 2]]
   draft.expect_plain_covers(training)
@@ -152,11 +131,11 @@ test "a merge that moves a whole chain of bundles is counted exactly, oversized 
   training = basket_text.parse(text)
   var draft = Draft.new(training)
   for product in 3..2 + names.size {
-    expect draft.merge(Symbol(product - 1), Symbol(product)) is not none
+    expect merge_pair(edit draft, Symbol(product - 1), Symbol(product)) is not none
   }
 
-  pair = draft.merge(0, 1) else panic("it's in 41 baskets")
-  expect draft.merge(pair, 2) is not none
+  pair = merge_pair(edit draft, 0, 1) else panic("it's in 41 baskets")
+  expect merge_pair(edit draft, pair, 2) is not none
   draft.expect_real_count(training)
 }
 
@@ -176,13 +155,7 @@ test "so are merges and prunes that ripple through padded baskets" (seed: Int) {
 
   training = basket_text.parse(text)
   var draft = Draft.new(training)
-  for _ in 0..60 {
-    symbols = Set.of(draft.slots(Basket(rng.below(200))).map(slot => slot.symbol)).keys()
-    if rng.sample(symbols, 2) is [first, second] { _ = draft.merge(first, second) }
-    if rng.chance(0.3) and rng.choice(draft.chosen()) is some(bundle) {
-      _ = draft.try_prune(bundle)
-    }
-  }
+  for _ in 0..60 { stir(edit draft, 200, edit rng) }
 
   // Weighing a bundle recounts its baskets without it, whether or not it could be pruned.
   var scales = Scales.new(draft)
@@ -200,9 +173,9 @@ test "so is a large merge that breaks up another bundle" {
   many = List.filled_by(20, i => "p{i.zero_pad(2)}").join(", ")
   training = basket_text.parse("{many}, q\n".repeat(5) + "{many}\np19, q\nr\n".repeat(200))
   var draft = Draft.new(training), growing = Symbol(0)
-  expect draft.merge(19, 20) is not none
+  expect merge_pair(edit draft, 19, 20) is not none
   for product in 1..20 {
-    growing = draft.merge(growing, Symbol(product)) else panic("it's in 205 baskets")
+    growing = merge_pair(edit draft, growing, Symbol(product)) else panic("it's in 205 baskets")
   }
 
   draft.expect_real_count(training)
@@ -214,7 +187,7 @@ test "a merge of many products is counted exactly, even if their numbers need tw
   training = basket_text.parse("a, x, y, z\n".repeat(50) + "a, x, y\nx, y, z\n" + padding)
   last = Product(training.names.size - 1)
   var draft = Draft.new(training)
-  expect draft.merge_parts(:list([0, last - 2, last - 1, last])) == last + 1
+  expect trials.merge(edit draft, :list([0, last - 2, last - 1, last])) == last + 1
   expect [0, last - 2, last - 1, last, last + 1].map(symbol => draft.ledger.usage(symbol))
     == [1, 2, 2, 1, 50]
   expect draft.users_of(last + 1).all(basket => draft.slots(basket).all(slot => slot.symbol > last))
@@ -222,15 +195,10 @@ test "a merge of many products is counted exactly, even if their numbers need tw
 
 test "a bundle's worth stays right as other bundles come and go" (seed: Int) {
   var rng = random.new(seed)
-  training = crowded_baskets(edit rng)
+  training = shops.crowded(6, 60, edit rng)
   var draft = Draft.new(training), scales = Scales.new(draft)
   for _ in 0..30 {
-    symbols = Set.of(draft.slots(Basket(rng.below(60))).map(slot => slot.symbol)).keys()
-    if rng.sample(symbols, 2) is [first, second] { _ = draft.merge(first, second) }
-    if rng.chance(0.3) and rng.choice(draft.chosen()) is some(bundle) {
-      _ = draft.try_prune(bundle)
-    }
-
+    stir(edit draft, 60, edit rng)
     weighed = draft.chosen().filter(_ => rng.chance(0.7))
     verdicts = scales.weigh(edit draft, weighed)
     var fresh = Scales.new(draft)

@@ -1,11 +1,11 @@
 import ./basket_text
+import ./trials
 
 test "no pair's estimate is above its ceiling" (counts: [u8; 5]) {
   lines = ["a, b, c\n", "a, b\n", "b, c\n", "c\n", "d\n"]
   text = List.filled_by(5, i => lines[i].repeat(counts[i])).join("") + "a, b, c, d\n"
   var draft = Draft.new(basket_text.parse(text))
-  var trial = draft.trial(:pair((0, 1)))
-  _ = draft.try_merge(edit trial)
+  _ = trials.merge_pair(edit draft, 0, 1)
 
   total_usage = draft.ledger.total_usage()
   for first in 0..draft.bundles.symbol_count() {

@@ -1,13 +1,11 @@
 import ./basket_text
 import ./proposals { Pair, Parts }
+import ./trials
 
 // Makes some merges, and then checks that trying more together is like trying them one at a time.
 fn expect_same_together(text: Str, made: [Pair], tried: [(Pair, Int)]) {
   var draft = Draft.new(basket_text.parse(text)), proposer = Proposer.new(), effort = Effort.new()
-  for pair in made {
-    var trial = draft.trial(:pair(pair))
-    expect draft.try_merge(edit trial) is not none
-  }
+  for pair in made { expect trials.merge(edit draft, :pair(pair)) is not none }
 
   var alone = copy draft
   proposals = tried.map(((pair, together)) => Proposal { parts: :pair(pair), together })

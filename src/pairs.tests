@@ -2,6 +2,7 @@ import ./basket_text
 import ./baskets { Baskets }
 import ./made_up
 import ./samples
+import ./trials
 
 fn propose_all(training: Baskets, rejections: Rejections = Rejections()) -> List<Prospect> {
   var draft = Draft.new(training), proposer = Proposer { ..Proposer.new(), rejections }
@@ -24,8 +25,7 @@ test "a pair that was turned down waits until more baskets use it" {
 test "a bundle is counted once in each basket" {
   training = basket_text.parse("a, b, c\n".repeat(40) + "a, b\n".repeat(9))
   var draft = Draft.new(training)
-  var trial = draft.trial(:pair((0, 1)))
-  expect draft.try_merge(edit trial) == 3
+  expect trials.merge_pair(edit draft, 0, 1) == 3
   var proposer = Proposer.new(), effort = Effort.new()
   expect proposer.propose(edit draft, [2], edit effort).map(found => (found.pair, found.together))
     == [((2, 3), 40)]
@@ -52,8 +52,7 @@ test "rows that are kept up to date give the same proposals as counting again" {
       and not keeper.rows.kept.is_empty()
 
     pair = (found.first() else break).pair
-    var trial = draft.trial(:pair(pair))
-    if draft.try_merge(edit trial) is some(merged) {
+    if trials.merge(edit draft, :pair(pair)) is some(merged) {
       active.push(merged)
       merges += 1
     }
