@@ -1,10 +1,9 @@
-import random
 import ./basket_text
-import ./baskets { Numbering, Stored }
-import ./batch { Batch, Product }
+import ./batch { Product }
 import ./made_up
 import ./plain
 import ./samples { Receipt, as_scanned }
+import ./shops { Patterned }
 
 fn real_bits(all: Baskets, chosen: [List<Product>]) -> Int {
   packed.description_bits(packed.pack(all, plain.fitted_table(all, chosen)))
@@ -63,32 +62,18 @@ test "a bundle's listed bits are how much larger the real file is without it" {
   expect_real_worths(made_up.generate(1500, 100, 3), least_bundles: 15, tried: 40)
 }
 
-// Each basket has most of a few overlapping patterns, which are drawn from `shelf`.
-fn patterned(name_count: Size, shelf: [Product], count: Size, patterns_each: Size) -> Baskets {
-  var rng = random.new(name_count), batch = Batch {}
-  patterns = List.filled_by(shelf.size / 2, _ => rng.sample(shelf, rng.between(2, 5)))
-  for _ in 0..count {
-    for pattern in rng.sample(patterns, patterns_each) {
-      for product in pattern.filter(_ => rng.chance(0.9)) { batch.add_item(product, 1) }
-    }
-
-    batch.end_basket()
-  }
-
-  names = List.filled_by(name_count, product => product.zero_pad(5))
-  Baskets.of(names, [Stored.of(batch)], [Numbering { known: name_count }])
-}
+const small_shop = Patterned { shelf_size: 24, pattern_count: 12, patterns_each: (2, 2) }
 
 test "and so they are where some products' numbers don't fit in 16 bits" {
   set_time_limit(120s)
-  shelf = List.filled_by(24, i => Product(0x1_0000 - 12 + i))
-  expect_real_worths(patterned(0x1_0000 + 12, shelf, 600, 2), least_bundles: 10, tried: 4)
+  shop = Patterned { ..small_shop, first_product: 0x1_0000 - 12 }
+  expect_real_worths(shop.baskets(600, seed: 1), least_bundles: 10, tried: 4)
 }
 
 test "and where baskets are too long to have a record" {
   set_time_limit(120s)
-  shelf = List.filled_by(600, i => Product(i))
-  expect_real_worths(patterned(600, shelf, 300, 50), least_bundles: 10, tried: 4)
+  shop = Patterned { shelf_size: 600, pattern_count: 300, patterns_each: (50, 50) }
+  expect_real_worths(shop.baskets(300, seed: 1), least_bundles: 10, tried: 4)
 }
 
 test "and where a bundle has too many users for one thread to weigh" {

@@ -5,6 +5,7 @@ import ./packed
 import ./plain
 import ./regulars
 import ./samples { Receipt, as_scanned }
+import ./shops { Patterned }
 
 fn packed_size(all: Baskets, chosen: [Bundle]) -> Int {
   packed.pack(all, plain.fitted_table(all, chosen.map(bundle => bundle.members))).size
@@ -52,30 +53,23 @@ test "baskets with nothing to share get no bundles" {
   expect learned.bundles.is_empty() and learned.saved_bits == 0
 }
 
-// Each basket has most of one or two patterns, which overlap, so that bundles compete.
-fn patterned(count: Size, product_count: Size, pattern_size: Size, seed: Int) -> Baskets {
-  var rng = random.new(seed), text = ""
-  names = List.filled_by(product_count, product => "p{product}")
-  patterns = List.filled_by(5, _ => rng.sample(names, rng.between(2, pattern_size)))
-  for _ in 0..count {
-    var bought = rng.sample(names, rng.below(3))
-    for _ in 0..=rng.below(2) {
-      bought.append(patterns[rng.below(5)].filter(_ => rng.chance(0.85)))
-    }
-
-    text.add(bought.join(",") + "\n")
-  }
-
-  basket_text.parse(text)
+const few_patterns = Patterned {
+  shelf_size: 12,
+  pattern_count: 5,
+  patterns_each: (1, 2),
+  kept: 0.85,
+  most_strays: 2,
 }
 
+const wider_patterns = Patterned { ..few_patterns, shelf_size: 16, largest_pattern: 8 }
+
 test "the plain learner finds the same bundles" (seed: Int, pace: u8) {
-  all = patterned(80, 12, 5, seed)
+  all = few_patterns.baskets(80, seed)
   expect learn_with(all, Effort.new(), 4 * Int(pace)) == plain.learned(all)
 }
 
 test "and so it does in a hurry" (seed: Int, pace: u8) {
-  all = patterned(200, 16, 8, seed)
+  all = wider_patterns.baskets(200, seed)
   hurried = learn_with(all, Effort.new(patience: 0), 4 * Int(pace))
   expect hurried == plain.learned(all, hurries: true)
   expect_real_savings(all, hurried)
@@ -196,7 +190,7 @@ test "wherever learning hurries or ends, it saves what it says, and the pace cha
   budget: u8,
   pace: u8,
 ) {
-  all = patterned(200, 16, 8, seed)
+  all = wider_patterns.baskets(200, seed)
   effort = Effort.new(32 * Int(patience), 8000 * Int(budget))
   learned = learn_with(all, effort, 4 * Int(pace))
   expect_real_savings(all, learned)
