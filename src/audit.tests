@@ -2,6 +2,7 @@ import ./basket_text
 import ./batch { Product }
 import ./made_up
 import ./plain
+import ./records
 import ./samples { Receipt, as_scanned }
 import ./shops { Patterned }
 
@@ -70,10 +71,28 @@ test "and so they are where some products' numbers don't fit in 16 bits" {
   expect_real_worths(shop.baskets(600, seed: 1), least_bundles: 10, tried: 4)
 }
 
-test "and where baskets are too long to have a record" {
+test "listed bits are right where each basket uses dozens of bundles" {
   set_time_limit(120s)
   shop = Patterned { shelf_size: 600, pattern_count: 300, patterns_each: (50, 50) }
   expect_real_worths(shop.baskets(300, seed: 1), least_bundles: 10, tried: 4)
+}
+
+// Those teach nothing, so the bundles come from the ordinary baskets.
+test "listed bits are right where some of a bundle's baskets are oversized" {
+  set_time_limit(120s)
+  padding = List.filled_by(records.teaching_limit, i => ", z{i}").join("")
+  var text = ""
+  for i, line in samples.text_of(small_shop.baskets(600, seed: 1)).lines() {
+    text.add(if i % 15 == 0 and not line.is_empty() { "{line}{padding}\n" } else { "{line}\n" })
+  }
+
+  all = basket_text.parse(text)
+  oversized = samples.products_of(all).filter(products => products.size > records.teaching_limit)
+  bundles = learn_and_pack(all).learned.bundles
+  expect bundles.count(
+    bundle => oversized.any(products => Set.of(products).has_all(Set.of(bundle.members)))
+  ) >= 10
+  expect_real_worths(all, least_bundles: 10, tried: 10)
 }
 
 test "and where a bundle has too many users for one thread to weigh" {
