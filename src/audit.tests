@@ -65,7 +65,7 @@ test "a bundle's listed bits are how much larger the real file is without it" {
 
 const small_shop = Patterned { shelf_size: 24, pattern_count: 12, patterns_each: (2, 2) }
 
-test "and so they are where some products' numbers don't fit in 16 bits" {
+test "listed bits are right where some products' numbers don't fit in 16 bits" {
   set_time_limit(120s)
   shop = Patterned { ..small_shop, first_product: 0x1_0000 - 12 }
   expect_real_worths(shop.baskets(600, seed: 1), least_bundles: 10, tried: 4)
@@ -95,7 +95,7 @@ test "listed bits are right where some of a bundle's baskets are oversized" {
   expect_real_worths(all, least_bundles: 10, tried: 10)
 }
 
-test "and where a bundle has too many users for one thread to weigh" {
+test "listed bits are right where a bundle has too many users for one thread to weigh" {
   set_time_limit(120s)
   all = basket_text.parse("a, b, c\n".repeat(2100) + "a, b\nb, c\nd\n".repeat(300))
   expect_real_worths(all, least_bundles: 3, tried: 3)

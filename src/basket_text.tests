@@ -13,7 +13,7 @@ test "baskets get the standard order, however the text is divided" (
   expect text_of(parser.finish()) == in_standard_order(first + second)
 }
 
-test "spaces, line endings and empty baskets" {
+test "spaces and line endings are dropped, and empty baskets are kept" {
   expect tidy("") == ""
   expect tidy("\n") == "\n"
   expect tidy("\u{feff}b ,\ta*2\r\n \r\nb,b*1") == "a*2, b\n\nb*2\n"
@@ -39,7 +39,7 @@ test "lines are counted across parts and pieces" {
   expect parser.add("c\nd\ne*\nf*\n", 1) fails BadLine { line: 5, problem: :bad_quantity }
 }
 
-test "more baskets than one round of threads takes" {
+test "tens of thousands of baskets are parsed in order" {
   text = "b, a\n\nc*2\n".repeat(23_000)
   expect tidy(text) == "a, b\n\nc*2\n".repeat(23_000)
 }
@@ -84,7 +84,9 @@ test "any text is parsed as the plain parser would" (numbers: List<u8>) {
   )
 }
 
-test "and so are lines that are mostly right" (items: List<(u8, u8, u8)>) {
+test "lines that are mostly right are parsed as the plain parser would" (
+  items: List<(u8, u8, u8)>,
+) {
   var text = List<u8>()
   for (name, quantity, separator) in items {
     text.extend(scraps[Int(name) % 6])

@@ -25,7 +25,7 @@ test "sorting matches a plain version" (lists: List<List<(u8, u8)>>) {
   expect_sorted_plainly(lists)
 }
 
-test "and so it does at each size where the method changes" {
+test "sorting matches a plain version at each size where the method changes" {
   size = each(lanes, lanes + 1, 64, 65, most_to_compare, most_to_compare + 1)
   period = each(7, 256)
   list = List.filled_by(size, i => (u8(37 * i % period), u8(i % 3)))

@@ -30,7 +30,7 @@ pub fn BitString.add_to(self, edit out: Writer) {
   if rest > 0 { out.put(Int(@word & 0xffff_ffff), rest) }
 }
 
-test "it adds the same bits that a Writer would" (start: u8, puts: List<(u64, Width)>) {
+test "a BitString adds the same bits that a Writer would" (start: u8, puts: List<(u64, Width)>) {
   var expected = Writer.new(), out = Writer.new(), string = BitString.new()
   expected.put(0, start % 32)
   out.put(0, start % 32)

@@ -50,7 +50,7 @@ pub inline fn Column.copy_to(self, start: Int, end: Int, edit out: List<u32>) {
   }
 }
 
-test "the numbers come back" (numbers: List<u32>) {
+test "a column gives back its numbers" (numbers: List<u32>) {
   shift = each(0, 15, 16, 23, 24)
   narrowed = numbers.map(number => number >> shift)
   expect Column.of(narrowed).numbers() == narrowed

@@ -60,7 +60,7 @@ test "the cover matches a plain version" (sets: List<List<Few>>, bought: List<Fe
   expect Shop.of(9, lists).symbols_for(products) == plain_symbols(9, lists, products)
 }
 
-test "and so it does for a basket that uses many bundles, large and small" {
+test "the cover of a basket that uses many bundles, large and small, matches a plain version" {
   var rng = random.new(each(0..8))
   shelf = List.filled_by(80, product => Product(product))
   lists = List.filled_by(400, i => rng.sample(shelf, if i % 20 == 0 { 8 } else { 2 }).sorted())
@@ -119,7 +119,7 @@ test "a repair gives the cover that starting again would" (seed: Int) {
   expect_repairs(16, lists, shelf.filter(_ => rng.chance(0.9)))
 }
 
-test "and so it does when one change runs along a whole chain of bundles" {
+test "a repair is right when one change runs along a whole chain of bundles" {
   lists = List.filled_by(15, i => [Product(i), Product(i + 1)].list())
   expect_repairs(16, lists, List.filled_by(16, product => Product(product)))
 }

@@ -140,7 +140,7 @@ test "a merge that moves a whole chain of bundles is counted exactly, oversized 
 }
 
 // Short baskets pay for bundles of any few products, which then compete for the padded baskets.
-test "so are merges and prunes that ripple through padded baskets" (seed: Int) {
+test "merges and prunes that ripple through padded baskets are counted exactly" (seed: Int) {
   set_time_limit(120s)
   var rng = random.new(seed), text = ""
   names = List.filled_by(14, i => "p{i}")
@@ -169,7 +169,7 @@ test "so are merges and prunes that ripple through padded baskets" (seed: Int) {
   draft.expect_plain_covers(training)
 }
 
-test "so is a large merge that breaks up another bundle" {
+test "a large merge that breaks up another bundle is counted exactly" {
   many = List.filled_by(20, i => "p{i.zero_pad(2)}").join(", ")
   training = basket_text.parse("{many}, q\n".repeat(5) + "{many}\np19, q\nr\n".repeat(200))
   var draft = Draft.new(training), growing = Symbol(0)

@@ -40,12 +40,12 @@ test "an intersection matches a search of every basket" {
   }
 }
 
-test "so does one of any products" (numbers: [u8; 2], rarity: u8) {
+test "an intersection of any two products matches a search" (numbers: [u8; 2], rarity: u8) {
   products = numbers.map(number => Product(number % 100))
   expect Shop.of(shop, 16 * Int(rarity)).of_all(products) == plain_holders(products)
 }
 
-test "so does one of baskets that are far apart, and in several shards" {
+test "an intersection finds baskets that are far apart, and in several shards" {
   set_time_limit(120s)
   gap = each(65_534, 65_535, 65_536)
   far = basket_text.parse(

@@ -68,14 +68,14 @@ test "the plain learner finds the same bundles" (seed: Int, pace: u8) {
   expect learn_with(all, Effort.new(), 4 * Int(pace)) == plain.learned(all)
 }
 
-test "and so it does in a hurry" (seed: Int, pace: u8) {
+test "the plain learner finds the same bundles in a hurry" (seed: Int, pace: u8) {
   all = wider_patterns.baskets(200, seed)
   hurried = learn_with(all, Effort.new(patience: 0), 4 * Int(pace))
   expect hurried == plain.learned(all, hurries: true)
   expect_real_savings(all, hurried)
 }
 
-test "and in a made-up shop" {
+test "the plain learner finds the same bundles in a made-up shop" {
   set_time_limit(120s)
   all = made_up.generate(1500, 100, each(1, 2))
   expect learn(all) == plain.learned(all)
@@ -85,7 +85,7 @@ test "and in a made-up shop" {
   expect hurried.saved_bits < learn(all).saved_bits
 }
 
-test "and among regulars, whose lists overlap" {
+test "the plain learner finds the same bundles among regulars, whose lists overlap" {
   set_time_limit(120s)
   var rng = random.new(each(1, 2)), text = ""
   (names, kept) = (List.filled_by(80, i => "p{i}"), each(0.85, 1.0))
@@ -103,7 +103,7 @@ test "and among regulars, whose lists overlap" {
   expect_real_savings(all, learned)
 }
 
-test "and in baskets of over a hundred products" {
+test "the plain learner finds the same bundles in baskets of over a hundred products" {
   set_time_limit(120s)
   var rng = random.new(each(1, 2)), text = ""
   for basket in 0..120 {
@@ -151,7 +151,7 @@ test "a pair that saves much is found in baskets of up to 1,000 products, whatev
   expect together.sum(bundle => bundle.usage) == 120 / spacing
 }
 
-test "and so it is when the budget allows only a sample and one trial" {
+test "a pair that saves much is found when the budget allows only a sample and one trial" {
   set_time_limit(120s)
   var rng = random.new(each(1, 2)), names = List.filled_by(400, i => "p{i}")
   rng.shuffle(edit names)

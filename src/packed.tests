@@ -178,7 +178,7 @@ test "the check of a packed file notices any difference" {
   expect not unpacks_to(file, none, basket_text.parse(other))
 }
 
-test "and any difference in the numbers" {
+test "the check of a packed file notices any difference in the numbers" {
   file = pack_numbered("a\n")
   var other = basket_text.parse("a\n")
   expect not unpacks_to(file, none, other)
@@ -228,7 +228,7 @@ test "a forged file is refused, or gives baskets in the standard order" (
   expect_refused_or_standard(forged)
 }
 
-test "so does each file that's forged by one bit" {
+test "each file that's forged by one bit is refused, or gives baskets in the standard order" {
   file = sample_file(has_table: each(true, false))
   for bit in 8 * header_size..8 * (file.size - checksum_size) {
     var forged = copy file[..file.size - checksum_size]
@@ -300,7 +300,7 @@ test "sections that don't fit together are refused, even with the right checksum
   expect not unpacks_to(forged.file(), none, all)
 }
 
-test "so is a basket whose line would name other products, though its table may have the name" {
+test "a basket whose line would name other products is refused, though a table may have the name" {
   names: List<Text> = ["a", each("b,c", "b*2")]
   expect text_of(unpack(Sections { names, sizes: [1], symbols: [0] }.file())) == "a\n"
   forged = each(
@@ -311,7 +311,7 @@ test "so is a basket whose line would name other products, though its table may 
   expect unpack(forged.file()) fails :damaged
 }
 
-test "so is a bundle that spans two batches" {
+test "a bundle that spans two batches is refused" {
   sizes = List.filled(batch_size - 1, Size(0)) + [Size(1), Size(1)]
   expect unpack(Sections { sizes, symbols: [0, 1] }.file()) succeeds
   expect unpack(Sections { sizes, symbols: [2] }.file()) fails :damaged
@@ -329,7 +329,7 @@ test "files from version 1 still unpack" {
   expect text_of(unpack(later, table_in(own))) == "egg, fig*3, ham\n"
 }
 
-test "and so do those from version 2" {
+test "files from version 2 still unpack" {
   file = codec.from_hex(
     "42534b5402391959d9e4746561820f99820ddbcb32a181698181918229896981819181"
       + "830000000180000000000000000180100100171b13ae4303030223060ac00000000000"

@@ -29,7 +29,7 @@ fn expect_round_trip(usages: [Int]) {
   expect position.ceil_div(8) == bytes.size
 }
 
-test "a code, worked by hand" {
+test "a small code has the lengths and words that were worked out by hand" {
   code = Code.for_usages([1, 9, 0, 2, 4])
   expect code.lengths == [3, 1, 0, 3, 2]
   expect code.words.map(word => word >> length_bits) == [0b110, 0b0, 0, 0b111, 0b10]
