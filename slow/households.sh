@@ -2,8 +2,9 @@
 # Times the built program, $PROGRAM, on households that rebuy their shopping. Run it in an empty
 # folder, with four cores to itself. Each run has to take under a minute.
 set -e
+. "$(dirname "$0")/../test/common.sh"
 
-stet build "$(dirname "$0")/../bench/households.stet" -o households > /dev/null
+build_bench households
 
 timed() { /usr/bin/time -f "$1: %e s, %M KB" timeout 60 "$PROGRAM" "$@" --top 0; }
 

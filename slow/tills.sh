@@ -2,10 +2,9 @@
 # Times the built program, $PROGRAM, on till exports of 3 million receipts and 36 million rows. Run
 # it in an empty folder with 4 GB free, and four cores to itself. Each has to take under a minute.
 set -e
+. "$(dirname "$0")/../test/common.sh"
 
-for tool in month households tills; do
-  stet build "$(dirname "$0")/../bench/$tool.stet" -o $tool > /dev/null
-done
+build_bench month households tills
 
 timed() { /usr/bin/time -f "$1 $2: %e s, %M KB" timeout 60 "$PROGRAM" "$@" --csv -o saved --quiet; }
 

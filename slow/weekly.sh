@@ -2,15 +2,10 @@
 # Runs the built program, $PROGRAM, on two million big weekly shops. Run it in an empty folder. It
 # goes by the processor's time, and households.sh goes by the clock.
 set -e
+. "$(dirname "$0")/../test/common.sh"
 
-stet build "$(dirname "$0")/../bench/households.stet" -o households > /dev/null
+build_bench households
 ./households 2000000 20000 90 2 100 > baskets
-
-# Prints the whole hundredths of a second that a command kept the processor busy for.
-work_of() {
-  /usr/bin/time -f '%U %S' -o spent "$@" > report
-  awk '{ printf "%d", 100 * ($1 + $2) }' spent
-}
 
 export STET_CORES=4
 learning=$(work_of "$PROGRAM" pack baskets -o packed --top 0)

@@ -3,15 +3,10 @@
 # thousands of bundles. It shares the cores with other scripts, so it goes by the processor's time.
 # slow/households.sh goes by the clock.
 set -e
+. "$(dirname "$0")/common.sh"
 
-stet build "$(dirname "$0")/../bench/households.stet" -o households > /dev/null
+build_bench households
 ./households 2000000 40000 75 2 > baskets
-
-# Prints the whole hundredths of a second that a command kept the processor busy for.
-work_of() {
-  /usr/bin/time -f '%U %S' -o spent "$@" > report
-  awk '{ printf "%d", 100 * ($1 + $2) }' spent
-}
 
 export STET_CORES=4
 learning=$(work_of "$PROGRAM" pack baskets -o packed --top 0)

@@ -1,15 +1,10 @@
 #!/bin/sh
 # Runs the built program, $PROGRAM, on a chain's baskets, which have tens of thousands of bundles.
 set -e
+. "$(dirname "$0")/common.sh"
 
-stet build "$(dirname "$0")/../bench/month.stet" -o month > /dev/null
+build_bench month
 ./month 2000000 1 > baskets
-
-# Prints the whole hundredths of a second that a command kept the processor busy for.
-work_of() {
-  /usr/bin/time -f '%U %S' -o spent "$@" > report
-  awk '{ printf "%d", 100 * ($1 + $2) }' spent
-}
 
 export STET_CORES=4
 learning=$(work_of timeout 60 "$PROGRAM" pack baskets -o packed --top 0)

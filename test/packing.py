@@ -1,4 +1,4 @@
-# What the scripts on long baskets share.
+# What the Python scripts share.
 import os, resource, subprocess
 
 PROGRAM = os.environ["PROGRAM"]
@@ -9,8 +9,8 @@ def output_of(*args):
 
 
 # Returns the processor's seconds on one core, which depend little on what else the machine is
-# doing, and the size of the file. The lines have to be in the standard order.
-def pack(text):
+# doing.
+def work_of_packing(text):
     with open("baskets", "w") as file:
         file.write(text)
 
@@ -22,7 +22,13 @@ def pack(text):
         timeout=60,
     )
 
-    seconds = resource.getrusage(resource.RUSAGE_CHILDREN).ru_utime - before
+    return resource.getrusage(resource.RUSAGE_CHILDREN).ru_utime - before
+
+
+# Returns the work and the size of the file, which has to unpack to the same text. So the lines have
+# to be in the standard order.
+def pack(text):
+    seconds = work_of_packing(text)
     assert output_of("unpack", "packed") == text
     return seconds, os.path.getsize("packed")
 

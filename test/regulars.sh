@@ -1,8 +1,9 @@
 #!/bin/sh
 # Runs the built program, $PROGRAM, on regulars who buy much the same long list again and again.
 set -e
+. "$(dirname "$0")/common.sh"
 
-stet build "$(dirname "$0")/../bench/households.stet" -o households > /dev/null
+build_bench households
 
 # The arguments are those of bench/households.stet.
 pack() {

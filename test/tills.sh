@@ -2,16 +2,9 @@
 # Runs the built program, $PROGRAM, on a chain's till export of 3 million receipts. It shares the
 # cores with other scripts, so it goes by the processor's time. slow/tills.sh goes by the clock.
 set -e
+. "$(dirname "$0")/common.sh"
 
-for tool in month tills; do
-  stet build "$(dirname "$0")/../bench/$tool.stet" -o $tool > /dev/null
-done
-
-# Prints the whole hundredths of a second that a command kept the processor busy for.
-work_of() {
-  /usr/bin/time -f '%U %S' -o spent "$@" > report
-  awk '{ printf "%d", 100 * ($1 + $2) }' spent
-}
+build_bench month tills
 
 export STET_CORES=4
 ./month 3000000 1 > baskets
