@@ -13,3 +13,22 @@ work_of() {
   /usr/bin/time -f '%U %S' -o spent "$@" > report
   awk '{ printf "%d", 100 * ($1 + $2) }' spent
 }
+
+# Reads an export from bench/tills.stet. Saves it as `day`, with its rows in no order at all, and
+# saves Python's reading of that as `expected`.
+shuffle_export() {
+  python3 -c '
+import csv, random, sys
+header, *rows = sys.stdin
+random.Random(1).shuffle(rows)
+open("day", "w").writelines([header] + rows)
+baskets = {}
+for _, receipt, card, product, quantity in csv.reader(rows):
+    totals = baskets.setdefault((receipt, card), {})
+    totals[product] = totals.get(product, 0) + int(quantity)
+print("receipt,card,product,quantity")
+for numbers, totals in baskets.items():
+    for product, total in sorted(totals.items()):
+        if total: print(*numbers, product, total, sep=",")
+' > expected
+}

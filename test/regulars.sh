@@ -28,3 +28,7 @@ expect_one_code_each 500000  4000  0      60   30000
 expect_one_code_each 500000  400   2      60   30000
 expect_one_code_each 500000  400   0      60   200
 expect_one_code_each 500000  8000  0      60   200
+
+# Two million standing orders have a tighter limit of their own.
+pack 2000000 400 100 0 60
+test "$size" -lt 5000000

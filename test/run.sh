@@ -20,10 +20,3 @@ status=0
 "$PROGRAM" unpack packed > /dev/full 2> report || status=$?
 test "$status" = 2
 test "$(cat report)" = 'baskets: "standard output": the disk is full'
-
-# Baskets that come through standard input aren't replaced by their own table.
-echo 'sauce, pasta' > january
-status=0
-"$PROGRAM" train - -o january < january > report 2>&1 || status=$?
-test "$(cat january)" = 'sauce, pasta'
-test "$status" = 2

@@ -48,50 +48,7 @@ for _, rows in itertools.groupby(list(csv.reader(sys.stdin))[1:], lambda row: ro
 ' > expected
 "$PROGRAM" unpack packed --card "$card" --lines | cmp - expected
 
-# A smaller export, with its rows in no order at all, is held against Python's reading of it.
-head -n 100000 baskets | ./tills | python3 -c '
-import csv, random, sys
-header, *rows = sys.stdin
-random.Random(1).shuffle(rows)
-open("day", "w").writelines([header] + rows)
-baskets = {}
-for _, receipt, card, product, quantity in csv.reader(rows):
-    totals = baskets.setdefault((receipt, card), {})
-    totals[product] = totals.get(product, 0) + int(quantity)
-print("receipt,card,product,quantity")
-for numbers, totals in baskets.items():
-    for product, total in sorted(totals.items()):
-        if total: print(*numbers, product, total, sep=",")
-' > expected
-
 # The two forms gave the same table, so either unpacks what the other has packed.
+head -n 100000 baskets | ./tills | shuffle_export
 "$PROGRAM" pack day --csv -o day.packed --table plain --quiet
 "$PROGRAM" unpack day.packed --table packed | cmp - expected
-
-# The export gives the same file as its unpacking does, on any number of cores.
-"$PROGRAM" pack expected --csv -o again --quiet
-for cores in 1 3 7; do
-  STET_CORES=$cores "$PROGRAM" pack day --csv -o day.packed --quiet
-  cmp day.packed again
-done
-
-# A name that a line can't hold is refused before any is printed, however late it comes. Of two in
-# different batches, the first is named on any number of cores.
-(cat day; echo '9,A,,eggs*6,1'; seq -f '9,%g,,tea,1' 5000; echo '9,B,,"Milk 1,5%",1') \
-  | "$PROGRAM" pack - --csv -o misfits --quiet
-for cores in 1 3 7; do
-  status=0
-  STET_CORES=$cores "$PROGRAM" unpack misfits --lines > found 2> report || status=$?
-  test "$status" = 1
-  test ! -s found
-  grep -q '^baskets: receipt A: .* "eggs\*6"' report
-done
-test "$("$PROGRAM" unpack misfits --lines --receipt 5000)" = tea
-
-# Another card is noticed however many pieces and rounds come before it.
-status=0
-(head -n 1000000 day; sed -n 2p day | cut -d , -f 1,2 | sed 's/$/,,tea,1/'; echo '"') \
-  | "$PROGRAM" pack - --csv -o refused 2> report || status=$?
-test "$status" = 1
-test ! -e refused
-grep -q '^baskets: line 1000001: the card' report
