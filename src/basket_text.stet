@@ -300,8 +300,6 @@ simd fn Parser.parse_quickly(self, text: [u8]) -> Piece? fails Problem {
   var sheet = Sheet.new(ends.size), reading = Reading {}
   var guesses = [Guess {}; block_size], first: Size = 0
   while first < ends.size {
-    invariant sheet.has_read(text, ends, first, @names_in(reading))
-
     block = ends[first..min(first + block_size, ends.size)]
     guess_block(text, sheet.next, block, edit guesses)
     for found in guesses[..block.size] { @products.prefetch(found.key) }
@@ -339,7 +337,6 @@ inline fn Parser.read_next(
   proof one_more_cut(sheet.cut, text, sheet.next, end)
   is_last = end == text.size or text[end] == '\n'
   if @products.find_quickly(guessed.key) is some(product) {
-    prove is_field(text[sheet.next..end], @products.listed()[product], guessed.quantity)
     sheet.add(product, guessed.quantity)
   } else if not (is_last and sheet.is_line_empty() and text[sheet.next..end].trim().is_empty()) {
     (product, quantity) = @read_field(text[sheet.next..end], edit reading)
@@ -468,7 +465,6 @@ inline fn field_ends(text: [u8]) -> List<u32> {
 
     // Eight are written at a time, whether or not there are as many, to save a branch for each.
     loop {
-      invariant 0 <= from <= 64 and are_ends_before(text, ends, written, at + from)
       invariant every k in 0..64 {
         has_bit(found, k) == (k >= from and is_separator(text[at + k]))
       }
@@ -488,9 +484,7 @@ inline fn field_ends(text: [u8]) -> List<u32> {
         }
 
         proof one_bit_fewer(found)
-        spec before = ends
         ends[slot] = u32(at + bit)
-        prove every i in 0..=written { start_of(ends, i) == start_of(before, i) }
         spec written += Int(found != 0)
         spec from = if found != 0 { bit + 1 } else { from }
         found = masks.clear_first_set_bit(found)

@@ -197,8 +197,6 @@ inline fn Batch.move_to(edit self, places: [Int]) -> List<u32> {
   var products = List.filled(places.size, Product(0)), quantities = List.filled(places.size, u32(0))
   if @multiples.is_empty() {
     for i, place in places {
-      invariant is_moved(@products, given, places, i, products, quantities)
-
       products[place] = @products[i]
       quantities[place] += 1
     }

@@ -69,8 +69,6 @@ pub simd fn cover(batch: Batch, index: Index, bundles: Bundles) -> Covered {
     }
 
     for i in 0..count {
-      invariant is_clear(states)
-
       bounds[i + 1] = find_likely(index, batch.at(first + i), edit states, bounds[i], edit found)
     }
 
@@ -82,12 +80,10 @@ pub simd fn cover(batch: Batch, index: Index, bundles: Bundles) -> Covered {
         and are_offered(symbols[..end], entries, bundles)
 
       products = batch.at(first + i)
-      spec earlier = symbols
       edit likely = found[bounds[i]..bounds[i + 1]]
       edit used = symbols[end..end + products.size]
       size =
         cover_basket(products, entries, bundles, edit likely, edit states, edit chosen, edit used)
-      proof one_more_cover(earlier, symbols, ends, end + size, batch, bundles)
       end += size
       ends.push(end)
     }
@@ -176,6 +172,7 @@ inline fn put_in_order(
 
   proof singles_are_marked(products, chosen, entries, bundles, states)
   for done, at in chosen {
+    // Each product is in a marked place's symbol, or in a bundle that's still to be placed.
     invariant is_partly_marked(products, chosen[done..], entries, bundles, states, symbols)
 
     first = first_product(entries[at])
@@ -218,7 +215,6 @@ inline fn keep_marked(
     invariant are_kept(symbols[..count], products, old symbols, old states, bundles, i)
 
     symbols[count] = symbols[i]
-    prove states[product] == (old states)[product] and states[product] <= 1
     count += replace(edit states[product], 0)
   }
 

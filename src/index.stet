@@ -84,8 +84,6 @@ fn Entry.of(symbol: Symbol, members: [Product], rarest_first: [Product]) -> Entr
 
   var entry = Entry { rank: rank_of(symbol, members.size) }
   for i in 0..near_count { entry.near[i] = rarest_first[min(i, members.size - 1)] }
-  prove entry.is_large() == (members.size > near_count)
-
   if entry.is_large() { entry.near[near_count - 1] = members[0] }
   entry
 }

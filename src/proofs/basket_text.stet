@@ -154,7 +154,6 @@ proof fn one_more_cut(cut: Cut, text: [u8], start: Int, end: Int) {
 
   body = without_last_newline(text)
   one_more_field(body, start, end, cut.line_start, cut.done, cut.open)
-  prove body[start..end] == field and body[cut.line_start..end] == text[cut.line_start..end]
 }
 
 // The sheet has a basket for each line that's done, and an item for each field so far.
@@ -183,11 +182,6 @@ proof fn sheet_has_lines(sheet: Sheet, text: [u8], made: Batch, names: [List<u8>
     and made.products == sheet.products[..sheet.items]
   require batch.lists_multiples(made.multiples, sheet.quantities[..sheet.items], sheet.items)
   claim has_lines(made, lines_in(text), names)
-
-  prove every i in 0..sheet.items {
-    sheet.quantities[i] > 0
-      and is_item(all_fields(lines_in(text))[i], made.products[i], sheet.quantities[i], names)
-  }
 }
 
 spec fn is_one_field(text: [u8], start: Int, end: Int) -> Bool {

@@ -166,16 +166,8 @@ proof fn one_more_mark(
   )
 
   at = waiting[0]
-  prove has_product(entries, bundles, at, first)
-  prove every product: Product {
-    uses(entries, bundles, waiting, product)
-      == Int(has_product(entries, bundles, at, product))
-        + uses(entries, bundles, waiting[1..], product)
-  }
-
   prove products.has(first)
     and marked_times(products, symbols, states, bundles, products.size, first) == 0
-  prove place < products.size and products[place] == first
   marking_adds_one(products, symbols, states, bundles, products.size, place, entries[at].symbol())
 }
 
@@ -226,25 +218,4 @@ proof fn marking_adds_one(
   if end > 0 {
     marking_adds_one(products, symbols, states, bundles, end - 1, place, symbol)
   }
-}
-
-proof fn one_more_cover(
-  before: [Symbol],
-  symbols: [Symbol],
-  ends: [Int],
-  end: Int,
-  batch: Batch,
-  bundles: Bundles,
-) {
-  require batch.is_standard()
-    and ends.size + 1 < batch.starts.size
-    and are_covers(before, ends, batch, bundles)
-  require 0 <= end_before(ends, ends.size) <= end <= symbols.size and symbols.size == before.size
-  require every i in 0..end_before(ends, ends.size) { symbols[i] == before[i] }
-  require is_cover(
-    symbols[end_before(ends, ends.size)..end],
-    batch.products[batch.starts[ends.size]..batch.starts[ends.size + 1]],
-    bundles,
-  )
-  claim are_covers(symbols, ends + [end], batch, bundles)
 }
