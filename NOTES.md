@@ -20,7 +20,7 @@
 
 ### Reading a till export
 - A line of nothing but spaces or tabs is blank, and a line of commas isn't. Blank lines may come before the header, and they count in a bad line's number.
-- An export with no header at all is refused at line 1. So is a header with a CR inside a name, at its own line, since an export whose lines end in CR alone would pass for a header with no baskets.
+- An export with no header at all is refused at line 1. A header with a CR inside a name is refused too, since an export whose lines end in CR alone would otherwise pass for a header with no baskets.
 - A line repeats the header if it has each of its names as often as the header does, including those of skipped columns. Case is ignored in any alphabet, and so are the order and a byte-order mark.
 - A row's quantity is digits, with `-` before them for a void. `0` and `007` are accepted, and `+1` and `1.0` aren't. A quantity with no product is a bad line, even if it's 0.
 - Only a product's final total has to be in range, so a void may come before its sale. Of several receipts with a bad total, the one whose first row comes first is named.
