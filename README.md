@@ -140,8 +140,8 @@ size, and the report doesn't say when it has happened. These inputs can still be
   households take about 35 s, and so do 4 million that are each 12 of the 40 products of one of 20
   kinds of shopper. A million that are each a random half of 30 products take 52 s. On busy cores,
   any of these can pass a minute.
-- A pair gains at most four partners in a round. So if one pair goes with each of tens of thousands of
-  rare products, the time can grow faster than the input.
+- A pair gains at most four partners in a round. So if one pair goes with each of tens of
+  thousands of rare products, the time can grow faster than the input.
 - No input of more than 280 million items has been timed, nor more than 5 million ordinary baskets.
 
 ## What's proved and what's only tested
@@ -161,7 +161,7 @@ basket is printed under its own receipt and card, and that the exit codes are ri
 - Each basket that's printed as a line has just its names and quantities.
 - A lookup prints just the baskets that have exactly the numbers asked for, in order, with the same
   rows as a full unpacking. None is printed until the file and its table have been accepted. That a
-  quoted field reads back as it was is only tested, and so is skipping a batch that has no match.
+  quoted field reads back as it was is only tested.
 - `--lines` prints the same baskets as CSV would, in the same order. It prints none until the names
   have been accepted too, and refuses them just when a picked basket has one with a comma or `*`.
   Which name the error gives, and that `pack` reads the lines back, are only tested.

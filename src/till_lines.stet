@@ -17,6 +17,9 @@ spec fn wanted_text(
   lookup: Lookup,
   count: Int,
 ) -> [u8] {
+  // So output.stet loses nothing when it skips a batch that has no wanted basket.
+  claim result.is_empty() or any own in numbers { is_wanted(own, lookup) }
+
   if not 0 < count <= numbers.size { return [] }
   earlier = wanted_text(batch, names, numbers, lookup, count - 1)
   if not is_wanted(numbers[count - 1], lookup) { return earlier }

@@ -23,6 +23,9 @@ spec fn rows_text(
   lookup: Lookup,
   count: Int,
 ) -> [u8] {
+  // So output.stet loses nothing when it skips a batch that has no wanted basket.
+  claim result.is_empty() or any own in numbers { is_wanted(own, lookup) }
+
   if not 0 < count < batch.starts.size or count > numbers.size { return [] }
   earlier = rows_text(batch, fields, numbers, lookup, count - 1)
   own = numbers[count - 1]
