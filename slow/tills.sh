@@ -19,3 +19,6 @@ rm january shuffled
 ./households 3000000 60000 48 0 | grep . | ./tills > loyal
 timed pack loyal
 rm loyal
+
+# At this size, the checks of test/tills.sh take too long for the gate.
+sh "$(dirname "$0")/../test/tills.sh" 3000000

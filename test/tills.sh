@@ -1,13 +1,15 @@
 #!/bin/sh
-# Runs the built program, $PROGRAM, on a chain's till export of 3 million receipts. It shares the
-# cores with other scripts, so it goes by the processor's time. slow/tills.sh goes by the clock.
+# Runs the built program, $PROGRAM, on a chain's till export of a million receipts, or as many as
+# the argument says. It shares the cores with other scripts, so it goes by the processor's time.
+# slow/tills.sh goes by the clock, and runs this on 3 million.
 set -e
 . "$(dirname "$0")/common.sh"
 
 build_bench month tills
 
 export STET_CORES=4
-./month 3000000 1 > baskets
+count=${1:-1000000}
+./month $count 1 > baskets
 lines=$(work_of "$PROGRAM" pack baskets -o plain --top 1000000)
 tail -n +2 report > bundles
 rows=$(./tills < baskets | work_of "$PROGRAM" pack - --csv -o packed --top 1000000)
@@ -18,7 +20,7 @@ test "$rows" -lt $((4 * lines))
 
 # The bundles are the same, and the numbers add at most 6 bytes a basket.
 tail -n +3 report | cmp - bundles
-test $(($(wc -c < packed) - $(wc -c < plain))) -le $((6 * 3000000))
+test $(($(wc -c < packed) - $(wc -c < plain))) -le $((6 * count))
 
 # A lookup gives the rows that a full unpacking has.
 last=$("$PROGRAM" unpack packed | tail -n 1)
